@@ -1,0 +1,22 @@
+// What the robot knows about each square of a home.
+import ./shape { Shape }
+
+// A locked cell is a wall that an engineer has vouched for.
+pub type Cell = free | blocked | unexplored | locked
+
+pub type CellCm = Int where 2 <= it <= 50, "A cell must be from 2 to 50 cm wide."
+
+pub const usual_cell_cm = 5
+
+pub data Grid { shape: Shape, cell_cm: CellCm, cells: List<Cell> } where cells.size == shape.size()
+
+pub fn Cell.is_obstacle(self) -> Bool { self is :blocked | :locked }
+
+// Whatever lies beyond the edge is unexplored.
+pub fn Grid.at(self, x: Int, y: Int) -> Cell {
+  if @shape.cell_at(x, y) is some(cell) { @cells[cell] } else { :unexplored }
+}
+
+pub fn Grid.square_meters(self, cell_count: Int) -> F64 {
+  F64(cell_count * @cell_cm * @cell_cm) / 10_000.0
+}

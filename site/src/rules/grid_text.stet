@@ -1,0 +1,146 @@
+// Grids as text, with a line for each row and a character for each cell. A first line such as
+// "cell 5 cm" gives the scale. Rows may also be occupancy numbers, as ROS prints them.
+import ./grid { Cell, CellCm, Grid, usual_cell_cm }
+import ./home { Home }
+import ./shape { Shape, Side, max_side }
+
+// Lines and columns count from 1, as they do in an editor.
+pub type Problem =
+  | empty
+  | too_large
+  | bad_scale(line: Int)
+  | bad_symbol(line: Int, column: Int, symbol: Text)
+  | bad_number(line: Int, word: Text)
+  | second_dock(line: Int)
+
+pub fn Problem.explain(self) -> Text {
+  match self {
+    :empty => "There's no grid here yet."
+    :too_large => "A grid can have at most {max_side} rows of {max_side} cells."
+    :bad_scale(line) => "Line {line} should read like “cell 5 cm”, with a size from 2 to 50."
+    :bad_symbol(line, column, symbol) =>
+      "Line {line}, column {column}: “{symbol}” isn't a cell. Use . # ? L or D."
+    :bad_number(line, word) => "Line {line}: “{word}” isn't a number from -1 to 100."
+    :second_dock(line) => "Line {line} has a second dock, and a home has only one."
+  }
+}
+
+const dock_symbol = 'D'
+
+// These are the thresholds of ROS's map_saver. A cell between them is too doubtful to call.
+const most_for_free = 25
+const least_for_blocked = 65
+
+table symbol_for(cell: Cell) -> Str {
+  :free       => "."
+  :blocked    => "#"
+  :unexplored => "?"
+  :locked     => "L"
+}
+
+fn cell_for(symbol: Char) -> Cell? {
+  match symbol {
+    '.' | '0' | 'D' => Cell.free
+    '#' | '1' => Cell.blocked
+    '?' | ' ' => Cell.unexplored
+    'L' => Cell.locked
+    else => none
+  }
+}
+
+pub fn read(text: Str) -> Home {
+  var rows = List<List<Cell>>(), cell_cm: CellCm = usual_cell_cm, dock: (Int, Int)? = none
+  is_numeric = has_numbers(text)
+  for index, whole_line in text.trim_end().lines() {
+    (line, number) = (whole_line.trim_end(), index + 1)
+    if rows.is_empty() and line.is_empty() { continue }
+    if rows.is_empty() and line.strip_prefix("cell") is some(scale) {
+      cell_cm = read_scale(scale) else fail Problem.bad_scale(number)
+      continue
+    }
+
+    if rows.size == max_side { fail Problem.too_large }
+    row = if is_numeric { read_numbers(line, number) } else { read_symbols(line, number) }
+    for x, symbol in line.bytes {
+      if symbol != dock_symbol { continue }
+      if dock is not none { fail Problem.second_dock(number) }
+      dock = (x, rows.size)
+    }
+
+    rows.push(row)
+  }
+
+  grid = from_rows(rows, cell_cm)
+  Home { grid, dock: if dock is some((x, y)) { grid.shape.cell_at(x, y) } else { none } }
+}
+
+// Numbers have something between them, which a row of symbols such as "0110" doesn't.
+fn has_numbers(text: Str) -> Bool {
+  if text.has('.') or text.has('#') { return false }
+  text.lines().any(line => {
+    words = line.trim()
+    starts_as_number = words.bytes.first() is some('0'..='9' | '-' | '[')
+    starts_as_number and words.bytes.any(byte => byte is ',' | ' ' | '\t' | '-')
+  })
+}
+
+fn read_scale(text: Str) -> CellCm? {
+  CellCm.of(try (text.strip_suffix("cm") else text).trim().to_int())
+}
+
+fn read_symbols(line: Str, number: Int) -> List<Cell> {
+  var row = List<Cell>()
+  for symbol in line.chars {
+    row.push(cell_for(symbol) else fail Problem.bad_symbol(number, row.size + 1, "{symbol}"))
+  }
+
+  row
+}
+
+fn read_numbers(line: Str, number: Int) -> List<Cell> {
+  var row = List<Cell>()
+  spaced = line.replace(",", " ").replace("[", " ").replace("]", " ")
+  for word in spaced.words() {
+    row.push(occupancy(word) else fail Problem.bad_number(number, word))
+  }
+
+  row
+}
+
+// A chance in a hundred that the cell is blocked, or -1 if it's unexplored. A lone 1 is how simpler
+// tools write a wall, and mistaking a wall for floor would be the worse error.
+fn occupancy(word: Str) -> Cell? {
+  chance = try word.to_int()
+  if chance < -1 or chance > 100 { return none }
+  if chance == 1 or chance >= least_for_blocked { return Cell.blocked }
+  if 0 <= chance <= most_for_free { Cell.free } else { Cell.unexplored }
+}
+
+// Short rows are filled out with unexplored cells.
+fn from_rows(rows: [List<Cell>], cell_cm: CellCm) -> Grid {
+  longest = rows.map(row => row.size).max() else 0
+  if longest == 0 { fail Problem.empty }
+  width = Side.of(longest) else fail Problem.too_large
+  height = Side.of(rows.size) else fail Problem.too_large
+  var cells = List<Cell>()
+  for row in rows {
+    cells.extend(row)
+    cells.grow_by(width - row.size, :unexplored)
+  }
+
+  Grid { shape: Shape { width, height }, cell_cm, cells }
+}
+
+pub fn rows_of(grid: Grid, dock: Int? = none) -> List<Text> {
+  var rows = List.filled(grid.shape.height, Text(""))
+  for at, cell in grid.cells {
+    edit row = rows[grid.shape.row(at)]
+    if cell is :free and dock == at { row.push(dock_symbol) } else { row.add(symbol_for(cell)) }
+  }
+
+  rows
+}
+
+pub fn write(home: Home) -> Text {
+  "cell {home.grid.cell_cm} cm\n" + rows_of(home.grid, home.dock).join("\n") + "\n"
+}

@@ -1,0 +1,37 @@
+test "symbols are read, and short rows end in unexplored cells" {
+  home = read("\ncell 10 cm\r\n #L\r\n.D\r\n?\r\n\r\n")
+  expect rows_of(home.grid) == ["?#L", "..?", "???"]
+  expect home.grid.cell_cm == 10 and home.dock == 4
+}
+
+test "occupancy numbers are read, and a doubtful one isn't floor" {
+  expect rows_of(read("[[-1, 0, 100],\n [25, 26, 65]]").grid) == ["?.#", ".?#"]
+  expect rows_of(read("1 0 1\n0\t0\t1").grid) == ["#.#", "..#"]
+  expect rows_of(read("cell 20 cm\n101\n001").grid) == ["#.#", "..#"]
+}
+
+test "a mistake is reported with its place" {
+  expect read(" \n") fails :empty
+  expect read("cell 5 cm") fails :empty
+  expect read("cell 1 cm\n.") fails :bad_scale(1)
+  expect read("\n..\n.é") fails :bad_symbol(3, 2, "é")
+  expect read("0, 0\n0, 101") fails :bad_number(2, "101")
+  expect read("D.\n.D") fails :second_dock(2)
+}
+
+test "the largest grid is read, and one more row or column is refused" {
+  row = ".".repeat(400) + "\n"
+  expect read(row.repeat(400)).grid.cells.size == 160_000
+  expect read(row.repeat(401)) fails :too_large
+  expect read("." + row) fails :too_large
+}
+
+test "what's written reads back" (cells: [Cell; 12], cell_cm: CellCm, dock: u8) {
+  grid = Grid { shape: Shape { width: 4, height: 3 }, cell_cm, cells: cells.list() }
+  home = Home { grid, dock: if cells.get(dock) is some(:free) { Int(dock) } else { none } }
+  expect read(write(home)) == home
+}
+
+test "any text is read or refused" (text: Text) {
+  _ = read(text) catch problem { expect not problem.explain().is_empty() }
+}
