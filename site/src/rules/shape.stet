@@ -22,6 +22,12 @@ pub const side_steps: List<Step> = [:east, :south, :west, :north]
 
 pub fn Step.is_diagonal(self) -> Bool { @dx != 0 and @dy != 0 }
 
+pub fn Step.opposite(self) -> Step {
+  claim result.dx == -@dx and result.dy == -@dy
+
+  Step.all[(Int(self) + 4) % 8]
+}
+
 pub fn Shape.size(self) -> Int { @width * @height }
 
 pub fn Shape.column(self, cell: Int) -> Int { cell % @width }
@@ -40,7 +46,17 @@ pub fn Shape.cell_at(self, x: Int, y: Int) -> Int? {
 }
 
 pub fn Shape.neighbor(self, cell: Int, step: Step) -> Int? {
+  require 0 <= cell < @size()
+  claim never panics
+
   @cell_at(@column(cell) + step.dx, @row(cell) + step.dy)
+}
+
+pub proof fn steps_back(shape: Shape, cell: Int, step: Step) {
+  require 0 <= cell < shape.size()
+  claim if shape.neighbor(cell, step) is some(next) {
+    shape.neighbor(next, step.opposite()) == cell
+  }
 }
 
 test "a row's last cell isn't beside the next row's first" {
