@@ -34,6 +34,11 @@ pub fn Shape.column(self, cell: Int) -> Int { cell % @width }
 
 pub fn Shape.row(self, cell: Int) -> Int { cell / @width }
 
+pub fn Shape.is_on_edge(self, cell: Int) -> Bool {
+  (x, y) = (@column(cell), @row(cell))
+  x == 0 or y == 0 or x == @width - 1 or y == @height - 1
+}
+
 // Returns none for a place that's off the grid.
 pub fn Shape.cell_at(self, x: Int, y: Int) -> Int? {
   claim if result is some(cell) {

@@ -1,0 +1,69 @@
+// The third stage, which tells furniture from walls. An island is a connected lump of everything
+// that isn't floor, so a sofa's unseen inside is part of the sofa.
+import ./grid { Grid }
+import ./point { Frame, Point, center_of }
+import ./regions
+
+// Why an island was taken for a wall, or what it was taken for instead.
+pub table Kind | is_wall: Bool {
+  outer        | true
+  locked       | true
+  too_long     | true
+  partition    | true
+  furniture    | false
+  blind_spot   | false
+}
+
+// It's measured along the walls' direction, and `corners` are those of the box round it.
+pub data Island { kind: Kind, length_cm: Int, depth_cm: Int, corners: List<Point> }
+
+// A cell's label is its island's place in `all`.
+pub data Islands { all: List<Island>, labels: List<Int?> }
+
+// Something this long and this thin is a piece of wall that has come adrift.
+const least_partition_length_cm = 100
+const most_partition_depth_cm = 20
+
+pub fn find(grid: Grid, frame: Frame, furniture_cm: Int) -> Islands {
+  lumps = regions.of_cells(grid.shape, :by_corners_too, at => grid.cells[at] is not :free)
+  all = lumps.members().map(cells => judge(grid, frame, cells, furniture_cm))
+  Islands { all, labels: lumps.labels }
+}
+
+fn judge(grid: Grid, frame: Frame, cells: [Int], furniture_cm: Int) -> Island {
+  (low, high) = bounds(grid, frame, cells)
+  size = high.minus(low).times(F64(grid.cell_cm))
+  length_cm = max(size.x, size.y).round().to_int_clamped()
+  depth_cm = min(size.x, size.y).round().to_int_clamped()
+  kind: Kind = if cells.any(at => grid.shape.is_on_edge(at)) {
+    :outer
+  } else if cells.any(at => grid.cells[at] is :locked) {
+    :locked
+  } else if length_cm > furniture_cm {
+    :too_long
+  } else if cells.all(at => grid.cells[at] is :unexplored) {
+    :blind_spot
+  } else if length_cm >= least_partition_length_cm and depth_cm <= most_partition_depth_cm {
+    :partition
+  } else {
+    :furniture
+  }
+
+  box = [low, Point { x: high.x, y: low.y }, high, Point { x: low.x, y: high.y }]
+  Island { kind, length_cm, depth_cm, corners: box.map(corner => frame.to_grid(corner)) }
+}
+
+fn bounds(grid: Grid, frame: Frame, cells: [Int]) -> (Point, Point) {
+  var low = Point { x: F64.infinity(), y: F64.infinity() }, high = low.times(-1.0)
+  for cell in cells {
+    at = frame.from_grid(center_of(grid.shape, cell))
+    low = Point { x: min(low.x, at.x - 0.5), y: min(low.y, at.y - 0.5) }
+    high = Point { x: max(high.x, at.x + 0.5), y: max(high.y, at.y + 0.5) }
+  }
+
+  (low, high)
+}
+
+pub fn Islands.at(self, cell: Int) -> read Island? { @all[try @labels[cell]] }
+
+pub fn Islands.is_wall(self, cell: Int) -> Bool { @at(cell)?.kind.is_wall else false }

@@ -1,0 +1,38 @@
+import ./blueprint { Blueprint }
+import ./helpers { grid_of }
+
+test "each kind of island is told apart" {
+  grid = grid_of([
+    "###############",
+    "..............#",
+    ".###..?..L#...#",
+    ".#?#..........#",
+    ".###.#........#",
+    "..............#",
+    ".##########...#",
+    "..............#",
+    ".############.#",
+    "..............#",
+  ])
+  found = find(grid, Frame(0.0), 110).all.map(it => (it.kind, it.length_cm, it.depth_cm))
+  expect found == [
+    (:outer, 150, 100), (:furniture, 30, 30), (:blind_spot, 10, 10), (:locked, 20, 10),
+    (:furniture, 10, 10), (:partition, 100, 10), (:too_long, 120, 10),
+  ]
+  expect find(grid, Frame(0.0), 30).all[1].kind is :furniture
+  expect find(grid, Frame(0.0), 29).all[1].kind is :too_long
+}
+
+test "furniture is measured along the walls, and not along the grid" {
+  drawing = Blueprint {
+    width: 400.0,
+    height: 300.0,
+    degrees: 30.0,
+    noise: 0.0,
+    floors: [:box(0.0, 0.0, 400.0, 300.0)],
+    furniture: [:box(100.0, 100.0, 300.0, 180.0)],
+  }
+
+  sofa = find(drawing.scan(), Frame(30.0), 220).all[1]
+  expect 200 <= sofa.length_cm <= 205 and 80 <= sofa.depth_cm <= 85
+}
