@@ -1,0 +1,90 @@
+// How wide a circle fits at each place. It's worked out every half cell, since the middle of a gap
+// that's an even number of cells wide lies between two of them.
+import ./point { Point }
+import ./shape { Shape }
+
+// A place in half cells from the top left. The cell at (x, y) spans 2x to 2x + 2, and likewise
+// down.
+pub data Spot { x: Int, y: Int }
+
+pub fn Spot.point(self) -> Point { Point { x: F64(@x) / 2.0, y: F64(@y) / 2.0 } }
+
+// `squares` has the square of each spot's distance from the nearest closed cell, in half cells.
+pub type Clearance { shape: Shape, squares: List<Int> }
+
+// Everything beyond the grid's edge is closed too.
+pub fn measure(shape: Shape, is_closed: fn(Int) -> Bool) -> Clearance {
+  (width, height) = (2 * shape.width + 1, 2 * shape.height + 1)
+
+  // First find how far each spot is from a closed cell straight above or below it.
+  var squares = List.filled(width * height, height)
+  for cell in 0..shape.size() {
+    if not is_closed(cell) { continue }
+    corner = 2 * (shape.row(cell) * width + shape.column(cell))
+    for dy in 0..3 {
+      for dx in 0..3 { squares[corner + dy * width + dx] = 0 }
+    }
+  }
+
+  squares[..width].fill(0)
+  squares[width * (height - 1)..].fill(0)
+  for at in width..squares.size { squares[at] = min(squares[at], squares[at - width] + 1) }
+  for at in reverse 0..squares.size - width {
+    squares[at] = min(squares[at], squares[at + width] + 1)
+  }
+
+  for y in 0..height {
+    (squares[y * width], squares[y * width + width - 1]) = (0, 0)
+    spread_along_row(edit squares[y * width..(y + 1) * width])
+  }
+
+  Clearance { shape, squares }
+}
+
+// Turns a row of upright distances into the squares of true ones. Each column offers a parabola,
+// and the lowest at each place wins. This is the second pass of Meijster's algorithm.
+fn spread_along_row(edit row: [Int]) {
+  heights = row.map(distance => distance * distance)
+  var columns: List<Int> = [0], starts: List<Int> = [0]
+  for x in 1..row.size {
+    var start = 0
+    while columns.last() is some(rival) {
+      start = 1 + (x * x - rival * rival + heights[x] - heights[rival]).floor_div(2 * (x - rival))
+      if start > starts[starts.size - 1] { break }
+      columns.pop()
+      starts.pop()
+    }
+
+    starts.push(if columns.is_empty() { 0 } else { start })
+    columns.push(x)
+  }
+
+  var winner = 0
+  for x in 0..row.size {
+    while winner + 1 < starts.size and starts[winner + 1] <= x { winner += 1 }
+    row[x] = (x - columns[winner]) * (x - columns[winner]) + heights[columns[winner]]
+  }
+}
+
+pub fn Clearance.square_at(self, spot: Spot) -> Int {
+  width = 2 * @shape.width + 1
+  is_inside = 0 <= spot.x < width and 0 <= spot.y <= 2 * @shape.height
+  if is_inside { @squares[spot.y * width + spot.x] } else { 0 }
+}
+
+// The greatest square of any spot in the cell or on its border.
+pub fn Clearance.best_square_in(self, cell: Int) -> Int {
+  width = 2 * @shape.width + 1
+  corner = 2 * (@shape.row(cell) * width + @shape.column(cell))
+  var best = 0
+  for dy in 0..3 {
+    for dx in 0..3 { best = max(best, @squares[corner + dy * width + dx]) }
+  }
+
+  best
+}
+
+// A radius in half cells is a diameter in cells. It's rounded down, so a circle this wide does fit.
+pub fn diameter_cm(square: Int, cell_cm: Int) -> Int {
+  F64(square * cell_cm * cell_cm).sqrt().to_int_clamped()
+}
