@@ -1,0 +1,49 @@
+// The rooms, cell by cell. The stages propose a zone for each cell, and whatever they propose, this
+// makes connected rooms that cover the reachable floor.
+import ./floor { Floor }
+import ./regions { Groups, Regions, is_walk }
+
+pub type Rooms { pub readonly floor: Floor, pub readonly parts: Regions }
+  claim @parts.groups.shape == @floor.grid.shape and @parts.groups.joined is :by_sides
+  claim every cell in 0..@parts.labels.size {
+    (@parts.labels[cell] is not none) == @floor.reaches(cell)
+  }
+
+pub fn Rooms.new(take floor: Floor, zones: [Int]) -> Rooms {
+  require zones.size == floor.grid.cells.size
+  claim result.floor == floor
+
+  of: List<Int?> =
+    List.filled_by(zones.size, at => if floor.reaches(at) { zones[at] } else { none })
+  parts = regions.find(Groups { shape: floor.grid.shape, joined: :by_sides, of })
+  Rooms { floor, parts }
+}
+
+pub fn Rooms.count(self) -> Int { @parts.seeds.size }
+
+// Rooms are numbered from 0. A cell has just one entry here, so it can't be in two.
+pub fn Rooms.of(self, cell: Int) -> Int? {
+  require 0 <= cell < @parts.labels.size
+  claim if result is some(room) { 0 <= room < @count() and @floor.grid.cells[cell] is :free }
+
+  @parts.labels[cell]
+}
+
+pub fn Rooms.at(self, x: Int, y: Int) -> Int? { @of(try @floor.grid.shape.cell_at(x, y)) }
+
+pub proof fn every_reachable_cell_has_a_room(rooms: Rooms, walk: [Int]) {
+  require rooms.floor.is_walk_from_dock(walk)
+  claim rooms.of(walk[walk.size - 1]) is not none
+
+  rooms.floor.reaches_end_of(walk)
+}
+
+// From every cell of a room, there's a walk within that room to one and the same cell.
+pub proof fn every_room_is_connected(rooms: Rooms, cell: Int, room: Int) {
+  require 0 <= cell < rooms.floor.grid.cells.size and rooms.of(cell) == room
+
+  spec walk = rooms.parts.walk_to_seed(cell, room)
+  claim is_walk(rooms.floor.grid.shape, :by_sides, walk)
+  claim walk[0] == cell and walk[walk.size - 1] == rooms.parts.seeds[room]
+  claim every passed in walk { rooms.of(passed) == room }
+}
