@@ -17,3 +17,20 @@ pub fn letters(shape: Shape, labels: [Int?]) -> List<Text> {
 
   rows
 }
+
+// Two rooms of 2 by 2 meters, side by side. The wall between them has a gap, which starts 50 cm
+// down.
+pub fn two_rooms(gap_cells: Int) -> List<Text> {
+  List.filled_by(22, y => {
+    if y == 0 or y == 21 { return "#".repeat(43) }
+    "#" + ".".repeat(20) + (if 6 <= y < 6 + gap_cells { "." } else { "#" }) + ".".repeat(20) + "#"
+  })
+}
+
+pub fn with_box(take grid: Grid, columns: (Int, Int), rows: (Int, Int), cell: Cell) -> Grid {
+  for y in rows.0..rows.1 {
+    for x in columns.0..columns.1 { grid.cells[y * grid.shape.width + x] = cell }
+  }
+
+  grid
+}
