@@ -29,7 +29,12 @@ pub fn Rooms.of(self, cell: Int) -> Int? {
   @parts.labels[cell]
 }
 
-pub fn Rooms.at(self, x: Int, y: Int) -> Int? { @of(try @floor.grid.shape.cell_at(x, y)) }
+pub fn Rooms.at(self, x: Int, y: Int) -> Int? {
+  claim never panics
+  claim if result is not none { @floor.grid.at(x, y) is :free }
+
+  @of(try @floor.grid.shape.cell_at(x, y))
+}
 
 pub proof fn every_reachable_cell_has_a_room(rooms: Rooms, walk: [Int]) {
   require rooms.floor.is_walk_from_dock(walk)

@@ -1,0 +1,114 @@
+// What it means for the robot to fit, and the check that every door's route has to pass. The robot
+// is a disc, and only free cells are safe for it.
+import ./clearance { Spot }
+import ./grid { CellCm }
+import ./rooms { Rooms }
+import ./settings { RobotCm }
+
+// How far `at` is outside the span of a cell, along one axis, in half cells.
+spec fn distance_outside(at: Int, cell: Int) -> Int {
+  max(0, max(2 * cell - at, at - 2 * cell - 2))
+}
+
+// The robot covers some of the cell at (x, y). Just touching it doesn't count. A distance in half
+// cells, times the size of a cell, is twice that distance in cm, so it's compared with the
+// diameter.
+pub spec fn covers(robot_cm: Int, cell_cm: Int, spot: Spot, x: Int, y: Int) -> Bool {
+  opaque
+
+  claim if result and robot_cm >= 0 {
+    distance_outside(spot.x, x) * cell_cm < robot_cm
+      and distance_outside(spot.y, y) * cell_cm < robot_cm
+  }
+
+  (dx, dy) = (distance_outside(spot.x, x) * cell_cm, distance_outside(spot.y, y) * cell_cm)
+  dx * dx + dy * dy < robot_cm * robot_cm
+}
+
+// If the robot covers this cell, then it's a room's floor, and the wanted room's if there is one.
+spec fn is_clear(rooms: Rooms, robot_cm: Int, spot: Spot, wanted: Int?, x: Int, y: Int) -> Bool {
+  not covers(robot_cm, rooms.floor.grid.cell_cm, spot, x, y)
+    or (rooms.at(x, y) is some(room) and (wanted is none or wanted == room))
+}
+
+// This covers the cells beyond the grid's edge too.
+pub spec fn stands_in(rooms: Rooms, robot_cm: Int, spot: Spot, wanted: Int?) -> Bool {
+  every x: Int {
+    every y: Int { is_clear(rooms, robot_cm, spot, wanted, x, y) }
+  }
+}
+
+// Between two spots that are half a cell apart, across or down, the robot covers nothing that it
+// doesn't cover at one of them.
+pub spec fn are_adjacent(a: Spot, b: Spot) -> Bool { (a.x - b.x).abs() + (a.y - b.y).abs() <= 1 }
+
+// The robot starts wholly inside one room, ends wholly inside the other, and is on nothing but
+// floor all the way.
+pub spec fn drives_through(rooms: Rooms, robot_cm: Int, route: [Spot], from: Int, to: Int) -> Bool {
+  route.size > 0
+    and stands_in(rooms, robot_cm, route[0], from)
+    and stands_in(rooms, robot_cm, route[route.size - 1], to)
+    and (every spot in route { stands_in(rooms, robot_cm, spot, none) })
+    and every i in 1..route.size { are_adjacent(route[i - 1], route[i]) }
+}
+
+pub fn can_drive(rooms: Rooms, robot_cm: RobotCm, route: [Spot], from: Int, to: Int) -> Bool {
+  claim result == drives_through(rooms, robot_cm, route, from, to)
+
+  if route.is_empty() { return false }
+  for i in 1..route.size {
+    if (route[i - 1].x - route[i].x).abs() + (route[i - 1].y - route[i].y).abs() > 1 {
+      return false
+    }
+  }
+
+  can_stand(rooms, robot_cm, route[0], from)
+    and can_stand(rooms, robot_cm, route[route.size - 1], to)
+    and route.all(spot => can_stand(rooms, robot_cm, spot, none))
+}
+
+// Whether the robot is wholly inside the wanted room, or on any rooms' floor if none is wanted.
+pub fn can_stand(rooms: Rooms, robot_cm: RobotCm, spot: Spot, wanted: Int?) -> Bool {
+  claim result == stands_in(rooms, robot_cm, spot, wanted)
+
+  cell_cm = rooms.floor.grid.cell_cm
+  (left, right) = span_near(robot_cm, cell_cm, spot.x)
+  (top, bottom) = span_near(robot_cm, cell_cm, spot.y)
+  for y in top..bottom {
+    invariant every row in top..y {
+      every x in left..right { is_clear(rooms, robot_cm, spot, wanted, x, row) }
+    }
+
+    for x in left..right {
+      invariant every column in left..x { is_clear(rooms, robot_cm, spot, wanted, column, y) }
+
+      if not is_covered(robot_cm, cell_cm, spot, x, y) { continue }
+      room = rooms.at(x, y) else return false
+      if wanted is some(only) and room != only { return false }
+    }
+  }
+
+  true
+}
+
+// The columns, or the rows, that a robot whose center is at `at` might cover.
+fn span_near(robot_cm: RobotCm, cell_cm: CellCm, at: Int) -> (Int, Int) {
+  claim every cell: Int {
+    if distance_outside(at, cell) * cell_cm < robot_cm { result.0 <= cell < result.1 }
+  }
+
+  reach = robot_cm / cell_cm
+  prove every cell: Int {
+    if distance_outside(at, cell) * cell_cm < robot_cm { distance_outside(at, cell) <= reach }
+  }
+
+  ((at - reach).floor_div(2) - 1, (at + reach).floor_div(2) + 1)
+}
+
+fn is_covered(robot_cm: RobotCm, cell_cm: CellCm, spot: Spot, x: Int, y: Int) -> Bool {
+  claim result == covers(robot_cm, cell_cm, spot, x, y)
+
+  dx = (spot.x - spot.x.clamp(2 * x, 2 * x + 2)).abs() * cell_cm
+  dy = (spot.y - spot.y.clamp(2 * y, 2 * y + 2)).abs() * cell_cm
+  dx * dx + dy * dy < robot_cm * robot_cm
+}
