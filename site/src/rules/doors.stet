@@ -16,6 +16,11 @@ pub data Opening { from: Int, to: Int, middle: Point, width_cm: Int, access: Acc
 
 pub fn Opening.is_door(self) -> Bool { @access is :door(_) }
 
+// Returns none if the opening isn't one of this room's.
+pub fn Opening.other_side(self, room: Int) -> Int? {
+  if room == @from { @to } else if room == @to { @from } else { none }
+}
+
 pub spec fn Opening.is_safe(self, rooms: Rooms, robot_cm: Int) -> Bool {
   if @access is :door(route) { drives_through(rooms, robot_cm, route, @from, @to) } else { true }
 }

@@ -1,0 +1,111 @@
+// Runs all the stages, and keeps what each one found.
+import graph
+import ./cleanup { is_faithful }
+import ./direction { Direction }
+import ./doors { Opening }
+import ./floor { Floor }
+import ./grid { Grid }
+import ./home { Home }
+import ./islands { Islands }
+import ./names
+import ./passages { Passage }
+import ./point { Frame, Point, center_of }
+import ./rooms { Rooms }
+import ./settings { Settings }
+import ./zones
+
+// `heart` is a roomy cell near the middle. `pins` are places in the home's list of them. A room
+// `is_linked` if doors lead to it from the dock's room.
+pub data Room { cell_count: Int, heart: Int, pins: List<Int>, is_linked: Bool }
+
+// A room's number is its place in `names` and in `details`.
+pub data Plan {
+  scan: Grid,
+  settings: Settings,
+  direction: Direction,
+  degrees: F64,
+  islands: Islands,
+  widths_cm: List<Int>,
+  passages: List<Passage>,
+  rooms: Rooms,
+  names: List<Text>,
+  details: List<Room>,
+  openings: List<Opening>,
+}
+
+pub fn convert(home: Home, settings: Settings) -> Plan {
+  claim is_faithful(home.grid, result.rooms.floor.grid)
+  claim every opening in result.openings { opening.is_safe(result.rooms, settings.robot_cm) }
+  claim result.names.size == result.rooms.count()
+  claim every later in 0..result.names.size {
+    every earlier in 0..later { result.names[earlier] != result.names[later] }
+  }
+
+  // No room takes in a cell that was scanned as unexplored or as a locked wall.
+  claim every at, cell in home.grid.cells {
+    if cell is :unexplored | :locked { result.rooms.of(at) is none }
+  }
+
+  floor = Floor(cleanup.clean(home.grid, settings), home.dock)
+  found_direction = direction.find(floor.grid)
+  degrees = settings.wall_degrees else found_direction.degrees
+  found_islands = islands.find(floor.grid, Frame(degrees), settings.furniture_cm)
+  survey = passages.survey(floor.grid, found_islands, Frame(degrees), settings)
+  divided = zones.divide(floor, survey.passages, settings.smallest_room_m2)
+  found_rooms = Rooms(floor, divided.of)
+  openings = doors.find(found_rooms, settings.robot_cm)
+  Plan {
+    scan: home.grid,
+    settings,
+    direction: found_direction,
+    degrees,
+    islands: found_islands,
+    widths_cm: survey.widths_cm,
+    passages: divided.passages,
+    names: names.for_rooms(found_rooms, home.pins),
+    details: describe(found_rooms, home, survey.widths_cm, openings),
+    rooms: found_rooms,
+    openings,
+  }
+}
+
+fn describe(rooms: Rooms, home: Home, widths_cm: [Int], openings: [Opening]) -> List<Room> {
+  members = rooms.parts.members()
+  pins = names.pins_by_room(rooms, home.pins)
+  linked = linked_rooms(rooms, openings)
+  List.filled_by(rooms.count(), room => Room {
+    cell_count: members[room].size,
+    heart: heart_of(rooms.floor.grid, members[room], widths_cm),
+    pins: pins[room],
+    is_linked: linked.has(room),
+  })
+}
+
+fn linked_rooms(rooms: Rooms, openings: [Opening]) -> Set<Int> {
+  dock = rooms.floor.dock else return Set()
+  start = rooms.of(dock) else panic("the dock is reachable, so it's in a room")
+  graph.reachable([start], room => {
+    openings.filter_map(opening => if opening.is_door() { opening.other_side(room) } else { none })
+  })
+}
+
+fn heart_of(grid: Grid, cells: [Int], widths_cm: [Int]) -> Int {
+  var sum = Point { x: 0.0, y: 0.0 }, widest = 0
+  for cell in cells {
+    sum = sum.plus(center_of(grid.shape, cell))
+    widest = max(widest, widths_cm[cell])
+  }
+
+  middle = sum.times(1.0 / F64(cells.size))
+  roomy = cells.filter(cell => 4 * widths_cm[cell] >= 3 * widest)
+  roomy.min_by(cell => center_of(grid.shape, cell).distance_to(middle))
+    else panic("a room has cells")
+}
+
+pub fn Plan.cleaned(self) -> read Grid { @rooms.floor.grid }
+
+pub fn Plan.area_m2(self, room: Int) -> F64 { @scan.square_meters(@details[room].cell_count) }
+
+pub fn Plan.total_m2(self) -> F64 { @scan.square_meters(@details.sum(room => room.cell_count)) }
+
+pub fn Plan.doors(self) -> List<Opening> { @openings.filter(opening => opening.is_door()) }

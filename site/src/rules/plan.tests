@@ -1,0 +1,87 @@
+import ./grid { Cell }
+import ./helpers { grid_of, two_rooms, with_box }
+import ./names { Pin }
+import ./shape { side_steps }
+
+test "two rooms with a doorway between them" {
+  home = Home { grid: grid_of(two_rooms(8)), dock: 44, pins: [Pin { cell: 84, name: "Den" }] }
+  plan = convert(home, Settings {})
+  expect plan.names == ["Room 1", "Den"]
+  expect plan.details.map(room => room.cell_count) == [408, 400] and plan.total_m2() == 8.08
+  expect plan.doors().map(door => (door.from, door.to, door.width_cm)) == [(0, 1, 80)]
+  expect plan.details.all(room => room.is_linked)
+}
+
+test "a room behind a gap that's too narrow is still a room, but has no door" {
+  plan = convert(Home { grid: grid_of(two_rooms(3)), dock: 84 }, Settings {})
+  expect plan.details.map(room => room.is_linked) == [false, true]
+  expect plan.openings.map(opening => opening.access) == [:too_narrow]
+}
+
+test "a grid with no floor has no rooms, and a single free cell is one" {
+  expect convert(Home { grid: grid_of(["#?"]) }, Settings {}).names == []
+  expect convert(Home { grid: grid_of(["."]) }, Settings { speck_cells: 0 }).names == ["Room 1"]
+}
+
+data Daub { x: u8, y: u8, width: u8, height: u8, cell: Cell }
+
+fn daubed(daubs: [Daub]) -> Grid {
+  var grid = grid_of(two_rooms(7))
+  for daub in daubs {
+    (x, y) = (Int(daub.x) * 7 % 43, Int(daub.y) * 5 % 22)
+    columns = (x, min(x + 1 + Int(daub.width) % 9, 43))
+    grid = with_box(grid, columns, (y, min(y + 1 + Int(daub.height) % 9, 22)), daub.cell)
+  }
+
+  grid
+}
+
+fn flood(grid: Grid, start: Int, is_open: fn(Int) -> Bool) -> List<Int> {
+  found = graph.reachable([start], cell => {
+    side_steps.filter_map(step => grid.shape.neighbor(cell, step)).filter(next => is_open(next))
+  })
+
+  found.keys().sorted()
+}
+
+// This measures in centimeters, and shares nothing with the check that routes are put through.
+fn scrapes(grid: Grid, center: Point, robot_cm: Int) -> Bool {
+  for y in -1..=grid.shape.height {
+    for x in -1..=grid.shape.width {
+      if grid.at(x, y) is :free { continue }
+      nearest = Point {
+        x: center.x.clamp(F64(x), F64(x + 1)),
+        y: center.y.clamp(F64(y), F64(y + 1)),
+      }
+
+      if nearest.distance_to(center) * F64(grid.cell_cm) < F64(robot_cm) / 2.0 - 0.001 {
+        return true
+      }
+    }
+  }
+
+  false
+}
+
+test "any home, with any settings, keeps the rules" (
+  daubs: List<Daub>,
+  chosen: Settings,
+  is_usual: Bool,
+) {
+  settings = if is_usual { Settings {} } else { chosen }
+  plan = convert(Home { grid: daubed(daubs) }, settings)
+  grid = plan.cleaned()
+  dock = plan.rooms.floor.dock else return
+  members = plan.rooms.parts.members()
+  expect members.flatten().sorted() == flood(grid, dock, cell => grid.cells[cell] is :free)
+  for room, cells in members {
+    expect flood(grid, cells[0], cell => plan.rooms.of(cell) == room) == cells
+    expect members.size == 1 or plan.area_m2(room) >= settings.smallest_room_m2
+  }
+
+  for opening in plan.openings {
+    :door(route) = opening.access else continue
+    expect opening.width_cm >= settings.robot_cm
+    expect not route.any(spot => scrapes(grid, spot.point(), opening.width_cm))
+  }
+}
