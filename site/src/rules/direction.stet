@@ -2,7 +2,6 @@
 // Seen from that direction, each wall's cells pile up in a few narrow bands.
 import ./grid { Grid }
 import ./point { Frame, Point, center_of }
-import ./shape { side_steps }
 
 // `scores` says how sharply the cells pile up at each whole degree from -45 to 45. The best is 1.
 pub data Direction { degrees: F64, scores: List<F64> }
@@ -36,9 +35,7 @@ pub fn find(grid: Grid) -> Direction {
 pub fn wall_faces(grid: Grid) -> List<Int> {
   var faces = List<Int>()
   for at, cell in grid.cells {
-    if not cell.is_obstacle() { continue }
-    (x, y) = (grid.shape.column(at), grid.shape.row(at))
-    if side_steps.any(step => grid.at(x + step.dx, y + step.dy) is :free) { faces.push(at) }
+    if cell.is_obstacle() and grid.free_sides(at) > 0 { faces.push(at) }
   }
 
   faces

@@ -1,5 +1,5 @@
 // What the robot knows about each square of a home.
-import ./shape { Shape }
+import ./shape { Shape, side_steps }
 
 // A locked cell is a wall that an engineer has vouched for.
 pub type Cell = free | blocked | unexplored | locked
@@ -15,6 +15,12 @@ pub fn Cell.is_obstacle(self) -> Bool { self is :blocked | :locked }
 // Whatever lies beyond the edge is unexplored.
 pub fn Grid.at(self, x: Int, y: Int) -> Cell {
   if @shape.cell_at(x, y) is some(cell) { @cells[cell] } else { :unexplored }
+}
+
+// How many of a cell's four sides face the floor.
+pub fn Grid.free_sides(self, cell: Int) -> Int {
+  (x, y) = (@shape.column(cell), @shape.row(cell))
+  side_steps.count(step => @at(x + step.dx, y + step.dy) is :free)
 }
 
 pub fn Grid.square_meters(self, cell_count: Int) -> F64 {

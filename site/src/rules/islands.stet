@@ -22,7 +22,7 @@ pub data Islands { all: List<Island>, labels: List<Int?> }
 
 // Something this long and this thin is a piece of wall that has come adrift.
 const least_partition_length_cm = 100
-const most_partition_depth_cm = 20
+const most_partition_thickness_cm = 20
 
 pub fn find(grid: Grid, frame: Frame, furniture_cm: Int) -> Islands {
   lumps = regions.of_cells(grid.shape, :by_corners_too, at => grid.cells[at] is not :free)
@@ -43,7 +43,7 @@ fn judge(grid: Grid, frame: Frame, cells: [Int], furniture_cm: Int) -> Island {
     :too_long
   } else if cells.all(at => grid.cells[at] is :unexplored) {
     :blind_spot
-  } else if length_cm >= least_partition_length_cm and depth_cm <= most_partition_depth_cm {
+  } else if length_cm >= least_partition_length_cm and is_thin(grid, cells) {
     :partition
   } else {
     :furniture
@@ -51,6 +51,12 @@ fn judge(grid: Grid, frame: Frame, cells: [Int], furniture_cm: Int) -> Island {
 
   box = [low, Point { x: high.x, y: low.y }, high, Point { x: low.x, y: high.y }]
   Island { kind, length_cm, depth_cm, corners: box.map(corner => frame.to_grid(corner)) }
+}
+
+// A strip's thickness is about twice its area over its perimeter, even if it turns a corner.
+fn is_thin(grid: Grid, cells: [Int]) -> Bool {
+  perimeter = cells.sum(cell => grid.free_sides(cell))
+  2 * cells.size * grid.cell_cm <= most_partition_thickness_cm * perimeter
 }
 
 fn bounds(grid: Grid, frame: Frame, cells: [Int]) -> (Point, Point) {

@@ -1,5 +1,5 @@
 import ./blueprint { Blueprint }
-import ./helpers { grid_of }
+import ./helpers { grid_of, with_box }
 
 test "each kind of island is told apart" {
   grid = grid_of([
@@ -35,4 +35,11 @@ test "furniture is measured along the walls, and not along the grid" {
 
   sofa = find(drawing.scan(), Frame(30.0), 220).all[1]
   expect 200 <= sofa.length_cm <= 205 and 80 <= sofa.depth_cm <= 85
+}
+
+test "a corner of wall between two doorways isn't furniture, though a solid box of its size is" {
+  room = grid_of(List.filled(16, ".".repeat(16)))
+  box = with_box(room, (2, 14), (2, 14), :blocked)
+  expect find(box, Frame(0.0), 220).all[0].kind is :furniture
+  expect find(with_box(box, (4, 14), (2, 12), :free), Frame(0.0), 220).all[0].kind is :partition
 }

@@ -1,0 +1,32 @@
+import ./plan { Plan, convert }
+import ./settings { Settings }
+
+fn shut_off(plan: Plan) -> List<Text> {
+  List
+    .filled_by(plan.names.size, n => n)
+    .filter(n => not plan.details[n].is_linked)
+    .map(n => plan.names[n])
+}
+
+test "the flat's rooms are all found, and its closet opens only to a smaller robot" {
+  home = Sample.flat.home()
+  plan = convert(home, Settings {})
+  expect plan.names.sorted() == home.pins.map(pin => pin.name).sorted()
+  expect shut_off(plan) == ["Closet"] and plan.doors().size == 7
+  expect shut_off(convert(home, Settings { robot_cm: 22 })) == []
+}
+
+test "the lounge is in two until its sofa counts as furniture" {
+  home = Sample.lounge.home()
+  expect convert(home, Settings {}).names.sorted() == ["Bathroom", "Bedroom", "Lounge", "Room 1"]
+  expect convert(home, Settings { furniture_cm: 270 }).names.sorted()
+    == ["Bathroom", "Bedroom", "Lounge"]
+}
+
+test "the kitchen is swallowed until its arch counts as a doorway" {
+  home = Sample.cottage.home()
+  plan = convert(home, Settings {})
+  expect plan.names.sorted() == ["Kitchen + Dining room", "Laundry", "Parlor"]
+  expect shut_off(plan) == ["Laundry"]
+  expect convert(home, Settings { doorway_cm: 140 }).names.size == 4
+}
