@@ -23,11 +23,14 @@ pub fn find(grid: Grid) -> Direction {
   best = scores.max() else panic("there are 91 scores")
   rough = (scores.find(best) else panic("the best score is one of them")) - 45
   tenths = List.filled_by(19, i => rough * 10 + i - 9)
-  fine = tenths.max_by(tenth => sharpness(points, F64(tenth) / 10.0, reach))
-    else panic("there are 19 angles")
+
+  // Short walls look equally sharp over a range of angles, and then the roundest is likeliest.
+  fine = tenths.max_by(
+    tenth => (sharpness(points, F64(tenth) / 10.0, reach), -(tenth - rough * 10).abs())
+  ) else panic("there are 19 angles")
   Direction {
     degrees: F64((fine + 450).floor_mod(900) - 450) / 10.0,
-    scores: scores.map(score => score / best),
+    scores: scores.map(score => F64(score) / F64(best)),
   }
 }
 
@@ -42,7 +45,7 @@ pub fn wall_faces(grid: Grid) -> List<Int> {
 }
 
 // No point is further than `reach` from the origin.
-fn sharpness(points: [Point], degrees: F64, reach: Int) -> F64 {
+fn sharpness(points: [Point], degrees: F64, reach: Int) -> Int {
   frame = Frame(degrees)
   pile_up(points, frame.along, reach) + pile_up(points, frame.across, reach)
 }
@@ -52,7 +55,7 @@ const slices_per_band = 8
 
 // Slides a band that's two cells wide along the axis, and adds up the squares of how many points it
 // holds. Fixed bands would favor the grid's own axes, where cells line up by themselves.
-fn pile_up(points: [Point], axis: Point, reach: Int) -> F64 {
+fn pile_up(points: [Point], axis: Point, reach: Int) -> Int {
   var slices = List.filled(2 * reach * slices_per_cell + slices_per_band, 0)
   for point in points {
     slices[((point.dot(axis) + F64(reach)) * F64(slices_per_cell)).to_int_clamped()] += 1
@@ -65,5 +68,5 @@ fn pile_up(points: [Point], axis: Point, reach: Int) -> F64 {
     total += in_band * in_band
   }
 
-  F64(total)
+  total
 }

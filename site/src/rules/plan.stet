@@ -8,6 +8,7 @@ import ./grid { Grid }
 import ./home { Home }
 import ./islands { Islands }
 import ./names
+import ./outlines { Outline }
 import ./passages { Passage }
 import ./point { Frame, Point, center_of }
 import ./rooms { Rooms }
@@ -18,7 +19,7 @@ import ./zones
 // `is_linked` if doors lead to it from the dock's room.
 pub data Room { cell_count: Int, heart: Int, pins: List<Int>, is_linked: Bool }
 
-// A room's number is its place in `names` and in `details`.
+// A room's number is its place in `names`, `details` and `outlines`.
 pub data Plan {
   scan: Grid,
   settings: Settings,
@@ -31,6 +32,7 @@ pub data Plan {
   names: List<Text>,
   details: List<Room>,
   openings: List<Opening>,
+  outlines: List<Outline>,
 }
 
 pub fn convert(home: Home, settings: Settings) -> Plan {
@@ -64,6 +66,7 @@ pub fn convert(home: Home, settings: Settings) -> Plan {
     passages: divided.passages,
     names: names.for_rooms(found_rooms, home.pins),
     details: describe(found_rooms, home, survey.widths_cm, openings),
+    outlines: outlines.of(found_rooms, found_islands, Frame(degrees), settings.tolerance_cm),
     rooms: found_rooms,
     openings,
   }

@@ -1,0 +1,57 @@
+import ./blueprint { Blueprint }
+import ./helpers { grid_of, two_rooms, with_box }
+import ./home { Home }
+import ./plan { convert }
+import ./point { center_of }
+import ./samples { Sample }
+import ./settings { Settings }
+import ./trace { area_inside }
+
+fn points(ring: [Corner]) -> List<(F64, F64)> { ring.map(corner => (corner.at.x, corner.at.y)) }
+
+test "a noisy, tilted L gets its six corners, each within a cell and a half of the truth" {
+  degrees = each(-31.0, 0.0, 17.0)
+  drawing = Blueprint {
+    width: 500.0,
+    height: 400.0,
+    degrees,
+    floors: [:box(0.0, 0.0, 250.0, 400.0), :box(0.0, 150.0, 500.0, 400.0)],
+    furniture: [:box(80.0, 200.0, 200.0, 280.0)],
+  }
+
+  plan = convert(Home { grid: drawing.scan() }, Settings {})
+  [ring] = plan.outlines[0].rings else panic("furniture makes no hole")
+  expect ring.size == 6 and ring.all(corner => corner.beyond is :wall)
+  for (x, y) in [
+    (0.0, 0.0), (250.0, 0.0), (250.0, 150.0), (500.0, 150.0), (500.0, 400.0), (0.0, 400.0),
+  ] {
+    truth =
+      center_of(plan.scan.shape, drawing.cell_at(Point { x, y }) else panic("it's on the grid"))
+    expect ring.any(corner => corner.at.distance_to(truth) < 1.5)
+  }
+}
+
+test "a wall is broken by its doorway" {
+  plan = convert(Home { grid: grid_of(two_rooms(8)) }, Settings {})
+  ends = plan.outlines[1].stretches(:room(0)).map(line => line.map(at => (at.x, at.y)))
+  expect ends == [[(22.0, 14.0), (22.0, 6.0)]]
+  expect plan.outlines[1].stretches(:wall).size == 1
+}
+
+test "a locked wall that stands in a room is a hole in its outline, however small it is" {
+  grid = with_box(grid_of(List.filled(30, ".".repeat(30))), (4, 5), (4, 5), :locked)
+  plan = convert(Home { grid }, Settings { tolerance_cm: 25 })
+  expect plan.outlines[0].rings.size == 2
+  expect points(plan.outlines[0].rings[1]).sorted()
+    == [(4.0, 4.0), (4.0, 5.0), (5.0, 4.0), (5.0, 5.0)]
+}
+
+test "straightening changes the area inside a sample's outlines by less than a twentieth" {
+  home = each(Sample.flat, Sample.lounge, Sample.cottage).home()
+  exact = convert(home, Settings { tolerance_cm: 0 }).outlines
+  for room, outline in convert(home, Settings {}).outlines {
+    ratio = area_inside(outline.rings[0].map(it => it.at))
+      / area_inside(exact[room].rings[0].map(it => it.at))
+    expect ratio.is_near(1.0, 0.05)
+  }
+}

@@ -1,0 +1,174 @@
+// Turns a ragged ring of cell edges into a few straight sides, which run with the home's walls
+// wherever they can. All lengths are in cells.
+import ./point { Frame, Point }
+import ./trace { Beyond, Edge, area_inside }
+
+// `beyond` is what lies past the side that runs from this corner to the next.
+pub data Corner { at: Point, beyond: Beyond }
+
+type Course = along | across | slanted
+
+// A line through `anchor` that stands for the part of the ring from `start` to `end`.
+data Side { start: Point, end: Point, course: Course, anchor: Point, beyond: Beyond, weight: F64 }
+
+// A ring that would lose its shape, such as one that's smaller than the tolerance, is left as it
+// is.
+pub fn straighten(edges: [Edge], frame: Frame, tolerance: F64) -> List<Corner> {
+  exact = exact_corners(edges)
+  if tolerance == 0.0 { return exact }
+  turned = edges.map(edge => Edge {
+    ..edge,
+    start: frame.from_grid(edge.start),
+    end: frame.from_grid(edge.end),
+  })
+
+  var sides = List<Side>()
+  for run in runs_of(turned, tolerance) { split(run, tolerance, edit sides) }
+  corners = join(tidy(sides, tolerance), tolerance)
+    .map(corner => Corner { ..corner, at: frame.to_grid(corner.at) })
+  ratio = area_inside(corners.map(it => it.at)) / area_inside(exact.map(it => it.at))
+  if 0.8 <= ratio <= 1.25 { corners } else { exact }
+}
+
+fn exact_corners(edges: [Edge]) -> List<Corner> {
+  var corners = List<Corner>()
+  for index, edge in edges {
+    before = edges[(index + edges.size - 1) % edges.size]
+    goes_on =
+      before.beyond == edge.beyond and before.end.minus(before.start) == edge.end.minus(edge.start)
+    if not goes_on { corners.push(Corner { at: edge.start, beyond: edge.beyond }) }
+  }
+
+  corners
+}
+
+// Breaks the ring wherever what's beyond it changes, and at its top left corner if nothing does.
+fn runs_of(take edges: List<Edge>, tolerance: F64) -> List<List<Edge>> {
+  edges.rotate_left(edges.find_min_by(edge => edge.start.x + edge.start.y) else 0)
+  var patched = List<Edge>()
+  for run in edges.chunks_by(edge => edge.beyond) {
+    is_blemish = run[0].beyond is :unexplored and F64(run.size) <= 2.0 * tolerance
+    for edge in run {
+      patched.push(if is_blemish { Edge { ..edge, beyond: :wall } } else { edge })
+    }
+  }
+
+  patched.rotate_left(
+    patched.find_where(edge => edge.beyond != patched[patched.size - 1].beyond) else 0
+  )
+  patched.chunks_by(edge => edge.beyond).map(run => run.list())
+}
+
+// This is Douglas and Peucker's way: split at the furthest point, until none strays too far.
+fn split(run: [Edge], tolerance: F64, edit sides: List<Side>) {
+  var waiting: List<(Int, Int)> = [(0, run.size)]
+  while waiting.pop() is some((from, to)) {
+    part = run[from..to]
+    (start, end) = (part[0].start, part[part.size - 1].end)
+    furthest = part.find_max_by(edge => edge.start.distance_to_segment(start, end)) else 0
+    if furthest == 0 or part[furthest].start.distance_to_segment(start, end) <= tolerance {
+      sides.push(fit(part, tolerance))
+    } else {
+      waiting.extend([(from + furthest, to), (from, from + furthest)])
+    }
+  }
+}
+
+// The median takes no notice of a speck that's stuck to a wall.
+fn fit(part: [Edge], tolerance: F64) -> Side {
+  (start, end) = (part[0].start, part[part.size - 1].end)
+  (dx, dy) = ((end.x - start.x).abs(), (end.y - start.y).abs())
+  course: Course = if min(dx, dy) > 1.75 * tolerance {
+    :slanted
+  } else if dx >= dy {
+    :along
+  } else {
+    :across
+  }
+
+  middles = part.map(edge => edge.start.halfway_to(edge.end))
+  median = Point {
+    x: middles.map(it => it.x).sorted()[part.size / 2],
+    y: middles.map(it => it.y).sorted()[part.size / 2],
+  }
+
+  anchor = if course is :slanted { start } else { median }
+  Side { start, end, course, anchor, beyond: part[0].beyond, weight: F64(part.size) }
+}
+
+// Drops the sides that only chip a corner, and merges those that are nearly in line.
+fn tidy(sides: [Side], tolerance: F64) -> List<Side> {
+  var kept = List<Side>()
+  for side in sides {
+    if side.is_chip(tolerance) { continue }
+    if edit kept.last() is some(last) and last.is_in_line_with(side, tolerance) {
+      last.absorb(side)
+    } else {
+      kept.push(side)
+    }
+  }
+
+  // The ring may have been opened partway along a side.
+  if kept.size > 1 and kept[kept.size - 1].is_in_line_with(kept[0], tolerance) {
+    first = kept.remove(0)
+    kept[kept.size - 1].absorb(first)
+  }
+
+  kept
+}
+
+fn Side.is_chip(self, tolerance: F64) -> Bool {
+  shortest = tolerance * if @course is :slanted { 4.0 } else { 2.0 }
+  @beyond is not :room(_) and @start.distance_to(@end) < shortest
+}
+
+fn Side.heading(self) -> Point {
+  span = @end.minus(@start)
+  match @course {
+    :along => Point { x: 1.0.copysign(span.x), y: 0.0 }
+    :across => Point { x: 0.0, y: 1.0.copysign(span.y) }
+    :slanted => span.times(1.0 / @start.distance_to(@end))
+  }
+}
+
+fn Side.is_in_line_with(self, next: Side, tolerance: F64) -> Bool {
+  @course is not :slanted
+    and @beyond == next.beyond
+    and @heading() == next.heading()
+    and next.anchor.minus(@anchor).cross(@heading()).abs() <= tolerance
+}
+
+fn Side.absorb(edit self, next: Side) {
+  @weight += next.weight
+  @anchor = @anchor.plus(next.anchor.minus(@anchor).times(next.weight / @weight))
+  @end = next.end
+}
+
+fn Side.nearest_to(self, point: Point) -> Point {
+  @anchor.plus(@heading().times(point.minus(@anchor).dot(@heading())))
+}
+
+// Two sides meet where their lines cross. If that's nowhere near, a short step links them.
+fn join(sides: [Side], tolerance: F64) -> List<Corner> {
+  var corners = List<Corner>()
+  for index, side in sides {
+    before = sides[(index + sides.size - 1) % sides.size]
+    joint = before.end.halfway_to(side.start)
+    if crossing(before, side) is some(at) and at.distance_to(joint) <= 3.0 * tolerance {
+      corners.push(Corner { at, beyond: side.beyond })
+      continue
+    }
+
+    step = if before.beyond is :room(_) { side.beyond } else { before.beyond }
+    corners.push(Corner { at: before.nearest_to(joint), beyond: step })
+    corners.push(Corner { at: side.nearest_to(joint), beyond: side.beyond })
+  }
+
+  corners
+}
+
+fn crossing(a: Side, b: Side) -> Point? {
+  turn = a.heading().cross(b.heading())
+  if turn.abs() < 0.05 { return none }
+  a.anchor.plus(a.heading().times(b.anchor.minus(a.anchor).cross(b.heading()) / turn))
+}
