@@ -10,7 +10,7 @@ pub data Direction { degrees: F64, scores: List<F64> }
 const most_points = 6000
 
 pub fn find(grid: Grid) -> Direction {
-  faces = wall_faces(grid)
+  faces = List.filled_by(grid.cells.size, cell => cell).filter(cell => grid.is_wall_face(cell))
   if faces.is_empty() {
     return Direction { degrees: 0.0, scores: List.filled(91, 0.0) }
   }
@@ -32,16 +32,6 @@ pub fn find(grid: Grid) -> Direction {
     degrees: F64((fine + 450).floor_mod(900) - 450) / 10.0,
     scores: scores.map(score => F64(score) / F64(best)),
   }
-}
-
-// The obstacles that the robot could have seen from the floor.
-pub fn wall_faces(grid: Grid) -> List<Int> {
-  var faces = List<Int>()
-  for at, cell in grid.cells {
-    if cell.is_obstacle() and grid.free_sides(at) > 0 { faces.push(at) }
-  }
-
-  faces
 }
 
 // No point is further than `reach` from the origin.

@@ -23,6 +23,11 @@ pub fn Grid.free_sides(self, cell: Int) -> Int {
   side_steps.count(step => @at(x + step.dx, y + step.dy) is :free)
 }
 
+// Whether the cell is an obstacle that the robot could have seen from the floor.
+pub fn Grid.is_wall_face(self, cell: Int) -> Bool {
+  @cells[cell].is_obstacle() and @free_sides(cell) > 0
+}
+
 pub fn Grid.square_meters(self, cell_count: Int) -> F64 {
   F64(cell_count * @cell_cm * @cell_cm) / 10_000.0
 }

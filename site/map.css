@@ -1,0 +1,49 @@
+/* The map is dark whatever the rest of the page is, so that each color has one meaning. */
+
+:root { --map-unexplored: #0d1624; --map-ink: #eef3fa }
+
+/* Each of these sets the color of a kind of thing, for the map and for its legend. */
+.paint-unexplored { --paint: var(--map-unexplored) }
+.paint-free { --paint: #2a3d59 }
+.paint-blocked { --paint: #d5deeb }
+.paint-locked { --paint: #b48cff }
+.paint-swept, .paint-no-door { --paint: #ff5c7a }
+.paint-sealed, .paint-furniture { --paint: #35d69b }
+.paint-forgotten, .paint-too_long { --paint: #ffb224 }
+.paint-face, .paint-blind_spot { --paint: #5fd4ff }
+.paint-partition { --paint: #ff8a5c }
+.paint-cut { --paint: #ff4d8d }
+.paint-too_wide, .paint-no_widening, .paint-way_round, .paint-small_side { --paint: var(--map-ink) }
+
+.map-frame { position: relative; flex: 1; min-height: 0; container-type: size }
+.map { display: block; width: 100%; height: 100%; user-select: none }
+.map text { dominant-baseline: central; text-anchor: middle; pointer-events: none }
+
+.cells { shape-rendering: crispEdges }
+.cells path { fill: var(--paint) }
+.cells.dim { opacity: 0.28 }
+.cells .band { fill: oklch(calc(0.34 + var(--band) * 0.058) 0.11 calc(285 - var(--band) * 19)) }
+.cells .furnishing { fill: var(--map-unexplored); opacity: 0.5 }
+
+.guides, .box, .passage, .wall-face, .frontier { fill: none }
+.guides path, .box, .passage, .wall-face, .frontier { vector-effect: non-scaling-stroke }
+.guides { stroke: #ffb224; stroke-opacity: 0.45 }
+.box { stroke: var(--paint); stroke-dasharray: 4 3 }
+.passage { stroke: var(--paint); stroke-width: 1.5; stroke-dasharray: 4 4 }
+.passage.paint-cut { stroke-width: 4; stroke-dasharray: none }
+
+.walls { fill: none; stroke: var(--map-ink); stroke-miterlimit: 2 }
+.wall-face { stroke: var(--map-ink) }
+.frontier { stroke: var(--map-ink); stroke-width: 1.5; stroke-dasharray: 3 4 }
+.room { fill: oklch(0.55 0.1 var(--hue)); fill-rule: evenodd }
+
+.room-label { fill: white; stroke: #0d162466; stroke-width: 3; stroke-linejoin: round; paint-order: stroke }
+.room-label .name { font-size: 17px; font-weight: 650 }
+.room-label .area { font-size: 14px }
+
+.tag { fill: var(--map-ink); font-size: 16px; font-weight: 600 }
+.tag rect { fill: var(--map-unexplored); fill-opacity: 0.85 }
+.tag.no-door rect, .tag.is-cut rect { fill: #c81e4e; fill-opacity: 1 }
+
+.robot { fill: white; stroke: var(--map-unexplored); stroke-width: 0.12 }
+.robot .turret { fill: #1f7a8c; stroke: none }

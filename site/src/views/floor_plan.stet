@@ -1,0 +1,75 @@
+// The last stage's overlay, which is the finished plan.
+import ../rules/doors { Opening }
+import ../rules/plan { Plan }
+import ../rules/point { center_of }
+import ../rules/svg_path
+import ./marks { Cells, Tag, letter_size }
+
+const wall_cm = 13.0
+
+// A named room keeps its color while the rooms round it change.
+pub fn hue_of(plan: Plan, room: Int) -> Int {
+  index =
+    plan.details[room].pins.first() else (9 + plan.details[..room].count(it => it.pins.is_empty()))
+  (200 + index * 137) % 360
+}
+
+pub view FloorPlan(plan: Plan) {
+  <Cells grid={plan.cleaned()} is_dim={true}/>
+
+  // Walls go under the floors, so that only the outer half of each line shows.
+  <g class="walls" stroke-width={2.0 * wall_cm / F64(plan.scan.cell_cm)}>
+    for room, outline in plan.outlines key room {
+      <path d={svg_path.lines(outline.stretches(:wall))}/>
+    }
+  </g>
+  for room, outline in plan.outlines key room {
+    <path
+      class="room"
+      style.--hue="{hue_of(plan, room)}"
+      d={outline.rings.map(ring => svg_path.polygon(ring.map(corner => corner.at))).join("")}
+    />
+    <path class="wall-face" d={svg_path.lines(outline.stretches(:wall))}/>
+    <path class="frontier" d={svg_path.lines(outline.stretches(:unexplored))}/>
+  }
+  <Contents plan={plan}/>
+  for index, opening in plan.openings key index { <OpeningMark plan={plan} opening={opening}/> }
+  for room in 0..plan.names.size { <RoomLabel plan={plan} room={room}/> }
+}
+
+// What an outline may take in or smooth over is drawn on top of it, cell by cell.
+view Contents(plan: Plan) {
+  grid = plan.cleaned()
+
+  <g class="cells">
+    <path
+      class="furnishing"
+      d={svg_path.cells(
+        grid.shape,
+        at => grid.cells[at] is not :free and not plan.islands.is_wall(at),
+      )}
+    />
+    <path class="paint-locked" d={svg_path.cells(grid.shape, at => grid.cells[at] is :locked)}/>
+  </g>
+}
+
+view OpeningMark(plan: Plan, opening: Opening) {
+  <Tag
+    class={if opening.is_door() { "door" } else { "no-door" }}
+    at={opening.middle}
+    shape={plan.scan.shape}
+    text={if opening.is_door() { "{opening.width_cm}" } else { "× {opening.width_cm}" }}
+  />
+}
+
+view RoomLabel(plan: Plan, room: Int) {
+  at = center_of(plan.scan.shape, plan.details[room].heart)
+
+  <g
+    class="room-label"
+    transform="translate({at.x} {at.y}) scale({letter_size(plan.scan.shape) / 16.0})"
+  >
+    <text class="name" y="-8">{plan.names[room]}</text>
+    <text class="area" y="11">"{plan.area_m2(room).to_fixed(1)} m²"</text>
+  </g>
+}
