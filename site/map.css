@@ -7,13 +7,19 @@
 .paint-free { --paint: #2a3d59 }
 .paint-blocked { --paint: #d5deeb }
 .paint-locked { --paint: #b48cff }
-.paint-swept, .paint-no-door { --paint: #ff5c7a }
+.paint-no-door { --paint: #c81e4e }
+.paint-swept { --paint: #ff5c7a }
 .paint-sealed, .paint-furniture { --paint: #35d69b }
 .paint-forgotten, .paint-too_long { --paint: #ffb224 }
 .paint-face, .paint-blind_spot { --paint: #5fd4ff }
 .paint-partition { --paint: #ff8a5c }
 .paint-cut { --paint: #ff4d8d }
-.paint-too_wide, .paint-no_widening, .paint-way_round, .paint-small_side { --paint: var(--map-ink) }
+.paint-too_wide { --paint: var(--map-ink) }
+.paint-no_widening { --paint: #ffd84d }
+.paint-way_round { --paint: #ff9f5c }
+.paint-small_side { --paint: #d3b3ff }
+.paint-door { --paint: var(--map-unexplored) }
+.band { --paint: oklch(calc(0.34 + var(--band) * 0.058) 0.11 calc(285 - var(--band) * 19)) }
 
 .map-frame { position: relative; flex: 1; min-height: 0; container-type: size }
 .map { display: block; width: 100%; height: 100%; user-select: none }
@@ -22,20 +28,19 @@
 .cells { shape-rendering: crispEdges }
 .cells path { fill: var(--paint) }
 .cells.dim { opacity: 0.28 }
-.cells .band { fill: oklch(calc(0.34 + var(--band) * 0.058) 0.11 calc(285 - var(--band) * 19)) }
 .cells .furnishing { fill: var(--map-unexplored); opacity: 0.5 }
 
 .guides, .box, .passage, .wall-face, .frontier { fill: none }
 .guides path, .box, .passage, .wall-face, .frontier { vector-effect: non-scaling-stroke }
 .guides { stroke: #ffb224; stroke-opacity: 0.45 }
 .box { stroke: var(--paint); stroke-dasharray: 4 3 }
-.passage { stroke: var(--paint); stroke-width: 1.5; stroke-dasharray: 4 4 }
+.passage { stroke: var(--paint); stroke-width: 2; stroke-dasharray: 4 4 }
 .passage.paint-cut { stroke-width: 4; stroke-dasharray: none }
 
 .walls { fill: none; stroke: var(--map-ink); stroke-miterlimit: 2 }
 .wall-face { stroke: var(--map-ink) }
 .frontier { stroke: var(--map-ink); stroke-width: 1.5; stroke-dasharray: 3 4 }
-.room { fill: oklch(0.55 0.1 var(--hue)); fill-rule: evenodd }
+.room { fill-rule: evenodd }
 
 .room-label { fill: white; stroke: #0d162466; stroke-width: 3; stroke-linejoin: round; paint-order: stroke }
 .room-label .name { font-size: 17px; font-weight: 650 }

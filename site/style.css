@@ -56,3 +56,35 @@ main { display: grid; grid-template: minmax(0, 1fr) / 17.5rem minmax(0, 1fr) 21r
 }
 
 [aria-selected="true"] .stage-number { background: var(--primary); color: var(--primary-foreground) }
+
+/* The stage's panel */
+
+.side hgroup { display: grid; gap: 0.3rem }
+.side hgroup p { font-size: 0.93rem }
+
+.knob { display: grid; grid-template-columns: 1fr auto; gap: 0.1rem 0.5rem }
+.knob output { color: var(--primary-text); font-weight: 600; font-variant-numeric: tabular-nums }
+.knob input, .knob small { grid-column: span 2; width: 100%; margin: 0 }
+
+.scale { display: grid; gap: 0.2rem; margin: 0 }
+.ticks { display: flex; justify-content: space-between; color: var(--muted-foreground); font-size: 0.8rem }
+.bands { display: flex; height: 0.7rem; border-radius: 4px; overflow: hidden }
+.bands span { flex: 1; background: var(--paint) }
+
+.angle-chart { width: 100%; border-radius: 6px; background: var(--map-unexplored) }
+.angle-chart path { vector-effect: non-scaling-stroke; stroke-width: 1.5 }
+.angle-chart .curve { fill: #5fd4ff33; stroke: #5fd4ff }
+.angle-chart .chosen { stroke: #ffb224 }
+
+.legend { display: grid; gap: 0.35rem; margin: 0; padding: 0.9rem 0 0; border-top: 1px solid var(--border) }
+.legend li { display: grid; grid-template-columns: auto 1fr auto; gap: 0.5rem; align-items: center; margin: 0 }
+
+.swatch {
+  display: inline-block;
+  flex: none;
+  width: 0.85rem;
+  height: 0.85rem;
+  border-radius: 3px;
+  background: var(--paint);
+  box-shadow: inset 0 0 0 1px #7d8aa066;
+}

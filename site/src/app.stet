@@ -1,8 +1,9 @@
 import icons { Icon }
 import widgets/tabs
-import ./rules/stage { Stage, purpose }
+import ./rules/stage { Stage }
 import ./viewing
 import ./views/map { MapArea }
+import ./views/stage_panel { StagePanel }
 import ./workspace
 
 view Page() {
@@ -12,10 +13,7 @@ view Page() {
     </header>
     <StageTabs/>
     <main>
-      <tabs.Panel id="stages" class="side">
-        <h2>{viewing.stage.title}</h2>
-        <p class="muted">{purpose(viewing.stage)}</p>
-      </tabs.Panel>
+      <StagePanel/>
       <section class="bench" aria-label="Workbench"><MapArea/></section>
       <aside class="side" aria-label="Results"></aside>
     </main>

@@ -74,11 +74,13 @@ fn split(run: [Edge], tolerance: F64, edit sides: List<Side>) {
   }
 }
 
-// The median takes no notice of a speck that's stuck to a wall.
+// A part's ends may curl round a corner or a speck, so its course is judged by its middle three
+// fifths, and its place by the median.
 fn fit(part: [Edge], tolerance: F64) -> Side {
   (start, end) = (part[0].start, part[part.size - 1].end)
-  (dx, dy) = ((end.x - start.x).abs(), (end.y - start.y).abs())
-  course: Course = if min(dx, dy) > 1.75 * tolerance {
+  span = part[part.size - 1 - part.size / 5].end.minus(part[part.size / 5].start)
+  (dx, dy) = (span.x.abs(), span.y.abs())
+  course: Course = if min(dx, dy) > 1.25 * tolerance {
     :slanted
   } else if dx >= dy {
     :along

@@ -7,11 +7,16 @@ import ./marks { Cells, Tag, letter_size }
 
 const wall_cm = 13.0
 
-// A named room keeps its color while the rooms round it change.
-pub fn hue_of(plan: Plan, room: Int) -> Int {
-  index =
-    plan.details[room].pins.first() else (9 + plan.details[..room].count(it => it.pins.is_empty()))
-  (200 + index * 137) % 360
+const colors: List<Literal> = [
+  "#3f7fc4", "#c9764a", "#8a6cc8", "#5b7189", "#c2587c", "#2a9aa6", "#4c9a63", "#b98d35",
+  "#6572d0", "#b95f55", "#a05fb0", "#778f45",
+]
+
+// A named room keeps its color while the rooms round it change. The others count down from the end.
+pub fn color_of(plan: Plan, room: Int) -> Literal {
+  unnamed_before = plan.details[..room].count(it => it.pins.is_empty())
+  index = plan.details[room].pins.first() else (-1 - unnamed_before)
+  colors[index.floor_mod(colors.size)]
 }
 
 pub view FloorPlan(plan: Plan) {
@@ -26,7 +31,7 @@ pub view FloorPlan(plan: Plan) {
   for room, outline in plan.outlines key room {
     <path
       class="room"
-      style.--hue="{hue_of(plan, room)}"
+      fill={color_of(plan, room)}
       d={outline.rings.map(ring => svg_path.polygon(ring.map(corner => corner.at))).join("")}
     />
     <path class="wall-face" d={svg_path.lines(outline.stretches(:wall))}/>

@@ -1,0 +1,71 @@
+// The sliders that adjust the settings.
+import ./plan { Plan }
+import ./settings { Settings }
+import ./stage { Stage }
+
+pub table Knob | stage: Stage | label: Str          | least: F64 | most: F64 | step: F64 {
+  speck        | :speckles    | "Largest speck"     | 0.0        | 30.0      | 1.0
+  crack        | :speckles    | "Widest crack"      | 0.0        | 15.0      | 1.0
+  angle        | :direction   | "Wall angle"        | -45.0      | 45.0      | 0.1
+  furniture    | :furniture   | "Longest furniture" | 0.0        | 400.0     | 5.0
+  doorway      | :passages    | "Widest doorway"    | 0.0        | 250.0     | 5.0
+  widening     | :passages    | "Least widening"    | 0.0        | 150.0     | 5.0
+  smallest     | :passages    | "Smallest room"     | 0.0        | 6.0       | 0.1
+  robot        | :rooms       | "Robot width"       | 20.0       | 100.0     | 1.0
+  tolerance    | :rooms       | "Straightening"     | 0.0        | 25.0      | 1.0
+}
+
+pub table hint(knob: Knob) -> Str {
+  :speck     => "Too high, and chair legs go with the dust."
+  :crack     => "Floor that's this narrow between two obstacles becomes wall."
+  :angle     => "Drag this to overrule the angle that was found."
+  :furniture => "An island that's longer than this counts as a wall."
+  :doorway   => "A wider passage is left open."
+  :widening  => "How much wider the floor has to get on both sides of a cut."
+  :smallest  => "A smaller piece joins its neighbor."
+  :robot     => "An opening is a door only if this fits through."
+  :tolerance => "How far a wall may wander and still be drawn as one line."
+}
+
+pub fn Knob.value(self, plan: Plan) -> F64 {
+  settings = plan.settings
+  match self {
+    :speck => F64(settings.speck_cells)
+    :crack => F64(settings.crack_cm)
+    :angle => plan.degrees
+    :furniture => F64(settings.furniture_cm)
+    :doorway => F64(settings.doorway_cm)
+    :widening => F64(settings.widening_percent)
+    :smallest => settings.smallest_room_m2
+    :robot => F64(settings.robot_cm)
+    :tolerance => F64(settings.tolerance_cm)
+  }
+}
+
+pub fn Knob.reading(self, plan: Plan) -> Text {
+  value = @value(plan)
+  match self {
+    :speck => value.to_int_clamped().with_noun("cell", "cells")
+    :angle => "{value.to_fixed(1)}°"
+    :widening => "{value}%"
+    :smallest => "{value.to_fixed(1)} m²"
+    else => "{value} cm"
+  }
+}
+
+pub fn Knob.turn(self, edit settings: Settings, to: F64) {
+  if to.is_nan() { return }
+  value = to.clamp(@least, @most).round_to(1)
+  whole = value.round().to_int_clamped()
+  match self {
+    :speck => settings.speck_cells = whole
+    :crack => settings.crack_cm = whole
+    :angle => settings.wall_degrees = value
+    :furniture => settings.furniture_cm = whole
+    :doorway => settings.doorway_cm = whole
+    :widening => settings.widening_percent = whole
+    :smallest => settings.smallest_room_m2 = value
+    :robot => settings.robot_cm = whole
+    :tolerance => settings.tolerance_cm = whole
+  }
+}
