@@ -22,7 +22,7 @@
 .band { --paint: oklch(calc(0.34 + var(--band) * 0.058) 0.11 calc(285 - var(--band) * 19)) }
 
 .map-frame { position: relative; flex: 1; min-height: 0; container-type: size }
-.map { display: block; width: 100%; height: 100%; user-select: none }
+.map { display: block; width: min(100cqw, 100cqh * var(--aspect)); margin: auto; user-select: none }
 .map text { dominant-baseline: central; text-anchor: middle; pointer-events: none }
 
 .cells { shape-rendering: crispEdges }
@@ -52,3 +52,9 @@
 
 .robot { fill: white; stroke: var(--map-unexplored); stroke-width: 0.12 }
 .robot .turret { fill: #1f7a8c; stroke: none }
+
+.map.painting { cursor: crosshair; touch-action: none }
+.extent, .brush { fill: none; vector-effect: non-scaling-stroke; pointer-events: none }
+.extent { stroke: none }
+.painting .extent { stroke: #33496b; stroke-dasharray: 2 4 }
+.brush { stroke: #ffb224; stroke-width: 1.5 }

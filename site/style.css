@@ -88,3 +88,22 @@ main { display: grid; grid-template: minmax(0, 1fr) / 17.5rem minmax(0, 1fr) 21r
   background: var(--paint);
   box-shadow: inset 0 0 0 1px #7d8aa066;
 }
+
+/* Round the map */
+
+.toolbar, .trail { display: flex; flex-wrap: wrap; align-items: center; color: var(--map-ink); background: #131f32 }
+.toolbar { gap: 0.3rem 0.8rem; padding: 0.4rem 0.6rem }
+.tools { display: flex; flex-wrap: wrap; gap: 0.1rem }
+.tools button { padding-inline: 0.5rem }
+.tools [aria-pressed="true"] { background: #33496b }
+.brush-width { display: flex; align-items: center; gap: 0.4rem; margin-inline-start: auto; font-size: 0.85rem }
+.brush-width input { width: 4.5rem; min-height: 0; height: 1.2rem }
+.brush-width output { min-width: 3.2rem; font-variant-numeric: tabular-nums }
+
+/* Its height is fixed, since a map that shifted as the pointer moved would be impossible to paint on. */
+.trail { flex-wrap: nowrap; gap: 0.8rem; height: 2.8rem; padding: 0 0.9rem; overflow: hidden; font-size: 0.9rem; line-height: 1.25 }
+.trail:has(ol) > span { flex: none; min-width: 5.5rem; font-variant-numeric: tabular-nums }
+.trail ol { margin: 0; padding: 0 }
+.trail li { display: inline }
+.trail li + li::before { content: " → "; color: #8ea2c0 }
+.trail li:last-child { font-weight: 650 }

@@ -1,22 +1,32 @@
-import icons { Icon }
+import widgets/shortcuts
 import widgets/tabs
+import widgets/toasts
+import widgets/tooltips
+import ./commands
 import ./rules/stage { Stage }
 import ./viewing
 import ./views/map { MapArea }
 import ./views/stage_panel { StagePanel }
+import ./views/toolbar { Toolbar }
+import ./views/top_bar { TopBar }
 import ./workspace
 
 view Page() {
-  <div class="app">
-    <header class="top">
-      <h1><Icon name={icons.scan_line}/>"Robot Grid to Rooms"</h1>
-    </header>
+  var keys = shortcuts.Listener()
+
+  <div
+    class="app"
+    on.keydown={if @keys.press(event, commands.all) is some(chosen) { commands.run(chosen) }}
+  >
+    <TopBar/>
     <StageTabs/>
     <main>
       <StagePanel/>
-      <section class="bench" aria-label="Workbench"><MapArea/></section>
+      <section class="bench" aria-label="Workbench"><Toolbar/><MapArea/></section>
       <aside class="side" aria-label="Results"></aside>
     </main>
+    <toasts.ToastList/>
+    <tooltips.Tooltips/>
   </div>
 }
 

@@ -1,16 +1,49 @@
 // The home that's being studied, and the plan that follows from it.
+import extra/undo
+import ./rules/brush { Stroke }
 import ./rules/knob { Knob }
 import ./rules/plan { convert }
-import ./rules/samples { Sample }
 import ./rules/settings { Settings }
+import ./rules/study { Study, of_sample }
 
-pub var home = Sample.flat.home()
-pub var settings = Settings {}
+pub var current = of_sample(:flat)
+pub var history = undo.History<Study>.new(max_steps: 100)
 
-pub live plan = convert(@home, @settings)
+// The slider that's being dragged. All of one drag is a single step to undo.
+var held_knob: Knob? = none
 
-pub fn turn(knob: Knob, to: F64) { knob.turn(edit @settings, to) }
+pub live plan = convert(@current.home, @current.settings)
 
-pub fn use_found_angle() { @settings.wall_degrees = none }
+fn change(make_change: fn(edit Study)) {
+  @history.change(edit @current, make_change)
+  @held_knob = none
+}
 
-pub fn reset_settings() { @settings = Settings {} }
+pub fn go_back() {
+  @history.undo(edit @current)
+  @held_knob = none
+}
+
+pub fn go_forward() {
+  @history.redo(edit @current)
+  @held_knob = none
+}
+
+pub fn turn(knob: Knob, to: F64) {
+  if @held_knob == knob {
+    knob.turn(edit @current.settings, to)
+  } else {
+    change(study => knob.turn(edit study.settings, to))
+    @held_knob = knob
+  }
+}
+
+pub fn let_go_of_knob() { @held_knob = none }
+
+pub fn use_found_angle() { change(study => study.settings.wall_degrees = none) }
+
+pub fn reset_settings() { change(study => study.settings = Settings {}) }
+
+pub fn paint(stroke: Stroke) { change(study => stroke.apply(edit study.home.grid)) }
+
+pub fn move_dock(cell: Int) { change(study => study.home.dock = cell) }

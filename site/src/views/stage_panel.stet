@@ -25,7 +25,7 @@ pub view StagePanel() {
       else => {}
     }
     <Legend/>
-    if workspace.settings != Settings {} {
+    if workspace.current.settings != Settings {} {
       <button class="small" on.click={workspace.reset_settings()}>"Reset all settings"</button>
     }
   </tabs.Panel>
@@ -44,6 +44,7 @@ view Slider(knob: Knob) {
       value={knob.value(workspace.plan)}
       aria-valuetext={knob.reading(workspace.plan)}
       on.input={workspace.turn(knob, value)}
+      on.change={workspace.let_go_of_knob()}
     />
     <small class="muted">{hint(knob)}</small>
   </div>
@@ -71,7 +72,7 @@ view AngleChart() {
     <div class="ticks"><span>"-45°"</span><span>"0°"</span><span>"45°"</span></div>
     <figcaption>"The walls line up best at {found.degrees.to_fixed(1)}°."</figcaption>
   </figure>
-  if workspace.settings.wall_degrees is not none {
+  if workspace.current.settings.wall_degrees is not none {
     <button class="small" on.click={workspace.use_found_angle()}>
       "Use the angle that was found"
     </button>
