@@ -107,3 +107,11 @@ main { display: grid; grid-template: minmax(0, 1fr) / 17.5rem minmax(0, 1fr) 21r
 .trail li { display: inline }
 .trail li + li::before { content: " → "; color: #8ea2c0 }
 .trail li:last-child { font-weight: 650 }
+
+/* The dialog for pasting */
+
+dialog.import { width: min(56rem, 100vw - 2rem); max-width: none }
+.import-body { display: grid; grid-template: 19rem / minmax(0, 3fr) minmax(0, 2fr); gap: 0.8rem }
+.import-body { --code-min-height: 19rem; --code-max-height: 19rem }
+.preview { padding: 0.6rem; border-radius: var(--radius); background: var(--map-unexplored) }
+.preview svg { width: 100%; height: 100% }

@@ -3,8 +3,10 @@ import widgets/tabs
 import widgets/toasts
 import widgets/tooltips
 import ./commands
+import ./importing
 import ./rules/stage { Stage }
 import ./viewing
+import ./views/import_dialog { ImportDialog }
 import ./views/map { MapArea }
 import ./views/stage_panel { StagePanel }
 import ./views/toolbar { Toolbar }
@@ -17,6 +19,8 @@ view Page() {
   <div
     class="app"
     on.keydown={if @keys.press(event, commands.all) is some(chosen) { commands.run(chosen) }}
+    on.paste={importing.hear_paste(event)}
+    on.drop={for file in event.files { importing.open_file(file) }}
   >
     <TopBar/>
     <StageTabs/>
@@ -25,6 +29,7 @@ view Page() {
       <section class="bench" aria-label="Workbench"><Toolbar/><MapArea/></section>
       <aside class="side" aria-label="Results"></aside>
     </main>
+    if importing.is_open { <ImportDialog/> }
     <toasts.ToastList/>
     <tooltips.Tooltips/>
   </div>

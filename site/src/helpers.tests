@@ -1,4 +1,4 @@
-import test_tabs { BrowserTab, css }
+import test_tabs { BrowserTab, css, open_tab }
 import ./rules/stage { Stage }
 
 pub fn show_stage(tab: BrowserTab, stage: Stage) {
@@ -19,4 +19,24 @@ pub fn drag_cells(tab: BrowserTab, from: (Int, Int), to: (Int, Int)) {
   tab.pointer_down()
   point_at_cell(tab, to.0, to.1)
   tab.pointer_up()
+}
+
+// Three rooms in a row, with cells of 50 cm. Doorways of 50 and 100 cm join them, and one of the
+// last room's corners is unexplored. They have 20, 20 and 15 cells, and the doorways have 1 and 2.
+pub const three_rooms = """
+  cell 50 cm
+  ##################
+  #.....#.....#...?#
+  #.D..............#
+  #.....#..........#
+  #.....#.....#....#
+  ##################
+  """
+
+pub fn open_grid(text: Str) -> BrowserTab {
+  tab = open_tab("/")
+  tab.click("Paste a grid")
+  tab.type("Grid text", text)
+  tab.click("Convert")
+  tab
 }

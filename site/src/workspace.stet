@@ -1,8 +1,10 @@
 // The home that's being studied, and the plan that follows from it.
 import extra/undo
 import ./rules/brush { Stroke }
+import ./rules/home { Home }
 import ./rules/knob { Knob }
 import ./rules/plan { convert }
+import ./rules/samples { Sample }
 import ./rules/settings { Settings }
 import ./rules/study { Study, of_sample }
 
@@ -29,11 +31,22 @@ pub fn go_forward() {
   @held_knob = none
 }
 
+// A sample comes with the usual settings, since its complaint is about what those make of it.
+pub fn open_sample(sample: Sample) { change(study => study = of_sample(sample)) }
+
+// The settings carry over, so that they can be tried on one home after another.
+pub fn open_home(home: Home) {
+  change(study => study = Study {
+    home,
+    settings: Settings { ..study.settings, wall_degrees: none },
+  })
+}
+
 pub fn turn(knob: Knob, to: F64) {
   if @held_knob == knob {
-    knob.turn(edit @current.settings, to)
+    knob.turn(edit @current, to)
   } else {
-    change(study => knob.turn(edit study.settings, to))
+    change(study => knob.turn(edit study, to))
     @held_knob = knob
   }
 }

@@ -23,13 +23,13 @@ pub fn find(grid: Grid) -> Direction {
   best = scores.max() else panic("there are 91 scores")
   rough = (scores.find(best) else panic("the best score is one of them")) - 45
   tenths = List.filled_by(19, i => rough * 10 + i - 9)
+  fine = tenths.max_by(tenth => sharpness(points, F64(tenth) / 10.0, reach))
+    else panic("there are 19 angles")
 
-  // Short walls look equally sharp over a range of angles, and then the roundest is likeliest.
-  fine = tenths.max_by(
-    tenth => (sharpness(points, F64(tenth) / 10.0, reach), -(tenth - rough * 10).abs())
-  ) else panic("there are 19 angles")
+  // Short walls look about as sharp over a range of angles, and then upright is the likeliest.
+  is_upright = 100 * scores[45] >= 99 * sharpness(points, F64(fine) / 10.0, reach)
   Direction {
-    degrees: F64((fine + 450).floor_mod(900) - 450) / 10.0,
+    degrees: if is_upright { 0.0 } else { F64((fine + 450).floor_mod(900) - 450) / 10.0 },
     scores: scores.map(score => F64(score) / F64(best)),
   }
 }

@@ -31,3 +31,8 @@ pub fn Grid.is_wall_face(self, cell: Int) -> Bool {
 pub fn Grid.square_meters(self, cell_count: Int) -> F64 {
   F64(cell_count * @cell_cm * @cell_cm) / 10_000.0
 }
+
+pub fn Grid.describe(self) -> Text {
+  (width, height) = (F64(@shape.width * @cell_cm) / 100.0, F64(@shape.height * @cell_cm) / 100.0)
+  "{@shape.width} × {@shape.height} cells of {@cell_cm} cm, which is {width} × {height} m."
+}

@@ -1,9 +1,10 @@
 // The sliders that adjust the settings.
 import ./plan { Plan }
-import ./settings { Settings }
 import ./stage { Stage }
+import ./study { Study }
 
 pub table Knob | stage: Stage | label: Str          | least: F64 | most: F64 | step: F64 {
+  cell         | :scan        | "Cell size"         | 2.0        | 50.0      | 1.0
   speck        | :speckles    | "Largest speck"     | 0.0        | 30.0      | 1.0
   crack        | :speckles    | "Widest crack"      | 0.0        | 15.0      | 1.0
   angle        | :direction   | "Wall angle"        | -45.0      | 45.0      | 0.1
@@ -16,6 +17,7 @@ pub table Knob | stage: Stage | label: Str          | least: F64 | most: F64 | s
 }
 
 pub table hint(knob: Knob) -> Str {
+  :cell      => "How much floor one cell stands for."
   :speck     => "Too high, and chair legs go with the dust."
   :crack     => "Floor that's this narrow between two obstacles becomes wall."
   :angle     => "Drag this to overrule the angle that was found."
@@ -30,6 +32,7 @@ pub table hint(knob: Knob) -> Str {
 pub fn Knob.value(self, plan: Plan) -> F64 {
   settings = plan.settings
   match self {
+    :cell => F64(plan.scan.cell_cm)
     :speck => F64(settings.speck_cells)
     :crack => F64(settings.crack_cm)
     :angle => plan.degrees
@@ -53,19 +56,20 @@ pub fn Knob.reading(self, plan: Plan) -> Text {
   }
 }
 
-pub fn Knob.turn(self, edit settings: Settings, to: F64) {
+pub fn Knob.turn(self, edit study: Study, to: F64) {
   if to.is_nan() { return }
   value = to.clamp(@least, @most).round_to(1)
   whole = value.round().to_int_clamped()
   match self {
-    :speck => settings.speck_cells = whole
-    :crack => settings.crack_cm = whole
-    :angle => settings.wall_degrees = value
-    :furniture => settings.furniture_cm = whole
-    :doorway => settings.doorway_cm = whole
-    :widening => settings.widening_percent = whole
-    :smallest => settings.smallest_room_m2 = value
-    :robot => settings.robot_cm = whole
-    :tolerance => settings.tolerance_cm = whole
+    :cell => study.home.grid.cell_cm = whole
+    :speck => study.settings.speck_cells = whole
+    :crack => study.settings.crack_cm = whole
+    :angle => study.settings.wall_degrees = value
+    :furniture => study.settings.furniture_cm = whole
+    :doorway => study.settings.doorway_cm = whole
+    :widening => study.settings.widening_percent = whole
+    :smallest => study.settings.smallest_room_m2 = value
+    :robot => study.settings.robot_cm = whole
+    :tolerance => study.settings.tolerance_cm = whole
   }
 }

@@ -2,11 +2,22 @@ import icons { Icon }
 import widgets/menus
 import widgets/shortcuts
 import ../commands
+import ../importing
+import ../rules/samples { Sample }
 import ../workspace
 
 pub view TopBar() {
   <header class="top">
     <h1><Icon name={icons.scan_line}/>"Robot Grid to Rooms"</h1>
+    <menus.Menu>
+      view label() { <Icon name={icons.house}/>"Sample homes" }
+      for sample in Sample.all {
+        <menus.MenuItem on.click={workspace.open_sample(sample)}>{sample.title}</menus.MenuItem>
+      }
+    </menus.Menu>
+    <button class="primary" on.click={importing.open()}>
+      <Icon name={icons.clipboard_paste}/>"Paste a grid"
+    </button>
     <button
       class="ghost icon"
       aria-label="Undo"

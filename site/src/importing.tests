@@ -1,0 +1,64 @@
+import test_tabs { css, open_tab, role }
+import ./helpers { legend_counts, open_grid, show_stage, summaries, three_rooms }
+
+with test_tabs
+
+test "a pasted grid is converted, and Undo brings back the last home" {
+  tab = open_grid(three_rooms)
+  expect summaries(tab) == [
+    "18 × 6 cells", "0 cells changed", "Walls at 0.0°", "0 pieces", "2 of 2 cut",
+    "3 rooms, 2 doors",
+  ]
+  show_stage(tab, :scan)
+  expect legend_counts(tab) == ["58", "49", "1", "0"]
+  tab.click("Undo")
+  expect summaries(tab)[0] == "236 × 183 cells"
+}
+
+test "a mistake is pointed out, can't be converted, and is still there after Cancel" {
+  tab = open_tab("/")
+  tab.click("Paste a grid")
+  expect tab.is_disabled("Convert")
+  tab.type("Grid text", "###\n#x#")
+  expect tab.texts(role(:alert)) == ["Line 2, column 2: “x” isn't a cell. Use . # ? L or D."]
+  expect tab.is_disabled("Convert")
+  tab.click("Cancel")
+  expect tab.is_disabled("Undo")
+  tab.click("Paste a grid")
+  expect tab.value("Grid text") == "###\n#x#"
+}
+
+test "pasting anywhere opens the dialog" {
+  tab = open_tab("/")
+  tab.paste(css(".app"), three_rooms)
+  expect tab.is_visible("18 × 6 cells of 50 cm, which is 9 × 3 m.")
+}
+
+test "the current grid can be edited as text" {
+  tab = open_grid(three_rooms)
+  tab.click("Paste a grid")
+  tab.click("Start from the current grid")
+  expect tab.value("Grid text") == three_rooms + "\n"
+}
+
+test "a dropped PGM picture becomes text, and any other picture is refused" {
+  tab = open_tab("/")
+  tab.add_file("map.pgm", "image/x-portable-graymap", "P2 3 1 255 0 205 254".bytes)
+  tab.add_file("map.png", "image/png", [137, 80, 78, 71])
+  tab.drop_files(css(".app"), ["map.pgm"])
+  expect tab.value("Grid text") == "cell 5 cm\n#?.\n"
+  tab.drop_files("Grid text", ["map.png"])
+  expect tab.texts(role(:alert)) == ["That file is neither text nor a whole 8-bit PGM picture."]
+  expect tab.is_disabled("Convert")
+}
+
+test "settings carry over to a pasted grid, but a sample comes with the usual ones" {
+  tab = open_tab("/")
+  tab.type("Robot width", "60")
+  tab.paste(css(".app"), three_rooms)
+  tab.click("Convert")
+  expect summaries(tab)[5] == "3 rooms, 1 door"
+  tab.click("Sample homes")
+  tab.click("Empty studio")
+  expect tab.value("Robot width") == "35" and summaries(tab)[5] == "1 room, 0 doors"
+}
