@@ -58,3 +58,15 @@
 .extent { stroke: none }
 .painting .extent { stroke: #33496b; stroke-dasharray: 2 4 }
 .brush { stroke: #ffb224; stroke-width: 1.5 }
+
+.cells .highlight { fill: white; opacity: 0.16 }
+.route { fill: none; stroke: white; stroke-opacity: 0.3; stroke-linecap: round; stroke-linejoin: round }
+.driving { transition: translate 80ms linear }
+.stuck .robot { fill: #ff5c7a; opacity: 0.85 }
+.spotlight { fill: none; stroke: #ffd84d; stroke-width: 2.5; vector-effect: non-scaling-stroke; transform-box: fill-box; transform-origin: center }
+
+@media (prefers-reduced-motion: no-preference) {
+  .spotlight { animation: close-in 0.45s ease-out }
+}
+
+@keyframes close-in { from { scale: 4; opacity: 0 } }

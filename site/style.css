@@ -115,3 +115,14 @@ dialog.import { width: min(56rem, 100vw - 2rem); max-width: none }
 .import-body { --code-min-height: 19rem; --code-max-height: 19rem }
 .preview { padding: 0.6rem; border-radius: var(--radius); background: var(--map-unexplored) }
 .preview svg { width: 100%; height: 100% }
+
+/* The results */
+
+aside section { display: grid; grid-template-columns: minmax(0, 1fr); gap: 0.5rem }
+aside h2 { display: flex; justify-content: space-between; align-items: baseline }
+aside h2 small { font-size: 0.85rem; font-weight: 400 }
+aside :is(th, td) { height: auto; padding: 0.25rem 0.5rem; white-space: normal }
+
+.row-button { display: flex; align-items: center; gap: 0.5rem; width: 100%; text-align: start }
+.row-button:hover { color: var(--primary-text) }
+.row-button svg { width: 0.8rem; height: 0.8rem; color: var(--muted-foreground) }

@@ -8,6 +8,7 @@ import ./rules/stage { Stage }
 import ./viewing
 import ./views/import_dialog { ImportDialog }
 import ./views/map { MapArea }
+import ./views/results { OpeningTable, RoomTable }
 import ./views/stage_panel { StagePanel }
 import ./views/toolbar { Toolbar }
 import ./views/top_bar { TopBar }
@@ -27,7 +28,7 @@ view Page() {
     <main>
       <StagePanel/>
       <section class="bench" aria-label="Workbench"><Toolbar/><MapArea/></section>
-      <aside class="side" aria-label="Results"></aside>
+      <aside class="side" aria-label="Results"><RoomTable/><OpeningTable/></aside>
     </main>
     if importing.is_open { <ImportDialog/> }
     <toasts.ToastList/>

@@ -8,8 +8,21 @@ pub var stage = Stage.rooms
 // Where the pointer is on the map.
 pub var pointer: Point? = none
 
-pub live cell = @pointer?.cell_in(workspace.plan.scan.shape)
+live home_shape = workspace.current.home.grid.shape
+pub live cell = @pointer?.cell_in(@home_shape)
 
-pub fn show(next: Stage) { @stage = next }
+// A place that's been singled out, and is ringed on the map.
+pub var spotlight: Point? = none
+
+pub fn show(next: Stage) { (@stage, @spotlight) = (next, none) }
+
+pub fn show_place(next: Stage, place: Point) { (@stage, @spotlight) = (next, place) }
+
+// A place in one home means nothing in another.
+task forget_places {
+  restart on @home_shape
+
+  (@pointer, @spotlight) = (none, none)
+}
 
 pub fn point_at(place: Point?) { @pointer = place }

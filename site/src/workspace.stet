@@ -3,6 +3,7 @@ import extra/undo
 import ./rules/brush { Stroke }
 import ./rules/home { Home }
 import ./rules/knob { Knob }
+import ./rules/names
 import ./rules/plan { convert }
 import ./rules/samples { Sample }
 import ./rules/settings { Settings }
@@ -60,3 +61,9 @@ pub fn reset_settings() { change(study => study.settings = Settings {}) }
 pub fn paint(stroke: Stroke) { change(study => stroke.apply(edit study.home.grid)) }
 
 pub fn move_dock(cell: Int) { change(study => study.home.dock = cell) }
+
+pub fn rename(cell: Int, name: Str) {
+  if @plan.room_at(cell) is none or @plan.name_at(cell) == name { return }
+  pins = names.renamed(@plan.rooms, @current.home.pins, cell, name)
+  change(study => study.home.pins = pins)
+}

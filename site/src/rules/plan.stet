@@ -112,3 +112,8 @@ pub fn Plan.area_m2(self, room: Int) -> F64 { @scan.square_meters(@details[room]
 pub fn Plan.total_m2(self) -> F64 { @scan.square_meters(@details.sum(room => room.cell_count)) }
 
 pub fn Plan.doors(self) -> List<Opening> { @openings.filter(opening => opening.is_door()) }
+
+// Returns none for a cell that's in no room, or isn't on this grid at all.
+pub fn Plan.room_at(self, cell: Int) -> Int? { try @rooms.parts.labels.get(cell) }
+
+pub fn Plan.name_at(self, cell: Int) -> Text? { @names[try @room_at(cell)] }

@@ -1,9 +1,11 @@
 // The last stage's overlay, which is the finished plan.
+import ../rules/clearance { Spot }
 import ../rules/doors { Opening }
 import ../rules/plan { Plan }
 import ../rules/point { center_of }
 import ../rules/svg_path
-import ./marks { Cells, Tag, letter_size }
+import ../viewing
+import ./marks { Cells, Robot, Tag, letter_size }
 
 const wall_cm = 13.0
 
@@ -37,9 +39,19 @@ pub view FloorPlan(plan: Plan) {
     <path class="wall-face" d={svg_path.lines(outline.stretches(:wall))}/>
     <path class="frontier" d={svg_path.lines(outline.stretches(:unexplored))}/>
   }
+  <Highlight plan={plan}/>
   <Contents plan={plan}/>
   for index, opening in plan.openings key index { <OpeningMark plan={plan} opening={opening}/> }
   for room in 0..plan.names.size { <RoomLabel plan={plan} room={room}/> }
+}
+
+// The room under the pointer shows its own cells, which the outline only approximates.
+view Highlight(plan: Plan) {
+  live room = plan.room_at(viewing.cell else -1)
+  live path =
+    svg_path.cells(plan.scan.shape, cell => @room is not none and plan.rooms.of(cell) == @room)
+
+  <g class="cells"><path class="highlight" d={@path}/></g>
 }
 
 // What an outline may take in or smooth over is drawn on top of it, cell by cell.
@@ -59,12 +71,49 @@ view Contents(plan: Plan) {
 }
 
 view OpeningMark(plan: Plan, opening: Opening) {
+  if viewing.spotlight == opening.middle {
+    <Attempt plan={plan} opening={opening}/>
+    return
+  }
+
   <Tag
     class={if opening.is_door() { "door" } else { "no-door" }}
     at={opening.middle}
     shape={plan.scan.shape}
     text={if opening.is_door() { "{opening.width_cm}" } else { "× {opening.width_cm}" }}
   />
+}
+
+// The robot drives along a door's route, or stands stuck where there's no door.
+view Attempt(plan: Plan, opening: Opening) {
+  if opening.access is :door(route) {
+    <Drive plan={plan} route={route}/>
+  } else {
+    <g class="stuck" transform="translate({opening.middle.x} {opening.middle.y})">
+      <Robot plan={plan}/>
+    </g>
+  }
+}
+
+view Drive(plan: Plan, route: List<Spot>) {
+  var ticks = 0
+
+  task go_back_and_forth {
+    loop {
+      await sleep(80ms)
+      @ticks += 1
+    }
+  }
+
+  lap = @ticks % (2 * route.size)
+  at = route[min(lap, 2 * route.size - 1 - lap)].point()
+
+  <path
+    class="route"
+    d={svg_path.line(route.map(spot => spot.point()))}
+    stroke-width={F64(plan.settings.robot_cm) / F64(plan.scan.cell_cm)}
+  />
+  <g class="driving" style.translate="{at.x}px {at.y}px"><Robot plan={plan}/></g>
 }
 
 view RoomLabel(plan: Plan, room: Int) {

@@ -8,7 +8,7 @@ import ../rules/trail
 import ../viewing
 import ../workspace
 import ./floor_plan { FloorPlan }
-import ./marks { Cells, Dock }
+import ./marks { Cells, Dock, letter_size }
 import ./overlays
 
 fn place_of(event: PointerEvent) -> Point {
@@ -53,6 +53,7 @@ pub view MapArea() {
         <rect class="extent" width={shape.width} height={shape.height}/>
         <Overlay/>
         <Dock plan={workspace.plan}/>
+        <Spotlight/>
         <WetPaint/>
         <Brush/>
       </svg>
@@ -70,6 +71,18 @@ view Overlay() {
     :passages => <overlays.Passages plan={workspace.plan}/>
     :rooms => <FloorPlan plan={workspace.plan}/>
   }
+}
+
+view Spotlight() {
+  at = viewing.spotlight else return
+
+  <circle
+    class="spotlight"
+    key="{at.x} {at.y}"
+    cx={at.x}
+    cy={at.y}
+    r={4.0 * letter_size(workspace.plan.scan.shape)}
+  />
 }
 
 view WetPaint() {

@@ -1,0 +1,85 @@
+import test_tabs { BrowserTab, css, open_tab, role }
+import ./helpers { drag_cells, open_grid, point_at_cell, summaries, three_rooms }
+
+with test_tabs
+
+fn rows(tab: BrowserTab, section: Str) -> List<Text> {
+  tab.texts(css(".{section} tbody td")).chunks(3).map(cells => cells.join(" | "))
+}
+
+fn rename(tab: BrowserTab, from: Str, to: Str) {
+  tab.click("Rename {from}")
+  tab.type("Room name", to)
+  tab.click("Rename")
+}
+
+// Each doorway's cells go to the room on its left, so the rooms have 21, 22 and 15 cells.
+test "the tables and the map give each room's area and doors" {
+  tab = open_grid(three_rooms)
+  expect rows(tab, "rooms") == ["Room 2 | 5.5 | 2", "Room 1 | 5.3 | 1", "Room 3 | 3.8 | 1"]
+  expect tab.is_visible("14.5 m² of floor")
+  expect rows(tab, "openings") == ["Room 1 – Room 2 | 50 | Yes", "Room 2 – Room 3 | 100 | Yes"]
+  expect tab.texts(css(".room-label text"))
+    == ["Room 1", "5.3 m²", "Room 2", "5.5 m²", "Room 3", "3.8 m²"]
+  expect tab.texts(css(".tag.door")) == ["50", "100"]
+}
+
+test "a door goes as soon as the robot is a centimeter too wide for it" {
+  tab = open_grid(three_rooms)
+  tab.type("Robot width", "50")
+  expect rows(tab, "openings")[0] == "Room 1 – Room 2 | 50 | Yes"
+  tab.type("Robot width", "51")
+  expect rows(tab, "openings")[0] == "Room 1 – Room 2 | 50 | Narrow"
+  expect rows(tab, "rooms") == ["Room 2 | 5.5 | 1", "Room 1 | 5.3 | 0", "Room 3 | 3.8 | 1"]
+  expect tab.texts(css(".tag.no-door")) == ["× 50"]
+}
+
+test "picking an opening shows the robot driving through it, or stuck in it" {
+  tab = open_grid(three_rooms)
+  tab.press("2")
+  tab.click("Room 1 – Room 2")
+  expect tab.count(css(".driving")) == 1 and tab.attribute(css(".spotlight"), "cy") == "2.5"
+  tab.type("Robot width", "60")
+  expect tab.count(css(".driving")) == 0 and tab.count(css(".stuck")) == 1
+  tab.click("Sample homes")
+  tab.click("Empty studio")
+  expect tab.count(css(".spotlight")) == 0
+}
+
+test "names stay where they were pinned as rooms merge and part again" {
+  tab = open_grid(three_rooms)
+  rename(tab, "Room 3", "Den")
+  rename(tab, "Room 2", "Hall")
+  tab.press("5")
+  tab.type("Widest doorway", "95")
+  expect rows(tab, "rooms") == ["Den + Hall | 9.3 | 1", "Room 1 | 5.3 | 1"]
+  tab.type("Widest doorway", "100")
+  expect rows(tab, "rooms") == ["Hall | 5.5 | 2", "Room 1 | 5.3 | 1", "Den | 3.8 | 1"]
+}
+
+test "a name that's blank or taken is refused, and Cancel changes nothing" {
+  tab = open_tab("/")
+  rename(tab, "Hall", " ")
+  expect tab.texts(role(:alert)) == ["Give the room a name."]
+  tab.type("Room name", "kitchen")
+  tab.click("Rename")
+  expect tab.texts(role(:alert)) == ["Another room has that name."]
+  tab.click("Cancel")
+  expect tab.is_disabled("Undo")
+}
+
+test "walling up a doorway takes away the room behind it" {
+  tab = open_grid(three_rooms)
+  tab.click("Locked wall")
+  tab.type("Brush width", "1")
+  drag_cells(tab, (12, 2), (12, 3))
+  expect rows(tab, "rooms") == ["Room 1 | 5.3 | 1", "Room 2 | 5.0 | 1"]
+  point_at_cell(tab, 14, 3)
+  expect tab.texts(css(".trail li")) == ["Free", "150 cm of space", "Not joined to the dock"]
+}
+
+test "a grid with no floor says so" {
+  tab = open_grid("##\n??")
+  expect summaries(tab)[5] == "0 rooms, 0 doors"
+  expect tab.is_visible("There's no floor to divide.") and tab.is_visible("No two rooms meet.")
+}
