@@ -126,3 +126,15 @@ aside :is(th, td) { height: auto; padding: 0.25rem 0.5rem; white-space: normal }
 .row-button { display: flex; align-items: center; gap: 0.5rem; width: 100%; text-align: start }
 .row-button:hover { color: var(--primary-text) }
 .row-button svg { width: 0.8rem; height: 0.8rem; color: var(--muted-foreground) }
+
+.findings { outline: none }
+.findings blockquote { margin: 0; padding: 0 0 0 0.7rem; color: var(--foreground); font-style: italic }
+.findings blockquote small { display: block; font-style: normal }
+
+.finding { display: grid; gap: 0.35rem; padding: 0.7rem; border: 1px solid #e0a02866; border-radius: var(--radius); background: #ffb2241a }
+.finding h3 { margin: 0; font-size: 0.97rem; overflow-wrap: anywhere }
+.finding p { font-size: 0.92rem; line-height: 1.4 }
+.finding .row { --gap: 0.35rem }
+
+.all-clear { display: flex; gap: 0.5rem; align-items: center }
+.all-clear svg { flex: none; color: #1c9a68 }

@@ -6,6 +6,7 @@ import ./commands
 import ./importing
 import ./rules/stage { Stage }
 import ./viewing
+import ./views/findings_list { Findings }
 import ./views/import_dialog { ImportDialog }
 import ./views/map { MapArea }
 import ./views/results { OpeningTable, RoomTable }
@@ -28,7 +29,7 @@ view Page() {
     <main>
       <StagePanel/>
       <section class="bench" aria-label="Workbench"><Toolbar/><MapArea/></section>
-      <aside class="side" aria-label="Results"><RoomTable/><OpeningTable/></aside>
+      <aside class="side" aria-label="Results"><Findings/><RoomTable/><OpeningTable/></aside>
     </main>
     if importing.is_open { <ImportDialog/> }
     <toasts.ToastList/>

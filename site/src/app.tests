@@ -1,13 +1,23 @@
-import test_tabs { css, open_tab }
-import ./helpers { show_stage }
+import test_tabs { BrowserTab, css, open_tab }
+import ./helpers { show_stage, summaries }
 
 with test_tabs
 
+fn open_sample(title: Str) -> BrowserTab {
+  tab = open_tab("/")
+  tab.click("Sample homes")
+  tab.click(title)
+  tab
+}
+
+fn room_names(tab: BrowserTab) -> List<Text> { tab.texts(css(".room-label .name")).sorted() }
+
 test "the page opens on the flat's finished plan" {
   tab = open_tab("/")
-  expect tab.texts(css(".room-label .name")).sorted()
+  expect room_names(tab)
     == ["Bathroom", "Bedroom", "Closet", "Hall", "Kitchen", "Living room", "Nursery", "Study"]
   expect tab.count(css(".tag.door")) == 7 and tab.count(css(".tag.no-door")) == 1
+  expect tab.texts(css(".finding h3")) == ["No door leads to Closet"]
 }
 
 test "a slider changes the rooms" {
@@ -17,4 +27,25 @@ test "a slider changes the rooms" {
   expect tab.count(css(".passage.paint-cut")) == 3
   tab.click("Reset all settings")
   expect tab.count(css(".passage.paint-cut")) == 8
+}
+
+test "the lounge's complaint is traced to its sofa, mended and undone" {
+  tab = open_sample("Lounge in two")
+  expect tab.texts(css(".finding h3")) == ["An island parts Lounge from Room 1"]
+  tab.click("Show me")
+  expect tab.count(css(".box.paint-too_long")) == 1 and tab.count(css(".spotlight")) == 1
+  tab.click(css(".finding button + button"))
+  expect room_names(tab) == ["Bathroom", "Bedroom", "Lounge"]
+  expect tab.is_visible("Nothing stands out.")
+  tab.click("Undo")
+  expect room_names(tab) == ["Bathroom", "Bedroom", "Lounge", "Room 1"]
+}
+
+test "the cottage's kitchen is given back, and its laundry stays shut" {
+  tab = open_sample("Swallowed kitchen")
+  expect tab.texts(css(".finding h3"))
+    == ["Kitchen and Dining room are one room", "No door leads to Laundry"]
+  tab.click(css(".finding button + button"))
+  expect room_names(tab) == ["Dining room", "Kitchen", "Laundry", "Parlor"]
+  expect summaries(tab)[5] == "4 rooms, 2 doors"
 }

@@ -1,6 +1,7 @@
 // The home that's being studied, and the plan that follows from it.
 import extra/undo
 import ./rules/brush { Stroke }
+import ./rules/findings { Remedy }
 import ./rules/home { Home }
 import ./rules/knob { Knob }
 import ./rules/names
@@ -50,6 +51,10 @@ pub fn turn(knob: Knob, to: F64) {
     change(study => knob.turn(edit study, to))
     @held_knob = knob
   }
+}
+
+pub fn try_remedy(remedy: Remedy) {
+  change(study => remedy.knob.turn(edit study, F64(remedy.value)))
 }
 
 pub fn let_go_of_knob() { @held_knob = none }

@@ -45,8 +45,7 @@ pub fn Knob.value(self, plan: Plan) -> F64 {
   }
 }
 
-pub fn Knob.reading(self, plan: Plan) -> Text {
-  value = @value(plan)
+pub fn Knob.reading(self, value: F64) -> Text {
   match self {
     :speck => value.to_int_clamped().with_noun("cell", "cells")
     :angle => "{value.to_fixed(1)}°"

@@ -92,7 +92,7 @@ fn linked_rooms(rooms: Rooms, openings: [Opening]) -> Set<Int> {
   })
 }
 
-fn heart_of(grid: Grid, cells: [Int], widths_cm: [Int]) -> Int {
+pub fn heart_of(grid: Grid, cells: [Int], widths_cm: [Int]) -> Int {
   var sum = Point { x: 0.0, y: 0.0 }, widest = 0
   for cell in cells {
     sum = sum.plus(center_of(grid.shape, cell))

@@ -162,6 +162,20 @@ pub fn Regions.members(self) -> List<List<Int>> {
   members
 }
 
+// The cells of a way between two cells of one region, in no particular order.
+pub fn Regions.walk_between(self, from: Int, to: Int) -> List<Int> {
+  require @labels[from] is not none and @labels[from] == @labels[to]
+
+  var a = from, b = to, cells: List<Int> = [from, to]
+  while a != b {
+    if @visits[a].rank < @visits[b].rank { (a, b) = (b, a) }
+    a = @groups.shape.neighbor(a, @visits[a].back) else panic("the cells are in one region")
+    cells.push(a)
+  }
+
+  cells
+}
+
 // Each cell of a walk is one step on from the one before.
 pub spec fn is_walk(shape: Shape, joined: Joined, walk: [Int]) -> Bool {
   walk.size > 0 and (every cell in walk { 0 <= cell < shape.size() }) and every i in 1..walk.size {

@@ -60,7 +60,7 @@ pub view Furniture(plan: Plan) {
     if island.kind is :outer | :locked or island.length_cm < least_labeled_cm { continue }
     <path class="box paint-{island.kind.name}" d={svg_path.polygon(island.corners)}/>
     <Tag
-      at={island.corners[0].halfway_to(island.corners[2])}
+      at={island.middle()}
       shape={plan.scan.shape}
       text="{island.length_cm} × {island.depth_cm}"
     />

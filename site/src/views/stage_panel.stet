@@ -32,17 +32,19 @@ pub view StagePanel() {
 }
 
 view Slider(knob: Knob) {
+  position = knob.value(workspace.plan)
+
   <div class="knob">
     <label for="knob-{knob.name}">{knob.label}</label>
-    <output for="knob-{knob.name}">{knob.reading(workspace.plan)}</output>
+    <output for="knob-{knob.name}">{knob.reading(position)}</output>
     <input
       id="knob-{knob.name}"
       type="range"
       min={knob.least}
       max={knob.most}
       step={knob.step}
-      value={knob.value(workspace.plan)}
-      aria-valuetext={knob.reading(workspace.plan)}
+      value={position}
+      aria-valuetext={knob.reading(position)}
       on.input={workspace.turn(knob, value)}
       on.change={workspace.let_go_of_knob()}
     />

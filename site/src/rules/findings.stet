@@ -1,0 +1,145 @@
+// Says what looks strange about a plan, which decision led to it, and what would change that.
+import ./doors { Opening }
+import ./knob { Knob }
+import ./names { Pin }
+import ./passages { Passage }
+import ./plan { Plan, heart_of }
+import ./point { Point, center_of }
+import ./regions
+import ./stage { Stage }
+import ./zones { labels_beside }
+
+// A setting that would reverse the decision. It may change other things too.
+pub data Remedy { knob: Knob, value: Int }
+
+// `stage` is the one whose overlay shows the cause, at `place`.
+pub data Finding { title: Text, cause: Text, stage: Stage, place: Point, remedy: Remedy? = none }
+
+pub fn about(plan: Plan, pins: [Pin]) -> List<Finding> {
+  merged_rooms(plan, pins) + split_rooms(plan) + shut_rooms(plan) + lost_floor(plan)
+}
+
+fn remedy_if_possible(knob: Knob, value: Int) -> Remedy? {
+  if knob.least <= F64(value) <= knob.most { Remedy { knob, value } } else { none }
+}
+
+// Two names that have ended up in one room.
+fn merged_rooms(plan: Plan, pins: [Pin]) -> List<Finding> {
+  crowded = plan.details.filter(room => room.pins.size > 1)
+  crowded.map(room => why_merged(plan, pins[room.pins[0]], pins[room.pins[1]]))
+}
+
+fn why_merged(plan: Plan, first: Pin, second: Pin) -> Finding {
+  title = "{first.name} and {second.name} are one room"
+  walk = Set.of(plan.rooms.parts.walk_between(first.cell, second.cell))
+  left_open = plan.passages.filter(passage => passage.verdict is not :cut)
+  crossed = left_open.filter(passage => passage.cells.any(cell => walk.has(cell)))
+  if crossed.min_by(it => (it.verdict is :way_round, it.width_cm)) is some(passage) {
+    (cause, remedy) = why_left_open(plan, passage)
+    return Finding { title, cause, stage: :passages, place: passage.middle(), remedy }
+  }
+
+  Finding {
+    title,
+    cause: "No walls pinch the floor between them. A wall may have been missed, or taken for furniture.",
+    stage: :furniture,
+    place: center_of(plan.scan.shape, first.cell)
+      .halfway_to(center_of(plan.scan.shape, second.cell)),
+  }
+}
+
+fn why_left_open(plan: Plan, passage: Passage) -> (Text, Remedy?) {
+  (width, side, settings) = (passage.width_cm, passage.side_cm, plan.settings)
+  match passage.verdict {
+    :too_wide => (
+      "The passage between them is {width} cm wide, and the widest doorway is set to {settings.doorway_cm} cm.",
+      remedy_if_possible(:doorway, width.round_up(5)),
+    )
+    :no_widening => (
+      "The passage between them is {width} cm wide, and one side widens only to {side} cm.",
+      remedy_if_possible(:widening, (100 * (side - width) / width) / 5 * 5),
+    )
+    :small_side => (
+      "One side of the passage between them is smaller than the smallest room.",
+      remedy_if_possible(:smallest, 0),
+    )
+    :way_round | :cut => ("There's a second way between them, which wasn't cut.", none)
+  }
+}
+
+// Cuts that end on an island which is a wall only because of its length.
+fn split_rooms(plan: Plan) -> List<Finding> {
+  var by_island = Map<Int, Finding>()
+  for passage in plan.passages.filter(it => it.verdict is :cut) {
+    sides = labels_beside(plan.scan.shape, plan.rooms.parts.labels, passage.cells).sorted()
+    [a, b, ..] = sides else continue
+    for end in [passage.ends.0, passage.ends.1] {
+      cell = end.cell_in(plan.scan.shape) else continue
+      label = plan.islands.labels[cell] else continue
+      island = plan.islands.all[label]
+      if island.kind is not :too_long { continue }
+      by_island[label] = Finding {
+        title: "An island parts {plan.names[a]} from {plan.names[b]}",
+        cause: "It's {island.length_cm} cm long, and anything over {plan.settings.furniture_cm} cm counts as a wall. "
+          + "So the gap beside it was cut like a doorway.",
+        stage: :furniture,
+        place: island.middle(),
+        remedy: remedy_if_possible(:furniture, island.length_cm.round_up(5)),
+      }
+    }
+  }
+
+  by_island.values()
+}
+
+// A room that no door leads to, though it's next to one that the robot can get to.
+fn shut_rooms(plan: Plan) -> List<Finding> {
+  var found = List<Finding>()
+  for room, details in plan.details {
+    if details.is_linked { continue }
+    ways_in = plan.openings.filter(
+      it => it.other_side(room) is some(other) and plan.details[other].is_linked
+    )
+    widest = ways_in.max_by(opening => opening.width_cm) else continue
+    found.push(Finding {
+      title: "No door leads to {plan.names[room]}",
+      cause: why_shut(widest, plan.settings.robot_cm),
+      stage: :rooms,
+      place: widest.middle,
+      remedy: if widest.access is :too_narrow {
+        remedy_if_possible(:robot, widest.width_cm)
+      } else {
+        none
+      },
+    })
+  }
+
+  found
+}
+
+fn why_shut(opening: Opening, robot_cm: Int) -> Text {
+  if opening.access is :too_narrow {
+    "The widest way in is {opening.width_cm} cm, and the robot is {robot_cm} cm."
+  } else {
+    "The opening is {opening.width_cm} cm wide, but a {robot_cm} cm robot has no space to drive on past it."
+  }
+}
+
+// Less than this is usually just what the robot saw through a window.
+const least_lost_m2 = 1.0
+
+fn lost_floor(plan: Plan) -> List<Finding> {
+  grid = plan.cleaned()
+  parts = regions.of_cells(
+    grid.shape,
+    :by_sides,
+    at => grid.cells[at] is :free and plan.room_at(at) is none,
+  )
+  large = parts.members().filter(cells => grid.square_meters(cells.size) >= least_lost_m2)
+  large.map(cells => Finding {
+    title: "{grid.square_meters(cells.size).to_fixed(1)} m² of floor is in no room",
+    cause: "After cleanup, no free cells join it to the dock.",
+    stage: :speckles,
+    place: center_of(grid.shape, heart_of(grid, cells, plan.widths_cm)),
+  })
+}

@@ -1,0 +1,59 @@
+import ./helpers { grid_of, two_rooms, with_box }
+import ./home { Home }
+import ./plan { convert }
+import ./settings { Settings }
+import ./study { Study }
+
+fn findings_in(study: Study) -> List<Finding> {
+  about(convert(study.home, study.settings), study.home.pins)
+}
+
+fn pinned(gap_cells: Int, settings: Settings) -> Study {
+  pins: List<Pin> = [Pin { cell: 44, name: "Hall" }, Pin { cell: 84, name: "Den" }]
+  Study { home: Home { grid: grid_of(two_rooms(gap_cells)), dock: 44, pins }, settings }
+}
+
+fn only_finding(study: Study) -> Finding {
+  [finding] = findings_in(study) else panic("there's one finding")
+  finding
+}
+
+fn is_mended(take study: Study) -> Bool {
+  remedy = only_finding(study).remedy else return false
+  remedy.knob.turn(edit study, F64(remedy.value))
+  findings_in(study).is_empty()
+}
+
+test "a merge is traced to each reason for leaving a passage open, and its remedy works" {
+  too_wide = pinned(11, Settings {})
+  expect only_finding(too_wide).title == "Hall and Den are one room"
+  expect only_finding(too_wide).place == Point { x: 21.5, y: 11.5 }
+  expect only_finding(too_wide).remedy == Remedy { knob: :doorway, value: 110 }
+  no_widening = pinned(9, Settings { widening_percent: 150 })
+  expect only_finding(no_widening).remedy == Remedy { knob: :widening, value: 120 }
+  too_small = pinned(9, Settings { smallest_room_m2: 5.0 })
+  expect [too_wide, no_widening, too_small].all(study => is_mended(study))
+}
+
+test "two names in one open space have no passage to blame" {
+  var study = pinned(8, Settings {})
+  study.home.pins[1].cell = 45
+  expect only_finding(study).stage is :furniture and only_finding(study).remedy is none
+}
+
+test "a narrow gap gets a remedy only if a robot could be that small" {
+  expect only_finding(pinned(3, Settings {})).cause
+    == "The widest way in is 30 cm, and the robot is 35 cm."
+  expect is_mended(pinned(3, Settings {}))
+  expect only_finding(pinned(1, Settings { crack_cm: 0 })).remedy is none
+}
+
+test "floor that cleanup sealed off is reported" {
+  expect only_finding(pinned(1, Settings {})).title == "4.0 m² of floor is in no room"
+}
+
+test "an island that's taken for a wall is blamed once for both of its cuts" {
+  grid = with_box(grid_of(List.filled(20, ".".repeat(45))), (20, 25), (5, 14), :blocked)
+  study = Study { home: Home { grid }, settings: Settings { furniture_cm: 80 } }
+  expect only_finding(study).title == "An island parts Room 1 from Room 2" and is_mended(study)
+}
