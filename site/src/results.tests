@@ -83,3 +83,15 @@ test "a grid with no floor says so" {
   expect summaries(tab)[5] == "0 rooms, 0 doors"
   expect tab.is_visible("There's no floor to divide.") and tab.is_visible("No two rooms meet.")
 }
+
+test "the downloads have the rooms as they're shown, and a scan that can be pasted back" {
+  tab = open_grid(three_rooms)
+  rename(tab, "Room 3", "Den")
+  tab.click("Download")
+  tab.click("Rooms, walls and doors as JSON")
+  tab.click("Download")
+  tab.click("The scan and its names as text")
+  [rooms, scan] = tab.downloads() else panic("there are two downloads")
+  expect rooms.name == "rooms.json" and rooms.text().contains(`"name":"Den","area_m2":3.75`)
+  expect rows(open_grid(scan.text()), "rooms") == rows(tab, "rooms")
+}

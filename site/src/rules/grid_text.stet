@@ -1,7 +1,9 @@
-// Grids as text, with a line for each row and a character for each cell. A first line such as
-// "cell 5 cm" gives the scale. Rows may also be occupancy numbers, as ROS prints them.
+// Grids as text, with a line for each row and a character for each cell. Rows may also be
+// occupancy numbers, as ROS prints them. Above the rows, a line such as "cell 5 cm" gives the
+// scale, and one such as "room 12 30 Kitchen" pins a name to the cell at x 12, y 30.
 import ./grid { Cell, CellCm, Grid, usual_cell_cm }
 import ./home { Home }
+import ./names { Pin, max_name_length }
 import ./shape { Shape, Side, max_side }
 
 // Lines and columns count from 1, as they do in an editor.
@@ -9,6 +11,7 @@ pub type Problem =
   | empty
   | too_large
   | bad_scale(line: Int)
+  | bad_pin(line: Int)
   | bad_symbol(line: Int, column: Int, symbol: Text)
   | bad_number(line: Int, word: Text)
   | second_dock(line: Int)
@@ -18,6 +21,8 @@ pub fn Problem.explain(self) -> Text {
     :empty => "There's no grid here yet."
     :too_large => "A grid can have at most {max_side} rows of {max_side} cells."
     :bad_scale(line) => "Line {line} should read like “cell 5 cm”, with a size from 2 to 50."
+    :bad_pin(line) =>
+      "Line {line} should read like “room 12 30 Kitchen”, with a cell of the grid and a short name."
     :bad_symbol(line, column, symbol) =>
       "Line {line}, column {column}: “{symbol}” isn't a cell. Use . # ? L or D."
     :bad_number(line, word) => "Line {line}: “{word}” isn't a number from -1 to 100."
@@ -49,39 +54,74 @@ fn cell_for(symbol: Char) -> Cell? {
 }
 
 pub fn read(text: Str) -> Home {
-  var rows = List<List<Cell>>(), cell_cm: CellCm = usual_cell_cm, dock: (Int, Int)? = none
-  is_numeric = has_numbers(text)
-  for index, whole_line in text.trim_end().lines() {
-    (line, number) = (whole_line.trim_end(), index + 1)
-    if rows.is_empty() and line.is_empty() { continue }
-    if rows.is_empty() and line.strip_prefix("cell") is some(scale) {
-      cell_cm = read_scale(scale) else fail Problem.bad_scale(number)
-      continue
-    }
+  lines = text.trim_end().lines().map(line => Text(line.trim_end()))
+  first_row = lines.find_where(line => not is_heading(line)) else fail Problem.empty
+  if lines.size - first_row > max_side { fail Problem.too_large }
 
-    if rows.size == max_side { fail Problem.too_large }
-    row = if is_numeric { read_numbers(line, number) } else { read_symbols(line, number) }
-    for x, symbol in line.bytes {
-      if symbol != dock_symbol { continue }
-      if dock is not none { fail Problem.second_dock(number) }
-      dock = (x, rows.size)
-    }
+  var cell_cm: CellCm = usual_cell_cm
+  for index, line in lines[..first_row] {
+    scale = line.strip_prefix("cell") else continue
+    cell_cm = read_scale(scale) else fail Problem.bad_scale(index + 1)
+  }
 
-    rows.push(row)
+  is_numeric = lines[first_row..].any(line => has_numbers(line))
+  var rows = List<List<Cell>>()
+  for index in first_row..lines.size {
+    rows.push(
+      if is_numeric {
+        read_numbers(lines[index], index + 1)
+      } else {
+        read_symbols(lines[index], index + 1)
+      }
+    )
   }
 
   grid = from_rows(rows, cell_cm)
-  Home { grid, dock: if dock is some((x, y)) { grid.shape.cell_at(x, y) } else { none } }
+  Home {
+    grid,
+    dock: find_dock(lines, first_row, grid.shape),
+    pins: read_pins(lines[..first_row], grid.shape),
+  }
+}
+
+fn is_heading(line: Str) -> Bool {
+  line.is_empty() or line.starts_with("cell") or line.starts_with("room")
+}
+
+fn find_dock(lines: [Text], first_row: Int, shape: Shape) -> Int? {
+  var dock: Int? = none
+  for y, line in lines[first_row..] {
+    for x, symbol in line.bytes {
+      if symbol != dock_symbol { continue }
+      if dock is not none { fail Problem.second_dock(first_row + y + 1) }
+      dock = shape.cell_at(x, y)
+    }
+  }
+
+  dock
+}
+
+fn read_pins(headings: [Text], shape: Shape) -> List<Pin> {
+  var pins = List<Pin>()
+  for index, line in headings {
+    rest = line.strip_prefix("room") else continue
+    pins.push(read_pin(rest, shape) else fail Problem.bad_pin(index + 1))
+  }
+
+  pins
+}
+
+fn read_pin(text: Str, shape: Shape) -> Pin? {
+  (x, some(rest)) = text.trim().cut(' ') else return none
+  (y, some(name)) = rest.trim().cut(' ') else return none
+  if name.trim().char_count() > max_name_length { return none }
+  Pin { cell: try shape.cell_at(try x.to_int(), try y.to_int()), name: name.trim() }
 }
 
 // Numbers have something between them, which a row of symbols such as "0110" doesn't.
-fn has_numbers(text: Str) -> Bool {
-  if text.has('.') or text.has('#') { return false }
-  text.lines().any(line => {
-    words = line.trim()
-    starts_as_number = words.bytes.first() is some('0'..='9' | '-' | '[')
-    starts_as_number and words.bytes.any(byte => byte is ',' | ' ' | '\t' | '-')
-  })
+fn has_numbers(line: Str) -> Bool {
+  words = line.trim().bytes
+  words.first() is some('0'..='9' | '-' | '[') and words.any(byte => byte is ',' | ' ' | '\t' | '-')
 }
 
 fn read_scale(text: Str) -> CellCm? {
@@ -142,5 +182,7 @@ pub fn rows_of(grid: Grid, dock: Int? = none) -> List<Text> {
 }
 
 pub fn write(home: Home) -> Text {
-  "cell {home.grid.cell_cm} cm\n" + rows_of(home.grid, home.dock).join("\n") + "\n"
+  shape = home.grid.shape
+  pins = home.pins.map(pin => "room {shape.column(pin.cell)} {shape.row(pin.cell)} {pin.name}\n")
+  "cell {home.grid.cell_cm} cm\n" + pins.join("") + rows_of(home.grid, home.dock).join("\n") + "\n"
 }

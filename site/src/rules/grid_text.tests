@@ -10,6 +10,14 @@ test "occupancy numbers are read, and a doubtful one isn't floor" {
   expect rows_of(read("cell 20 cm\n101\n001").grid) == ["#.#", "..#"]
 }
 
+test "names are read and written with their cells" {
+  text = "cell 5 cm\nroom 1 0 Dr. D's den\nroom 0 1 Hall\n..\n.D\n"
+  expect read(text).pins == [Pin { cell: 1, name: "Dr. D's den" }, Pin { cell: 2, name: "Hall" }]
+  expect write(read(text)) == text
+  expect read("room 2 0 Porch\n..") fails :bad_pin(1)
+  expect read("\nroom 0 0\n..") fails :bad_pin(2)
+}
+
 test "a mistake is reported with its place" {
   expect read(" \n") fails :empty
   expect read("cell 5 cm") fails :empty

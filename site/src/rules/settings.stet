@@ -1,4 +1,5 @@
 // What an engineer can adjust, in the order of the stages.
+import json { Json }
 
 pub type SpeckCells = Int where 0 <= it <= 30
 
@@ -24,3 +25,5 @@ pub data Settings {
   tolerance_cm: ToleranceCm = 10,
   robot_cm: RobotCm = 35,
 }
+
+pub Settings is Json

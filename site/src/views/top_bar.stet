@@ -1,8 +1,11 @@
+import browser
 import icons { Icon }
 import widgets/menus
 import widgets/shortcuts
 import ../commands
 import ../importing
+import ../rules/grid_text
+import ../rules/report
 import ../rules/samples { Sample }
 import ../workspace
 
@@ -14,6 +17,19 @@ pub view TopBar() {
       for sample in Sample.all {
         <menus.MenuItem on.click={workspace.open_sample(sample)}>{sample.title}</menus.MenuItem>
       }
+    </menus.Menu>
+    <menus.Menu>
+      view label() { <Icon name={icons.download}/>"Download" }
+      <menus.MenuItem
+        on.click={Files.download(File([report.as_json(workspace.plan)], "rooms.json"))}
+      >
+        "Rooms, walls and doors as JSON"
+      </menus.MenuItem>
+      <menus.MenuItem
+        on.click={Files.download(File([grid_text.write(workspace.current.home)], "scan.txt"))}
+      >
+        "The scan and its names as text"
+      </menus.MenuItem>
     </menus.Menu>
     <button class="primary" on.click={importing.open()}>
       <Icon name={icons.clipboard_paste}/>"Paste a grid"

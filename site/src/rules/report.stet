@@ -1,0 +1,69 @@
+// The plan as JSON, for other programs. A place is [x, y], in meters from the grid's top left.
+import json { Json }
+import ./doors { Opening }
+import ./grid_text
+import ./plan { Plan }
+import ./point { Point }
+import ./settings { Settings }
+
+// `area_m2` is that of the free cells, so it leaves out the furniture that's inside the outline.
+data Room {
+  name: Text,
+  area_m2: F64,
+  outline: List<List<F64>>,
+  holes: List<List<List<F64>>>,
+  walls: List<List<List<F64>>>,
+}
+
+data Link { rooms: List<Text>, width_cm: Int, at: List<F64> }
+
+data Report {
+  rooms: List<Room>,
+  doors: List<Link>,
+  impassable_openings: List<Link>,
+  wall_degrees: F64,
+  cell_cm: Int,
+  settings: Settings,
+  cleaned_grid: List<Text>,
+}
+
+Room is Json
+Link is Json
+Report is Json
+
+pub fn as_json(plan: Plan) -> Text {
+  json.encode(Report {
+    rooms: List.filled_by(plan.names.size, number => room_of(plan, number)),
+    doors: plan.doors().map(door => link_of(plan, door)),
+    impassable_openings: plan.openings.filter(it => not it.is_door()).map(it => link_of(plan, it)),
+    wall_degrees: plan.degrees,
+    cell_cm: plan.scan.cell_cm,
+    settings: plan.settings,
+    cleaned_grid: grid_text.rows_of(plan.cleaned(), plan.rooms.floor.dock),
+  })
+}
+
+fn room_of(plan: Plan, number: Int) -> Room {
+  outline = plan.outlines[number]
+  rings = outline.rings.map(ring => ring.map(corner => in_meters(plan, corner.at)))
+  Room {
+    name: plan.names[number],
+    area_m2: plan.area_m2(number),
+    outline: rings[0],
+    holes: rings[1..].list(),
+    walls: outline.stretches(:wall).map(line => line.map(point => in_meters(plan, point))),
+  }
+}
+
+fn link_of(plan: Plan, opening: Opening) -> Link {
+  Link {
+    rooms: [plan.names[opening.from], plan.names[opening.to]],
+    width_cm: opening.width_cm,
+    at: in_meters(plan, opening.middle),
+  }
+}
+
+fn in_meters(plan: Plan, point: Point) -> List<F64> {
+  scaled = point.times(F64(plan.scan.cell_cm) / 100.0)
+  [scaled.x.round_to(3), scaled.y.round_to(3)]
+}
