@@ -1,4 +1,6 @@
-import test_tabs { BrowserTab, css, open_tab }
+import json
+import test_tabs { BrowserTab, css, open_blank_tab }
+import ./rules/saved { Saved }
 import ./rules/stage { Stage }
 
 pub fn show_stage(tab: BrowserTab, stage: Stage) {
@@ -33,10 +35,16 @@ pub const three_rooms = """
   ##################
   """
 
+// Opens the page as if this grid had been saved, which is much quicker than opening a sample first.
 pub fn open_grid(text: Str) -> BrowserTab {
-  tab = open_tab("/")
+  tab = open_blank_tab()
+  tab.store(:local, "study", json.encode(Saved { home: text }))
+  tab.visit("/")
+  tab
+}
+
+pub fn paste_grid(tab: BrowserTab, text: Str) {
   tab.click("Paste a grid")
   tab.type("Grid text", text)
   tab.click("Convert")
-  tab
 }

@@ -1,10 +1,11 @@
 import test_tabs { css, open_tab, role }
-import ./helpers { legend_counts, open_grid, show_stage, summaries, three_rooms }
+import ./helpers { legend_counts, open_grid, paste_grid, show_stage, summaries, three_rooms }
 
 with test_tabs
 
 test "a pasted grid is converted, and Undo brings back the last home" {
-  tab = open_grid(three_rooms)
+  tab = open_tab("/")
+  paste_grid(tab, three_rooms)
   expect summaries(tab) == [
     "18 × 6 cells", "0 cells changed", "Walls at 0.0°", "0 pieces", "2 of 2 cut",
     "3 rooms, 2 doors",
@@ -16,7 +17,7 @@ test "a pasted grid is converted, and Undo brings back the last home" {
 }
 
 test "a mistake is pointed out, can't be converted, and is still there after Cancel" {
-  tab = open_tab("/")
+  tab = open_grid("..")
   tab.click("Paste a grid")
   expect tab.is_disabled("Convert")
   tab.type("Grid text", "###\n#x#")
@@ -29,7 +30,7 @@ test "a mistake is pointed out, can't be converted, and is still there after Can
 }
 
 test "pasting anywhere opens the dialog" {
-  tab = open_tab("/")
+  tab = open_grid("..")
   tab.paste(css(".app"), three_rooms)
   expect tab.is_visible("18 × 6 cells of 50 cm, which is 9 × 3 m.")
 }
@@ -42,7 +43,7 @@ test "the current grid can be edited as text" {
 }
 
 test "a dropped PGM picture becomes text, and any other picture is refused" {
-  tab = open_tab("/")
+  tab = open_grid("..")
   tab.add_file("map.pgm", "image/x-portable-graymap", "P2 3 1 255 0 205 254".bytes)
   tab.add_file("map.png", "image/png", [137, 80, 78, 71])
   tab.drop_files(css(".app"), ["map.pgm"])
@@ -53,7 +54,7 @@ test "a dropped PGM picture becomes text, and any other picture is refused" {
 }
 
 test "settings carry over to a pasted grid, but a sample comes with the usual ones" {
-  tab = open_tab("/")
+  tab = open_grid("..")
   tab.type("Robot width", "60")
   tab.paste(css(".app"), three_rooms)
   tab.click("Convert")

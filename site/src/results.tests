@@ -1,5 +1,5 @@
 import test_tabs { BrowserTab, css, open_tab, role }
-import ./helpers { drag_cells, open_grid, point_at_cell, summaries, three_rooms }
+import ./helpers { drag_cells, open_grid, paste_grid, point_at_cell, summaries, three_rooms }
 
 with test_tabs
 
@@ -93,5 +93,8 @@ test "the downloads have the rooms as they're shown, and a scan that can be past
   tab.click("The scan and its names as text")
   [rooms, scan] = tab.downloads() else panic("there are two downloads")
   expect rooms.name == "rooms.json" and rooms.text().contains(`"name":"Den","area_m2":3.75`)
-  expect rows(open_grid(scan.text()), "rooms") == rows(tab, "rooms")
+  shown = rows(tab, "rooms")
+  paste_grid(tab, "..")
+  paste_grid(tab, scan.text())
+  expect rows(tab, "rooms") == shown
 }

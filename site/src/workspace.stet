@@ -1,4 +1,5 @@
 // The home that's being studied, and the plan that follows from it.
+import storage
 import extra/undo
 import ./rules/brush { Stroke }
 import ./rules/findings { Remedy }
@@ -7,10 +8,13 @@ import ./rules/knob { Knob }
 import ./rules/names
 import ./rules/plan { convert }
 import ./rules/samples { Sample }
+import ./rules/saved { Saved }
 import ./rules/settings { Settings }
 import ./rules/study { Study, of_sample }
 
-pub var current = of_sample(:flat)
+live saved = storage.slot("study", Saved {}, on.outside_change: adopt_saved())
+
+pub var current = @saved.value.study() else of_sample(:flat)
 pub var history = undo.History<Study>.new(max_steps: 100)
 
 // The slider that's being dragged. All of one drag is a single step to undo.
@@ -18,19 +22,29 @@ var held_knob: Knob? = none
 
 pub live plan = convert(@current.home, @current.settings)
 
+fn finish_step() {
+  @held_knob = none
+  @saved.set(Saved(@current))
+}
+
 fn change(make_change: fn(edit Study)) {
   @history.change(edit @current, make_change)
+  finish_step()
+}
+
+// Another tab has saved its work. What was here becomes a step to undo, so it isn't lost.
+fn adopt_saved() {
+  newer = @saved.value.study() else return
+  @history.change(edit @current, study => study = newer)
   @held_knob = none
 }
 
 pub fn go_back() {
-  @history.undo(edit @current)
-  @held_knob = none
+  if @history.undo(edit @current) { finish_step() }
 }
 
 pub fn go_forward() {
-  @history.redo(edit @current)
-  @held_knob = none
+  if @history.redo(edit @current) { finish_step() }
 }
 
 // A sample comes with the usual settings, since its complaint is about what those make of it.
@@ -57,7 +71,7 @@ pub fn try_remedy(remedy: Remedy) {
   change(study => remedy.knob.turn(edit study, F64(remedy.value)))
 }
 
-pub fn let_go_of_knob() { @held_knob = none }
+pub fn let_go_of_knob() { finish_step() }
 
 pub fn use_found_angle() { change(study => study.settings.wall_degrees = none) }
 

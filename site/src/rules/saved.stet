@@ -1,0 +1,42 @@
+// A study as the browser keeps it between visits.
+import json { Json }
+import ./grid_text
+import ./home { Home }
+import ./samples { Sample }
+import ./settings { Settings }
+import ./study { Study, of_sample }
+
+// The dock is kept apart from the text, which can't show one that stands on a swept speck.
+pub data Saved {
+  home: Text = "",
+  dock: Int? = none,
+  settings: Settings = Settings {},
+  sample: Text? = none,
+}
+
+pub Saved is Json
+
+pub fn Saved.new(study: Study) -> Saved {
+  Saved {
+    home: grid_text.write(study.home),
+    dock: study.home.dock,
+    settings: study.settings,
+    sample: study.sample.map(sample => Text(sample.name)),
+  }
+}
+
+// Returns none if nothing has been saved, or it's been damaged.
+pub fn Saved.study(self) -> Study? {
+  home = grid_text.read(@home) catch _ { return none }
+  is_on_grid = @dock is some(dock) and 0 <= dock < home.grid.cells.size
+  Study {
+    home: Home { ..home, dock: if is_on_grid { @dock } else { home.dock } },
+    settings: @settings,
+    sample: Sample.from_name(@sample else ""),
+  }
+}
+
+test "every sample comes back as it was saved" {
+  original = Study { ..of_sample(Sample.all[each(0..4)]), settings: Settings { robot_cm: 41 } }
+  expect Saved(original).study() == original
+}

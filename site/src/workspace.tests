@@ -1,0 +1,67 @@
+import test_tabs { BrowserTab, css, open_blank_tab, open_tab }
+import ./helpers { open_grid, paste_grid, summaries, three_rooms }
+
+with test_tabs
+
+test "the grid, the settings and the names outlast a reload" {
+  tab = open_grid(three_rooms)
+  tab.type("Robot width", "60")
+  tab.click("Rename Room 3")
+  tab.type("Room name", "Den")
+  tab.click("Rename")
+  tab.reload()
+  expect summaries(tab)[5] == "3 rooms, 1 door" and tab.value("Robot width") == "60"
+  expect tab.texts(css(".room-label .name")) == ["Room 1", "Room 2", "Den"]
+}
+
+test "what's undone stays undone after a reload" {
+  tab = open_grid(three_rooms)
+  paste_grid(tab, "..")
+  tab.click("Undo")
+  tab.reload()
+  expect summaries(tab)[0] == "18 × 6 cells"
+}
+
+test "a save that's damaged gives way to the first sample" {
+  set_time_limit(120s)
+  tab = open_blank_tab()
+  tab.store(:local, "study", each(`{"home":"#x"}`, `{"home":"..","settings":{"robot_cm":1}}`, "?"))
+  tab.visit("/")
+  expect summaries(tab)[0] == "236 × 183 cells"
+}
+
+test "the work goes on when storage is full" {
+  tab = open_grid(three_rooms)
+  tab.set_storage_full(true)
+  tab.type("Robot width", "60")
+  expect summaries(tab)[5] == "3 rooms, 1 door"
+}
+
+test "two tabs show the same study, and neither loses what the other replaced" {
+  first = open_grid(three_rooms)
+  second = open_tab("/")
+  second.click("Sample homes")
+  second.click("Empty studio")
+  expect summaries(first)[5] == "1 room, 0 doors"
+  first.click("Undo")
+  expect summaries(first)[5] == "3 rooms, 2 doors" and summaries(second) == summaries(first)
+}
+
+fn drag_robot_width(tab: BrowserTab, pixels: [F64]) {
+  tab.point_at("Robot width", pixels[0], 8.0)
+  tab.pointer_down()
+  for x in pixels[1..] { tab.point_at("Robot width", x, 8.0) }
+  tab.pointer_up()
+}
+
+test "one drag of a slider is one step to undo, and the next drag is another" {
+  tab = open_grid(three_rooms)
+  drag_robot_width(tab, [80.0, 100.0, 120.0])
+  after_first = tab.value("Robot width")
+  drag_robot_width(tab, [160.0, 200.0])
+  expect after_first != "35" and tab.value("Robot width") != after_first
+  tab.click("Undo")
+  expect tab.value("Robot width") == after_first
+  tab.click("Undo")
+  expect tab.value("Robot width") == "35" and tab.is_disabled("Undo")
+}
