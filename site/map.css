@@ -70,3 +70,8 @@
 }
 
 @keyframes close-in { from { scale: 4; opacity: 0 } }
+
+@container (max-width: 520px) {
+  .room-label text { scale: 1.45 }
+  .tag > * { scale: 1.45 }
+}

@@ -89,6 +89,11 @@ main { display: grid; grid-template: minmax(0, 1fr) / 17.5rem minmax(0, 1fr) 21r
   box-shadow: inset 0 0 0 1px #7d8aa066;
 }
 
+.thumbnail { display: grid; justify-content: stretch; gap: 0.3rem; margin-top: auto; text-align: start }
+.thumbnail svg { width: 100%; height: 11.5rem; padding: 0.3rem; border-radius: var(--radius); background: var(--map-unexplored) }
+.thumbnail small { color: var(--muted-foreground) }
+.thumbnail:hover small { color: var(--primary-text) }
+
 /* Round the map */
 
 .toolbar, .trail { display: flex; flex-wrap: wrap; align-items: center; color: var(--map-ink); background: #131f32 }
@@ -123,18 +128,41 @@ aside h2 { display: flex; justify-content: space-between; align-items: baseline 
 aside h2 small { font-size: 0.85rem; font-weight: 400 }
 aside :is(th, td) { height: auto; padding: 0.25rem 0.5rem; white-space: normal }
 
-.row-button { display: flex; align-items: center; gap: 0.5rem; width: 100%; text-align: start }
+.row-button { display: flex; justify-content: flex-start; align-items: center; gap: 0.5rem; width: 100%; text-align: start }
 .row-button:hover { color: var(--primary-text) }
-.row-button svg { width: 0.8rem; height: 0.8rem; color: var(--muted-foreground) }
+.row-button svg { flex: none; opacity: 0.6; width: 0.8rem; height: 0.8rem; color: var(--muted-foreground) }
 
 .findings { outline: none }
 .findings blockquote { margin: 0; padding: 0 0 0 0.7rem; color: var(--foreground); font-style: italic }
 .findings blockquote small { display: block; font-style: normal }
 
 .finding { display: grid; gap: 0.35rem; padding: 0.7rem; border: 1px solid #e0a02866; border-radius: var(--radius); background: #ffb2241a }
-.finding h3 { margin: 0; font-size: 0.97rem; overflow-wrap: anywhere }
+.finding h3 { margin: 0; text-wrap: wrap; font-size: 0.97rem; overflow-wrap: anywhere }
 .finding p { font-size: 0.92rem; line-height: 1.4 }
 .finding .row { --gap: 0.35rem }
 
 .all-clear { display: flex; gap: 0.5rem; align-items: center }
 .all-clear svg { flex: none; color: #1c9a68 }
+
+/* On a narrower screen the page scrolls, with the map first. */
+
+@media (max-width: 1100px) {
+  .app { display: block; height: auto }
+  main { grid-template: auto auto / minmax(0, 1fr) minmax(0, 1fr) }
+  .bench { grid-area: 1 / 1 / 2 / -1; height: min(72dvh, 100vw + 6rem) }
+  .thumbnail { margin-top: 0 }
+  .stages [role="tab"] { grid-template-columns: 1fr; padding-inline: 0.6rem }
+  .stage-number { display: none }
+}
+
+@media (max-width: 760px) {
+  main { grid-template: none / minmax(0, 1fr) }
+  .top h1 { width: 100% }
+  .top .primary { margin-inline-end: auto }
+  .roomy-only { position: absolute; width: 1px; height: 1px; overflow: hidden; clip-path: inset(50%) }
+  .stages { grid-template-columns: repeat(3, minmax(0, 1fr)) }
+  .stages [role="tab"]:nth-child(4) { border-inline-start: none }
+  .stages small { font-size: 0.75rem }
+  .trail { font-size: 0.8rem }
+  .import-body { grid-template: 12rem 9rem / minmax(0, 1fr); --code-min-height: 12rem; --code-max-height: 12rem }
+}

@@ -28,7 +28,7 @@ view Page() {
     <StageTabs/>
     <main>
       <StagePanel/>
-      <section class="bench" aria-label="Workbench"><Toolbar/><MapArea/></section>
+      <section id="bench" class="bench" aria-label="Workbench"><Toolbar/><MapArea/></section>
       <aside class="side" aria-label="Results"><Findings/><RoomTable/><OpeningTable/></aside>
     </main>
     if importing.is_open { <ImportDialog/> }

@@ -49,3 +49,13 @@ test "the cottage's kitchen is given back, and its laundry stays shut" {
   expect room_names(tab) == ["Dining room", "Kitchen", "Laundry", "Parlor"]
   expect summaries(tab)[5] == "4 rooms, 2 doors"
 }
+
+test "nothing sticks out sideways on a phone, a tablet or a laptop" {
+  set_time_limit(120s)
+  tab = open_tab("/")
+  for width in [360, 800, 1280] {
+    tab.resize(width, 800)
+    expect not tab.overflows_horizontally(css("html"))
+      and not tab.overflows_horizontally(css("aside"))
+  }
+}

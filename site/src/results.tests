@@ -18,7 +18,7 @@ test "the tables and the map give each room's area and doors" {
   tab = open_grid(three_rooms)
   expect rows(tab, "rooms") == ["Room 2 | 5.5 | 2", "Room 1 | 5.3 | 1", "Room 3 | 3.8 | 1"]
   expect tab.is_visible("14.5 m² of floor")
-  expect rows(tab, "openings") == ["Room 1 – Room 2 | 50 | Yes", "Room 2 – Room 3 | 100 | Yes"]
+  expect rows(tab, "openings") == ["Room 1 – Room 2 | Yes | 50", "Room 2 – Room 3 | Yes | 100"]
   expect tab.texts(css(".room-label text"))
     == ["Room 1", "5.3 m²", "Room 2", "5.5 m²", "Room 3", "3.8 m²"]
   expect tab.texts(css(".tag.door")) == ["50", "100"]
@@ -27,9 +27,9 @@ test "the tables and the map give each room's area and doors" {
 test "a door goes as soon as the robot is a centimeter too wide for it" {
   tab = open_grid(three_rooms)
   tab.type("Robot width", "50")
-  expect rows(tab, "openings")[0] == "Room 1 – Room 2 | 50 | Yes"
+  expect rows(tab, "openings")[0] == "Room 1 – Room 2 | Yes | 50"
   tab.type("Robot width", "51")
-  expect rows(tab, "openings")[0] == "Room 1 – Room 2 | 50 | Narrow"
+  expect rows(tab, "openings")[0] == "Room 1 – Room 2 | Narrow | 50"
   expect rows(tab, "rooms") == ["Room 2 | 5.5 | 1", "Room 1 | 5.3 | 0", "Room 3 | 3.8 | 1"]
   expect tab.texts(css(".tag.no-door")) == ["× 50"]
 }

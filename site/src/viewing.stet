@@ -16,7 +16,11 @@ pub var spotlight: Point? = none
 
 pub fn show(next: Stage) { (@stage, @spotlight) = (next, none) }
 
-pub fn show_place(next: Stage, place: Point) { (@stage, @spotlight) = (next, place) }
+// On a phone, the map may have been scrolled away.
+pub fn show_place(next: Stage, place: Point) {
+  (@stage, @spotlight) = (next, place)
+  Window.scroll_into_view("bench")
+}
 
 // A place in one home means nothing in another.
 task forget_places {

@@ -7,6 +7,7 @@ import ../rules/svg_path
 import ../viewing
 import ./marks { Cells, Robot, Tag, letter_size }
 
+// On a coarse grid a wall is drawn thicker, so that its two faces still meet.
 const wall_cm = 13.0
 
 const colors: List<Literal> = [
@@ -23,9 +24,16 @@ pub fn color_of(plan: Plan, room: Int) -> Literal {
 
 pub view FloorPlan(plan: Plan) {
   <Cells grid={plan.cleaned()} is_dim={true}/>
+  <Floors plan={plan}/>
+  <Highlight plan={plan}/>
+  <Contents plan={plan}/>
+  for index, opening in plan.openings key index { <OpeningMark plan={plan} opening={opening}/> }
+  for room in 0..plan.names.size { <RoomLabel plan={plan} room={room}/> }
+}
 
+pub view Floors(plan: Plan) {
   // Walls go under the floors, so that only the outer half of each line shows.
-  <g class="walls" stroke-width={2.0 * wall_cm / F64(plan.scan.cell_cm)}>
+  <g class="walls" stroke-width={2.0 * max(wall_cm / F64(plan.scan.cell_cm), 0.55)}>
     for room, outline in plan.outlines key room {
       <path d={svg_path.lines(outline.stretches(:wall))}/>
     }
@@ -39,10 +47,6 @@ pub view FloorPlan(plan: Plan) {
     <path class="wall-face" d={svg_path.lines(outline.stretches(:wall))}/>
     <path class="frontier" d={svg_path.lines(outline.stretches(:unexplored))}/>
   }
-  <Highlight plan={plan}/>
-  <Contents plan={plan}/>
-  for index, opening in plan.openings key index { <OpeningMark plan={plan} opening={opening}/> }
-  for room in 0..plan.names.size { <RoomLabel plan={plan} room={room}/> }
 }
 
 // The room under the pointer shows its own cells, which the outline only approximates.

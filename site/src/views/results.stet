@@ -13,9 +13,9 @@ data RoomRow { number: Int, name: Text, area: F64, doors: Int }
 RoomRow is fields.Fields
 
 const room_columns = [
-  data_table.column("name", "Room"),
-  data_table.column("area", "m²", numeric: true),
-  data_table.column("doors", "Doors", numeric: true),
+  data_table.column("name", "Room", width: 160),
+  data_table.column("area", "m²", width: 62, numeric: true),
+  data_table.column("doors", "Doors", width: 72, numeric: true),
 ]
 
 live room_rows = List.filled_by(workspace.plan.names.size, number => RoomRow {
@@ -81,9 +81,9 @@ data OpeningRow { number: Int, between: Text, width: Int, door: Text }
 OpeningRow is fields.Fields
 
 const opening_columns = [
-  data_table.column("between", "Between"),
-  data_table.column("width", "cm", numeric: true),
-  data_table.column("door", "Door"),
+  data_table.column("between", "Between", width: 160),
+  data_table.column("door", "Door", width: 72),
+  data_table.column("width", "cm", width: 62, numeric: true),
 ]
 
 table access_label(access: Access) -> Str {

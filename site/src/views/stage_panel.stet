@@ -4,10 +4,12 @@ import ../rules/knob { Knob, hint }
 import ../rules/legend
 import ../rules/point { Point }
 import ../rules/settings { Settings }
-import ../rules/stage { purpose }
+import ../rules/stage { Stage, purpose }
 import ../rules/svg_path
 import ../viewing
 import ../workspace
+import ./floor_plan { Floors }
+import ./marks { Cells }
 import ./overlays { band_cm, band_count }
 
 pub view StagePanel() {
@@ -28,7 +30,27 @@ pub view StagePanel() {
     if workspace.current.settings != Settings {} {
       <button class="small" on.click={workspace.reset_settings()}>"Reset all settings"</button>
     }
+    <Thumbnail/>
   </tabs.Panel>
+}
+
+// The other end of the conversion, so that a change can be judged without switching stages.
+view Thumbnail() {
+  shape = workspace.plan.scan.shape
+  other = if viewing.stage is :rooms { Stage.scan } else { Stage.rooms }
+
+  <button class="plain thumbnail" on.click={viewing.show(other)}>
+    <svg viewBox="0 0 {shape.width} {shape.height}" aria-hidden="true">
+      if other is :scan {
+        <Cells grid={workspace.plan.scan}/>
+      } else {
+        <Floors plan={workspace.plan}/>
+      }
+    </svg>
+    <small>
+      if other is :scan { "The scan that this came from" } else { "The rooms that this leads to" }
+    </small>
+  </button>
 }
 
 view Slider(knob: Knob) {

@@ -13,13 +13,17 @@ pub view TopBar() {
   <header class="top">
     <h1><Icon name={icons.scan_line}/>"Robot Grid to Rooms"</h1>
     <menus.Menu>
-      view label() { <Icon name={icons.house}/>"Sample homes" }
+      view label() {
+        <Icon name={icons.house}/><span class="roomy-only">"Sample homes"</span>
+      }
       for sample in Sample.all {
         <menus.MenuItem on.click={workspace.open_sample(sample)}>{sample.title}</menus.MenuItem>
       }
     </menus.Menu>
     <menus.Menu>
-      view label() { <Icon name={icons.download}/>"Download" }
+      view label() {
+        <Icon name={icons.download}/><span class="roomy-only">"Download"</span>
+      }
       <menus.MenuItem
         on.click={Files.download(File([report.as_json(workspace.plan)], "rooms.json"))}
       >
