@@ -75,3 +75,5 @@ pub fn Island.middle(self) -> Point { @corners[0].halfway_to(@corners[2]) }
 pub fn Islands.at(self, cell: Int) -> read Island? { @all[try @labels[cell]] }
 
 pub fn Islands.is_wall(self, cell: Int) -> Bool { @at(cell)?.kind.is_wall else false }
+
+pub fn Islands.is_furniture(self, cell: Int) -> Bool { @at(cell)?.kind is some(:furniture) }

@@ -6,15 +6,13 @@ import ./straighten { Corner, straighten }
 import ./trace { Beyond }
 import ./zones { grow }
 
-// The first ring goes round the room, and any others go round walls that stand inside it.
+// The first ring goes round the room, and any others go round the walls and unexplored patches in
+// it.
 pub data Outline { rings: List<List<Corner>> = [] }
 
 pub fn of(rooms: Rooms, islands: Islands, frame: Frame, tolerance_cm: Int) -> List<Outline> {
   grid = rooms.floor.grid
-  furnished = grow(grid.shape, rooms.parts.labels, cell => {
-    grid.cells[cell] is not :free and not islands.is_wall(cell)
-  })
-
+  furnished = grow(grid.shape, rooms.parts.labels, cell => islands.is_furniture(cell))
   var outlines = List.filled(rooms.count(), Outline {})
   for ring in trace.rings(grid, furnished) {
     outlines[ring.room].rings.push(

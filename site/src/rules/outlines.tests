@@ -55,3 +55,14 @@ test "straightening changes the area inside a sample's outlines by less than a t
     expect ratio.is_near(1.0, 0.05)
   }
 }
+
+test "an unexplored patch is a hole in the outline, with no wall round it" {
+  grid = with_box(
+    grid_of(List.filled(30, ".".repeat(30)), cell_cm: 5),
+    (9, 9 + each(1, 8)),
+    (9, 10),
+    :unexplored,
+  )
+  outline = convert(Home { grid }, Settings {}).outlines[0]
+  expect outline.rings.size == 2 and outline.stretches(:wall) == []
+}

@@ -45,9 +45,11 @@ fn exact_corners(edges: [Edge]) -> List<Corner> {
 // Breaks the ring wherever what's beyond it changes, and at its top left corner if nothing does.
 fn runs_of(take edges: List<Edge>, tolerance: F64) -> List<List<Edge>> {
   edges.rotate_left(edges.find_min_by(edge => edge.start.x + edge.start.y) else 0)
+  has_wall = edges.any(edge => edge.beyond is :wall)
   var patched = List<Edge>()
   for run in edges.chunks_by(edge => edge.beyond) {
-    is_blemish = run[0].beyond is :unexplored and F64(run.size) <= 2.0 * tolerance
+    // A cell or two that's missing from a wall isn't worth breaking the wall for.
+    is_blemish = has_wall and run[0].beyond is :unexplored and F64(run.size) <= 2.0 * tolerance
     for edge in run {
       patched.push(if is_blemish { Edge { ..edge, beyond: :wall } } else { edge })
     }

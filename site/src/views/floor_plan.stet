@@ -63,13 +63,7 @@ view Contents(plan: Plan) {
   grid = plan.cleaned()
 
   <g class="cells">
-    <path
-      class="furnishing"
-      d={svg_path.cells(
-        grid.shape,
-        at => grid.cells[at] is not :free and not plan.islands.is_wall(at),
-      )}
-    />
+    <path class="furnishing" d={svg_path.cells(grid.shape, at => plan.islands.is_furniture(at))}/>
     <path class="paint-locked" d={svg_path.cells(grid.shape, at => grid.cells[at] is :locked)}/>
   </g>
 }
