@@ -65,3 +65,8 @@ test "one drag of a slider is one step to undo, and the next drag is another" {
   tab.click("Undo")
   expect tab.value("Robot width") == "35" and tab.is_disabled("Undo")
 }
+
+test "no run of random steps breaks the page" {
+  set_time_limit(120s)
+  open_grid(three_rooms).run_random_steps(60)
+}

@@ -1,7 +1,8 @@
+import random
 import ./grid { Cell }
 import ./helpers { grid_of, two_rooms, with_box }
 import ./names { Pin }
-import ./shape { side_steps }
+import ./shape { Shape, side_steps }
 
 test "two rooms with a doorway between them" {
   home = Home { grid: grid_of(two_rooms(8)), dock: 44, pins: [Pin { cell: 84, name: "Den" }] }
@@ -84,4 +85,15 @@ test "any home, with any settings, keeps the rules" (
     expect opening.width_cm >= settings.robot_cm
     expect not route.any(spot => scrapes(grid, spot.point(), opening.width_cm))
   }
+}
+
+test "the largest grid, full of noise, is divided into rooms that cover its reachable floor" {
+  set_time_limit(120s)
+  var rng = random.new(1)
+  cells = List.filled_by(400 * 400, _ => if rng.chance(0.3) { Cell.blocked } else { Cell.free })
+  grid = Grid { shape: Shape { width: 400, height: 400 }, cell_cm: 20, cells }
+  plan = convert(Home { grid }, Settings {})
+  dock = plan.rooms.floor.dock else panic("there's floor")
+  reachable = flood(plan.cleaned(), dock, cell => plan.cleaned().cells[cell] is :free)
+  expect plan.names.size > 100 and plan.details.sum(room => room.cell_count) == reachable.size
 }

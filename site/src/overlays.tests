@@ -1,0 +1,108 @@
+import test_tabs { BrowserTab, css }
+import ./helpers { legend_counts, open_grid, point_at_cell, show_stage, summaries, three_rooms }
+
+with test_tabs
+
+// It has a speck at (2, 2), a locked speck at (4, 3), a table of 3 by 2 cells at (7, 3), a crack in
+// the wall at (5, 0), an unexplored cell at (2, 5) and a stray obstacle at (14, 3).
+const cluttered = """
+  cell 15 cm
+  #####.#######???
+  #...........#???
+  #.#.........#???
+  #...L..###..#?#?
+  #......###..#???
+  #.?.........#???
+  #...........#???
+  #...........#???
+  #############???
+  """
+
+fn drawn(tab: BrowserTab, selector: Str) -> Text {
+  tab.attribute(css(".map {selector}"), "d") else ""
+}
+
+fn open_cluttered() -> BrowserTab {
+  tab = open_grid(cluttered)
+  show_stage(tab, :speckles)
+  tab.type("Widest crack", "15")
+  tab
+}
+
+test "the speckles' overlay marks each cell that cleanup changed" {
+  tab = open_cluttered()
+  expect drawn(tab, ".paint-swept") == "M2 2h1v1h-1z"
+  expect drawn(tab, ".paint-sealed") == "M5 0h1v1h-1z"
+  expect drawn(tab, ".paint-forgotten") == "M14 3h1v1h-1z"
+  expect drawn(tab, ".paint-locked") == "M4 3h1v1h-1z"
+  expect legend_counts(tab) == ["1", "1", "1"] and summaries(tab)[1] == "3 cells changed"
+
+  // The table goes at a large enough setting, but the locked cell never does.
+  tab.type("Largest speck", "30")
+  expect legend_counts(tab)[0] == "7" and drawn(tab, ".paint-locked") == "M4 3h1v1h-1z"
+}
+
+test "the scan is shown as it came, whatever cleanup does" {
+  tab = open_cluttered()
+  show_stage(tab, :scan)
+  expect drawn(tab, ".paint-blocked").contains("M2 2h1v1h-1z")
+  expect legend_counts(tab) == ["69", "47", "27", "1"]
+}
+
+test "the furniture's overlay colors and measures each island" {
+  tab = open_cluttered()
+  show_stage(tab, :furniture)
+  expect drawn(tab, ".cells .paint-furniture") == "M7 3h3v1h-3zM7 4h3v1h-3z"
+  expect drawn(tab, ".cells .paint-blind_spot") == "M2 5h1v1h-1z"
+  expect tab.texts(css(".tag")) == ["45 × 30"] and legend_counts(tab) == ["1", "0", "0", "1", "1"]
+  tab.type("Longest furniture", "40")
+  expect drawn(tab, ".cells .paint-too_long") == "M7 3h3v1h-3zM7 4h3v1h-3z"
+  expect summaries(tab)[3] == "0 pieces"
+}
+
+test "the trail tells what became of the cell under the pointer" {
+  tab = open_cluttered()
+  point_at_cell(tab, 2, 2)
+  expect tab.texts(css(".trail li"))
+    == ["Blocked", "Swept off the floor", "45 cm of space", "Room 1"]
+  point_at_cell(tab, 8, 3)
+  expect tab.texts(css(".trail li")) == ["Blocked", "Island of 45 × 30 cm", "Furniture"]
+  point_at_cell(tab, 15, 7)
+  expect tab.texts(css(".trail li")) == ["Unexplored"] and tab.is_visible("x 15, y 7")
+}
+
+test "the angle can be overruled, and then handed back" {
+  tab = open_grid(three_rooms)
+  show_stage(tab, :direction)
+  tab.type("Wall angle", "12.5")
+  expect summaries(tab)[2] == "Walls at 12.5°" and tab.is_visible("The walls line up best at 0.0°.")
+  expect tab.attribute(css(".guides"), "transform") == "translate(9 3) rotate(12.5)"
+  expect tab.attribute(css(".angle-chart .chosen"), "d") == "M12.5 0V40"
+  tab.click("Use the angle that was found")
+  expect summaries(tab)[2] == "Walls at 0.0°"
+}
+
+test "the passages' overlay draws each one across its gap, with its width and its verdict" {
+  tab = open_grid(three_rooms)
+  show_stage(tab, :passages)
+  tab.type("Widest doorway", "95")
+  expect drawn(tab, ".passage.paint-cut") == "M6.5 3.5L6.5 1.5"
+  expect drawn(tab, ".passage.paint-too_wide") == "M12.5 4.5L12.5 1.5"
+  expect tab.texts(css(".tag")) == ["100", "50"] and tab.texts(css(".tag.is-cut")) == ["50"]
+  expect legend_counts(tab) == ["1", "1", "0", "0", "0"] and summaries(tab)[4] == "1 of 2 cut"
+}
+
+test "a room is drawn round its own cells, and lights them up when it's pointed at" {
+  tab = open_grid(three_rooms)
+  tab.type("Straightening", "0")
+  tab.hover("Rename Room 3")
+  expect drawn(tab, ".highlight") == "M13 1h3v1h-3zM13 2h4v1h-4zM13 3h4v1h-4zM13 4h4v1h-4z"
+  expect drawn(tab, ".room:nth-of-type(7)") == "M13 2L13 1L16 1L16 2L17 2L17 5L13 5L13 4z"
+}
+
+test "the cell size sets the scale of the areas" {
+  tab = open_grid(three_rooms)
+  show_stage(tab, :scan)
+  tab.type("Cell size", "25")
+  expect tab.is_visible("3.6 m² of floor")
+}
