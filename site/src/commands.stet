@@ -26,7 +26,9 @@ pub const all: List<Command<Action>> = [
 ]
 
 pub fn run(chosen: Action) {
+  // A key ends whatever the pointer was in the middle of.
   painting.cancel()
+  workspace.let_go_of_knob()
   match chosen {
     :show(stage) => viewing.show(stage)
     :pick(tool) => painting.pick(tool)

@@ -71,7 +71,9 @@ pub fn try_remedy(remedy: Remedy) {
   change(study => remedy.knob.turn(edit study, F64(remedy.value)))
 }
 
-pub fn let_go_of_knob() { finish_step() }
+pub fn let_go_of_knob() {
+  if @held_knob is not none { finish_step() }
+}
 
 pub fn use_found_angle() { change(study => study.settings.wall_degrees = none) }
 

@@ -70,3 +70,15 @@ test "no run of random steps breaks the page" {
   set_time_limit(120s)
   open_grid(three_rooms).run_random_steps(60)
 }
+
+test "a drag is saved even if a key takes its slider away" {
+  tab = open_grid(three_rooms)
+  tab.point_at("Robot width", 80.0, 8.0)
+  tab.pointer_down()
+  tab.point_at("Robot width", 200.0, 8.0)
+  dragged_to = tab.value("Robot width")
+  tab.press("1")
+  tab.pointer_up()
+  tab.reload()
+  expect tab.value("Robot width") == dragged_to
+}
