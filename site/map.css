@@ -42,7 +42,13 @@
 .frontier { stroke: var(--map-ink); stroke-width: 1.5; stroke-dasharray: 3 4 }
 .room { fill-rule: evenodd }
 
-.room-label { fill: white; stroke: #0d162466; stroke-width: 3; stroke-linejoin: round; paint-order: stroke }
+.room-label {
+  fill: white;
+  stroke: #0d162466;
+  stroke-width: 3;
+  stroke-linejoin: round;
+  paint-order: stroke;
+}
 .room-label .name { font-size: 17px; font-weight: 650 }
 .room-label .area { font-size: 14px }
 
@@ -60,10 +66,23 @@
 .brush { stroke: #ffb224; stroke-width: 1.5 }
 
 .cells .highlight { fill: white; opacity: 0.16 }
-.route { fill: none; stroke: white; stroke-opacity: 0.3; stroke-linecap: round; stroke-linejoin: round }
+.route {
+  fill: none;
+  stroke: white;
+  stroke-opacity: 0.3;
+  stroke-linecap: round;
+  stroke-linejoin: round;
+}
 .driving { transition: translate 80ms linear }
 .stuck .robot { fill: #ff5c7a; opacity: 0.85 }
-.spotlight { fill: none; stroke: #ffd84d; stroke-width: 2.5; vector-effect: non-scaling-stroke; transform-box: fill-box; transform-origin: center }
+.spotlight {
+  fill: none;
+  stroke: #ffd84d;
+  stroke-width: 2.5;
+  vector-effect: non-scaling-stroke;
+  transform-box: fill-box;
+  transform-origin: center;
+}
 
 @media (prefers-reduced-motion: no-preference) {
   .spotlight { animation: close-in 0.45s ease-out }

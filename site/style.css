@@ -15,7 +15,14 @@
 
 main { display: grid; grid-template: minmax(0, 1fr) / 17.5rem minmax(0, 1fr) 21rem }
 
-.side { display: flex; flex-direction: column; gap: 1rem; margin: 0; padding: 1rem; overflow-y: auto }
+.side {
+  display: flex;
+  flex-direction: column;
+  gap: 1rem;
+  margin: 0;
+  padding: 1rem;
+  overflow-y: auto;
+}
 .side > * { flex: none }
 .side h2 { margin: 0; font-size: 1rem }
 .side p { margin: 0 }
@@ -24,7 +31,12 @@ main { display: grid; grid-template: minmax(0, 1fr) / 17.5rem minmax(0, 1fr) 21r
 
 /* The stages */
 
-.stages { display: grid; grid-template-columns: repeat(6, 1fr); gap: 0; border-block: 1px solid var(--border) }
+.stages {
+  display: grid;
+  grid-template-columns: repeat(6, 1fr);
+  gap: 0;
+  border-block: 1px solid var(--border);
+}
 
 .stages [role="tab"] {
   display: grid;
@@ -55,7 +67,10 @@ main { display: grid; grid-template: minmax(0, 1fr) / 17.5rem minmax(0, 1fr) 21r
   font-size: 0.8rem;
 }
 
-[aria-selected="true"] .stage-number { background: var(--primary); color: var(--primary-foreground) }
+[aria-selected="true"] .stage-number {
+  background: var(--primary);
+  color: var(--primary-foreground);
+}
 
 /* The stage's panel */
 
@@ -67,7 +82,12 @@ main { display: grid; grid-template: minmax(0, 1fr) / 17.5rem minmax(0, 1fr) 21r
 .knob input, .knob small { grid-column: span 2; width: 100%; margin: 0 }
 
 .scale { display: grid; gap: 0.2rem; margin: 0 }
-.ticks { display: flex; justify-content: space-between; color: var(--muted-foreground); font-size: 0.8rem }
+.ticks {
+  display: flex;
+  justify-content: space-between;
+  color: var(--muted-foreground);
+  font-size: 0.8rem;
+}
 .bands { display: flex; height: 0.7rem; border-radius: 4px; overflow: hidden }
 .bands span { flex: 1; background: var(--paint) }
 
@@ -76,8 +96,20 @@ main { display: grid; grid-template: minmax(0, 1fr) / 17.5rem minmax(0, 1fr) 21r
 .angle-chart .curve { fill: #5fd4ff33; stroke: #5fd4ff }
 .angle-chart .chosen { stroke: #ffb224 }
 
-.legend { display: grid; gap: 0.35rem; margin: 0; padding: 0.9rem 0 0; border-top: 1px solid var(--border) }
-.legend li { display: grid; grid-template-columns: auto 1fr auto; gap: 0.5rem; align-items: center; margin: 0 }
+.legend {
+  display: grid;
+  gap: 0.35rem;
+  margin: 0;
+  padding: 0.9rem 0 0;
+  border-top: 1px solid var(--border);
+}
+.legend li {
+  display: grid;
+  grid-template-columns: auto 1fr auto;
+  gap: 0.5rem;
+  align-items: center;
+  margin: 0;
+}
 
 .swatch {
   display: inline-block;
@@ -89,24 +121,56 @@ main { display: grid; grid-template: minmax(0, 1fr) / 17.5rem minmax(0, 1fr) 21r
   box-shadow: inset 0 0 0 1px #7d8aa066;
 }
 
-.thumbnail { display: grid; justify-content: stretch; gap: 0.3rem; margin-top: auto; text-align: start }
-.thumbnail svg { width: 100%; height: 11.5rem; padding: 0.3rem; border-radius: var(--radius); background: var(--map-unexplored) }
+.thumbnail {
+  display: grid;
+  justify-content: stretch;
+  gap: 0.3rem;
+  margin-top: auto;
+  text-align: start;
+}
+.thumbnail svg {
+  width: 100%;
+  height: 11.5rem;
+  padding: 0.3rem;
+  border-radius: var(--radius);
+  background: var(--map-unexplored);
+}
 .thumbnail small { color: var(--muted-foreground) }
 .thumbnail:hover small { color: var(--primary-text) }
 
 /* Round the map */
 
-.toolbar, .trail { display: flex; flex-wrap: wrap; align-items: center; color: var(--map-ink); background: #131f32 }
+.toolbar, .trail {
+  display: flex;
+  flex-wrap: wrap;
+  align-items: center;
+  color: var(--map-ink);
+  background: #131f32;
+}
 .toolbar { gap: 0.3rem 0.8rem; padding: 0.4rem 0.6rem }
 .tools { display: flex; flex-wrap: wrap; gap: 0.1rem }
 .tools button { padding-inline: 0.5rem }
 .tools [aria-pressed="true"] { background: #33496b }
-.brush-width { display: flex; align-items: center; gap: 0.4rem; margin-inline-start: auto; font-size: 0.85rem }
+.brush-width {
+  display: flex;
+  align-items: center;
+  gap: 0.4rem;
+  margin-inline-start: auto;
+  font-size: 0.85rem;
+}
 .brush-width input { width: 4.5rem; min-height: 0; height: 1.2rem }
 .brush-width output { min-width: 3.2rem; font-variant-numeric: tabular-nums }
 
 /* Its height is fixed, since a map that shifted as the pointer moved would be impossible to paint on. */
-.trail { flex-wrap: nowrap; gap: 0.8rem; height: 2.8rem; padding: 0 0.9rem; overflow: hidden; font-size: 0.9rem; line-height: 1.25 }
+.trail {
+  flex-wrap: nowrap;
+  gap: 0.8rem;
+  height: 2.8rem;
+  padding: 0 0.9rem;
+  overflow: hidden;
+  font-size: 0.9rem;
+  line-height: 1.25;
+}
 .trail:has(ol) > span { flex: none; min-width: 5.5rem; font-variant-numeric: tabular-nums }
 .trail ol { margin: 0; padding: 0 }
 .trail li { display: inline }
@@ -128,15 +192,40 @@ aside h2 { display: flex; justify-content: space-between; align-items: baseline 
 aside h2 small { font-size: 0.85rem; font-weight: 400 }
 aside :is(th, td) { height: auto; padding: 0.25rem 0.5rem; white-space: normal }
 
-.row-button { display: flex; justify-content: flex-start; align-items: center; gap: 0.5rem; width: 100%; text-align: start }
+.row-button {
+  display: flex;
+  justify-content: flex-start;
+  align-items: center;
+  gap: 0.5rem;
+  width: 100%;
+  text-align: start;
+}
 .row-button:hover { color: var(--primary-text) }
-.row-button svg { flex: none; opacity: 0.6; width: 0.8rem; height: 0.8rem; color: var(--muted-foreground) }
+.row-button svg {
+  flex: none;
+  opacity: 0.6;
+  width: 0.8rem;
+  height: 0.8rem;
+  color: var(--muted-foreground);
+}
 
 .findings { outline: none }
-.findings blockquote { margin: 0; padding: 0 0 0 0.7rem; color: var(--foreground); font-style: italic }
+.findings blockquote {
+  margin: 0;
+  padding: 0 0 0 0.7rem;
+  color: var(--foreground);
+  font-style: italic;
+}
 .findings blockquote small { display: block; font-style: normal }
 
-.finding { display: grid; gap: 0.35rem; padding: 0.7rem; border: 1px solid #e0a02866; border-radius: var(--radius); background: #ffb2241a }
+.finding {
+  display: grid;
+  gap: 0.35rem;
+  padding: 0.7rem;
+  border: 1px solid #e0a02866;
+  border-radius: var(--radius);
+  background: #ffb2241a;
+}
 .finding h3 { margin: 0; text-wrap: wrap; font-size: 0.97rem; overflow-wrap: anywhere }
 .finding p { font-size: 0.92rem; line-height: 1.4 }
 .finding .row { --gap: 0.35rem }
@@ -159,10 +248,20 @@ aside :is(th, td) { height: auto; padding: 0.25rem 0.5rem; white-space: normal }
   main { grid-template: none / minmax(0, 1fr) }
   .top h1 { width: 100% }
   .top .primary { margin-inline-end: auto }
-  .roomy-only { position: absolute; width: 1px; height: 1px; overflow: hidden; clip-path: inset(50%) }
+  .roomy-only {
+    position: absolute;
+    width: 1px;
+    height: 1px;
+    overflow: hidden;
+    clip-path: inset(50%);
+  }
   .stages { grid-template-columns: repeat(3, minmax(0, 1fr)) }
   .stages [role="tab"]:nth-child(4) { border-inline-start: none }
   .stages small { font-size: 0.75rem }
   .trail { font-size: 0.8rem }
-  .import-body { grid-template: 12rem 9rem / minmax(0, 1fr); --code-min-height: 12rem; --code-max-height: 12rem }
+  .import-body {
+    grid-template: 12rem 9rem / minmax(0, 1fr);
+    --code-min-height: 12rem;
+    --code-max-height: 12rem;
+  }
 }

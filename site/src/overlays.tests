@@ -64,7 +64,7 @@ test "the trail tells what became of the cell under the pointer" {
   tab = open_cluttered()
   point_at_cell(tab, 2, 2)
   expect tab.texts(css(".trail li"))
-    == ["Blocked", "Swept off the floor", "45 cm of space", "Room 1"]
+    == ["Blocked", "Swept off the floor", "45 cm between walls", "Room 1"]
   point_at_cell(tab, 8, 3)
   expect tab.texts(css(".trail li")) == ["Blocked", "Island of 45 × 30 cm", "Furniture"]
   point_at_cell(tab, 15, 7)

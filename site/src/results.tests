@@ -75,7 +75,7 @@ test "walling up a doorway takes away the room behind it" {
   drag_cells(tab, (12, 2), (12, 3))
   expect rows(tab, "rooms") == ["Room 1 | 5.3 | 1", "Room 2 | 5.0 | 1"]
   point_at_cell(tab, 14, 3)
-  expect tab.texts(css(".trail li")) == ["Free", "150 cm of space", "Not joined to the dock"]
+  expect tab.texts(css(".trail li")) == ["Free", "150 cm between walls", "Not joined to the dock"]
 }
 
 test "a grid with no floor says so" {

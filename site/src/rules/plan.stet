@@ -43,6 +43,11 @@ pub fn convert(home: Home, settings: Settings) -> Plan {
     every earlier in 0..later { result.names[earlier] != result.names[later] }
   }
 
+  // The rooms are those that can be reached from the home's own dock, if it's on the floor.
+  claim if home.dock is some(dock) and result.rooms.floor.grid.cells.get(dock) == :free {
+    result.rooms.floor.dock == dock
+  }
+
   // No room takes in a cell that was scanned as unexplored or as a locked wall.
   claim every at, cell in home.grid.cells {
     if cell is :unexplored | :locked { result.rooms.of(at) is none }

@@ -16,7 +16,7 @@ pub table purpose(stage: Stage) -> Str {
   :scan      => "The grid as the robot reported it. Paint on it, or paste one of your own."
   :speckles  => "Sweeps small blobs off the floor and seals cracks. Unexplored cells and locked walls are left alone."
   :direction => "Finds the angle at which the wall cells line up best. Later stages measure, cut and straighten along it."
-  :furniture => "Looks at each obstacle that the robot can drive round. Furniture is ignored when the floor is cut, and walls aren't."
+  :furniture => "Looks at each obstacle that stands clear of the outer walls. Furniture is ignored when the floor is cut, and walls aren't."
   :passages  => "Measures how wide the floor is everywhere, and cuts it where it pinches between two wider spaces."
   :rooms     => "Straightens the outlines, and drives the robot through each opening to see whether it's a door."
 }

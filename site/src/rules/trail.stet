@@ -18,5 +18,5 @@ pub fn of_cell(plan: Plan, cell: Int) -> List<Text> {
     "Not joined to the dock"
   }
 
-  steps + ["{plan.widths_cm[cell]} cm of space", room]
+  steps + ["{plan.widths_cm[cell]} cm between walls", room]
 }
