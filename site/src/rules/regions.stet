@@ -112,6 +112,8 @@ fn Flood.spread(edit self, step: Step) {
   cell = @found[@done]
   if not @groups.joined.allows(step) { return }
   next = @groups.shape.neighbor(cell, step) else return
+
+  // Steps can be retraced, so if `next` were in an earlier region, that would have spread to here.
   proof steps_back(@groups.shape, cell, step)
   if @groups.of[next] != @groups.of[cell] or @labels[next] is not none { return }
   @labels[next] = @labels[cell]
@@ -207,8 +209,4 @@ pub proof fn Regions.holds_walk(self, walk: [Int]) {
 
   if walk.size == 1 { return }
   @holds_walk(walk[..walk.size - 1])
-  (from, to) = (walk[walk.size - 2], walk[walk.size - 1])
-  prove any step: Step {
-    @groups.joined.allows(step) and @groups.shape.neighbor(from, step) == to
-  }
 }

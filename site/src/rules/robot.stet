@@ -80,8 +80,6 @@ pub fn can_stand(rooms: Rooms, robot_cm: RobotCm, spot: Spot, wanted: Int?) -> B
     }
 
     for x in left..right {
-      invariant every column in left..x { is_clear(rooms, robot_cm, spot, wanted, column, y) }
-
       if not is_covered(robot_cm, cell_cm, spot, x, y) { continue }
       room = rooms.at(x, y) else return false
       if wanted is some(only) and room != only { return false }
@@ -98,9 +96,6 @@ fn span_near(robot_cm: RobotCm, cell_cm: CellCm, at: Int) -> (Int, Int) {
   }
 
   reach = robot_cm / cell_cm
-  prove every cell: Int {
-    if distance_outside(at, cell) * cell_cm < robot_cm { distance_outside(at, cell) <= reach }
-  }
 
   ((at - reach).floor_div(2) - 1, (at + reach).floor_div(2) + 1)
 }
