@@ -106,3 +106,21 @@ test "the cell size sets the scale of the areas" {
   tab.type("Cell size", "25")
   expect tab.is_visible("3.6 m² of floor")
 }
+
+test "the robot is drawn to scale, and a room has the same color on the map as in its row" {
+  tab = open_grid(three_rooms)
+  tab.type("Robot width", "40")
+  expect tab.attribute(css(".dock .robot"), "transform") == "scale(0.4)"
+  color = tab.attribute(css(".map .room:nth-of-type(7)"), "fill") else panic("Room 3 has a color")
+  swatch = tab.attribute(css(`[aria-label="Rename Room 3"] .swatch`), "style") else ""
+  expect swatch.contains(color) and tab.attribute(css(".map .room:nth-of-type(1)"), "fill") != color
+}
+
+// The widest circles in this corridor's five cells are 40, 80, 100, 80 and 40 cm.
+test "each cell is shaded by the band of 30 cm that its width is in" {
+  tab = open_grid("cell 20 cm\n" + ".....\n".repeat(11))
+  show_stage(tab, :passages)
+  expect drawn(tab, ".band:nth-child(2)").contains("M0 5h1v1h-1zM4 5h1v1h-1z")
+  expect drawn(tab, ".band:nth-child(3)").contains("M1 5h1v1h-1zM3 5h1v1h-1z")
+  expect drawn(tab, ".band:nth-child(4)").contains("M2 5h1v1h-1z")
+}

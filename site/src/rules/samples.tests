@@ -30,3 +30,10 @@ test "the kitchen is swallowed until its arch counts as a doorway" {
   expect shut_off(plan) == ["Laundry"]
   expect convert(home, Settings { doorway_cm: 140 }).names.size == 4
 }
+
+// The sofa was drawn 255 by 95 cm, and noise adds a little all round.
+test "the lounge's sofa is measured along its tilted walls" {
+  found = convert(Sample.lounge.home(), Settings {}).islands.all
+  sofa = found.first_where(island => island.kind is :too_long) else panic("the sofa is too long")
+  expect 255 <= sofa.length_cm <= 270 and 95 <= sofa.depth_cm <= 110
+}
