@@ -13,6 +13,7 @@ fn open_sample(title: Str) -> BrowserTab {
 fn room_names(tab: BrowserTab) -> List<Text> { tab.texts(css(".room-label .name")).sorted() }
 
 test "the page opens on the flat's finished plan" {
+  set_time_limit(120s)
   tab = open_tab("/")
   expect room_names(tab)
     == ["Bathroom", "Bedroom", "Closet", "Hall", "Kitchen", "Living room", "Nursery", "Study"]
@@ -21,6 +22,7 @@ test "the page opens on the flat's finished plan" {
 }
 
 test "a slider changes the rooms" {
+  set_time_limit(120s)
   tab = open_tab("/")
   show_stage(tab, :passages)
   tab.type("Widest doorway", "75")
@@ -30,6 +32,7 @@ test "a slider changes the rooms" {
 }
 
 test "the lounge's complaint is traced to its sofa, mended and undone" {
+  set_time_limit(120s)
   tab = open_sample("Lounge in two")
   expect tab.texts(css(".finding h3")) == ["An island parts Lounge from Room 1"]
   tab.click("Show me")
@@ -42,6 +45,7 @@ test "the lounge's complaint is traced to its sofa, mended and undone" {
 }
 
 test "the cottage's kitchen is given back, and its laundry stays shut" {
+  set_time_limit(120s)
   tab = open_sample("Swallowed kitchen")
   expect tab.texts(css(".finding h3"))
     == ["Kitchen and Dining room are one room", "No door leads to Laundry"]

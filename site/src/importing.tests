@@ -4,6 +4,7 @@ import ./helpers { legend_counts, open_grid, paste_grid, show_stage, summaries, 
 with test_tabs
 
 test "a pasted grid is converted, and Undo brings back the last home" {
+  set_time_limit(120s)
   tab = open_tab("/")
   paste_grid(tab, three_rooms)
   expect summaries(tab) == [

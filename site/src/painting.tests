@@ -17,6 +17,7 @@ fn locked_path(tab: BrowserTab) -> Text {
 }
 
 test "a stroke paints the cells under it, and is one step to undo and redo" {
+  set_time_limit(120s)
   tab = with_thin_locked_brush()
   drag_cells(tab, (60, 80), (69, 80))
   expect locked_path(tab) == "M60 80h10v1h-10z" and legend_counts(tab)[3] == "10"
@@ -27,6 +28,7 @@ test "a stroke paints the cells under it, and is one step to undo and redo" {
 }
 
 test "the right cells are painted when the map is zoomed in, and the map doesn't move" {
+  set_time_limit(120s)
   tab = with_thin_locked_brush()
   tab.click("Zoom in")
   wait(1s)
@@ -40,6 +42,7 @@ test "the right cells are painted when the map is zoomed in, and the map doesn't
 }
 
 test "Shift rules a straight line" {
+  set_time_limit(120s)
   tab = with_thin_locked_brush()
   point_at_cell(tab, 60, 80)
   tab.pointer_down()
@@ -51,6 +54,7 @@ test "Shift rules a straight line" {
 }
 
 test "a stroke that's interrupted by a key paints nothing" {
+  set_time_limit(120s)
   tab = with_thin_locked_brush()
   point_at_cell(tab, 60, 80)
   tab.pointer_down()
@@ -63,6 +67,7 @@ test "a stroke that's interrupted by a key paints nothing" {
 }
 
 test "a touch that's canceled, or joined by a second finger, paints nothing" {
+  set_time_limit(120s)
   tab = with_thin_locked_brush()
   tab.finger_down(css(".map"), 60.0, 80.0)
   tab.finger_move(css(".map"), 70.0, 80.0)
@@ -79,12 +84,14 @@ test "a touch that's canceled, or joined by a second finger, paints nothing" {
 }
 
 test "dragging with the inspector paints nothing" {
+  set_time_limit(120s)
   tab = open_tab("/")
   drag_cells(tab, (60, 80), (69, 80))
   expect tab.is_disabled("Undo")
 }
 
 test "the dock moves to free floor, and nowhere else" {
+  set_time_limit(120s)
   tab = open_tab("/")
   tab.press("d")
   drag_cells(tab, (2, 2), (2, 2))

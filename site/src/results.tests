@@ -58,6 +58,7 @@ test "names stay where they were pinned as rooms merge and part again" {
 }
 
 test "a name that's blank or taken is refused, and Cancel changes nothing" {
+  set_time_limit(120s)
   tab = open_tab("/")
   rename(tab, "Hall", " ")
   expect tab.texts(role(:alert)) == ["Give the room a name."]

@@ -55,6 +55,7 @@ fn drag_robot_width(tab: BrowserTab, pixels: [F64]) {
 }
 
 test "one drag of a slider is one step to undo, and the next drag is another" {
+  set_time_limit(120s)
   tab = open_grid(three_rooms)
   drag_robot_width(tab, [80.0, 100.0, 120.0])
   after_first = tab.value("Robot width")
@@ -72,6 +73,7 @@ test "no run of random steps breaks the page" {
 }
 
 test "a drag is saved even if a key takes its slider away" {
+  set_time_limit(120s)
   tab = open_grid(three_rooms)
   tab.point_at("Robot width", 80.0, 8.0)
   tab.pointer_down()

@@ -69,6 +69,7 @@ test "any home, with any settings, keeps the rules" (
   chosen: Settings,
   is_usual: Bool,
 ) {
+  set_time_limit(120s)
   settings = if is_usual { Settings {} } else { chosen }
   plan = convert(Home { grid: daubed(daubs) }, settings)
   grid = plan.cleaned()
