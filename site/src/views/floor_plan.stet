@@ -12,7 +12,7 @@ const wall_cm = 13.0
 
 const colors: List<Literal> = [
   "#3f7fc4", "#c9764a", "#8a6cc8", "#5b7189", "#c2587c", "#2a9aa6", "#4c9a63", "#b98d35",
-  "#6572d0", "#b95f55", "#a05fb0", "#778f45",
+  "#778f45", "#b95f55", "#6572d0", "#2f8f83",
 ]
 
 // A named room keeps its color while the rooms round it change. The others count down from the end.

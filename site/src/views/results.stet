@@ -81,8 +81,8 @@ data OpeningRow { number: Int, between: Text, width: Int, door: Text }
 OpeningRow is fields.Fields
 
 const opening_columns = [
-  data_table.column("between", "Between", width: 160),
-  data_table.column("door", "Door", width: 72),
+  data_table.column("between", "Between", width: 150),
+  data_table.column("door", "Door", width: 84),
   data_table.column("width", "cm", width: 62, numeric: true),
 ]
 
