@@ -1,4 +1,5 @@
 import random
+import ./drawn
 import ./grid { Cell }
 import ./helpers { grid_of, two_rooms, with_box }
 import ./names { Pin }
@@ -64,14 +65,8 @@ fn scrapes(grid: Grid, center: Point, robot_cm: Int) -> Bool {
   false
 }
 
-test "any home, with any settings, keeps the rules" (
-  daubs: List<Daub>,
-  chosen: Settings,
-  is_usual: Bool,
-) {
-  set_time_limit(120s)
-  settings = if is_usual { Settings {} } else { chosen }
-  plan = convert(Home { grid: daubed(daubs) }, settings)
+fn expect_rules(home: Home, settings: Settings) {
+  plan = convert(home, settings)
   grid = plan.cleaned()
   dock = plan.rooms.floor.dock else return
   members = plan.rooms.parts.members()
@@ -86,6 +81,31 @@ test "any home, with any settings, keeps the rules" (
     expect opening.width_cm >= settings.robot_cm
     expect not route.any(spot => scrapes(grid, spot.point(), opening.width_cm))
   }
+}
+
+test "any home, with any settings, keeps the rules" (
+  daubs: List<Daub>,
+  chosen: Settings,
+  is_usual: Bool,
+) {
+  set_time_limit(120s)
+  expect_rules(Home { grid: daubed(daubs) }, if is_usual { Settings {} } else { chosen })
+}
+
+test "a home of any cell size, at any angle, keeps the rules" (seed: u32) {
+  set_time_limit(120s)
+  study = drawn.study(seed)
+  expect_rules(study.home, study.settings)
+}
+
+// The tests on drawn homes would pass without trying much if these were rare.
+test "the drawn homes have plenty of doors, and of openings that aren't doors" {
+  set_time_limit(120s)
+  studies = List.filled_by(100, seed => drawn.study(seed))
+  openings = studies.flat_map(study => convert(study.home, study.settings).openings)
+  expect openings.count(opening => opening.is_door()) >= 30
+  expect openings.count(opening => opening.access is :too_narrow) >= 30
+  expect openings.count(opening => opening.access is :obstructed) >= 3
 }
 
 test "the largest grid, full of noise, is divided into rooms that cover its reachable floor" {
