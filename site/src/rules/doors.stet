@@ -2,17 +2,25 @@
 import ./borders { Border }
 import ./clearance { Clearance, Spot, diameter_cm }
 import ./point { Point }
-import ./robot { can_drive, can_stand, drives_through }
+import ./robot { can_drive, can_stand, leads_into, touches }
 import ./rooms { Rooms }
 import ./settings { RobotCm }
 import ./shape { side_steps }
 
-// An opening is `obstructed` if it's wide enough itself, but there's no space to go on past it.
-pub type Access = door(route: List<Spot>) | too_narrow | obstructed
+// Both ways start at the door. One leads back into the room `from`, and the other on into `to`.
+pub data Route { back: List<Spot>, onward: List<Spot> }
 
-// A door's width is that of the tightest place on its route, and `middle` is the widest on the
-// border.
-pub data Opening { from: Int, to: Int, middle: Point, width_cm: Int, access: Access }
+// All of the route, from one room to the other.
+pub fn Route.spots(self) -> List<Spot> { @back.reversed() + @onward[1..] }
+
+// An opening is `obstructed` if it's wide enough itself, but there's no space to go on past it.
+pub type Access = door(route: Route) | too_narrow | obstructed
+
+// A door's place is where its route crosses the border, and its width is that of the tightest spot
+// on the route. Any other opening is placed and measured where the border is widest.
+pub data Opening { from: Int, to: Int, place: Spot, width_cm: Int, access: Access }
+
+pub fn Opening.middle(self) -> Point { @place.point() }
 
 pub fn Opening.is_door(self) -> Bool { @access is :door(_) }
 
@@ -21,8 +29,12 @@ pub fn Opening.other_side(self, room: Int) -> Int? {
   if room == @from { @to } else if room == @to { @from } else { none }
 }
 
+// If it's a door, the robot can drive from its place into each of two different rooms.
 pub spec fn Opening.is_safe(self, rooms: Rooms, robot_cm: Int) -> Bool {
-  if @access is :door(route) { drives_through(rooms, robot_cm, route, @from, @to) } else { true }
+  :door(route) = @access else return true
+  @from != @to
+    and leads_into(rooms, robot_cm, route.back, @place, @from)
+    and leads_into(rooms, robot_cm, route.onward, @place, @to)
 }
 
 pub fn find(rooms: Rooms, robot_cm: RobotCm) -> List<Opening> {
@@ -39,17 +51,15 @@ fn try_border(rooms: Rooms, space: Clearance, robot_cm: RobotCm, border: Border)
 
   (from, to, cell_cm) = (border.from, border.to, rooms.floor.grid.cell_cm)
   spots = border.spots.sorted_by(spot => -space.square_at(spot))
-  middle = spots[0].point()
   if find_route(rooms, space, robot_cm, border, spots) is some(route) {
-    if can_drive(rooms, robot_cm, route, from, to) {
-      tightest = route.map(spot => space.square_at(spot)).min() else panic("a route has spots")
-      return Opening {
-        from,
-        to,
-        middle,
-        width_cm: diameter_cm(tightest, cell_cm),
-        access: :door(route),
-      }
+    place = route.back[0]
+    if from != to
+        and can_drive(rooms, robot_cm, route.back, place, from)
+        and can_drive(rooms, robot_cm, route.onward, place, to) {
+      tightest =
+        route.spots().map(spot => space.square_at(spot)).min() else panic("a route has spots")
+      width_cm = diameter_cm(tightest, cell_cm)
+      return Opening { from, to, place, width_cm, access: :door(route) }
     }
   }
 
@@ -57,7 +67,7 @@ fn try_border(rooms: Rooms, space: Clearance, robot_cm: RobotCm, border: Border)
   Opening {
     from,
     to,
-    middle,
+    place: spots[0],
     width_cm,
     access: if width_cm < robot_cm { :too_narrow } else { :obstructed },
   }
@@ -70,20 +80,20 @@ fn find_route(
   robot_cm: RobotCm,
   border: Border,
   spots: [Spot],
-) -> List<Spot>? {
+) -> Route? {
   var dead_ends = Set<Spot>()
   for spot in spots {
     if dead_ends.has(spot) { continue }
     if diameter_cm(space.square_at(spot), rooms.floor.grid.cell_cm) < robot_cm { return none }
-    way_in = way_into(rooms, space, robot_cm, spot, border.from, edit dead_ends) else continue
-    way_out = way_into(rooms, space, robot_cm, spot, border.to, edit dead_ends) else continue
-    return way_in + way_out.reversed()[1..]
+    back = way_into(rooms, space, robot_cm, spot, border.from, edit dead_ends) else continue
+    onward = way_into(rooms, space, robot_cm, spot, border.to, edit dead_ends) else continue
+    return Route { back, onward }
   }
 
   none
 }
 
-// A way from where the robot is wholly inside the room, back to `start`. The search always goes on
+// A way from `start` to where the robot is wholly inside the room. The search always goes on
 // from the roomiest spot, so it finds the widest way. If there's none, all that it tried are dead
 // ends.
 fn way_into(
@@ -124,16 +134,5 @@ fn trace_back(came_from: Map<Spot, Spot>, end: Spot) -> List<Spot> {
     at = earlier
   }
 
-  way
-}
-
-// Whether the spot is in one of the room's cells, or on the edge of one.
-fn touches(rooms: Rooms, spot: Spot, room: Int) -> Bool {
-  for y in (spot.y - 1).floor_div(2)..=spot.y.floor_div(2) {
-    for x in (spot.x - 1).floor_div(2)..=spot.x.floor_div(2) {
-      if rooms.at(x, y) == room { return true }
-    }
-  }
-
-  false
+  way.reversed()
 }

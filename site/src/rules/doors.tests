@@ -1,11 +1,20 @@
 import ./floor { Floor }
 import ./grid { Cell, Grid }
 import ./helpers { grid_of, two_rooms, with_box }
+import ./shape { Step }
 
 // The left room has the gap in the wall, and all that's left of it.
-fn openings_in(grid: Grid, robot_cm: RobotCm) -> List<Opening> {
+fn left_and_right(grid: Grid) -> Rooms {
   zones = List.filled_by(grid.cells.size, at => if grid.shape.column(at) <= 21 { 0 } else { 1 })
-  find(Rooms(Floor(grid, 44), zones), robot_cm)
+  Rooms(Floor(grid, 44), zones)
+}
+
+fn openings_in(grid: Grid, robot_cm: RobotCm) -> List<Opening> {
+  find(left_and_right(grid), robot_cm)
+}
+
+fn straight(x: Int, y: Int, step: Step, length: Int) -> List<Spot> {
+  List.filled_by(length + 1, n => Spot { x: x + n * step.dx, y: y + n * step.dy })
 }
 
 fn outcomes(grid: Grid, robot_cm: RobotCm) -> List<(Int, Text)> {
@@ -39,13 +48,31 @@ test "something that stands just behind a wide doorway narrows it or shuts it" {
   expect outcomes(behind, 35).map(it => it.1) == ["obstructed"]
 }
 
-test "the check refuses a route that jumps, scrapes a wall or stops short" {
-  grid = grid_of(two_rooms(4))
-  zones = List.filled_by(grid.cells.size, at => if grid.shape.column(at) <= 21 { 0 } else { 1 })
-  rooms = Rooms(Floor(grid, 44), zones)
-  route = List.filled_by(9, n => Spot { x: 40 + n, y: 16 })
-  expect can_drive(rooms, 40, route, 0, 1)
-  expect not can_drive(rooms, 40, [route[0], route[8]], 0, 1)
-  expect not can_drive(rooms, 40, route.map(spot => Spot { ..spot, y: 17 }), 0, 1)
-  expect not can_drive(rooms, 40, route[..8], 0, 1)
+test "the check refuses a way that jumps, scrapes a wall, stops short or starts elsewhere" {
+  rooms = left_and_right(grid_of(two_rooms(4)))
+  way = straight(44, 16, :east, 4)
+  expect can_drive(rooms, 40, way, way[0], 1)
+  expect not can_drive(rooms, 40, [way[0], way[4]], way[0], 1)
+  expect not can_drive(rooms, 40, straight(44, 17, :east, 4), Spot { x: 44, y: 17 }, 1)
+  expect not can_drive(rooms, 40, way[..4], way[0], 1)
+  expect not can_drive(rooms, 40, way[1..], way[0], 1)
+  expect not can_drive(rooms, 40, [], way[0], 1)
+}
+
+test "the check refuses a way that goes round by another doorway" {
+  rooms = left_and_right(with_box(grid_of(two_rooms(4)), (21, 22), (13, 17), :free))
+  way = straight(44, 16, :west, 6) + straight(38, 17, :south, 13) + straight(39, 30, :east, 9)
+  expect can_drive(rooms, 40, way[..7], way[0], 0)
+  expect way.all(spot => can_stand(rooms, 40, spot, none))
+  expect not can_drive(rooms, 40, way, way[0], 1)
+}
+
+// The wall is gone, so the border runs from top to bottom. It's 60 cm wide beside an alcove at the
+// top, which is too shallow for the robot. The way through is at the bottom, and is 50 cm wide.
+test "a door is marked where the robot crosses, and not where its border is widest" {
+  open = with_box(grid_of(two_rooms(0)), (21, 22), (1, 21), :free)
+  alcove = with_box(with_box(open, (25, 26), (1, 16), :blocked), (23, 25), (15, 16), :blocked)
+  grid = with_box(alcove, (18, 21), (15, 16), :blocked)
+  [door] = openings_in(grid, 40) else panic("there's one opening")
+  expect door.is_door() and door.width_cm == 50 and door.place.x == 44 and door.place.y >= 36
 }

@@ -51,8 +51,12 @@ fn floor_plan(cell_cm: CellCm, robot_cells: F64, edit rng: Rng) -> Grid {
   frame = Frame(if rng.chance(0.3) { 0.0 } else { 90.0 * rng.float() - 45.0 })
   half = Point { x: F64(grid.shape.width), y: F64(grid.shape.height) }.times(0.5)
   for _ in 0..rng.between(1, 3) {
-    (along, across) =
-      if rng.chance(0.5) { (frame.along, frame.across) } else { (frame.across, frame.along) }
+    (along, across) = if rng.chance(0.5) {
+      (frame.along, frame.across)
+    } else {
+      (frame.across, frame.along)
+    }
+
     (offset, thickness) = (20.0 * rng.float() - 10.0, 1.0 + 2.0 * rng.float())
     gaps = List.filled_by(
       rng.between(1, 3),
@@ -70,7 +74,9 @@ fn floor_plan(cell_cm: CellCm, robot_cells: F64, edit rng: Rng) -> Grid {
   for at, edit cell in grid.cells {
     point = frame.from_grid(center_of(grid.shape, at).minus(half))
     inside = min(half.x - point.x.abs(), half.y - point.y.abs())
-    if inside < 2.0 { cell = if inside < 0.5 { :unexplored } else { :blocked } }
+    if inside < 2.0 {
+      cell = if inside < 0.5 { :unexplored } else { :blocked }
+    }
   }
 
   grid

@@ -105,7 +105,7 @@ fn shut_rooms(plan: Plan) -> List<Finding> {
       title: "No door leads to {plan.names[room]}",
       cause: why_shut(widest, plan.settings.robot_cm),
       stage: :rooms,
-      place: widest.middle,
+      place: widest.middle(),
       remedy: if widest.access is :too_narrow {
         remedy_if_possible(:robot, widest.width_cm)
       } else {

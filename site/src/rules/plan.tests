@@ -79,7 +79,7 @@ fn expect_rules(home: Home, settings: Settings) {
   for opening in plan.openings {
     :door(route) = opening.access else continue
     expect opening.width_cm >= settings.robot_cm
-    expect not route.any(spot => scrapes(grid, spot.point(), opening.width_cm))
+    expect not route.spots().any(spot => scrapes(grid, spot.point(), opening.width_cm))
   }
 }
 

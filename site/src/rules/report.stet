@@ -59,7 +59,7 @@ fn link_of(plan: Plan, opening: Opening) -> Link {
   Link {
     rooms: [plan.names[opening.from], plan.names[opening.to]],
     width_cm: opening.width_cm,
-    at: in_meters(plan, opening.middle),
+    at: in_meters(plan, opening.middle()),
   }
 }
 

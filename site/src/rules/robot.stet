@@ -10,6 +10,11 @@ spec fn distance_outside(at: Int, cell: Int) -> Int {
   max(0, max(2 * cell - at, at - 2 * cell - 2))
 }
 
+// The spot is in the cell at (x, y), or on its edge.
+pub spec fn touches_cell(spot: Spot, x: Int, y: Int) -> Bool {
+  2 * x <= spot.x <= 2 * x + 2 and 2 * y <= spot.y <= 2 * y + 2
+}
+
 // The robot covers some of the cell at (x, y). Just touching it doesn't count. A distance in half
 // cells, times the size of a cell, is twice that distance in cm, so it's compared with the
 // diameter.
@@ -42,29 +47,46 @@ pub spec fn stands_in(rooms: Rooms, robot_cm: Int, spot: Spot, wanted: Int?) -> 
 // doesn't cover at one of them.
 pub spec fn are_adjacent(a: Spot, b: Spot) -> Bool { (a.x - b.x).abs() + (a.y - b.y).abs() <= 1 }
 
-// The robot starts wholly inside one room, ends wholly inside the other, and is on nothing but
-// floor all the way.
-pub spec fn drives_through(rooms: Rooms, robot_cm: Int, route: [Spot], from: Int, to: Int) -> Bool {
-  route.size > 0
-    and stands_in(rooms, robot_cm, route[0], from)
-    and stands_in(rooms, robot_cm, route[route.size - 1], to)
-    and (every spot in route { stands_in(rooms, robot_cm, spot, none) })
-    and every i in 1..route.size { are_adjacent(route[i - 1], route[i]) }
+// The spot is in one of the room's cells, or on the edge of one.
+pub spec fn is_over(rooms: Rooms, spot: Spot, room: Int) -> Bool {
+  any x: Int {
+    any y: Int { touches_cell(spot, x, y) and rooms.at(x, y) == room }
+  }
 }
 
-pub fn can_drive(rooms: Rooms, robot_cm: RobotCm, route: [Spot], from: Int, to: Int) -> Bool {
-  claim result == drives_through(rooms, robot_cm, route, from, to)
+// The robot starts at `place` and ends wholly inside the room. All the way it's on nothing but
+// floor, and its center is over that room, so it can't go round by another doorway.
+pub spec fn leads_into(rooms: Rooms, robot_cm: Int, way: [Spot], place: Spot, room: Int) -> Bool {
+  way.size > 0
+    and way[0] == place
+    and stands_in(rooms, robot_cm, way[way.size - 1], room)
+    and (every spot in way {
+      stands_in(rooms, robot_cm, spot, none) and is_over(rooms, spot, room)
+    })
+    and every i in 1..way.size { are_adjacent(way[i - 1], way[i]) }
+}
 
-  if route.is_empty() { return false }
-  for i in 1..route.size {
-    if (route[i - 1].x - route[i].x).abs() + (route[i - 1].y - route[i].y).abs() > 1 {
-      return false
-    }
+pub fn can_drive(rooms: Rooms, robot_cm: RobotCm, way: [Spot], place: Spot, room: Int) -> Bool {
+  claim result == leads_into(rooms, robot_cm, way, place, room)
+
+  if way.first() != place { return false }
+  for i in 1..way.size {
+    if (way[i - 1].x - way[i].x).abs() + (way[i - 1].y - way[i].y).abs() > 1 { return false }
   }
 
-  can_stand(rooms, robot_cm, route[0], from)
-    and can_stand(rooms, robot_cm, route[route.size - 1], to)
-    and route.all(spot => can_stand(rooms, robot_cm, spot, none))
+  can_stand(rooms, robot_cm, way[way.size - 1], room)
+    and way.all(spot => can_stand(rooms, robot_cm, spot, none) and touches(rooms, spot, room))
+}
+
+pub fn touches(rooms: Rooms, spot: Spot, room: Int) -> Bool {
+  claim result == is_over(rooms, spot, room)
+
+  (left, right) = ((spot.x - 1).floor_div(2), spot.x.floor_div(2))
+  (top, bottom) = ((spot.y - 1).floor_div(2), spot.y.floor_div(2))
+  rooms.at(left, top) == room
+    or rooms.at(right, top) == room
+    or rooms.at(left, bottom) == room
+    or rooms.at(right, bottom) == room
 }
 
 // Whether the robot is wholly inside the wanted room, or on any rooms' floor if none is wanted.

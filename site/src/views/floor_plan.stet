@@ -69,14 +69,14 @@ view Contents(plan: Plan) {
 }
 
 view OpeningMark(plan: Plan, opening: Opening) {
-  if viewing.spotlight == opening.middle {
+  if viewing.spotlight == opening.middle() {
     <Attempt plan={plan} opening={opening}/>
     return
   }
 
   <Tag
     class={if opening.is_door() { "door" } else { "no-door" }}
-    at={opening.middle}
+    at={opening.middle()}
     shape={plan.scan.shape}
     text={if opening.is_door() { "{opening.width_cm}" } else { "× {opening.width_cm}" }}
   />
@@ -85,9 +85,9 @@ view OpeningMark(plan: Plan, opening: Opening) {
 // The robot drives along a door's route, or stands stuck where there's no door.
 view Attempt(plan: Plan, opening: Opening) {
   if opening.access is :door(route) {
-    <Drive plan={plan} route={route}/>
+    <Drive plan={plan} route={route.spots()}/>
   } else {
-    <g class="stuck" transform="translate({opening.middle.x} {opening.middle.y})">
+    <g class="stuck" transform="translate({opening.middle().x} {opening.middle().y})">
       <Robot plan={plan}/>
     </g>
   }

@@ -119,7 +119,7 @@ pub view OpeningTable() {
         match field {
           "between" => <button
             class="plain row-button"
-            on.click={viewing.show_place(:rooms, opening.middle)}
+            on.click={viewing.show_place(:rooms, opening.middle())}
           >
             {row.between}
           </button>
