@@ -1,8 +1,10 @@
 // Finds where two rooms meet, and whether the robot can get through there.
-import ./borders { Border }
+import ./borders { Border, Contact }
 import ./clearance { Clearance, Spot, diameter_cm }
 import ./point { Point }
-import ./robot { can_drive, can_stand, leads_into, touches }
+import ./robot {
+  are_adjacent, can_drive, can_stand, is_over, is_shut_out, leads_into, stands_in, touches,
+}
 import ./rooms { Rooms }
 import ./settings { RobotCm }
 import ./shape { side_steps }
@@ -37,8 +39,29 @@ pub spec fn Opening.is_safe(self, rooms: Rooms, robot_cm: Int) -> Bool {
     and leads_into(rooms, robot_cm, route.onward, @place, @to)
 }
 
+// The robot can't drive from the contact's spot into both of its rooms.
+spec fn is_shut(rooms: Rooms, robot_cm: Int, contact: Contact) -> Bool {
+  is_shut_out(rooms, robot_cm, contact.spot, contact.from)
+    or is_shut_out(rooms, robot_cm, contact.spot, contact.to)
+}
+
+// The opening is between the contact's rooms, and it's a door if the robot could cross there.
+spec fn Opening.accounts_for(self, rooms: Rooms, robot_cm: Int, contact: Contact) -> Bool {
+  @from == contact.from and @to == contact.to and (@is_door() or is_shut(rooms, robot_cm, contact))
+}
+
+// Two rooms that touch have an opening, and have a door if the robot can cross between them.
+pub spec fn are_complete(openings: [Opening], rooms: Rooms, robot_cm: Int) -> Bool {
+  every contact: Contact {
+    if contact.is_in(rooms) {
+      any opening in openings { opening.accounts_for(rooms, robot_cm, contact) }
+    }
+  }
+}
+
 pub fn find(rooms: Rooms, robot_cm: RobotCm) -> List<Opening> {
   claim every opening in result { opening.is_safe(rooms, robot_cm) }
+  claim are_complete(result, rooms, robot_cm)
 
   space = clearance.measure(rooms.floor.grid.shape, cell => rooms.of(cell) is none)
   var openings = List<Opening>()
@@ -48,6 +71,11 @@ pub fn find(rooms: Rooms, robot_cm: RobotCm) -> List<Opening> {
 
 fn try_border(rooms: Rooms, space: Clearance, robot_cm: RobotCm, border: Border) -> Opening {
   claim result.is_safe(rooms, robot_cm)
+  claim every contact: Contact {
+    if border.has(contact) and contact.from != contact.to {
+      result.accounts_for(rooms, robot_cm, contact)
+    }
+  }
 
   (from, to, cell_cm) = (border.from, border.to, rooms.floor.grid.cell_cm)
   spots = border.spots.sorted_by(spot => -space.square_at(spot))
@@ -81,10 +109,22 @@ fn find_route(
   border: Border,
   spots: [Spot],
 ) -> Route? {
+  claim if result is some(route) {
+    leads_into(rooms, robot_cm, route.back, route.back[0], border.from)
+      and leads_into(rooms, robot_cm, route.onward, route.back[0], border.to)
+  } else {
+    every spot in spots {
+      is_shut(rooms, robot_cm, Contact { from: border.from, to: border.to, spot })
+    }
+  }
+
   var dead_ends = Set<Spot>()
   for spot in spots {
+    invariant every tried in dead_ends {
+      is_shut(rooms, robot_cm, Contact { from: border.from, to: border.to, spot: tried })
+    }
+
     if dead_ends.has(spot) { continue }
-    if diameter_cm(space.square_at(spot), rooms.floor.grid.cell_cm) < robot_cm { return none }
     back = way_into(rooms, space, robot_cm, spot, border.from, edit dead_ends) else continue
     onward = way_into(rooms, space, robot_cm, spot, border.to, edit dead_ends) else continue
     return Route { back, onward }
@@ -93,9 +133,36 @@ fn find_route(
   none
 }
 
-// A way from `start` to where the robot is wholly inside the room. The search always goes on
-// from the roomiest spot, so it finds the widest way. If there's none, all that it tried are dead
-// ends.
+// Each spot that a search has found, with the one that it came from. The start comes from itself.
+type Trail = Map<Spot, Spot>
+
+spec fn leads_back(trail: Trail, rooms: Rooms, robot_cm: Int, start: Spot, room: Int) -> Bool {
+  every spot, earlier in trail {
+    is_over(rooms, spot, room)
+      and trail.has(earlier)
+      and are_adjacent(spot, earlier)
+      and if spot == earlier { spot == start } else { stands_in(rooms, robot_cm, earlier, none) }
+  }
+}
+
+// The robot isn't wholly inside the room here, and wherever it could go next has been found.
+spec fn is_spent(trail: Trail, rooms: Rooms, robot_cm: Int, spot: Spot, room: Int) -> Bool {
+  not stands_in(rooms, robot_cm, spot, none)
+    or (not stands_in(rooms, robot_cm, spot, room) and every next: Spot {
+      if are_adjacent(spot, next) and is_over(rooms, next, room) { trail.has(next) }
+    })
+}
+
+// No way can leave a trail whose spots are all spent, so none gets into the room.
+proof fn goes_nowhere(trail: Trail, rooms: Rooms, robot_cm: Int, way: [Spot], room: Int) {
+  require every spot, _ in trail { is_spent(trail, rooms, robot_cm, spot, room) }
+  claim if way.size > 0 and trail.has(way[0]) { not leads_into(rooms, robot_cm, way, way[0], room) }
+
+  if way.size > 1 { goes_nowhere(trail, rooms, robot_cm, way[1..], room) }
+}
+
+// A way from `start` to where the robot is wholly inside the room. The search always goes on from
+// the roomiest spot, so it finds the widest way. If there's none, all that it tried are dead ends.
 fn way_into(
   rooms: Rooms,
   space: Clearance,
@@ -104,21 +171,65 @@ fn way_into(
   room: Int,
   edit dead_ends: Set<Spot>,
 ) -> List<Spot>? {
-  var came_from = Map<Spot, Spot>(), waiting = Heap<(Int, Int, Spot)>()
-  came_from[start] = start
+  claim if result is some(way) {
+    leads_into(rooms, robot_cm, way, start, room)
+  } else {
+    is_shut_out(rooms, robot_cm, start, room)
+  }
+
+  claim every spot in dead_ends {
+    (old dead_ends).has(spot) or is_shut_out(rooms, robot_cm, spot, room)
+  }
+
+  if not touches(rooms, start, room) { return none }
+  var trail = Trail(), waiting = Heap<(Int, Int, Spot)>()
+  trail[start] = start
   waiting.push((space.square_at(start), 0, start), is_roomier)
   while waiting.pop(is_roomier) is some((_, _, spot)) {
-    if can_stand(rooms, robot_cm, spot, room) { return trace_back(came_from, spot) }
-    for step in side_steps {
+    invariant trail.has(start) and leads_back(trail, rooms, robot_cm, start, room)
+    invariant every entry in waiting.items() { trail.has(entry.2) }
+    invariant every found, _ in trail {
+      is_spent(trail, rooms, robot_cm, found, room)
+        or any entry in waiting.items() { entry.2 == found }
+    }
+
+    if can_stand(rooms, robot_cm, spot, room) { return trace_back(trail, spot) }
+    if not can_stand(rooms, robot_cm, spot, none) { continue }
+    for done, step in side_steps {
+      invariant trail.has(start)
+        and trail.has(spot)
+        and leads_back(trail, rooms, robot_cm, start, room)
+      invariant every entry in waiting.items() { trail.has(entry.2) }
+      invariant every found, _ in trail {
+        found == spot
+          or is_spent(trail, rooms, robot_cm, found, room)
+          or any entry in waiting.items() { entry.2 == found }
+      }
+
+      invariant every next: Spot {
+        every tried in side_steps[..done] {
+          if next.x == spot.x + tried.dx
+              and next.y == spot.y + tried.dy
+              and is_over(rooms, next, room) {
+            trail.has(next)
+          }
+        }
+      }
+
       next = Spot { x: spot.x + step.dx, y: spot.y + step.dy }
-      if came_from.has(next) or not touches(rooms, next, room) { continue }
-      if diameter_cm(space.square_at(next), rooms.floor.grid.cell_cm) < robot_cm { continue }
-      came_from[next] = spot
-      waiting.push((space.square_at(next), came_from.size, next), is_roomier)
+      if trail.has(next) or not touches(rooms, next, room) { continue }
+      trail[next] = spot
+      waiting.push((space.square_at(next), trail.size, next), is_roomier)
     }
   }
 
-  for spot, _ in came_from { dead_ends.add(spot) }
+  prove every way: [Spot] {
+    if way.size > 0 and trail.has(way[0]) { not leads_into(rooms, robot_cm, way, way[0], room) }
+  } by {
+    goes_nowhere(trail, rooms, robot_cm, way, room)
+  }
+
+  for spot, _ in trail { dead_ends.add(spot) }
   none
 }
 
@@ -127,9 +238,19 @@ fn is_roomier(a: (Int, Int, Spot), b: (Int, Int, Spot)) -> Bool {
   a.0 > b.0 or (a.0 == b.0 and a.1 < b.1)
 }
 
-fn trace_back(came_from: Map<Spot, Spot>, end: Spot) -> List<Spot> {
+// The way from the trail's start to `end`.
+fn trace_back(trail: Trail, end: Spot) -> List<Spot> {
+  proved require trail.has(end) and every _, earlier in trail { trail.has(earlier) }
+  claim result.size > 0 and result[result.size - 1] == end and trail.get(result[0]) == result[0]
+  claim every i in 1..result.size {
+    trail.get(result[i]) == result[i - 1] and result[i] != result[i - 1]
+  }
+
   var way: List<Spot> = [end], at = end
-  while came_from.get(at) is some(earlier) and earlier != at {
+  while trail.get(at) is some(earlier) and earlier != at {
+    invariant way.size > 0 and way[0] == end and way[way.size - 1] == at and trail.has(at)
+    invariant every i in 1..way.size { trail.get(way[i - 1]) == way[i] and way[i] != way[i - 1] }
+
     way.push(earlier)
     at = earlier
   }

@@ -38,6 +38,7 @@ pub data Plan {
 pub fn convert(home: Home, settings: Settings) -> Plan {
   claim is_faithful(home.grid, result.rooms.floor.grid)
   claim every opening in result.openings { opening.is_safe(result.rooms, settings.robot_cm) }
+  claim doors.are_complete(result.openings, result.rooms, settings.robot_cm)
   claim result.names.size == result.rooms.count()
   claim every later in 0..result.names.size {
     every earlier in 0..later { result.names[earlier] != result.names[later] }

@@ -66,6 +66,13 @@ pub spec fn leads_into(rooms: Rooms, robot_cm: Int, way: [Spot], place: Spot, ro
     and every i in 1..way.size { are_adjacent(way[i - 1], way[i]) }
 }
 
+// No way at all leads from the place into the room.
+pub spec fn is_shut_out(rooms: Rooms, robot_cm: Int, place: Spot, room: Int) -> Bool {
+  opaque
+
+  every way: [Spot] { not leads_into(rooms, robot_cm, way, place, room) }
+}
+
 pub fn can_drive(rooms: Rooms, robot_cm: RobotCm, way: [Spot], place: Spot, room: Int) -> Bool {
   claim result == leads_into(rooms, robot_cm, way, place, room)
 
