@@ -1,3 +1,5 @@
+import graph
+import ./drawn
 import ./grid_text { rows_of }
 import ./helpers { grid_of }
 
@@ -31,4 +33,21 @@ test "cracks up to the chosen width are sealed, but not unexplored ones" {
   expect cleaned(["#", ".", "#", "."], crack_cm: 10) == ["#", "#", "#", "."]
   expect rows_of(clean(grid_of(["#..#...#"], cell_cm: 5), Settings { speck_cells: 0 }))
     == ["####...#"]
+}
+
+// Doors are judged on the cleaned grid, so sweeping away a real obstacle would make a false one.
+test "only an obstacle that's as small as a speck becomes floor" (seed: u32) {
+  study = drawn.study(seed)
+  scan = study.home.grid
+  result = clean(scan, study.settings)
+  for at, cell in scan.cells {
+    if cell is :free or result.cells[at] is not :free { continue }
+    blob = graph.reachable([at], from => {
+      around = Step.all.filter_map(step => scan.shape.neighbor(from, step))
+      around.filter(next => scan.cells[next] is not :free)
+    })
+
+    expect blob.size <= study.settings.speck_cells
+    expect blob.keys().all(part => scan.cells[part] is :blocked)
+  }
 }

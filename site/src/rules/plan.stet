@@ -1,6 +1,6 @@
 // Runs all the stages, and keeps what each one found.
 import graph
-import ./cleanup { is_faithful }
+import ./cleanup { is_faithful, keeps_open_floor }
 import ./direction { Direction }
 import ./doors { Opening }
 import ./floor { Floor }
@@ -37,6 +37,7 @@ pub data Plan {
 
 pub fn convert(home: Home, settings: Settings) -> Plan {
   claim is_faithful(home.grid, result.rooms.floor.grid)
+  claim keeps_open_floor(home.grid, result.rooms.floor.grid, settings.crack_cm, home.dock)
   claim every opening in result.openings { opening.is_safe(result.rooms, settings.robot_cm) }
   claim doors.are_complete(result.openings, result.rooms, settings.robot_cm)
   claim result.names.size == result.rooms.count()
@@ -54,7 +55,7 @@ pub fn convert(home: Home, settings: Settings) -> Plan {
     if cell is :unexplored | :locked { result.rooms.of(at) is none }
   }
 
-  floor = Floor(cleanup.clean(home.grid, settings), home.dock)
+  floor = Floor(cleanup.clean(home.grid, settings, dock: home.dock), home.dock)
   found_direction = direction.find(floor.grid)
   degrees = settings.wall_degrees else found_direction.degrees
   found_islands = islands.find(floor.grid, Frame(degrees), settings.furniture_cm)

@@ -30,6 +30,29 @@ pub spec fn covers(robot_cm: Int, cell_cm: Int, spot: Spot, x: Int, y: Int) -> B
   dx * dx + dy * dy < robot_cm * robot_cm
 }
 
+// A robot that's wider than some cells covers whatever is within that many half cells of its
+// center.
+pub proof fn covers_what_is_near(
+  robot_cm: RobotCm,
+  cell_cm: CellCm,
+  spot: Spot,
+  x: Int,
+  y: Int,
+  cells: Int,
+) {
+  claim if cells * cell_cm < robot_cm
+      and distance_outside(spot.x, x) + distance_outside(spot.y, y) <= cells {
+    covers(robot_cm, cell_cm, spot, x, y)
+  }
+
+  spec (dx, dy) = (distance_outside(spot.x, x) * cell_cm, distance_outside(spot.y, y) * cell_cm)
+  if cells * cell_cm < robot_cm
+      and distance_outside(spot.x, x) + distance_outside(spot.y, y) <= cells {
+    prove dx >= 0 and dy >= 0 and dx + dy < robot_cm
+    prove dx * dx + dy * dy < robot_cm * robot_cm
+  }
+}
+
 // If the robot covers this cell, then it's a room's floor, and the wanted room's if there is one.
 spec fn is_clear(rooms: Rooms, robot_cm: Int, spot: Spot, wanted: Int?, x: Int, y: Int) -> Bool {
   not covers(robot_cm, rooms.floor.grid.cell_cm, spot, x, y)
