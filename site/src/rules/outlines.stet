@@ -3,7 +3,8 @@ import ./islands { Islands }
 import ./point { Frame, Point }
 import ./rooms { Rooms }
 import ./straighten { Corner, straighten }
-import ./trace { Beyond }
+import ./tangles { Dot }
+import ./trace { Beyond, Edge }
 import ./zones { grow }
 
 // The first ring goes round the room, and any others go round the walls and unexplored patches in
@@ -13,14 +14,45 @@ pub data Outline { rings: List<List<Corner>> = [] }
 pub fn of(rooms: Rooms, islands: Islands, frame: Frame, tolerance_cm: Int) -> List<Outline> {
   grid = rooms.floor.grid
   furnished = grow(grid.shape, rooms.parts.labels, cell => islands.is_furniture(cell))
-  var outlines = List.filled(rooms.count(), Outline {})
-  for ring in trace.rings(grid, furnished) {
-    outlines[ring.room].rings.push(
-      straighten(ring.edges, frame, F64(tolerance_cm) / F64(grid.cell_cm))
-    )
+  var traced = List.filled(rooms.count(), List<List<Edge>>())
+  for ring in take trace.rings(grid, furnished) { traced[ring.room].push(ring.edges) }
+  traced.map(rings => draw(rings, frame, F64(tolerance_cm) / F64(grid.cell_cm), grid.cell_cm))
+}
+
+// Straightening only proposes a ring. One that won't do is tried again with less tolerance, and in
+// the end with none, which follows the cells exactly.
+fn draw(traced: [List<Edge>], frame: Frame, tolerance: F64, cell_cm: Int) -> Outline {
+  var rings = traced.map(edges => to_millimeters(straighten(edges, frame, tolerance), cell_cm))
+  var tolerances = List.filled(traced.size, tolerance)
+  loop {
+    dots = rings.map(ring => ring.map(corner => Dot(corner.at, cell_cm)))
+
+    // An exact ring may touch itself where two cells meet at a corner, but it never crosses.
+    faulty = tangles.find(dots, 10 * cell_cm).keys().filter(ring => tolerances[ring] > 0.0)
+    if faulty.is_empty() { return Outline { rings } }
+    for ring in faulty {
+      tolerances[ring] = tightened(tolerances[ring])
+      rings[ring] = to_millimeters(straighten(traced[ring], frame, tolerances[ring]), cell_cm)
+    }
+  }
+}
+
+// Half a cell would straighten next to nothing.
+fn tightened(tolerance: F64) -> F64 {
+  if tolerance > 1.0 { tolerance / 2.0 } else { 0.0 }
+}
+
+// Moves each corner to the nearest millimeter, and drops any side that has no length there.
+fn to_millimeters(corners: [Corner], cell_cm: Int) -> List<Corner> {
+  dots = corners.map(corner => Dot(corner.at, cell_cm))
+  var kept = List<Corner>()
+  for index, dot in dots {
+    if dot == dots[(index + 1) % dots.size] { continue }
+    at = Point { x: F64(dot.x) / F64(10 * cell_cm), y: F64(dot.y) / F64(10 * cell_cm) }
+    kept.push(Corner { at, beyond: corners[index].beyond })
   }
 
-  outlines
+  kept
 }
 
 // The unbroken stretches of the outline that have this beyond them, each as a line of points.

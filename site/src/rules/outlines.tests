@@ -1,10 +1,13 @@
 import ./blueprint { Blueprint }
+import ./drawn
 import ./helpers { grid_of, two_rooms, with_box }
 import ./home { Home }
 import ./plan { convert }
 import ./point { center_of }
 import ./samples { Sample }
 import ./settings { Settings }
+import ./shape { Shape }
+import ./study { Study }
 import ./trace { area_inside }
 
 fn points(ring: [Corner]) -> List<(F64, F64)> { ring.map(corner => (corner.at.x, corner.at.y)) }
@@ -65,4 +68,62 @@ test "an unexplored patch is a hole in the outline, with no wall round it" {
   )
   outline = convert(Home { grid }, Settings {}).outlines[0]
   expect outline.rings.size == 2 and outline.stretches(:wall) == []
+}
+
+fn sides_of(rings: [List<Corner>]) -> List<(Point, Point)> {
+  rings.flat_map(ring => List.filled_by(ring.size, n => (ring[n].at, ring[(n + 1) % ring.size].at)))
+}
+
+// Solves for where the two lines meet, and asks whether that's partway along both.
+fn cross(a: (Point, Point), b: (Point, Point)) -> Bool {
+  (first, second, between) = (a.1.minus(a.0), b.1.minus(b.0), b.0.minus(a.0))
+  turn = first.cross(second)
+  if turn.abs() < 0.000_000_001 { return false }
+  [between.cross(second), between.cross(first)].all(part => 0.000_001 < part / turn < 0.999_999)
+}
+
+// How many times the sides go clockwise round the point. The page fills wherever that isn't 0.
+fn turns_round(sides: [(Point, Point)], point: Point) -> Int {
+  var turns = 0
+  for (start, end) in sides {
+    if (start.y < point.y) == (end.y < point.y) { continue }
+    x = start.x + (end.x - start.x) * (point.y - start.y) / (end.y - start.y)
+    if x > point.x {
+      turns += if end.y > start.y { 1 } else { -1 }
+    }
+  }
+
+  turns
+}
+
+// Corners are on whole millimeters, so this is off the sides that run across or down.
+fn probe_in(shape: Shape, cell: Int) -> Point {
+  center_of(shape, cell).plus(Point { x: 0.000_123, y: 0.000_457 })
+}
+
+fn expect_untangled(study: Study) {
+  plan = convert(study.home, study.settings)
+  for outline in plan.outlines {
+    areas = outline.rings.map(ring => area_inside(ring.map(corner => corner.at)))
+    expect areas[0] > 0.0 and areas[1..].all(area => area < 0.0)
+    sides = sides_of(outline.rings)
+    for index, side in sides {
+      expect not sides[..index].any(earlier => cross(earlier, side))
+    }
+
+    for cell in 0..plan.scan.cells.size {
+      expect turns_round(sides, probe_in(plan.scan.shape, cell)) is 0 | 1
+    }
+  }
+}
+
+test "no outline crosses itself, and each hole is inside its room" (seed: u32) {
+  set_time_limit(120s)
+  expect_untangled(drawn.study(seed))
+}
+
+// Before straightened rings were checked, about one of these in twenty was tangled.
+test "nor do those of the first few hundred drawn homes" {
+  set_time_limit(120s)
+  for seed in 0..300 { expect_untangled(drawn.study(seed)) }
 }
