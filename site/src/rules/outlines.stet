@@ -1,4 +1,5 @@
 // The last stage, which draws a straight outline round each room and its furniture.
+import ./drift
 import ./islands { Islands }
 import ./point { Frame, Point }
 import ./rooms { Rooms }
@@ -19,22 +20,37 @@ pub fn of(rooms: Rooms, islands: Islands, frame: Frame, tolerance_cm: Int) -> Li
   traced.map(rings => draw(rings, frame, F64(tolerance_cm) / F64(grid.cell_cm), grid.cell_cm))
 }
 
-// Straightening only proposes a ring. One that won't do is tried again with less tolerance, and in
-// the end with none, which follows the cells exactly.
+// No part of a ring is further from its cells' edges than this many times the tolerance, nor any of
+// them from it. Straightening drops a corner that's chipped by up to as much.
+const most_drift = 4.0
+
+// Straightening only proposes a ring. One that's tangled or has drifted is tried again with less
+// tolerance, and in the end with none, which follows the cells exactly.
 fn draw(traced: [List<Edge>], frame: Frame, tolerance: F64, cell_cm: Int) -> Outline {
-  var rings = traced.map(edges => to_millimeters(straighten(edges, frame, tolerance), cell_cm))
-  var tolerances = List.filled(traced.size, tolerance)
+  leeway = most_drift * tolerance
+  var drafts = traced.map(edges => draft(edges, frame, tolerance, leeway, cell_cm))
   loop {
-    dots = rings.map(ring => ring.map(corner => Dot(corner.at, cell_cm)))
+    dots = drafts.map(it => it.corners.map(corner => Dot(corner.at, cell_cm)))
 
     // An exact ring may touch itself where two cells meet at a corner, but it never crosses.
-    faulty = tangles.find(dots, 10 * cell_cm).keys().filter(ring => tolerances[ring] > 0.0)
-    if faulty.is_empty() { return Outline { rings } }
-    for ring in faulty {
-      tolerances[ring] = tightened(tolerances[ring])
-      rings[ring] = to_millimeters(straighten(traced[ring], frame, tolerances[ring]), cell_cm)
+    tangled = tangles.find(dots, 10 * cell_cm).keys().filter(ring => drafts[ring].tolerance > 0.0)
+    if tangled.is_empty() { return Outline { rings: drafts.map(it => it.corners) } }
+    for ring in tangled {
+      drafts[ring] = draft(traced[ring], frame, tightened(drafts[ring].tolerance), leeway, cell_cm)
     }
   }
+}
+
+data Draft { corners: List<Corner>, tolerance: F64 }
+
+fn draft(edges: [Edge], frame: Frame, tolerance: F64, leeway: F64, cell_cm: Int) -> Draft {
+  corners = to_millimeters(straighten(edges, frame, tolerance), cell_cm)
+  if tolerance == 0.0
+      or drift.are_near(corners.map(it => it.at), edges.map(it => it.start), leeway) {
+    return Draft { corners, tolerance }
+  }
+
+  draft(edges, frame, tightened(tolerance), leeway, cell_cm)
 }
 
 // Half a cell would straighten next to nothing.

@@ -127,3 +127,52 @@ test "nor do those of the first few hundred drawn homes" {
   set_time_limit(120s)
   for seed in 0..300 { expect_untangled(drawn.study(seed)) }
 }
+
+fn distance_to(sides: [(Point, Point)], point: Point) -> F64 {
+  sides.map(side => point.distance_to_segment(side.0, side.1)).min() else panic("there are sides")
+}
+
+fn stays_within(sides: [(Point, Point)], other: [(Point, Point)], leeway: F64) -> Bool {
+  sides.all(((start, end)) => {
+    points = List.filled_by(8, n => start.plus(end.minus(start).times(F64(n) / 8.0)))
+    points.all(point => distance_to(other, point) <= leeway + 0.000_001)
+  })
+}
+
+// With no straightening an outline is its room's cells, and furniture. With some, it stays near
+// that.
+fn expect_near_cells(study: Study) {
+  plan = convert(study.home, study.settings)
+  unstraightened = convert(study.home, Settings { ..study.settings, tolerance_cm: 0 })
+  leeway = 4.0 * F64(study.settings.tolerance_cm) / F64(plan.scan.cell_cm)
+  for room, outline in plan.outlines {
+    (sides, exact) = (sides_of(outline.rings), sides_of(unstraightened.outlines[room].rings))
+    expect stays_within(sides, exact, leeway) and stays_within(exact, sides, leeway)
+    for cell in 0..plan.scan.cells.size {
+      point = probe_in(plan.scan.shape, cell)
+      turns = turns_round(exact, point)
+      expect (turns == 1) == (plan.room_at(cell) == room) or plan.islands.is_furniture(cell)
+      expect turns_round(sides, point) == turns or distance_to(exact, point) <= leeway
+    }
+  }
+}
+
+test "an outline keeps within four times the straightening of its room's cells" (seed: u32) {
+  set_time_limit(120s)
+  expect_near_cells(drawn.study(seed))
+}
+
+// Before straightened rings were checked, about one of these in twenty drifted further.
+test "so do those of the first few hundred drawn homes" {
+  set_time_limit(120s)
+  for seed in 0..300 { expect_near_cells(drawn.study(seed)) }
+}
+
+// Falling back to the cells' edges would pass every test above.
+test "the samples' outlines are straightened to a few corners" {
+  counts = [Sample.flat, Sample.lounge, Sample.cottage].map(sample => {
+    convert(sample.home(), Settings {}).outlines.map(outline => outline.rings.sum(it => it.size))
+  })
+
+  expect counts == [[8, 14, 12, 26, 8, 8, 6, 8], [16, 8, 8, 6], [27, 12, 8]]
+}
