@@ -4,6 +4,9 @@
 import ./grid { Cell, CellCm, Grid, usual_cell_cm }
 import ./home { Home }
 import ./names { Pin, max_name_length }
+import ./notation {
+  is_row_of, number_means, row_means, rows_mean, scale_means, scale_of, symbol_means, text_means,
+}
 import ./shape { Shape, Side, max_side }
 
 // Lines and columns count from 1, as they do in an editor.
@@ -43,7 +46,9 @@ table symbol_for(cell: Cell) -> Str {
   :locked     => "L"
 }
 
-fn cell_for(symbol: Char) -> Cell? {
+fn cell_for(symbol: u8) -> Cell? {
+  claim result == symbol_means(symbol)
+
   match symbol {
     '.' | '0' | 'D' => Cell.free
     '#' | '1' => Cell.blocked
@@ -54,29 +59,14 @@ fn cell_for(symbol: Char) -> Cell? {
 }
 
 pub fn read(text: Str) -> Home {
+  claim if succeeds { text_means(text, result.grid) }
+
   lines = text.trim_end().lines().map(line => Text(line.trim_end()))
   first_row = lines.find_where(line => not is_heading(line)) else fail Problem.empty
   if lines.size - first_row > max_side { fail Problem.too_large }
 
-  var cell_cm: CellCm = usual_cell_cm
-  for index, line in lines[..first_row] {
-    scale = line.strip_prefix("cell") else continue
-    cell_cm = read_scale(scale) else fail Problem.bad_scale(index + 1)
-  }
-
-  is_numeric = lines[first_row..].any(line => has_numbers(line))
-  var rows = List<List<Cell>>()
-  for index in first_row..lines.size {
-    rows.push(
-      if is_numeric {
-        read_numbers(lines[index], index + 1)
-      } else {
-        read_symbols(lines[index], index + 1)
-      }
-    )
-  }
-
-  grid = from_rows(rows, cell_cm)
+  cell_cm = find_scale(lines[..first_row])
+  grid = read_rows(lines[first_row..], first_row + 1, cell_cm)
   Home {
     grid,
     dock: find_dock(lines, first_row, grid.shape),
@@ -84,8 +74,39 @@ pub fn read(text: Str) -> Home {
   }
 }
 
+fn read_rows(lines: [Text], first_number: Int, cell_cm: CellCm) -> Grid {
+  claim if succeeds { rows_mean(lines, result) and result.cell_cm == cell_cm }
+
+  is_numeric = lines.any(line => has_numbers(line))
+  var rows = List<List<Cell>>()
+  for index, line in lines {
+    invariant rows.size == index and every y, row in rows {
+      row.map(cell => some(cell)) == row_means(lines[y], is_numeric)
+    }
+
+    number = first_number + index
+    rows.push(if is_numeric { read_numbers(line, number) } else { read_symbols(line, number) })
+  }
+
+  from_rows(rows, cell_cm)
+}
+
 fn is_heading(line: Str) -> Bool {
   line.is_empty() or line.starts_with("cell") or line.starts_with("room")
+}
+
+fn find_scale(headings: [Text]) -> CellCm {
+  claim if succeeds { scale_of(headings) == result }
+
+  var cell_cm: CellCm = usual_cell_cm
+  for index, line in headings {
+    invariant scale_of(headings[..index]) == cell_cm
+
+    scale = line.strip_prefix("cell") else continue
+    cell_cm = read_scale(scale) else fail Problem.bad_scale(index + 1)
+  }
+
+  cell_cm
 }
 
 fn find_dock(lines: [Text], first_row: Int, shape: Shape) -> Int? {
@@ -119,25 +140,39 @@ fn read_pin(text: Str, shape: Shape) -> Pin? {
 }
 
 // Numbers have something between them, which a row of symbols such as "0110" doesn't.
-fn has_numbers(line: Str) -> Bool {
+pub fn has_numbers(line: Str) -> Bool {
   words = line.trim().bytes
   words.first() is some('0'..='9' | '-' | '[') and words.any(byte => byte is ',' | ' ' | '\t' | '-')
 }
 
 fn read_scale(text: Str) -> CellCm? {
+  claim if result is some(cm) { scale_means(text) == cm }
+
   CellCm.of(try (text.strip_suffix("cm") else text).trim().to_int())
 }
 
 fn read_symbols(line: Str, number: Int) -> List<Cell> {
+  claim if succeeds { result.map(cell => some(cell)) == row_means(line, false) }
+
   var row = List<Cell>()
-  for symbol in line.chars {
-    row.push(cell_for(symbol) else fail Problem.bad_symbol(number, row.size + 1, "{symbol}"))
+  for at, symbol in line.bytes {
+    // All that came before was ASCII, so a character starts here.
+    row.push(
+      cell_for(symbol) else fail Problem.bad_symbol(number, at + 1, first_character(line[at..]))
+    )
   }
 
   row
 }
 
+fn first_character(text: Str) -> Text {
+  for character in text.chars { return "{character}" }
+  ""
+}
+
 fn read_numbers(line: Str, number: Int) -> List<Cell> {
+  claim if succeeds { result.map(cell => some(cell)) == row_means(line, true) }
+
   var row = List<Cell>()
   spaced = line.replace(",", " ").replace("[", " ").replace("]", " ")
   for word in spaced.words() {
@@ -150,6 +185,8 @@ fn read_numbers(line: Str, number: Int) -> List<Cell> {
 // A chance in a hundred that the cell is blocked, or -1 if it's unexplored. A lone 1 is how simpler
 // tools write a wall, and mistaking a wall for floor would be the worse error.
 fn occupancy(word: Str) -> Cell? {
+  claim result == number_means(word.bytes)
+
   chance = try word.to_int()
   if chance < -1 or chance > 100 { return none }
   if chance == 1 or chance >= least_for_blocked { return Cell.blocked }
@@ -158,17 +195,20 @@ fn occupancy(word: Str) -> Cell? {
 
 // Short rows are filled out with unexplored cells.
 fn from_rows(rows: [List<Cell>], cell_cm: CellCm) -> Grid {
+  claim if succeeds { result.cell_cm == cell_cm }
+  claim if succeeds {
+    result.shape.height == rows.size
+      and every y, row in rows { is_row_of(result, y, row.map(cell => some(cell))) }
+  }
+
   longest = rows.map(row => row.size).max() else 0
   if longest == 0 { fail Problem.empty }
   width = Side.of(longest) else fail Problem.too_large
   height = Side.of(rows.size) else fail Problem.too_large
-  var cells = List<Cell>()
-  for row in rows {
-    cells.extend(row)
-    cells.grow_by(width - row.size, :unexplored)
-  }
-
-  Grid { shape: Shape { width, height }, cell_cm, cells }
+  shape = Shape { width, height }
+  cells =
+    List.filled_by(shape.size(), at => rows[shape.row(at)].get(shape.column(at)) else :unexplored)
+  Grid { shape, cell_cm, cells }
 }
 
 pub fn rows_of(grid: Grid, dock: Int? = none) -> List<Text> {

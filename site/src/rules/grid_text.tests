@@ -43,3 +43,11 @@ test "what's written reads back" (cells: [Cell; 12], cell_cm: CellCm, dock: u8) 
 test "any text is read or refused" (text: Text) {
   _ = read(text) catch problem { expect not problem.explain().is_empty() }
 }
+
+test "every occupancy number is read, in each layout that tools print" {
+  (open, between, close) = each(("", " ", ""), ("", "\t", "\r"), ("[", ", ", "],"), ("", ",", ""))
+  numbers = List.filled_by(102, n => "{n - 1}")
+  expected = "?.#" + ".".repeat(24) + "?".repeat(39) + "#".repeat(36)
+  expect rows_of(read("{open}{numbers.join(between)}{close}\n").grid) == [expected]
+  expect read("0{between}-2") fails :bad_number(1, "-2")
+}
