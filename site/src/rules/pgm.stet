@@ -26,6 +26,7 @@ pub fn read(bytes: [u8]) -> Grid {
       Int(bytes.get(at + 1 + index) else fail Problem.damaged)
     }
 
+    if shade > white { fail Problem.damaged }
     cells.push(cell_for(shade * 255 / white))
   }
 

@@ -1,4 +1,5 @@
 import ./grid_text { rows_of }
+import ./drawn
 
 test "binary and plain pictures are read alike" {
   var binary = concat(["P5\n# CREATOR: map_saver\n3 2\n255\n"])
@@ -15,4 +16,31 @@ test "a picture that's cut short or too large is refused" {
 
 test "any bytes are read or refused" (bytes: List<u8>) {
   _ = read(concat(["P5 ", bytes])) catch _ {}
+}
+
+test "a shade is floor only if it's lighter than the gray that ROS leaves unexplored" {
+  shades = List.filled_by(256, shade => u8(shade))
+  expected = "#".repeat(90) + "?".repeat(116) + ".".repeat(50)
+  expect rows_of(read(concat(["P5 256 1 255\n", shades]))) == [expected]
+}
+
+test "a shade that's lighter than white is damage, and not floor" {
+  expect read("P2 2 1 100 0 205".bytes) fails :damaged
+  expect read(concat(["P5 1 1 100\n", [u8(101)]])) fails :damaged
+  expect rows_of(read("P2 2 1 100 0 100".bytes)) == ["#."]
+}
+
+// The dark shades include the bytes of a space, a line feed and a comment's mark.
+test "any home's picture is read cell for cell" (seed: u32, dark: u8) {
+  scan = drawn.study(seed).home.grid
+  shades: List<u8> = scan.cells.map(cell => match cell {
+    :free => 254
+    :unexplored => 205
+    :blocked | :locked => u8([0, 10, 32, 35][dark % 4])
+  })
+
+  header = "\n# A comment\n{scan.shape.width} {scan.shape.height}\n255\n"
+  expected = rows_of(scan).map(row => row.replace("L", "#"))
+  expect rows_of(read(concat(["P5", header, shades]))) == expected
+  expect rows_of(read("P2{header}{shades.map(shade => "{shade}").join(" ")}".bytes)) == expected
 }
