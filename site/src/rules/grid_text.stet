@@ -5,8 +5,10 @@ import ./grid { Cell, CellCm, Grid, usual_cell_cm }
 import ./home { Home }
 import ./names { Pin, max_name_length }
 import ./notation {
-  is_row_of, number_means, row_means, rows_mean, scale_means, scale_of, symbol_means, text_means,
+  is_row_of, number_means, row_means, row_shows, rows_mean, rows_show, scale_means, scale_of,
+  symbol_means, text_means,
 }
+import ./round_trip { lines_come_back, written_lines_mean }
 import ./shape { Shape, Side, max_side }
 
 // Lines and columns count from 1, as they do in an editor.
@@ -39,11 +41,11 @@ const dock_symbol = 'D'
 const most_for_free = 25
 const least_for_blocked = 65
 
-table symbol_for(cell: Cell) -> Str {
-  :free       => "."
-  :blocked    => "#"
-  :unexplored => "?"
-  :locked     => "L"
+table symbol_for(cell: Cell) -> u8 {
+  :free       => '.'
+  :blocked    => '#'
+  :unexplored => '?'
+  :locked     => 'L'
 }
 
 fn cell_for(symbol: u8) -> Cell? {
@@ -195,7 +197,10 @@ fn occupancy(word: Str) -> Cell? {
 
 // Short rows are filled out with unexplored cells.
 fn from_rows(rows: [List<Cell>], cell_cm: CellCm) -> Grid {
-  claim if succeeds { result.cell_cm == cell_cm }
+  claim if succeeds {
+    result.cell_cm == cell_cm and any row in rows { row.size == result.shape.width }
+  }
+
   claim if succeeds {
     result.shape.height == rows.size
       and every y, row in rows { is_row_of(result, y, row.map(cell => some(cell))) }
@@ -212,17 +217,36 @@ fn from_rows(rows: [List<Cell>], cell_cm: CellCm) -> Grid {
 }
 
 pub fn rows_of(grid: Grid, dock: Int? = none) -> List<Text> {
-  var rows = List.filled(grid.shape.height, Text(""))
-  for at, cell in grid.cells {
-    edit row = rows[grid.shape.row(at)]
-    if cell is :free and dock == at { row.push(dock_symbol) } else { row.add(symbol_for(cell)) }
-  }
+  claim rows_show(result, grid)
 
+  var rows = List<Text>()
+  for y in 0..grid.shape.height { rows.push(row_of(grid, y, dock)) }
   rows
 }
 
+fn row_of(grid: Grid, y: Int, dock: Int?) -> Text {
+  claim row_shows(result, grid, y)
+
+  var row = Text("")
+  for x in 0..grid.shape.width {
+    cell = grid.at(x, y)
+    is_dock = cell is :free and grid.shape.cell_at(x, y) == dock
+    row.push(if is_dock { dock_symbol } else { symbol_for(cell) })
+  }
+
+  row
+}
+
 pub fn write(home: Home) -> Text {
+  claim text_means(result, home.grid)
+
   shape = home.grid.shape
-  pins = home.pins.map(pin => "room {shape.column(pin.cell)} {shape.row(pin.cell)} {pin.name}\n")
-  "cell {home.grid.cell_cm} cm\n" + pins.join("") + rows_of(home.grid, home.dock).join("\n") + "\n"
+  pins = home.pins.map(pin => "room {shape.column(pin.cell)} {shape.row(pin.cell)} {pin.name}")
+  headings: List<Text> = ["cell {home.grid.cell_cm} cm"] + pins
+  rows = rows_of(home.grid, home.dock)
+  proof written_lines_mean(headings, rows, home.grid)
+  lines = headings + rows
+  text = lines.join("\n") + "\n"
+  proof lines_come_back(text, lines)
+  text
 }

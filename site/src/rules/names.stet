@@ -4,7 +4,10 @@ import ./rooms { Rooms }
 
 pub const max_name_length = 30
 
-pub data Pin { cell: Int, name: Text }
+// A name is saved at the end of a line, so a line break in it would add a row to the grid.
+pub type Name = Text where it.size > 0 and not it.has('\n') and it.trim_end() == it
+
+pub data Pin { cell: Int, name: Name }
 
 // The places in `pins` of those that are in each room.
 pub fn pins_by_room(rooms: Rooms, pins: [Pin]) -> List<List<Int>> {
@@ -56,7 +59,7 @@ pub fn Refusal.explain(self) -> Text {
 // Names the room that `cell` is in. The new pin takes the place of all that the room had, and of
 // any pin of that name which is no longer on the floor.
 pub fn renamed(rooms: Rooms, pins: [Pin], cell: Int, typed: Str) -> List<Pin> {
-  name = unicode.trim(typed)
+  name = Text(unicode.trim(typed)).replace("\n", " ")
   if name.is_empty() { fail Refusal.blank }
   if name.char_count() > max_name_length { fail Refusal.too_long }
   room = rooms.of(cell)

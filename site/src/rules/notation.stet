@@ -28,6 +28,7 @@ pub spec fn row_means(row: Str, is_numeric: Bool) -> [Cell?] {
 pub spec fn rows_mean(rows: [Text], grid: Grid) -> Bool {
   is_numeric = rows.any(row => has_numbers(row))
   rows.size == grid.shape.height
+    and (any row in rows { row_means(row, is_numeric).size == grid.shape.width })
     and every y, row in rows { is_row_of(grid, y, row_means(row, is_numeric)) }
 }
 
@@ -68,4 +69,15 @@ pub spec fn lines_mean(lines: [Text], grid: Grid) -> Bool {
 
 pub spec fn text_means(text: Str, grid: Grid) -> Bool {
   lines_mean(text.trim_end().lines().map(line => Text(line.trim_end())), grid)
+}
+
+// The row has a symbol for each of the grid's cells at that height, and uses no digit or space.
+pub spec fn row_shows(row: Str, grid: Grid, y: Int) -> Bool {
+  row.size == grid.shape.width and every x, symbol in row.bytes {
+    symbol is '.' | '#' | '?' | 'L' | 'D' and symbol_means(symbol) == grid.at(x, y)
+  }
+}
+
+pub spec fn rows_show(rows: [Text], grid: Grid) -> Bool {
+  rows.size == grid.shape.height and every y, row in rows { row_shows(row, grid, y) }
 }

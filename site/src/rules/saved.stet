@@ -2,6 +2,7 @@
 import json { Json }
 import ./grid_text
 import ./home { Home }
+import ./round_trip { a_text_means_one_grid }
 import ./samples { Sample }
 import ./settings { Settings }
 import ./study { Study, of_sample }
@@ -33,6 +34,21 @@ pub fn Saved.study(self) -> Study? {
     home: Home { ..home, dock: if is_on_grid { @dock } else { home.dock } },
     settings: @settings,
     sample: Sample.from_name(@sample else ""),
+  }
+}
+
+// A study that's saved and then loaded has the very same cells, scale and settings, and its dock.
+pub proof fn comes_back(study: Study) {
+  claim if Saved(study) returns saved and saved.study() returns loaded and loaded is some(back) {
+    back.home.grid == study.home.grid
+      and identical(back.settings, study.settings)
+      and if study.home.dock is some(dock) and 0 <= dock < study.home.grid.cells.size {
+        back.home.dock == dock
+      }
+  }
+
+  if Saved(study) returns saved and saved.study() returns loaded and loaded is some(back) {
+    a_text_means_one_grid(saved.home, study.home.grid, back.home.grid)
   }
 }
 
