@@ -36,6 +36,7 @@ pub data Plan {
 }
 
 pub fn convert(home: Home, settings: Settings) -> Plan {
+  claim result.scan == home.grid and identical(result.settings, settings)
   claim is_faithful(home.grid, result.rooms.floor.grid)
   claim keeps_open_floor(home.grid, result.rooms.floor.grid, settings.crack_cm, home.dock)
   claim every opening in result.openings { opening.is_safe(result.rooms, settings.robot_cm) }

@@ -2,6 +2,7 @@
 import json { Json }
 import ./doors { Opening }
 import ./grid_text
+import ./notation { rows_show }
 import ./plan { Plan }
 import ./point { Point }
 import ./settings { Settings }
@@ -31,8 +32,40 @@ Room is Json
 Link is Json
 Report is Json
 
+// The links are these openings, in order, each with its rooms' names and its width.
+spec fn are_links_for(links: [Link], openings: [Opening], names: [Text]) -> Bool {
+  links.size == openings.size and every at, link in links {
+    link.rooms.size == 2
+      and names.get(openings[at].from) == link.rooms[0]
+      and names.get(openings[at].to) == link.rooms[1]
+      and link.width_cm == openings[at].width_cm
+  }
+}
+
+// It has the plan's cleaned cells and its rooms' names, and lists just its doors as doors.
+spec fn Report.tells_of(self, plan: Plan) -> Bool {
+  rows_show(@cleaned_grid, plan.rooms.floor.grid)
+    and @cell_cm == plan.scan.cell_cm
+    and @settings.robot_cm == plan.settings.robot_cm
+    and @rooms.map(room => room.name) == plan.names
+    and are_links_for(@doors, plan.openings.filter(it => it.access is :door(_)), plan.names)
+    and are_links_for(
+      @impassable_openings,
+      plan.openings.filter(it => it.access is not :door(_)),
+      plan.names,
+    )
+}
+
 pub fn as_json(plan: Plan) -> Text {
-  json.encode(Report {
+  claim json.try_decode<Report>(result) is some(report) and report.tells_of(plan)
+
+  json.encode(report_of(plan))
+}
+
+fn report_of(plan: Plan) -> Report {
+  claim result.tells_of(plan)
+
+  Report {
     rooms: List.filled_by(plan.names.size, number => room_of(plan, number)),
     doors: plan.doors().map(door => link_of(plan, door)),
     impassable_openings: plan.openings.filter(it => not it.is_door()).map(it => link_of(plan, it)),
@@ -40,7 +73,7 @@ pub fn as_json(plan: Plan) -> Text {
     cell_cm: plan.scan.cell_cm,
     settings: plan.settings,
     cleaned_grid: grid_text.rows_of(plan.cleaned(), plan.rooms.floor.dock),
-  })
+  }
 }
 
 fn room_of(plan: Plan, number: Int) -> Room {

@@ -1,3 +1,4 @@
+import ./drawn
 import ./helpers { grid_of, two_rooms }
 import ./home { Home }
 import ./plan { convert }
@@ -20,4 +21,33 @@ test "the report gives each room's outline and area, and the door, in meters" {
 test "a gap that's too narrow isn't among the doors" {
   report = report_for(3)
   expect report.doors == [] and report.impassable_openings.map(it => it.width_cm) == [30]
+}
+
+fn is_at(place: [F64], point: Point, cell_cm: Int) -> Bool {
+  [x, y] = place else return false
+  Point { x, y }.times(100.0 / F64(cell_cm)).distance_to(point) < 0.000_001
+}
+
+// The names, the cells and which openings are doors are proved. This has the rest. A place has to
+// come out exactly, since moving a corner could tangle an outline that had been checked.
+test "the report has any home's areas, outlines and places, unrounded" (seed: u32) {
+  set_time_limit(120s)
+  study = drawn.study(seed)
+  plan = convert(study.home, study.settings)
+  (report, cell_cm) = (json.decode<Report>(as_json(plan)), study.home.grid.cell_cm)
+  expect report.settings == study.settings and report.wall_degrees == plan.degrees
+  for number, room in report.rooms {
+    cells = plan.rooms.parts.labels.count(label => label == number)
+    expect room.area_m2.is_near(F64(cells) * (F64(cell_cm) / 100.0).powi(2), 0.000_001)
+    rings = [room.outline] + room.holes
+    expect rings.map(ring => ring.size) == plan.outlines[number].rings.map(ring => ring.size)
+    for index, ring in plan.outlines[number].rings {
+      for at, corner in ring { expect is_at(rings[index][at], corner.at, cell_cm) }
+    }
+  }
+
+  openings = plan.doors() + plan.openings.filter(opening => not opening.is_door())
+  for index, link in report.doors + report.impassable_openings {
+    expect is_at(link.at, openings[index].middle(), cell_cm)
+  }
 }
