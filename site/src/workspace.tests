@@ -14,6 +14,20 @@ test "the grid, the settings and the names outlast a reload" {
   expect tab.texts(css(".room-label .name")) == ["Room 1", "Room 2", "Den"]
 }
 
+test "a locked wall, an unexplored cell and a shut gap are the same in a download after a reload" {
+  scan = three_rooms.replace("#.....#..........#", "#.....L..........#")
+  tab = open_grid("..")
+  paste_grid(tab, scan)
+  tab.type("Robot width", "51")
+  tab.reload()
+  tab.click("Download")
+  tab.click("Rooms, walls and doors as JSON")
+  report = tab.downloads()[0].text()
+  expect report.contains(`"doors":[{"rooms":["Room 2","Room 3"],"width_cm":100,"at":[6.5,1.5]}]`)
+  expect report.contains(`"impassable_openings":[{"rooms":["Room 1","Room 2"],"width_cm":50,`)
+  expect report.contains(`"cleaned_grid":["` + scan.lines()[1..].join(`","`) + `"]`)
+}
+
 test "what's undone stays undone after a reload" {
   tab = open_grid(three_rooms)
   paste_grid(tab, "..")

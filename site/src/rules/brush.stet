@@ -55,6 +55,11 @@ fn span(from: F64, to: F64, radius: F64, size: Int) -> List<Int> {
 }
 
 pub fn Stroke.apply(self, edit grid: Grid) {
+  claim grid.shape == old grid.shape and grid.cell_cm == old grid.cell_cm
+  claim every at, cell in old grid.cells {
+    grid.cells[at] == if grid.shape == @shape and @cells.has(at) { @paint } else { cell }
+  }
+
   if grid.shape != @shape { return }
   for cell in @cells { grid.cells[cell] = @paint }
 }

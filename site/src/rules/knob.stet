@@ -56,6 +56,8 @@ pub fn Knob.reading(self, value: F64) -> Text {
 }
 
 pub fn Knob.turn(self, edit study: Study, to: F64) {
+  claim study.home.grid.cells == old study.home.grid.cells
+
   if to.is_nan() { return }
   value = to.clamp(@least, @most).round_to(1)
   whole = value.round().to_int_clamped()
