@@ -8,7 +8,7 @@ import ./notation {
   is_row_of, number_means, row_means, row_shows, rows_mean, rows_show, scale_means, scale_of,
   symbol_means, text_means,
 }
-import ./round_trip { lines_come_back, written_lines_mean }
+import ./round_trip { is_tidy, lines_come_back, rows_are_tidy, written_lines_mean }
 import ./shape { Shape, Side, max_side }
 
 // Lines and columns count from 1, as they do in an editor.
@@ -240,13 +240,25 @@ fn row_of(grid: Grid, y: Int, dock: Int?) -> Text {
 pub fn write(home: Home) -> Text {
   claim text_means(result, home.grid)
 
-  shape = home.grid.shape
-  pins = home.pins.map(pin => "room {shape.column(pin.cell)} {shape.row(pin.cell)} {pin.name}")
-  headings: List<Text> = ["cell {home.grid.cell_cm} cm"] + pins
+  pins = home.pins.map(pin => pin_line(home.grid.shape, pin))
+  headings: List<Text> = [scale_line(home.grid.cell_cm)] + pins
   rows = rows_of(home.grid, home.dock)
   proof written_lines_mean(headings, rows, home.grid)
+  proof rows_are_tidy(rows, home.grid)
   lines = headings + rows
   text = lines.join("\n") + "\n"
   proof lines_come_back(text, lines)
   text
+}
+
+fn scale_line(cell_cm: CellCm) -> Text {
+  claim is_tidy(result) and result == "cell {cell_cm} cm"
+
+  "cell {cell_cm} cm"
+}
+
+fn pin_line(shape: Shape, pin: Pin) -> Text {
+  claim is_tidy(result) and result.starts_with("room")
+
+  "room {shape.column(pin.cell)} {shape.row(pin.cell)} {pin.name}"
 }

@@ -16,8 +16,16 @@ pub proof fn written_lines_mean(headings: [Text], rows: [Text], grid: Grid) {
     and (headings + rows)[headings.size..] == rows
 }
 
-spec fn is_tidy(line: Str) -> Bool {
+// Such a line is read just as it was written.
+pub spec fn is_tidy(line: Str) -> Bool {
+  opaque
+
   line.size > 0 and not line.has('\n') and line.trim_end() == line
+}
+
+pub proof fn rows_are_tidy(rows: [Text], grid: Grid) {
+  require rows_show(rows, grid)
+  claim every row in rows { is_tidy(row) }
 }
 
 pub proof fn lines_come_back(text: Str, lines: [Text]) {
