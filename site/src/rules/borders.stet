@@ -82,8 +82,6 @@ fn spots_between(rooms: Rooms) -> SpotsBetween {
   shape = rooms.floor.grid.shape
   var between = SpotsBetween()
   for y in 0..shape.height {
-    invariant every row in 0..y { lists_row(between, rooms, row, shape.width) }
-
     for x in 0..shape.width {
       invariant every row in 0..y { lists_row(between, rooms, row, shape.width) }
       invariant lists_row(between, rooms, y, x)

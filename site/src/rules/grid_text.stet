@@ -102,8 +102,6 @@ fn find_scale(headings: [Text]) -> CellCm {
 
   var cell_cm: CellCm = usual_cell_cm
   for index, line in headings {
-    invariant scale_of(headings[..index]) == cell_cm
-
     scale = line.strip_prefix("cell") else continue
     cell_cm = read_scale(scale) else fail Problem.bad_scale(index + 1)
   }

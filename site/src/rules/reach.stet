@@ -83,7 +83,6 @@ proof fn drive_stays_in_rooms(
   // Both spots touch this cell.
   spec before = route[route.size - 2]
   spec (x, y) = (min(before.x, last.x).floor_div(2), min(before.y, last.y).floor_div(2))
-  prove touches_cell(before, x, y) and touches_cell(last, x, y)
   rooms_surround(home, rooms, crack_cm, robot_cm, last, x, y)
 }
 
@@ -160,8 +159,6 @@ proof fn robot_is_over_open_floor(
 ) {
   require stands_on(scan, robot_cm, spot) and touches_cell(spot, x, y)
   claim scan.shape.cell_at(x, y) is some(cell) and is_open_floor(scan, crack_cm, cell)
-
-  prove covers(robot_cm, scan.cell_cm, spot, x, y)
 
   spec cell = scan.shape.cell_at(x, y) else 0
   prove every back in 1..=max_side {

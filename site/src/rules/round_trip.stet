@@ -56,7 +56,6 @@ pub proof fn a_text_means_one_grid(text: Str, first: Grid, second: Grid) {
   prove first.shape == second.shape
   prove every cell in 0..first.cells.size { first.cells[cell] == second.cells[cell] } by {
     spec (x, y) = (first.shape.column(cell), first.shape.row(cell))
-    prove first.shape.cell_at(x, y) == cell
     prove first.at(x, y) == second.at(x, y)
   }
 }
