@@ -80,7 +80,6 @@ fn repaired(grid: Grid, repairs: [Repair]) -> Grid {
   Grid { shape: grid.shape, cell_cm: grid.cell_cm, cells }
 }
 
-// A speck between floor and unexplored space may be all that was seen of a wall, so it's kept.
 fn speck_repairs(grid: Grid, most_cells: Int) -> List<Repair> {
   claim result.size == grid.cells.size
   claim every at, cell in grid.cells { cell is not :free or result[at] is :keep }
@@ -89,6 +88,7 @@ fn speck_repairs(grid: Grid, most_cells: Int) -> List<Repair> {
   for_each_cell(blobs, blobs.members().map(blob => speck_repair(grid, blob, most_cells)))
 }
 
+// A speck between floor and unexplored space may be all that was seen of a wall, so it's kept.
 fn speck_repair(grid: Grid, blob: [Int], most_cells: Int) -> Repair {
   if blob.size > most_cells or blob.any(at => grid.cells[at] is :locked) { return :keep }
   match (touches(grid, blob, :free), touches(grid, blob, :unexplored)) {

@@ -80,6 +80,7 @@ fn try_border(rooms: Rooms, space: Clearance, robot_cm: RobotCm, border: Border)
   (from, to, cell_cm) = (border.from, border.to, rooms.floor.grid.cell_cm)
   spots = border.spots.sorted_by(spot => -space.square_at(spot))
   if find_route(rooms, space, robot_cm, border, spots) is some(route) {
+    // The search is proved too. This keeps a door safe even if a later one isn't.
     place = route.back[0]
     if from != to
         and can_drive(rooms, robot_cm, route.back, place, from)
