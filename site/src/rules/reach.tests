@@ -2,6 +2,7 @@ import random
 import ./cleanup { clean }
 import ./clearance { diameter_cm }
 import ./drawn
+import ./grid_text
 import ./helpers { grid_of }
 import ./regions { Regions }
 import ./shape { Shape }
@@ -56,4 +57,20 @@ test "wherever the robot can drive from the dock on the scan, it's in a room" (s
 
   plan = convert(Home { grid: scan, dock: cells[0] }, study.settings)
   expect cells.all(cell => plan.room_at(cell) is not none)
+}
+
+test "a dock in a slot that's sealed comes out on its own side of the wall" {
+  home = grid_text.read("""
+    cell 10 cm
+    ?.......?
+    ?.......?
+    LLLLLLLLL
+    #D......#
+    #####...#
+    #####...#
+    #########
+    """)
+  plan = convert(home, Settings {})
+  expect plan.rooms.floor.dock == home.grid.shape.cell_at(5, 3)
+  expect plan.rooms.at(6, 4) is not none and plan.rooms.at(1, 1) is none
 }
