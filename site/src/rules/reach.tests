@@ -5,7 +5,7 @@ import ./drawn
 import ./grid_text
 import ./helpers { grid_of }
 import ./regions { Regions }
-import ./shape { Shape }
+import ./shape { Shape, side_steps }
 
 test "the floor that the dock stands on is never dropped as a scrap" {
   for outside in ["#", "?"] {
@@ -73,4 +73,42 @@ test "a dock in a slot that's sealed comes out on its own side of the wall" {
   plan = convert(home, Settings {})
   expect plan.rooms.floor.dock == home.grid.shape.cell_at(5, 3)
   expect plan.rooms.at(6, 4) is not none and plan.rooms.at(1, 1) is none
+}
+
+// How many steps over the scan's free cells it takes to get to each one that can be got to.
+fn steps_from(scan: Grid, start: Int) -> Map<Int, Int> {
+  var steps = Map<Int, Int>(), waiting = Deque<(Int, Int)>()
+  waiting.push_back((start, 0))
+  while waiting.pop_front() is some((cell, count)) {
+    if scan.cells[cell] is not :free or steps.has(cell) { continue }
+    steps[cell] = count
+    for next in side_steps.filter_map(step => scan.shape.neighbor(cell, step)) {
+      waiting.push_back((next, count + 1))
+    }
+  }
+
+  steps
+}
+
+// The dock goes on a cell that cleanup closes if there is one, since few others would move.
+test "cleanup moves a dock only over the floor, and no further than it has to" {
+  set_time_limit(120s)
+  var moves = 0
+  for seed in 0..300 {
+    study = drawn.study(seed)
+    (scan, cleaned) = (study.home.grid, clean(study.home.grid, study.settings))
+    floor = List.filled_by(scan.cells.size, cell => cell).filter(cell => scan.cells[cell] is :free)
+    closed = floor.filter(cell => cleaned.cells[cell] is not :free)
+    choices = if closed.is_empty() { floor } else { closed }
+    if choices.is_empty() { continue }
+    dock = choices[seed % choices.size]
+    plan = convert(Home { grid: scan, dock }, study.settings)
+    steps = steps_from(scan, dock)
+    still_free = steps.keys().filter(cell => plan.cleaned().cells[cell] is :free)
+    fewest = still_free.filter_map(cell => steps.get(cell)).min() else continue
+    expect steps.get(plan.rooms.floor.dock else panic("there's floor")) == fewest
+    if fewest > 0 { moves += 1 }
+  }
+
+  expect moves >= 30
 }
