@@ -13,6 +13,7 @@ import ./passages { Passage }
 import ./point { Frame, Point, center_of }
 import ./rooms { Rooms }
 import ./settings { Settings }
+import ./shape { side_steps }
 import ./zones
 
 // `heart` is a roomy cell near the middle. `pins` are places in the home's list of them. A room
@@ -56,7 +57,8 @@ pub fn convert(home: Home, settings: Settings) -> Plan {
     if cell is :unexplored | :locked { result.rooms.of(at) is none }
   }
 
-  floor = Floor(cleanup.clean(home.grid, settings, dock: home.dock), home.dock)
+  cleaned = cleanup.clean(home.grid, settings, dock: home.dock)
+  floor = Floor(cleaned, dock_after_cleanup(home, cleaned))
   found_direction = direction.find(floor.grid)
   degrees = settings.wall_degrees else found_direction.degrees
   found_islands = islands.find(floor.grid, Frame(degrees), settings.furniture_cm)
@@ -78,6 +80,25 @@ pub fn convert(home: Home, settings: Settings) -> Plan {
     rooms: found_rooms,
     openings,
   }
+}
+
+// A dock that's been sealed in comes out over the floor that was scanned, since the nearest free
+// cell may be behind a wall.
+fn dock_after_cleanup(home: Home, cleaned: Grid) -> Int? {
+  claim if home.dock is some(dock) and cleaned.cells.get(dock) == :free { result == dock }
+
+  (scan, dock) = (home.grid, try home.dock)
+  if cleaned.cells.get(dock) == :free { return dock }
+  way_out = graph.first_reachable(
+    [dock],
+    cell => cleaned.cells[cell] is :free,
+    cell => {
+      beside = side_steps.filter_map(step => scan.shape.neighbor(cell, step))
+      beside.filter(next => scan.cells[next] is :free)
+    },
+  )
+
+  way_out else dock
 }
 
 fn describe(rooms: Rooms, home: Home, widths_cm: [Int], openings: [Opening]) -> List<Room> {
