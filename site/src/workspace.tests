@@ -98,3 +98,14 @@ test "a drag is saved even if a key takes its slider away" {
   tab.reload()
   expect tab.value("Robot width") == dragged_to
 }
+
+test "a slider that's dragged away and back is still there after a reload" {
+  set_time_limit(120s)
+  tab = open_grid(three_rooms)
+  drag_robot_width(tab, [80.0])
+  before = tab.value("Robot width")
+  drag_robot_width(tab, [80.0, 200.0, 80.0])
+  expect tab.value("Robot width") == before
+  tab.reload()
+  expect tab.value("Robot width") == before
+}
