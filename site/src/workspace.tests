@@ -1,5 +1,6 @@
+import json
 import test_tabs { BrowserTab, css, open_blank_tab, open_tab }
-import ./helpers { open_grid, paste_grid, summaries, three_rooms }
+import ./helpers { open_grid, paste_grid, show_stage, summaries, three_rooms }
 
 with test_tabs
 
@@ -61,19 +62,19 @@ test "two tabs show the same study, and neither loses what the other replaced" {
   expect summaries(first)[5] == "3 rooms, 2 doors" and summaries(second) == summaries(first)
 }
 
-fn drag_robot_width(tab: BrowserTab, pixels: [F64]) {
-  tab.point_at("Robot width", pixels[0], 8.0)
+fn slide(tab: BrowserTab, knob: Knob, pixels: [F64]) {
+  tab.point_at(knob.label, pixels[0], 8.0)
   tab.pointer_down()
-  for x in pixels[1..] { tab.point_at("Robot width", x, 8.0) }
+  for x in pixels[1..] { tab.point_at(knob.label, x, 8.0) }
   tab.pointer_up()
 }
 
 test "one drag of a slider is one step to undo, and the next drag is another" {
   set_time_limit(120s)
   tab = open_grid(three_rooms)
-  drag_robot_width(tab, [80.0, 100.0, 120.0])
+  slide(tab, :robot, [80.0, 100.0, 120.0])
   after_first = tab.value("Robot width")
-  drag_robot_width(tab, [160.0, 200.0])
+  slide(tab, :robot, [160.0, 200.0])
   expect after_first != "35" and tab.value("Robot width") != after_first
   tab.click("Undo")
   expect tab.value("Robot width") == after_first
@@ -102,10 +103,32 @@ test "a drag is saved even if a key takes its slider away" {
 test "a slider that's dragged away and back is still there after a reload" {
   set_time_limit(120s)
   tab = open_grid(three_rooms)
-  drag_robot_width(tab, [80.0])
+  slide(tab, :robot, [80.0])
   before = tab.value("Robot width")
-  drag_robot_width(tab, [80.0, 200.0, 80.0])
+  slide(tab, :robot, [80.0, 200.0, 80.0])
   expect tab.value("Robot width") == before
   tab.reload()
   expect tab.value("Robot width") == before
+}
+
+// Each drag starts where the one before it ended.
+const drags: List<List<F64>> = [
+  [80.0],
+  [80.0, 200.0, 80.0],
+  [80.0, 20.0, 150.0],
+  [150.0, 20.0, 150.0],
+]
+
+test "wherever any slider is let go, that's what is saved" {
+  set_time_limit(120s)
+  tab = open_grid(three_rooms)
+  for knob in Knob.all {
+    show_stage(tab, knob.stage)
+    for pixels in drags {
+      slide(tab, knob, pixels)
+      kept =
+        json.decode<Saved>(tab.stored(:local, "study") else "").study() else panic("it's saved")
+      expect knob.value(convert(kept.home, kept.settings)) == tab.value(knob.label).to_float()
+    }
+  }
 }
