@@ -69,6 +69,9 @@ view Slider(knob: Knob) {
       aria-valuetext={knob.reading(position)}
       on.input={workspace.turn(knob, value)}
       on.change={workspace.let_go_of_knob()}
+      // A drag that ends where it began has no change event.
+      on.pointerup={workspace.let_go_of_knob()}
+      on.pointercancel={workspace.let_go_of_knob()}
     />
     <small class="muted">{hint(knob)}</small>
   </div>
