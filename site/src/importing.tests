@@ -64,3 +64,12 @@ test "settings carry over to a pasted grid, but a sample comes with the usual on
   tab.click("Empty studio")
   expect tab.value("Robot width") == "35" and summaries(tab)[5] == "1 room, 0 doors"
 }
+
+test "a file that's refused leaves what was typed" {
+  tab = open_grid("..")
+  tab.add_file("map.png", "image/png", [137, 80, 78, 71])
+  tab.click("Paste a grid")
+  tab.type("Grid text", three_rooms)
+  tab.drop_files("Grid text", ["map.png"])
+  expect tab.value("Grid text") == three_rooms
+}
