@@ -1,4 +1,4 @@
-import test_tabs { css, open_tab, role }
+import test_tabs { becomes_true, css, open_tab, role }
 import ./helpers { legend_counts, open_grid, paste_grid, show_stage, summaries, three_rooms }
 
 with test_tabs
@@ -72,4 +72,31 @@ test "a file that's refused leaves what was typed" {
   tab.type("Grid text", three_rooms)
   tab.drop_files("Grid text", ["map.png"])
   expect tab.value("Grid text") == three_rooms
+}
+
+test "every way of being refused, or of leaving the dialog, keeps the draft" {
+  set_time_limit(120s)
+  tab = open_grid("..")
+  tab.add_file("photo.png", "image/png", [137, 80, 78, 71])
+  tab.add_file("short.pgm", "image/x-portable-graymap", "P5 9 9 255 abc".bytes)
+  tab.add_file("wide.pgm", "image/x-portable-graymap", "P5 401 1 255 ".bytes)
+  tab.add_file("huge.txt", "text/plain", ".".repeat(most_file_bytes + 1).bytes)
+  tab.click("Paste a grid")
+  tab.type("Grid text", three_rooms)
+  for name in ["photo.png", "short.pgm", "wide.pgm", "huge.txt"] {
+    for way in 0..3 {
+      match way {
+        0 => tab.type(css("dialog input[type=file]"), name)
+        1 => tab.click("Cancel")
+        else => tab.press("escape")
+      }
+
+      if way > 0 { tab.drop_files(css(".app"), [name]) }
+      expect becomes_true(5s, () => tab.count(role(:alert)) == 1)
+      expect tab.value("Grid text") == three_rooms
+    }
+  }
+
+  tab.click("Convert")
+  expect summaries(tab)[0] == "18 × 6 cells"
 }
