@@ -48,10 +48,11 @@ pub fn accept() {
   close()
 }
 
+// The draft is replaced only once the file has been read.
 pub action open_file(file: File) {
   restart if running
 
-  open_with("")
+  open()
   if Files.size(file) > most_file_bytes {
     @file_problem = "That file is too large to be a grid."
     return

@@ -47,11 +47,11 @@ test "a dropped PGM picture becomes text, and any other picture is refused" {
   tab = open_grid("..")
   tab.add_file("map.pgm", "image/x-portable-graymap", "P2 3 1 255 0 205 254".bytes)
   tab.add_file("map.png", "image/png", [137, 80, 78, 71])
-  tab.drop_files(css(".app"), ["map.pgm"])
-  expect tab.value("Grid text") == "cell 5 cm\n#?.\n"
-  tab.drop_files("Grid text", ["map.png"])
+  tab.drop_files(css(".app"), ["map.png"])
   expect tab.texts(role(:alert)) == ["That file is neither text nor a whole 8-bit PGM picture."]
   expect tab.is_disabled("Convert")
+  tab.drop_files("Grid text", ["map.pgm"])
+  expect tab.value("Grid text") == "cell 5 cm\n#?.\n" and tab.count(role(:alert)) == 0
 }
 
 test "settings carry over to a pasted grid, but a sample comes with the usual ones" {
