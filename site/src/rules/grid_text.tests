@@ -51,3 +51,17 @@ test "every occupancy number is read, in each layout that tools print" {
   expect rows_of(read("{open}{numbers.join(between)}{close}\n").grid) == [expected]
   expect read("0{between}-2") fails :bad_number(1, "-2")
 }
+
+test "walls with a space between them aren't taken for the number 11" {
+  expect read("11 11\n10 01") fails _
+}
+
+test "the numbers after a blank one don't slide into its place" {
+  expect read("100,,0\n100,0,0") fails _
+  expect read("100\t0\n\t0") fails _
+}
+
+test "lists that aren't one to a line aren't taken for rows" {
+  expect read("[[100, 100], [0, 0]]") fails _
+  expect read("[[0 0 0\n  0 100]\n [0 0 0\n  0 100]]") fails _
+}
