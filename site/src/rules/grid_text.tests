@@ -65,3 +65,55 @@ test "lists that aren't one to a line aren't taken for rows" {
   expect read("[[100, 100], [0, 0]]") fails _
   expect read("[[0 0 0\n  0 100]\n [0 0 0\n  0 100]]") fails _
 }
+
+// A row is wrapped after `wrap` cells, and `lines` goes between two rows.
+table Layout | cells: Str | unexplored: Str | lines: Str | wrap: Int | is_listed: Bool
+    | must_read: Bool {
+  bits       | ""    | "?"  | "\n"    | 9 | false | true
+  spaces     | " "   | "-1" | "\n"    | 9 | false | true
+  commas     | ","   | "-1" | "\n"    | 9 | false | true
+  tabs       | "\t"  | "-1" | "\n"    | 9 | false | true
+  json       | ", "  | "-1" | ",\n\t" | 9 | true  | true
+  numpy      | "   " | "-1" | "\n "   | 9 | true  | true
+  gappy_bits | ""    | " "  | "\n"    | 9 | false | false
+  gappy_csv  | ", "  | ""   | "\n"    | 9 | false | false
+  gappy_tabs | "\t"  | ""   | "\n"    | 9 | false | false
+  long_json  | ","   | "-1" | ","     | 9 | true  | false
+  wide_numpy | " "   | "-1" | "\n "   | 3 | true  | false
+}
+
+fn Layout.print(self, rows: [Text]) -> Text {
+  wall = if @cells.is_empty() { "1" } else { "100" }
+  printed = rows.map(row => {
+    words: List<Text> = row.bytes.map(symbol => match symbol {
+      '.' => "0"
+      '#' => wall
+      else => @unexplored
+    })
+
+    line = words.chunks(@wrap).map(part => part.join(@cells)).join("\n  ")
+    if @is_listed { "[{line}]" } else { line }
+  })
+
+  if @is_listed { "[{printed.join(@lines)}]" } else { printed.join(@lines) }
+}
+
+// Each row ends in a wall, so that the grid's size shows even where unexplored cells are blank.
+test "a grid in any layout is read cell for cell, or refused if that can't be done" {
+  layout = Layout.all[each(0..Layout.all.size)]
+  rows = List.filled_by(27, n => [n / 9, n / 3 % 3, n % 3].map(i => ".#?"[i..i + 1]).join("") + "#")
+  for top in rows {
+    for bottom in rows {
+      text = layout.print([top, bottom])
+
+      // These can't be told from numbers, which is what README.md says that they are.
+      if layout is :gappy_bits and text.words().list().all(word => word is "0" | "1") { continue }
+      home = read(text) catch _ {
+        expect not layout.must_read
+        continue
+      }
+
+      expect rows_of(home.grid) == [top, bottom]
+    }
+  }
+}
