@@ -1,6 +1,7 @@
 // Grids as text, with a line for each row and a character for each cell. Rows may also be
 // occupancy numbers, as ROS prints them. Above the rows, a line such as "cell 5 cm" gives the
 // scale, and one such as "room 12 30 Kitchen" pins a name to the cell at x 12, y 30.
+import ./doubts { Doubt }
 import ./grid { Cell, CellCm, Grid, usual_cell_cm }
 import ./home { Home }
 import ./names { Pin, max_name_length }
@@ -19,6 +20,7 @@ pub type Problem =
   | bad_pin(line: Int)
   | bad_symbol(line: Int, column: Int, symbol: Text)
   | bad_number(line: Int, word: Text)
+  | doubtful(line: Int, doubt: Doubt)
   | second_dock(line: Int)
 
 pub fn Problem.explain(self) -> Text {
@@ -31,6 +33,7 @@ pub fn Problem.explain(self) -> Text {
     :bad_symbol(line, column, symbol) =>
       "Line {line}, column {column}: “{symbol}” isn't a cell. Use . # ? L or D."
     :bad_number(line, word) => "Line {line}: “{word}” isn't a number from -1 to 100."
+    :doubtful(line, doubt) => "Line {line} {doubt.advice}"
     :second_dock(line) => "Line {line} has a second dock, and a home has only one."
   }
 }
@@ -80,6 +83,10 @@ fn read_rows(lines: [Text], first_number: Int, cell_cm: CellCm) -> Grid {
   claim if succeeds { rows_mean(lines, result) and result.cell_cm == cell_cm }
 
   is_numeric = lines.any(line => has_numbers(line))
+  if is_numeric and doubts.find(lines) is some((index, doubt)) {
+    fail Problem.doubtful(first_number + index, doubt)
+  }
+
   var rows = List<List<Cell>>()
   for index, line in lines {
     invariant rows.size == index and every y, row in rows {

@@ -52,18 +52,26 @@ test "every occupancy number is read, in each layout that tools print" {
   expect read("0{between}-2") fails :bad_number(1, "-2")
 }
 
+test "numbers that leave no doubt are read" {
+  expect rows_of(read("10, 11\n0, 100").grid) == ["..", ".#"]
+  expect rows_of(read("10 11\n-1 100").grid) == ["..", "?#"]
+  expect rows_of(read("100,0,,\n100,0,0,").grid) == ["#.?", "#.."]
+  expect rows_of(read("[0, 100,\n 100, 0]").grid) == [".#", "#."]
+  expect rows_of(read("\t0 100\n\t100 0").grid) == [".#", "#."]
+}
+
 test "walls with a space between them aren't taken for the number 11" {
-  expect read("11 11\n10 01") fails _
+  expect read("11 11\n10 01") fails :doubtful(1, :may_be_symbols)
 }
 
 test "the numbers after a blank one don't slide into its place" {
-  expect read("100,,0\n100,0,0") fails _
-  expect read("100\t0\n\t0") fails _
+  expect read("100,,0\n100,0,0") fails :doubtful(1, :blank_number)
+  expect read("100\t0\n\t0") fails :doubtful(2, :blank_number)
 }
 
 test "lists that aren't one to a line aren't taken for rows" {
-  expect read("[[100, 100], [0, 0]]") fails _
-  expect read("[[0 0 0\n  0 100]\n [0 0 0\n  0 100]]") fails _
+  expect read("[[100, 100], [0, 0]]") fails :doubtful(1, :not_one_row)
+  expect read("[[0 0 0\n  0 100]\n [0 0 0\n  0 100]]") fails :doubtful(1, :not_one_row)
 }
 
 // A row is wrapped after `wrap` cells, and `lines` goes between two rows.
