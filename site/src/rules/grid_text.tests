@@ -125,3 +125,8 @@ test "a grid in any layout is read cell for cell, or refused if that can't be do
     }
   }
 }
+
+test "a dock that stands on a speck is still there when the scan is pasted back" {
+  home = Home { grid: read("...\n.#.\n...").grid, dock: 4 }
+  expect read(write(home)) == home
+}
