@@ -34,10 +34,13 @@ test "the largest grid is read, and one more row or column is refused" {
   expect read("." + row) fails :too_large
 }
 
-test "what's written reads back" (cells: [Cell; 12], cell_cm: CellCm, dock: u8) {
+test "what's written reads back" (cells: [Cell; 12], cell_cm: CellCm) {
   grid = Grid { shape: Shape { width: 4, height: 3 }, cell_cm, cells: cells.list() }
-  home = Home { grid, dock: if cells.get(dock) is some(:free) { Int(dock) } else { none } }
-  expect read(write(home)) == home
+  expect read(write(Home { grid })) == Home { grid }
+  for dock in 0..12 {
+    home = Home { grid, dock, pins: [Pin { cell: 11 - dock, name: "D" }] }
+    expect read(write(home)) == home
+  }
 }
 
 test "any text is read or refused" (text: Text) {
