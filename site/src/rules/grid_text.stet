@@ -1,6 +1,7 @@
 // Grids as text, with a line for each row and a character for each cell. Rows may also be
 // occupancy numbers, as ROS prints them. Above the rows, a line such as "cell 5 cm" gives the
-// scale, and one such as "room 12 30 Kitchen" pins a name to the cell at x 12, y 30.
+// scale, and one such as "room 12 30 Kitchen" pins a name to the cell at x 12, y 30. A D is
+// the dock on a free cell, and a line such as "dock 12 30" puts it on any cell.
 import ./doubts { Doubt }
 import ./grid { Cell, CellCm, Grid, usual_cell_cm }
 import ./home { Home }
@@ -18,6 +19,7 @@ pub type Problem =
   | too_large
   | bad_scale(line: Int)
   | bad_pin(line: Int)
+  | bad_dock(line: Int)
   | bad_symbol(line: Int, column: Int, symbol: Text)
   | bad_number(line: Int, word: Text)
   | doubtful(line: Int, doubt: Doubt)
@@ -30,6 +32,7 @@ pub fn Problem.explain(self) -> Text {
     :bad_scale(line) => "Line {line} should read like “cell 5 cm”, with a size from 2 to 50."
     :bad_pin(line) =>
       "Line {line} should read like “room 12 30 Kitchen”, with a cell of the grid and a short name."
+    :bad_dock(line) => "Line {line} should read like “dock 12 30”, with a cell of the grid."
     :bad_symbol(line, column, symbol) =>
       "Line {line}, column {column}: “{symbol}” isn't a cell. Use . # ? L or D."
     :bad_number(line, word) => "Line {line}: “{word}” isn't a number from -1 to 100."
@@ -101,7 +104,10 @@ fn read_rows(lines: [Text], first_number: Int, cell_cm: CellCm) -> Grid {
 }
 
 fn is_heading(line: Str) -> Bool {
-  line.is_empty() or line.starts_with("cell") or line.starts_with("room")
+  line.is_empty()
+    or line.starts_with("cell")
+    or line.starts_with("room")
+    or line.starts_with("dock")
 }
 
 fn find_scale(headings: [Text]) -> CellCm {
@@ -118,6 +124,12 @@ fn find_scale(headings: [Text]) -> CellCm {
 
 fn find_dock(lines: [Text], first_row: Int, shape: Shape) -> Int? {
   var dock: Int? = none
+  for index, line in lines[..first_row] {
+    place = line.strip_prefix("dock") else continue
+    if dock is not none { fail Problem.second_dock(index + 1) }
+    dock = some(read_place(place, shape) else fail Problem.bad_dock(index + 1))
+  }
+
   for y, line in lines[first_row..] {
     for x, symbol in line.bytes {
       if symbol != dock_symbol { continue }
@@ -127,6 +139,11 @@ fn find_dock(lines: [Text], first_row: Int, shape: Shape) -> Int? {
   }
 
   dock
+}
+
+fn read_place(text: Str, shape: Shape) -> Int? {
+  (x, some(y)) = text.trim().cut(' ') else return none
+  shape.cell_at(try x.to_int(), try y.trim().to_int())
 }
 
 fn read_pins(headings: [Text], shape: Shape) -> List<Pin> {
@@ -246,7 +263,7 @@ pub fn write(home: Home) -> Text {
   claim text_means(result, home.grid)
 
   pins = home.pins.map(pin => pin_line(home.grid.shape, pin))
-  headings: List<Text> = [scale_line(home.grid.cell_cm)] + pins
+  headings: List<Text> = [scale_line(home.grid.cell_cm)] + dock_lines(home) + pins
   rows = rows_of(home.grid, home.dock)
   proof written_lines_mean(headings, rows, home.grid)
   proof rows_are_tidy(rows, home.grid)
@@ -260,6 +277,15 @@ fn scale_line(cell_cm: CellCm) -> Text {
   claim is_tidy(result) and result == "cell {cell_cm} cm"
 
   "cell {cell_cm} cm"
+}
+
+// A D would hide what the dock stands on, unless that's free.
+fn dock_lines(home: Home) -> List<Text> {
+  claim every line in result { is_tidy(line) and line.starts_with("dock") }
+
+  dock = home.dock else return []
+  if home.grid.cells[dock] is :free { return [] }
+  ["dock {home.grid.shape.column(dock)} {home.grid.shape.row(dock)}"]
 }
 
 fn pin_line(shape: Shape, pin: Pin) -> Text {

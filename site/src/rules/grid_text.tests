@@ -25,6 +25,9 @@ test "a mistake is reported with its place" {
   expect read("\n..\n.é") fails :bad_symbol(3, 2, "é")
   expect read("0, 0\n0, 101") fails :bad_number(2, "101")
   expect read("D.\n.D") fails :second_dock(2)
+  expect read("dock 0 0\n.D") fails :second_dock(2)
+  expect read("dock 0 0\ndock 1 0\n..") fails :second_dock(2)
+  expect read("\ndock 2 0\n..") fails :bad_dock(2)
 }
 
 test "the largest grid is read, and one more row or column is refused" {

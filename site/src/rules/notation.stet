@@ -39,7 +39,7 @@ pub spec fn is_row_of(grid: Grid, y: Int, cells: [Cell?]) -> Bool {
 }
 
 pub spec fn is_above_rows(line: Str) -> Bool {
-  line.size == 0 or line.starts_with("cell") or line.starts_with("room")
+  line.size == 0 or line.starts_with("cell") or line.starts_with("room") or line.starts_with("dock")
 }
 
 // What follows the word "cell".
@@ -57,7 +57,7 @@ pub spec fn scale_of(headings: [Text]) -> Int? {
   }
 }
 
-// The rows start at the first line that isn't blank, a scale or a name.
+// The rows start at the first line that isn't blank, a scale, a name or the dock's place.
 pub spec fn lines_mean(lines: [Text], grid: Grid) -> Bool {
   first = lines.size - grid.shape.height
   first >= 0

@@ -5,7 +5,7 @@ import ./notation { is_above_rows, lines_mean, rows_mean, rows_show, scale_of, t
 
 pub proof fn written_lines_mean(headings: [Text], rows: [Text], grid: Grid) {
   require headings.size > 0 and headings[0] == "cell {grid.cell_cm} cm" and rows_show(rows, grid)
-  require every line in headings[1..] { line.starts_with("room") }
+  require every line in headings[1..] { line.starts_with("room") or line.starts_with("dock") }
   claim lines_mean(headings + rows, grid)
 
   prove every row in rows { not has_numbers(row) }

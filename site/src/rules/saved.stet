@@ -7,7 +7,8 @@ import ./samples { Sample }
 import ./settings { Settings }
 import ./study { Study, of_sample }
 
-// The dock is kept apart from the text, which can't show one that stands on a swept speck.
+// The dock is kept out of the text, since earlier versions of the page refuse a line that gives
+// one.
 pub data Saved {
   home: Text = "",
   dock: Int? = none,
@@ -19,7 +20,7 @@ pub Saved is Json
 
 pub fn Saved.new(study: Study) -> Saved {
   Saved {
-    home: grid_text.write(study.home),
+    home: grid_text.write(Home { ..study.home, dock: none }),
     dock: study.home.dock,
     settings: study.settings,
     sample: study.sample.map(sample => Text(sample.name)),
