@@ -100,3 +100,11 @@ test "every way of being refused, or of leaving the dialog, keeps the draft" {
   tab.click("Convert")
   expect summaries(tab)[0] == "18 × 6 cells"
 }
+
+test "a picture from ROS keeps the scale that it gives" {
+  tab = open_grid("..")
+  picture = "P2\n# CREATOR: map_saver.cpp 0.020 m/pix\n3 1\n255\n0 205 254"
+  tab.add_file("map.pgm", "image/x-portable-graymap", picture.bytes)
+  tab.drop_files(css(".app"), ["map.pgm"])
+  expect tab.value("Grid text") == "cell 2 cm\n#?.\n"
+}
