@@ -108,3 +108,25 @@ test "a picture from ROS keeps the scale that it gives" {
   tab.drop_files(css(".app"), ["map.pgm"])
   expect tab.value("Grid text") == "cell 2 cm\n#?.\n"
 }
+
+fn comments_for(meters: F64) -> List<Text> {
+  [
+    "# CREATOR: map_saver.cpp {meters.to_fixed(3)} m/pix",
+    "# Cartographer map; {meters.to_fixed(6)} m/pixel",
+    "# Edited by hand\r\n# CREATOR: Map_generator.cpp {meters} m/pix\r",
+  ]
+}
+
+// A grid's cells are a whole number of cm, so the engineer has to choose what stands for any other.
+test "a picture is converted at the scale that it gives, or not at all" {
+  for mm in 1..=600 {
+    for comment in comments_for(F64(mm) / 1000.0) {
+      outcome = read(text_of(concat(["P5\n{comment}\n1 1\n255\n", [u8(254)]])))
+      if mm % 10 == 0 and 20 <= mm <= 500 {
+        expect outcome is :good(home) and 10 * home.grid.cell_cm == mm
+      } else {
+        expect outcome is :bad(:bad_scale(1))
+      }
+    }
+  }
+}
