@@ -74,7 +74,7 @@ pub action open_file(file: File) {
 }
 
 fn text_of(bytes: [u8]) -> Text {
-  if pgm.is_picture(bytes) { return grid_text.write(Home { grid: pgm.read(bytes) }) }
+  if pgm.is_picture(bytes) { return pgm.as_text(bytes) }
   bytes.utf8() else fail pgm.Problem.damaged
 }
 

@@ -1,6 +1,7 @@
 // Reads the PGM pictures that ROS's map_saver writes. There black is blocked, white is free, and
 // the gray between them is unexplored.
 import ./grid { Cell, Grid, usual_cell_cm }
+import ./grid_text
 import ./shape { Shape, Side }
 
 pub type Problem = damaged | too_large
@@ -10,8 +11,27 @@ const digits = ascii_set("0123456789")
 
 pub fn is_picture(bytes: [u8]) -> Bool { bytes.starts_with("P5") or bytes.starts_with("P2") }
 
-// A picture doesn't say how large its cells are.
-pub fn read(bytes: [u8]) -> Grid {
+// The picture as a grid's text. A scale such as 2.5 cm is written as it is, so that the reader
+// refuses it and the engineer chooses what should stand for it.
+pub fn as_text(bytes: [u8]) -> Text {
+  cell_cm = scale_cm(bytes) else F64(usual_cell_cm)
+  "cell {cell_cm} cm\n" + grid_text.rows_of(read(bytes)).join("\n") + "\n"
+}
+
+// A comment at the top may give the scale, as in "# CREATOR: map_saver.cpp 0.050 m/pix".
+fn scale_cm(bytes: [u8]) -> F64? {
+  for line in (try bytes.cut('\n').1).split('\n') {
+    if not line.starts_with("#") { break }
+    (before, some(_)) = line.cut_bytes(" m/pix") else continue
+    meters = before.words().list().last()?.utf8()?.to_float() else continue
+    return (100.0 * meters).round_to(4)
+  }
+
+  none
+}
+
+// This gives the cells alone, at the usual size.
+fn read(bytes: [u8]) -> Grid {
   var at = 2
   width = Side.of(next_number(bytes, edit at)) else fail Problem.too_large
   height = Side.of(next_number(bytes, edit at)) else fail Problem.too_large

@@ -15,7 +15,8 @@ test "a picture that's cut short or too large is refused" {
 }
 
 test "any bytes are read or refused" (bytes: List<u8>) {
-  _ = read(concat(["P5 ", bytes])) catch _ {}
+  _ = as_text(concat(["P5 ", bytes])) catch _ {}
+  _ = as_text(concat(["P5\n# ", bytes, " m/pix\n1 1 255 a"])) catch _ {}
 }
 
 test "a shade is floor only if it's lighter than the gray that ROS leaves unexplored" {
