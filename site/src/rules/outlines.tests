@@ -70,6 +70,13 @@ test "an unexplored patch is a hole in the outline, with no wall round it" {
   expect outline.rings.size == 2 and outline.stretches(:wall) == []
 }
 
+test "an unexplored patch is still a hole if there's a speck at its edge" {
+  patch =
+    with_box(grid_of(List.filled(60, ".".repeat(60)), cell_cm: 5), (10, 50), (10, 50), :unexplored)
+  plan = convert(Home { grid: with_box(patch, (9, 10), (20, 21), :blocked) }, Settings {})
+  expect plan.outlines[0].rings.size == 2
+}
+
 fn sides_of(rings: [List<Corner>]) -> List<(Point, Point)> {
   rings.flat_map(ring => List.filled_by(ring.size, n => (ring[n].at, ring[(n + 1) % ring.size].at)))
 }
