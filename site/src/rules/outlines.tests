@@ -1,12 +1,13 @@
+import graph
 import ./blueprint { Blueprint }
 import ./drawn
 import ./helpers { grid_of, two_rooms, with_box }
 import ./home { Home }
-import ./plan { convert }
+import ./plan { Plan, convert }
 import ./point { center_of }
 import ./samples { Sample }
 import ./settings { Settings }
-import ./shape { Shape }
+import ./shape { Shape, side_steps }
 import ./study { Study }
 import ./trace { area_inside }
 
@@ -173,6 +174,32 @@ test "an outline keeps within four times the straightening of its room's cells" 
 test "so do those of the first few hundred drawn homes" {
   set_time_limit(120s)
   for seed in 0..300 { expect_near_cells(drawn.study(seed)) }
+}
+
+// The unexplored cells that no obstacle parts from the rooms' floor.
+fn open_unexplored(plan: Plan) -> List<Int> {
+  grid = plan.cleaned()
+  floor =
+    List.filled_by(grid.cells.size, cell => cell).filter(cell => plan.room_at(cell) is not none)
+  found = graph.reachable(floor, cell => {
+    beside = side_steps.filter_map(step => grid.shape.neighbor(cell, step))
+    beside.filter(next => grid.cells[next] is :unexplored)
+  })
+
+  found.keys().filter(cell => grid.cells[cell] is :unexplored)
+}
+
+// Straightening is off, since the tests above say how far that may take an outline.
+test "no outline takes in unexplored space that's open to the floor" (seed: u32) {
+  set_time_limit(120s)
+  for nearby in 0..10 {
+    study = drawn.study(Int(seed) + nearby)
+    plan = convert(study.home, Settings { ..study.settings, tolerance_cm: 0 })
+    sides = plan.outlines.flat_map(outline => sides_of(outline.rings))
+    for cell in open_unexplored(plan) {
+      expect turns_round(sides, probe_in(plan.scan.shape, cell)) == 0
+    }
+  }
 }
 
 // Falling back to the cells' edges would pass every test above.
