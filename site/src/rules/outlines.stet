@@ -14,7 +14,18 @@ pub data Outline { rings: List<List<Corner>> = [] }
 
 pub fn of(rooms: Rooms, islands: Islands, frame: Frame, tolerance_cm: Int) -> List<Outline> {
   grid = rooms.floor.grid
-  furnished = grow(grid.shape, rooms.parts.labels, cell => islands.is_furniture(cell))
+
+  // Unexplored cells are furniture's inside only where obstacles shut them off from the floor.
+  exposed = grow(
+    grid.shape,
+    rooms.parts.labels,
+    cell => islands.is_furniture(cell) and grid.cells[cell] is :unexplored,
+  )
+  furnished = grow(
+    grid.shape,
+    rooms.parts.labels,
+    cell => islands.is_furniture(cell) and exposed[cell] is none,
+  )
   var traced = List.filled(rooms.count(), List<List<Edge>>())
   for ring in take trace.rings(grid, furnished) { traced[ring.room].push(ring.edges) }
   traced.map(rings => draw(rings, frame, F64(tolerance_cm) / F64(grid.cell_cm), grid.cell_cm))
