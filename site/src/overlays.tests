@@ -71,6 +71,14 @@ test "the trail tells what became of the cell under the pointer" {
   expect tab.texts(css(".trail li")) == ["Unexplored"] and tab.is_visible("x 15, y 7")
 }
 
+test "the keyboard can ask what became of a cell" {
+  tab = open_cluttered()
+  tab.type("Cell's x", "8")
+  tab.type("Cell's y", "3")
+  expect tab.texts(css(".trail li")) == ["Blocked", "Island of 45 × 30 cm", "Furniture"]
+  expect tab.attribute(css(".spotlight"), "cx") == "8.5"
+}
+
 test "the angle can be overruled, and then handed back" {
   tab = open_grid(three_rooms)
   show_stage(tab, :direction)
@@ -98,6 +106,12 @@ test "a room is drawn round its own cells, and lights them up when it's pointed 
   tab.hover("Rename Room 3")
   expect drawn(tab, ".highlight") == "M13 1h3v1h-3zM13 2h4v1h-4zM13 3h4v1h-4zM13 4h4v1h-4z"
   expect drawn(tab, ".room:nth-of-type(7)") == "M13 2L13 1L16 1L16 2L17 2L17 5L13 5L13 4z"
+}
+
+test "a room's cells light up when its name has the focus" {
+  tab = open_grid(three_rooms)
+  tab.focus("Rename Room 3")
+  expect drawn(tab, ".highlight") == "M13 1h3v1h-3zM13 2h4v1h-4zM13 3h4v1h-4zM13 4h4v1h-4z"
 }
 
 test "the cell size sets the scale of the areas" {
