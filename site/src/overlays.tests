@@ -79,6 +79,29 @@ test "the keyboard can ask what became of a cell" {
   expect tab.attribute(css(".spotlight"), "cx") == "8.5"
 }
 
+fn what_is_told(tab: BrowserTab) -> (List<Text>, Text) {
+  (tab.texts(css(".trail")), drawn(tab, ".highlight"))
+}
+
+// Every fifth cell takes in each row and column, and floor, walls, furniture and unexplored space.
+test "the keyboard finds out just what the pointer does, all over the map" {
+  set_time_limit(120s)
+  tab = open_cluttered()
+  show_stage(tab, :rooms)
+  places = List.filled_by(29, n => (5 * n % 16, 5 * n / 16))
+  var by_pointer = List<(List<Text>, Text)>()
+  for (x, y) in places {
+    point_at_cell(tab, x, y)
+    by_pointer.push(what_is_told(tab))
+  }
+
+  for index, (x, y) in places {
+    tab.type("Cell's x", "{x}")
+    tab.type("Cell's y", "{y}")
+    expect what_is_told(tab) == by_pointer[index]
+  }
+}
+
 test "the angle can be overruled, and then handed back" {
   tab = open_grid(three_rooms)
   show_stage(tab, :direction)
