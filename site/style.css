@@ -151,7 +151,7 @@ main { display: grid; grid-template: minmax(0, 1fr) / 17.5rem minmax(0, 1fr) 21r
 .tools { display: flex; flex-wrap: wrap; gap: 0.1rem }
 .tools button { padding-inline: 0.5rem }
 .tools [aria-pressed="true"] { background: #33496b }
-.brush-width {
+.brush-width, .cell-fields {
   display: flex;
   align-items: center;
   gap: 0.4rem;
@@ -159,6 +159,7 @@ main { display: grid; grid-template: minmax(0, 1fr) / 17.5rem minmax(0, 1fr) 21r
   font-size: 0.85rem;
 }
 .brush-width input { width: 4.5rem; min-height: 0; height: 1.2rem }
+.cell-fields input { width: 3.6rem; min-height: 0; height: 1.7rem; padding: 0 0.3rem }
 .brush-width output { min-width: 3.2rem; font-variant-numeric: tabular-nums }
 
 /* Its height is fixed, since a map that shifted as the pointer moved would be impossible to paint on. */

@@ -135,6 +135,8 @@ test "a room's cells light up when its name has the focus" {
   tab = open_grid(three_rooms)
   tab.focus("Rename Room 3")
   expect drawn(tab, ".highlight") == "M13 1h3v1h-3zM13 2h4v1h-4zM13 3h4v1h-4zM13 4h4v1h-4z"
+  tab.focus("Robot width")
+  expect drawn(tab, ".highlight") == ""
 }
 
 test "the cell size sets the scale of the areas" {

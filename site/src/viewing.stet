@@ -30,3 +30,6 @@ task forget_places {
 }
 
 pub fn point_at(place: Point?) { @pointer = place }
+
+// There's no pointer to show where the keyboard is pointing, so the place is ringed.
+pub fn point_by_keys(place: Point?) { (@pointer, @spotlight) = (place, place) }

@@ -63,13 +63,16 @@ view RoomName(room: Int, on.rename: Int) {
   plan = workspace.plan
   name = plan.names.get(room) else return
   heart = plan.details[room].heart
+  middle = center_of(plan.scan.shape, heart)
 
   <button
     class="plain row-button"
     aria-label="Rename {name}"
     on.click={on.rename(heart)}
-    on.pointerenter={viewing.point_at(center_of(plan.scan.shape, heart))}
+    on.pointerenter={viewing.point_at(middle)}
     on.pointerleave={viewing.point_at(none)}
+    on.focus={viewing.point_at(middle)}
+    on.blur={if viewing.pointer == middle { viewing.point_at(none) }}
   >
     <span class="swatch" style.--paint={color_of(plan, room)}></span>
     {name}

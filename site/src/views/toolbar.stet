@@ -1,6 +1,9 @@
 // The painting tools, above the map.
 import icons { Icon }
 import ../painting { Tool }
+import ../rules/point { center_of }
+import ../rules/shape { Shape }
+import ../viewing
 import ../workspace
 
 pub view Toolbar() {
@@ -34,5 +37,26 @@ pub view Toolbar() {
         <output>"{painting.width * workspace.plan.scan.cell_cm} cm"</output>
       </div>
     }
+    if painting.tool is :inspect {
+      <CellFields key={workspace.plan.scan.shape} shape={workspace.plan.scan.shape}/>
+    }
+  </div>
+}
+
+// The keyboard's way to point at a cell.
+view CellFields(shape: Shape) {
+  var x: Int? = none
+  var y: Int? = none
+
+  fn point() {
+    cell = shape.cell_at(@x else -1, @y else -1)
+    viewing.point_by_keys(cell.map(it => center_of(shape, it)))
+  }
+
+  <div class="cell-fields" on.input={point()}>
+    <input type="number" aria-label="Cell's x" placeholder="x"
+      data-tip="A cell to inspect" min="0" max={shape.width - 1} value={edit @x}/>
+    <input type="number" aria-label="Cell's y" placeholder="y"
+      data-tip="A cell to inspect" min="0" max={shape.height - 1} value={edit @y}/>
   </div>
 }
