@@ -18,7 +18,7 @@ import ./zones
 
 // `heart` is a roomy cell near the middle. `pins` are places in the home's list of them. A room
 // `is_linked` if doors lead to it from the dock's room.
-pub data Room { cell_count: Int, heart: Int, pins: List<Int>, is_linked: Bool }
+pub data Room { cell_count: Int, heart: Int, pins: List<Int>, door_count: Int, is_linked: Bool }
 
 // A room's number is its place in `names`, `details` and `outlines`.
 pub data Plan {
@@ -104,21 +104,33 @@ fn dock_after_cleanup(home: Home, cleaned: Grid) -> Int? {
 fn describe(rooms: Rooms, home: Home, widths_cm: [Int], openings: [Opening]) -> List<Room> {
   members = rooms.parts.members()
   pins = names.pins_by_room(rooms, home.pins)
-  linked = linked_rooms(rooms, openings)
+  behind = behind_doors(rooms, openings)
+  linked = linked_rooms(rooms, behind)
   List.filled_by(rooms.count(), room => Room {
     cell_count: members[room].size,
     heart: heart_of(rooms.floor.grid, members[room], widths_cm),
     pins: pins[room],
+    door_count: behind[room].size,
     is_linked: linked.has(room),
   })
 }
 
-fn linked_rooms(rooms: Rooms, openings: [Opening]) -> Set<Int> {
+// For each room, the one that's behind each of its doors.
+fn behind_doors(rooms: Rooms, openings: [Opening]) -> List<List<Int>> {
+  var behind = List.filled(rooms.count(), List<Int>())
+  for opening in openings {
+    if not opening.is_door() { continue }
+    behind[opening.from].push(opening.to)
+    behind[opening.to].push(opening.from)
+  }
+
+  behind
+}
+
+fn linked_rooms(rooms: Rooms, behind: [List<Int>]) -> Set<Int> {
   dock = rooms.floor.dock else return Set()
   start = rooms.of(dock) else panic("the dock is reachable, so it's in a room")
-  graph.reachable([start], room => {
-    openings.filter_map(opening => if opening.is_door() { opening.other_side(room) } else { none })
-  })
+  graph.reachable([start], room => behind[room])
 }
 
 pub fn heart_of(grid: Grid, cells: [Int], widths_cm: [Int]) -> Int {

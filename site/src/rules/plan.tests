@@ -73,6 +73,8 @@ fn expect_rules(home: Home, settings: Settings) {
   expect members.flatten().sorted() == flood(grid, dock, cell => grid.cells[cell] is :free)
   for room, cells in members {
     expect flood(grid, cells[0], cell => plan.rooms.of(cell) == room) == cells
+    expect plan.details[room].door_count
+      == plan.doors().count(door => door.other_side(room) is not none)
     expect members.size == 1 or plan.area_m2(room) >= settings.smallest_room_m2
   }
 

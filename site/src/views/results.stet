@@ -22,7 +22,7 @@ live room_rows = List.filled_by(workspace.plan.names.size, number => RoomRow {
   number,
   name: workspace.plan.names[number],
   area: workspace.plan.area_m2(number),
-  doors: workspace.plan.doors().count(door => door.other_side(number) is not none),
+  doors: workspace.plan.details[number].door_count,
 })
 
 pub view RoomTable() {
