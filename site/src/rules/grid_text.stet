@@ -29,7 +29,8 @@ pub fn Problem.explain(self) -> Text {
   match self {
     :empty => "There's no grid here yet."
     :too_large => "A grid can have at most {max_side} rows of {max_side} cells."
-    :bad_scale(line) => "Line {line} should read like “cell 5 cm”, with a whole number from 2 to 50."
+    :bad_scale(line) =>
+      "Line {line} should read like “cell 5 cm”, with a whole number from 2 to 50."
     :bad_pin(line) =>
       "Line {line} should read like “room 12 30 Kitchen”, with a cell of the grid and a short name."
     :bad_dock(line) => "Line {line} should read like “dock 12 30”, with a cell of the grid."

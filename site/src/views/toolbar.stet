@@ -54,9 +54,23 @@ view CellFields(shape: Shape) {
   }
 
   <div class="cell-fields" on.input={point()}>
-    <input type="number" aria-label="Cell's x" placeholder="x"
-      data-tip="A cell to inspect" min="0" max={shape.width - 1} value={edit @x}/>
-    <input type="number" aria-label="Cell's y" placeholder="y"
-      data-tip="A cell to inspect" min="0" max={shape.height - 1} value={edit @y}/>
+    <input
+      type="number"
+      aria-label="Cell's x"
+      placeholder="x"
+      data-tip="A cell to inspect"
+      min="0"
+      max={shape.width - 1}
+      value={edit @x}
+    />
+    <input
+      type="number"
+      aria-label="Cell's y"
+      placeholder="y"
+      data-tip="A cell to inspect"
+      min="0"
+      max={shape.height - 1}
+      value={edit @y}
+    />
   </div>
 }
