@@ -1,5 +1,7 @@
 import json
 import test_tabs { BrowserTab, css, open_blank_tab }
+import ./rules/grid_text
+import ./rules/home { Home }
 import ./rules/saved { Saved }
 import ./rules/stage { Stage }
 
@@ -42,6 +44,8 @@ pub fn open_grid(text: Str) -> BrowserTab {
   tab.visit("/")
   tab
 }
+
+pub fn open_home(home: Home) -> BrowserTab { open_grid(grid_text.write(home)) }
 
 pub fn paste_grid(tab: BrowserTab, text: Str) {
   tab.click("Paste a grid")

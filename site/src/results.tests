@@ -1,5 +1,8 @@
 import test_tabs { BrowserTab, css, open_tab, role }
-import ./helpers { drag_cells, open_grid, paste_grid, point_at_cell, summaries, three_rooms }
+import ./helpers {
+  drag_cells, open_grid, open_home, paste_grid, point_at_cell, summaries, three_rooms,
+}
+import ./rules/helpers as homes { divided_box }
 
 with test_tabs
 
@@ -32,6 +35,42 @@ test "a door goes as soon as the robot is a centimeter too wide for it" {
   expect rows(tab, "openings")[0] == "Room 1 – Room 2 | Narrow | 50"
   expect rows(tab, "rooms") == ["Room 2 | 5.5 | 1", "Room 1 | 5.3 | 0", "Room 3 | 3.8 | 1"]
   expect tab.texts(css(".tag.no-door")) == ["× 50"]
+}
+
+test "a dotted wall has no door, and the finding blames its swept specks" {
+  tab = open_home(divided_box(".###.###."))
+  expect summaries(tab)[5] == "2 rooms, 0 doors"
+  expect rows(tab, "openings") == ["Room 1 – Room 2 | Swept | 45"]
+  expect tab.texts(css(".tag.no-door")) == ["× 45"] and tab.count(css(".tag.door")) == 0
+  expect tab.texts(css(".finding h3")) == ["No door leads to Room 2"]
+  expect tab.has_text(css(".finding p"), "swept specks")
+  expect tab.texts(css(".finding button")) == ["Show me"]
+
+  tab.click("Show me")
+  expect tab.texts(css(".stage-panel h2")) == ["Speckles"]
+  expect tab.attribute(css(".spotlight"), "cx") == "20.5"
+  expect tab.attribute(css(".spotlight"), "cy") == "32"
+
+  tab.click("Download")
+  tab.click("Rooms, walls and doors as JSON")
+  expect tab.downloads()[0]
+    .text()
+    .contains(`"doors":[],"impassable_openings":[{"rooms":["Room 1","Room 2"],"width_cm":45,`)
+}
+
+test "one speck in a doorway doesn't shut it" {
+  tab = open_home(divided_box("....#...."))
+  expect rows(tab, "openings") == ["Room 1 – Room 2 | Yes | 45"]
+  expect tab.is_visible("Nothing stands out.")
+}
+
+test "the gaps beside a speck have to take half the robot's width, rounded up" {
+  tab = open_home(divided_box("...###..."))
+  expect rows(tab, "openings") == ["Room 1 – Room 2 | Swept | 45"]
+  tab.type("Robot width", "31")
+  expect rows(tab, "openings") == ["Room 1 – Room 2 | Swept | 45"]
+  tab.type("Robot width", "30")
+  expect rows(tab, "openings") == ["Room 1 – Room 2 | Yes | 45"]
 }
 
 test "picking an opening shows the robot driving through it, or stuck in it" {

@@ -1,5 +1,6 @@
 import ./grid { Cell, Grid }
 import ./grid_text
+import ./home { Home }
 import ./shape { Shape }
 
 pub fn grid_of(rows: [Text], cell_cm: Int = 10) -> Grid {
@@ -25,6 +26,23 @@ pub fn two_rooms(gap_cells: Int) -> List<Text> {
     if y == 0 or y == 21 { return "#".repeat(43) }
     "#" + ".".repeat(20) + (if 6 <= y < 6 + gap_cells { "." } else { "#" }) + ".".repeat(20) + "#"
   })
+}
+
+// A room of 2 by 3.05 meters in cells of 5 cm, with a wall round it and the dock near the top.
+pub fn box_home() -> Home {
+  walls = grid_of(List.filled(63, "#".repeat(42)), cell_cm: 5)
+  Home { grid: with_box(walls, (1, 41), (1, 62), :free), dock: 10 * 42 + 20 }
+}
+
+// The box has a wall along row 31, apart from the doorway, which starts at column 16.
+pub fn divided_box(doorway: Str) -> Home {
+  var home = box_home()
+  home.grid = with_box(home.grid, (0, 42), (31, 32), :blocked)
+  for index, symbol in doorway.bytes {
+    if symbol == '.' { home.grid.cells[31 * 42 + 16 + index] = :free }
+  }
+
+  home
 }
 
 pub fn with_box(take grid: Grid, columns: (Int, Int), rows: (Int, Int), cell: Cell) -> Grid {
