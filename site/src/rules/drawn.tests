@@ -4,7 +4,7 @@ import ./grid { Cell, CellCm, Grid }
 import ./home { Home }
 import ./point { Frame, Point, center_of }
 import ./settings { Settings }
-import ./shape { Shape }
+import ./shape { Shape, Step }
 import ./study { Study }
 
 // A home of any cell size, with its walls at any angle, and settings to convert it with.
@@ -22,6 +22,21 @@ pub fn study(seed: Int) -> Study {
   add_clutter(edit grid, edit rng)
   dock: Int? = if rng.chance(0.8) { rng.below(grid.cells.size) } else { none }
   Study { home: Home { grid, dock }, settings }
+}
+
+// The same kind of home, with lone specks all over its floor, which cleanup will sweep away.
+pub fn dusty_study(seed: Int) -> Study {
+  var rng = random.new(seed), dusty = study(seed)
+  edit grid = dusty.home.grid
+  dust = rng.float()
+  for at in 0..grid.cells.size {
+    (x, y) = (grid.shape.column(at), grid.shape.row(at))
+    is_clear = Step.all.all(step => grid.at(x + step.dx, y + step.dy) is :free)
+    if is_clear and grid.cells[at] is :free and rng.chance(dust) { grid.cells[at] = :blocked }
+  }
+
+  dusty.settings.speck_cells = max(dusty.settings.speck_cells, 1)
+  dusty
 }
 
 // The robot is at most a dozen cells wide, so that a small grid has room for it.
