@@ -1,9 +1,12 @@
 // Finds where two rooms meet, and whether the robot can get through there.
 import ./borders { Border, Contact }
 import ./clearance { Clearance, Spot, diameter_cm }
+import ./grid { Grid }
+import ./ground { Ground, cleaned, speckled }
 import ./point { Point }
 import ./robot {
-  are_adjacent, can_drive, can_stand, is_over, is_shut_out, leads_into, stands_in, touches,
+  DiscCm, are_adjacent, can_drive, can_stand, half_of, is_over, is_shut_out, leads_into, stands_in,
+  touches,
 }
 import ./rooms { Rooms }
 import ./settings { RobotCm }
@@ -16,11 +19,20 @@ pub data Route { back: List<Spot>, onward: List<Spot> }
 pub fn Route.spots(self) -> List<Spot> { @back.reversed() + @onward[1..] }
 
 // An opening is `obstructed` if it's wide enough itself, but there's no space to go on past it.
-pub type Access = door(route: Route) | too_narrow | obstructed
+// It's `swept` if the robot gets through, but with the specks left in not even half its width does.
+pub type Access = door(route: Route) | too_narrow | obstructed | swept
 
 // A door's place is where its route crosses the border, and its width is that of the tightest spot
-// on the route. Any other opening is placed and measured where the border is widest.
-pub data Opening { from: Int, to: Int, place: Spot, width_cm: Int, access: Access }
+// on the route. Any other opening is placed and measured where the border is widest. `spots` are
+// all of the border's, with the roomiest first.
+pub data Opening {
+  from: Int,
+  to: Int,
+  spots: List<Spot>,
+  place: Spot,
+  width_cm: Int,
+  access: Access,
+}
 
 pub fn Opening.middle(self) -> Point { @place.point() }
 
@@ -31,103 +43,127 @@ pub fn Opening.other_side(self, room: Int) -> Int? {
   if room == @from { @to } else if room == @to { @from } else { none }
 }
 
-// If it's a door, the robot can drive from its place into each of two different rooms.
-pub spec fn Opening.is_safe(self, rooms: Rooms, robot_cm: Int) -> Bool {
+// If it's a door, the robot can drive from its place into each of two different rooms. So can half
+// its width, from somewhere in the same opening, with the specks left in.
+pub spec fn Opening.is_safe(self, rooms: Rooms, scan: Grid, robot_cm: RobotCm) -> Bool {
   :door(route) = @access else return true
   @from != @to
-    and leads_into(rooms, robot_cm, route.back, @place, @from)
-    and leads_into(rooms, robot_cm, route.onward, @place, @to)
+    and @spots.has(@place)
+    and leads_into(cleaned(rooms), robot_cm, route.back, @place, @from)
+    and leads_into(cleaned(rooms), robot_cm, route.onward, @place, @to)
+    and @lets_through(speckled(rooms, scan), half_of(robot_cm))
 }
 
 // The robot can't drive from the contact's spot into both of its rooms.
-spec fn is_shut(rooms: Rooms, robot_cm: Int, contact: Contact) -> Bool {
-  is_shut_out(rooms, robot_cm, contact.spot, contact.from)
-    or is_shut_out(rooms, robot_cm, contact.spot, contact.to)
+spec fn is_shut(ground: Ground, robot_cm: Int, contact: Contact) -> Bool {
+  is_shut_out(ground, robot_cm, contact.spot, contact.from)
+    or is_shut_out(ground, robot_cm, contact.spot, contact.to)
 }
 
-// The opening is between the contact's rooms, and it's a door if the robot could cross there.
-spec fn Opening.accounts_for(self, rooms: Rooms, robot_cm: Int, contact: Contact) -> Bool {
-  @from == contact.from and @to == contact.to and (@is_door() or is_shut(rooms, robot_cm, contact))
+spec fn Opening.lets_through(self, ground: Ground, disc_cm: Int) -> Bool {
+  any spot in @spots {
+    not is_shut(ground, disc_cm, Contact { from: @from, to: @to, spot })
+  }
 }
 
-// Two rooms that touch have an opening, and have a door if the robot can cross between them.
-pub spec fn are_complete(openings: [Opening], rooms: Rooms, robot_cm: Int) -> Bool {
+// The robot fits through on the cleaned grid, and half its width does with the specks left in.
+spec fn Opening.admits(self, rooms: Rooms, scan: Grid, robot_cm: RobotCm) -> Bool {
+  @lets_through(cleaned(rooms), robot_cm)
+    and @lets_through(speckled(rooms, scan), half_of(robot_cm))
+}
+
+// The contact is in this opening, which is a door if it admits the robot.
+spec fn Opening.accounts_for(
+  self,
+  rooms: Rooms,
+  scan: Grid,
+  robot_cm: RobotCm,
+  contact: Contact,
+) -> Bool {
+  @from == contact.from
+    and @to == contact.to
+    and @spots.has(contact.spot)
+    and (@is_door() or not @admits(rooms, scan, robot_cm))
+}
+
+// Wherever two rooms touch there's an opening, and it's a door if it admits the robot.
+pub spec fn are_complete(openings: [Opening], rooms: Rooms, scan: Grid, robot_cm: RobotCm) -> Bool {
   every contact: Contact {
     if contact.is_in(rooms) {
-      any opening in openings { opening.accounts_for(rooms, robot_cm, contact) }
+      any opening in openings { opening.accounts_for(rooms, scan, robot_cm, contact) }
     }
   }
 }
 
-pub fn find(rooms: Rooms, robot_cm: RobotCm) -> List<Opening> {
-  claim every opening in result { opening.is_safe(rooms, robot_cm) }
-  claim are_complete(result, rooms, robot_cm)
+pub fn find(rooms: Rooms, scan: Grid, robot_cm: RobotCm) -> List<Opening> {
+  claim every opening in result { opening.is_safe(rooms, scan, robot_cm) }
+  claim are_complete(result, rooms, scan, robot_cm)
 
   space = clearance.measure(rooms.floor.grid.shape, cell => rooms.of(cell) is none)
   var openings = List<Opening>()
-  for border in borders.find(rooms) { openings.push(try_border(rooms, space, robot_cm, border)) }
+  for border in borders.find(rooms) {
+    openings.push(try_border(rooms, scan, space, robot_cm, border))
+  }
+
   openings
 }
 
-fn try_border(rooms: Rooms, space: Clearance, robot_cm: RobotCm, border: Border) -> Opening {
-  claim result.is_safe(rooms, robot_cm)
+fn try_border(
+  rooms: Rooms,
+  scan: Grid,
+  space: Clearance,
+  robot_cm: RobotCm,
+  border: Border,
+) -> Opening {
+  claim result.is_safe(rooms, scan, robot_cm)
   claim every contact: Contact {
     if border.has(contact) and contact.from != contact.to {
-      result.accounts_for(rooms, robot_cm, contact)
+      result.accounts_for(rooms, scan, robot_cm, contact)
     }
   }
 
   (from, to, cell_cm) = (border.from, border.to, rooms.floor.grid.cell_cm)
   spots = border.spots.sorted_by(spot => -space.square_at(spot))
-  if find_route(rooms, space, robot_cm, border, spots) is some(route) {
-    // The search is proved too. This keeps a door safe even if a later one isn't.
-    place = route.back[0]
-    if from != to
-        and can_drive(rooms, robot_cm, route.back, place, from)
-        and can_drive(rooms, robot_cm, route.onward, place, to) {
-      tightest =
-        route.spots().map(spot => space.square_at(spot)).min() else panic("a route has spots")
-      width_cm = diameter_cm(tightest, cell_cm)
-      return Opening { from, to, place, width_cm, access: :door(route) }
-    }
+  width_cm = diameter_cm(space.square_at(spots[0]), cell_cm)
+  access: Access = if width_cm < robot_cm { :too_narrow } else { :obstructed }
+  shut = Opening { from, to, spots, place: spots[0], width_cm, access }
+  route = find_route(cleaned(rooms), space, robot_cm, shut) else return shut
+
+  // The search is proved too. This keeps a door safe even if a later one isn't.
+  place = route.back[0]
+  if from == to
+      or not can_drive(cleaned(rooms), robot_cm, route.back, place, from)
+      or not can_drive(cleaned(rooms), robot_cm, route.onward, place, to) {
+    return shut
   }
 
-  width_cm = diameter_cm(space.square_at(spots[0]), cell_cm)
-  Opening {
-    from,
-    to,
-    place: spots[0],
-    width_cm,
-    access: if width_cm < robot_cm { :too_narrow } else { :obstructed },
+  if find_route(speckled(rooms, scan), space, half_of(robot_cm), shut) is none {
+    return Opening { ..shut, access: :swept }
   }
+
+  tightest = route.spots().map(spot => space.square_at(spot)).min() else panic("a route has spots")
+  Opening { ..shut, place, width_cm: diameter_cm(tightest, cell_cm), access: :door(route) }
 }
 
-// Tries each spot of the border in turn as the place to cross.
-fn find_route(
-  rooms: Rooms,
-  space: Clearance,
-  robot_cm: RobotCm,
-  border: Border,
-  spots: [Spot],
-) -> Route? {
+// Tries each spot of the opening in turn as the place to cross. `space` only guides the search, so
+// the cleaned floor's serves for any ground.
+fn find_route(ground: Ground, space: Clearance, robot_cm: DiscCm, opening: Opening) -> Route? {
+  claim (result is not none) == opening.lets_through(ground, robot_cm)
   claim if result is some(route) {
-    leads_into(rooms, robot_cm, route.back, route.back[0], border.from)
-      and leads_into(rooms, robot_cm, route.onward, route.back[0], border.to)
-  } else {
-    every spot in spots {
-      is_shut(rooms, robot_cm, Contact { from: border.from, to: border.to, spot })
-    }
+    leads_into(ground, robot_cm, route.back, route.back[0], opening.from)
+      and leads_into(ground, robot_cm, route.onward, route.back[0], opening.to)
+      and opening.spots.has(route.back[0])
   }
 
   var dead_ends = Set<Spot>()
-  for spot in spots {
+  for spot in opening.spots {
     invariant every tried in dead_ends {
-      is_shut(rooms, robot_cm, Contact { from: border.from, to: border.to, spot: tried })
+      is_shut(ground, robot_cm, Contact { from: opening.from, to: opening.to, spot: tried })
     }
 
     if dead_ends.has(spot) { continue }
-    back = way_into(rooms, space, robot_cm, spot, border.from, edit dead_ends) else continue
-    onward = way_into(rooms, space, robot_cm, spot, border.to, edit dead_ends) else continue
+    back = way_into(ground, space, robot_cm, spot, opening.from, edit dead_ends) else continue
+    onward = way_into(ground, space, robot_cm, spot, opening.to, edit dead_ends) else continue
     return Route { back, onward }
   }
 
@@ -137,73 +173,75 @@ fn find_route(
 // Each spot that a search has found, with the one that it came from. The start comes from itself.
 type Trail = Map<Spot, Spot>
 
-spec fn leads_back(trail: Trail, rooms: Rooms, robot_cm: Int, start: Spot, room: Int) -> Bool {
+spec fn leads_back(trail: Trail, ground: Ground, robot_cm: Int, start: Spot, room: Int) -> Bool {
   every spot, earlier in trail {
-    is_over(rooms, spot, room)
+    is_over(ground, spot, room)
       and trail.has(earlier)
       and are_adjacent(spot, earlier)
-      and if spot == earlier { spot == start } else { stands_in(rooms, robot_cm, earlier, none) }
+      and if spot == earlier { spot == start } else { stands_in(ground, robot_cm, earlier, none) }
   }
 }
 
 // The robot isn't wholly inside the room here, and wherever it could go next has been found.
-spec fn is_spent(trail: Trail, rooms: Rooms, robot_cm: Int, spot: Spot, room: Int) -> Bool {
-  not stands_in(rooms, robot_cm, spot, none)
-    or (not stands_in(rooms, robot_cm, spot, room) and every next: Spot {
-      if are_adjacent(spot, next) and is_over(rooms, next, room) { trail.has(next) }
+spec fn is_spent(trail: Trail, ground: Ground, robot_cm: Int, spot: Spot, room: Int) -> Bool {
+  not stands_in(ground, robot_cm, spot, none)
+    or (not stands_in(ground, robot_cm, spot, room) and every next: Spot {
+      if are_adjacent(spot, next) and is_over(ground, next, room) { trail.has(next) }
     })
 }
 
 // No way can leave a trail whose spots are all spent, so none gets into the room.
-proof fn goes_nowhere(trail: Trail, rooms: Rooms, robot_cm: Int, way: [Spot], room: Int) {
-  require every spot, _ in trail { is_spent(trail, rooms, robot_cm, spot, room) }
-  claim if way.size > 0 and trail.has(way[0]) { not leads_into(rooms, robot_cm, way, way[0], room) }
+proof fn goes_nowhere(trail: Trail, ground: Ground, robot_cm: Int, way: [Spot], room: Int) {
+  require every spot, _ in trail { is_spent(trail, ground, robot_cm, spot, room) }
+  claim if way.size > 0 and trail.has(way[0]) {
+    not leads_into(ground, robot_cm, way, way[0], room)
+  }
 
-  if way.size > 1 { goes_nowhere(trail, rooms, robot_cm, way[1..], room) }
+  if way.size > 1 { goes_nowhere(trail, ground, robot_cm, way[1..], room) }
 }
 
 // A way from `start` to where the robot is wholly inside the room. The search always goes on from
 // the roomiest spot, so it finds the widest way. If there's none, all that it tried are dead ends.
 fn way_into(
-  rooms: Rooms,
+  ground: Ground,
   space: Clearance,
-  robot_cm: RobotCm,
+  robot_cm: DiscCm,
   start: Spot,
   room: Int,
   edit dead_ends: Set<Spot>,
 ) -> List<Spot>? {
   claim if result is some(way) {
-    leads_into(rooms, robot_cm, way, start, room)
+    leads_into(ground, robot_cm, way, start, room)
   } else {
-    is_shut_out(rooms, robot_cm, start, room)
+    is_shut_out(ground, robot_cm, start, room)
   }
 
   claim every spot in dead_ends {
-    (old dead_ends).has(spot) or is_shut_out(rooms, robot_cm, spot, room)
+    (old dead_ends).has(spot) or is_shut_out(ground, robot_cm, spot, room)
   }
 
-  if not touches(rooms, start, room) { return none }
+  if not touches(ground, start, room) { return none }
   var trail = Trail(), waiting = Heap<(Int, Int, Spot)>()
   trail[start] = start
   waiting.push((space.square_at(start), 0, start), is_roomier)
   while waiting.pop(is_roomier) is some((_, _, spot)) {
-    invariant trail.has(start) and leads_back(trail, rooms, robot_cm, start, room)
+    invariant trail.has(start) and leads_back(trail, ground, robot_cm, start, room)
     invariant every entry in waiting.items() { trail.has(entry.2) }
     invariant every found, _ in trail {
-      is_spent(trail, rooms, robot_cm, found, room)
+      is_spent(trail, ground, robot_cm, found, room)
         or any entry in waiting.items() { entry.2 == found }
     }
 
-    if can_stand(rooms, robot_cm, spot, room) { return trace_back(trail, spot) }
-    if not can_stand(rooms, robot_cm, spot, none) { continue }
+    if can_stand(ground, robot_cm, spot, room) { return trace_back(trail, spot) }
+    if not can_stand(ground, robot_cm, spot, none) { continue }
     for done, step in side_steps {
       invariant trail.has(start)
         and trail.has(spot)
-        and leads_back(trail, rooms, robot_cm, start, room)
+        and leads_back(trail, ground, robot_cm, start, room)
       invariant every entry in waiting.items() { trail.has(entry.2) }
       invariant every found, _ in trail {
         found == spot
-          or is_spent(trail, rooms, robot_cm, found, room)
+          or is_spent(trail, ground, robot_cm, found, room)
           or any entry in waiting.items() { entry.2 == found }
       }
 
@@ -211,23 +249,23 @@ fn way_into(
         every tried in side_steps[..done] {
           if next.x == spot.x + tried.dx
               and next.y == spot.y + tried.dy
-              and is_over(rooms, next, room) {
+              and is_over(ground, next, room) {
             trail.has(next)
           }
         }
       }
 
       next = Spot { x: spot.x + step.dx, y: spot.y + step.dy }
-      if trail.has(next) or not touches(rooms, next, room) { continue }
+      if trail.has(next) or not touches(ground, next, room) { continue }
       trail[next] = spot
       waiting.push((space.square_at(next), trail.size, next), is_roomier)
     }
   }
 
   prove every way: [Spot] {
-    if way.size > 0 and trail.has(way[0]) { not leads_into(rooms, robot_cm, way, way[0], room) }
+    if way.size > 0 and trail.has(way[0]) { not leads_into(ground, robot_cm, way, way[0], room) }
   } by {
-    goes_nowhere(trail, rooms, robot_cm, way, room)
+    goes_nowhere(trail, ground, robot_cm, way, room)
   }
 
   for spot, _ in trail { dead_ends.add(spot) }

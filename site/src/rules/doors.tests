@@ -10,7 +10,7 @@ fn left_and_right(grid: Grid) -> Rooms {
 }
 
 fn openings_in(grid: Grid, robot_cm: RobotCm) -> List<Opening> {
-  find(left_and_right(grid), robot_cm)
+  find(left_and_right(grid), grid, robot_cm)
 }
 
 fn straight(x: Int, y: Int, step: Step, length: Int) -> List<Spot> {
@@ -23,6 +23,7 @@ fn outcomes(grid: Grid, robot_cm: RobotCm) -> List<(Int, Text)> {
       :door(_) => "door"
       :too_narrow => "too narrow"
       :obstructed => "obstructed"
+      :swept => "swept"
     }
 
     (opening.width_cm, word)
@@ -51,20 +52,20 @@ test "something that stands just behind a wide doorway narrows it or shuts it" {
 test "the check refuses a way that jumps, scrapes a wall, stops short or starts elsewhere" {
   rooms = left_and_right(grid_of(two_rooms(4)))
   way = straight(44, 16, :east, 4)
-  expect can_drive(rooms, 40, way, way[0], 1)
-  expect not can_drive(rooms, 40, [way[0], way[4]], way[0], 1)
-  expect not can_drive(rooms, 40, straight(44, 17, :east, 4), Spot { x: 44, y: 17 }, 1)
-  expect not can_drive(rooms, 40, way[..4], way[0], 1)
-  expect not can_drive(rooms, 40, way[1..], way[0], 1)
-  expect not can_drive(rooms, 40, [], way[0], 1)
+  expect can_drive(cleaned(rooms), 40, way, way[0], 1)
+  expect not can_drive(cleaned(rooms), 40, [way[0], way[4]], way[0], 1)
+  expect not can_drive(cleaned(rooms), 40, straight(44, 17, :east, 4), Spot { x: 44, y: 17 }, 1)
+  expect not can_drive(cleaned(rooms), 40, way[..4], way[0], 1)
+  expect not can_drive(cleaned(rooms), 40, way[1..], way[0], 1)
+  expect not can_drive(cleaned(rooms), 40, [], way[0], 1)
 }
 
 test "the check refuses a way that goes round by another doorway" {
   rooms = left_and_right(with_box(grid_of(two_rooms(4)), (21, 22), (13, 17), :free))
   way = straight(44, 16, :west, 6) + straight(38, 17, :south, 13) + straight(39, 30, :east, 9)
-  expect can_drive(rooms, 40, way[..7], way[0], 0)
-  expect way.all(spot => can_stand(rooms, 40, spot, none))
-  expect not can_drive(rooms, 40, way, way[0], 1)
+  expect can_drive(cleaned(rooms), 40, way[..7], way[0], 0)
+  expect way.all(spot => can_stand(cleaned(rooms), 40, spot, none))
+  expect not can_drive(cleaned(rooms), 40, way, way[0], 1)
 }
 
 // The wall is gone, so the border runs from top to bottom. It's 60 cm wide beside an alcove at the

@@ -6,6 +6,8 @@ import ./passages { Passage }
 import ./plan { Plan, heart_of }
 import ./point { Point, center_of }
 import ./regions
+import ./robot { half_of }
+import ./settings { RobotCm }
 import ./stage { Stage }
 import ./zones { labels_beside }
 
@@ -104,7 +106,7 @@ fn shut_rooms(plan: Plan) -> List<Finding> {
     found.push(Finding {
       title: "No door leads to {plan.names[room]}",
       cause: why_shut(widest, plan.settings.robot_cm),
-      stage: :rooms,
+      stage: if widest.access is :swept { :speckles } else { :rooms },
       place: widest.middle(),
       remedy: if widest.access is :too_narrow {
         remedy_if_possible(:robot, widest.width_cm)
@@ -117,11 +119,12 @@ fn shut_rooms(plan: Plan) -> List<Finding> {
   found
 }
 
-fn why_shut(opening: Opening, robot_cm: Int) -> Text {
-  if opening.access is :too_narrow {
-    "The widest way in is {opening.width_cm} cm, and the robot is {robot_cm} cm."
-  } else {
-    "The opening is {opening.width_cm} cm wide, but a {robot_cm} cm robot has no space to drive on past it."
+fn why_shut(opening: Opening, robot_cm: RobotCm) -> Text {
+  match opening.access {
+    :too_narrow => "The widest way in is {opening.width_cm} cm, and the robot is {robot_cm} cm."
+    :swept => "The opening is {opening.width_cm} cm wide, but its swept specks may be a wall. "
+      + "With them back in place, not even {half_of(robot_cm)} cm gets through, which is half the robot's width."
+    :obstructed | :door(_) => "The opening is {opening.width_cm} cm wide, but a {robot_cm} cm robot has no space to drive on past it."
   }
 }
 

@@ -25,7 +25,7 @@ pub table hint(knob: Knob) -> Str {
   :doorway   => "A wider passage is left open."
   :widening  => "How much wider the floor has to get on both sides of a cut."
   :smallest  => "A smaller piece joins its neighbor."
-  :robot     => "An opening is a door only if this fits through."
+  :robot     => "An opening is a door only if this fits through, and half of it does with the specks left in."
   :tolerance => "How far a wall may wander and still be drawn as one line."
 }
 

@@ -120,7 +120,7 @@ fn can_cross(rooms: Rooms, disc: Disc, stretch: Contact) -> Bool {
 }
 
 fn expect_model(rooms: Rooms, scan: Grid, robot_cm: Int) {
-  openings = doors.find(rooms, robot_cm)
+  openings = doors.find(rooms, scan, robot_cm)
   (robot, half) = (Disc { width_cm: robot_cm }, half_disc(rooms, scan, robot_cm))
   expected = stretches(rooms)
   expect openings.size == expected.size
@@ -135,9 +135,11 @@ fn expect_model(rooms: Rooms, scan: Grid, robot_cm: Int) {
     }
 
     if can_cross(rooms, robot, stretch) {
-      expect not can_cross(rooms, half, stretch)
+      expect opening.access is :swept and not can_cross(rooms, half, stretch)
+    } else if stretch.spots.any(spot => fits(rooms, robot, spot)) {
+      expect opening.access is :obstructed
     } else {
-      expect (opening.access is :obstructed) == stretch.spots.any(spot => fits(rooms, robot, spot))
+      expect opening.access is :too_narrow
     }
 
     expect fits(rooms, Disc { width_cm: opening.width_cm }, opening.place)

@@ -40,8 +40,11 @@ pub fn convert(home: Home, settings: Settings) -> Plan {
   claim result.scan == home.grid and identical(result.settings, settings)
   claim is_faithful(home.grid, result.rooms.floor.grid)
   claim keeps_open_floor(home.grid, result.rooms.floor.grid, settings.crack_cm, home.dock)
-  claim every opening in result.openings { opening.is_safe(result.rooms, settings.robot_cm) }
-  claim doors.are_complete(result.openings, result.rooms, settings.robot_cm)
+  claim every opening in result.openings {
+    opening.is_safe(result.rooms, home.grid, settings.robot_cm)
+  }
+
+  claim doors.are_complete(result.openings, result.rooms, home.grid, settings.robot_cm)
   claim result.names.size == result.rooms.count()
   claim every later in 0..result.names.size {
     every earlier in 0..later { result.names[earlier] != result.names[later] }
@@ -65,7 +68,7 @@ pub fn convert(home: Home, settings: Settings) -> Plan {
   survey = passages.survey(floor.grid, found_islands, Frame(degrees), settings)
   divided = zones.divide(floor, survey.passages, settings.smallest_room_m2)
   found_rooms = Rooms(floor, divided.of)
-  openings = doors.find(found_rooms, settings.robot_cm)
+  openings = doors.find(found_rooms, home.grid, settings.robot_cm)
   Plan {
     scan: home.grid,
     settings,

@@ -110,6 +110,14 @@ test "the drawn homes have plenty of doors, and of openings that aren't doors" {
   expect openings.count(opening => opening.access is :obstructed) >= 3
 }
 
+test "the dusty ones have doors too, and openings that only their specks shut" {
+  set_time_limit(120s)
+  studies = List.filled_by(200, seed => drawn.dusty_study(seed))
+  openings = studies.flat_map(study => convert(study.home, study.settings).openings)
+  expect openings.count(opening => opening.is_door()) >= 20
+  expect openings.count(opening => opening.access is :swept) >= 10
+}
+
 test "the largest grid, full of noise, is divided into rooms that cover its reachable floor" {
   set_time_limit(120s)
   var rng = random.new(1)

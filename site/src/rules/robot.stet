@@ -1,9 +1,20 @@
 // What it means for the robot to fit, and the check that every door's route has to pass. The robot
-// is a disc, and only free cells are safe for it.
+// is a disc, and only free cells are safe for it. All of this serves for the disc of half its width
+// too.
 import ./clearance { Spot }
 import ./grid { CellCm }
-import ./rooms { Rooms }
+import ./ground { Ground }
 import ./settings { RobotCm }
+
+// The width of a robot, or of half of one.
+pub type DiscCm = Int where 10 <= it <= 100
+
+// It's rounded up to a whole centimeter.
+pub fn half_of(robot_cm: RobotCm) -> DiscCm {
+  claim robot_cm <= 2 * result <= robot_cm + 1
+
+  robot_cm.ceil_div(2)
+}
 
 // How far `at` is outside the span of a cell, along one axis, in half cells.
 spec fn distance_outside(at: Int, cell: Int) -> Int {
@@ -54,15 +65,15 @@ pub proof fn covers_what_is_near(
 }
 
 // If the robot covers this cell, then it's a room's floor, and the wanted room's if there is one.
-spec fn is_clear(rooms: Rooms, robot_cm: Int, spot: Spot, wanted: Int?, x: Int, y: Int) -> Bool {
-  not covers(robot_cm, rooms.floor.grid.cell_cm, spot, x, y)
-    or (rooms.at(x, y) is some(room) and (wanted is none or wanted == room))
+spec fn is_clear(ground: Ground, robot_cm: Int, spot: Spot, wanted: Int?, x: Int, y: Int) -> Bool {
+  not covers(robot_cm, ground.cell_cm(), spot, x, y)
+    or (ground.room_at(x, y) is some(room) and (wanted is none or wanted == room))
 }
 
 // This covers the cells beyond the grid's edge too.
-pub spec fn stands_in(rooms: Rooms, robot_cm: Int, spot: Spot, wanted: Int?) -> Bool {
+pub spec fn stands_in(ground: Ground, robot_cm: Int, spot: Spot, wanted: Int?) -> Bool {
   every x: Int {
-    every y: Int { is_clear(rooms, robot_cm, spot, wanted, x, y) }
+    every y: Int { is_clear(ground, robot_cm, spot, wanted, x, y) }
   }
 }
 
@@ -71,69 +82,69 @@ pub spec fn stands_in(rooms: Rooms, robot_cm: Int, spot: Spot, wanted: Int?) -> 
 pub spec fn are_adjacent(a: Spot, b: Spot) -> Bool { (a.x - b.x).abs() + (a.y - b.y).abs() <= 1 }
 
 // The spot is in one of the room's cells, or on the edge of one.
-pub spec fn is_over(rooms: Rooms, spot: Spot, room: Int) -> Bool {
+pub spec fn is_over(ground: Ground, spot: Spot, room: Int) -> Bool {
   any x: Int {
-    any y: Int { touches_cell(spot, x, y) and rooms.at(x, y) == room }
+    any y: Int { touches_cell(spot, x, y) and ground.room_at(x, y) == room }
   }
 }
 
 // The robot starts at `place` and ends wholly inside the room. All the way it's on nothing but
 // floor, and its center is over that room, so it can't go round by another doorway.
-pub spec fn leads_into(rooms: Rooms, robot_cm: Int, way: [Spot], place: Spot, room: Int) -> Bool {
+pub spec fn leads_into(ground: Ground, robot_cm: Int, way: [Spot], place: Spot, room: Int) -> Bool {
   way.size > 0
     and way[0] == place
-    and stands_in(rooms, robot_cm, way[way.size - 1], room)
+    and stands_in(ground, robot_cm, way[way.size - 1], room)
     and (every spot in way {
-      stands_in(rooms, robot_cm, spot, none) and is_over(rooms, spot, room)
+      stands_in(ground, robot_cm, spot, none) and is_over(ground, spot, room)
     })
     and every i in 1..way.size { are_adjacent(way[i - 1], way[i]) }
 }
 
 // No way at all leads from the place into the room.
-pub spec fn is_shut_out(rooms: Rooms, robot_cm: Int, place: Spot, room: Int) -> Bool {
+pub spec fn is_shut_out(ground: Ground, robot_cm: Int, place: Spot, room: Int) -> Bool {
   opaque
 
-  every way: [Spot] { not leads_into(rooms, robot_cm, way, place, room) }
+  every way: [Spot] { not leads_into(ground, robot_cm, way, place, room) }
 }
 
-pub fn can_drive(rooms: Rooms, robot_cm: RobotCm, way: [Spot], place: Spot, room: Int) -> Bool {
-  claim result == leads_into(rooms, robot_cm, way, place, room)
+pub fn can_drive(ground: Ground, robot_cm: DiscCm, way: [Spot], place: Spot, room: Int) -> Bool {
+  claim result == leads_into(ground, robot_cm, way, place, room)
 
   if way.first() != place { return false }
   for i in 1..way.size {
     if (way[i - 1].x - way[i].x).abs() + (way[i - 1].y - way[i].y).abs() > 1 { return false }
   }
 
-  can_stand(rooms, robot_cm, way[way.size - 1], room)
-    and way.all(spot => can_stand(rooms, robot_cm, spot, none) and touches(rooms, spot, room))
+  can_stand(ground, robot_cm, way[way.size - 1], room)
+    and way.all(spot => can_stand(ground, robot_cm, spot, none) and touches(ground, spot, room))
 }
 
-pub fn touches(rooms: Rooms, spot: Spot, room: Int) -> Bool {
-  claim result == is_over(rooms, spot, room)
+pub fn touches(ground: Ground, spot: Spot, room: Int) -> Bool {
+  claim result == is_over(ground, spot, room)
 
   (left, right) = ((spot.x - 1).floor_div(2), spot.x.floor_div(2))
   (top, bottom) = ((spot.y - 1).floor_div(2), spot.y.floor_div(2))
-  rooms.at(left, top) == room
-    or rooms.at(right, top) == room
-    or rooms.at(left, bottom) == room
-    or rooms.at(right, bottom) == room
+  ground.room_at(left, top) == room
+    or ground.room_at(right, top) == room
+    or ground.room_at(left, bottom) == room
+    or ground.room_at(right, bottom) == room
 }
 
 // Whether the robot is wholly inside the wanted room, or on any rooms' floor if none is wanted.
-pub fn can_stand(rooms: Rooms, robot_cm: RobotCm, spot: Spot, wanted: Int?) -> Bool {
-  claim result == stands_in(rooms, robot_cm, spot, wanted)
+pub fn can_stand(ground: Ground, robot_cm: DiscCm, spot: Spot, wanted: Int?) -> Bool {
+  claim result == stands_in(ground, robot_cm, spot, wanted)
 
-  cell_cm = rooms.floor.grid.cell_cm
+  cell_cm = ground.cell_cm()
   (left, right) = span_near(robot_cm, cell_cm, spot.x)
   (top, bottom) = span_near(robot_cm, cell_cm, spot.y)
   for y in top..bottom {
     invariant every row in top..y {
-      every x in left..right { is_clear(rooms, robot_cm, spot, wanted, x, row) }
+      every x in left..right { is_clear(ground, robot_cm, spot, wanted, x, row) }
     }
 
     for x in left..right {
       if not is_covered(robot_cm, cell_cm, spot, x, y) { continue }
-      room = rooms.at(x, y) else return false
+      room = ground.room_at(x, y) else return false
       if wanted is some(only) and room != only { return false }
     }
   }
@@ -142,7 +153,7 @@ pub fn can_stand(rooms: Rooms, robot_cm: RobotCm, spot: Spot, wanted: Int?) -> B
 }
 
 // The columns, or the rows, that a robot whose center is at `at` might cover.
-fn span_near(robot_cm: RobotCm, cell_cm: CellCm, at: Int) -> (Int, Int) {
+fn span_near(robot_cm: DiscCm, cell_cm: CellCm, at: Int) -> (Int, Int) {
   claim every cell: Int {
     if distance_outside(at, cell) * cell_cm < robot_cm { result.0 <= cell < result.1 }
   }
@@ -152,7 +163,7 @@ fn span_near(robot_cm: RobotCm, cell_cm: CellCm, at: Int) -> (Int, Int) {
   ((at - reach).floor_div(2) - 1, (at + reach).floor_div(2) + 1)
 }
 
-fn is_covered(robot_cm: RobotCm, cell_cm: CellCm, spot: Spot, x: Int, y: Int) -> Bool {
+fn is_covered(robot_cm: DiscCm, cell_cm: CellCm, spot: Spot, x: Int, y: Int) -> Bool {
   claim result == covers(robot_cm, cell_cm, spot, x, y)
 
   dx = (spot.x - spot.x.clamp(2 * x, 2 * x + 2)).abs() * cell_cm

@@ -93,6 +93,7 @@ table access_label(access: Access) -> Str {
   :door(_)    => "Yes"
   :too_narrow => "Narrow"
   :obstructed => "Blocked"
+  :swept      => "Swept"
 }
 
 live opening_rows = List.filled_by(workspace.plan.openings.size, number => {
