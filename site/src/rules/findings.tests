@@ -1,3 +1,5 @@
+import ./doors { Access }
+import ./drawn
 import ./helpers { grid_of, two_rooms, with_box }
 import ./home { Home }
 import ./plan { convert }
@@ -56,4 +58,62 @@ test "an island that's taken for a wall is blamed once for both of its cuts" {
   grid = with_box(grid_of(List.filled(20, ".".repeat(45))), (20, 25), (5, 14), :blocked)
   study = Study { home: Home { grid }, settings: Settings { furniture_cm: 80 } }
   expect only_finding(study).title == "An island parts Room 1 from Room 2" and is_mended(study)
+}
+
+// This converts the home again for each narrower robot, so it shares nothing with how the offer is
+// found. An opening keeps its place in the list, since the rooms don't depend on the robot.
+fn greatest_width_with_door(take study: Study, opening: Int) -> Int? {
+  for robot_cm in reverse 20..study.settings.robot_cm {
+    study.settings.robot_cm = robot_cm
+    if convert(study.home, study.settings).openings[opening].is_door() { return robot_cm }
+  }
+
+  none
+}
+
+// Returns the openings that had an offer.
+fn expect_offers_work(study: Study) -> List<Opening> {
+  plan = convert(study.home, study.settings)
+  var offered = List<Opening>()
+  for room, name in plan.names {
+    ways_in = plan.openings.filter(it => {
+      not plan.details[room].is_linked
+        and it.other_side(room) is some(other)
+        and plan.details[other].is_linked
+    })
+
+    found = about(plan, []).first_where(it => it.title == "No door leads to {name}")
+    expect (found is none) == ways_in.is_empty()
+    finding = found else continue
+    widest = ways_in.max_by(it => it.width_cm) else panic("there's a way in")
+    expect finding.place == widest.middle()
+    expect (finding.stage is :speckles) == (widest.access is :swept)
+    expect finding.cause.contains("swept specks") == (widest.access is :swept)
+
+    best = greatest_width_with_door(study, plan.openings.find(widest) else panic("it's listed"))
+    expect finding.remedy == best.map(value => Remedy { knob: :robot, value })
+    remedy = finding.remedy else continue
+    expect not finding.cause.contains("no space")
+    var mended = copy study
+    remedy.knob.turn(edit mended, F64(remedy.value))
+    expect convert(mended.home, mended.settings).details[room].is_linked
+    offered.push(widest)
+  }
+
+  offered
+}
+
+test "a shut-off room is offered the greatest width that gives it a door" (seed: u32) {
+  set_time_limit(120s)
+  _ = expect_offers_work(drawn.study(seed))
+  _ = expect_offers_work(drawn.dusty_study(seed))
+}
+
+test "so are those of the first few hundred drawn homes, whatever shuts them" {
+  set_time_limit(120s)
+  studies = List.filled_by(200, seed => drawn.dusty_study(seed))
+  offered = studies.flat_map(study => expect_offers_work(study))
+  for access in [Access.too_narrow, Access.obstructed, Access.swept] {
+    expect offered.any(opening => opening.access == access)
+  }
 }
