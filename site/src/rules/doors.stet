@@ -5,11 +5,11 @@ import ./grid { Grid }
 import ./ground { Ground, cleaned, speckled }
 import ./point { Point }
 import ./robot {
-  DiscCm, are_adjacent, can_drive, can_stand, half_of, is_over, is_shut_out, leads_into, stands_in,
-  touches,
+  DiscCm, are_adjacent, can_drive, can_stand, half_of, is_over, is_shut_out, leads_into,
+  shuts_out_wider, stands_in, touches,
 }
 import ./rooms { Rooms }
-import ./settings { RobotCm }
+import ./settings { RobotCm, least_robot_cm }
 import ./shape { side_steps }
 
 // Both ways start at the door. One leads back into the room `from`, and the other on into `to`.
@@ -37,11 +37,6 @@ pub data Opening {
 pub fn Opening.middle(self) -> Point { @place.point() }
 
 pub fn Opening.is_door(self) -> Bool { @access is :door(_) }
-
-// Returns none if the opening isn't one of this room's.
-pub fn Opening.other_side(self, room: Int) -> Int? {
-  if room == @from { @to } else if room == @to { @from } else { none }
-}
 
 // If it's a door, the robot can drive from its place into each of two different rooms. So can half
 // its width, from somewhere in the same opening, with the specks left in.
@@ -95,11 +90,14 @@ pub spec fn are_complete(openings: [Opening], rooms: Rooms, scan: Grid, robot_cm
   }
 }
 
-pub fn find(rooms: Rooms, scan: Grid, robot_cm: RobotCm) -> List<Opening> {
+pub fn measure_space(rooms: Rooms) -> Clearance {
+  clearance.measure(rooms.floor.grid.shape, cell => rooms.of(cell) is none)
+}
+
+pub fn find(rooms: Rooms, scan: Grid, space: Clearance, robot_cm: RobotCm) -> List<Opening> {
   claim every opening in result { opening.is_safe(rooms, scan, robot_cm) }
   claim are_complete(result, rooms, scan, robot_cm)
 
-  space = clearance.measure(rooms.floor.grid.shape, cell => rooms.of(cell) is none)
   var openings = List<Opening>()
   for border in borders.find(rooms) {
     openings.push(try_border(rooms, scan, space, robot_cm, border))
@@ -143,6 +141,64 @@ fn try_border(
 
   tightest = route.spots().map(spot => space.square_at(spot)).min() else panic("a route has spots")
   Opening { ..shut, place, width_cm: diameter_cm(tightest, cell_cm), access: :door(route) }
+}
+
+// The widest robot, of those that are narrower than `robot_cm`, for which this would be a door.
+pub fn Opening.widest_robot(
+  self,
+  rooms: Rooms,
+  scan: Grid,
+  space: Clearance,
+  robot_cm: RobotCm,
+) -> RobotCm? {
+  claim if result is some(widest) { widest < robot_cm and @admits(rooms, scan, widest) }
+  claim every other: RobotCm {
+    if other < robot_cm and @admits(rooms, scan, other) {
+      result is some(widest) and other <= widest
+    }
+  }
+
+  // No robot from `high` up gets through, and every one under `low` does.
+  var low = least_robot_cm, high: Int = robot_cm
+  while low < high {
+    invariant least_robot_cm <= low <= high <= robot_cm
+    invariant low == least_robot_cm or @admits(rooms, scan, low - 1)
+    invariant every other: RobotCm {
+      if high <= other < robot_cm { not @admits(rooms, scan, other) }
+    }
+
+    tried: RobotCm = (low + high) / 2
+    if find_route(cleaned(rooms), space, tried, self) is not none
+        and find_route(speckled(rooms, scan), space, half_of(tried), self) is not none {
+      low = tried + 1
+    } else {
+      prove every other: RobotCm {
+        if tried <= other { not @admits(rooms, scan, other) }
+      } by {
+        @lets_narrower_through(cleaned(rooms), other, tried)
+        @lets_narrower_through(speckled(rooms, scan), half_of(other), half_of(tried))
+      }
+
+      high = tried
+    }
+  }
+
+  RobotCm.of(low - 1)
+}
+
+proof fn Opening.lets_narrower_through(self, ground: Ground, wide_cm: DiscCm, narrow_cm: DiscCm) {
+  claim if narrow_cm <= wide_cm and @lets_through(ground, wide_cm) {
+    @lets_through(ground, narrow_cm)
+  }
+
+  prove every spot in @spots {
+    if narrow_cm <= wide_cm and is_shut(ground, narrow_cm, Contact { from: @from, to: @to, spot }) {
+      is_shut(ground, wide_cm, Contact { from: @from, to: @to, spot })
+    }
+  } by {
+    shuts_out_wider(ground, narrow_cm, wide_cm, spot, @from)
+    shuts_out_wider(ground, narrow_cm, wide_cm, spot, @to)
+  }
 }
 
 // Tries each spot of the opening in turn as the place to cross. `space` only guides the search, so

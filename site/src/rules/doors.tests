@@ -10,7 +10,8 @@ fn left_and_right(grid: Grid) -> Rooms {
 }
 
 fn openings_in(grid: Grid, robot_cm: RobotCm) -> List<Opening> {
-  find(left_and_right(grid), grid, robot_cm)
+  rooms = left_and_right(grid)
+  find(rooms, grid, measure_space(rooms), robot_cm)
 }
 
 fn straight(x: Int, y: Int, step: Step, length: Int) -> List<Spot> {

@@ -96,35 +96,40 @@ fn split_rooms(plan: Plan) -> List<Finding> {
 
 // A room that no door leads to, though it's next to one that the robot can get to.
 fn shut_rooms(plan: Plan) -> List<Finding> {
+  var ways_in = List.filled(plan.details.size, List<Int>())
+  for index, opening in plan.openings {
+    match (plan.details[opening.from].is_linked, plan.details[opening.to].is_linked) {
+      (true, false) => ways_in[opening.to].push(index)
+      (false, true) => ways_in[opening.from].push(index)
+      else => {}
+    }
+  }
+
   var found = List<Finding>()
-  for room, details in plan.details {
-    if details.is_linked { continue }
-    ways_in = plan.openings.filter(
-      it => it.other_side(room) is some(other) and plan.details[other].is_linked
-    )
-    widest = ways_in.max_by(opening => opening.width_cm) else continue
+  for room, ways in ways_in {
+    widest = plan.openings[ways.max_by(index => plan.openings[index].width_cm) else continue]
+    fitting_cm = widest.widest_robot(plan.rooms, plan.scan, plan.space, plan.settings.robot_cm)
     found.push(Finding {
       title: "No door leads to {plan.names[room]}",
-      cause: why_shut(widest, plan.settings.robot_cm),
+      cause: why_shut(widest, plan.settings.robot_cm, fitting_cm),
       stage: if widest.access is :swept { :speckles } else { :rooms },
       place: widest.middle(),
-      remedy: if widest.access is :too_narrow {
-        remedy_if_possible(:robot, widest.width_cm)
-      } else {
-        none
-      },
+      remedy: fitting_cm.map(value => Remedy { knob: :robot, value }),
     })
   }
 
   found
 }
 
-fn why_shut(opening: Opening, robot_cm: RobotCm) -> Text {
-  match opening.access {
-    :too_narrow => "The widest way in is {opening.width_cm} cm, and the robot is {robot_cm} cm."
-    :swept => "The opening is {opening.width_cm} cm wide, but its swept specks may be a wall. "
+fn why_shut(opening: Opening, robot_cm: RobotCm, fitting_cm: RobotCm?) -> Text {
+  width = opening.width_cm
+  match (opening.access, fitting_cm) {
+    (:too_narrow, _) => "The widest way in is {width} cm, and the robot is {robot_cm} cm."
+    (:swept, _) => "The opening is {width} cm wide, but its swept specks may be a wall. "
       + "With them back in place, not even {half_of(robot_cm)} cm gets through, which is half the robot's width."
-    :obstructed | :door(_) => "The opening is {opening.width_cm} cm wide, but a {robot_cm} cm robot has no space to drive on past it."
+    (_, some(fitting)) => "The opening is {width} cm wide, but the widest robot that gets through is {fitting} cm, and this one is {robot_cm} cm."
+    (_, none) =>
+      "The opening is {width} cm wide, but a {robot_cm} cm robot has no space to drive on past it."
   }
 }
 

@@ -1,6 +1,6 @@
 import ./doors { Access }
 import ./drawn
-import ./helpers { grid_of, two_rooms, with_box }
+import ./helpers { grid_of, other_side, two_rooms, with_box }
 import ./home { Home }
 import ./plan { convert }
 import ./settings { Settings }
@@ -78,7 +78,7 @@ fn expect_offers_work(study: Study) -> List<Opening> {
   for room, name in plan.names {
     ways_in = plan.openings.filter(it => {
       not plan.details[room].is_linked
-        and it.other_side(room) is some(other)
+        and other_side(it, room) is some(other)
         and plan.details[other].is_linked
     })
 

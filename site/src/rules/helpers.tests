@@ -1,3 +1,4 @@
+import ./doors { Opening }
 import ./grid { Cell, Grid }
 import ./grid_text
 import ./home { Home }
@@ -51,4 +52,9 @@ pub fn with_box(take grid: Grid, columns: (Int, Int), rows: (Int, Int), cell: Ce
   }
 
   grid
+}
+
+// Returns none if the opening isn't one of this room's.
+pub fn other_side(opening: Opening, room: Int) -> Int? {
+  if room == opening.from { opening.to } else if room == opening.to { opening.from } else { none }
 }

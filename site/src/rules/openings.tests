@@ -120,7 +120,7 @@ fn can_cross(rooms: Rooms, disc: Disc, stretch: Contact) -> Bool {
 }
 
 fn expect_model(rooms: Rooms, scan: Grid, robot_cm: Int) {
-  openings = doors.find(rooms, scan, robot_cm)
+  openings = doors.find(rooms, scan, doors.measure_space(rooms), robot_cm)
   (robot, half) = (Disc { width_cm: robot_cm }, half_disc(rooms, scan, robot_cm))
   expected = stretches(rooms)
   expect openings.size == expected.size

@@ -1,6 +1,7 @@
 // Runs all the stages, and keeps what each one found.
 import graph
 import ./cleanup { is_faithful, keeps_open_floor }
+import ./clearance { Clearance }
 import ./direction { Direction }
 import ./doors { Opening }
 import ./floor { Floor }
@@ -30,6 +31,7 @@ pub data Plan {
   widths_cm: List<Int>,
   passages: List<Passage>,
   rooms: Rooms,
+  space: Clearance,
   names: List<Text>,
   details: List<Room>,
   openings: List<Opening>,
@@ -68,7 +70,8 @@ pub fn convert(home: Home, settings: Settings) -> Plan {
   survey = passages.survey(floor.grid, found_islands, Frame(degrees), settings)
   divided = zones.divide(floor, survey.passages, settings.smallest_room_m2)
   found_rooms = Rooms(floor, divided.of)
-  openings = doors.find(found_rooms, home.grid, settings.robot_cm)
+  space = doors.measure_space(found_rooms)
+  openings = doors.find(found_rooms, home.grid, space, settings.robot_cm)
   Plan {
     scan: home.grid,
     settings,
@@ -81,6 +84,7 @@ pub fn convert(home: Home, settings: Settings) -> Plan {
     details: describe(found_rooms, home, survey.widths_cm, openings),
     outlines: outlines.of(found_rooms, found_islands, Frame(degrees), settings.tolerance_cm),
     rooms: found_rooms,
+    space,
     openings,
   }
 }

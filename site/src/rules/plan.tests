@@ -1,7 +1,7 @@
 import random
 import ./drawn
 import ./grid { Cell }
-import ./helpers { grid_of, two_rooms, with_box }
+import ./helpers { grid_of, other_side, two_rooms, with_box }
 import ./names { Pin }
 import ./shape { Shape, side_steps }
 
@@ -74,7 +74,7 @@ fn expect_rules(home: Home, settings: Settings) {
   for room, cells in members {
     expect flood(grid, cells[0], cell => plan.rooms.of(cell) == room) == cells
     expect plan.details[room].door_count
-      == plan.doors().count(door => door.other_side(room) is not none)
+      == plan.doors().count(door => other_side(door, room) is not none)
     expect members.size == 1 or plan.area_m2(room) >= settings.smallest_room_m2
   }
 

@@ -107,6 +107,34 @@ pub spec fn is_shut_out(ground: Ground, robot_cm: Int, place: Spot, room: Int) -
   every way: [Spot] { not leads_into(ground, robot_cm, way, place, room) }
 }
 
+// A wider disc covers all that a narrower one does, so it can go nowhere new.
+pub proof fn shuts_out_wider(
+  ground: Ground,
+  narrow_cm: DiscCm,
+  wide_cm: DiscCm,
+  place: Spot,
+  room: Int,
+) {
+  claim if narrow_cm <= wide_cm and is_shut_out(ground, narrow_cm, place, room) {
+    is_shut_out(ground, wide_cm, place, room)
+  }
+
+  if narrow_cm > wide_cm { return }
+  prove every spot: Spot {
+    every wanted: Int? {
+      if stands_in(ground, wide_cm, spot, wanted) { stands_in(ground, narrow_cm, spot, wanted) }
+    }
+  } by {
+    prove narrow_cm * narrow_cm <= wide_cm * wide_cm
+  }
+
+  prove every way: [Spot] {
+    if leads_into(ground, wide_cm, way, place, room) {
+      leads_into(ground, narrow_cm, way, place, room)
+    }
+  }
+}
+
 pub fn can_drive(ground: Ground, robot_cm: DiscCm, way: [Spot], place: Spot, room: Int) -> Bool {
   claim result == leads_into(ground, robot_cm, way, place, room)
 

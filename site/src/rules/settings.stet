@@ -15,6 +15,8 @@ pub type RoomArea = F64 where 0.0 <= it <= 6.0
 pub type ToleranceCm = Int where 0 <= it <= 25
 pub type RobotCm = Int where 20 <= it <= 100
 
+pub const least_robot_cm = 20
+
 pub data Settings {
   speck_cells: SpeckCells = 4,
   crack_cm: CrackCm = 10,
