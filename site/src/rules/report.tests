@@ -1,5 +1,6 @@
 import ./drawn
-import ./helpers { grid_of, two_rooms }
+import ./grid { Cell }
+import ./helpers { box_home, grid_of, two_rooms, with_box }
 import ./home { Home }
 import ./plan { convert }
 
@@ -21,6 +22,34 @@ test "the report gives each room's outline and area, and the door, in meters" {
 test "a gap that's too narrow isn't among the doors" {
   report = report_for(3)
   expect report.doors == [] and report.impassable_openings.map(it => it.width_cm) == [30]
+}
+
+// The box, with a stub that hangs from its top wall in column 20.
+fn room_with_stub(cell: Cell, cells: Int, tolerance_cm: Int) -> Room {
+  home = Home { ..box_home(), grid: with_box(box_home().grid, (20, 21), (1, 1 + cells), cell) }
+  [room] = report_of(convert(home, Settings { tolerance_cm })).rooms else panic("there's one room")
+  room
+}
+
+test "the outline and the walls go round a locked stub, and the other walls stay straight" {
+  (cells, tolerance_cm, tip) = each((3, 10, 0.2), (9, 25, 0.5), (1, 25, 0.1))
+  room = room_with_stub(:locked, cells, tolerance_cm)
+  expect room.outline == [
+    [0.05, 0.05],
+    [1.0, 0.05],
+    [1.0, tip],
+    [1.05, tip],
+    [1.05, 0.05],
+    [2.05, 0.05],
+    [2.05, 3.1],
+    [0.05, 3.1],
+  ]
+  expect room.holes == [] and room.walls == [room.outline + [room.outline[0]]]
+}
+
+test "a stub that's only blocked is smoothed over" {
+  expect room_with_stub(:blocked, 3, 10).outline
+    == [[0.05, 0.05], [2.05, 0.05], [2.05, 3.1], [0.05, 3.1]]
 }
 
 fn is_at(place: [F64], point: Point, cell_cm: Int) -> Bool {
