@@ -1,6 +1,8 @@
 // The last stage, which draws a straight outline round each room and its furniture.
 import ./drift
+import ./grid { Grid }
 import ./islands { Islands }
+import ./locks
 import ./point { Frame, Point }
 import ./rooms { Rooms }
 import ./straighten { Corner, straighten }
@@ -28,7 +30,7 @@ pub fn of(rooms: Rooms, islands: Islands, frame: Frame, tolerance_cm: Int) -> Li
   )
   var traced = List.filled(rooms.count(), List<List<Edge>>())
   for ring in take trace.rings(grid, furnished) { traced[ring.room].push(ring.edges) }
-  traced.map(rings => draw(rings, frame, F64(tolerance_cm) / F64(grid.cell_cm), grid.cell_cm))
+  traced.map(rings => draw(rings, frame, F64(tolerance_cm) / F64(grid.cell_cm), grid))
 }
 
 // No part of a ring is further from its cells' edges than this many times the tolerance, nor any of
@@ -37,9 +39,9 @@ const most_drift = 4.0
 
 // Straightening only proposes a ring. One that's tangled or has drifted is tried again with less
 // tolerance, and in the end with none, which follows the cells exactly.
-fn draw(traced: [List<Edge>], frame: Frame, tolerance: F64, cell_cm: Int) -> Outline {
-  leeway = most_drift * tolerance
-  var drafts = traced.map(edges => draft(edges, frame, tolerance, leeway, cell_cm))
+fn draw(traced: [List<Edge>], frame: Frame, tolerance: F64, grid: Grid) -> Outline {
+  (leeway, cell_cm) = (most_drift * tolerance, grid.cell_cm)
+  var drafts = traced.map(edges => draft(edges, frame, tolerance, leeway, grid))
   loop {
     dots = drafts.map(it => it.corners.map(corner => Dot(corner.at, cell_cm)))
 
@@ -47,21 +49,65 @@ fn draw(traced: [List<Edge>], frame: Frame, tolerance: F64, cell_cm: Int) -> Out
     tangled = tangles.find(dots, 10 * cell_cm).keys().filter(ring => drafts[ring].tolerance > 0.0)
     if tangled.is_empty() { return Outline { rings: drafts.map(it => it.corners) } }
     for ring in tangled {
-      drafts[ring] = draft(traced[ring], frame, tightened(drafts[ring].tolerance), leeway, cell_cm)
+      drafts[ring] = draft(traced[ring], frame, tightened(drafts[ring].tolerance), leeway, grid)
     }
   }
 }
 
 data Draft { corners: List<Corner>, tolerance: F64 }
 
-fn draft(edges: [Edge], frame: Frame, tolerance: F64, leeway: F64, cell_cm: Int) -> Draft {
-  corners = to_millimeters(straighten(edges, frame, tolerance), cell_cm)
-  if tolerance == 0.0
-      or drift.are_near(corners.map(it => it.at), edges.map(it => it.start), leeway) {
-    return Draft { corners, tolerance }
+fn draft(edges: [Edge], frame: Frame, tolerance: F64, leeway: F64, grid: Grid) -> Draft {
+  corners = to_millimeters(straighten(edges, frame, tolerance), grid.cell_cm)
+  if tolerance == 0.0 { return Draft { corners, tolerance } }
+  if is_near(corners, edges, leeway) {
+    swallowed = locks.swallowed(grid, corners, edges)
+    if swallowed.is_empty() { return Draft { corners, tolerance } }
+    held = locks.holding(edges.list(), grid, swallowed)
+    if round_locks(held, frame, tolerance, leeway, grid) is some(kept) {
+      return Draft { corners: kept, tolerance }
+    }
   }
 
-  draft(edges, frame, tightened(tolerance), leeway, cell_cm)
+  draft(edges, frame, tightened(tolerance), leeway, grid)
+}
+
+const most_tries = 7
+
+// Two cells that meet at a corner need this much between the sides that go round them.
+const least_margin = 0.1
+
+// Holds the ring to more and more of its edges, until it's sound and swallows no locked cell. That
+// changes it only near those cells, where less tolerance would make all of its walls ragged.
+fn round_locks(
+  take edges: List<Edge>,
+  frame: Frame,
+  tolerance: F64,
+  leeway: F64,
+  grid: Grid,
+) -> List<Corner>? {
+  var margin = 0.0
+  for _ in 0..most_tries {
+    corners = to_millimeters(straighten(edges, frame, tolerance, margin: margin), grid.cell_cm)
+    if is_tangled(corners, grid.cell_cm) or not is_near(corners, edges, leeway) {
+      (edges, margin) = (locks.holding_more(edges), least_margin)
+      continue
+    }
+
+    swallowed = locks.swallowed(grid, corners, edges)
+    if swallowed.is_empty() { return corners }
+    held = locks.holding(edges, grid, swallowed)
+    edges = if held == edges { locks.holding_more(edges) } else { held }
+  }
+
+  none
+}
+
+fn is_near(corners: [Corner], edges: [Edge], leeway: F64) -> Bool {
+  drift.are_near(corners.map(it => it.at), edges.map(it => it.start), leeway)
+}
+
+fn is_tangled(corners: [Corner], cell_cm: Int) -> Bool {
+  not tangles.find([corners.map(corner => Dot(corner.at, cell_cm))], 10 * cell_cm).is_empty()
 }
 
 // Half a cell would straighten next to nothing.

@@ -6,8 +6,18 @@ import ./shape { side_steps }
 // What lies on the other side of a room's edge.
 pub type Beyond = wall | unexplored | room(Int)
 
-// One side of one cell. The room is on the right of whoever walks from `start` to `end`.
-pub data Edge { start: Point, end: Point, beyond: Beyond }
+// One side of one cell. The room is on the right of whoever walks from `start` to `end`. An edge
+// `is_held` if straightening has to keep close to it.
+pub data Edge { start: Point, end: Point, beyond: Beyond, is_held: Bool = false }
+
+pub fn Edge.middle(self) -> Point { @start.halfway_to(@end) }
+
+pub fn Edge.heading(self) -> Point { @end.minus(@start) }
+
+// The center of the cell that's on its other side.
+pub fn Edge.middle_beyond(self) -> Point {
+  @middle().plus(Point { x: @heading().y, y: -@heading().x }.times(0.5))
+}
 
 // A closed loop. It runs clockwise round a room, and the other way round a hole in one.
 pub data Ring { room: Int, edges: List<Edge> }
