@@ -1,6 +1,6 @@
-import test_tabs { BrowserTab, css }
+import test_tabs { BrowserTab, css, wait }
 import ./helpers { open_grid, open_home, summaries }
-import ./rules/helpers as homes { box_home, divided_box, with_box }
+import ./rules/helpers as homes { box_home, divided_box, grid_of, with_box }
 import ./rules/home { Home }
 
 with test_tabs
@@ -59,4 +59,64 @@ test "the keyboard gets to the sixth finding, whose Show me goes to its own plac
 
   expect tab.texts(css(".finding h3")) == List.filled(6, Text("2.3 m² of floor is in no room"))
   expect places == ["6.5 2.5", "10.5 2.5", "14.5 2.5", "18.5 2.5", "22.5 2.5", "26.5 2.5"]
+}
+
+// Each button is pressed as the focus comes to it, so this doesn't ask how the rest are shown.
+test "however many findings there are, four show at first and the keyboard gets to them all" {
+  set_time_limit(120s)
+  (across, down) = each((4, 1), (5, 1), (6, 1), (10, 4))
+  count = across * down - 1
+  tab = open_grid(walled_rooms(across, down))
+  expect tab.count(css(".finding")) == min(count, 4)
+  tab.focus(css(".findings"))
+  var places = List<Text>()
+  for _ in 0..if count > 4 { count + 1 } else { count } {
+    tab.press("tab")
+    tab.press("enter")
+    places.push_unique(spotlight(tab))
+  }
+
+  middles = List.filled_by(count + 1, n => "{4 * (n % across) + 2}.5 {4 * (n / across) + 2}.5")
+  expect places == middles[1..]
+}
+
+test "the pointer gets to the last of thousands of findings, and only a few are ever drawn" {
+  set_time_limit(120s)
+  tab = open_grid(walled_rooms(50, 50))
+  tab.resize(1280, 800)
+  tab.click("Show 2,495 more")
+  expect 4 < tab.count(css(".finding")) < 50
+
+  // The list learns its rows' heights as it's scrolled.
+  for _ in 0..3 {
+    tab.scroll_by(css("aside"), 0.0, 1_000_000.0)
+    wait(100ms)
+  }
+
+  expect tab.count(css(".finding")) < 50
+  tab.click(css(".finding:last-of-type button"))
+  expect spotlight(tab) == "198.5 198.5"
+}
+
+// Five cubicles open off a hall, each by a gap of 30 cm.
+test "a finding that's hidden at first has its offer too, and the list can be closed again" {
+  walls = grid_of(List.filled(27, "#".repeat(66)))
+  var grid = with_box(walls, (1, 65), (1, 13), :free)
+  for left in 1..65 by 13 {
+    grid = with_box(
+      with_box(grid, (left, left + 12), (14, 26), :free),
+      (left + 4, left + 7),
+      (13, 14),
+      :free,
+    )
+  }
+
+  tab = open_home(Home { grid, dock: 70 })
+  tab.click("Show 1 more")
+  expect tab.texts(css(".finding h3")) == List.filled_by(5, n => "No door leads to Room {n + 2}")
+  tab.click("Show fewer")
+  expect tab.count(css(".finding")) == 4
+  tab.click("Show 1 more")
+  tab.click(css(".finding:last-of-type button + button"))
+  expect summaries(tab)[5] == "6 rooms, 5 doors" and tab.is_visible("Nothing stands out.")
 }
