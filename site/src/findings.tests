@@ -64,9 +64,11 @@ test "the keyboard gets to the sixth finding, whose Show me goes to its own plac
 // Each button is pressed as the focus comes to it, so this doesn't ask how the rest are shown.
 test "however many findings there are, four show at first and the keyboard gets to them all" {
   set_time_limit(120s)
-  (across, down) = each((4, 1), (5, 1), (6, 1), (10, 4))
+  (across, down, window) =
+    each((4, 1, 1280), (5, 1, 1280), (6, 1, 1280), (10, 4, 1280), (10, 3, 390))
   count = across * down - 1
   tab = open_grid(walled_rooms(across, down))
+  tab.resize(window, 800)
   expect tab.count(css(".finding")) == min(count, 4)
   tab.focus(css(".findings"))
   var places = List<Text>()

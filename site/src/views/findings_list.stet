@@ -5,7 +5,7 @@ import ../rules/findings { Finding, Remedy }
 import ../viewing
 import ../workspace
 
-const most_shown = 4
+const first_shown = 4
 
 live all = findings.about(workspace.plan, workspace.current.home.pins)
 
@@ -17,12 +17,24 @@ pub view Findings() {
         "“{sample.complaint}”" <small class="muted">"The customer in “{sample.title}”"</small>
       </blockquote>
     }
-    for index, finding in @all.first_items(most_shown) key index { <Card finding={finding}/> }
-    if @all.size > most_shown { <p class="muted">"And {@all.size - most_shown} more."</p> }
+    for index, finding in @all.first_items(first_shown) key index { <Card finding={finding}/> }
+    if @all.size > first_shown { <Rest/> }
     if @all.is_empty() {
       <p class="all-clear"><Icon name={icons.circle_check}/>"Nothing stands out."</p>
     }
   </section>
+}
+
+// The button comes before the findings that it shows, so that Tab goes on into them.
+view Rest() {
+  var is_open = false
+
+  <button class="small" aria-expanded={@is_open} on.click={@is_open = not @is_open}>
+    if @is_open { "Show fewer" } else { "Show {(@all.size - first_shown).with_commas()} more" }
+  </button>
+  if @is_open {
+    for index, finding in @all[first_shown..] key index row_height 120 { <Card finding={finding}/> }
+  }
 }
 
 fn describe(remedy: Remedy) -> Text {
