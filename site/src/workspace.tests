@@ -62,6 +62,21 @@ test "two tabs show the same study, and neither loses what the other replaced" {
   expect summaries(first)[5] == "3 rooms, 2 doors" and summaries(second) == summaries(first)
 }
 
+test "a name that's being typed doesn't land on the home that another tab opens" {
+  set_time_limit(120s)
+  (first, second) = (open_tab("/"), open_tab("/"))
+  first.click("Rename Kitchen")
+  first.type("Room name", "Galley")
+  second.click("Sample homes")
+  second.click("Lounge in two")
+  expect not first.is_visible("Room name")
+  expect first.is_visible("Another tab changed the study, so the room wasn't renamed.")
+  for tab in [first, second] {
+    expect tab.texts(css(".rooms .row-button")).sorted()
+      == ["Bathroom", "Bedroom", "Lounge", "Room 1"]
+  }
+}
+
 fn slide(tab: BrowserTab, knob: Knob, pixels: [F64]) {
   tab.point_at(knob.label, pixels[0], 8.0)
   tab.pointer_down()
