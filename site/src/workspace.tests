@@ -1,6 +1,8 @@
 import json
 import test_tabs { BrowserTab, css, open_blank_tab, open_tab }
-import ./helpers { open_grid, paste_grid, show_stage, summaries, three_rooms }
+import ./helpers {
+  drag_cells, open_grid, paste_grid, point_at_cell, show_stage, summaries, three_rooms,
+}
 
 with test_tabs
 
@@ -75,6 +77,78 @@ test "a name that's being typed doesn't land on the home that another tab opens"
     expect tab.texts(css(".rooms .row-button")).sorted()
       == ["Bathroom", "Bedroom", "Lounge", "Room 1"]
   }
+}
+
+// It's the same size as `three_rooms`, so that a cell's number means something in both.
+fn other_home() -> Text {
+  three_rooms.replace("#.D..............#", "#.D...#..........#")
+}
+
+type Meddling = open_home | turn_knob | rename | paint | undo
+
+fn meddle(tab: BrowserTab, meddling: Meddling) {
+  match meddling {
+    :open_home => paste_grid(tab, other_home())
+    :turn_knob => tab.type("Robot width", "60")
+    :rename => {
+      tab.click("Rename Room 1")
+      tab.type("Room name", "Hall")
+      tab.click("Rename")
+    }
+    :paint => {
+      tab.click("Blocked")
+      drag_cells(tab, (9, 1), (9, 4))
+    }
+    :undo => tab.click("Undo")
+  }
+}
+
+test "whatever another tab changes, what was begun before that leaves the study as it made it" {
+  set_time_limit(120s)
+  first = open_grid(three_rooms)
+  second = open_tab("/")
+  second.type("Straightening", "5")
+  is_renaming = each(true, false)
+  if is_renaming {
+    first.click("Rename Room 3")
+    first.type("Room name", "Galley")
+  } else {
+    first.click("Locked wall")
+    point_at_cell(first, 14, 2)
+    first.pointer_down()
+  }
+
+  meddle(second, Meddling.all[each(0..5)])
+  theirs = second.stored(:local, "study")
+  if is_renaming {
+    expect first.is_visible("Another tab changed the study, so the room wasn't renamed.")
+    expect not first.is_visible("Room name")
+  } else {
+    first.pointer_up()
+  }
+
+  expect first.stored(:local, "study") == theirs
+}
+
+test "nor does a name land on a home that's dropped on its dialog" {
+  set_time_limit(120s)
+  tab = open_grid(three_rooms)
+  tab.click("Rename Room 3")
+  tab.add_file("other.txt", "text/plain", other_home().bytes)
+  tab.drop_files("Room name", ["other.txt"])
+  tab.click("Convert")
+  expect not tab.is_visible("Room name")
+  expect tab.is_visible("Another home was opened, so the room wasn't renamed.")
+}
+
+test "a rename goes through without a message if the other tab only looks" {
+  first = open_grid(three_rooms)
+  first.click("Rename Room 3")
+  first.type("Room name", "Den")
+  second = open_tab("/")
+  show_stage(second, :passages)
+  first.click("Rename")
+  expect second.is_visible("Rename Den") and first.count(css(".toast")) == 0
 }
 
 fn slide(tab: BrowserTab, knob: Knob, pixels: [F64]) {
