@@ -45,6 +45,13 @@ pub fn lift(id: Int) {
 
 pub fn cancel() { @stroke = none }
 
+// A stroke belongs to the study that it was begun on, which another tab may replace.
+task give_up_stale_stroke {
+  restart on workspace.current
+
+  cancel()
+}
+
 fn place_dock(at: Point) {
   grid = workspace.plan.cleaned()
   if at.cell_in(grid.shape) is some(cell) and grid.cells[cell] is :free {

@@ -17,13 +17,16 @@ live saved = storage.slot("study", Saved {}, on.outside_change: adopt_saved())
 pub var current = @saved.value.study() else of_sample(:flat)
 pub var history = undo.History<Study>.new(max_steps: 100)
 
+// Whether the latest change to the study was made in another tab.
+pub var was_changed_elsewhere = false
+
 // The slider that's being dragged. All of one drag is a single step to undo.
 var held_knob: Knob? = none
 
 pub live plan = convert(@current.home, @current.settings)
 
 fn finish_step() {
-  @held_knob = none
+  (@held_knob, @was_changed_elsewhere) = (none, false)
   @saved.set(Saved(@current))
 }
 
@@ -36,7 +39,7 @@ fn change(make_change: fn(edit Study)) {
 fn adopt_saved() {
   newer = @saved.value.study() else return
   @history.change(edit @current, study => study = newer)
-  @held_knob = none
+  (@held_knob, @was_changed_elsewhere) = (none, true)
 }
 
 pub fn go_back() {

@@ -1,5 +1,5 @@
 import json
-import test_tabs { BrowserTab, css, open_blank_tab, open_tab }
+import test_tabs { BrowserTab, css, open_blank_tab, open_tab, wait }
 import ./helpers {
   drag_cells, open_grid, paste_grid, point_at_cell, show_stage, summaries, three_rooms,
 }
@@ -70,7 +70,10 @@ test "a name that's being typed doesn't land on the home that another tab opens"
   first.click("Rename Kitchen")
   first.type("Room name", "Galley")
   second.click("Sample homes")
+  first.hide()
   second.click("Lounge in two")
+  wait(10s)
+  first.show()
   expect not first.is_visible("Room name")
   expect first.is_visible("Another tab changed the study, so the room wasn't renamed.")
   for tab in [first, second] {
