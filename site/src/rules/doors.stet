@@ -162,16 +162,13 @@ pub fn Opening.widest_robot(
   var low = least_robot_cm, high: Int = robot_cm
   while low < high {
     invariant least_robot_cm <= low <= high <= robot_cm
-    invariant low == least_robot_cm or @admits(rooms, scan, low - 1)
-    invariant every other: RobotCm {
-      if high <= other < robot_cm { not @admits(rooms, scan, other) }
-    }
 
     tried: RobotCm = (low + high) / 2
     if find_route(cleaned(rooms), space, tried, self) is not none
         and find_route(speckled(rooms, scan), space, half_of(tried), self) is not none {
       low = tried + 1
     } else {
+      // Whichever test this robot fails, every wider one fails too.
       prove every other: RobotCm {
         if tried <= other { not @admits(rooms, scan, other) }
       } by {
@@ -191,6 +188,7 @@ proof fn Opening.lets_narrower_through(self, ground: Ground, wide_cm: DiscCm, na
     @lets_through(ground, narrow_cm)
   }
 
+  // A spot may be shut on either side.
   prove every spot in @spots {
     if narrow_cm <= wide_cm and is_shut(ground, narrow_cm, Contact { from: @from, to: @to, spot }) {
       is_shut(ground, wide_cm, Contact { from: @from, to: @to, spot })

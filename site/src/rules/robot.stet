@@ -127,12 +127,6 @@ pub proof fn shuts_out_wider(
   } by {
     prove narrow_cm * narrow_cm <= wide_cm * wide_cm
   }
-
-  prove every way: [Spot] {
-    if leads_into(ground, wide_cm, way, place, room) {
-      leads_into(ground, narrow_cm, way, place, room)
-    }
-  }
 }
 
 pub fn can_drive(ground: Ground, robot_cm: DiscCm, way: [Spot], place: Spot, room: Int) -> Bool {

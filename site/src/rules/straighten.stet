@@ -10,7 +10,15 @@ type Course = along | across | slanted
 
 // A line through `anchor` that stands for the part of the ring from `start` to `end`. If that
 // part has a held edge, the side `is_held`, and is never dropped or merged.
-data Side { start: Point, end: Point, course: Course, anchor: Point, beyond: Beyond, weight: F64, is_held: Bool = false }
+data Side {
+  start: Point,
+  end: Point,
+  course: Course,
+  anchor: Point,
+  beyond: Beyond,
+  weight: F64,
+  is_held: Bool = false,
+}
 
 // A ring that would lose its shape, such as one that's smaller than the tolerance, is left as it
 // is. One that's held keeps `margin` clear of its held edges, and may change its area more, since a
@@ -93,7 +101,10 @@ const most_step = 1.5
 fn cut_beside_held(part: [Edge]) -> Int? {
   (start, span) = (part[0].start, part[part.size - 1].end.minus(part[0].start))
   furthest = try part.find_max_by(edge => (edge.is_held, span.cross(edge.middle().minus(start))))
-  if part[..furthest].find_last_where(edge => not edge.is_held) is some(before) { return before + 1 }
+  if part[..furthest].find_last_where(edge => not edge.is_held) is some(before) {
+    return before + 1
+  }
+
   part.find_where(edge => not edge.is_held)
 }
 
@@ -106,12 +117,15 @@ fn fit_holding(part: [Edge], tolerance: F64) -> Side? {
   (try side.slanted_along(part)).pushed_past(part)
 }
 
-// A straight wall's edges head at most two ways, which a bump's don't. With just one turn, they make a corner.
+// A straight wall's edges head at most two ways, which a bump's don't. With just one turn, they
+// make a corner.
 fn could_be_straight(part: [Edge]) -> Bool {
   var headings = List<Point>(), turns = 0
   for index, edge in part {
     if index > 0 and edge.heading().dot(part[index - 1].heading()) < 0.5 { turns += 1 }
-    if edge.is_held and headings.all(it => it.dot(edge.heading()) < 0.5) { headings.push(edge.heading()) }
+    if edge.is_held and headings.all(it => it.dot(edge.heading()) < 0.5) {
+      headings.push(edge.heading())
+    }
   }
 
   turns != 1 and headings.size <= 2
@@ -236,7 +250,12 @@ fn join(sides: [Side], tolerance: F64) -> List<Corner> {
   for index, side in sides {
     before = sides[(index + sides.size - 1) % sides.size]
     joint = before.end.halfway_to(side.start)
-    reach = if before.is_held or side.is_held { 3.0 + before.end.distance_to(side.start) } else { 3.0 * tolerance }
+    reach = if before.is_held or side.is_held {
+      3.0 + before.end.distance_to(side.start)
+    } else {
+      3.0 * tolerance
+    }
+
     if crossing(before, side) is some(at) and at.distance_to(joint) <= reach {
       corners.push(Corner { at, beyond: side.beyond })
       continue

@@ -8,11 +8,17 @@ pub view RenameDialog(cell: Int, on.close) {
   var problem: Text? = none
   var opened_on = workspace.current
 
-  // In any other study, the cell may be in another room. The message stays, since whoever it's for may be in the other tab.
+  // In any other study, the cell may be in another room. The message stays, since whoever it's for
+  // may be in the other tab.
   task close_if_stale {
     run while workspace.current != @opened_on
 
-    cause = if workspace.was_changed_elsewhere { "Another tab changed the study" } else { "Another home was opened" }
+    cause = if workspace.was_changed_elsewhere {
+      "Another tab changed the study"
+    } else {
+      "Another home was opened"
+    }
+
     toasts.show("{cause}, so the room wasn't renamed.", kind: :warning, duration: 0s)
     on.close()
   }
