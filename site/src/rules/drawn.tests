@@ -1,7 +1,9 @@
 // Homes that are drawn at random, for the tests of rules that have to hold on every grid.
 import random { Rng }
+import ./correction { Correction, Kind }
 import ./grid { Cell, CellCm, Grid }
 import ./home { Home }
+import ./names { Pin }
 import ./point { Frame, Point, center_of }
 import ./settings { Settings }
 import ./shape { Shape, Step }
@@ -37,6 +39,36 @@ pub fn dusty_study(seed: Int) -> Study {
 
   dusty.settings.speck_cells = max(dusty.settings.speck_cells, 1)
   dusty
+}
+
+// The same kind of home, with names, and with corrections that may or may not apply.
+pub fn corrected_study(seed: Int) -> Study {
+  var rng = random.new(seed), corrected = study(seed)
+  shape = corrected.home.grid.shape
+  for n in 0..rng.below(5) {
+    corrected.home.pins.push(Pin { cell: rng.below(shape.size()), name: "Name {n}" })
+  }
+
+  for _ in 0..rng.between(1, 10) {
+    corrected.home.corrections.push(any_correction(shape, edit rng))
+  }
+
+  corrected
+}
+
+// Most divides go from one edge of the grid to the other, since a shorter one seldom parts a room.
+fn any_correction(shape: Shape, edit rng: Rng) -> Correction {
+  (width, size) = (shape.width, shape.size())
+  kind = [Kind.furniture, Kind.join, Kind.join, Kind.divide, Kind.divide][rng.below(5)]
+  (from, to) = if kind is not :divide or rng.chance(0.3) {
+    (rng.below(size), rng.below(size))
+  } else if rng.chance(0.5) {
+    (rng.below(width), size - 1 - rng.below(width))
+  } else {
+    (width * rng.below(shape.height), size - 1 - width * rng.below(shape.height))
+  }
+
+  if rng.chance(0.5) { Correction { kind, from, to } } else { Correction { kind, from: to, to: from } }
 }
 
 // The robot is at most a dozen cells wide, so that a small grid has room for it.

@@ -1,14 +1,16 @@
 // Grids as text, with a line for each row and a character for each cell. Rows may also be
 // occupancy numbers, as ROS prints them. Above the rows, a line such as "cell 5 cm" gives the
 // scale, and one such as "room 12 30 Kitchen" pins a name to the cell at x 12, y 30. A D is
-// the dock on a free cell, and a line such as "dock 12 30" puts it on any cell.
+// the dock on a free cell, and a line such as "dock 12 30" puts it on any cell. A line such
+// as "join 20 10 20 50" is a correction, with the x and y of each of its cells.
+import ./correction { Correction, Corrections, Kind, max_corrections }
 import ./doubts { Doubt }
 import ./grid { Cell, CellCm, Grid, usual_cell_cm }
 import ./home { Home }
 import ./names { Pin, max_name_length }
 import ./notation {
-  is_row_of, number_means, row_means, row_shows, rows_mean, rows_show, scale_means, scale_of,
-  symbol_means, text_means,
+  is_correction, is_row_of, number_means, row_means, row_shows, rows_mean, rows_show, scale_means,
+  scale_of, symbol_means, text_means,
 }
 import ./round_trip { is_tidy, lines_come_back, rows_are_tidy, written_lines_mean }
 import ./shape { Shape, Side, max_side }
@@ -20,6 +22,8 @@ pub type Problem =
   | bad_scale(line: Int)
   | bad_pin(line: Int)
   | bad_dock(line: Int)
+  | bad_correction(line: Int, kind: Kind)
+  | too_many_corrections(line: Int)
   | bad_symbol(line: Int, column: Int, symbol: Text)
   | bad_number(line: Int, word: Text)
   | doubtful(line: Int, doubt: Doubt)
@@ -34,6 +38,10 @@ pub fn Problem.explain(self) -> Text {
     :bad_pin(line) =>
       "Line {line} should read like “room 12 30 Kitchen”, with a cell of the grid and a short name."
     :bad_dock(line) => "Line {line} should read like “dock 12 30”, with a cell of the grid."
+    :bad_correction(line, kind) =>
+      "Line {line} should read like “{kind.name} 12 30 40 30”, with two cells of the grid."
+    :too_many_corrections(line) =>
+      "Line {line} is one correction too many, since a home has {max_corrections} at most."
     :bad_symbol(line, column, symbol) =>
       "Line {line}, column {column}: “{symbol}” isn't a cell. Use . # ? L or D."
     :bad_number(line, word) => "Line {line}: “{word}” isn't a number from -1 to 100."
@@ -80,6 +88,7 @@ pub fn read(text: Str) -> Home {
     grid,
     dock: find_dock(lines, first_row, grid.shape),
     pins: read_pins(lines[..first_row], grid.shape),
+    corrections: read_corrections(lines[..first_row], grid.shape),
   }
 }
 
@@ -109,7 +118,10 @@ fn is_heading(line: Str) -> Bool {
     or line.starts_with("cell")
     or line.starts_with("room")
     or line.starts_with("dock")
+    or correction_kind(line) is not none
 }
+
+fn correction_kind(line: Str) -> Kind? { Kind.all.first_where(kind => line.starts_with(kind.name)) }
 
 fn find_scale(headings: [Text]) -> CellCm {
   claim if succeeds { scale_of(headings) == result }
@@ -162,6 +174,27 @@ fn read_pin(text: Str, shape: Shape) -> Pin? {
   (y, some(name)) = rest.trim().cut(' ') else return none
   if name.trim().char_count() > max_name_length { return none }
   Pin { cell: try shape.cell_at(try x.to_int(), try y.to_int()), name: name.trim() }
+}
+
+fn read_corrections(headings: [Text], shape: Shape) -> Corrections {
+  var corrections: Corrections = []
+  for index, line in headings {
+    kind = correction_kind(line) else continue
+    found = read_correction(line, shape) else fail Problem.bad_correction(index + 1, kind)
+    if corrections.size == max_corrections { fail Problem.too_many_corrections(index + 1) }
+    corrections.push(found)
+  }
+
+  corrections
+}
+
+fn read_correction(line: Str, shape: Shape) -> Correction? {
+  [name, from_x, from_y, to_x, to_y] = line.words().list() else return none
+  Correction {
+    kind: try Kind.from_name(name),
+    from: try shape.cell_at(try from_x.to_int(), try from_y.to_int()),
+    to: try shape.cell_at(try to_x.to_int(), try to_y.to_int()),
+  }
 }
 
 // Numbers have something between them, which a row of symbols such as "0110" doesn't.
@@ -264,7 +297,8 @@ pub fn write(home: Home) -> Text {
   claim text_means(result, home.grid)
 
   pins = home.pins.map(pin => pin_line(home.grid.shape, pin))
-  headings: List<Text> = [scale_line(home.grid.cell_cm)] + dock_lines(home) + pins
+  corrections = home.corrections.map(it => correction_line(home.grid.shape, it))
+  headings: List<Text> = [scale_line(home.grid.cell_cm)] + dock_lines(home) + pins + corrections
   rows = rows_of(home.grid, home.dock)
   proof written_lines_mean(headings, rows, home.grid)
   proof rows_are_tidy(rows, home.grid)
@@ -293,4 +327,11 @@ fn pin_line(shape: Shape, pin: Pin) -> Text {
   claim is_tidy(result) and result.starts_with("room")
 
   "room {shape.column(pin.cell)} {shape.row(pin.cell)} {pin.name}"
+}
+
+fn correction_line(shape: Shape, correction: Correction) -> Text {
+  claim is_tidy(result) and is_correction(result)
+
+  Correction { kind, from, to } = correction
+  "{kind.name} {shape.column(from)} {shape.row(from)} {shape.column(to)} {shape.row(to)}"
 }

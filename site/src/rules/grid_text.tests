@@ -1,3 +1,5 @@
+import ./drawn
+
 test "symbols are read, and short rows end in unexplored cells" {
   home = read("\ncell 10 cm\r\n #L\r\n.D\r\n?\r\n\r\n")
   expect rows_of(home.grid) == ["?#L", "..?", "???"]
@@ -134,5 +136,50 @@ test "a grid in any layout is read cell for cell, or refused if that can't be do
 
 test "a dock that stands on a speck is still there when the scan is pasted back" {
   home = Home { grid: read("...\n.#.\n...").grid, dock: 4 }
+  expect read(write(home)) == home
+}
+
+const all_kinds = "furniture 1 0 2 1\njoin 0 1 0 1\ndivide 2 1 0 0\njoin 0 0 1 0\n"
+
+test "corrections are read in order, whatever is between them, and are written above the rows" {
+  home = read(all_kinds.replace("divide ", "room 0 0 Den\n\ndivide\t ") + "..#\n?L.")
+  expect home.corrections.map(it => (it.kind, it.from, it.to))
+    == [(:furniture, 1, 5), (:join, 3, 3), (:divide, 5, 0), (:join, 0, 1)]
+  expect write(home) == "cell 5 cm\nroom 0 0 Den\n" + all_kinds + "..#\n?L.\n"
+  expect read(all_kinds + "0 0 100\n-1 100 0").corrections == home.corrections
+}
+
+test "a correction that's malformed or off the grid is refused, with its line" {
+  kind = Kind.all[each(0..3)]
+  rest = each(
+    "",
+    " 0 0 1",
+    " 0 0 1 1 1",
+    " 0 0 1 x",
+    " 0 0 1 0.5",
+    "0 0 1 1",
+    "s 0 0 1 1",
+    " 0,0 1,1",
+    " 3 0 0 0",
+    " 0 2 0 0",
+    " 0 0 3 0",
+    " 0 0 0 2",
+    " -1 1 0 0",
+    " 0 0 0 99999999999999999999",
+  )
+  expect read("cell 5 cm\n\n{kind.name}{rest}\n...\n...") fails :bad_correction(3, kind)
+}
+
+test "a correction below the rows is refused too" {
+  expect read("...\njoin 0 0 1 0") fails :bad_symbol(2, 1, "j")
+}
+
+test "a home has a hundred corrections at most" {
+  expect read("join 0 0 1 0\n".repeat(100) + "..").corrections.size == 100
+  expect read("\n" + "join 0 0 1 0\n".repeat(101) + "..") fails :too_many_corrections(102)
+}
+
+test "any home's corrections are read back as they were written" (seed: u32) {
+  home = drawn.corrected_study(seed).home
   expect read(write(home)) == home
 }

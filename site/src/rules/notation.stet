@@ -38,8 +38,12 @@ pub spec fn is_row_of(grid: Grid, y: Int, cells: [Cell?]) -> Bool {
   }
 }
 
+pub spec fn is_correction(line: Str) -> Bool {
+  line.starts_with("furniture") or line.starts_with("join") or line.starts_with("divide")
+}
+
 pub spec fn is_above_rows(line: Str) -> Bool {
-  line.size == 0 or line.starts_with("cell") or line.starts_with("room") or line.starts_with("dock")
+  line.size == 0 or line.starts_with("cell") or line.starts_with("room") or line.starts_with("dock") or is_correction(line)
 }
 
 // What follows the word "cell".
@@ -57,7 +61,8 @@ pub spec fn scale_of(headings: [Text]) -> Int? {
   }
 }
 
-// The rows start at the first line that isn't blank, a scale, a name or the dock's place.
+// The rows start at the first line that isn't blank, a scale, a name, the dock's place or a
+// correction.
 pub spec fn lines_mean(lines: [Text], grid: Grid) -> Bool {
   first = lines.size - grid.shape.height
   first >= 0
