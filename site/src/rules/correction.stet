@@ -22,3 +22,18 @@ pub type Corrections = List<Correction> where it.size <= max_corrections
 pub fn Correction.is_on(self, shape: Shape) -> Bool {
   0 <= @from < shape.size() and 0 <= @to < shape.size()
 }
+
+pub table Reason | text: Str {
+  nothing_to_mark | "The box has no blocked or unexplored cell."
+}
+
+pub type State = applied | not_needed | not_applied(Reason)
+
+pub table state_label(state: State) -> Str {
+  :applied        => "Applied"
+  :not_needed     => "Not needed"
+  :not_applied(_) => "Not applied"
+}
+
+// A correction, with its state at its turn.
+pub data Outcome { correction: Correction, state: State }

@@ -58,3 +58,14 @@ pub fn with_box(take grid: Grid, columns: (Int, Int), rows: (Int, Int), cell: Ce
 pub fn other_side(opening: Opening, room: Int) -> Int? {
   if room == opening.from { opening.to } else if room == opening.to { opening.from } else { none }
 }
+
+// The home with these lines above its rows.
+pub fn with_lines(home: Home, lines: Str) -> Home {
+  grid_text.read(lines + "\n" + grid_text.write(home)) catch problem { panic("{problem.explain()}") }
+}
+
+// The box has a bed against its left wall, in rows 24 to 39. The robot saw only its edges.
+pub fn box_with_bed(last_column: Int) -> Home {
+  bed = with_box(box_home().grid, (1, last_column + 1), (24, 40), :blocked)
+  Home { ..box_home(), grid: with_box(bed, (1, last_column), (25, 39), :unexplored) }
+}

@@ -17,8 +17,9 @@ pub table Kind | is_wall: Bool {
 // It's measured along the walls' direction, and `corners` are those of the box round it.
 pub data Island { kind: Kind, length_cm: Int, depth_cm: Int, corners: List<Point> }
 
-// A cell's label is its island's place in `all`.
-pub data Islands { all: List<Island>, labels: List<Int?> }
+// A cell's label is its island's place in `all`. A cell that `is_marked` by hand is furniture,
+// whatever its island was taken for.
+pub data Islands { all: List<Island>, labels: List<Int?>, is_marked: List<Bool> }
 
 // Something this long and this thin is a piece of wall that has come adrift.
 const least_partition_length_cm = 100
@@ -27,7 +28,7 @@ const most_partition_thickness_cm = 20
 pub fn find(grid: Grid, frame: Frame, furniture_cm: Int) -> Islands {
   lumps = regions.of_cells(grid.shape, :by_corners_too, at => grid.cells[at] is not :free)
   all = lumps.members().map(cells => judge(grid, frame, cells, furniture_cm))
-  Islands { all, labels: lumps.labels }
+  Islands { all, labels: lumps.labels, is_marked: List.filled(grid.cells.size, false) }
 }
 
 fn judge(grid: Grid, frame: Frame, cells: [Int], furniture_cm: Int) -> Island {
@@ -49,8 +50,7 @@ fn judge(grid: Grid, frame: Frame, cells: [Int], furniture_cm: Int) -> Island {
     :furniture
   }
 
-  box = [low, Point { x: high.x, y: low.y }, high, Point { x: low.x, y: high.y }]
-  Island { kind, length_cm, depth_cm, corners: box.map(corner => frame.to_grid(corner)) }
+  Island { kind, length_cm, depth_cm, corners: corners_of((low, high), frame) }
 }
 
 // A strip's thickness is about twice its area over its perimeter, even if it turns a corner.
@@ -59,7 +59,8 @@ fn is_thin(grid: Grid, cells: [Int]) -> Bool {
   2 * cells.size * grid.cell_cm <= most_partition_thickness_cm * perimeter
 }
 
-fn bounds(grid: Grid, frame: Frame, cells: [Int]) -> (Point, Point) {
+// The least and the greatest corner of the box round the cells, along the frame's axes.
+pub fn bounds(grid: Grid, frame: Frame, cells: [Int]) -> (Point, Point) {
   var low = Point { x: F64.infinity(), y: F64.infinity() }, high = low.times(-1.0)
   for cell in cells {
     at = frame.from_grid(center_of(grid.shape, cell))
@@ -70,10 +71,20 @@ fn bounds(grid: Grid, frame: Frame, cells: [Int]) -> (Point, Point) {
   (low, high)
 }
 
+pub fn corners_of(box: (Point, Point), frame: Frame) -> List<Point> {
+  (low, high) = box
+  corners = [low, Point { x: high.x, y: low.y }, high, Point { x: low.x, y: high.y }]
+  corners.map(corner => frame.to_grid(corner))
+}
+
 pub fn Island.middle(self) -> Point { @corners[0].halfway_to(@corners[2]) }
 
 pub fn Islands.at(self, cell: Int) -> read Island? { @all[try @labels[cell]] }
 
-pub fn Islands.is_wall(self, cell: Int) -> Bool { @at(cell)?.kind.is_wall else false }
+pub fn Islands.is_wall(self, cell: Int) -> Bool {
+  not @is_marked[cell] and (@at(cell)?.kind.is_wall else false)
+}
 
-pub fn Islands.is_furniture(self, cell: Int) -> Bool { @at(cell)?.kind is some(:furniture) }
+pub fn Islands.is_furniture(self, cell: Int) -> Bool {
+  @is_marked[cell] or @at(cell)?.kind is some(:furniture)
+}

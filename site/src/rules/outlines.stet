@@ -17,7 +17,8 @@ pub data Outline { rings: List<List<Corner>> = [] }
 pub fn of(rooms: Rooms, islands: Islands, frame: Frame, tolerance_cm: Int) -> List<Outline> {
   grid = rooms.floor.grid
 
-  // Unexplored cells are furniture's inside only where obstacles shut them off from the floor.
+  // Unexplored cells are furniture's inside only where obstacles shut them off from the floor, or
+  // they've been marked.
   exposed = grow(
     grid.shape,
     rooms.parts.labels,
@@ -26,7 +27,7 @@ pub fn of(rooms: Rooms, islands: Islands, frame: Frame, tolerance_cm: Int) -> Li
   furnished = grow(
     grid.shape,
     rooms.parts.labels,
-    cell => islands.is_furniture(cell) and exposed[cell] is none,
+    cell => islands.is_furniture(cell) and (exposed[cell] is none or islands.is_marked[cell]),
   )
   var traced = List.filled(rooms.count(), List<List<Edge>>())
   for ring in take trace.rings(grid, furnished) { traced[ring.room].push(ring.edges) }

@@ -1,5 +1,6 @@
 // Runs all the stages, and keeps what each one found.
 import graph
+import ./boxes
 import ./cleanup { is_faithful, keeps_open_floor }
 import ./clearance { Clearance }
 import ./direction { Direction }
@@ -66,7 +67,8 @@ pub fn convert(home: Home, settings: Settings) -> Plan {
   floor = Floor(cleaned, dock_after_cleanup(home, cleaned))
   found_direction = direction.find(floor.grid)
   degrees = settings.wall_degrees else found_direction.degrees
-  found_islands = islands.find(floor.grid, Frame(degrees), settings.furniture_cm)
+  var found_islands = islands.find(floor.grid, Frame(degrees), settings.furniture_cm)
+  found_islands.is_marked = boxes.marks(home.corrections, floor.grid, Frame(degrees))
   survey = passages.survey(floor.grid, found_islands, Frame(degrees), settings)
   divided = zones.divide(floor, survey.passages, settings.smallest_room_m2)
   found_rooms = Rooms(floor, divided.of)
