@@ -23,8 +23,14 @@ pub fn Correction.is_on(self, shape: Shape) -> Bool {
   0 <= @from < shape.size() and 0 <= @to < shape.size()
 }
 
-pub table Reason | text: Str {
-  nothing_to_mark | "The box has no blocked or unexplored cell."
+pub type Reason = nothing_to_mark | in_no_room(cell: Int) | rooms_apart
+
+pub fn Reason.explain(self, shape: Shape) -> Text {
+  match self {
+    :nothing_to_mark => "The box has no blocked or unexplored cell."
+    :in_no_room(cell) => "The cell at x {shape.column(cell)}, y {shape.row(cell)} is in no room."
+    :rooms_apart => "The two rooms don't touch."
+  }
 }
 
 pub type State = applied | not_needed | not_applied(Reason)

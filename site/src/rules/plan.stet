@@ -3,6 +3,8 @@ import graph
 import ./boxes
 import ./cleanup { is_faithful, keeps_open_floor }
 import ./clearance { Clearance }
+import ./corrected { Corrected }
+import ./correction { Outcome }
 import ./direction { Direction }
 import ./doors { Opening }
 import ./floor { Floor }
@@ -31,6 +33,7 @@ pub data Plan {
   islands: Islands,
   widths_cm: List<Int>,
   passages: List<Passage>,
+  outcomes: List<Outcome>,
   rooms: Rooms,
   space: Clearance,
   names: List<Text>,
@@ -71,7 +74,7 @@ pub fn convert(home: Home, settings: Settings) -> Plan {
   found_islands.is_marked = boxes.marks(home.corrections, floor.grid, Frame(degrees))
   survey = passages.survey(floor.grid, found_islands, Frame(degrees), settings)
   divided = zones.divide(floor, survey.passages, settings.smallest_room_m2)
-  found_rooms = Rooms(floor, divided.of)
+  Corrected { rooms: found_rooms, outcomes } = take corrected.apply_all(Rooms(floor, divided.of), home.corrections, Frame(degrees))
   space = doors.measure_space(found_rooms)
   openings = doors.find(found_rooms, home.grid, space, settings.robot_cm)
   Plan {
@@ -82,6 +85,7 @@ pub fn convert(home: Home, settings: Settings) -> Plan {
     islands: found_islands,
     widths_cm: survey.widths_cm,
     passages: divided.passages,
+    outcomes,
     names: names.for_rooms(found_rooms, home.pins),
     details: describe(found_rooms, home, survey.widths_cm, openings),
     outlines: outlines.of(found_rooms, found_islands, Frame(degrees), settings.tolerance_cm),

@@ -13,10 +13,21 @@ pub fn Rooms.new(take floor: Floor, zones: [Int]) -> Rooms {
   require zones.size == floor.grid.cells.size
   claim result.floor == floor
 
+  parts = parts_of(floor, zones)
+  Rooms { floor, parts }
+}
+
+// Makes the rooms again from other zones, on the same floor.
+pub fn Rooms.rezone(edit self, zones: [Int]) {
+  require zones.size == @floor.grid.cells.size
+
+  @parts = parts_of(@floor, zones)
+}
+
+fn parts_of(floor: Floor, zones: [Int]) -> Regions {
   of: List<Int?> =
     List.filled_by(zones.size, at => if floor.reaches(at) { zones[at] } else { none })
-  parts = regions.find(Groups { shape: floor.grid.shape, joined: :by_sides, of })
-  Rooms { floor, parts }
+  regions.find(Groups { shape: floor.grid.shape, joined: :by_sides, of })
 }
 
 pub fn Rooms.count(self) -> Int { @parts.seeds.size }

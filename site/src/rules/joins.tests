@@ -1,0 +1,39 @@
+import ./floor { Floor }
+import ./helpers { divided_box, grid_of, letters, with_box, with_lines }
+import ./home { Home }
+import ./plan { convert }
+import ./settings { Settings }
+
+fn joined_box() -> Home {
+  with_lines(divided_box("........."), "room 5 5 Kitchen\nroom 5 50 Hall\njoin 20 10 20 50")
+}
+
+test "a join makes one room of two, with both their names" {
+  plan = convert(joined_box(), Settings {})
+  expect plan.names == ["Kitchen + Hall"] and plan.area_m2(0) == 6.0225 and plan.openings == []
+  expect plan.outcomes.map(it => it.state) == [:applied]
+}
+
+test "it isn't needed once the settings get it right" {
+  plan = convert(joined_box(), Settings { doorway_cm: 40 })
+  expect plan.names == ["Kitchen + Hall"] and plan.outcomes[0].state is :not_needed
+}
+
+test "it isn't applied if either of its cells is in no room" {
+  row = each(10, 50)
+  grid = with_box(joined_box().grid, (20, 21), (row, row + 1), :unexplored)
+  plan = convert(Home { ..joined_box(), grid }, Settings {})
+  expect plan.names == ["Kitchen", "Hall"]
+  expect plan.outcomes[0].state == :not_applied(:in_no_room(row * 42 + 20))
+}
+
+test "rooms that meet only at a corner, or from one row's end to the next's start, don't touch" {
+  var rooms = Rooms(Floor(grid_of(["..", ".."]), 0), [0, 1, 2, 3])
+  expect apply(edit rooms, 0, 3) == :not_applied(:rooms_apart)
+  expect apply(edit rooms, 1, 2) == :not_applied(:rooms_apart)
+  expect letters(rooms.floor.grid.shape, rooms.parts.labels) == ["ab", "cd"]
+
+  // The first join brings the next one's rooms together.
+  expect apply(edit rooms, 1, 0) is :applied and apply(edit rooms, 0, 3) is :applied
+  expect letters(rooms.floor.grid.shape, rooms.parts.labels) == ["aa", "ba"]
+}
