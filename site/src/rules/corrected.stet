@@ -1,6 +1,7 @@
 // Works out each correction in its turn, on the rooms that the earlier ones left.
 import ./boxes
 import ./correction { Correction, Outcome, State }
+import ./divides
 import ./joins
 import ./point { Frame }
 import ./rooms { Rooms }
@@ -21,6 +22,6 @@ pub fn apply(edit rooms: Rooms, correction: Correction, frame: Frame) -> State {
   match correction.kind {
     :furniture => boxes.state(correction, rooms.floor.grid, frame)
     :join => joins.apply(edit rooms, correction.from, correction.to)
-    :divide => :not_needed  // Divides do nothing yet.
+    :divide => divides.apply(edit rooms, correction.from, correction.to)
   }
 }

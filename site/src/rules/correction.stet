@@ -16,6 +16,9 @@ pub Correction is Json
 
 pub const max_corrections = 100
 
+// A smaller piece of a divided room doesn't become a room.
+pub const least_piece_m2 = 0.25
+
 // They're in the order that they were made.
 pub type Corrections = List<Correction> where it.size <= max_corrections
 
@@ -23,13 +26,15 @@ pub fn Correction.is_on(self, shape: Shape) -> Bool {
   0 <= @from < shape.size() and 0 <= @to < shape.size()
 }
 
-pub type Reason = nothing_to_mark | in_no_room(cell: Int) | rooms_apart
+pub type Reason = nothing_to_mark | in_no_room(cell: Int) | rooms_apart | crosses_no_room | too_few_pieces
 
 pub fn Reason.explain(self, shape: Shape) -> Text {
   match self {
     :nothing_to_mark => "The box has no blocked or unexplored cell."
     :in_no_room(cell) => "The cell at x {shape.column(cell)}, y {shape.row(cell)} is in no room."
     :rooms_apart => "The two rooms don't touch."
+    :crosses_no_room => "The line crosses no room."
+    :too_few_pieces => "The line leaves fewer than two rooms. It has to go right across, with {least_piece_m2} m² or more on each side."
   }
 }
 
