@@ -82,7 +82,7 @@ fn expect_offers_work(study: Study) -> List<Opening> {
         and plan.details[other].is_linked
     })
 
-    found = about(plan, []).first_where(it => it.title == "No door leads to {name}")
+    found = about(plan, study.home.pins).first_where(it => it.title == "No door leads to {name}")
     expect (found is none) == ways_in.is_empty()
     finding = found else continue
     widest = ways_in.max_by(it => it.width_cm) else panic("there's a way in")
@@ -107,6 +107,11 @@ test "a shut-off room is offered the greatest width that gives it a door" (seed:
   set_time_limit(120s)
   _ = expect_offers_work(drawn.study(seed))
   _ = expect_offers_work(drawn.dusty_study(seed))
+}
+
+test "so is one in a home that has been corrected" (seed: u32) {
+  set_time_limit(120s)
+  _ = expect_offers_work(drawn.corrected_study(seed))
 }
 
 test "so are those of the first few hundred drawn homes, whatever shuts them" {

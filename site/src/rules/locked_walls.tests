@@ -54,6 +54,13 @@ test "no outline swallows a locked cell, however many of the obstacles are locke
   }
 }
 
+test "nor does one that has taken in marked furniture, or been joined or divided" (seed: u32) {
+  set_time_limit(120s)
+  var rng = random.new(seed), study = drawn.corrected_study(seed)
+  study.home.grid = with_locks(study.home.grid, 0.1, edit rng)
+  expect_locks_kept(convert(study.home, study.settings))
+}
+
 fn tilted_room(degrees: F64, noise: F64) -> Blueprint {
   Blueprint { width: 400.0, height: 300.0, degrees, noise, floors: [:box(0.0, 0.0, 400.0, 300.0)] }
 }

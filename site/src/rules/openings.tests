@@ -163,6 +163,11 @@ test "the same holds where specks are strewn about the doorways" (seed: u32) {
   expect_model_of(drawn.dusty_study(seed))
 }
 
+test "the same holds with any corrections" (seed: u32) {
+  set_time_limit(120s)
+  expect_model_of(drawn.corrected_study(seed))
+}
+
 // The stages cut only at narrow places. These borders run anywhere, and three rooms often meet.
 test "the same holds however the floor is divided" (seed: u32) {
   set_time_limit(120s)

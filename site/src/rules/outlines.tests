@@ -10,6 +10,7 @@ import ./settings { Settings }
 import ./shape { Shape, side_steps }
 import ./study { Study }
 import ./trace { area_inside }
+import ./zones { labels_beside }
 
 fn points(ring: [Corner]) -> List<(F64, F64)> { ring.map(corner => (corner.at.x, corner.at.y)) }
 
@@ -176,6 +177,12 @@ test "so do those of the first few hundred drawn homes" {
   for seed in 0..300 { expect_near_cells(drawn.study(seed)) }
 }
 
+test "with any corrections, an outline is still untangled and near its room" (seed: u32) {
+  set_time_limit(120s)
+  expect_untangled(drawn.corrected_study(seed))
+  expect_near_cells(drawn.corrected_study(seed))
+}
+
 // The unexplored cells that no obstacle parts from the rooms' floor.
 fn open_unexplored(plan: Plan) -> List<Int> {
   grid = plan.cleaned()
@@ -199,6 +206,24 @@ test "no outline takes in unexplored space that's open to the floor" (seed: u32)
     for cell in open_unexplored(plan) {
       expect turns_round(sides, probe_in(plan.scan.shape, cell)) == 0
     }
+  }
+}
+
+test "an outline takes in each marked cell that's beside a room, and no other open space" (
+  seed: u32,
+) {
+  set_time_limit(120s)
+  study = drawn.corrected_study(seed)
+  plan = convert(study.home, Settings { ..study.settings, tolerance_cm: 0 })
+  (shape, sides) = (plan.scan.shape, plan.outlines.flat_map(outline => sides_of(outline.rings)))
+  for cell, is_marked in plan.islands.is_marked {
+    if is_marked and not labels_beside(shape, plan.rooms.parts.labels, [cell]).is_empty() {
+      expect turns_round(sides, probe_in(shape, cell)) == 1
+    }
+  }
+
+  for cell in open_unexplored(plan) {
+    expect plan.islands.is_marked[cell] or turns_round(sides, probe_in(shape, cell)) == 0
   }
 }
 

@@ -74,7 +74,8 @@ pub fn convert(home: Home, settings: Settings) -> Plan {
   found_islands.is_marked = boxes.marks(home.corrections, floor.grid, Frame(degrees))
   survey = passages.survey(floor.grid, found_islands, Frame(degrees), settings)
   divided = zones.divide(floor, survey.passages, settings.smallest_room_m2)
-  Corrected { rooms: found_rooms, outcomes } = take corrected.apply_all(Rooms(floor, divided.of), home.corrections, Frame(degrees))
+  Corrected { rooms: found_rooms, outcomes } =
+    take corrected.apply_all(Rooms(floor, divided.of), home.corrections, Frame(degrees))
   space = doors.measure_space(found_rooms)
   openings = doors.find(found_rooms, home.grid, space, settings.robot_cm)
   Plan {

@@ -71,11 +71,18 @@ fn expect_rules(home: Home, settings: Settings) {
   dock = plan.rooms.floor.dock else return
   members = plan.rooms.parts.members()
   expect members.flatten().sorted() == flood(grid, dock, cell => grid.cells[cell] is :free)
+  is_divided = home.corrections.any(it => it.kind is :divide)
+  least_m2 = if is_divided {
+    min(settings.smallest_room_m2, 0.25)
+  } else {
+    settings.smallest_room_m2
+  }
+
   for room, cells in members {
     expect flood(grid, cells[0], cell => plan.rooms.of(cell) == room) == cells
     expect plan.details[room].door_count
       == plan.doors().count(door => other_side(door, room) is not none)
-    expect members.size == 1 or plan.area_m2(room) >= settings.smallest_room_m2
+    expect members.size == 1 or plan.area_m2(room) >= least_m2
   }
 
   for opening in plan.openings {
@@ -97,6 +104,12 @@ test "any home, with any settings, keeps the rules" (
 test "a home of any cell size, at any angle, keeps the rules" (seed: u32) {
   set_time_limit(120s)
   study = drawn.study(seed)
+  expect_rules(study.home, study.settings)
+}
+
+test "so does one with any corrections" (seed: u32) {
+  set_time_limit(120s)
+  study = drawn.corrected_study(seed)
   expect_rules(study.home, study.settings)
 }
 
