@@ -3,18 +3,22 @@ import ./boxes
 import ./correction { Correction, Outcome, State }
 import ./divides
 import ./joins
+import ./names { Pin }
 import ./point { Frame }
 import ./rooms { Rooms }
 
-pub data Corrected { rooms: Rooms, outcomes: List<Outcome> }
+// `pin_rooms` has the room that each pin was in at first, and then after each correction.
+pub data Corrected { rooms: Rooms, outcomes: List<Outcome>, pin_rooms: List<List<Int?>> }
 
-pub fn apply_all(take rooms: Rooms, corrections: [Correction], frame: Frame) -> Corrected {
+pub fn apply_all(take rooms: Rooms, corrections: [Correction], pins: [Pin], frame: Frame) -> Corrected {
   var outcomes = List<Outcome>()
+  var pin_rooms: List<List<Int?>> = pins.map(pin => [rooms.of(pin.cell)])
   for correction in corrections {
     outcomes.push(Outcome { correction, state: apply(edit rooms, correction, frame) })
+    for index, pin in pins { pin_rooms[index].push(rooms.of(pin.cell)) }
   }
 
-  Corrected { rooms, outcomes }
+  Corrected { rooms, outcomes, pin_rooms }
 }
 
 // A box has already acted, before the floor was cut, so all that's left is to give its state.

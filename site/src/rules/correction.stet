@@ -1,5 +1,6 @@
 // What an engineer sets right by hand, where the stages got a home wrong.
 import json { Json }
+import ./point { Point, center_of }
 import ./shape { Shape }
 
 pub table Kind | title: Str {
@@ -26,6 +27,10 @@ pub fn Correction.is_on(self, shape: Shape) -> Bool {
   0 <= @from < shape.size() and 0 <= @to < shape.size()
 }
 
+pub fn Correction.describe(self, shape: Shape) -> Text {
+  "{@kind.title} from {shape.column(@from)}, {shape.row(@from)} to {shape.column(@to)}, {shape.row(@to)}"
+}
+
 pub type Reason = nothing_to_mark | in_no_room(cell: Int) | rooms_apart | crosses_no_room | too_few_pieces
 
 pub fn Reason.explain(self, shape: Shape) -> Text {
@@ -48,3 +53,9 @@ pub table state_label(state: State) -> Str {
 
 // A correction, with its state at its turn.
 pub data Outcome { correction: Correction, state: State }
+
+// Where to look for it on the map.
+pub fn Outcome.place(self, shape: Shape) -> Point {
+  if @state is :not_applied(:in_no_room(cell)) { return center_of(shape, cell) }
+  center_of(shape, @correction.from).halfway_to(center_of(shape, @correction.to))
+}

@@ -1,4 +1,5 @@
 // Says what looks strange about a plan, which decision led to it, and what would change that.
+import ./correction { Correction }
 import ./doors { Opening }
 import ./knob { Knob }
 import ./names { Pin }
@@ -8,32 +9,63 @@ import ./point { Point, center_of }
 import ./regions
 import ./robot { half_of }
 import ./settings { RobotCm }
-import ./stage { Stage }
-import ./zones { labels_beside }
+import ./shape { side_steps }
+import ./stage { Stage, showing }
 
 // A setting that would reverse the decision. It may change other things too.
 pub data Remedy { knob: Knob, value: Int }
 
-// `stage` is the one whose overlay shows the cause, at `place`.
-pub data Finding { title: Text, cause: Text, stage: Stage, place: Point, remedy: Remedy? = none }
+// `stage` is the one whose overlay shows the cause, at `place`. That may be a `correction`.
+pub data Finding {
+  title: Text,
+  cause: Text,
+  stage: Stage,
+  place: Point,
+  remedy: Remedy? = none,
+  correction: Correction? = none,
+}
 
 pub fn about(plan: Plan, pins: [Pin]) -> List<Finding> {
-  merged_rooms(plan, pins) + split_rooms(plan) + shut_rooms(plan) + lost_floor(plan)
+  unapplied_corrections(plan)
+    + merged_rooms(plan, pins)
+    + split_rooms(plan)
+    + shut_rooms(plan)
+    + lost_floor(plan)
 }
 
 fn remedy_if_possible(knob: Knob, value: Int) -> Remedy? {
   if knob.least <= F64(value) <= knob.most { Remedy { knob, value } } else { none }
 }
 
-// Two names that have ended up in one room.
+fn unapplied_corrections(plan: Plan) -> List<Finding> {
+  shape = plan.scan.shape
+  plan.outcomes.filter_map(outcome => {
+    :not_applied(reason) = outcome.state else return none
+    Finding {
+      title: "{outcome.correction.describe(shape)} isn't applied",
+      cause: reason.explain(shape),
+      stage: showing(outcome.correction),
+      place: outcome.place(shape),
+      correction: outcome.correction,
+    }
+  })
+}
+
+// Two names that have been in one room all along. If they were ever apart, a join put them
+// together.
 fn merged_rooms(plan: Plan, pins: [Pin]) -> List<Finding> {
-  crowded = plan.details.filter(room => room.pins.size > 1)
-  crowded.map(room => why_merged(plan, pins[room.pins[0]], pins[room.pins[1]]))
+  var together = Map<List<Int?>, List<Int>>()
+  for room in plan.details {
+    for pin in room.pins { together.get_or_insert(plan.pin_rooms[pin], []).push(pin) }
+  }
+
+  crowds = together.values().filter(crowd => crowd.size > 1)
+  crowds.map(crowd => why_merged(plan, pins[crowd[0]], pins[crowd[1]]))
 }
 
 fn why_merged(plan: Plan, first: Pin, second: Pin) -> Finding {
   title = "{first.name} and {second.name} are one room"
-  walk = Set.of(plan.rooms.parts.walk_between(first.cell, second.cell))
+  walk = Set.of(plan.as_cut.walk_between(first.cell, second.cell))
   left_open = plan.passages.filter(passage => passage.verdict is not :cut)
   crossed = left_open.filter(passage => passage.cells.any(cell => walk.has(cell)))
   if crossed.min_by(it => (it.verdict is :way_round, it.width_cm)) is some(passage) {
@@ -72,9 +104,8 @@ fn why_left_open(plan: Plan, passage: Passage) -> (Text, Remedy?) {
 // Cuts that end on an island which is a wall only because of its length.
 fn split_rooms(plan: Plan) -> List<Finding> {
   var by_island = Map<Int, Finding>()
-  for passage in plan.passages.filter(it => it.verdict is :cut) {
-    sides = labels_beside(plan.scan.shape, plan.rooms.parts.labels, passage.cells).sorted()
-    [a, b, ..] = sides else continue
+  for passage in plan.passages.filter(it => it.verdict is :cut and not plan.overrules(it)) {
+    (a, b) = rooms_parted_by(plan, passage) else continue
     for end in [passage.ends.0, passage.ends.1] {
       cell = end.cell_in(plan.scan.shape) else continue
       label = plan.islands.labels[cell] else continue
@@ -92,6 +123,17 @@ fn split_rooms(plan: Plan) -> List<Finding> {
   }
 
   by_island.values()
+}
+
+// Two rooms beside the cut that the stages set apart, and not just a divide.
+fn rooms_parted_by(plan: Plan, cut: Passage) -> (Int, Int)? {
+  beside =
+    cut.cells.flat_map(cell => side_steps.filter_map(step => plan.scan.shape.neighbor(cell, step)))
+  sides =
+    beside.filter_map(cell => (try plan.as_cut.labels[cell], try plan.rooms.of(cell))).sorted()
+  first = try sides.first()
+  second = try sides.first_where(side => side.0 != first.0 and side.1 != first.1)
+  (first.1, second.1)
 }
 
 // A room that no door leads to, though it's next to one that the robot can get to.

@@ -1,6 +1,6 @@
 import ./doors { Access }
 import ./drawn
-import ./helpers { grid_of, other_side, two_rooms, with_box }
+import ./helpers { box_home, divided_box, grid_of, other_side, two_rooms, with_box, with_lines }
 import ./home { Home }
 import ./plan { convert }
 import ./settings { Settings }
@@ -58,6 +58,53 @@ test "an island that's taken for a wall is blamed once for both of its cuts" {
   grid = with_box(grid_of(List.filled(20, ".".repeat(45))), (20, 25), (5, 14), :blocked)
   study = Study { home: Home { grid }, settings: Settings { furniture_cm: 80 } }
   expect only_finding(study).title == "An island parts Room 1 from Room 2" and is_mended(study)
+}
+
+fn titles(home: Home, lines: Str, settings: Settings = Settings {}) -> List<Text> {
+  findings_in(Study { home: with_lines(home, lines), settings }).map(it => it.title)
+}
+
+test "no finding complains of names that a join put together" {
+  names = "room 5 5 Kitchen\nroom 5 50 Hall\n"
+  expect titles(divided_box("........."), names + "join 20 10 20 50") == []
+  expect titles(box_home(), names + "divide 0 31 41 31") == []
+  expect titles(box_home(), names + "divide 0 31 41 31\njoin 20 10 20 50") == []
+
+  // This join isn't needed, so it's the stages that put them together.
+  expect titles(box_home(), names + "join 20 10 20 50") == ["Kitchen and Hall are one room"]
+}
+
+test "names that the stages put together are still found in a joined room" {
+  lines = "room 5 5 Kitchen\nroom 5 50 Hall\nroom 30 50 Stairs\nroom 30 5 Pantry\njoin 20 10 20 50"
+  expect titles(divided_box("........."), lines)
+    == ["Kitchen and Pantry are one room", "Hall and Stairs are one room"]
+}
+
+test "a correction that isn't applied is a finding, which says why and where" {
+  lines = "furniture 5 5 9 8\njoin 20 10 20 31\njoin 20 10 0 0\ndivide 0 3 41 3"
+  found = findings_in(Study { home: with_lines(box_home(), lines) })
+  expect found.map(it => (it.title, it.stage, it.place.x, it.place.y)) == [
+    ("Furniture from 5, 5 to 9, 8 isn't applied", :furniture, 7.5, 7.0),
+    ("Join from 20, 10 to 0, 0 isn't applied", :rooms, 0.5, 0.5),
+    ("Divide from 0, 3 to 41, 3 isn't applied", :rooms, 21.0, 3.5),
+  ]
+  expect found[1].cause == "The cell at x 0, y 0 is in no room."
+}
+
+test "an island is blamed for just the rooms that it still parts" {
+  home = Home {
+    grid: with_box(grid_of(List.filled(20, ".".repeat(45))), (20, 25), (5, 14), :blocked),
+  }
+
+  settings = Settings { furniture_cm: 80, robot_cm: 20 }
+  expect titles(home, "join 5 5 40 5", settings: settings) == []
+  expect titles(home, "furniture 20 5 24 13", settings: settings) == []
+  expect titles(home, "join 5 5 40 5\ndivide 0 16 44 16", settings: settings) == []
+  expect titles(
+    home,
+    "room 5 5 West\nroom 5 18 Strip\nroom 40 5 East\ndivide 0 16 26 16",
+    settings: settings,
+  ) == ["An island parts West from East"]
 }
 
 // This converts the home again for each narrower robot, so it shares nothing with how the offer is

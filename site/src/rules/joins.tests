@@ -1,7 +1,9 @@
+import ./correction { Correction }
 import ./floor { Floor }
 import ./helpers { divided_box, grid_of, letters, with_box, with_lines }
 import ./home { Home }
 import ./plan { convert }
+import ./samples { Sample }
 import ./settings { Settings }
 
 fn joined_box() -> Home {
@@ -12,6 +14,33 @@ test "a join makes one room of two, with both their names" {
   plan = convert(joined_box(), Settings {})
   expect plan.names == ["Kitchen + Hall"] and plan.area_m2(0) == 6.0225 and plan.openings == []
   expect plan.outcomes.map(it => it.state) == [:applied]
+}
+
+test "the stage's own cut is kept, and is overruled even if the room is divided again elsewhere" {
+  var home = joined_box()
+  if each(false, true) {
+    home.corrections.push(Correction { kind: :divide, from: 20, to: 62 * 42 + 20 })
+  }
+
+  plan = convert(home, Settings {})
+  expect plan.passages.map(it => (it.width_cm, it.verdict, plan.overrules(it)))
+    == [(45, :cut, true)]
+}
+
+test "in the samples, joining two rooms overrules just the cuts between them" {
+  set_time_limit(120s)
+  home = each(Sample.flat, Sample.lounge).home()
+  plain = convert(home, Settings {})
+  expect not plain.passages.any(it => plain.overrules(it))
+  for opening in plain.openings {
+    (from, to) = (plain.details[opening.from].heart, plain.details[opening.to].heart)
+    plan =
+      convert(Home { ..home, corrections: [Correction { kind: :join, from, to }] }, Settings {})
+    gone = plain.openings.filter(it => it.from == opening.from and it.to == opening.to)
+    overruled = plan.passages.filter(it => plan.overrules(it))
+    expect plan.passages == plain.passages and overruled.size == gone.size
+    expect overruled.all(cut => gone.any(it => it.middle().distance_to(cut.middle()) < 5.0))
+  }
 }
 
 test "it isn't needed once the settings get it right" {

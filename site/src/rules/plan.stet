@@ -15,6 +15,7 @@ import ./names
 import ./outlines { Outline }
 import ./passages { Passage }
 import ./point { Frame, Point, center_of }
+import ./regions { Regions }
 import ./rooms { Rooms }
 import ./settings { Settings }
 import ./shape { side_steps }
@@ -24,7 +25,8 @@ import ./zones
 // `is_linked` if doors lead to it from the dock's room.
 pub data Room { cell_count: Int, heart: Int, pins: List<Int>, door_count: Int, is_linked: Bool }
 
-// A room's number is its place in `names`, `details` and `outlines`.
+// A room's number is its place in `names`, `details` and `outlines`. `as_cut` has the rooms that
+// the stages made, before any join or divide, and `pin_rooms` follows each pin from those to these.
 pub data Plan {
   scan: Grid,
   settings: Settings,
@@ -33,7 +35,9 @@ pub data Plan {
   islands: Islands,
   widths_cm: List<Int>,
   passages: List<Passage>,
+  as_cut: Regions,
   outcomes: List<Outcome>,
+  pin_rooms: List<List<Int?>>,
   rooms: Rooms,
   space: Clearance,
   names: List<Text>,
@@ -74,8 +78,10 @@ pub fn convert(home: Home, settings: Settings) -> Plan {
   found_islands.is_marked = boxes.marks(home.corrections, floor.grid, Frame(degrees))
   survey = passages.survey(floor.grid, found_islands, Frame(degrees), settings)
   divided = zones.divide(floor, survey.passages, settings.smallest_room_m2)
-  Corrected { rooms: found_rooms, outcomes } =
-    take corrected.apply_all(Rooms(floor, divided.of), home.corrections, Frame(degrees))
+  cut_rooms = Rooms(floor, divided.of)
+  as_cut = copy cut_rooms.parts
+  Corrected { rooms: found_rooms, outcomes, pin_rooms } =
+    take corrected.apply_all(cut_rooms, home.corrections, home.pins, Frame(degrees))
   space = doors.measure_space(found_rooms)
   openings = doors.find(found_rooms, home.grid, space, settings.robot_cm)
   Plan {
@@ -86,7 +92,9 @@ pub fn convert(home: Home, settings: Settings) -> Plan {
     islands: found_islands,
     widths_cm: survey.widths_cm,
     passages: divided.passages,
+    as_cut,
     outcomes,
+    pin_rooms,
     names: names.for_rooms(found_rooms, home.pins),
     details: describe(found_rooms, home, survey.widths_cm, openings),
     outlines: outlines.of(found_rooms, found_islands, Frame(degrees), settings.tolerance_cm),
@@ -167,6 +175,24 @@ pub fn Plan.area_m2(self, room: Int) -> F64 { @scan.square_meters(@details[room]
 pub fn Plan.total_m2(self) -> F64 { @scan.square_meters(@details.sum(room => room.cell_count)) }
 
 pub fn Plan.doors(self) -> List<Opening> { @openings.filter(opening => opening.is_door()) }
+
+// Whether joins have done away with most of the border that this cut made. Its ends don't decide
+// that, since they may touch another cut.
+pub fn Plan.overrules(self, passage: Passage) -> Bool {
+  if passage.verdict is not :cut { return false }
+  var sides = 0, joined = 0
+  for cell in passage.cells {
+    here = @as_cut.labels[cell] else continue
+    for step in side_steps {
+      next = @scan.shape.neighbor(cell, step) else continue
+      if (@as_cut.labels[next] else continue) == here { continue }
+      sides += 1
+      if @rooms.of(next) == @rooms.of(cell) { joined += 1 }
+    }
+  }
+
+  2 * joined > sides
+}
 
 // Returns none for a cell that's in no room, or isn't on this grid at all.
 pub fn Plan.room_at(self, cell: Int) -> Int? { try @rooms.parts.labels.get(cell) }

@@ -1,5 +1,6 @@
 // The stages as the page presents them.
 import ./cleanup { Change, change_between }
+import ./correction { Correction }
 import ./passages { Verdict }
 import ./plan { Plan }
 
@@ -19,6 +20,11 @@ pub table purpose(stage: Stage) -> Str {
   :furniture => "Looks at each obstacle that stands clear of the outer walls. Furniture is ignored when the floor is cut, and walls aren't."
   :passages  => "Measures how wide the floor is everywhere, and cuts it where it pinches between two wider spaces."
   :rooms     => "Straightens the outlines, and drives the robot through each opening to see whether it's a door."
+}
+
+// The stage that shows what a correction did.
+pub fn showing(correction: Correction) -> Stage {
+  if correction.kind is :furniture { :furniture } else { :rooms }
 }
 
 // A few words on what the stage found.
