@@ -1,11 +1,13 @@
 // The plan as JSON, for other programs. A place is [x, y], in meters from the grid's top left.
 import json { Json }
+import ./correction { Kind, Outcome, state_label }
 import ./doors { Opening }
 import ./grid_text
 import ./notation { rows_show }
 import ./plan { Plan }
 import ./point { Point }
 import ./settings { Settings }
+import ./shape { Shape }
 
 // `area_m2` is that of the free cells, so it leaves out the furniture that's inside the outline.
 data Room {
@@ -18,10 +20,14 @@ data Room {
 
 data Link { rooms: List<Text>, width_cm: Int, at: List<F64> }
 
+// Each of its two `cells` is [column, row]. Only one that's not applied has a `reason`.
+data Correction { kind: Kind, cells: List<List<Int>>, state: Text, reason: Text? = none }
+
 data Report {
   rooms: List<Room>,
   doors: List<Link>,
   impassable_openings: List<Link>,
+  corrections: List<Correction>,
   wall_degrees: F64,
   cell_cm: Int,
   settings: Settings,
@@ -30,6 +36,7 @@ data Report {
 
 Room is Json
 Link is Json
+Correction is Json
 Report is Json
 
 // The links are these openings, in order, each with its rooms' names and its width.
@@ -69,6 +76,7 @@ fn report_of(plan: Plan) -> Report {
     rooms: List.filled_by(plan.names.size, number => room_of(plan, number)),
     doors: plan.doors().map(door => link_of(plan, door)),
     impassable_openings: plan.openings.filter(it => not it.is_door()).map(it => link_of(plan, it)),
+    corrections: plan.outcomes.map(outcome => correction_of(plan.scan.shape, outcome)),
     wall_degrees: plan.degrees,
     cell_cm: plan.scan.cell_cm,
     settings: plan.settings,
@@ -93,6 +101,16 @@ fn link_of(plan: Plan, opening: Opening) -> Link {
     rooms: [plan.names[opening.from], plan.names[opening.to]],
     width_cm: opening.width_cm,
     at: in_meters(plan, opening.middle()),
+  }
+}
+
+fn correction_of(shape: Shape, outcome: Outcome) -> Correction {
+  (kind, from, to) = (outcome.correction.kind, outcome.correction.from, outcome.correction.to)
+  Correction {
+    kind,
+    cells: [[shape.column(from), shape.row(from)], [shape.column(to), shape.row(to)]],
+    state: state_label(outcome.state),
+    reason: if outcome.state is :not_applied(reason) { reason.explain(shape) } else { none },
   }
 }
 

@@ -1,6 +1,6 @@
 import ./drawn
 import ./grid { Cell }
-import ./helpers { box_home, grid_of, two_rooms, with_box }
+import ./helpers { box_home, box_with_bed, grid_of, two_rooms, with_box, with_lines }
 import ./home { Home }
 import ./plan { convert }
 
@@ -22,6 +22,25 @@ test "the report gives each room's outline and area, and the door, in meters" {
 test "a gap that's too narrow isn't among the doors" {
   report = report_for(3)
   expect report.doors == [] and report.impassable_openings.map(it => it.width_cm) == [30]
+}
+
+test "the report lists the corrections in order, with their states" {
+  lines = "join 20 10 20 50\nfurniture 1 24 28 39\njoin 20 10 0 1"
+  expect as_json(convert(with_lines(box_with_bed(28), lines), Settings {})).contains(
+    `"corrections":[{"kind":"join","cells":[[20,10],[20,50]],"state":"Not needed"},`
+      + `{"kind":"furniture","cells":[[1,24],[28,39]],"state":"Applied"},`
+      + `{"kind":"join","cells":[[20,10],[0,1]],"state":"Not applied",`
+      + `"reason":"The cell at x 0, y 1 is in no room."}]`
+  )
+}
+
+test "a marked bed is inside its room's outline, and is still in the cleaned grid" {
+  before = report_of(convert(box_with_bed(28), Settings {}))
+  after = report_of(convert(with_lines(box_with_bed(28), "furniture 1 24 28 39"), Settings {}))
+  [room] = after.rooms else panic("there's one room")
+  expect room.outline == [[0.05, 0.05], [2.05, 0.05], [2.05, 3.1], [0.05, 3.1]] and room.holes == []
+  expect room.area_m2 == 4.98 and after.cleaned_grid == before.cleaned_grid
+  expect before.corrections == []
 }
 
 // The box, with a stub that hangs from its top wall in column 20.
