@@ -18,6 +18,7 @@
 .paint-no_widening { --paint: #ffd84d }
 .paint-way_round { --paint: #ff9f5c }
 .paint-small_side { --paint: #d3b3ff }
+.paint-marked, .paint-overruled, .is-overruled, .correction { --paint: #c8f542 }
 .paint-door { --paint: var(--map-unexplored) }
 .band { --paint: oklch(calc(0.34 + var(--band) * 0.058) 0.11 calc(285 - var(--band) * 19)) }
 
@@ -37,6 +38,13 @@
 .passage { stroke: var(--paint); stroke-width: 2; stroke-dasharray: 4 4 }
 .passage.paint-cut { stroke-width: 4; stroke-dasharray: none }
 
+.correction { fill: var(--paint); pointer-events: none }
+.correction > * { vector-effect: non-scaling-stroke }
+.correction path { fill-opacity: 0.15; stroke: var(--paint); stroke-width: 2.5 }
+.correction circle { stroke: var(--map-unexplored); stroke-width: 1.5 }
+.correction.is-join path { stroke-dasharray: 6 5 }
+.cells .paint-marked { opacity: 0.75 }
+
 .walls { fill: none; stroke: var(--map-ink); stroke-miterlimit: 2 }
 .wall-face { stroke: var(--map-ink) }
 .frontier { stroke: var(--map-ink); stroke-width: 1.5; stroke-dasharray: 3 4 }
@@ -55,6 +63,8 @@
 .tag { fill: var(--map-ink); font-size: 16px; font-weight: 600 }
 .tag rect { fill: var(--map-unexplored); fill-opacity: 0.85 }
 .tag.no-door rect, .tag.is-cut rect { fill: #c81e4e; fill-opacity: 1 }
+.tag.is-overruled { fill: var(--map-unexplored) }
+.tag.is-overruled rect { fill: var(--paint) }
 
 .robot { fill: white; stroke: var(--map-unexplored); stroke-width: 0.12 }
 .robot .turret { fill: #1f7a8c; stroke: none }

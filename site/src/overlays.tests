@@ -163,3 +163,24 @@ test "each cell is shaded by the band of 30 cm that its width is in" {
   expect drawn(tab, ".band:nth-child(3)").contains("M1 5h1v1h-1zM3 5h1v1h-1z")
   expect drawn(tab, ".band:nth-child(4)").contains("M2 5h1v1h-1z")
 }
+
+test "the furniture's overlay shows what was marked, over what the stage decided" {
+  tab = open_grid("furniture 9 5 12 3\n" + cluttered)
+  show_stage(tab, :furniture)
+  expect drawn(tab, ".paint-marked")
+    == "M9 3h1v1h-1zM12 3h1v1h-1zM9 4h1v1h-1zM12 4h1v1h-1zM12 5h1v1h-1z"
+  expect drawn(tab, ".correction path") == "M9 3L13 3L13 6L9 6z"
+  expect tab.texts(css(".tag")) == ["45 × 30"]
+  expect tab.texts(css(".legend li:last-child span")) == ["", "Box that you marked", "1"]
+  point_at_cell(tab, 12, 4)
+  expect tab.texts(css(".trail li")) == ["Blocked", "Marked as furniture"]
+}
+
+test "the passages' overlay keeps its own cuts, and marks the one that a join overruled" {
+  tab = open_grid("join 2 2 8 2\n" + three_rooms)
+  show_stage(tab, :passages)
+  expect tab.count(css(".passage.paint-cut")) == 2 and summaries(tab)[4] == "2 of 2 cut"
+  expect drawn(tab, ".passage.is-overruled") == "M6.5 3.5L6.5 1.5"
+  expect tab.texts(css(".tag")) == ["100", "50 overruled"]
+  expect legend_counts(tab) == ["2", "0", "0", "0", "0", "1"]
+}

@@ -51,10 +51,10 @@ pub fn entries(stage: Stage, plan: Plan) -> List<Entry> {
     :direction => [entry("face", "Wall cells that face floor", count_faces(plan))]
     :furniture => Kind.all.filter(kind => kind is not :outer).map(kind => {
       entry(kind.name, kind_label(kind), plan.islands.all.count(it => it.kind == kind))
-    })
+    }) + entry_if_any("marked", "Box that you marked", count_boxes(plan))
     :passages => Verdict.all.map(verdict => {
       entry(verdict.name, verdict_label(verdict), plan.passages.count(it => it.verdict == verdict))
-    })
+    }) + entry_if_any("overruled", "Cut that you overruled", plan.passages.count(it => plan.overrules(it)))
     :rooms => [
       entry("door", "Door, with its width in cm", plan.doors().size),
       entry("no-door", "No way through", plan.openings.size - plan.doors().size),
@@ -63,6 +63,12 @@ pub fn entries(stage: Stage, plan: Plan) -> List<Entry> {
 }
 
 fn entry(paint: Literal, label: Str, count: Int) -> Entry { Entry { paint, label, count } }
+
+fn entry_if_any(paint: Literal, label: Str, count: Int) -> List<Entry> {
+  if count == 0 { [] } else { [entry(paint, label, count)] }
+}
+
+fn count_boxes(plan: Plan) -> Int { plan.outcomes.count(it => it.correction.kind is :furniture) }
 
 fn count_faces(plan: Plan) -> Int {
   List.filled_by(plan.scan.cells.size, cell => plan.cleaned().is_wall_face(cell)).count(it => it)

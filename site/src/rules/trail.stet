@@ -8,8 +8,12 @@ pub fn of_cell(plan: Plan, cell: Int) -> List<Text> {
   change = change_at(plan, cell)
   if change is not :unchanged { steps.push(change_label(change)) }
   if plan.islands.at(cell) is some(island) {
-    if island.kind is :outer { return steps }
-    return steps + ["Island of {island.length_cm} × {island.depth_cm} cm", kind_label(island.kind)]
+    if island.kind is not :outer {
+      steps.append(["Island of {island.length_cm} × {island.depth_cm} cm", kind_label(island.kind)])
+    }
+
+    if plan.islands.is_marked[cell] { steps.push("Marked as furniture") }
+    return steps
   }
 
   room: Text = if plan.rooms.of(cell) is some(number) {

@@ -1,7 +1,9 @@
 // Things that several overlays draw.
+import ../rules/boxes
+import ../rules/correction { Correction }
 import ../rules/grid { Cell, Grid }
 import ../rules/plan { Plan }
-import ../rules/point { Point, center_of }
+import ../rules/point { Frame, Point, center_of }
 import ../rules/shape { Shape }
 import ../rules/svg_path
 
@@ -25,6 +27,22 @@ pub view Tag(at: Point, text: Str, shape: Shape, ...g) {
   <g class="tag" transform="translate({at.x} {at.y}) scale({letter_size(shape)})" ...>
     <rect x={-width / 2.0} y="-0.62" width={width} height="1.24" rx="0.62"/>
     <text transform="scale(0.05)">{text}</text>
+  </g>
+}
+
+// Its box or its line, with a dot on each of its two cells.
+pub view CorrectionMark(plan: Plan, correction: Correction, ...g) {
+  shape = plan.scan.shape
+  ends = [correction.from, correction.to].map(cell => center_of(shape, cell))
+  path = if correction.kind is :furniture {
+    svg_path.polygon(boxes.corners(correction, plan.scan, Frame(plan.degrees)))
+  } else {
+    svg_path.line(ends)
+  }
+
+  <g class="correction is-{correction.kind.name}" ...>
+    <path d={path}/>
+    for index, end in ends key index { <circle cx={end.x} cy={end.y} r={0.3 * letter_size(shape)}/> }
   </g>
 }
 

@@ -4,7 +4,7 @@ import ../rules/islands { Kind }
 import ../rules/plan { Plan }
 import ../rules/stage { change_at }
 import ../rules/svg_path
-import ./marks { Cells, Tag }
+import ./marks { Cells, CorrectionMark, Tag }
 
 pub view Speckles(plan: Plan) {
   live paths = svg_path.layers(plan.scan.shape, Change.all.size, cell => {
@@ -55,7 +55,11 @@ pub view Furniture(plan: Plan) {
     for kind in [Kind.furniture, Kind.blind_spot, Kind.too_long, Kind.partition] {
       <path class="paint-{kind.name}" d={@paths[Int(kind)]}/>
     }
+    <path class="paint-marked" d={svg_path.cells(plan.scan.shape, at => plan.islands.is_marked[at])}/>
   </g>
+  for index, outcome in plan.outcomes key index {
+    if outcome.correction.kind is :furniture { <CorrectionMark plan={plan} correction={outcome.correction}/> }
+  }
   for index, island in plan.islands.all key index {
     if island.kind is :outer | :locked or island.length_cm < least_labeled_cm { continue }
     <path class="box paint-{island.kind.name}" d={svg_path.polygon(island.corners)}/>
@@ -84,16 +88,19 @@ pub view Passages(plan: Plan) {
     for band, path in @bands key band { <path class="band" style.--band="{band}" d={path}/> }
   </g>
   for index, passage in plan.passages key index {
+    is_overruled = plan.overrules(passage)
     <path
       class="passage paint-{passage.verdict.name}"
+      class.is-overruled={is_overruled}
       d={svg_path.line([passage.ends.0, passage.ends.1])}
     />
     <Tag
       class="passage-width"
       class.is-cut={passage.verdict is :cut}
+      class.is-overruled={is_overruled}
       at={passage.middle()}
       shape={plan.scan.shape}
-      text="{passage.width_cm}"
+      text={if is_overruled { "{passage.width_cm} overruled" } else { "{passage.width_cm}" }}
     />
   }
 }
