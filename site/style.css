@@ -210,7 +210,20 @@ aside :is(th, td) { height: auto; padding: 0.25rem 0.5rem; white-space: normal }
   color: var(--muted-foreground);
 }
 
-.findings { outline: none }
+.corrections ol { margin: 0; padding: 0 }
+.corrections li {
+  display: grid;
+  grid-template-columns: minmax(0, 1fr) auto auto;
+  gap: 0 0.3rem;
+  align-items: center;
+  margin: 0;
+  padding: 0.25rem 0;
+  border-top: 1px solid var(--border);
+}
+.corrections li small { grid-column: 1 / -1 }
+.corrections .row-button { white-space: normal }
+
+.findings, .corrections { outline: none }
 .findings blockquote {
   margin: 0;
   padding: 0 0 0 0.7rem;

@@ -6,6 +6,7 @@ import ./commands
 import ./importing
 import ./rules/stage { Stage }
 import ./viewing
+import ./views/corrections_list { CorrectionList }
 import ./views/findings_list { Findings }
 import ./views/import_dialog { ImportDialog }
 import ./views/map { MapArea }
@@ -29,7 +30,7 @@ view Page() {
     <main>
       <StagePanel/>
       <section id="bench" class="bench" aria-label="Workbench"><Toolbar/><MapArea/></section>
-      <aside class="side" aria-label="Results"><Findings/><RoomTable/><OpeningTable/></aside>
+      <aside class="side" aria-label="Results"><Findings/><RoomTable/><OpeningTable/><CorrectionList/></aside>
     </main>
     if importing.is_open { <ImportDialog/> }
     <toasts.ToastList/>

@@ -52,3 +52,17 @@ pub fn paste_grid(tab: BrowserTab, text: Str) {
   tab.type("Grid text", text)
   tab.click("Convert")
 }
+
+// They're from the table of rooms, which shows at every stage.
+pub fn room_names(tab: BrowserTab) -> List<Text> { tab.texts(css(".rooms .row-button")).sorted() }
+
+// Each correction in the list, with its state.
+pub fn corrections(tab: BrowserTab) -> List<Text> {
+  tab.texts(css(".corrections .row-button, .corrections .badge")).chunks(2).map(it => it.join(": "))
+}
+
+// This is much quicker than `paste_grid` for a long text, which that types a key at a time.
+pub fn paste_on_page(tab: BrowserTab, text: Str) {
+  tab.paste(css(".app"), text)
+  tab.click("Convert")
+}

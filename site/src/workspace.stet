@@ -91,3 +91,5 @@ pub fn rename(cell: Int, name: Str) {
   pins = names.renamed(@plan.rooms, @current.home.pins, cell, name)
   change(study => study.home.pins = pins)
 }
+
+pub fn remove_correction(index: Int) { change(study => _ = study.home.corrections.remove(index)) }

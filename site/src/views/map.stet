@@ -8,7 +8,7 @@ import ../rules/trail
 import ../viewing
 import ../workspace
 import ./floor_plan { FloorPlan }
-import ./marks { Cells, Dock, letter_size }
+import ./marks { Cells, CorrectionMark, Dock, letter_size }
 import ./overlays
 
 fn place_of(event: PointerEvent) -> Point {
@@ -53,6 +53,7 @@ pub view MapArea() {
         <rect class="extent" width={shape.width} height={shape.height}/>
         <Overlay/>
         <Dock plan={workspace.plan}/>
+        if viewing.shown_correction is some(shown) { <CorrectionMark class="shown" plan={workspace.plan} correction={shown}/> }
         <Spotlight/>
         <WetPaint/>
         <Brush/>
