@@ -159,7 +159,9 @@ main { display: grid; grid-template: minmax(0, 1fr) / 17.5rem minmax(0, 1fr) 21r
   font-size: 0.85rem;
 }
 .brush-width input { width: 4.5rem; min-height: 0; height: 1.2rem }
-.cell-fields input { width: 3.6rem; min-height: 0; height: 1.7rem; padding: 0 0.3rem }
+.cell-fields { min-width: 0 }
+.cell-fields input { width: 3.6rem; min-width: 0; min-height: 0; height: 1.7rem; padding: 0 0.3rem }
+.cell-fields button { flex: none }
 .brush-width output { min-width: 3.2rem; font-variant-numeric: tabular-nums }
 
 /* Its height is fixed, since a map that shifted as the pointer moved would be impossible to paint on. */
@@ -252,7 +254,7 @@ aside :is(th, td) { height: auto; padding: 0.25rem 0.5rem; white-space: normal }
 @media (max-width: 1100px) {
   .app { display: block; height: auto }
   main { grid-template: auto auto / minmax(0, 1fr) minmax(0, 1fr) }
-  .bench { grid-area: 1 / 1 / 2 / -1; height: min(72dvh, 100vw + 6rem) }
+  .bench { grid-area: 1 / 1 / 2 / -1; height: min(72dvh, 100vw + 8rem) }
   .thumbnail { margin-top: 0 }
   .stages [role="tab"] { grid-template-columns: 1fr; padding-inline: 0.6rem }
   .stage-number { display: none }

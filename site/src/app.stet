@@ -30,7 +30,9 @@ view Page() {
     <main>
       <StagePanel/>
       <section id="bench" class="bench" aria-label="Workbench"><Toolbar/><MapArea/></section>
-      <aside class="side" aria-label="Results"><Findings/><RoomTable/><OpeningTable/><CorrectionList/></aside>
+      <aside class="side" aria-label="Results">
+        <Findings/><RoomTable/><OpeningTable/><CorrectionList/>
+      </aside>
     </main>
     if importing.is_open { <ImportDialog/> }
     <toasts.ToastList/>

@@ -1,5 +1,6 @@
 // What the keys do.
 import widgets/shortcuts { Command }
+import ./correcting
 import ./painting { Tool }
 import ./rules/stage { Stage }
 import ./viewing
@@ -20,7 +21,10 @@ pub const all: List<Command<Action>> = [
   Command { id: :pick(:unexplored), label: "Paint unexplored cells", keys: "u" },
   Command { id: :pick(:locked), label: "Paint a locked wall", keys: "l" },
   Command { id: :pick(:dock), label: "Move the dock", keys: "d" },
-  Command { id: :cancel, label: "Give up a stroke", keys: "escape" },
+  Command { id: :pick(:furniture), label: "Mark furniture", keys: "m" },
+  Command { id: :pick(:join), label: "Join two rooms", keys: "j" },
+  Command { id: :pick(:divide), label: "Divide a room", keys: "v" },
+  Command { id: :cancel, label: "Give up a stroke or a correction", keys: "escape" },
   Command { id: :undo, label: "Undo", keys: "mod+z" },
   Command { id: :redo, label: "Redo", keys: "mod+shift+z" },
 ]
@@ -34,6 +38,6 @@ pub fn run(chosen: Action) {
     :pick(tool) => painting.pick(tool)
     :undo => workspace.go_back()
     :redo => workspace.go_forward()
-    :cancel => {}
+    :cancel => correcting.give_up()
   }
 }

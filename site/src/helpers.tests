@@ -66,3 +66,9 @@ pub fn paste_on_page(tab: BrowserTab, text: Str) {
   tab.paste(css(".app"), text)
   tab.click("Convert")
 }
+
+pub fn type_cells(tab: BrowserTab, from: (Int, Int), to: (Int, Int)) {
+  for (label, number) in [("From x", from.0), ("From y", from.1), ("To x", to.0), ("To y", to.1)] {
+    tab.type(label, "{number}")
+  }
+}

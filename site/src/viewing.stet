@@ -42,4 +42,6 @@ task forget_removed_correction {
 pub fn point_at(place: Point?) { @pointer = place }
 
 // There's no pointer to show where the keyboard is pointing, so the place is ringed.
-pub fn point_by_keys(place: Point?) { (@pointer, @spotlight, @shown_correction) = (place, place, none) }
+pub fn point_by_keys(place: Point?) {
+  (@pointer, @spotlight, @shown_correction) = (place, place, none)
+}

@@ -2,6 +2,7 @@
 import storage
 import extra/undo
 import ./rules/brush { Stroke }
+import ./rules/correction { Correction }
 import ./rules/findings { Remedy }
 import ./rules/home { Home }
 import ./rules/knob { Knob }
@@ -90,6 +91,11 @@ pub fn rename(cell: Int, name: Str) {
   if @plan.room_at(cell) is none or @plan.name_at(cell) == name { return }
   pins = names.renamed(@plan.rooms, @current.home.pins, cell, name)
   change(study => study.home.pins = pins)
+}
+
+pub fn add_correction(correction: Correction) {
+  @plan.check_new(correction)
+  change(study => study.home.corrections.push(correction))
 }
 
 pub fn remove_correction(index: Int) { change(study => _ = study.home.corrections.remove(index)) }

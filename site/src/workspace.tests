@@ -1,7 +1,7 @@
 import json
 import test_tabs { BrowserTab, css, open_blank_tab, open_tab, wait }
 import ./helpers {
-  drag_cells, open_grid, paste_grid, point_at_cell, show_stage, summaries, three_rooms,
+  drag_cells, open_grid, paste_grid, point_at_cell, show_stage, summaries, three_rooms, type_cells,
 }
 
 with test_tabs
@@ -130,6 +130,30 @@ test "whatever another tab changes, what was begun before that leaves the study 
     first.pointer_up()
   }
 
+  expect first.stored(:local, "study") == theirs
+}
+
+test "a correction that's half made is given up too, and says so" {
+  set_time_limit(120s)
+  first = open_grid(three_rooms)
+  second = open_tab("/")
+  second.type("Straightening", "5")
+  first.click("Join")
+  is_typed = each(true, false)
+  if is_typed {
+    type_cells(first, (9, 2), (14, 2))
+  } else {
+    point_at_cell(first, 9, 2)
+    first.pointer_down()
+    point_at_cell(first, 14, 2)
+  }
+
+  expect first.count(css(".draft")) == 1
+  meddle(second, Meddling.all[each(0..5)])
+  theirs = second.stored(:local, "study")
+  expect first.is_visible("Another tab changed the study, so the correction was given up.")
+  expect first.count(css(".draft")) == 0 and first.value("From x") == ""
+  if is_typed { first.click("Apply") } else { first.pointer_up() }
   expect first.stored(:local, "study") == theirs
 }
 

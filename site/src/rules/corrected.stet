@@ -10,7 +10,12 @@ import ./rooms { Rooms }
 // `pin_rooms` has the room that each pin was in at first, and then after each correction.
 pub data Corrected { rooms: Rooms, outcomes: List<Outcome>, pin_rooms: List<List<Int?>> }
 
-pub fn apply_all(take rooms: Rooms, corrections: [Correction], pins: [Pin], frame: Frame) -> Corrected {
+pub fn apply_all(
+  take rooms: Rooms,
+  corrections: [Correction],
+  pins: [Pin],
+  frame: Frame,
+) -> Corrected {
   var outcomes = List<Outcome>()
   var pin_rooms: List<List<Int?>> = pins.map(pin => [rooms.of(pin.cell)])
   for correction in corrections {

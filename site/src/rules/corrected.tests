@@ -136,3 +136,16 @@ test "no correction changes a grid, or which cells are in some room" (seed: u32)
   expect plan.rooms.parts.labels.map(it => it is none)
     == plain.rooms.parts.labels.map(it => it is none)
 }
+
+test "a new correction is let through just if it would be applied" (seed: u32) {
+  set_time_limit(120s)
+  study = drawn.corrected_study(seed)
+  var earlier = copy study.home
+  newest = earlier.corrections.pop() else panic("there's always one")
+  plan = convert(earlier, study.settings)
+  match convert(study.home, study.settings).outcomes[earlier.corrections.size].state {
+    :applied => plan.check_new(newest)
+    :not_needed => expect plan.check_new(newest) fails :not_needed
+    :not_applied(reason) => expect plan.check_new(newest) fails :not_applied(reason)
+  }
+}

@@ -31,7 +31,12 @@ pub fn Correction.describe(self, shape: Shape) -> Text {
   "{@kind.title} from {shape.column(@from)}, {shape.row(@from)} to {shape.column(@to)}, {shape.row(@to)}"
 }
 
-pub type Reason = nothing_to_mark | in_no_room(cell: Int) | rooms_apart | crosses_no_room | too_few_pieces
+pub type Reason =
+  | nothing_to_mark
+  | in_no_room(cell: Int)
+  | rooms_apart
+  | crosses_no_room
+  | too_few_pieces
 
 pub fn Reason.explain(self, shape: Shape) -> Text {
   match self {
@@ -58,4 +63,15 @@ pub data Outcome { correction: Correction, state: State }
 pub fn Outcome.place(self, shape: Shape) -> Point {
   if @state is :not_applied(:in_no_room(cell)) { return center_of(shape, cell) }
   center_of(shape, @correction.from).halfway_to(center_of(shape, @correction.to))
+}
+
+// Why a tool won't make a new correction.
+pub type Refusal = too_many | not_needed | not_applied(Reason)
+
+pub fn Refusal.explain(self, shape: Shape) -> Text {
+  match self {
+    :too_many => "A home has {max_corrections} corrections at most."
+    :not_needed => "Its cells are already in one room."
+    :not_applied(reason) => reason.explain(shape)
+  }
 }

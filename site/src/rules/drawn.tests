@@ -68,7 +68,11 @@ fn any_correction(shape: Shape, edit rng: Rng) -> Correction {
     (width * rng.below(shape.height), size - 1 - width * rng.below(shape.height))
   }
 
-  if rng.chance(0.5) { Correction { kind, from, to } } else { Correction { kind, from: to, to: from } }
+  if rng.chance(0.5) {
+    Correction { kind, from, to }
+  } else {
+    Correction { kind, from: to, to: from }
+  }
 }
 
 // The robot is at most a dozen cells wide, so that a small grid has room for it.

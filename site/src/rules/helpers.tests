@@ -61,7 +61,9 @@ pub fn other_side(opening: Opening, room: Int) -> Int? {
 
 // The home with these lines above its rows.
 pub fn with_lines(home: Home, lines: Str) -> Home {
-  grid_text.read(lines + "\n" + grid_text.write(home)) catch problem { panic("{problem.explain()}") }
+  grid_text.read(lines + "\n" + grid_text.write(home)) catch problem {
+    panic("{problem.explain()}")
+  }
 }
 
 // The box has a bed against its left wall, in rows 24 to 39. The robot saw only its edges.

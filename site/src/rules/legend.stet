@@ -54,7 +54,12 @@ pub fn entries(stage: Stage, plan: Plan) -> List<Entry> {
     }) + entry_if_any("marked", "Box that you marked", count_boxes(plan))
     :passages => Verdict.all.map(verdict => {
       entry(verdict.name, verdict_label(verdict), plan.passages.count(it => it.verdict == verdict))
-    }) + entry_if_any("overruled", "Cut that you overruled", plan.passages.count(it => plan.overrules(it)))
+    })
+      + entry_if_any(
+        "overruled",
+        "Cut that you overruled",
+        plan.passages.count(it => plan.overrules(it)),
+      )
     :rooms => [
       entry("door", "Door, with its width in cm", plan.doors().size),
       entry("no-door", "No way through", plan.openings.size - plan.doors().size),

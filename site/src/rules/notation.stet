@@ -43,7 +43,11 @@ pub spec fn is_correction(line: Str) -> Bool {
 }
 
 pub spec fn is_above_rows(line: Str) -> Bool {
-  line.size == 0 or line.starts_with("cell") or line.starts_with("room") or line.starts_with("dock") or is_correction(line)
+  line.size == 0
+    or line.starts_with("cell")
+    or line.starts_with("room")
+    or line.starts_with("dock")
+    or is_correction(line)
 }
 
 // What follows the word "cell".

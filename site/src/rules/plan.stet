@@ -4,7 +4,7 @@ import ./boxes
 import ./cleanup { is_faithful, keeps_open_floor }
 import ./clearance { Clearance }
 import ./corrected { Corrected }
-import ./correction { Outcome }
+import ./correction { Correction, Outcome, Refusal, max_corrections }
 import ./direction { Direction }
 import ./doors { Opening }
 import ./floor { Floor }
@@ -175,6 +175,17 @@ pub fn Plan.area_m2(self, room: Int) -> F64 { @scan.square_meters(@details[room]
 pub fn Plan.total_m2(self) -> F64 { @scan.square_meters(@details.sum(room => room.cell_count)) }
 
 pub fn Plan.doors(self) -> List<Opening> { @openings.filter(opening => opening.is_door()) }
+
+// Fails unless there's room for one more correction, and this one would be applied.
+pub fn Plan.check_new(self, correction: Correction) {
+  if @outcomes.size >= max_corrections { fail Refusal.too_many }
+  var tried = copy @rooms
+  match corrected.apply(edit tried, correction, Frame(@degrees)) {
+    :applied => {}
+    :not_needed => fail Refusal.not_needed
+    :not_applied(reason) => fail Refusal.not_applied(reason)
+  }
+}
 
 // Whether joins have done away with most of the border that this cut made. Its ends don't decide
 // that, since they may touch another cut.

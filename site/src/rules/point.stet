@@ -11,6 +11,12 @@ pub fn Point.cell_in(self, shape: Shape) -> Int? {
   shape.cell_at(try @x.floor().to_int(), try @y.floor().to_int())
 }
 
+// A place that's off the grid gets a cell on its edge.
+pub fn Point.nearest_cell_in(self, shape: Shape) -> Int {
+  @y.floor().to_int_clamped(0, shape.height - 1) * shape.width
+    + @x.floor().to_int_clamped(0, shape.width - 1)
+}
+
 pub fn Point.plus(self, other: Point) -> Point { Point { x: @x + other.x, y: @y + other.y } }
 
 pub fn Point.minus(self, other: Point) -> Point { Point { x: @x - other.x, y: @y - other.y } }

@@ -1,11 +1,16 @@
 // Proofs that a grid which is written as text reads back the same.
 import ./grid { Grid }
 import ./grid_text { has_numbers }
-import ./notation { is_above_rows, is_correction, lines_mean, rows_mean, rows_show, scale_of, text_means }
+import ./notation {
+  is_above_rows, is_correction, lines_mean, rows_mean, rows_show, scale_of, text_means,
+}
 
 pub proof fn written_lines_mean(headings: [Text], rows: [Text], grid: Grid) {
   require headings.size > 0 and headings[0] == "cell {grid.cell_cm} cm" and rows_show(rows, grid)
-  require every line in headings[1..] { line.starts_with("room") or line.starts_with("dock") or is_correction(line) }
+  require every line in headings[1..] {
+    line.starts_with("room") or line.starts_with("dock") or is_correction(line)
+  }
+
   claim lines_mean(headings + rows, grid)
 
   prove every row in rows { not has_numbers(row) }

@@ -1,6 +1,6 @@
 // The home's corrections, in the order that they were made.
 import icons { Icon }
-import ../rules/correction { Outcome, State, state_label }
+import ../rules/correction { Outcome, Refusal, State, state_label }
 import ../rules/stage { showing }
 import ../viewing
 import ../workspace
@@ -33,17 +33,26 @@ view Row(outcome: Outcome, on.remove) {
   <li>
     <button
       class="plain row-button"
-      on.click={viewing.show_place(showing(correction), outcome.place(shape), correction: correction)}
+      on.click={viewing.show_place(
+        showing(correction),
+        outcome.place(shape),
+        correction: correction,
+      )}
     >
       {title}
     </button>
     <span class="badge {tone(outcome.state)}">{state_label(outcome.state)}</span>
-    <button class="ghost icon small" aria-label="Remove {title}" data-tip="Remove" on.click={on.remove()}>
+    <button
+      class="ghost icon small"
+      aria-label="Remove {title}"
+      data-tip="Remove"
+      on.click={on.remove()}
+    >
       <Icon name={icons.x}/>
     </button>
     match outcome.state {
       :applied => {}
-      :not_needed => <small class="muted">"Its cells are already in one room."</small>
+      :not_needed => <small class="muted">{Refusal.not_needed.explain(shape)}</small>
       :not_applied(reason) => <small class="muted">{reason.explain(shape)}</small>
     }
   </li>

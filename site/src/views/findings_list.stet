@@ -52,7 +52,10 @@ view Card(finding: Finding) {
     <h3>{finding.title}</h3>
     <p>{finding.cause}</p>
     <div class="row">
-      <button class="small" on.click={viewing.show_place(finding.stage, finding.place, correction: finding.correction)}>
+      <button
+        class="small"
+        on.click={viewing.show_place(finding.stage, finding.place, correction: finding.correction)}
+      >
         "Show me"
       </button>
       if finding.remedy is some(remedy) {

@@ -1,5 +1,6 @@
 // The map, with the chosen stage's overlay.
 import extra/zoomable { Zoomable }
+import ../correcting
 import ../painting
 import ../rules/brush { snapped }
 import ../rules/point { Point }
@@ -53,9 +54,14 @@ pub view MapArea() {
         <rect class="extent" width={shape.width} height={shape.height}/>
         <Overlay/>
         <Dock plan={workspace.plan}/>
-        if viewing.shown_correction is some(shown) { <CorrectionMark class="shown" plan={workspace.plan} correction={shown}/> }
+        if viewing.shown_correction is some(shown) {
+          <CorrectionMark class="shown" plan={workspace.plan} correction={shown}/>
+        }
         <Spotlight/>
         <WetPaint/>
+        if correcting.draft is some(draft) {
+          <CorrectionMark class="draft" plan={workspace.plan} correction={draft}/>
+        }
         <Brush/>
       </svg>
     </Zoomable>
@@ -119,6 +125,9 @@ view Trail() {
         match painting.tool {
           :inspect => "Point at a cell to see what each stage made of it. Scroll to zoom, and drag to pan."
           :dock => "Click the floor to move the dock."
+          :furniture => "Drag from one corner of the furniture to the opposite one, or type the two cells."
+          :join => "Drag from one room into another that it touches, or type a cell of each."
+          :divide => "Drag a line right across a room, or type the cells at its ends."
           else => "Drag to paint on the scan. Hold Shift for a straight line."
         }
       </span>

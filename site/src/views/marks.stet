@@ -42,7 +42,9 @@ pub view CorrectionMark(plan: Plan, correction: Correction, ...g) {
 
   <g class="correction is-{correction.kind.name}" ...>
     <path d={path}/>
-    for index, end in ends key index { <circle cx={end.x} cy={end.y} r={0.3 * letter_size(shape)}/> }
+    for index, end in ends key index {
+      <circle cx={end.x} cy={end.y} r={0.3 * letter_size(shape)}/>
+    }
   </g>
 }
 

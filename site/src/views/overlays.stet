@@ -55,10 +55,15 @@ pub view Furniture(plan: Plan) {
     for kind in [Kind.furniture, Kind.blind_spot, Kind.too_long, Kind.partition] {
       <path class="paint-{kind.name}" d={@paths[Int(kind)]}/>
     }
-    <path class="paint-marked" d={svg_path.cells(plan.scan.shape, at => plan.islands.is_marked[at])}/>
+    <path
+      class="paint-marked"
+      d={svg_path.cells(plan.scan.shape, at => plan.islands.is_marked[at])}
+    />
   </g>
   for index, outcome in plan.outcomes key index {
-    if outcome.correction.kind is :furniture { <CorrectionMark plan={plan} correction={outcome.correction}/> }
+    if outcome.correction.kind is :furniture {
+      <CorrectionMark plan={plan} correction={outcome.correction}/>
+    }
   }
   for index, island in plan.islands.all key index {
     if island.kind is :outer | :locked or island.length_cm < least_labeled_cm { continue }

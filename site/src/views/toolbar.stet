@@ -1,5 +1,6 @@
-// The painting tools, above the map.
+// The tools that paint and correct, above the map.
 import icons { Icon }
+import ../correcting
 import ../painting { Tool }
 import ../rules/point { center_of }
 import ../rules/shape { Shape }
@@ -8,22 +9,9 @@ import ../workspace
 
 pub view Toolbar() {
   <div class="toolbar dark">
-    <div class="tools" role="group" aria-label="Tools">
-      for tool in Tool.all {
-        <button
-          class="ghost small"
-          aria-pressed={painting.tool == tool}
-          on.click={painting.pick(tool)}
-        >
-          if tool.paint is some(paint) {
-            <span class="swatch paint-{paint.name}"></span>
-          } else {
-            <Icon name={if tool is :dock { icons.plug_zap } else { icons.mouse_pointer_2 }}/>
-          }
-          {tool.label}
-        </button>
-      }
-    </div>
+    <Tools label="Tools" tools={Tool.all.filter(tool => tool.makes is none)}/>
+    <Tools label="Tools that correct" tools={Tool.all.filter(tool => tool.makes is not none)}/>
+    if painting.tool.makes is not none { <correcting.Fields/> }
     if painting.tool.paint is not none {
       <div class="brush-width">
         <input
@@ -39,6 +27,35 @@ pub view Toolbar() {
     }
     if painting.tool is :inspect {
       <CellFields key={workspace.plan.scan.shape} shape={workspace.plan.scan.shape}/>
+    }
+  </div>
+}
+
+fn icon_of(tool: Tool) -> icons.Drawing {
+  match tool {
+    :dock => icons.plug_zap
+    :furniture => icons.sofa
+    :join => icons.link
+    :divide => icons.scissors
+    else => icons.mouse_pointer_2
+  }
+}
+
+view Tools(label: Str, tools: List<Tool>) {
+  <div class="tools" role="group" aria-label={label}>
+    for tool in tools {
+      <button
+        class="ghost small"
+        aria-pressed={painting.tool == tool}
+        on.click={painting.pick(tool)}
+      >
+        if tool.paint is some(paint) {
+          <span class="swatch paint-{paint.name}"></span>
+        } else {
+          <Icon name={icon_of(tool)}/>
+        }
+        {tool.label}
+      </button>
     }
   </div>
 }
