@@ -194,6 +194,7 @@ aside section { display: grid; grid-template-columns: minmax(0, 1fr); gap: 0.5re
 aside h2 { display: flex; justify-content: space-between; align-items: baseline }
 aside h2 small { font-size: 0.85rem; font-weight: 400 }
 aside :is(th, td) { height: auto; padding: 0.25rem 0.5rem; white-space: normal }
+.openings td:last-child { padding-inline: 0 }
 
 .row-button {
   display: flex;

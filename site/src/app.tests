@@ -1,5 +1,5 @@
 import test_tabs { BrowserTab, css, open_tab }
-import ./helpers { show_stage, summaries }
+import ./helpers { corrections, paste_on_page, show_stage, summaries }
 
 with test_tabs
 
@@ -42,6 +42,33 @@ test "the lounge's complaint is traced to its sofa, mended and undone" {
   expect tab.is_visible("Nothing stands out.")
   tab.click("Undo")
   expect room_names(tab) == ["Bathroom", "Bedroom", "Lounge", "Room 1"]
+}
+
+test "the keyboard alone joins the lounge's halves, and that lasts until another home is opened" {
+  set_time_limit(120s)
+  tab = open_sample("Lounge in two")
+  for _ in 0..60 {
+    if tab.count(css(`:focus[aria-label="Join Lounge and Room 1"]`)) == 1 { break }
+    tab.press("tab")
+  }
+
+  tab.press("enter")
+  joined = corrections(tab)
+  expect joined.size == 1
+    and joined[0].ends_with(": Applied")
+    and tab.is_focused(css(".corrections"))
+  expect room_names(tab) == ["Bathroom", "Bedroom", "Lounge"]
+    and tab.is_visible("Nothing stands out.")
+  tab.reload()
+  expect room_names(tab) == ["Bathroom", "Bedroom", "Lounge"] and corrections(tab) == joined
+
+  tab.click("Download")
+  tab.click("The scan and its names as text")
+  tab.click("Sample homes")
+  tab.click("Family flat")
+  expect corrections(tab) == []
+  paste_on_page(tab, tab.downloads()[0].text())
+  expect room_names(tab) == ["Bathroom", "Bedroom", "Lounge"] and corrections(tab) == joined
 }
 
 test "the cottage's kitchen is given back, and its laundry stays shut" {

@@ -81,7 +81,7 @@ test "each correction can be seen on the map, and just the one that's chosen is 
   expect tab.attribute(css(".shown path"), "d") == "M0.5 45.5L41.5 45.5"
   expect corrections(tab)[2] == "Join from 20, 10 to 20, 50: Not applied"
 
-  tab.click("Remove Divide from 0, 45 to 41, 45")
+  tab.double_click("Remove Divide from 0, 45 to 41, 45")
   expect tab.count(css(".shown")) == 0 and tab.count(css(".spotlight")) == 0
   expect corrections(tab)
     == ["Furniture from 0, 31 to 3, 33: Applied", "Join from 20, 10 to 20, 50: Applied"]

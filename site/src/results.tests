@@ -1,13 +1,13 @@
 import test_tabs { BrowserTab, css, open_tab, role }
 import ./helpers {
-  drag_cells, open_grid, open_home, paste_grid, point_at_cell, summaries, three_rooms,
+  corrections, drag_cells, open_grid, open_home, paste_grid, point_at_cell, summaries, three_rooms,
 }
 import ./rules/helpers as homes { divided_box }
 
 with test_tabs
 
 fn rows(tab: BrowserTab, section: Str) -> List<Text> {
-  tab.texts(css(".{section} tbody td")).chunks(3).map(cells => cells.join(" | "))
+  tab.texts(css(".{section} tbody td:nth-child(-n+3)")).chunks(3).map(cells => cells.join(" | "))
 }
 
 fn rename(tab: BrowserTab, from: Str, to: Str) {
@@ -83,6 +83,18 @@ test "picking an opening shows the robot driving through it, or stuck in it" {
   tab.click("Sample homes")
   tab.click("Empty studio")
   expect tab.count(css(".spotlight")) == 0
+}
+
+test "a row of the openings joins its own two rooms, just once for a double click" {
+  tab = open_grid(three_rooms)
+  if each(true, false) {
+    tab.click("Join Room 2 and Room 3")
+  } else {
+    tab.double_click("Join Room 2 and Room 3")
+  }
+
+  expect rows(tab, "rooms") == ["Room 2 | 9.3 | 1", "Room 1 | 5.3 | 1"]
+  expect corrections(tab) == ["Join from 9, 2 to 14, 3: Applied"]
 }
 
 test "names stay where they were pinned as rooms merge and part again" {

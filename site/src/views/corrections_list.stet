@@ -46,7 +46,8 @@ view Row(outcome: Outcome, on.remove) {
       class="ghost icon small"
       aria-label="Remove {title}"
       data-tip="Remove"
-      on.click={on.remove()}
+      // A second click would land on the next row's button.
+      on.click={if event.click_count <= 1 { on.remove() }}
     >
       <Icon name={icons.x}/>
     </button>

@@ -2,7 +2,9 @@
 import fields
 import icons { Icon }
 import extra/data_table
-import ../rules/doors { Access }
+import ../correcting
+import ../rules/correction { Correction }
+import ../rules/doors { Access, Opening }
 import ../rules/point { center_of }
 import ../viewing
 import ../workspace
@@ -84,9 +86,10 @@ data OpeningRow { number: Int, between: Text, width: Int, door: Text }
 OpeningRow is fields.Fields
 
 const opening_columns = [
-  data_table.column("between", "Between", width: 150),
-  data_table.column("door", "Door", width: 84),
-  data_table.column("width", "cm", width: 62, numeric: true),
+  data_table.column("between", "Between", width: 116),
+  data_table.column("door", "Door", width: 72),
+  data_table.column("width", "cm", width: 58, numeric: true),
+  data_table.actions_column("Correction", width: 50),
 ]
 
 table access_label(access: Access) -> Str {
@@ -128,9 +131,27 @@ pub view OpeningTable() {
             {row.between}
           </button>
           "width" => "{row.width}"
+          "actions" => <JoinButton opening={opening}/>
           else => <span class.danger={not opening.is_door()}>{row.door}</span>
         }
       }
     </data_table.Table>
   </section>
+}
+
+// The join's cells are the rooms' middles, since those beside the opening may change rooms at the
+// least change of a setting.
+fn join(opening: Opening) {
+  rooms = workspace.plan.details
+  correction = Correction { kind: :join, from: rooms[opening.from].heart, to: rooms[opening.to].heart }
+  if correcting.make(correction) { Window.focus("corrections") }
+}
+
+// Its row goes, so the focus is moved and a second click is ignored. Either would land on the next
+// row's button.
+view JoinButton(opening: Opening) {
+  names = workspace.plan.names
+  label = "Join {names.get(opening.from) else return} and {names.get(opening.to) else return}"
+
+  <button class="small" aria-label={label} on.click={if event.click_count <= 1 { join(opening) }}>"Join"</button>
 }
