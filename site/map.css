@@ -52,7 +52,7 @@
 
 .room-label {
   fill: white;
-  stroke: #0d162466;
+  stroke: #0d1624cc;
   stroke-width: 3;
   stroke-linejoin: round;
   paint-order: stroke;

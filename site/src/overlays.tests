@@ -1,5 +1,9 @@
 import test_tabs { BrowserTab, css }
-import ./helpers { legend_counts, open_grid, point_at_cell, show_stage, summaries, three_rooms }
+import ./helpers {
+  legend_counts, open_grid, open_home, point_at_cell, show_stage, summaries, three_rooms,
+}
+import ./rules/helpers as homes { box_home, with_lines }
+import ./rules/home { Home }
 
 with test_tabs
 
@@ -183,4 +187,21 @@ test "the passages' overlay keeps its own cuts, and marks the one that a join ov
   expect drawn(tab, ".passage.is-overruled") == "M6.5 3.5L6.5 1.5"
   expect tab.texts(css(".tag")) == ["100", "50 overruled"]
   expect legend_counts(tab) == ["2", "0", "0", "0", "0", "1"]
+}
+
+test "a room's name moves out of the dock's way, on a laptop and on a phone" {
+  set_time_limit(120s)
+  (x, y) = each((20, 31), (20, 28), (20, 34), (28, 30))
+  tab = open_home(Home { ..with_lines(box_home(), "room 5 5 Kitchen + Hall"), dock: y * 42 + x })
+  for width in [1280, 360] {
+    tab.resize(width, 800)
+    (label, dock) = (tab.bounding_box(css(".room-label")), tab.bounding_box(css(".dock")))
+    expect label.y >= dock.y + dock.height or dock.y >= label.y + label.height
+  }
+}
+
+test "where there's no room to move it, the name is drawn over the dock" {
+  tab = open_grid("cell 10 cm\n#######\n#.....#\n#..D..#\n#.....#\n#######")
+  expect tab.attribute(css(".dock ~ .room-label"), "transform")?.starts_with("translate(3.5 2.5)")
+    == true
 }

@@ -2,7 +2,7 @@
 import ../rules/clearance { Spot }
 import ../rules/doors { Opening }
 import ../rules/plan { Plan }
-import ../rules/point { center_of }
+import ../rules/point { Point, center_of }
 import ../rules/svg_path
 import ../viewing
 import ./marks { Cells, Robot, Tag, letter_size }
@@ -28,7 +28,6 @@ pub view FloorPlan(plan: Plan) {
   <Highlight plan={plan}/>
   <Contents plan={plan}/>
   for index, opening in plan.openings key index { <OpeningMark plan={plan} opening={opening}/> }
-  for room in 0..plan.names.size { <RoomLabel plan={plan} room={room}/> }
 }
 
 pub view Floors(plan: Plan) {
@@ -114,8 +113,29 @@ view Drive(plan: Plan, route: List<Spot>) {
   <g class="driving" style.translate="{at.x}px {at.y}px"><Robot plan={plan}/></g>
 }
 
+// They're apart from the plan so that they can be drawn over the dock.
+pub view RoomLabels(plan: Plan) {
+  for room in 0..plan.names.size { <RoomLabel plan={plan} room={room}/> }
+}
+
+// A label is at its room's heart. If the dock is there, it moves up or down, so long as it can stay
+// in the room. Its size is reckoned for a phone, where map.css makes it largest.
+fn label_place(plan: Plan, room: Int) -> Point {
+  shape = plan.scan.shape
+  heart = center_of(shape, plan.details[room].heart)
+  dock = center_of(shape, plan.rooms.floor.dock else return heart)
+  radius = 0.55 * F64(plan.settings.robot_cm) / F64(plan.scan.cell_cm)  // This takes in its rim.
+  across = radius + 0.5 * F64(max(plan.names[room].char_count(), 6)) * letter_size(shape)
+  down = radius + 2.0 * letter_size(shape)
+  if (heart.x - dock.x).abs() >= across or (heart.y - dock.y).abs() >= down { return heart }
+
+  clear = [dock.y + down, dock.y - down].map(y => Point { x: heart.x, y })
+  in_room = clear.filter(place => plan.room_at(place.cell_in(shape) else -1) == room)
+  in_room.min_by(place => place.distance_to(heart)) else heart
+}
+
 view RoomLabel(plan: Plan, room: Int) {
-  at = center_of(plan.scan.shape, plan.details[room].heart)
+  at = label_place(plan, room)
 
   <g
     class="room-label"

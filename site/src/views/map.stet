@@ -8,7 +8,7 @@ import ../rules/svg_path
 import ../rules/trail
 import ../viewing
 import ../workspace
-import ./floor_plan { FloorPlan }
+import ./floor_plan { FloorPlan, RoomLabels }
 import ./marks { Cells, CorrectionMark, Dock, letter_size }
 import ./overlays
 
@@ -54,6 +54,7 @@ pub view MapArea() {
         <rect class="extent" width={shape.width} height={shape.height}/>
         <Overlay/>
         <Dock plan={workspace.plan}/>
+        if viewing.stage is :rooms { <RoomLabels plan={workspace.plan}/> }
         if viewing.shown_correction is some(shown) {
           <CorrectionMark class="shown" plan={workspace.plan} correction={shown}/>
         }

@@ -86,10 +86,10 @@ data OpeningRow { number: Int, between: Text, width: Int, door: Text }
 OpeningRow is fields.Fields
 
 const opening_columns = [
-  data_table.column("between", "Between", width: 116),
-  data_table.column("door", "Door", width: 72),
-  data_table.column("width", "cm", width: 58, numeric: true),
-  data_table.actions_column("Correction", width: 50),
+  data_table.column("between", "Between", width: 126),
+  data_table.column("door", "Door", width: 70),
+  data_table.column("width", "cm", width: 56, numeric: true),
+  data_table.actions_column("Correction", width: 48),
 ]
 
 table access_label(access: Access) -> Str {
