@@ -16,6 +16,8 @@ pub fn apply_all(
   pins: [Pin],
   frame: Frame,
 ) -> Corrected {
+  claim identical(result.rooms.floor, rooms.floor)
+
   var outcomes = List<Outcome>()
   var pin_rooms: List<List<Int?>> = pins.map(pin => [rooms.of(pin.cell)])
   for correction in corrections {
@@ -28,6 +30,8 @@ pub fn apply_all(
 
 // A box has already acted, before the floor was cut, so all that's left is to give its state.
 pub fn apply(edit rooms: Rooms, correction: Correction, frame: Frame) -> State {
+  claim identical(rooms.floor, old rooms.floor)
+
   match correction.kind {
     :furniture => boxes.state(correction, rooms.floor.grid, frame)
     :join => joins.apply(edit rooms, correction.from, correction.to)

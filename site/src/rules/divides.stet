@@ -6,13 +6,22 @@ import ./shape { Shape, side_steps }
 import ./zones { labels_beside }
 
 pub fn apply(edit rooms: Rooms, from: Int, to: Int) -> State {
+  claim identical(rooms.floor, old rooms.floor)
+  claim result is :applied or identical(rooms, old rooms)
+  spec chosen = most_crossed(old rooms, line((old rooms).floor.grid.shape, from, to))
+  claim every cell in 0..rooms.parts.labels.size {
+    (old rooms).of(cell) == chosen or rooms.keeps_room_of(old rooms, cell)
+  }
+
   cells = line(rooms.floor.grid.shape, from, to)
   room = most_crossed(rooms, cells) else return :not_applied(:crosses_no_room)
   shares = share_out(rooms, room, cells) else return :not_applied(:too_few_pieces)
 
-  // The new rooms' zones are negative, so that none is taken for another room's.
-  zones = List.filled_by(shares.size, cell => {
-    if rooms.of(cell) is some(other) and other != room { other } else { -1 - (shares[cell] else 0) }
+  // Only the new rooms' zones are odd, so that none is taken for another room's.
+  zones = List.filled_by(rooms.parts.labels.size, cell => {
+    here = rooms.of(cell) else return 0
+    if here != room { return 2 * here }
+    2 * (shares[cell] else panic("a room is connected, so its large pieces get to all of it")) + 1
   })
 
   rooms.rezone(zones)
@@ -21,7 +30,7 @@ pub fn apply(edit rooms: Rooms, from: Int, to: Int) -> State {
 
 // The cells in order, with both ends. Each is at most one across and one down from the last, so
 // floor can't slip between them.
-pub fn line(shape: Shape, from: Int, to: Int) -> List<Int> {
+fn line(shape: Shape, from: Int, to: Int) -> List<Int> {
   (across, down) = (shape.column(to) - shape.column(from), shape.row(to) - shape.row(from))
   steps = max(across.abs(), down.abs())
   if steps == 0 { return [from] }
@@ -37,7 +46,7 @@ fn nearest(numerator: Int, denominator: Int) -> Int {
 }
 
 // The room that has most of the cells, or on a tie the one that they come to first.
-pub fn most_crossed(rooms: Rooms, cells: [Int]) -> Int? {
+fn most_crossed(rooms: Rooms, cells: [Int]) -> Int? {
   crossed = cells.filter_map(cell => rooms.of(cell))
   crossed.min_by(room => -crossed.count(other => other == room))
 }

@@ -4,6 +4,16 @@ import ./rooms { Rooms }
 import ./shape { side_steps }
 
 pub fn apply(edit rooms: Rooms, from: Int, to: Int) -> State {
+  claim identical(rooms.floor, old rooms.floor)
+  claim (result is :not_needed)
+    == ((old rooms).of(from) is not none and (old rooms).are_together(from, to))
+  claim result is :applied or identical(rooms, old rooms)
+  claim every cell in 0..rooms.parts.labels.size {
+    (old rooms).are_together(cell, from)
+      or (old rooms).are_together(cell, to)
+      or rooms.keeps_room_of(old rooms, cell)
+  }
+
   first = rooms.of(from) else return :not_applied(:in_no_room(from))
   second = rooms.of(to) else return :not_applied(:in_no_room(to))
   if first == second { return :not_needed }

@@ -4,7 +4,7 @@ import ./boxes
 import ./cleanup { is_faithful, keeps_open_floor }
 import ./clearance { Clearance }
 import ./corrected { Corrected }
-import ./correction { Correction, Outcome, Refusal, max_corrections }
+import ./correction { Correction, Corrections, Outcome, Refusal, max_corrections }
 import ./direction { Direction }
 import ./doors { Opening }
 import ./floor { Floor }
@@ -70,8 +70,10 @@ pub fn convert(home: Home, settings: Settings) -> Plan {
     if cell is :unexplored | :locked { result.rooms.of(at) is none }
   }
 
-  cleaned = cleanup.clean(home.grid, settings, dock: home.dock)
-  floor = Floor(cleaned, dock_after_cleanup(home, cleaned))
+  // The cleaned grid and the reachable floor owe nothing to the corrections.
+  claim identical(result.rooms.floor, find_floor(home.grid, home.dock, settings))
+
+  floor = find_floor(home.grid, home.dock, settings)
   found_direction = direction.find(floor.grid)
   degrees = settings.wall_degrees else found_direction.degrees
   var found_islands = islands.find(floor.grid, Frame(degrees), settings.furniture_cm)
@@ -104,12 +106,29 @@ pub fn convert(home: Home, settings: Settings) -> Plan {
   }
 }
 
+// Whatever corrections a home has, its plan has the same grids, and the same cells in some room.
+pub proof fn corrections_keep_the_floor(home: Home, others: Corrections, settings: Settings) {
+  claim if convert(home, settings) returns plan
+      and convert(Home { ..home, corrections: others }, settings) returns other {
+    plan.scan == other.scan
+      and plan.rooms.floor.grid == other.rooms.floor.grid
+      and every cell in 0..home.grid.cells.size {
+        (plan.rooms.of(cell) is none) == (other.rooms.of(cell) is none)
+      }
+  }
+}
+
+fn find_floor(scan: Grid, dock: Int?, settings: Settings) -> Floor {
+  cleaned = cleanup.clean(scan, settings, dock: dock)
+  Floor(cleaned, dock_after_cleanup(scan, dock, cleaned))
+}
+
 // A dock that's been sealed in comes out over the floor that was scanned, since the nearest free
 // cell may be behind a wall.
-fn dock_after_cleanup(home: Home, cleaned: Grid) -> Int? {
-  claim if home.dock is some(dock) and cleaned.cells.get(dock) == :free { result == dock }
+fn dock_after_cleanup(scan: Grid, given: Int?, cleaned: Grid) -> Int? {
+  claim if given is some(dock) and cleaned.cells.get(dock) == :free { result == dock }
 
-  (scan, dock) = (home.grid, try home.dock)
+  dock = try given
   if cleaned.cells.get(dock) == :free { return dock }
   way_out = graph.first_reachable(
     [dock],

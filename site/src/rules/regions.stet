@@ -39,7 +39,8 @@ pub spec fn shares_label(groups: Groups, labels: [Int?], cell: Int, step: Step) 
   }
 }
 
-// The cell is its region's seed, or else it's next to a cell of its region that was found earlier.
+// The cell is its region's seed, or else it's next to a cell of its region and its group that was
+// found earlier.
 spec fn leads_to_seed(
   groups: Groups,
   labels: [Int?],
@@ -55,6 +56,7 @@ spec fn leads_to_seed(
   earlier = groups.shape.neighbor(cell, visits[cell].back) else return false
   groups.joined.allows(visits[cell].back)
     and labels[earlier] == label
+    and groups.of[earlier] == groups.of[cell]
     and visits[earlier].rank < visits[cell].rank
 }
 
@@ -195,6 +197,7 @@ pub spec fn Regions.walk_to_seed(self, cell: Int, region: Int) -> [Int] {
   claim is_walk(@groups.shape, @groups.joined, result)
   claim result[0] == cell and result[result.size - 1] == @seeds[region]
   claim every passed in result { @labels[passed] == region }
+  claim @groups.of[cell] == @groups.of[@seeds[region]]
 
   if cell == @seeds[region] { return [cell] }
   earlier = @groups.shape.neighbor(cell, @visits[cell].back) else return [cell]
@@ -209,4 +212,27 @@ pub proof fn Regions.holds_walk(self, walk: [Int]) {
 
   if walk.size == 1 { return }
   @holds_walk(walk[..walk.size - 1])
+}
+
+// A group that has just the cells of an earlier region is found as that region again.
+pub proof fn Regions.finds_again(self, earlier: Regions, cell: Int, other: Int) {
+  require @groups.shape == earlier.groups.shape and @groups.joined == earlier.groups.joined
+  require 0 <= cell < @labels.size and 0 <= other < @labels.size
+  require @labels[cell] is not none and earlier.labels[cell] is not none
+  require every at in 0..@labels.size {
+    (@groups.of[at] == @groups.of[cell]) == (earlier.labels[at] == earlier.labels[cell])
+  }
+
+  claim (@labels[other] == @labels[cell]) == (earlier.labels[other] == earlier.labels[cell])
+
+  // Both cells had a walk to the old seed, and it's still within one group.
+  if earlier.labels[cell] is some(region) and earlier.labels[other] == region {
+    @holds_walk(earlier.walk_to_seed(cell, region))
+    @holds_walk(earlier.walk_to_seed(other, region))
+  }
+
+  // Both are in the group of the new seed.
+  if @labels[cell] is some(region) and @labels[other] == region {
+    prove @walk_to_seed(cell, region).size > 0 and @walk_to_seed(other, region).size > 0
+  }
 }

@@ -20,8 +20,42 @@ pub fn Rooms.new(take floor: Floor, zones: [Int]) -> Rooms {
 // Makes the rooms again from other zones, on the same floor.
 pub fn Rooms.rezone(edit self, zones: [Int]) {
   require zones.size == @floor.grid.cells.size
+  claim identical(@floor, old @floor)
+  claim every cell in 0..zones.size {
+    if (old self).has_own_zone(zones, cell) { @keeps_room_of(old self, cell) }
+  }
 
+  spec earlier = self
   @parts = parts_of(@floor, zones)
+  prove every cell in 0..zones.size {
+    every other in 0..zones.size {
+      if earlier.has_own_zone(zones, cell) {
+        @are_together(cell, other) == earlier.are_together(cell, other)
+      }
+    }
+  } by {
+    if earlier.has_own_zone(zones, cell) { @parts.finds_again(earlier.parts, cell, other) }
+  }
+}
+
+pub spec fn Rooms.are_together(self, cell: Int, other: Int) -> Bool {
+  @parts.labels.get(cell) == @parts.labels.get(other)
+}
+
+// The cell is in a room, and no other room has any of that one's zone.
+spec fn Rooms.has_own_zone(self, zones: [Int], cell: Int) -> Bool {
+  require zones.size == @parts.labels.size and 0 <= cell < zones.size
+
+  @of(cell) is not none and every other in 0..zones.size {
+    if @of(other) is not none { (zones[other] == zones[cell]) == @are_together(cell, other) }
+  }
+}
+
+// The cell's room has just the cells that it had earlier, though its number may have changed.
+pub spec fn Rooms.keeps_room_of(self, earlier: Rooms, cell: Int) -> Bool {
+  every other in 0..@parts.labels.size {
+    @are_together(cell, other) == earlier.are_together(cell, other)
+  }
 }
 
 fn parts_of(floor: Floor, zones: [Int]) -> Regions {

@@ -143,7 +143,12 @@ pub view OpeningTable() {
 // least change of a setting.
 fn join(opening: Opening) {
   rooms = workspace.plan.details
-  correction = Correction { kind: :join, from: rooms[opening.from].heart, to: rooms[opening.to].heart }
+  correction = Correction {
+    kind: :join,
+    from: rooms[opening.from].heart,
+    to: rooms[opening.to].heart,
+  }
+
   if correcting.make(correction) { Window.focus("corrections") }
 }
 
@@ -153,5 +158,7 @@ view JoinButton(opening: Opening) {
   names = workspace.plan.names
   label = "Join {names.get(opening.from) else return} and {names.get(opening.to) else return}"
 
-  <button class="small" aria-label={label} on.click={if event.click_count <= 1 { join(opening) }}>"Join"</button>
+  <button class="small" aria-label={label} on.click={if event.click_count <= 1 { join(opening) }}>
+    "Join"
+  </button>
 }
