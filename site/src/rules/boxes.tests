@@ -2,6 +2,7 @@ import ./drawn
 import ./helpers { box_home, box_with_bed, grid_of, with_box, with_lines }
 import ./home { Home }
 import ./plan { convert }
+import ./samples { Sample }
 import ./settings { Settings }
 
 const bed = Correction { kind: :furniture, from: 24 * 42 + 1, to: 39 * 42 + 28 }
@@ -31,6 +32,22 @@ test "marked cells are taken in even if they're unexplored and open to the floor
   expect convert(home, Settings {}).outlines[0].rings.map(ring => ring.size) == [4]
   locked = Home { ..home, grid: with_box(grid, (9, 10), (30, 31), :locked) }
   expect convert(locked, Settings {}).outlines[0].rings.map(ring => ring.size) == [4, 4]
+}
+
+test "a tilted box round the lounge's long sofa makes one room of it" {
+  var home = Sample.lounge.home()
+  before = convert(home, Settings {})
+  sofa = before.islands.all.first_where(it => it.kind is :too_long) else panic("it has one")
+  (from, to) = (sofa.corners[0], sofa.corners[2])
+  shape = home.grid.shape
+  home.corrections = [
+    Correction {
+      kind: :furniture,
+      from: from.nearest_cell_in(shape),
+      to: to.nearest_cell_in(shape),
+    },
+  ]
+  expect convert(home, Settings {}).names.sorted() == ["Bathroom", "Bedroom", "Lounge"]
 }
 
 test "a box turns with the walls" {

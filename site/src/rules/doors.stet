@@ -172,6 +172,7 @@ pub fn Opening.widest_robot(
       prove every other: RobotCm {
         if tried <= other { not @admits(rooms, scan, other) }
       } by {
+        // There's a step for each of the two tests.
         @lets_narrower_through(cleaned(rooms), other, tried)
         @lets_narrower_through(speckled(rooms, scan), half_of(other), half_of(tried))
       }
@@ -195,7 +196,7 @@ proof fn Opening.lets_narrower_through(self, ground: Ground, wide_cm: DiscCm, na
     }
   } by {
     shuts_out_wider(ground, narrow_cm, wide_cm, spot, @from)
-    shuts_out_wider(ground, narrow_cm, wide_cm, spot, @to)
+    shuts_out_wider(ground, narrow_cm, wide_cm, spot, @to)  // The other side is just the same.
   }
 }
 
