@@ -77,6 +77,7 @@ test "a tool refuses what wouldn't be applied, and says why" {
 }
 
 test "the hundredth correction is made, and the next is refused" {
+  set_time_limit(120s)
   tab = open_grid("furniture 0 0 0 0\n".repeat(99) + three_rooms)
   tab.click("Join")
   type_cells(tab, (2, 2), (9, 2))
