@@ -86,9 +86,9 @@ data OpeningRow { number: Int, between: Text, width: Int, door: Text }
 OpeningRow is fields.Fields
 
 const opening_columns = [
-  data_table.column("between", "Between", width: 126),
-  data_table.column("door", "Door", width: 70),
-  data_table.column("width", "cm", width: 56, numeric: true),
+  data_table.column("between", "Between", width: 118),
+  data_table.column("door", "Door", width: 76),
+  data_table.column("width", "cm", width: 58, numeric: true),
   data_table.actions_column("Correction", width: 48),
 ]
 
