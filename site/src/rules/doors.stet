@@ -18,29 +18,22 @@ pub data Route { back: List<Spot>, onward: List<Spot> }
 // All of the route, from one room to the other.
 pub fn Route.spots(self) -> List<Spot> { @back.reversed() + @onward[1..] }
 
-// An opening is `obstructed` if it's wide enough itself, but there's no space to go on past it.
+// A gap is `obstructed` if it's wide enough itself, but there's no space to go on past it.
 // It's `swept` if the robot gets through, but with the specks left in not even half its width does.
 pub type Access = door(route: Route) | too_narrow | obstructed | swept
 
 // A door's place is where its route crosses the border, and its width is that of the tightest spot
-// on the route. Any other opening is placed and measured where the border is widest. `spots` are
+// on the route. Any other gap is placed and measured where the border is widest. `spots` are
 // all of the border's, with the roomiest first.
-pub data Opening {
-  from: Int,
-  to: Int,
-  spots: List<Spot>,
-  place: Spot,
-  width_cm: Int,
-  access: Access,
-}
+pub data Gap { from: Int, to: Int, spots: List<Spot>, place: Spot, width_cm: Int, access: Access }
 
-pub fn Opening.middle(self) -> Point { @place.point() }
+pub fn Gap.middle(self) -> Point { @place.point() }
 
-pub fn Opening.is_door(self) -> Bool { @access is :door(_) }
+pub fn Gap.is_door(self) -> Bool { @access is :door(_) }
 
 // If it's a door, the robot can drive from its place into each of two different rooms. So can half
-// its width, from somewhere in the same opening, with the specks left in.
-pub spec fn Opening.is_safe(self, rooms: Rooms, scan: Grid, robot_cm: RobotCm) -> Bool {
+// its width, from somewhere in the same gap, with the specks left in.
+pub spec fn Gap.is_safe(self, rooms: Rooms, scan: Grid, robot_cm: RobotCm) -> Bool {
   :door(route) = @access else return true
   @from != @to
     and @spots.has(@place)
@@ -55,20 +48,20 @@ spec fn is_shut(ground: Ground, robot_cm: Int, contact: Contact) -> Bool {
     or is_shut_out(ground, robot_cm, contact.spot, contact.to)
 }
 
-spec fn Opening.lets_through(self, ground: Ground, disc_cm: Int) -> Bool {
+spec fn Gap.lets_through(self, ground: Ground, disc_cm: Int) -> Bool {
   any spot in @spots {
     not is_shut(ground, disc_cm, Contact { from: @from, to: @to, spot })
   }
 }
 
 // The robot fits through on the cleaned grid, and half its width does with the specks left in.
-spec fn Opening.admits(self, rooms: Rooms, scan: Grid, robot_cm: RobotCm) -> Bool {
+spec fn Gap.admits(self, rooms: Rooms, scan: Grid, robot_cm: RobotCm) -> Bool {
   @lets_through(cleaned(rooms), robot_cm)
     and @lets_through(speckled(rooms, scan), half_of(robot_cm))
 }
 
-// The contact is in this opening, which is a door if it admits the robot.
-spec fn Opening.accounts_for(
+// The contact is in this gap, which is a door if it admits the robot.
+spec fn Gap.accounts_for(
   self,
   rooms: Rooms,
   scan: Grid,
@@ -81,11 +74,11 @@ spec fn Opening.accounts_for(
     and (@is_door() or not @admits(rooms, scan, robot_cm))
 }
 
-// Wherever two rooms touch there's an opening, and it's a door if it admits the robot.
-pub spec fn are_complete(openings: [Opening], rooms: Rooms, scan: Grid, robot_cm: RobotCm) -> Bool {
+// Wherever two rooms touch there's a gap, and it's a door if it admits the robot.
+pub spec fn are_complete(gaps: [Gap], rooms: Rooms, scan: Grid, robot_cm: RobotCm) -> Bool {
   every contact: Contact {
     if contact.is_in(rooms) {
-      any opening in openings { opening.accounts_for(rooms, scan, robot_cm, contact) }
+      any gap in gaps { gap.accounts_for(rooms, scan, robot_cm, contact) }
     }
   }
 }
@@ -94,16 +87,14 @@ pub fn measure_space(rooms: Rooms) -> Clearance {
   clearance.measure(rooms.floor.grid.shape, cell => rooms.of(cell) is none)
 }
 
-pub fn find(rooms: Rooms, scan: Grid, space: Clearance, robot_cm: RobotCm) -> List<Opening> {
-  claim every opening in result { opening.is_safe(rooms, scan, robot_cm) }
+pub fn find(rooms: Rooms, scan: Grid, space: Clearance, robot_cm: RobotCm) -> List<Gap> {
+  claim every gap in result { gap.is_safe(rooms, scan, robot_cm) }
   claim are_complete(result, rooms, scan, robot_cm)
 
-  var openings = List<Opening>()
-  for border in borders.find(rooms) {
-    openings.push(try_border(rooms, scan, space, robot_cm, border))
-  }
+  var gaps = List<Gap>()
+  for border in borders.find(rooms) { gaps.push(try_border(rooms, scan, space, robot_cm, border)) }
 
-  openings
+  gaps
 }
 
 fn try_border(
@@ -112,7 +103,7 @@ fn try_border(
   space: Clearance,
   robot_cm: RobotCm,
   border: Border,
-) -> Opening {
+) -> Gap {
   claim result.is_safe(rooms, scan, robot_cm)
   claim every contact: Contact {
     if border.has(contact) and contact.from != contact.to {
@@ -124,7 +115,7 @@ fn try_border(
   spots = border.spots.sorted_by(spot => -space.square_at(spot))
   width_cm = diameter_cm(space.square_at(spots[0]), cell_cm)
   access: Access = if width_cm < robot_cm { :too_narrow } else { :obstructed }
-  shut = Opening { from, to, spots, place: spots[0], width_cm, access }
+  shut = Gap { from, to, spots, place: spots[0], width_cm, access }
   route = find_route(cleaned(rooms), space, robot_cm, shut) else return shut
 
   // The search is proved too. This keeps a door safe even if a later one isn't.
@@ -136,15 +127,15 @@ fn try_border(
   }
 
   if find_route(speckled(rooms, scan), space, half_of(robot_cm), shut) is none {
-    return Opening { ..shut, access: :swept }
+    return Gap { ..shut, access: :swept }
   }
 
   tightest = route.spots().map(spot => space.square_at(spot)).min() else panic("a route has spots")
-  Opening { ..shut, place, width_cm: diameter_cm(tightest, cell_cm), access: :door(route) }
+  Gap { ..shut, place, width_cm: diameter_cm(tightest, cell_cm), access: :door(route) }
 }
 
 // The widest robot, of those that are narrower than `robot_cm`, for which this would be a door.
-pub fn Opening.widest_robot(
+pub fn Gap.widest_robot(
   self,
   rooms: Rooms,
   scan: Grid,
@@ -184,7 +175,7 @@ pub fn Opening.widest_robot(
   RobotCm.of(low - 1)
 }
 
-proof fn Opening.lets_narrower_through(self, ground: Ground, wide_cm: DiscCm, narrow_cm: DiscCm) {
+proof fn Gap.lets_narrower_through(self, ground: Ground, wide_cm: DiscCm, narrow_cm: DiscCm) {
   claim if narrow_cm <= wide_cm and @lets_through(ground, wide_cm) {
     @lets_through(ground, narrow_cm)
   }
@@ -200,25 +191,25 @@ proof fn Opening.lets_narrower_through(self, ground: Ground, wide_cm: DiscCm, na
   }
 }
 
-// Tries each spot of the opening in turn as the place to cross. `space` only guides the search, so
+// Tries each spot of the gap in turn as the place to cross. `space` only guides the search, so
 // the cleaned floor's serves for any ground.
-fn find_route(ground: Ground, space: Clearance, robot_cm: DiscCm, opening: Opening) -> Route? {
-  claim (result is not none) == opening.lets_through(ground, robot_cm)
+fn find_route(ground: Ground, space: Clearance, robot_cm: DiscCm, gap: Gap) -> Route? {
+  claim (result is not none) == gap.lets_through(ground, robot_cm)
   claim if result is some(route) {
-    leads_into(ground, robot_cm, route.back, route.back[0], opening.from)
-      and leads_into(ground, robot_cm, route.onward, route.back[0], opening.to)
-      and opening.spots.has(route.back[0])
+    leads_into(ground, robot_cm, route.back, route.back[0], gap.from)
+      and leads_into(ground, robot_cm, route.onward, route.back[0], gap.to)
+      and gap.spots.has(route.back[0])
   }
 
   var dead_ends = Set<Spot>()
-  for spot in opening.spots {
+  for spot in gap.spots {
     invariant every tried in dead_ends {
-      is_shut(ground, robot_cm, Contact { from: opening.from, to: opening.to, spot: tried })
+      is_shut(ground, robot_cm, Contact { from: gap.from, to: gap.to, spot: tried })
     }
 
     if dead_ends.has(spot) { continue }
-    back = way_into(ground, space, robot_cm, spot, opening.from, edit dead_ends) else continue
-    onward = way_into(ground, space, robot_cm, spot, opening.to, edit dead_ends) else continue
+    back = way_into(ground, space, robot_cm, spot, gap.from, edit dead_ends) else continue
+    onward = way_into(ground, space, robot_cm, spot, gap.to, edit dead_ends) else continue
     return Route { back, onward }
   }
 

@@ -9,7 +9,7 @@ fn left_and_right(grid: Grid) -> Rooms {
   Rooms(Floor(grid, 44), zones)
 }
 
-fn openings_in(grid: Grid, robot_cm: RobotCm) -> List<Opening> {
+fn gaps_in(grid: Grid, robot_cm: RobotCm) -> List<Gap> {
   rooms = left_and_right(grid)
   find(rooms, grid, measure_space(rooms), robot_cm)
 }
@@ -19,15 +19,15 @@ fn straight(x: Int, y: Int, step: Step, length: Int) -> List<Spot> {
 }
 
 fn outcomes(grid: Grid, robot_cm: RobotCm) -> List<(Int, Text)> {
-  openings_in(grid, robot_cm).map(opening => {
-    word: Text = match opening.access {
+  gaps_in(grid, robot_cm).map(gap => {
+    word: Text = match gap.access {
       :door(_) => "door"
       :too_narrow => "too narrow"
       :obstructed => "obstructed"
       :swept => "swept"
     }
 
-    (opening.width_cm, word)
+    (gap.width_cm, word)
   })
 }
 
@@ -75,6 +75,6 @@ test "a door is marked where the robot crosses, and not where its border is wide
   open = with_box(grid_of(two_rooms(0)), (21, 22), (1, 21), :free)
   alcove = with_box(with_box(open, (25, 26), (1, 16), :blocked), (23, 25), (15, 16), :blocked)
   grid = with_box(alcove, (18, 21), (15, 16), :blocked)
-  [door] = openings_in(grid, 40) else panic("there's one opening")
+  [door] = gaps_in(grid, 40) else panic("there's one gap")
   expect door.is_door() and door.width_cm == 50 and door.place.x == 44 and door.place.y >= 36
 }

@@ -1,6 +1,6 @@
 // Says what looks strange about a plan, which decision led to it, and what would change that.
 import ./correction { Correction }
-import ./doors { Opening }
+import ./doors { Gap }
 import ./knob { Knob }
 import ./names { Pin }
 import ./passages { Passage }
@@ -163,7 +163,7 @@ fn shut_rooms(plan: Plan) -> List<Finding> {
   found
 }
 
-fn why_shut(opening: Opening, robot_cm: RobotCm, fitting_cm: RobotCm?) -> Text {
+fn why_shut(opening: Gap, robot_cm: RobotCm, fitting_cm: RobotCm?) -> Text {
   width = opening.width_cm
   match (opening.access, fitting_cm) {
     (:too_narrow, _) => "The widest way in is {width} cm, and the robot is {robot_cm} cm."

@@ -119,9 +119,9 @@ fn greatest_width_with_door(take study: Study, opening: Int) -> Int? {
 }
 
 // Returns the openings that had an offer.
-fn expect_offers_work(study: Study) -> List<Opening> {
+fn expect_offers_work(study: Study) -> List<Gap> {
   plan = convert(study.home, study.settings)
-  var offered = List<Opening>()
+  var offered = List<Gap>()
   for room, name in plan.names {
     ways_in = plan.openings.filter(it => {
       not plan.details[room].is_linked

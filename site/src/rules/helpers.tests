@@ -1,4 +1,4 @@
-import ./doors { Opening }
+import ./doors { Gap }
 import ./grid { Cell, Grid }
 import ./grid_text
 import ./home { Home }
@@ -55,7 +55,7 @@ pub fn with_box(take grid: Grid, columns: (Int, Int), rows: (Int, Int), cell: Ce
 }
 
 // Returns none if the opening isn't one of this room's.
-pub fn other_side(opening: Opening, room: Int) -> Int? {
+pub fn other_side(opening: Gap, room: Int) -> Int? {
   if room == opening.from { opening.to } else if room == opening.to { opening.from } else { none }
 }
 

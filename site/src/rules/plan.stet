@@ -6,7 +6,7 @@ import ./clearance { Clearance }
 import ./corrected { Corrected }
 import ./correction { Correction, Corrections, Outcome, Refusal, max_corrections }
 import ./direction { Direction }
-import ./doors { Opening }
+import ./doors { Gap }
 import ./floor { Floor }
 import ./grid { Grid }
 import ./home { Home }
@@ -42,7 +42,7 @@ pub data Plan {
   space: Clearance,
   names: List<Text>,
   details: List<Room>,
-  openings: List<Opening>,
+  openings: List<Gap>,
   outlines: List<Outline>,
 }
 
@@ -142,7 +142,7 @@ fn dock_after_cleanup(scan: Grid, given: Int?, cleaned: Grid) -> Int? {
   way_out else dock
 }
 
-fn describe(rooms: Rooms, home: Home, widths_cm: [Int], openings: [Opening]) -> List<Room> {
+fn describe(rooms: Rooms, home: Home, widths_cm: [Int], openings: [Gap]) -> List<Room> {
   members = rooms.parts.members()
   pins = names.pins_by_room(rooms, home.pins)
   behind = behind_doors(rooms, openings)
@@ -157,7 +157,7 @@ fn describe(rooms: Rooms, home: Home, widths_cm: [Int], openings: [Opening]) -> 
 }
 
 // For each room, the one that's behind each of its doors.
-fn behind_doors(rooms: Rooms, openings: [Opening]) -> List<List<Int>> {
+fn behind_doors(rooms: Rooms, openings: [Gap]) -> List<List<Int>> {
   var behind = List.filled(rooms.count(), List<Int>())
   for opening in openings {
     if not opening.is_door() { continue }
@@ -193,7 +193,7 @@ pub fn Plan.area_m2(self, room: Int) -> F64 { @scan.square_meters(@details[room]
 
 pub fn Plan.total_m2(self) -> F64 { @scan.square_meters(@details.sum(room => room.cell_count)) }
 
-pub fn Plan.doors(self) -> List<Opening> { @openings.filter(opening => opening.is_door()) }
+pub fn Plan.doors(self) -> List<Gap> { @openings.filter(opening => opening.is_door()) }
 
 // Fails unless there's room for one more correction, and this one would be applied.
 pub fn Plan.check_new(self, correction: Correction) {

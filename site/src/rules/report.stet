@@ -1,7 +1,7 @@
 // The plan as JSON, for other programs. A place is [x, y], in meters from the grid's top left.
 import json { Json }
 import ./correction { Kind, Outcome, state_label }
-import ./doors { Opening }
+import ./doors { Gap }
 import ./grid_text
 import ./notation { rows_show }
 import ./plan { Plan }
@@ -40,7 +40,7 @@ Correction is Json
 Report is Json
 
 // The links are these openings, in order, each with its rooms' names and its width.
-spec fn are_links_for(links: [Link], openings: [Opening], names: [Text]) -> Bool {
+spec fn are_links_for(links: [Link], openings: [Gap], names: [Text]) -> Bool {
   links.size == openings.size and every at, link in links {
     link.rooms.size == 2
       and names.get(openings[at].from) == link.rooms[0]
@@ -96,7 +96,7 @@ fn room_of(plan: Plan, number: Int) -> Room {
   }
 }
 
-fn link_of(plan: Plan, opening: Opening) -> Link {
+fn link_of(plan: Plan, opening: Gap) -> Link {
   Link {
     rooms: [plan.names[opening.from], plan.names[opening.to]],
     width_cm: opening.width_cm,

@@ -1,6 +1,6 @@
 // The last stage's overlay, which is the finished plan.
 import ../rules/clearance { Spot }
-import ../rules/doors { Opening }
+import ../rules/doors { Gap }
 import ../rules/plan { Plan }
 import ../rules/point { Point, center_of }
 import ../rules/svg_path
@@ -67,7 +67,7 @@ view Contents(plan: Plan) {
   </g>
 }
 
-view OpeningMark(plan: Plan, opening: Opening) {
+view OpeningMark(plan: Plan, opening: Gap) {
   if viewing.spotlight == opening.middle() {
     <Attempt plan={plan} opening={opening}/>
     return
@@ -82,7 +82,7 @@ view OpeningMark(plan: Plan, opening: Opening) {
 }
 
 // The robot drives along a door's route, or stands stuck where there's no door.
-view Attempt(plan: Plan, opening: Opening) {
+view Attempt(plan: Plan, opening: Gap) {
   if opening.access is :door(route) {
     <Drive plan={plan} route={route.spots()}/>
   } else {

@@ -4,7 +4,7 @@ import icons { Icon }
 import extra/data_table
 import ../correcting
 import ../rules/correction { Correction }
-import ../rules/doors { Access, Opening }
+import ../rules/doors { Access, Gap }
 import ../rules/point { center_of }
 import ../viewing
 import ../workspace
@@ -141,7 +141,7 @@ pub view OpeningTable() {
 
 // The join's cells are the rooms' middles, since those beside the opening may change rooms at the
 // least change of a setting.
-fn join(opening: Opening) {
+fn join(opening: Gap) {
   rooms = workspace.plan.details
   correction = Correction {
     kind: :join,
@@ -154,7 +154,7 @@ fn join(opening: Opening) {
 
 // Its row goes, so the focus is moved and a second click is ignored. Either would land on the next
 // row's button.
-view JoinButton(opening: Opening) {
+view JoinButton(opening: Gap) {
   names = workspace.plan.names
   label = "Join {names.get(opening.from) else return} and {names.get(opening.to) else return}"
 
