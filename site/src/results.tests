@@ -1,8 +1,9 @@
 import test_tabs { BrowserTab, css, open_tab, role }
 import ./helpers {
-  corrections, drag_cells, open_grid, open_home, paste_grid, point_at_cell, summaries, three_rooms,
+  corrections, drag_cells, legend_counts, open_grid, open_home, paste_grid, point_at_cell,
+  show_stage, summaries, three_rooms,
 }
-import ./rules/helpers as homes { divided_box }
+import ./rules/helpers as homes { box_with_chair, box_with_gaps, divided_box }
 
 with test_tabs
 
@@ -95,6 +96,38 @@ test "a row of the openings joins its own two rooms, just once for a double clic
 
   expect rows(tab, "rooms") == ["Room 2 | 9.3 | 1", "Room 1 | 5.3 | 1"]
   expect corrections(tab) == ["Join from 9, 2 to 14, 3: Applied"]
+}
+
+test "a doorway with a post in it has one row and one marker, and counts once" {
+  tab = open_home(box_with_gaps([(9, 17), (23, 32)]))
+  expect rows(tab, "openings") == ["Room 1 – Room 2 | Yes | 95"]
+  expect tab.texts(css(".tag.door")) == ["95"] and tab.count(css(".tag.no-door")) == 0
+  expect summaries(tab)[5] == "2 rooms, 1 door" and legend_counts(tab) == ["1", "0"]
+  expect rows(tab, "rooms") == ["Room 1 | 3.0 | 1", "Room 2 | 3.0 | 1"]
+
+  show_stage(tab, :passages)
+  expect tab.count(css(".passage.paint-cut")) == 2
+}
+
+test "picking it shows the robot in its wider gap, and it's no door once neither gap is" {
+  tab = open_home(box_with_gaps([(9, 17), (23, 32)]))
+  tab.click("Room 1 – Room 2")
+  expect tab.count(css(".driving")) == 1 and tab.attribute(css(".spotlight"), "cx") == "28"
+  tab.type("Robot width", "50")
+  expect tab.count(css(".driving")) == 1 and summaries(tab)[5] == "2 rooms, 1 door"
+  tab.type("Robot width", "51")
+  expect tab.count(css(".driving")) == 0 and tab.count(css(".stuck")) == 1
+  expect rows(tab, "openings") == ["Room 1 – Room 2 | Narrow | 95"]
+  expect tab.texts(css(".finding p")) == ["The widest way in is 50 cm, and the robot is 51 cm."]
+}
+
+test "a doorway with a chair in it is joined from its row, and Undo brings it back" {
+  tab = open_home(box_with_chair())
+  expect rows(tab, "openings") == ["Room 1 – Room 2 | Yes | 85"]
+  tab.click("Join Room 1 and Room 2")
+  expect summaries(tab)[5] == "1 room, 0 doors" and tab.is_visible("No two rooms meet.")
+  tab.click("Undo")
+  expect rows(tab, "openings") == ["Room 1 – Room 2 | Yes | 85"]
 }
 
 test "names stay where they were pinned as rooms merge and part again" {

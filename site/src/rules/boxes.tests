@@ -9,7 +9,7 @@ const bed = Correction { kind: :furniture, from: 24 * 42 + 1, to: 39 * 42 + 28 }
 
 test "a bed that splits its room is taken into it, from any two opposite corners" {
   before = convert(box_with_bed(28), Settings {})
-  expect before.names.size == 2 and before.doors().map(door => door.width_cm) == [60]
+  expect before.names.size == 2 and before.doors().map(door => door.width_cm()) == [60]
 
   corners = each("1 24 28 39", "28 39 1 24", "1 39 28 24", "28 24 1 39")
   plan = convert(with_lines(box_with_bed(28), "furniture {corners}"), Settings {})

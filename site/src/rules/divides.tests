@@ -16,7 +16,7 @@ test "a divide makes two rooms and a door, whatever the smallest room is" {
   home = with_lines(box_home(), "room 5 50 Hall\ndivide 0 31 41 31")
   plan = convert(home, Settings { smallest_room_m2: each(1.0, 6.0) })
   expect plan.names == ["Room 1", "Hall"] and areas(plan) == [3.1, 3.0] and plan.total_m2() == 6.1
-  expect plan.doors().map(door => door.width_cm) == [200] and states(plan) == [:applied]
+  expect plan.doors().map(door => door.width_cm()) == [200] and states(plan) == [:applied]
 }
 
 test "a strip that's too shallow for the robot is a room with no door" {
@@ -36,7 +36,7 @@ test "a line that cuts off too little, stops short or misses the floor isn't app
 test "marked furniture still stops the robot at a new opening" {
   plan = plan_of(box_with_bed(35), "furniture 1 24 35 39\ndivide 0 31 41 31")
   expect plan.names.size == 2 and plan.total_m2() == 4.7 and states(plan) == [:applied, :applied]
-  expect plan.openings.map(it => (it.access, it.width_cm)) == [(:too_narrow, 25)]
+  expect plan.openings.map(it => (it.best_gap().access, it.width_cm())) == [(:too_narrow, 25)]
 }
 
 test "each correction acts on the rooms that the earlier ones left" {

@@ -1,8 +1,8 @@
 // Says what looks strange about a plan, which decision led to it, and what would change that.
 import ./correction { Correction }
-import ./doors { Gap }
 import ./knob { Knob }
 import ./names { Pin }
+import ./openings { Opening }
 import ./passages { Passage }
 import ./plan { Plan, heart_of }
 import ./point { Point, center_of }
@@ -149,12 +149,14 @@ fn shut_rooms(plan: Plan) -> List<Finding> {
 
   var found = List<Finding>()
   for room, ways in ways_in {
-    widest = plan.openings[ways.max_by(index => plan.openings[index].width_cm) else continue]
+    // The robot has to get through one gap, so the sum of several says nothing of its chances.
+    widest =
+      plan.openings[ways.max_by(index => plan.openings[index].gaps[0].width_cm) else continue]
     fitting_cm = widest.widest_robot(plan.rooms, plan.scan, plan.space, plan.settings.robot_cm)
     found.push(Finding {
       title: "No door leads to {plan.names[room]}",
       cause: why_shut(widest, plan.settings.robot_cm, fitting_cm),
-      stage: if widest.access is :swept { :speckles } else { :rooms },
+      stage: if widest.best_gap().access is :swept { :speckles } else { :rooms },
       place: widest.middle(),
       remedy: fitting_cm.map(value => Remedy { knob: :robot, value }),
     })
@@ -163,15 +165,16 @@ fn shut_rooms(plan: Plan) -> List<Finding> {
   found
 }
 
-fn why_shut(opening: Gap, robot_cm: RobotCm, fitting_cm: RobotCm?) -> Text {
-  width = opening.width_cm
-  match (opening.access, fitting_cm) {
+fn why_shut(opening: Opening, robot_cm: RobotCm, fitting_cm: RobotCm?) -> Text {
+  gap = opening.best_gap()
+  width = gap.width_cm
+  size = if opening.gaps.size == 1 { "is {width} cm wide" } else { "has a gap of {width} cm" }
+  match (gap.access, fitting_cm) {
     (:too_narrow, _) => "The widest way in is {width} cm, and the robot is {robot_cm} cm."
-    (:swept, _) => "The opening is {width} cm wide, but its swept specks may be a wall. "
+    (:swept, _) => "The opening {size}, but its swept specks may be a wall. "
       + "With them back in place, not even {half_of(robot_cm)} cm gets through, which is half the robot's width."
-    (_, some(fitting)) => "The opening is {width} cm wide, but the widest robot that gets through is {fitting} cm, and this one is {robot_cm} cm."
-    (_, none) =>
-      "The opening is {width} cm wide, but a {robot_cm} cm robot has no space to drive on past it."
+    (_, some(fitting)) => "The opening {size}, but the widest robot that gets through is {fitting} cm, and this one is {robot_cm} cm."
+    (_, none) => "The opening {size}, but a {robot_cm} cm robot has no space to drive on past it."
   }
 }
 

@@ -1,6 +1,8 @@
 import ./doors { Access }
 import ./drawn
-import ./helpers { box_home, divided_box, grid_of, other_side, two_rooms, with_box, with_lines }
+import ./helpers {
+  box_home, box_with_gaps, divided_box, grid_of, other_side, two_rooms, with_box, with_lines,
+}
 import ./home { Home }
 import ./plan { convert }
 import ./settings { Settings }
@@ -107,6 +109,29 @@ test "an island is blamed for just the rooms that it still parts" {
   ) == ["An island parts West from East"]
 }
 
+fn finding_with(home: Home) -> Finding { only_finding(Study { home }) }
+
+test "a shut-off room's finding measures one gap, and not the sum of an opening's" {
+  finding = finding_with(box_with_gaps([(9, 13), (19, 24)]))
+  expect finding.cause == "The widest way in is 30 cm, and the robot is 35 cm."
+  expect finding.remedy == Remedy { knob: :robot, value: 30 }
+
+  // The first two gaps add up to 45 cm, but the third lets a wider robot in.
+  expect finding_with(box_with_gaps([(3, 6), (9, 13), (30, 35)])).remedy == finding.remedy
+}
+
+// No robot gets past the specks in the wider gap.
+test "an opening's offer is for whichever of its gaps takes the widest robot" {
+  var home = box_with_gaps([(9, 17), (23, 28)])
+  for left in [10, 14] {
+    home.grid = with_box(home.grid, (left, left + 3), (31, 32), :blocked)
+  }
+
+  finding = finding_with(home)
+  expect finding.cause.starts_with("The opening has a gap of 45 cm, but its swept specks")
+  expect finding.remedy == Remedy { knob: :robot, value: 30 } and is_mended(Study { home })
+}
+
 // This converts the home again for each narrower robot, so it shares nothing with how the offer is
 // found. An opening keeps its place in the list, since the rooms don't depend on the robot.
 fn greatest_width_with_door(take study: Study, opening: Int) -> Int? {
@@ -119,9 +144,9 @@ fn greatest_width_with_door(take study: Study, opening: Int) -> Int? {
 }
 
 // Returns the openings that had an offer.
-fn expect_offers_work(study: Study) -> List<Gap> {
+fn expect_offers_work(study: Study) -> List<Opening> {
   plan = convert(study.home, study.settings)
-  var offered = List<Gap>()
+  var offered = List<Opening>()
   for room, name in plan.names {
     ways_in = plan.openings.filter(it => {
       not plan.details[room].is_linked
@@ -132,10 +157,10 @@ fn expect_offers_work(study: Study) -> List<Gap> {
     found = about(plan, study.home.pins).first_where(it => it.title == "No door leads to {name}")
     expect (found is none) == ways_in.is_empty()
     finding = found else continue
-    widest = ways_in.max_by(it => it.width_cm) else panic("there's a way in")
+    widest = ways_in.max_by(it => it.gaps_cm().max() else 0) else panic("there's a way in")
     expect finding.place == widest.middle()
-    expect (finding.stage is :speckles) == (widest.access is :swept)
-    expect finding.cause.contains("swept specks") == (widest.access is :swept)
+    expect (finding.stage is :speckles) == (widest.best_gap().access is :swept)
+    expect finding.cause.contains("swept specks") == (widest.best_gap().access is :swept)
 
     best = greatest_width_with_door(study, plan.openings.find(widest) else panic("it's listed"))
     expect finding.remedy == best.map(value => Remedy { knob: :robot, value })
@@ -166,6 +191,6 @@ test "so are those of the first few hundred drawn homes, whatever shuts them" {
   studies = List.filled_by(200, seed => drawn.dusty_study(seed))
   offered = studies.flat_map(study => expect_offers_work(study))
   for access in [Access.too_narrow, Access.obstructed, Access.swept] {
-    expect offered.any(opening => opening.access == access)
+    expect offered.any(opening => opening.best_gap().access == access)
   }
 }

@@ -1,7 +1,7 @@
-import ./doors { Gap }
 import ./grid { Cell, Grid }
 import ./grid_text
 import ./home { Home }
+import ./openings { Opening }
 import ./shape { Shape }
 
 pub fn grid_of(rows: [Text], cell_cm: Int = 10) -> Grid {
@@ -46,6 +46,24 @@ pub fn divided_box(doorway: Str) -> Home {
   home
 }
 
+// The box has a locked wall along row 31, apart from each gap, from its first column to its last.
+pub fn box_with_gaps(gaps: [(Int, Int)]) -> Home {
+  var home = box_home()
+  home.grid = with_box(home.grid, (1, 41), (31, 32), :locked)
+  for (first, last) in gaps {
+    home.grid = with_box(home.grid, (first, last + 1), (31, 32), :free)
+  }
+
+  home
+}
+
+// The box has a doorway of 1 m in row 31, with a chair in the middle of it.
+pub fn box_with_chair() -> Home {
+  wall = with_box(box_home().grid, (1, 41), (31, 32), :blocked)
+  doorway = with_box(wall, (11, 31), (31, 32), :free)
+  Home { ..box_home(), grid: with_box(doorway, (19, 22), (30, 33), :blocked) }
+}
+
 pub fn with_box(take grid: Grid, columns: (Int, Int), rows: (Int, Int), cell: Cell) -> Grid {
   for y in rows.0..rows.1 {
     for x in columns.0..columns.1 { grid.cells[y * grid.shape.width + x] = cell }
@@ -55,7 +73,7 @@ pub fn with_box(take grid: Grid, columns: (Int, Int), rows: (Int, Int), cell: Ce
 }
 
 // Returns none if the opening isn't one of this room's.
-pub fn other_side(opening: Gap, room: Int) -> Int? {
+pub fn other_side(opening: Opening, room: Int) -> Int? {
   if room == opening.from { opening.to } else if room == opening.to { opening.from } else { none }
 }
 

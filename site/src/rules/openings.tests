@@ -1,5 +1,6 @@
 // Compares the openings with a slow model, which floods the floor with every place that the robot
-// could be. It shares no code with the borders, the clearances, the search or the check.
+// could be. It shares no code with the borders, the clearances, the search, the check or the
+// gathering of gaps.
 import graph
 import random
 import ./cleanup { clean }
@@ -8,7 +9,8 @@ import ./doors
 import ./drawn
 import ./floor { Floor }
 import ./grid { Grid }
-import ./helpers { box_home }
+import ./helpers { box_home, box_with_chair, box_with_gaps, with_box, with_lines }
+import ./home { Home }
 import ./plan { convert }
 import ./point { center_of }
 import ./rooms { Rooms }
@@ -119,36 +121,91 @@ fn can_cross(rooms: Rooms, disc: Disc, stretch: Contact) -> Bool {
   stretch.spots.any(spot => is_crossing(rooms, disc, stretch, spot))
 }
 
-fn expect_model(rooms: Rooms, scan: Grid, robot_cm: Int) {
-  openings = doors.find(rooms, scan, doors.measure_space(rooms), robot_cm)
+// The label that these stretches get, if the robot tries each by itself.
+fn label_for(rooms: Rooms, robot: Disc, half: Disc, tried: [Contact]) -> Text {
+  crossed = tried.filter(stretch => can_cross(rooms, robot, stretch))
+  if crossed.any(stretch => can_cross(rooms, half, stretch)) { return "Yes" }
+  if not crossed.is_empty() { return "Swept" }
+  can_stand = tried.any(stretch => stretch.spots.any(spot => fits(rooms, robot, spot)))
+  if can_stand { "Blocked" } else { "Narrow" }
+}
+
+table label_of(access: Access) -> Str {
+  :door(_)    => "Yes"
+  :swept      => "Swept"
+  :obstructed => "Blocked"
+  :too_narrow => "Narrow"
+}
+
+fn are_near(a: Contact, b: Contact, cell_cm: Int) -> Bool {
+  a.from == b.from and a.to == b.to and a.spots.any(here => {
+    b.spots.any(there => here.point().distance_to(there.point()) * F64(cell_cm) < 30.000_001)
+  })
+}
+
+// Each stretch takes in all the doorways so far that it's near.
+fn doorways(rooms: Rooms) -> List<List<Contact>> {
+  var found = List<List<Contact>>()
+  for stretch in stretches(rooms) {
+    var joined: List<Contact> = [stretch], apart = List<List<Contact>>()
+    for other in found {
+      if other.any(it => are_near(it, stretch, rooms.floor.grid.cell_cm)) {
+        joined.extend(other)
+      } else {
+        apart.push(other)
+      }
+    }
+
+    found = apart + [joined]
+  }
+
+  found
+}
+
+fn lies_on(gap: Gap, stretch: Contact) -> Bool {
+  gap.from == stretch.from and gap.to == stretch.to and stretch.spots.has(gap.place)
+}
+
+fn expect_gap(rooms: Rooms, robot: Disc, half: Disc, stretch: Contact, gap: Gap) {
+  expect label_of(gap.access) == label_for(rooms, robot, half, [stretch])
+  if gap.is_door() {
+    expect is_crossing(rooms, robot, stretch, gap.place)
+  } else {
+    expect fits(rooms, Disc { width_cm: gap.width_cm }, gap.place)
+    expect not stretch.spots.any(spot => fits(rooms, Disc { width_cm: gap.width_cm + 1 }, spot))
+  }
+}
+
+fn expect_model(openings: [Opening], rooms: Rooms, scan: Grid, robot_cm: Int) {
   (robot, half) = (Disc { width_cm: robot_cm }, half_disc(rooms, scan, robot_cm))
-  expected = stretches(rooms)
+  expected = doorways(rooms)
   expect openings.size == expected.size
-  for stretch in expected {
-    [opening] = openings.filter(it => {
-      it.from == stretch.from and it.to == stretch.to and stretch.spots.has(it.place)
-    }) else panic("each stretch of border has one opening")
+  for doorway in expected {
+    [opening] = openings.filter(it => it.gaps.any(gap => lies_on(gap, doorway[0])))
+      else panic("each doorway has one opening")
 
-    if opening.is_door() {
-      expect is_crossing(rooms, robot, stretch, opening.place) and can_cross(rooms, half, stretch)
-      continue
+    expect (opening.from, opening.to) == (doorway[0].from, doorway[0].to)
+    expect opening.gaps.size == doorway.size
+    var widths = List<Int>()
+    for stretch in doorway {
+      [gap] = opening.gaps.filter(it => lies_on(it, stretch))
+        else panic("each stretch of border has one gap")
+
+      expect_gap(rooms, robot, half, stretch, gap)
+      widths.push(gap.width_cm)
     }
 
-    if can_cross(rooms, robot, stretch) {
-      expect opening.access is :swept and not can_cross(rooms, half, stretch)
-    } else if stretch.spots.any(spot => fits(rooms, robot, spot)) {
-      expect opening.access is :obstructed
-    } else {
-      expect opening.access is :too_narrow
-    }
-
-    expect fits(rooms, Disc { width_cm: opening.width_cm }, opening.place)
-    expect not stretch.spots.any(spot => fits(rooms, Disc { width_cm: opening.width_cm + 1 }, spot))
+    expect opening.gaps_cm() == widths.sorted().reversed() and opening.width_cm() == widths.sum()
+    label = label_for(rooms, robot, half, doorway)
+    expect label_of(opening.best_gap().access) == label and opening.is_door() == (label == "Yes")
+    expect opening.middle()
+      == opening.gaps.first_where(it => label_of(it.access) == label)?.middle()
   }
 }
 
 fn expect_model_of(study: Study) {
-  expect_model(convert(study.home, study.settings).rooms, study.home.grid, study.settings.robot_cm)
+  plan = convert(study.home, study.settings)
+  expect_model(plan.openings, plan.rooms, study.home.grid, study.settings.robot_cm)
 }
 
 test "rooms that touch have an opening, which is a door just where the robot and its half fit" (
@@ -180,7 +237,9 @@ test "the same holds however the floor is divided" (seed: u32) {
   })
 
   for floor in [grid, clean(grid, study.settings)] {
-    expect_model(Rooms(Floor(floor, none), zones), grid, study.settings.robot_cm)
+    (rooms, robot_cm) = (Rooms(Floor(floor, none), zones), study.settings.robot_cm)
+    gaps = doors.find(rooms, grid, doors.measure_space(rooms), robot_cm)
+    expect_model(gather(gaps, grid.cell_cm), rooms, grid, robot_cm)
   }
 }
 
@@ -200,4 +259,89 @@ test "no door leads through a thin wall whose gaps are all under half the robot'
 
   // A gap is at most two cells across and two down, which is 14 cm.
   expect convert(home, Settings { robot_cm: rng.between(30, 45) }).doors() == []
+}
+
+// The model's tests would say little of gathering if these were rare.
+test "the drawn homes have plenty of openings with several gaps, and of gaps that stay apart" {
+  set_time_limit(120s)
+  studies = List.filled_by(200, seed => drawn.corrected_study(seed))
+  plans = studies.map(study => convert(study.home, study.settings))
+  openings = plans.flat_map(plan => plan.openings)
+  expect openings.count(it => it.gaps.size == 2) >= 20
+  expect openings.count(it => it.gaps.size > 2) >= 10
+  expect openings.count(it => it.is_door() and it.gaps.any(gap => not gap.is_door())) >= 5
+  expect plans.count(plan => {
+    Set.of(plan.openings.map(it => (it.from, it.to))).size < plan.openings.size
+  }) >= 20
+}
+
+// Each opening's label and width, with the widths of its gaps.
+fn listed(home: Home) -> List<(Text, Int, List<Int>)> {
+  openings = convert(home, Settings {}).openings
+  openings.map(it => (Text(label_of(it.best_gap().access)), it.width_cm(), it.gaps_cm()))
+}
+
+test "a doorway with a post in it is one door, and the rooms are as they were" {
+  home = box_with_gaps([(9, 17), (23, 32)])
+  expect listed(home) == [("Yes", 95, [50, 45])]
+  plan = convert(home, Settings {})
+  expect plan.details.map(room => room.door_count) == [1, 1]
+  expect (plan.area_m2(0), plan.area_m2(1)) == (3.0475, 3.0)
+}
+
+test "gaps that are 30 cm apart are one opening, and those that are 35 cm apart are two" {
+  expect listed(box_with_gaps([(9, 17), (24, 33)])) == [("Yes", 95, [50, 45])]
+  expect listed(box_with_gaps([(9, 17), (25, 34)])) == [("Yes", 45, [45]), ("Yes", 50, [50])]
+}
+
+test "gaps chain, though the outer ones are far apart" {
+  expect listed(box_with_gaps([(4, 11), (14, 22), (25, 34)])) == [("Yes", 135, [50, 45, 40])]
+}
+
+test "near gaps that lead to different rooms stay apart" {
+  var home = box_with_gaps([(9, 17), (23, 32)])
+  home.grid = with_box(home.grid, (20, 21), (32, 62), :locked)
+  expect convert(home, Settings {}).names.size == 3
+  expect listed(home) == [("Yes", 45, [45]), ("Yes", 50, [50])]
+}
+
+fn divided_at_stool(last_column: Int) -> Home {
+  grid = with_box(box_home().grid, (15, last_column + 1), (29, 34), :blocked)
+  with_lines(Home { ..box_home(), grid }, "divide 0 31 41 31")
+}
+
+test "a divide that crosses a stool makes one door, unless the stool is long" {
+  expect listed(divided_at_stool(19)) == [("Yes", 175, [105, 70])]
+  expect listed(divided_at_stool(24)) == [("Yes", 70, [70]), ("Yes", 80, [80])]
+}
+
+test "a doorway with a chair in it is one door" {
+  expect listed(box_with_chair()) == [("Yes", 85, [45, 40])]
+}
+
+test "narrow gaps don't add up to a door, and one of them doesn't spoil a door" {
+  expect listed(box_with_gaps([(9, 13), (16, 20)])) == [("Narrow", 50, [25, 25])]
+  expect listed(box_with_gaps([(9, 12), (16, 25)])) == [("Yes", 70, [50, 20])]
+}
+
+// The robot passes the first gap on the cleaned grid, and half of it passes the second.
+test "the two tests for a door have to be passed in the same gap" {
+  var home = box_with_gaps([(9, 17), (23, 27)])
+  for left in [10, 14] {
+    home.grid = with_box(home.grid, (left, left + 3), (31, 32), :blocked)
+  }
+
+  expect listed(home) == [("Swept", 70, [45, 25])]
+}
+
+fn gap_at(spots: [(Int, Int)]) -> Gap {
+  all = spots.map(((x, y)) => Spot { x, y })
+  Gap { from: 0, to: 1, spots: all, place: all[0], width_cm: 5, access: :too_narrow }
+}
+
+// With cells of 6 cm, 30 cm is ten half cells, or six across and eight down.
+test "gaps are measured in a straight line, from whichever parts of them are nearest" {
+  wall = gap_at(List.filled_by(41, y => (20, y)))
+  (x, y, count) = each((26, 48, 1), (14, 48, 1), (28, 48, 2), (12, 48, 2), (30, 20, 1), (32, 20, 2))
+  expect gather([wall, gap_at([(x, y)])], 6).size == count
 }

@@ -12,6 +12,7 @@ import ./grid { Grid }
 import ./home { Home }
 import ./islands { Islands }
 import ./names
+import ./openings { Opening }
 import ./outlines { Outline }
 import ./passages { Passage }
 import ./point { Frame, Point, center_of }
@@ -42,7 +43,7 @@ pub data Plan {
   space: Clearance,
   names: List<Text>,
   details: List<Room>,
-  openings: List<Gap>,
+  openings: List<Opening>,
   outlines: List<Outline>,
 }
 
@@ -50,11 +51,8 @@ pub fn convert(home: Home, settings: Settings) -> Plan {
   claim result.scan == home.grid and identical(result.settings, settings)
   claim is_faithful(home.grid, result.rooms.floor.grid)
   claim keeps_open_floor(home.grid, result.rooms.floor.grid, settings.crack_cm, home.dock)
-  claim every opening in result.openings {
-    opening.is_safe(result.rooms, home.grid, settings.robot_cm)
-  }
-
-  claim doors.are_complete(result.openings, result.rooms, home.grid, settings.robot_cm)
+  claim every gap in result.gaps() { gap.is_safe(result.rooms, home.grid, settings.robot_cm) }
+  claim doors.are_complete(result.gaps(), result.rooms, home.grid, settings.robot_cm)
   claim result.names.size == result.rooms.count()
   claim every later in 0..result.names.size {
     every earlier in 0..later { result.names[earlier] != result.names[later] }
@@ -85,7 +83,8 @@ pub fn convert(home: Home, settings: Settings) -> Plan {
   Corrected { rooms: found_rooms, outcomes, pin_rooms } =
     take corrected.apply_all(cut_rooms, home.corrections, home.pins, Frame(degrees))
   space = doors.measure_space(found_rooms)
-  openings = doors.find(found_rooms, home.grid, space, settings.robot_cm)
+  gaps = doors.find(found_rooms, home.grid, space, settings.robot_cm)
+  found_openings = openings.gather(gaps, home.grid.cell_cm)
   Plan {
     scan: home.grid,
     settings,
@@ -98,11 +97,11 @@ pub fn convert(home: Home, settings: Settings) -> Plan {
     outcomes,
     pin_rooms,
     names: names.for_rooms(found_rooms, home.pins),
-    details: describe(found_rooms, home, survey.widths_cm, openings),
+    details: describe(found_rooms, home, survey.widths_cm, found_openings),
     outlines: outlines.of(found_rooms, found_islands, Frame(degrees), settings.tolerance_cm),
     rooms: found_rooms,
     space,
-    openings,
+    openings: found_openings,
   }
 }
 
@@ -142,7 +141,7 @@ fn dock_after_cleanup(scan: Grid, given: Int?, cleaned: Grid) -> Int? {
   way_out else dock
 }
 
-fn describe(rooms: Rooms, home: Home, widths_cm: [Int], openings: [Gap]) -> List<Room> {
+fn describe(rooms: Rooms, home: Home, widths_cm: [Int], openings: [Opening]) -> List<Room> {
   members = rooms.parts.members()
   pins = names.pins_by_room(rooms, home.pins)
   behind = behind_doors(rooms, openings)
@@ -157,7 +156,7 @@ fn describe(rooms: Rooms, home: Home, widths_cm: [Int], openings: [Gap]) -> List
 }
 
 // For each room, the one that's behind each of its doors.
-fn behind_doors(rooms: Rooms, openings: [Gap]) -> List<List<Int>> {
+fn behind_doors(rooms: Rooms, openings: [Opening]) -> List<List<Int>> {
   var behind = List.filled(rooms.count(), List<Int>())
   for opening in openings {
     if not opening.is_door() { continue }
@@ -193,7 +192,9 @@ pub fn Plan.area_m2(self, room: Int) -> F64 { @scan.square_meters(@details[room]
 
 pub fn Plan.total_m2(self) -> F64 { @scan.square_meters(@details.sum(room => room.cell_count)) }
 
-pub fn Plan.doors(self) -> List<Gap> { @openings.filter(opening => opening.is_door()) }
+spec fn Plan.gaps(self) -> [Gap] { @openings.flat_map(opening => opening.gaps) }
+
+pub fn Plan.doors(self) -> List<Opening> { @openings.filter(opening => opening.is_door()) }
 
 // Fails unless there's room for one more correction, and this one would be applied.
 pub fn Plan.check_new(self, correction: Correction) {

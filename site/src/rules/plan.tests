@@ -10,14 +10,14 @@ test "two rooms with a doorway between them" {
   plan = convert(home, Settings {})
   expect plan.names == ["Room 1", "Den"]
   expect plan.details.map(room => room.cell_count) == [408, 400] and plan.total_m2() == 8.08
-  expect plan.doors().map(door => (door.from, door.to, door.width_cm)) == [(0, 1, 80)]
+  expect plan.doors().map(door => (door.from, door.to, door.width_cm())) == [(0, 1, 80)]
   expect plan.details.all(room => room.is_linked)
 }
 
 test "a room behind a gap that's too narrow is still a room, but has no door" {
   plan = convert(Home { grid: grid_of(two_rooms(3)), dock: 84 }, Settings {})
   expect plan.details.map(room => room.is_linked) == [false, true]
-  expect plan.openings.map(opening => opening.access) == [:too_narrow]
+  expect plan.openings.map(opening => opening.best_gap().access) == [:too_narrow]
 }
 
 test "a grid with no floor has no rooms, and a single free cell is one" {
@@ -85,10 +85,10 @@ fn expect_rules(home: Home, settings: Settings) {
     expect members.size == 1 or plan.area_m2(room) >= least_m2
   }
 
-  for opening in plan.openings {
-    :door(route) = opening.access else continue
-    expect opening.width_cm >= settings.robot_cm
-    expect not route.spots().any(spot => scrapes(grid, spot.point(), opening.width_cm))
+  for gap in plan.openings.flat_map(opening => opening.gaps) {
+    :door(route) = gap.access else continue
+    expect gap.width_cm >= settings.robot_cm
+    expect not route.spots().any(spot => scrapes(grid, spot.point(), gap.width_cm))
   }
 }
 
@@ -119,8 +119,8 @@ test "the drawn homes have plenty of doors, and of openings that aren't doors" {
   studies = List.filled_by(100, seed => drawn.study(seed))
   openings = studies.flat_map(study => convert(study.home, study.settings).openings)
   expect openings.count(opening => opening.is_door()) >= 30
-  expect openings.count(opening => opening.access is :too_narrow) >= 30
-  expect openings.count(opening => opening.access is :obstructed) >= 3
+  expect openings.count(opening => opening.best_gap().access is :too_narrow) >= 30
+  expect openings.count(opening => opening.best_gap().access is :obstructed) >= 3
 }
 
 test "the dusty ones have doors too, and openings that only their specks shut" {
@@ -128,7 +128,7 @@ test "the dusty ones have doors too, and openings that only their specks shut" {
   studies = List.filled_by(200, seed => drawn.dusty_study(seed))
   openings = studies.flat_map(study => convert(study.home, study.settings).openings)
   expect openings.count(opening => opening.is_door()) >= 20
-  expect openings.count(opening => opening.access is :swept) >= 10
+  expect openings.count(opening => opening.best_gap().access is :swept) >= 10
 }
 
 test "the largest grid, full of noise, is divided into rooms that cover its reachable floor" {

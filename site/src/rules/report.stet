@@ -1,9 +1,9 @@
 // The plan as JSON, for other programs. A place is [x, y], in meters from the grid's top left.
 import json { Json }
 import ./correction { Kind, Outcome, state_label }
-import ./doors { Gap }
 import ./grid_text
 import ./notation { rows_show }
+import ./openings { Opening }
 import ./plan { Plan }
 import ./point { Point }
 import ./settings { Settings }
@@ -40,12 +40,12 @@ Correction is Json
 Report is Json
 
 // The links are these openings, in order, each with its rooms' names and its width.
-spec fn are_links_for(links: [Link], openings: [Gap], names: [Text]) -> Bool {
+spec fn are_links_for(links: [Link], openings: [Opening], names: [Text]) -> Bool {
   links.size == openings.size and every at, link in links {
     link.rooms.size == 2
       and names.get(openings[at].from) == link.rooms[0]
       and names.get(openings[at].to) == link.rooms[1]
-      and link.width_cm == openings[at].width_cm
+      and link.width_cm == openings[at].gaps.sum(gap => gap.width_cm)
   }
 }
 
@@ -55,10 +55,14 @@ spec fn Report.tells_of(self, plan: Plan) -> Bool {
     and @cell_cm == plan.scan.cell_cm
     and @settings.robot_cm == plan.settings.robot_cm
     and @rooms.map(room => room.name) == plan.names
-    and are_links_for(@doors, plan.openings.filter(it => it.access is :door(_)), plan.names)
+    and are_links_for(
+      @doors,
+      plan.openings.filter(it => it.gaps.any(gap => gap.access is :door(_))),
+      plan.names,
+    )
     and are_links_for(
       @impassable_openings,
-      plan.openings.filter(it => it.access is not :door(_)),
+      plan.openings.filter(it => it.gaps.all(gap => gap.access is not :door(_))),
       plan.names,
     )
 }
@@ -96,10 +100,10 @@ fn room_of(plan: Plan, number: Int) -> Room {
   }
 }
 
-fn link_of(plan: Plan, opening: Gap) -> Link {
+fn link_of(plan: Plan, opening: Opening) -> Link {
   Link {
     rooms: [plan.names[opening.from], plan.names[opening.to]],
-    width_cm: opening.width_cm,
+    width_cm: opening.width_cm(),
     at: in_meters(plan, opening.middle()),
   }
 }

@@ -13,6 +13,7 @@ test "the flat's rooms are all found, and its closet opens only to a smaller rob
   plan = convert(home, Settings {})
   expect plan.names.sorted() == home.pins.map(pin => pin.name).sorted()
   expect shut_off(plan) == ["Closet"] and plan.doors().size == 7
+  expect plan.doors().map(door => door.width_cm()).sorted() == [70, 75, 80, 80, 80, 85, 85]
   expect shut_off(convert(home, Settings { robot_cm: 22 })) == []
 }
 

@@ -1,6 +1,6 @@
 // The last stage's overlay, which is the finished plan.
 import ../rules/clearance { Spot }
-import ../rules/doors { Gap }
+import ../rules/openings { Opening }
 import ../rules/plan { Plan }
 import ../rules/point { Point, center_of }
 import ../rules/svg_path
@@ -67,7 +67,7 @@ view Contents(plan: Plan) {
   </g>
 }
 
-view OpeningMark(plan: Plan, opening: Gap) {
+view OpeningMark(plan: Plan, opening: Opening) {
   if viewing.spotlight == opening.middle() {
     <Attempt plan={plan} opening={opening}/>
     return
@@ -77,13 +77,13 @@ view OpeningMark(plan: Plan, opening: Gap) {
     class={if opening.is_door() { "door" } else { "no-door" }}
     at={opening.middle()}
     shape={plan.scan.shape}
-    text={if opening.is_door() { "{opening.width_cm}" } else { "× {opening.width_cm}" }}
+    text={if opening.is_door() { "{opening.width_cm()}" } else { "× {opening.width_cm()}" }}
   />
 }
 
 // The robot drives along a door's route, or stands stuck where there's no door.
-view Attempt(plan: Plan, opening: Gap) {
-  if opening.access is :door(route) {
+view Attempt(plan: Plan, opening: Opening) {
+  if opening.best_gap().access is :door(route) {
     <Drive plan={plan} route={route.spots()}/>
   } else {
     <g class="stuck" transform="translate({opening.middle().x} {opening.middle().y})">

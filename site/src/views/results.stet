@@ -4,7 +4,8 @@ import icons { Icon }
 import extra/data_table
 import ../correcting
 import ../rules/correction { Correction }
-import ../rules/doors { Access, Gap }
+import ../rules/doors { Access }
+import ../rules/openings { Opening }
 import ../rules/point { center_of }
 import ../viewing
 import ../workspace
@@ -104,8 +105,8 @@ live opening_rows = List.filled_by(workspace.plan.openings.size, number => {
   OpeningRow {
     number,
     between: "{names[opening.from]} – {names[opening.to]}",
-    width: opening.width_cm,
-    door: access_label(opening.access),
+    width: opening.width_cm(),
+    door: access_label(opening.best_gap().access),
   }
 })
 
@@ -141,7 +142,7 @@ pub view OpeningTable() {
 
 // The join's cells are the rooms' middles, since those beside the opening may change rooms at the
 // least change of a setting.
-fn join(opening: Gap) {
+fn join(opening: Opening) {
   rooms = workspace.plan.details
   correction = Correction {
     kind: :join,
@@ -154,7 +155,7 @@ fn join(opening: Gap) {
 
 // Its row goes, so the focus is moved and a second click is ignored. Either would land on the next
 // row's button.
-view JoinButton(opening: Gap) {
+view JoinButton(opening: Opening) {
   names = workspace.plan.names
   label = "Join {names.get(opening.from) else return} and {names.get(opening.to) else return}"
 
