@@ -100,13 +100,19 @@ test "a row of the openings joins its own two rooms, just once for a double clic
 
 test "a doorway with a post in it has one row and one marker, and counts once" {
   tab = open_home(box_with_gaps([(9, 17), (23, 32)]))
-  expect rows(tab, "openings") == ["Room 1 – Room 2 | Yes | 95"]
+  expect rows(tab, "openings") == ["Room 1 – Room 2 | Yes | 95 50 + 45"]
   expect tab.texts(css(".tag.door")) == ["95"] and tab.count(css(".tag.no-door")) == 0
   expect summaries(tab)[5] == "2 rooms, 1 door" and legend_counts(tab) == ["1", "0"]
   expect rows(tab, "rooms") == ["Room 1 | 3.0 | 1", "Room 2 | 3.0 | 1"]
 
   show_stage(tab, :passages)
   expect tab.count(css(".passage.paint-cut")) == 2
+}
+
+test "a row shows all its gaps, and is sorted by their sum" {
+  tab = open_home(box_with_gaps([(1, 6), (9, 15), (18, 20), (29, 40)]))
+  expect rows(tab, "openings")
+    == ["Room 1 – Room 2 | Yes | 60", "Room 1 – Room 2 | Yes | 80 35 + 30 + 15"]
 }
 
 test "picking it shows the robot in its wider gap, and it's no door once neither gap is" {
@@ -117,17 +123,17 @@ test "picking it shows the robot in its wider gap, and it's no door once neither
   expect tab.count(css(".driving")) == 1 and summaries(tab)[5] == "2 rooms, 1 door"
   tab.type("Robot width", "51")
   expect tab.count(css(".driving")) == 0 and tab.count(css(".stuck")) == 1
-  expect rows(tab, "openings") == ["Room 1 – Room 2 | Narrow | 95"]
+  expect rows(tab, "openings") == ["Room 1 – Room 2 | Narrow | 95 50 + 45"]
   expect tab.texts(css(".finding p")) == ["The widest way in is 50 cm, and the robot is 51 cm."]
 }
 
 test "a doorway with a chair in it is joined from its row, and Undo brings it back" {
   tab = open_home(box_with_chair())
-  expect rows(tab, "openings") == ["Room 1 – Room 2 | Yes | 85"]
+  expect rows(tab, "openings") == ["Room 1 – Room 2 | Yes | 85 45 + 40"]
   tab.click("Join Room 1 and Room 2")
   expect summaries(tab)[5] == "1 room, 0 doors" and tab.is_visible("No two rooms meet.")
   tab.click("Undo")
-  expect rows(tab, "openings") == ["Room 1 – Room 2 | Yes | 85"]
+  expect rows(tab, "openings") == ["Room 1 – Room 2 | Yes | 85 45 + 40"]
 }
 
 test "names stay where they were pinned as rooms merge and part again" {

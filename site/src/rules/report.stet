@@ -18,7 +18,8 @@ data Room {
   walls: List<List<List<F64>>>,
 }
 
-data Link { rooms: List<Text>, width_cm: Int, at: List<F64> }
+// `width_cm` is the sum of `gaps_cm`, which has the widest first.
+data Link { rooms: List<Text>, width_cm: Int, gaps_cm: List<Int>, at: List<F64> }
 
 // Each of its two `cells` is [column, row]. Only one that's not applied has a `reason`.
 data Correction { kind: Kind, cells: List<List<Int>>, state: Text, reason: Text? = none }
@@ -39,13 +40,14 @@ Link is Json
 Correction is Json
 Report is Json
 
-// The links are these openings, in order, each with its rooms' names and its width.
+// The links are these openings, in order, each with its rooms' names and its widths.
 spec fn are_links_for(links: [Link], openings: [Opening], names: [Text]) -> Bool {
   links.size == openings.size and every at, link in links {
     link.rooms.size == 2
       and names.get(openings[at].from) == link.rooms[0]
       and names.get(openings[at].to) == link.rooms[1]
       and link.width_cm == openings[at].gaps.sum(gap => gap.width_cm)
+      and link.gaps_cm == openings[at].gaps.map(gap => gap.width_cm)
   }
 }
 
@@ -104,6 +106,7 @@ fn link_of(plan: Plan, opening: Opening) -> Link {
   Link {
     rooms: [plan.names[opening.from], plan.names[opening.to]],
     width_cm: opening.width_cm(),
+    gaps_cm: opening.gaps_cm(),
     at: in_meters(plan, opening.middle()),
   }
 }

@@ -1,6 +1,6 @@
 import ./drawn
 import ./grid { Cell }
-import ./helpers { box_home, box_with_bed, grid_of, two_rooms, with_box, with_lines }
+import ./helpers { box_home, box_with_bed, box_with_gaps, grid_of, two_rooms, with_box, with_lines }
 import ./home { Home }
 import ./plan { convert }
 
@@ -15,13 +15,37 @@ test "the report gives each room's outline and area, and the door, in meters" {
     expect report.rooms[1].outline.has(corner.list())
   }
 
-  expect report.doors == [Link { rooms: ["Room 1", "Room 2"], width_cm: 80, at: [2.2, 1.0] }]
+  expect report.doors
+    == [Link { rooms: ["Room 1", "Room 2"], width_cm: 80, gaps_cm: [80], at: [2.2, 1.0] }]
   expect report.impassable_openings == []
 }
 
 test "a gap that's too narrow isn't among the doors" {
   report = report_for(3)
   expect report.doors == [] and report.impassable_openings.map(it => it.width_cm) == [30]
+}
+
+test "an opening has one entry, which lists its gaps with the widest first" {
+  (first, last, expected) = each(
+    (
+      23,
+      32,
+      `"doors":[{"rooms":["Room 1","Room 2"],"width_cm":95,"gaps_cm":[50,45],"at":[1.4,1.6]}],`,
+    ),
+    (
+      25,
+      34,
+      `"width_cm":45,"gaps_cm":[45],"at":[0.675,1.6]},{"rooms":["Room 1","Room 2"],"width_cm":50,"gaps_cm":[50],`,
+    ),
+  )
+
+  expect as_json(convert(box_with_gaps([(9, 17), (first, last)]), Settings {})).contains(expected)
+}
+
+test "narrow gaps aren't among the doors, though they add up to more than the robot" {
+  report = report_of(convert(box_with_gaps([(9, 13), (19, 24)]), Settings {}))
+  expect report.doors == []
+  expect report.impassable_openings.map(it => (it.width_cm, it.gaps_cm)) == [(55, [30, 25])]
 }
 
 test "the report lists the corrections in order, with their states" {

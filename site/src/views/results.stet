@@ -131,13 +131,21 @@ pub view OpeningTable() {
           >
             {row.between}
           </button>
-          "width" => "{row.width}"
+          "width" => <Width opening={opening}/>
           "actions" => <JoinButton opening={opening}/>
           else => <span class.danger={not opening.is_door()}>{row.door}</span>
         }
       }
     </data_table.Table>
   </section>
+}
+
+view Width(opening: Opening) {
+  "{opening.width_cm()}"
+  if opening.gaps.size > 1 {
+    " "
+    <small class="gaps muted">{opening.gaps_cm().map(cm => "{cm}").join(" + ")}</small>
+  }
 }
 
 // The join's cells are the rooms' middles, since those beside the opening may change rooms at the
