@@ -136,6 +136,33 @@ test "a doorway with a chair in it is joined from its row, and Undo brings it ba
   expect rows(tab, "openings") == ["Room 1 – Room 2 | Yes | 85 45 + 40"]
 }
 
+const line_px = 20.0
+
+// How many lines each name in Openings takes.
+fn name_lines(tab: BrowserTab) -> List<Int> {
+  List.filled_by(2 * tab.count(css(".between")), n => {
+    row = ".openings tr:nth-child({n / 2 + 1} of :has(.between))"
+    name = css("{row} .between span:nth-child({n % 2 + 1})")
+    (tab.bounding_box(name).height / line_px).round().to_int_clamped()
+  })
+}
+
+test "no name in the flat's openings is broken across lines" {
+  set_time_limit(120s)
+  tab = open_tab("/")
+  tab.resize(1440, 900)
+  expect name_lines(tab) == List.filled(16, 1)
+}
+
+test "a row breaks between its names, and inside one only if it's too long for a line" {
+  set_time_limit(120s)
+  tab = open_home(box_with_gaps([(9, 17), (23, 32)]))
+  tab.resize(1440, 900)
+  expect name_lines(tab) == [1, 1]
+  rename(tab, "Room 1", each("The back living room", "Wintergartenzimmer"))
+  expect name_lines(tab) == [2, 1] and not tab.overflows_horizontally(css(".between"))
+}
+
 test "names stay where they were pinned as rooms merge and part again" {
   tab = open_grid(three_rooms)
   rename(tab, "Room 3", "Den")

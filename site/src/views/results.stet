@@ -129,7 +129,7 @@ pub view OpeningTable() {
             class="plain row-button"
             on.click={viewing.show_place(:rooms, opening.middle())}
           >
-            {row.between}
+            <Between opening={opening}/>
           </button>
           "width" => <Width opening={opening}/>
           "actions" => <JoinButton opening={opening}/>
@@ -138,6 +138,14 @@ pub view OpeningTable() {
       }
     </data_table.Table>
   </section>
+}
+
+// Each name has its own box, so that a line breaks between them if it can.
+view Between(opening: Opening) {
+  names = workspace.plan.names
+  (from, to) = (names.get(opening.from) else return, names.get(opening.to) else return)
+
+  <span class="between"><span>{from}</span> " – " <span>{to}</span></span>
 }
 
 view Width(opening: Opening) {
