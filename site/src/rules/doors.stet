@@ -55,7 +55,7 @@ spec fn Gap.lets_through(self, ground: Ground, disc_cm: Int) -> Bool {
 }
 
 // The robot fits through on the cleaned grid, and half its width does with the specks left in.
-spec fn Gap.admits(self, rooms: Rooms, scan: Grid, robot_cm: RobotCm) -> Bool {
+pub spec fn Gap.admits(self, rooms: Rooms, scan: Grid, robot_cm: RobotCm) -> Bool {
   @lets_through(cleaned(rooms), robot_cm)
     and @lets_through(speckled(rooms, scan), half_of(robot_cm))
 }

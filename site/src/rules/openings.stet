@@ -10,7 +10,20 @@ import ./settings { RobotCm }
 const near_cm = 30
 
 // Its gaps are all between the same two rooms, and the widest is first.
-pub data Opening { from: Int, to: Int, gaps: List<Gap> } where gaps.size > 0
+pub type Opening { pub readonly from: Int, pub readonly to: Int, pub readonly gaps: List<Gap> }
+  claim @gaps.size > 0
+  claim every gap in @gaps { gap.from == @from and gap.to == @to }
+  claim every at in 1..@gaps.size { @gaps[at - 1].width_cm >= @gaps[at].width_cm }
+
+fn Opening.new(gaps: [Gap]) -> Opening {
+  proved require gaps.size > 0
+  proved require every gap in gaps { gap.from == gaps[0].from and gap.to == gaps[0].to }
+  claim is_permutation(result.gaps, gaps)
+
+  Opening { from: gaps[0].from, to: gaps[0].to, gaps: gaps.sorted_by(gap => -gap.width_cm) }
+}
+
+pub spec fn gaps_of(openings: [Opening]) -> [Gap] { openings.flat_map(opening => opening.gaps) }
 
 pub fn Opening.gaps_cm(self) -> List<Int> { @gaps.map(gap => gap.width_cm) }
 
@@ -27,6 +40,9 @@ table progress(access: Access) -> Int {
 // The robot can't use two gaps at once, so an opening is judged and marked by the one where it gets
 // furthest. Of several, that's the widest.
 pub fn Opening.best_gap(self) -> read Gap {
+  claim @gaps.has(result)
+  claim result.is_door() == any gap in @gaps { gap.is_door() }
+
   @gaps.max_by(gap => progress(gap.access)) else panic("an opening has a gap")
 }
 
@@ -42,20 +58,58 @@ pub fn Opening.widest_robot(
   space: Clearance,
   robot_cm: RobotCm,
 ) -> RobotCm? {
+  claim if result is some(widest) {
+    widest < robot_cm and any gap in @gaps { gap.admits(rooms, scan, widest) }
+  }
+
+  claim every gap in @gaps {
+    every other: RobotCm {
+      if other < robot_cm and gap.admits(rooms, scan, other) {
+        result is some(widest) and other <= widest
+      }
+    }
+  }
+
   @gaps.filter_map(gap => gap.widest_robot(rooms, scan, space, robot_cm)).max()
 }
 
 // The openings are in the order of their first gaps.
 pub fn gather(gaps: [Gap], cell_cm: CellCm) -> List<Opening> {
-  chains = find_chains(gaps, cell_cm)
-  var members = Map<Int, List<Gap>>()
-  for number, gap in gaps { members.get_or_insert(chains[number], []).push(gap) }
+  claim is_permutation(gaps_of(result), gaps)
 
-  members.values().map(chain => Opening {
-    from: chain[0].from,
-    to: chain[0].to,
-    gaps: chain.sorted_by(gap => -gap.width_cm),
-  })
+  chains = find_chains(gaps, cell_cm)
+  var members = Map<(Int, Int, Int), List<Gap>>()
+  for number, gap in gaps {
+    invariant every (from, to, _), chain in members {
+      chain.size > 0 and every member in chain { member.from == from and member.to == to }
+    }
+
+    invariant every counted: Gap {
+      members.values().sum(chain => chain.count_of(counted)) == gaps[..number].count_of(counted)
+    }
+
+    members.get_or_insert((gap.from, gap.to, chains[number]), []).push(gap)
+  }
+
+  chained = members.values()
+  found = chained.map(chain => Opening(chain))
+  prove every gap: Gap { gaps_of(found).count_of(gap) == gaps.count_of(gap) } by {
+    keeps_count(found, chained, gap)
+  }
+
+  found
+}
+
+proof fn keeps_count(found: [Opening], chained: [List<Gap>], gap: Gap) {
+  require found.size == chained.size
+  require every at in 0..found.size { is_permutation(found[at].gaps, chained[at]) }
+  claim gaps_of(found).count_of(gap) == chained.sum(chain => chain.count_of(gap))
+
+  if found.size > 0 {
+    keeps_count(found[1..], chained[1..], gap)
+    permutation_count_of(found[0].gaps, chained[0], gap)
+    count_of_concat(found[0].gaps, gaps_of(found[1..]), gap)
+  }
 }
 
 // A spot of the gap that has this number.

@@ -6,13 +6,13 @@ import ./clearance { Clearance }
 import ./corrected { Corrected }
 import ./correction { Correction, Corrections, Outcome, Refusal, max_corrections }
 import ./direction { Direction }
-import ./doors { Gap }
+import ./doors
 import ./floor { Floor }
 import ./grid { Grid }
 import ./home { Home }
 import ./islands { Islands }
 import ./names
-import ./openings { Opening }
+import ./openings { Opening, gaps_of }
 import ./outlines { Outline }
 import ./passages { Passage }
 import ./point { Frame, Point, center_of }
@@ -51,8 +51,18 @@ pub fn convert(home: Home, settings: Settings) -> Plan {
   claim result.scan == home.grid and identical(result.settings, settings)
   claim is_faithful(home.grid, result.rooms.floor.grid)
   claim keeps_open_floor(home.grid, result.rooms.floor.grid, settings.crack_cm, home.dock)
-  claim every gap in result.gaps() { gap.is_safe(result.rooms, home.grid, settings.robot_cm) }
-  claim doors.are_complete(result.gaps(), result.rooms, home.grid, settings.robot_cm)
+  claim every gap in gaps_of(result.openings) {
+    gap.is_safe(result.rooms, home.grid, settings.robot_cm)
+  }
+
+  claim doors.are_complete(gaps_of(result.openings), result.rooms, home.grid, settings.robot_cm)
+
+  // Each gap that's found is in exactly one opening.
+  claim is_permutation(
+    gaps_of(result.openings),
+    doors.find(result.rooms, home.grid, result.space, settings.robot_cm),
+  )
+
   claim result.names.size == result.rooms.count()
   claim every later in 0..result.names.size {
     every earlier in 0..later { result.names[earlier] != result.names[later] }
@@ -191,8 +201,6 @@ pub fn Plan.cleaned(self) -> read Grid { @rooms.floor.grid }
 pub fn Plan.area_m2(self, room: Int) -> F64 { @scan.square_meters(@details[room].cell_count) }
 
 pub fn Plan.total_m2(self) -> F64 { @scan.square_meters(@details.sum(room => room.cell_count)) }
-
-spec fn Plan.gaps(self) -> [Gap] { @openings.flat_map(opening => opening.gaps) }
 
 pub fn Plan.doors(self) -> List<Opening> { @openings.filter(opening => opening.is_door()) }
 
