@@ -107,7 +107,6 @@ proof fn keeps_count(found: [Opening], chained: [List<Gap>], gap: Gap) {
 
   if found.size > 0 {
     keeps_count(found[1..], chained[1..], gap)
-    permutation_count_of(found[0].gaps, chained[0], gap)
     count_of_concat(found[0].gaps, gaps_of(found[1..]), gap)
   }
 }
