@@ -26,7 +26,9 @@ test "a locked wall, an unexplored cell and a shut gap are the same in a downloa
   tab.click("Download")
   tab.click("Rooms, walls and doors as JSON")
   report = tab.downloads()[0].text()
-  expect report.contains(`"doors":[{"rooms":["Room 2","Room 3"],"width_cm":100,"at":[6.5,1.5]}]`)
+  expect report.contains(
+    `"doors":[{"rooms":["Room 2","Room 3"],"width_cm":100,"gaps_cm":[100],"at":[6.5,1.5]}]`
+  )
   expect report.contains(`"impassable_openings":[{"rooms":["Room 1","Room 2"],"width_cm":50,`)
   expect report.contains(`"cleaned_grid":["` + scan.lines()[1..].join(`","`) + `"]`)
 }
