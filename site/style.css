@@ -196,8 +196,9 @@ aside h2 small { font-size: 0.85rem; font-weight: 400 }
 aside :is(th, td) { height: auto; padding: 0.25rem 0.5rem; white-space: normal }
 .openings td:last-child { padding-inline: 0 }
 .openings .between span { display: inline-block; overflow-wrap: anywhere }
-/* It takes the cell's padding too, so that "105 + 70" has room on one line. */
-.openings .gaps { display: block; margin-inline-start: -0.5rem; font-size: 0.8rem }
+/* It takes the padding between the cells too, so that "105 + 70" has room on one line. */
+.openings .gaps { display: block; margin-inline-start: -1rem; font-size: 0.8rem }
+.openings td:has(.gaps) { overflow: visible }
 
 .row-button {
   display: flex;
