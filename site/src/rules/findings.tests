@@ -1,10 +1,12 @@
 import ./doors { Access }
 import ./drawn
 import ./helpers {
-  box_home, box_with_gaps, divided_box, grid_of, other_side, two_rooms, with_box, with_lines,
+  box_home, box_of, box_with_gaps, divided_box, grid_of, other_side, two_rooms, upside_down,
+  with_block, with_box, with_lines, with_wall,
 }
 import ./home { Home }
 import ./plan { convert }
+import ./samples { Sample }
 import ./settings { Settings }
 import ./study { Study }
 
@@ -130,6 +132,47 @@ test "an opening's offer is for whichever of its gaps takes the widest robot" {
   finding = finding_with(home)
   expect finding.cause.starts_with("The opening has a gap of 45 cm, but its swept specks")
   expect finding.remedy == Remedy { knob: :robot, value: 30 } and is_mended(Study { home })
+}
+
+// The wall starts at row 41, and the chest is wider than its doorway of 80 cm.
+fn box_with_chest(last_wall_row: Int, chest_rows: (Int, Int)) -> Home {
+  with_block(with_wall(box_of(62, 87), (41, last_wall_row), (23, 38)), (19, 42), chest_rows)
+}
+
+fn door_widths(home: Home) -> List<Int> {
+  convert(home, Settings {}).doors().map(door => door.width_cm())
+}
+
+test "a doorway with a chest 15 cm from it is no door, whichever side that's on" {
+  home = box_with_chest(45, each((30, 37), (49, 56)))
+  expect convert(home, Settings {}).names.size == 2 and door_widths(home) == []
+  expect finding_with(home).title == "No door leads to Room 2"
+  expect finding_with(home).remedy is none
+}
+
+test "with the chest 50 cm from it, it's a door that's as wide as the way past the chest" {
+  home = box_with_chest(45, each((23, 30), (56, 63)))
+  expect door_widths(home) == [50] and titles(home, "") == []
+}
+
+test "the offer is for a robot that gets past the chest" {
+  home = box_with_chest(42, each((28, 35), (48, 55)))
+  expect door_widths(home) == []
+  expect finding_with(home).remedy == Remedy { knob: :robot, value: 25 }
+  expect is_mended(Study { home })
+}
+
+test "the cottage's laundry stays shut when it's turned upside down" {
+  home = upside_down(Sample.cottage.home())
+  expect door_widths(home).size == 1
+  expect titles(home, "") == ["Kitchen and Dining room are one room", "No door leads to Laundry"]
+}
+
+test "a room that's merely shallow has a door, for any robot that it can hold" {
+  expect door_widths(with_lines(box_home(), "divide 0 10 41 10")).size == 1
+  strip = with_lines(box_home(), "divide 0 5 41 5")
+  expect finding_with(strip).remedy == Remedy { knob: :robot, value: 25 }
+  expect is_mended(Study { home: strip })
 }
 
 // This converts the home again for each narrower robot, so it shares nothing with how the offer is

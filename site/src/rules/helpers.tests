@@ -1,6 +1,7 @@
 import ./grid { Cell, Grid }
 import ./grid_text
 import ./home { Home }
+import ./names { Pin }
 import ./openings { Opening }
 import ./shape { Shape }
 
@@ -29,10 +30,38 @@ pub fn two_rooms(gap_cells: Int) -> List<Text> {
   })
 }
 
-// A room of 2 by 3.05 meters in cells of 5 cm, with a wall round it and the dock near the top.
-pub fn box_home() -> Home {
-  walls = grid_of(List.filled(63, "#".repeat(42)), cell_cm: 5)
-  Home { grid: with_box(walls, (1, 41), (1, 62), :free), dock: 10 * 42 + 20 }
+// A room in cells of 5 cm, with the dock at 20, 10. Its size counts the wall round it.
+pub fn box_of(columns: Int, rows: Int) -> Home {
+  walls = grid_of(List.filled(rows, "#".repeat(columns)), cell_cm: 5)
+  Home { grid: with_box(walls, (1, columns - 1), (1, rows - 1), :free), dock: 10 * columns + 20 }
+}
+
+// A room of 2 by 3.05 meters.
+pub fn box_home() -> Home { box_of(42, 63) }
+
+// Blocks the cells from the first column and row to the last.
+pub fn with_block(home: Home, columns: (Int, Int), rows: (Int, Int)) -> Home {
+  grid = with_box(home.grid, (columns.0, columns.1 + 1), (rows.0, rows.1 + 1), :blocked)
+  Home { ..home, grid }
+}
+
+// Puts a wall right across the home, apart from the doorway's columns.
+pub fn with_wall(home: Home, rows: (Int, Int), doorway: (Int, Int)) -> Home {
+  left = with_block(home, (0, doorway.0 - 1), rows)
+  with_block(left, (doorway.1 + 1, home.grid.shape.width - 1), rows)
+}
+
+pub fn upside_down(home: Home) -> Home {
+  (grid, shape) = (home.grid, home.grid.shape)
+  Home {
+    grid: Grid { ..grid, cells: List.filled_by(shape.size(), at => grid.cells[flipped(shape, at)]) },
+    dock: home.dock.map(dock => flipped(shape, dock)),
+    pins: home.pins.map(pin => Pin { ..pin, cell: flipped(shape, pin.cell) }),
+  }
+}
+
+fn flipped(shape: Shape, cell: Int) -> Int {
+  (shape.height - 1 - shape.row(cell)) * shape.width + shape.column(cell)
 }
 
 // The box has a wall along row 31, apart from the doorway, which starts at column 16.
