@@ -1,5 +1,7 @@
+import random
 import ./doors { Access }
 import ./drawn
+import ./grid { Grid }
 import ./helpers {
   box_home, box_of, box_with_gaps, divided_box, grid_of, other_side, two_rooms, upside_down,
   with_block, with_box, with_lines, with_wall,
@@ -8,6 +10,7 @@ import ./home { Home }
 import ./plan { convert }
 import ./samples { Sample }
 import ./settings { Settings }
+import ./shape { Shape }
 import ./study { Study }
 
 fn findings_in(study: Study) -> List<Finding> {
@@ -173,6 +176,31 @@ test "a room that's merely shallow has a door, for any robot that it can hold" {
   strip = with_lines(box_home(), "divide 0 5 41 5")
   expect finding_with(strip).remedy == Remedy { knob: :robot, value: 25 }
   expect is_mended(Study { home: strip })
+}
+
+fn on_its_side(grid: Grid) -> Grid {
+  shape = Shape { width: grid.shape.height, height: grid.shape.width }
+  cells = List.filled_by(shape.size(), at => grid.at(shape.row(at), shape.column(at)))
+  Grid { shape, cell_cm: grid.cell_cm, cells }
+}
+
+// This doesn't ask how doors are judged. The drawing says how wide the only way through is.
+test "two rooms have a door, or an offer, for just the robots that can drive from one to the other" (
+  seed: u32,
+) {
+  set_time_limit(120s)
+  var rng = random.new(seed)
+  (wall, doorway, past) = (rng.between(1, 8), rng.between(7, 18), rng.between(3, 10))
+  walled = with_wall(box_of(56, 96 + wall), (48, 47 + wall), (19, 18 + doorway))
+  var home = with_block(walled, (16, 21 + doorway), (40 - past, 47 - past))
+  if rng.chance(0.5) { home = upside_down(home) }
+  if rng.chance(0.5) { home = Home { grid: on_its_side(home.grid) } }
+
+  (robot_cm, way_cm) = (rng.between(20, 55), 5 * min(doorway, past))
+  plan = convert(home, Settings { robot_cm })
+  expect plan.doors().map(door => door.width_cm()) == if robot_cm <= way_cm { [way_cm] } else { [] }
+  expect about(plan, []).filter_map(finding => finding.remedy?.value)
+    == if 20 <= way_cm < robot_cm { [way_cm] } else { [] }
 }
 
 // This converts the home again for each narrower robot, so it shares nothing with how the offer is
