@@ -76,8 +76,9 @@ test "the cottage's kitchen is given back, and its laundry stays shut" {
   tab = open_sample("Swallowed kitchen")
   expect tab.texts(css(".finding h3"))
     == ["Kitchen and Dining room are one room", "No door leads to Laundry"]
-  expect tab.texts(css(".finding button + button"))
-    == ["Set widest doorway to 130 cm", "Set robot width to 25 cm"]
+
+  // The ways past the laundry's basket are 18 cm wide, so no robot is offered.
+  expect tab.texts(css(".finding button + button")) == ["Set widest doorway to 130 cm"]
   tab.click(css(".finding:first-of-type button + button"))
   expect room_names(tab) == ["Dining room", "Kitchen", "Laundry", "Parlor"]
   expect summaries(tab)[5] == "4 rooms, 2 doors"

@@ -14,16 +14,31 @@ pub type Clearance { shape: Shape, squares: List<Int> }
 
 // Everything beyond the grid's edge is closed too.
 pub fn measure(shape: Shape, is_closed: fn(Int) -> Bool) -> Clearance {
+  measure_within(shape, List.filled_by(shape.size(), at => if is_closed(at) { none } else { 0 }))
+}
+
+// From each cell, all those that don't share its label are closed. One with no label always is.
+pub fn measure_within(shape: Shape, labels: [Int?]) -> Clearance {
   (width, height) = (2 * shape.width + 1, 2 * shape.height + 1)
 
   // First find how far each spot is from a closed cell straight above or below it.
   var squares = List.filled(width * height, height)
-  for cell in 0..shape.size() {
-    if not is_closed(cell) { continue }
-    corner = 2 * (shape.row(cell) * width + shape.column(cell))
-    for dy in 0..3 {
-      for dx in 0..3 { squares[corner + dy * width + dx] = 0 }
+  for cell, label in labels {
+    (x, y) = (shape.column(cell), shape.row(cell))
+    corner = 2 * (y * width + x)
+    if label is none {
+      for dy in 0..3 {
+        for dx in 0..3 { squares[corner + dy * width + dx] = 0 }
+      }
+
+      continue
     }
+
+    if x > 0 and labels[cell - 1] != label {
+      for dy in 0..3 { squares[corner + dy * width] = 0 }
+    }
+
+    if y > 0 and labels[cell - shape.width] != label { squares[corner..corner + 3].fill(0) }
   }
 
   squares[..width].fill(0)

@@ -26,6 +26,23 @@ test "every spot agrees with a search of all the cells" (closed: List<u8>) {
   }
 }
 
+test "within a region, all the others are closed" (changes: List<(u8, Bool)>) {
+  shape = Shape { width: 11, height: 7 }
+  var labels: List<Int?> = List.filled_by(shape.size(), cell => shape.column(cell) / 6)
+  for (cell, is_closed) in changes {
+    labels[Int(cell) % shape.size()] = if is_closed { none } else { Int(cell) % 3 }
+  }
+
+  clearance = measure_within(shape, labels)
+  for y in 0..14 {
+    for x in 0..22 {
+      own = labels[y / 2 * 11 + x / 2]
+      is_closed = labels.map(label => label is none or label != own)
+      expect clearance.square_at(Spot { x, y }) == slow_square_at(shape, is_closed, Spot { x, y })
+    }
+  }
+}
+
 test "a gap is measured exactly, whether it's an odd or an even number of cells" {
   width = each(3, 4)
   grid = grid_of(List.filled(9, "#" + ".".repeat(width) + "#"))

@@ -1,16 +1,17 @@
 // Finds where two rooms meet, and whether the robot can get through there.
 import ./borders { Border, Contact }
-import ./clearance { Clearance, Spot, diameter_cm }
+import ./clearance { Spot, diameter_cm }
 import ./grid { Grid }
 import ./ground { Ground, cleaned, speckled }
 import ./point { Point }
 import ./robot {
-  DiscCm, are_adjacent, can_drive, can_stand, half_of, is_over, is_shut_out, leads_into,
-  shuts_out_wider, stands_in, touches,
+  DiscCm, are_adjacent, can_drive, can_stand, half_of, has_entered, is_in, is_over, is_shut_out,
+  leads_into, shuts_out_wider, stands_in, touches,
 }
 import ./rooms { Rooms }
 import ./settings { RobotCm, least_robot_cm }
 import ./shape { side_steps }
+import ./space { Space }
 
 // Both ways start at the door. One leads back into the room `from`, and the other on into `to`.
 pub data Route { back: List<Spot>, onward: List<Spot> }
@@ -33,12 +34,12 @@ pub fn Gap.is_door(self) -> Bool { @access is :door(_) }
 
 // If it's a door, the robot can drive from its place into each of two different rooms. So can half
 // its width, from somewhere in the same gap, with the specks left in.
-pub spec fn Gap.is_safe(self, rooms: Rooms, scan: Grid, robot_cm: RobotCm) -> Bool {
+pub spec fn Gap.is_safe(self, rooms: Rooms, scan: Grid, space: Space, robot_cm: RobotCm) -> Bool {
   :door(route) = @access else return true
   @from != @to
     and @spots.has(@place)
-    and leads_into(cleaned(rooms), robot_cm, route.back, @place, @from)
-    and leads_into(cleaned(rooms), robot_cm, route.onward, @place, @to)
+    and leads_into(cleaned(rooms, space), robot_cm, route.back, @place, @from)
+    and leads_into(cleaned(rooms, space), robot_cm, route.onward, @place, @to)
     and @lets_through(speckled(rooms, scan), half_of(robot_cm))
 }
 
@@ -55,8 +56,8 @@ spec fn Gap.lets_through(self, ground: Ground, disc_cm: Int) -> Bool {
 }
 
 // The robot fits through on the cleaned grid, and half its width does with the specks left in.
-pub spec fn Gap.admits(self, rooms: Rooms, scan: Grid, robot_cm: RobotCm) -> Bool {
-  @lets_through(cleaned(rooms), robot_cm)
+pub spec fn Gap.admits(self, rooms: Rooms, scan: Grid, space: Space, robot_cm: RobotCm) -> Bool {
+  @lets_through(cleaned(rooms, space), robot_cm)
     and @lets_through(speckled(rooms, scan), half_of(robot_cm))
 }
 
@@ -65,31 +66,34 @@ spec fn Gap.accounts_for(
   self,
   rooms: Rooms,
   scan: Grid,
+  space: Space,
   robot_cm: RobotCm,
   contact: Contact,
 ) -> Bool {
   @from == contact.from
     and @to == contact.to
     and @spots.has(contact.spot)
-    and (@is_door() or not @admits(rooms, scan, robot_cm))
+    and (@is_door() or not @admits(rooms, scan, space, robot_cm))
 }
 
 // Wherever two rooms touch there's a gap, and it's a door if it admits the robot.
-pub spec fn are_complete(gaps: [Gap], rooms: Rooms, scan: Grid, robot_cm: RobotCm) -> Bool {
+pub spec fn are_complete(
+  gaps: [Gap],
+  rooms: Rooms,
+  scan: Grid,
+  space: Space,
+  robot_cm: RobotCm,
+) -> Bool {
   every contact: Contact {
     if contact.is_in(rooms) {
-      any gap in gaps { gap.accounts_for(rooms, scan, robot_cm, contact) }
+      any gap in gaps { gap.accounts_for(rooms, scan, space, robot_cm, contact) }
     }
   }
 }
 
-pub fn measure_space(rooms: Rooms) -> Clearance {
-  clearance.measure(rooms.floor.grid.shape, cell => rooms.of(cell) is none)
-}
-
-pub fn find(rooms: Rooms, scan: Grid, space: Clearance, robot_cm: RobotCm) -> List<Gap> {
-  claim every gap in result { gap.is_safe(rooms, scan, robot_cm) }
-  claim are_complete(result, rooms, scan, robot_cm)
+pub fn find(rooms: Rooms, scan: Grid, space: Space, robot_cm: RobotCm) -> List<Gap> {
+  claim every gap in result { gap.is_safe(rooms, scan, space, robot_cm) }
+  claim are_complete(result, rooms, scan, space, robot_cm)
 
   var gaps = List<Gap>()
   for border in borders.find(rooms) { gaps.push(try_border(rooms, scan, space, robot_cm, border)) }
@@ -97,32 +101,26 @@ pub fn find(rooms: Rooms, scan: Grid, space: Clearance, robot_cm: RobotCm) -> Li
   gaps
 }
 
-fn try_border(
-  rooms: Rooms,
-  scan: Grid,
-  space: Clearance,
-  robot_cm: RobotCm,
-  border: Border,
-) -> Gap {
-  claim result.is_safe(rooms, scan, robot_cm)
+fn try_border(rooms: Rooms, scan: Grid, space: Space, robot_cm: RobotCm, border: Border) -> Gap {
+  claim result.is_safe(rooms, scan, space, robot_cm)
   claim every contact: Contact {
     if border.has(contact) and contact.from != contact.to {
-      result.accounts_for(rooms, scan, robot_cm, contact)
+      result.accounts_for(rooms, scan, space, robot_cm, contact)
     }
   }
 
   (from, to, cell_cm) = (border.from, border.to, rooms.floor.grid.cell_cm)
-  spots = border.spots.sorted_by(spot => -space.square_at(spot))
-  width_cm = diameter_cm(space.square_at(spots[0]), cell_cm)
+  spots = border.spots.sorted_by(spot => -space.floor.square_at(spot))
+  width_cm = diameter_cm(space.floor.square_at(spots[0]), cell_cm)
   access: Access = if width_cm < robot_cm { :too_narrow } else { :obstructed }
   shut = Gap { from, to, spots, place: spots[0], width_cm, access }
-  route = find_route(cleaned(rooms), space, robot_cm, shut) else return shut
+  route = find_route(cleaned(rooms, space), space, robot_cm, shut) else return shut
 
   // The search is proved too. This keeps a door safe even if a later one isn't.
   place = route.back[0]
   if from == to
-      or not can_drive(cleaned(rooms), robot_cm, route.back, place, from)
-      or not can_drive(cleaned(rooms), robot_cm, route.onward, place, to) {
+      or not can_drive(cleaned(rooms, space), robot_cm, route.back, place, from)
+      or not can_drive(cleaned(rooms, space), robot_cm, route.onward, place, to) {
     return shut
   }
 
@@ -130,7 +128,8 @@ fn try_border(
     return Gap { ..shut, access: :swept }
   }
 
-  tightest = route.spots().map(spot => space.square_at(spot)).min() else panic("a route has spots")
+  tightest =
+    route.spots().map(spot => space.floor.square_at(spot)).min() else panic("a route has spots")
   Gap { ..shut, place, width_cm: diameter_cm(tightest, cell_cm), access: :door(route) }
 }
 
@@ -139,12 +138,12 @@ pub fn Gap.widest_robot(
   self,
   rooms: Rooms,
   scan: Grid,
-  space: Clearance,
+  space: Space,
   robot_cm: RobotCm,
 ) -> RobotCm? {
-  claim if result is some(widest) { widest < robot_cm and @admits(rooms, scan, widest) }
+  claim if result is some(widest) { widest < robot_cm and @admits(rooms, scan, space, widest) }
   claim every other: RobotCm {
-    if other < robot_cm and @admits(rooms, scan, other) {
+    if other < robot_cm and @admits(rooms, scan, space, other) {
       result is some(widest) and other <= widest
     }
   }
@@ -155,16 +154,16 @@ pub fn Gap.widest_robot(
     invariant least_robot_cm <= low <= high <= robot_cm
 
     tried: RobotCm = (low + high) / 2
-    if find_route(cleaned(rooms), space, tried, self) is not none
+    if find_route(cleaned(rooms, space), space, tried, self) is not none
         and find_route(speckled(rooms, scan), space, half_of(tried), self) is not none {
       low = tried + 1
     } else {
       // Whichever test this robot fails, every wider one fails too.
       prove every other: RobotCm {
-        if tried <= other { not @admits(rooms, scan, other) }
+        if tried <= other { not @admits(rooms, scan, space, other) }
       } by {
         // There's a step for each of the two tests.
-        @lets_narrower_through(cleaned(rooms), other, tried)
+        @lets_narrower_through(cleaned(rooms, space), other, tried)
         @lets_narrower_through(speckled(rooms, scan), half_of(other), half_of(tried))
       }
 
@@ -193,7 +192,7 @@ proof fn Gap.lets_narrower_through(self, ground: Ground, wide_cm: DiscCm, narrow
 
 // Tries each spot of the gap in turn as the place to cross. `space` only guides the search, so
 // the cleaned floor's serves for any ground.
-fn find_route(ground: Ground, space: Clearance, robot_cm: DiscCm, gap: Gap) -> Route? {
+fn find_route(ground: Ground, space: Space, robot_cm: DiscCm, gap: Gap) -> Route? {
   claim (result is not none) == gap.lets_through(ground, robot_cm)
   claim if result is some(route) {
     leads_into(ground, robot_cm, route.back, route.back[0], gap.from)
@@ -228,10 +227,10 @@ spec fn leads_back(trail: Trail, ground: Ground, robot_cm: Int, start: Spot, roo
   }
 }
 
-// The robot isn't wholly inside the room here, and wherever it could go next has been found.
+// The robot hasn't entered the room here, and wherever it could go next has been found.
 spec fn is_spent(trail: Trail, ground: Ground, robot_cm: Int, spot: Spot, room: Int) -> Bool {
   not stands_in(ground, robot_cm, spot, none)
-    or (not stands_in(ground, robot_cm, spot, room) and every next: Spot {
+    or (not has_entered(ground, robot_cm, spot, room) and every next: Spot {
       if are_adjacent(spot, next) and is_over(ground, next, room) { trail.has(next) }
     })
 }
@@ -246,11 +245,11 @@ proof fn goes_nowhere(trail: Trail, ground: Ground, robot_cm: Int, way: [Spot], 
   if way.size > 1 { goes_nowhere(trail, ground, robot_cm, way[1..], room) }
 }
 
-// A way from `start` to where the robot is wholly inside the room. The search always goes on from
+// A way from `start` to where the robot has entered the room. The search always goes on from
 // the roomiest spot, so it finds the widest way. If there's none, all that it tried are dead ends.
 fn way_into(
   ground: Ground,
-  space: Clearance,
+  space: Space,
   robot_cm: DiscCm,
   start: Spot,
   room: Int,
@@ -269,7 +268,7 @@ fn way_into(
   if not touches(ground, start, room) { return none }
   var trail = Trail(), waiting = Heap<(Int, Int, Spot)>()
   trail[start] = start
-  waiting.push((space.square_at(start), 0, start), is_roomier)
+  waiting.push((space.floor.square_at(start), 0, start), is_roomier)
   while waiting.pop(is_roomier) is some((_, _, spot)) {
     invariant trail.has(start) and leads_back(trail, ground, robot_cm, start, room)
     invariant every entry in waiting.items() { trail.has(entry.2) }
@@ -278,8 +277,8 @@ fn way_into(
         or any entry in waiting.items() { entry.2 == found }
     }
 
-    if can_stand(ground, robot_cm, spot, room) { return trace_back(trail, spot) }
     if not can_stand(ground, robot_cm, spot, none) { continue }
+    if is_in(ground, robot_cm, spot, room) { return trace_back(trail, spot) }
     for done, step in side_steps {
       invariant trail.has(start)
         and trail.has(spot)
@@ -304,7 +303,7 @@ fn way_into(
       next = Spot { x: spot.x + step.dx, y: spot.y + step.dy }
       if trail.has(next) or not touches(ground, next, room) { continue }
       trail[next] = spot
-      waiting.push((space.square_at(next), trail.size, next), is_roomier)
+      waiting.push((space.floor.square_at(next), trail.size, next), is_roomier)
     }
   }
 

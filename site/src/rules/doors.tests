@@ -2,6 +2,7 @@ import ./floor { Floor }
 import ./grid { Cell, Grid }
 import ./helpers { grid_of, two_rooms, with_box }
 import ./shape { Step }
+import ./space { measure_space }
 
 // The left room has the gap in the wall, and all that's left of it.
 fn left_and_right(grid: Grid) -> Rooms {
@@ -52,21 +53,25 @@ test "something that stands just behind a wide doorway narrows it or shuts it" {
 
 test "the check refuses a way that jumps, scrapes a wall, stops short or starts elsewhere" {
   rooms = left_and_right(grid_of(two_rooms(4)))
-  way = straight(44, 16, :east, 4)
-  expect can_drive(cleaned(rooms), 40, way, way[0], 1)
-  expect not can_drive(cleaned(rooms), 40, [way[0], way[4]], way[0], 1)
-  expect not can_drive(cleaned(rooms), 40, straight(44, 17, :east, 4), Spot { x: 44, y: 17 }, 1)
-  expect not can_drive(cleaned(rooms), 40, way[..4], way[0], 1)
-  expect not can_drive(cleaned(rooms), 40, way[1..], way[0], 1)
-  expect not can_drive(cleaned(rooms), 40, [], way[0], 1)
+  space = measure_space(rooms)
+  ground = cleaned(rooms, space)
+  way = straight(44, 16, :east, 10)
+  expect can_drive(ground, 40, way, way[0], 1)
+  expect not can_drive(ground, 40, [way[0], way[10]], way[0], 1)
+  expect not can_drive(ground, 40, straight(44, 17, :east, 10), Spot { x: 44, y: 17 }, 1)
+  expect not can_drive(ground, 40, way[..10], way[0], 1)
+  expect not can_drive(ground, 40, way[1..], way[0], 1)
+  expect not can_drive(ground, 40, [], way[0], 1)
 }
 
 test "the check refuses a way that goes round by another doorway" {
   rooms = left_and_right(with_box(grid_of(two_rooms(4)), (21, 22), (13, 17), :free))
-  way = straight(44, 16, :west, 6) + straight(38, 17, :south, 13) + straight(39, 30, :east, 9)
-  expect can_drive(cleaned(rooms), 40, way[..7], way[0], 0)
-  expect way.all(spot => can_stand(cleaned(rooms), 40, spot, none))
-  expect not can_drive(cleaned(rooms), 40, way, way[0], 1)
+  space = measure_space(rooms)
+  ground = cleaned(rooms, space)
+  way = straight(44, 16, :west, 12) + straight(32, 17, :south, 13) + straight(33, 30, :east, 21)
+  expect can_drive(ground, 40, way[..13], way[0], 0)
+  expect way.all(spot => can_stand(ground, 40, spot, none))
+  expect not can_drive(ground, 40, way, way[0], 1)
 }
 
 // The wall is gone, so the border runs from top to bottom. It's 60 cm wide beside an alcove at the

@@ -165,6 +165,21 @@ test "the offer is for a robot that gets past the chest" {
   expect is_mended(Study { home })
 }
 
+test "a pocket counts as the room once it holds 1 m, or three quarters of the room's widest circle" {
+  // The pocket is between the doorway and a cabinet, and the rest of the room is beyond that.
+  (pocket, rest, doors) = each((19, 40, 0), (20, 40, 1), (14, 20, 0), (15, 20, 1))
+  walled = with_wall(box_of(42, 53 + pocket + rest), (41, 41), (13, 28))
+  home = with_block(walled, (4, 37), (42 + pocket, 51 + pocket))
+  expect door_widths(home).size == doors
+}
+
+test "dust in the middle of a closet doesn't shut its door" {
+  closet = with_wall(box_of(42, 54), (40, 40), (17, 24))
+  narrowed = with_block(with_block(closet, (1, 14), (41, 52)), (27, 40), (41, 52))
+  home = with_lines(with_block(narrowed, (20, 21), (46, 47)), "divide 0 40 41 40")
+  expect door_widths(home) == [40]
+}
+
 test "the cottage's laundry stays shut when it's turned upside down" {
   home = upside_down(Sample.cottage.home())
   expect door_widths(home).size == 1

@@ -54,7 +54,10 @@ pub fn with_wall(home: Home, rows: (Int, Int), doorway: (Int, Int)) -> Home {
 pub fn upside_down(home: Home) -> Home {
   (grid, shape) = (home.grid, home.grid.shape)
   Home {
-    grid: Grid { ..grid, cells: List.filled_by(shape.size(), at => grid.cells[flipped(shape, at)]) },
+    grid: Grid {
+      ..grid,
+      cells: List.filled_by(shape.size(), at => grid.cells[flipped(shape, at)]),
+    },
     dock: home.dock.map(dock => flipped(shape, dock)),
     pins: home.pins.map(pin => Pin { ..pin, cell: flipped(shape, pin.cell) }),
   }

@@ -1,11 +1,12 @@
 // Gathers the gaps into openings, so that a doorway with a post or a chair in it counts once.
 import graph
-import ./clearance { Clearance, Spot }
+import ./clearance { Spot }
 import ./doors { Access, Gap }
 import ./grid { CellCm, Grid }
 import ./point { Point }
 import ./rooms { Rooms }
 import ./settings { RobotCm }
+import ./space { Space }
 
 const near_cm = 30
 
@@ -55,16 +56,16 @@ pub fn Opening.widest_robot(
   self,
   rooms: Rooms,
   scan: Grid,
-  space: Clearance,
+  space: Space,
   robot_cm: RobotCm,
 ) -> RobotCm? {
   claim if result is some(widest) {
-    widest < robot_cm and any gap in @gaps { gap.admits(rooms, scan, widest) }
+    widest < robot_cm and any gap in @gaps { gap.admits(rooms, scan, space, widest) }
   }
 
   claim every gap in @gaps {
     every other: RobotCm {
-      if other < robot_cm and gap.admits(rooms, scan, other) {
+      if other < robot_cm and gap.admits(rooms, scan, space, other) {
         result is some(widest) and other <= widest
       }
     }

@@ -15,6 +15,7 @@ import ./plan { convert }
 import ./point { center_of }
 import ./rooms { Rooms }
 import ./settings { Settings }
+import ./space { measure_space }
 import ./study { Study }
 
 // One side of a cell, which has room `from` on one hand and `to` on the other.
@@ -60,8 +61,25 @@ fn stretches(rooms: Rooms) -> List<Contact> {
   found
 }
 
-// The robot, or the disc of half its width. The cells in `specks` are in its way.
-data Disc { width_cm: Int, specks: Set<(Int, Int)> = Set() }
+// The robot, or the disc of half its width. The cells in `specks` are in its way. `circles_cm` has
+// the circle that has to fit round it in each room, if there is one.
+data Disc { width_cm: Int, specks: Set<(Int, Int)> = Set(), circles_cm: Map<Int, Int> = Map() }
+
+// Each room's circle is 1 m wide, or three quarters of the widest that fits in it if that's less.
+fn whole_disc(rooms: Rooms, robot_cm: Int) -> Disc {
+  shape = rooms.floor.grid.shape
+  var widest = Map<Int, Int>()
+  for y in 0..2 * shape.height {
+    for x in 0..2 * shape.width {
+      room = rooms.at(x / 2, y / 2) else continue
+      edit cm = widest.get_or_insert(room, 0)
+      while cm < 134 and is_inside(rooms, cm + 1, Spot { x, y }, room) { cm += 1 }
+    }
+  }
+
+  circles_cm = Map.of(widest.keys(), room => (room, min(100, widest[room] * 3 / 4)))
+  Disc { width_cm: robot_cm, circles_cm }
+}
 
 fn half_disc(rooms: Rooms, scan: Grid, robot_cm: Int) -> Disc {
   var specks = Set<(Int, Int)>()
@@ -95,22 +113,30 @@ fn fits(rooms: Rooms, disc: Disc, spot: Spot) -> Bool {
   under.all(((x, y)) => rooms.at(x, y) is not none and not disc.specks.has((x, y)))
 }
 
-fn is_inside(rooms: Rooms, disc: Disc, spot: Spot, room: Int) -> Bool {
-  cells_within(rooms, spot, F64(disc.width_cm) / 2.0).all(((x, y)) => rooms.at(x, y) == room)
+fn is_inside(rooms: Rooms, width_cm: Int, spot: Spot, room: Int) -> Bool {
+  cells_within(rooms, spot, F64(width_cm) / 2.0).all(((x, y)) => rooms.at(x, y) == room)
 }
 
-// Whether the disc can get wholly inside the room from here, with its center never leaving it.
+fn has_got_in(rooms: Rooms, disc: Disc, spot: Spot, room: Int) -> Bool {
+  is_inside(rooms, disc.width_cm, spot, room)
+    and is_inside(rooms, disc.circles_cm.get(room) else 0, spot, room)
+}
+
+// Whether the disc can get into the room from here, with its center never leaving it.
 fn can_enter(rooms: Rooms, disc: Disc, start: Spot, room: Int) -> Bool {
   if not fits(rooms, disc, start) { return false }
-  reached = graph.reachable([start], spot => {
-    if is_inside(rooms, disc, spot, room) { return [] }
-    [(1, 0), (0, 1), (-1, 0), (0, -1)]
-      .map(((dx, dy)) => Spot { x: spot.x + dx, y: spot.y + dy })
-      .filter(next => fits(rooms, disc, next))
-      .filter(next => cells_within(rooms, next, 0.01).any(((x, y)) => rooms.at(x, y) == room))
-  })
+  reached = graph.first_reachable(
+    [start],
+    spot => has_got_in(rooms, disc, spot, room),
+    spot => {
+      [(1, 0), (0, 1), (-1, 0), (0, -1)]
+        .map(((dx, dy)) => Spot { x: spot.x + dx, y: spot.y + dy })
+        .filter(next => fits(rooms, disc, next))
+        .filter(next => cells_within(rooms, next, 0.01).any(((x, y)) => rooms.at(x, y) == room))
+    },
+  )
 
-  reached.keys().any(spot => is_inside(rooms, disc, spot, room))
+  reached is not none
 }
 
 fn is_crossing(rooms: Rooms, disc: Disc, stretch: Contact, spot: Spot) -> Bool {
@@ -177,7 +203,7 @@ fn expect_gap(rooms: Rooms, robot: Disc, half: Disc, stretch: Contact, gap: Gap)
 }
 
 fn expect_model(openings: [Opening], rooms: Rooms, scan: Grid, robot_cm: Int) {
-  (robot, half) = (Disc { width_cm: robot_cm }, half_disc(rooms, scan, robot_cm))
+  (robot, half) = (whole_disc(rooms, robot_cm), half_disc(rooms, scan, robot_cm))
   expected = doorways(rooms)
   expect openings.size == expected.size
   for doorway in expected {
@@ -238,7 +264,7 @@ test "the same holds however the floor is divided" (seed: u32) {
 
   for floor in [grid, clean(grid, study.settings)] {
     (rooms, robot_cm) = (Rooms(Floor(floor, none), zones), study.settings.robot_cm)
-    gaps = doors.find(rooms, grid, doors.measure_space(rooms), robot_cm)
+    gaps = doors.find(rooms, grid, measure_space(rooms), robot_cm)
     expect_model(gather(gaps, grid.cell_cm), rooms, grid, robot_cm)
   }
 }

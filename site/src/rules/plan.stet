@@ -2,7 +2,6 @@
 import graph
 import ./boxes
 import ./cleanup { is_faithful, keeps_open_floor }
-import ./clearance { Clearance }
 import ./corrected { Corrected }
 import ./correction { Correction, Corrections, Outcome, Refusal, max_corrections }
 import ./direction { Direction }
@@ -20,6 +19,7 @@ import ./regions { Regions }
 import ./rooms { Rooms }
 import ./settings { Settings }
 import ./shape { side_steps }
+import ./space { Space, measure_space }
 import ./zones
 
 // `heart` is a roomy cell near the middle. `pins` are places in the home's list of them. A room
@@ -40,7 +40,7 @@ pub data Plan {
   outcomes: List<Outcome>,
   pin_rooms: List<List<Int?>>,
   rooms: Rooms,
-  space: Clearance,
+  space: Space,
   names: List<Text>,
   details: List<Room>,
   openings: List<Opening>,
@@ -51,11 +51,18 @@ pub fn convert(home: Home, settings: Settings) -> Plan {
   claim result.scan == home.grid and identical(result.settings, settings)
   claim is_faithful(home.grid, result.rooms.floor.grid)
   claim keeps_open_floor(home.grid, result.rooms.floor.grid, settings.crack_cm, home.dock)
+  claim identical(result.space, measure_space(result.rooms))
   claim every gap in gaps_of(result.openings) {
-    gap.is_safe(result.rooms, home.grid, settings.robot_cm)
+    gap.is_safe(result.rooms, home.grid, result.space, settings.robot_cm)
   }
 
-  claim doors.are_complete(gaps_of(result.openings), result.rooms, home.grid, settings.robot_cm)
+  claim doors.are_complete(
+    gaps_of(result.openings),
+    result.rooms,
+    home.grid,
+    result.space,
+    settings.robot_cm,
+  )
 
   // Each gap that's found is in exactly one opening.
   claim is_permutation(
@@ -92,7 +99,7 @@ pub fn convert(home: Home, settings: Settings) -> Plan {
   as_cut = copy cut_rooms.parts
   Corrected { rooms: found_rooms, outcomes, pin_rooms } =
     take corrected.apply_all(cut_rooms, home.corrections, home.pins, Frame(degrees))
-  space = doors.measure_space(found_rooms)
+  space = measure_space(found_rooms)
   gaps = doors.find(found_rooms, home.grid, space, settings.robot_cm)
   found_openings = openings.gather(gaps, home.grid.cell_cm)
   Plan {

@@ -88,12 +88,17 @@ pub spec fn is_over(ground: Ground, spot: Spot, room: Int) -> Bool {
   }
 }
 
-// The robot starts at `place` and ends wholly inside the room. All the way it's on nothing but
+// The robot is wholly inside the room, and so is a circle round it of the room's entry width.
+pub spec fn has_entered(ground: Ground, robot_cm: Int, spot: Spot, room: Int) -> Bool {
+  stands_in(ground, max(robot_cm, ground.entry_cm(room)), spot, room)
+}
+
+// The robot starts at `place` and ends having entered the room. All the way it's on nothing but
 // floor, and its center is over that room, so it can't go round by another doorway.
 pub spec fn leads_into(ground: Ground, robot_cm: Int, way: [Spot], place: Spot, room: Int) -> Bool {
   way.size > 0
     and way[0] == place
-    and stands_in(ground, robot_cm, way[way.size - 1], room)
+    and has_entered(ground, robot_cm, way[way.size - 1], room)
     and (every spot in way {
       stands_in(ground, robot_cm, spot, none) and is_over(ground, spot, room)
     })
@@ -119,6 +124,19 @@ pub proof fn shuts_out_wider(
     is_shut_out(ground, wide_cm, place, room)
   }
 
+  holds_narrower(ground, narrow_cm, wide_cm)
+  holds_narrower(ground, max(narrow_cm, ground.entry_cm(room)), max(wide_cm, ground.entry_cm(room)))
+}
+
+pub proof fn holds_narrower(ground: Ground, narrow_cm: DiscCm, wide_cm: DiscCm) {
+  claim every spot: Spot {
+    every wanted: Int? {
+      if narrow_cm <= wide_cm and stands_in(ground, wide_cm, spot, wanted) {
+        stands_in(ground, narrow_cm, spot, wanted)
+      }
+    }
+  }
+
   if narrow_cm > wide_cm { return }
   prove every spot: Spot {
     every wanted: Int? {
@@ -137,8 +155,14 @@ pub fn can_drive(ground: Ground, robot_cm: DiscCm, way: [Spot], place: Spot, roo
     if (way[i - 1].x - way[i].x).abs() + (way[i - 1].y - way[i].y).abs() > 1 { return false }
   }
 
-  can_stand(ground, robot_cm, way[way.size - 1], room)
+  is_in(ground, robot_cm, way[way.size - 1], room)
     and way.all(spot => can_stand(ground, robot_cm, spot, none) and touches(ground, spot, room))
+}
+
+pub fn is_in(ground: Ground, robot_cm: DiscCm, spot: Spot, room: Int) -> Bool {
+  claim result == has_entered(ground, robot_cm, spot, room)
+
+  can_stand(ground, max(robot_cm, ground.entry_cm(room)), spot, room)
 }
 
 pub fn touches(ground: Ground, spot: Spot, room: Int) -> Bool {
