@@ -3,7 +3,8 @@ import ./helpers {
   corrections, drag_cells, legend_counts, open_grid, open_home, paste_grid, point_at_cell,
   show_stage, summaries, three_rooms,
 }
-import ./rules/helpers as homes { box_with_chair, box_with_gaps, divided_box }
+import ./rules/helpers as homes { box_with_chair, box_with_gaps, divided_box, with_lines }
+import ./rules/samples { Sample }
 
 with test_tabs
 
@@ -134,6 +135,22 @@ test "a doorway with a chair in it is joined from its row, and Undo brings it ba
   expect summaries(tab)[5] == "1 room, 0 doors" and tab.is_visible("No two rooms meet.")
   tab.click("Undo")
   expect rows(tab, "openings") == ["Room 1 – Room 2 | Yes | 85 45 + 40"]
+}
+
+test "a studio that's quartered by hand has four doors, in the table and in the JSON" {
+  set_time_limit(120s)
+  lines = "divide 0 48 137 48\ndivide 68 0 68 48\ndivide 69 49 69 97"
+  tab = open_home(with_lines(Sample.studio.home(), lines))
+  expect rows(tab, "openings") == [
+    "Room 2 – Room 3 | Narrow | 5", "Room 1 – Room 2 | Yes | 200", "Room 3 – Room 4 | Yes | 200",
+    "Room 2 – Room 4 | Yes | 295", "Room 1 – Room 3 | Yes | 300",
+  ]
+
+  tab.click("Download")
+  tab.click("Rooms, walls and doors as JSON")
+  json = tab.downloads()[0].text()
+  expect json.contains(`"impassable_openings":[{"rooms":["Room 2","Room 3"],"width_cm":5,`)
+  expect json.contains(`{"rooms":["Room 2","Room 4"],"width_cm":295,"gaps_cm":[295],`)
 }
 
 const line_px = 20.0

@@ -3,6 +3,7 @@ import ./helpers { box_home, box_with_bed, divided_box, grid_of, letters, with_l
 import ./home { Home }
 import ./plan { Plan, convert }
 import ./point { center_of }
+import ./samples { Sample }
 import ./settings { Settings }
 import ./shape { Step }
 
@@ -37,6 +38,33 @@ test "marked furniture still stops the robot at a new opening" {
   plan = plan_of(box_with_bed(35), "furniture 1 24 35 39\ndivide 0 31 41 31")
   expect plan.names.size == 2 and plan.total_m2() == 4.7 and states(plan) == [:applied, :applied]
   expect plan.openings.map(it => (it.best_gap().access, it.width_cm())) == [(:too_narrow, 25)]
+}
+
+// Each opening's rooms, counting from 1, with its width and whether it's a door.
+fn listed(plan: Plan) -> List<(Int, Int, Int, Bool)> {
+  plan.openings.map(it => (it.from + 1, it.to + 1, it.width_cm(), it.is_door())).sorted()
+}
+
+test "rooms that lie corner to corner have no door, and the others' are as wide as their borders" {
+  plan = plan_of(Sample.studio.home(), "divide 0 48 137 48\ndivide 68 0 68 48\ndivide 69 49 69 97")
+  expect listed(plan) == [
+    (1, 2, 200, true), (1, 3, 300, true), (2, 3, 5, false), (2, 4, 295, true), (3, 4, 200, true),
+  ]
+  expect plan.openings.count(it => it.best_gap().access is :too_narrow) == 1
+}
+
+test "a divide's gap is as wide as it's long, however shallow its rooms are" {
+  expect listed(plan_of(box_home(), "divide 0 10 41 10")) == [(1, 2, 200, true)]
+  strip = plan_of(box_home(), "divide 0 5 41 5")
+  expect strip.openings.map(it => (it.best_gap().access, it.width_cm())) == [(:obstructed, 200)]
+  expect listed(plan_of(box_home(), "divide 0 31 41 31\ndivide 20 32 20 62"))
+    == [(1, 2, 100, true), (1, 3, 100, true), (2, 3, 150, true)]
+}
+
+test "a divide that ends in a doorway can leave two narrow gaps" {
+  plan = plan_of(divided_box("........."), "divide 20 32 20 62")
+  expect listed(plan) == [(1, 2, 25, false), (1, 3, 20, false), (2, 3, 150, true)]
+  expect plan.openings.count(it => it.best_gap().access is :too_narrow) == 2
 }
 
 test "each correction acts on the rooms that the earlier ones left" {
