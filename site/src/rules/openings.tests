@@ -5,35 +5,39 @@ import graph
 import random
 import ./cleanup { clean }
 import ./clearance { Spot }
+import ./corrected
 import ./doors
 import ./drawn
 import ./floor { Floor }
 import ./grid { Grid }
 import ./helpers { box_home, box_with_chair, box_with_gaps, with_box, with_lines }
 import ./home { Home }
-import ./plan { convert }
-import ./point { center_of }
+import ./plan { Plan, convert }
+import ./point { Frame, center_of }
 import ./rooms { Rooms }
 import ./settings { Settings }
 import ./space { measure_space }
 import ./study { Study }
 
-// One side of a cell, which has room `from` on one hand and `to` on the other.
-data Contact { from: Int, to: Int, spots: List<Spot> }
+// One side of a cell, which has room `from` on one hand and `to` on the other. It `is_divided` if
+// the two cells were once in one room, since only a divide can have parted them.
+data Contact { from: Int, to: Int, spots: List<Spot>, is_divided: Bool }
 
-fn contacts(rooms: Rooms) -> List<Contact> {
+fn contacts(rooms: Rooms, earlier: [Rooms]) -> List<Contact> {
   var found = List<Contact>()
   for y in 0..rooms.floor.grid.shape.height {
     for x in 0..rooms.floor.grid.shape.width {
       here = rooms.at(x, y) else continue
       if rooms.at(x - 1, y) is some(left) and left != here {
         spots = List.filled_by(3, n => Spot { x: 2 * x, y: 2 * y + n })
-        found.push(Contact { from: min(here, left), to: max(here, left), spots })
+        is_divided = earlier.any(then => then.at(x, y) == then.at(x - 1, y))
+        found.push(Contact { from: min(here, left), to: max(here, left), spots, is_divided })
       }
 
       if rooms.at(x, y - 1) is some(above) and above != here {
         spots = List.filled_by(3, n => Spot { x: 2 * x + n, y: 2 * y })
-        found.push(Contact { from: min(here, above), to: max(here, above), spots })
+        is_divided = earlier.any(then => then.at(x, y) == then.at(x, y - 1))
+        found.push(Contact { from: min(here, above), to: max(here, above), spots, is_divided })
       }
     }
   }
@@ -42,14 +46,15 @@ fn contacts(rooms: Rooms) -> List<Contact> {
 }
 
 // Joins up the contacts that are between the same rooms and share a spot.
-fn stretches(rooms: Rooms) -> List<Contact> {
+fn stretches(rooms: Rooms, earlier: [Rooms]) -> List<Contact> {
   var found = List<Contact>()
-  for contact in contacts(rooms) {
+  for contact in contacts(rooms, earlier) {
     var joined = copy contact, apart = List<Contact>()
     for other in found {
       is_alike = other.from == contact.from and other.to == contact.to
       if is_alike and contact.spots.any(spot => other.spots.has(spot)) {
         joined.spots.extend(other.spots)
+        if other.is_divided { joined.is_divided = true }
       } else {
         apart.push(other)
       }
@@ -147,13 +152,24 @@ fn can_cross(rooms: Rooms, disc: Disc, stretch: Contact) -> Bool {
   stretch.spots.any(spot => is_crossing(rooms, disc, stretch, spot))
 }
 
+// The distance between its two furthest points, rounded down.
+fn span_of(rooms: Rooms, stretch: Contact) -> Int {
+  var cells = 0.0
+  for a in stretch.spots {
+    for b in stretch.spots { cells = max(cells, a.point().distance_to(b.point())) }
+  }
+
+  (cells * F64(rooms.floor.grid.cell_cm) + 0.000_001).to_int_clamped()
+}
+
 // The label that these stretches get, if the robot tries each by itself.
-fn label_for(rooms: Rooms, robot: Disc, half: Disc, tried: [Contact]) -> Text {
+fn label_for(rooms: Rooms, robot: Disc, half: Disc, all: [Contact]) -> Text {
+  tried = all.filter(stretch => span_of(rooms, stretch) >= robot.width_cm)
   crossed = tried.filter(stretch => can_cross(rooms, robot, stretch))
   if crossed.any(stretch => can_cross(rooms, half, stretch)) { return "Yes" }
   if not crossed.is_empty() { return "Swept" }
   can_stand = tried.any(stretch => stretch.spots.any(spot => fits(rooms, robot, spot)))
-  if can_stand { "Blocked" } else { "Narrow" }
+  if can_stand or tried.any(stretch => stretch.is_divided) { "Blocked" } else { "Narrow" }
 }
 
 table label_of(access: Access) -> Str {
@@ -170,9 +186,9 @@ fn are_near(a: Contact, b: Contact, cell_cm: Int) -> Bool {
 }
 
 // Each stretch takes in all the doorways so far that it's near.
-fn doorways(rooms: Rooms) -> List<List<Contact>> {
+fn doorways(rooms: Rooms, earlier: [Rooms]) -> List<List<Contact>> {
   var found = List<List<Contact>>()
-  for stretch in stretches(rooms) {
+  for stretch in stretches(rooms, earlier) {
     var joined: List<Contact> = [stretch], apart = List<List<Contact>>()
     for other in found {
       if other.any(it => are_near(it, stretch, rooms.floor.grid.cell_cm)) {
@@ -194,17 +210,23 @@ fn lies_on(gap: Gap, stretch: Contact) -> Bool {
 
 fn expect_gap(rooms: Rooms, robot: Disc, half: Disc, stretch: Contact, gap: Gap) {
   expect label_of(gap.access) == label_for(rooms, robot, half, [stretch])
-  if gap.is_door() {
-    expect is_crossing(rooms, robot, stretch, gap.place)
+  expect (label_of(gap.access) == "Narrow") == (gap.width_cm < robot.width_cm)
+  span = span_of(rooms, stretch)
+  expect if stretch.is_divided { gap.width_cm == span } else { gap.width_cm <= span }
+  if gap.is_door() { expect is_crossing(rooms, robot, stretch, gap.place) }
+  if stretch.is_divided { return }
+  if gap.access is :door(route) {
+    expect route.spots().all(spot => fits(rooms, Disc { width_cm: gap.width_cm }, spot))
   } else {
     expect fits(rooms, Disc { width_cm: gap.width_cm }, gap.place)
-    expect not stretch.spots.any(spot => fits(rooms, Disc { width_cm: gap.width_cm + 1 }, spot))
+    expect gap.width_cm == span
+      or not stretch.spots.any(spot => fits(rooms, Disc { width_cm: gap.width_cm + 1 }, spot))
   }
 }
 
-fn expect_model(openings: [Opening], rooms: Rooms, scan: Grid, robot_cm: Int) {
+fn expect_model(openings: [Opening], rooms: Rooms, earlier: [Rooms], scan: Grid, robot_cm: Int) {
   (robot, half) = (whole_disc(rooms, robot_cm), half_disc(rooms, scan, robot_cm))
-  expected = doorways(rooms)
+  expected = doorways(rooms, earlier)
   expect openings.size == expected.size
   for doorway in expected {
     [opening] = openings.filter(it => it.gaps.any(gap => lies_on(gap, doorway[0])))
@@ -229,9 +251,27 @@ fn expect_model(openings: [Opening], rooms: Rooms, scan: Grid, robot_cm: Int) {
   }
 }
 
+// The rooms as they were before each correction.
+fn earlier_rooms(plan: Plan) -> List<Rooms> {
+  var rooms = Rooms(plan.rooms.floor, plan.as_cut.labels.map(label => label else 0))
+  var earlier = List<Rooms>()
+  for outcome in plan.outcomes {
+    earlier.push(rooms)
+    _ = corrected.apply(edit rooms, outcome.correction, Frame(plan.degrees))
+  }
+
+  earlier
+}
+
 fn expect_model_of(study: Study) {
   plan = convert(study.home, study.settings)
-  expect_model(plan.openings, plan.rooms, study.home.grid, study.settings.robot_cm)
+  expect_model(
+    plan.openings,
+    plan.rooms,
+    earlier_rooms(plan),
+    study.home.grid,
+    study.settings.robot_cm,
+  )
 }
 
 test "rooms that touch have an opening, which is a door just where the robot and its half fit" (
@@ -265,7 +305,7 @@ test "the same holds however the floor is divided" (seed: u32) {
   for floor in [grid, clean(grid, study.settings)] {
     (rooms, robot_cm) = (Rooms(Floor(floor, none), zones), study.settings.robot_cm)
     gaps = doors.find(rooms, grid, measure_space(rooms), robot_cm)
-    expect_model(gather(gaps, grid.cell_cm), rooms, grid, robot_cm)
+    expect_model(gather(gaps, grid.cell_cm), rooms, [], grid, robot_cm)
   }
 }
 
