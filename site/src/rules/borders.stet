@@ -130,3 +130,24 @@ fn stretches(spots: Set<Spot>) -> List<List<Spot>> {
 
   found
 }
+
+// The middle of each side that's between two rooms now, and was inside one with the earlier labels.
+pub fn parted_since(earlier: [Int?], rooms: Rooms) -> List<Spot> {
+  (shape, labels) = (rooms.floor.grid.shape, rooms.parts.labels)
+  var parted = List<Spot>()
+  for y in 0..shape.height {
+    for x in 0..shape.width {
+      cell = y * shape.width + x
+      (east, south) = (cell + 1, cell + shape.width)
+      if x + 1 < shape.width and labels[east] != labels[cell] and earlier[east] == earlier[cell] {
+        parted.push(Spot { x: 2 * x + 2, y: 2 * y + 1 })
+      }
+
+      if south < labels.size and labels[south] != labels[cell] and earlier[south] == earlier[cell] {
+        parted.push(Spot { x: 2 * x + 1, y: 2 * y + 2 })
+      }
+    }
+  }
+
+  parted
+}

@@ -12,6 +12,7 @@ import ./rooms { Rooms }
 import ./settings { RobotCm, least_robot_cm }
 import ./shape { side_steps }
 import ./space { Space }
+import ./span { is_span, span_of }
 
 // Both ways start at the door. One leads back into the room `from`, and the other on into `to`.
 pub data Route { back: List<Spot>, onward: List<Spot> }
@@ -24,9 +25,18 @@ pub fn Route.spots(self) -> List<Spot> { @back.reversed() + @onward[1..] }
 pub type Access = door(route: Route) | too_narrow | obstructed | swept
 
 // A door's place is where its route crosses the border, and its width is that of the tightest spot
-// on the route. Any other gap is placed and measured where the border is widest. `spots` are
-// all of the border's, with the roomiest first.
-pub data Gap { from: Int, to: Int, spots: List<Spot>, place: Spot, width_cm: Int, access: Access }
+// on the route. Any other gap is placed and measured where the border is widest. But no gap is
+// wider than its span, and one that a divide made is just that wide. `spots` are all of the
+// border's, with the roomiest first.
+pub data Gap {
+  from: Int,
+  to: Int,
+  spots: List<Spot>,
+  place: Spot,
+  span_cm: Int,
+  width_cm: Int,
+  access: Access,
+}
 
 pub fn Gap.middle(self) -> Point { @place.point() }
 
@@ -43,6 +53,14 @@ pub spec fn Gap.is_safe(self, rooms: Rooms, scan: Grid, space: Space, robot_cm: 
     and @lets_through(speckled(rooms, scan), half_of(robot_cm))
 }
 
+// Its width keeps to its span. It's too narrow if its span is, and only if its width says so.
+pub spec fn Gap.is_true_to_span(self, cell_cm: Int, divided: Set<Spot>, robot_cm: Int) -> Bool {
+  is_span(@spots, cell_cm, @span_cm)
+    and @width_cm <= @span_cm
+    and (@width_cm == @span_cm or not any spot in @spots { divided.has(spot) })
+    and if @access is :too_narrow { @width_cm < robot_cm } else { robot_cm <= @span_cm }
+}
+
 // The robot can't drive from the contact's spot into both of its rooms.
 spec fn is_shut(ground: Ground, robot_cm: Int, contact: Contact) -> Bool {
   is_shut_out(ground, robot_cm, contact.spot, contact.from)
@@ -55,9 +73,11 @@ spec fn Gap.lets_through(self, ground: Ground, disc_cm: Int) -> Bool {
   }
 }
 
-// The robot fits through on the cleaned grid, and half its width does with the specks left in.
+// The gap spans the robot, which fits through on the cleaned grid. So does half its width with the
+// specks left in.
 pub spec fn Gap.admits(self, rooms: Rooms, scan: Grid, space: Space, robot_cm: RobotCm) -> Bool {
-  @lets_through(cleaned(rooms, space), robot_cm)
+  robot_cm <= @span_cm
+    and @lets_through(cleaned(rooms, space), robot_cm)
     and @lets_through(speckled(rooms, scan), half_of(robot_cm))
 }
 
@@ -91,17 +111,38 @@ pub spec fn are_complete(
   }
 }
 
-pub fn find(rooms: Rooms, scan: Grid, space: Space, robot_cm: RobotCm) -> List<Gap> {
+// A divide made the gaps that have any of the `divided` spots.
+pub fn find(
+  rooms: Rooms,
+  scan: Grid,
+  space: Space,
+  divided: Set<Spot>,
+  robot_cm: RobotCm,
+) -> List<Gap> {
+  claim every gap in result {
+    gap.is_true_to_span(rooms.floor.grid.cell_cm, divided, robot_cm)
+  }
+
   claim every gap in result { gap.is_safe(rooms, scan, space, robot_cm) }
   claim are_complete(result, rooms, scan, space, robot_cm)
 
   var gaps = List<Gap>()
-  for border in borders.find(rooms) { gaps.push(try_border(rooms, scan, space, robot_cm, border)) }
+  for border in borders.find(rooms) {
+    gaps.push(try_border(rooms, scan, space, divided, robot_cm, border))
+  }
 
   gaps
 }
 
-fn try_border(rooms: Rooms, scan: Grid, space: Space, robot_cm: RobotCm, border: Border) -> Gap {
+fn try_border(
+  rooms: Rooms,
+  scan: Grid,
+  space: Space,
+  divided: Set<Spot>,
+  robot_cm: RobotCm,
+  border: Border,
+) -> Gap {
+  claim result.is_true_to_span(rooms.floor.grid.cell_cm, divided, robot_cm)
   claim result.is_safe(rooms, scan, space, robot_cm)
   claim every contact: Contact {
     if border.has(contact) and contact.from != contact.to {
@@ -111,9 +152,11 @@ fn try_border(rooms: Rooms, scan: Grid, space: Space, robot_cm: RobotCm, border:
 
   (from, to, cell_cm) = (border.from, border.to, rooms.floor.grid.cell_cm)
   spots = border.spots.sorted_by(spot => -space.floor.square_at(spot))
-  width_cm = diameter_cm(space.floor.square_at(spots[0]), cell_cm)
+  (span_cm, is_divided) = (span_of(spots, cell_cm), spots.any(spot => divided.has(spot)))
+  width_cm = width_of(span_cm, is_divided, diameter_cm(space.floor.square_at(spots[0]), cell_cm))
   access: Access = if width_cm < robot_cm { :too_narrow } else { :obstructed }
-  shut = Gap { from, to, spots, place: spots[0], width_cm, access }
+  shut = Gap { from, to, spots, place: spots[0], span_cm, width_cm, access }
+  if span_cm < robot_cm { return shut }
   route = find_route(cleaned(rooms, space), space, robot_cm, shut) else return shut
 
   // The search is proved too. This keeps a door safe even if a later one isn't.
@@ -130,7 +173,13 @@ fn try_border(rooms: Rooms, scan: Grid, space: Space, robot_cm: RobotCm, border:
 
   tightest =
     route.spots().map(spot => space.floor.square_at(spot)).min() else panic("a route has spots")
-  Gap { ..shut, place, width_cm: diameter_cm(tightest, cell_cm), access: :door(route) }
+  door_cm = width_of(span_cm, is_divided, diameter_cm(tightest, cell_cm))
+  Gap { ..shut, place, width_cm: door_cm, access: :door(route) }
+}
+
+// A divide may cross open floor, where the clear space round it says nothing of its width.
+fn width_of(span_cm: Int, is_divided: Bool, clear_cm: Int) -> Int {
+  if is_divided { span_cm } else { min(span_cm, clear_cm) }
 }
 
 // The widest robot, of those that are narrower than `robot_cm`, for which this would be a door.
@@ -154,7 +203,8 @@ pub fn Gap.widest_robot(
     invariant least_robot_cm <= low <= high <= robot_cm
 
     tried: RobotCm = (low + high) / 2
-    if find_route(cleaned(rooms, space), space, tried, self) is not none
+    if tried <= @span_cm
+        and find_route(cleaned(rooms, space), space, tried, self) is not none
         and find_route(speckled(rooms, scan), space, half_of(tried), self) is not none {
       low = tried + 1
     } else {

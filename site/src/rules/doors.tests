@@ -12,7 +12,7 @@ fn left_and_right(grid: Grid) -> Rooms {
 
 fn gaps_in(grid: Grid, robot_cm: RobotCm) -> List<Gap> {
   rooms = left_and_right(grid)
-  find(rooms, grid, measure_space(rooms), robot_cm)
+  find(rooms, grid, measure_space(rooms), Set(), robot_cm)
 }
 
 fn straight(x: Int, y: Int, step: Step, length: Int) -> List<Spot> {

@@ -304,7 +304,7 @@ test "the same holds however the floor is divided" (seed: u32) {
 
   for floor in [grid, clean(grid, study.settings)] {
     (rooms, robot_cm) = (Rooms(Floor(floor, none), zones), study.settings.robot_cm)
-    gaps = doors.find(rooms, grid, measure_space(rooms), robot_cm)
+    gaps = doors.find(rooms, grid, measure_space(rooms), Set(), robot_cm)
     expect_model(gather(gaps, grid.cell_cm), rooms, [], grid, robot_cm)
   }
 }
@@ -402,7 +402,7 @@ test "the two tests for a door have to be passed in the same gap" {
 
 fn gap_at(spots: [(Int, Int)]) -> Gap {
   all = spots.map(((x, y)) => Spot { x, y })
-  Gap { from: 0, to: 1, spots: all, place: all[0], width_cm: 5, access: :too_narrow }
+  Gap { from: 0, to: 1, spots: all, place: all[0], span_cm: 5, width_cm: 5, access: :too_narrow }
 }
 
 // With cells of 6 cm, 30 cm is ten half cells, or six across and eight down.

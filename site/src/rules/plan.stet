@@ -2,6 +2,7 @@
 import graph
 import ./boxes
 import ./cleanup { is_faithful, keeps_open_floor }
+import ./clearance { Spot }
 import ./corrected { Corrected }
 import ./correction { Correction, Corrections, Outcome, Refusal, max_corrections }
 import ./direction { Direction }
@@ -28,6 +29,7 @@ pub data Room { cell_count: Int, heart: Int, pins: List<Int>, door_count: Int, i
 
 // A room's number is its place in `names`, `details` and `outlines`. `as_cut` has the rooms that
 // the stages made, before any join or divide, and `pin_rooms` follows each pin from those to these.
+// `divided` has the spots where divides made border.
 pub data Plan {
   scan: Grid,
   settings: Settings,
@@ -39,6 +41,7 @@ pub data Plan {
   as_cut: Regions,
   outcomes: List<Outcome>,
   pin_rooms: List<List<Int?>>,
+  divided: Set<Spot>,
   rooms: Rooms,
   space: Space,
   names: List<Text>,
@@ -54,6 +57,7 @@ pub fn convert(home: Home, settings: Settings) -> Plan {
   claim identical(result.space, measure_space(result.rooms))
   claim every gap in gaps_of(result.openings) {
     gap.is_safe(result.rooms, home.grid, result.space, settings.robot_cm)
+      and gap.is_true_to_span(home.grid.cell_cm, result.divided, settings.robot_cm)
   }
 
   claim doors.are_complete(
@@ -67,7 +71,7 @@ pub fn convert(home: Home, settings: Settings) -> Plan {
   // Each gap that's found is in exactly one opening.
   claim is_permutation(
     gaps_of(result.openings),
-    doors.find(result.rooms, home.grid, result.space, settings.robot_cm),
+    doors.find(result.rooms, home.grid, result.space, result.divided, settings.robot_cm),
   )
 
   claim result.names.size == result.rooms.count()
@@ -94,13 +98,13 @@ pub fn convert(home: Home, settings: Settings) -> Plan {
   var found_islands = islands.find(floor.grid, Frame(degrees), settings.furniture_cm)
   found_islands.is_marked = boxes.marks(home.corrections, floor.grid, Frame(degrees))
   survey = passages.survey(floor.grid, found_islands, Frame(degrees), settings)
-  divided = zones.divide(floor, survey.passages, settings.smallest_room_m2)
-  cut_rooms = Rooms(floor, divided.of)
+  zoned = zones.divide(floor, survey.passages, settings.smallest_room_m2)
+  cut_rooms = Rooms(floor, zoned.of)
   as_cut = copy cut_rooms.parts
-  Corrected { rooms: found_rooms, outcomes, pin_rooms } =
+  Corrected { rooms: found_rooms, outcomes, pin_rooms, divided } =
     take corrected.apply_all(cut_rooms, home.corrections, home.pins, Frame(degrees))
   space = measure_space(found_rooms)
-  gaps = doors.find(found_rooms, home.grid, space, settings.robot_cm)
+  gaps = doors.find(found_rooms, home.grid, space, divided, settings.robot_cm)
   found_openings = openings.gather(gaps, home.grid.cell_cm)
   Plan {
     scan: home.grid,
@@ -109,10 +113,11 @@ pub fn convert(home: Home, settings: Settings) -> Plan {
     degrees,
     islands: found_islands,
     widths_cm: survey.widths_cm,
-    passages: divided.passages,
+    passages: zoned.passages,
     as_cut,
     outcomes,
     pin_rooms,
+    divided,
     names: names.for_rooms(found_rooms, home.pins),
     details: describe(found_rooms, home, survey.widths_cm, found_openings),
     outlines: outlines.of(found_rooms, found_islands, Frame(degrees), settings.tolerance_cm),

@@ -88,7 +88,11 @@ fn expect_rules(home: Home, settings: Settings) {
   for gap in plan.openings.flat_map(opening => opening.gaps) {
     :door(route) = gap.access else continue
     expect gap.width_cm >= settings.robot_cm
-    expect not route.spots().any(spot => scrapes(grid, spot.point(), gap.width_cm))
+
+    // A divide's door is as wide as its span, whatever stands near it.
+    is_divided_here = gap.spots.any(spot => plan.divided.has(spot))
+    clear_cm = if is_divided_here { settings.robot_cm } else { gap.width_cm }
+    expect not route.spots().any(spot => scrapes(grid, spot.point(), clear_cm))
   }
 }
 
