@@ -43,15 +43,29 @@ fn greatest_square(spots: [Spot]) -> Int {
   }
 
   var low = spots[0], high = spots[0]
-  for spot in spots {
+  for done, spot in spots {
+    invariant every seen in spots[..done] {
+      low.x <= seen.x <= high.x and low.y <= seen.y <= high.y
+    }
+
     low = Spot { x: min(low.x, spot.x), y: min(low.y, spot.y) }
     high = Spot { x: max(high.x, spot.x), y: max(high.y, spot.y) }
   }
 
   var greatest = 0
-  for a in spots {
+  for done, a in spots {
+    invariant every tried in spots[..done] {
+      every b in spots { square_between(tried, b) <= greatest }
+    }
+
     // Few spots of a long border are far enough from a corner of the box round it to matter.
     (across, down) = (max(a.x - low.x, high.x - a.x), max(a.y - low.y, high.y - a.y))
+    prove every b in spots { square_between(a, b) <= across * across + down * down } by {
+      prove (a.x - b.x).abs() <= across and (a.y - b.y).abs() <= down
+      prove (a.x - b.x) * (a.x - b.x) <= across * across
+      prove (a.y - b.y) * (a.y - b.y) <= down * down
+    }
+
     if across * across + down * down <= greatest { continue }
     for b in spots {
       greatest = max(greatest, (a.x - b.x) * (a.x - b.x) + (a.y - b.y) * (a.y - b.y))
