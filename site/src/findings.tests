@@ -1,6 +1,6 @@
 import test_tabs { BrowserTab, css, wait }
 import ./helpers { open_grid, open_home, summaries }
-import ./rules/helpers as homes { box_home, divided_box, grid_of, with_box }
+import ./rules/helpers as homes { blocked_hall, box_home, divided_box, grid_of, with_box }
 import ./rules/home { Home }
 
 with test_tabs
@@ -32,6 +32,20 @@ test "a swept opening is offered twice the width of the gaps beside its speck" {
   tab = open_home(divided_box("...###..."))
   tab.click("Set robot width to 30 cm")
   expect tab.texts(css(".tag.door")) == ["45"] and tab.is_visible("Nothing stands out.")
+}
+
+test "a room beyond a blocked hall keeps its door, and a finding shows the gap and offers a robot" {
+  tab = open_home(blocked_hall())
+  expect summaries(tab)[5] == "3 rooms, 2 doors"
+  expect tab.texts(css(".finding h3")) == ["The robot can't reach Room 3"]
+  expect tab.texts(css(".finding p")) == [
+    "Doors lead to it, but the widest way there from the dock narrows to 20 cm, and the robot is 35 cm.",
+  ]
+
+  tab.click("Show me")
+  expect spotlight(tab) == "3 71.5" or spotlight(tab) == "39 71.5"
+  tab.click("Set robot width to 20 cm")
+  expect summaries(tab)[5] == "3 rooms, 2 doors" and tab.is_visible("Nothing stands out.")
 }
 
 // Rows of walled-in rooms of 3 by 3 cells. The dock is in the first, so each of the others is a
