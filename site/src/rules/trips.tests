@@ -1,0 +1,144 @@
+// Compares the findings for rooms that the robot can't reach with a slow model, which floods the
+// floor afresh for each room and each width. It shares just the clearances and the rooms' circles.
+import graph
+import random
+import ./clearance { Clearance, Spot, diameter_cm }
+import ./correction { Correction }
+import ./drawn
+import ./findings { Finding, Remedy, about }
+import ./helpers { with_box }
+import ./plan { Plan, convert }
+import ./point { center_of }
+import ./study { Study }
+
+fn width_at(plan: Plan, clearance: Clearance, spot: Spot) -> Int {
+  diameter_cm(clearance.square_at(spot), plan.scan.cell_cm)
+}
+
+fn is_inside(plan: Plan, width_cm: Int, spot: Spot, room: Int) -> Bool {
+  plan.rooms.at(spot.x / 2, spot.y / 2) == room
+    and width_at(plan, plan.space.within, spot) >= width_cm
+}
+
+fn start_for(plan: Plan, robot_cm: Int) -> Spot {
+  (shape, dock) = (plan.scan.shape, plan.rooms.floor.dock else panic("there are rooms"))
+  room = plan.rooms.of(dock) else panic("the dock is in a room")
+  across = 2 * shape.width
+  spots = List.filled_by(across * 2 * shape.height, at => Spot { x: at % across, y: at / across })
+  spots.filter(spot => is_inside(plan, robot_cm, spot, room)).min_by(spot => {
+    offset = spot.point().minus(center_of(shape, dock))
+    offset.dot(offset)
+  }) else panic("the dock's room has a door")
+}
+
+fn flood(plan: Plan, start: Spot, width_cm: Int) -> List<Spot> {
+  found = graph.reachable([start], spot => {
+    [(1, 0), (0, 1), (-1, 0), (0, -1)]
+      .map(((dx, dy)) => Spot { x: spot.x + dx, y: spot.y + dy })
+      .filter(next => width_at(plan, plan.space.floor, next) >= width_cm)
+  })
+
+  found.keys()
+}
+
+fn gets_in(plan: Plan, robot_cm: Int, spots: [Spot], room: Int) -> Bool {
+  spots.any(spot => is_inside(plan, max(robot_cm, plan.space.entries_cm[room]), spot, room))
+}
+
+fn arrives(plan: Plan, robot_cm: Int, room: Int) -> Bool {
+  gets_in(plan, robot_cm, flood(plan, start_for(plan, robot_cm), robot_cm), room)
+}
+
+fn widest_that_arrives(plan: Plan, room: Int) -> Int? {
+  for robot_cm in reverse 20..plan.settings.robot_cm {
+    if arrives(plan, robot_cm, room) { return robot_cm }
+  }
+
+  none
+}
+
+fn finding_for(plan: Plan, room: Int) -> Finding? {
+  about(plan, []).first_where(it => it.title == "The robot can't reach {plan.names[room]}")
+}
+
+// There's a way that's as wide as the finding's place, and goes through it, and none that's wider.
+fn expect_tightest(plan: Plan, finding: Finding, room: Int) {
+  (robot_cm, doubled) = (plan.settings.robot_cm, finding.place.times(2.0))
+  place = Spot { x: doubled.x.to_int_clamped(), y: doubled.y.to_int_clamped() }
+  (start, width_cm) = (start_for(plan, robot_cm), width_at(plan, plan.space.floor, place))
+  reached = flood(plan, start, width_cm)
+  expect reached.has(place) and gets_in(plan, robot_cm, reached, room)
+  expect not gets_in(plan, robot_cm, flood(plan, start, width_cm + 1), room)
+  expect finding.cause.contains("narrows to {width_cm} cm")
+}
+
+// Returns the findings.
+fn expect_model(study: Study) -> List<Finding> {
+  plan = convert(study.home, study.settings)
+  var found = List<Finding>()
+  for room, details in plan.details {
+    has_dock = plan.room_at(plan.rooms.floor.dock else -1) == room
+    is_missed =
+      details.is_linked and not has_dock and not arrives(plan, plan.settings.robot_cm, room)
+    given = finding_for(plan, room)
+    expect (given is not none) == is_missed
+    finding = given else continue
+    expect_tightest(plan, finding, room)
+    expect finding.remedy
+      == widest_that_arrives(plan, room).map(value => Remedy { knob: :robot, value })
+    if finding.remedy is some(remedy) {
+      var mended = copy study
+      remedy.knob.turn(edit mended, F64(remedy.value))
+      after = convert(mended.home, mended.settings)
+      expect after.details[room].is_linked and finding_for(after, room) is none
+    }
+
+    found.push(finding)
+  }
+
+  found
+}
+
+// Rails stand across a drawn home, each with one narrow gap. They're marked as furniture, so that
+// they block rooms without parting them, and divides make the rooms.
+fn railed_study(seed: Int) -> Study {
+  var rng = random.new(seed), study = drawn.study(seed)
+  (shape, robot_cells) = (study.home.grid.shape, study.settings.robot_cm / study.home.grid.cell_cm)
+  for _ in 0..rng.between(1, 2) {
+    (y, gap) = (rng.below(shape.height), rng.below(shape.width))
+    after_gap = min(gap + rng.between(1, robot_cells + 1), shape.width)
+    for columns in [(0, gap), (after_gap, shape.width)] {
+      study.home.grid = with_box(study.home.grid, columns, (y, y + 1), :blocked)
+    }
+
+    study.home.corrections.push(along_row(study, :furniture, y))
+  }
+
+  for _ in 0..2 {
+    study.home.corrections.push(along_row(study, :divide, rng.below(shape.height)))
+  }
+
+  study.settings.wall_degrees = 0.0
+  study
+}
+
+fn along_row(study: Study, kind: correction.Kind, y: Int) -> Correction {
+  width = study.home.grid.shape.width
+  Correction { kind, from: y * width, to: (y + 1) * width - 1 }
+}
+
+test "a room that doors lead to is one that the robot can drive to, or else it has a finding" (
+  seed: u32,
+) {
+  set_time_limit(120s)
+  _ = expect_model(drawn.corrected_study(seed))
+  _ = expect_model(railed_study(seed))
+}
+
+// The test above would pass without trying much if these were rare.
+test "the railed homes have plenty of such findings, with offers and without" {
+  set_time_limit(120s)
+  found = List.filled_by(200, seed => expect_model(railed_study(seed))).flatten()
+  expect found.count(it => it.remedy is none) >= 10
+  expect found.count(it => it.remedy is not none) >= 10
+}
