@@ -11,6 +11,7 @@ import ./robot { half_of }
 import ./settings { RobotCm }
 import ./shape { side_steps }
 import ./stage { Stage, showing }
+import ./trips
 
 // A setting that would reverse the decision. It may change other things too.
 pub data Remedy { knob: Knob, value: Int }
@@ -30,6 +31,7 @@ pub fn about(plan: Plan, pins: [Pin]) -> List<Finding> {
     + merged_rooms(plan, pins)
     + split_rooms(plan)
     + shut_rooms(plan)
+    + unreached_rooms(plan)
     + lost_floor(plan)
 }
 
@@ -176,6 +178,17 @@ fn why_shut(opening: Opening, robot_cm: RobotCm, fitting_cm: RobotCm?) -> Text {
     (_, some(fitting)) => "The opening {size}, but the widest robot that gets through is {fitting} cm, and this one is {robot_cm} cm."
     (_, none) => "The opening {size}, but a {robot_cm} cm robot has no space to drive on past it."
   }
+}
+
+fn unreached_rooms(plan: Plan) -> List<Finding> {
+  trips.holdups(plan).map(holdup => Finding {
+    title: "The robot can't reach {plan.names[holdup.room]}",
+    cause: "Doors lead to it, but the widest way there from the dock narrows to {holdup.width_cm} cm, "
+      + "and the robot is {plan.settings.robot_cm} cm.",
+    stage: :rooms,
+    place: holdup.place.point(),
+    remedy: holdup.fitting_cm.map(value => Remedy { knob: :robot, value }),
+  })
 }
 
 // Less than this is usually just what the robot saw through a window.

@@ -3,8 +3,8 @@ import ./doors { Access }
 import ./drawn
 import ./grid { Grid }
 import ./helpers {
-  box_home, box_of, box_with_gaps, divided_box, grid_of, other_side, two_rooms, upside_down,
-  with_block, with_box, with_lines, with_wall,
+  blocked_hall, box_home, box_of, box_with_gaps, divided_box, grid_of, other_side, two_rooms,
+  upside_down, with_block, with_box, with_lines, with_wall,
 }
 import ./home { Home }
 import ./plan { convert }
@@ -191,6 +191,24 @@ test "a room that's merely shallow has a door, for any robot that it can hold" {
   strip = with_lines(box_home(), "divide 0 5 41 5")
   expect finding_with(strip).remedy == Remedy { knob: :robot, value: 25 }
   expect is_mended(Study { home: strip })
+}
+
+test "with the dock beyond the cabinet, it's the top room that can't be reached" {
+  home = Home { ..blocked_hall(), dock: each(90, 130) * 42 + 20 }
+  expect finding_with(home).title == "The robot can't reach Room 1" and is_mended(Study { home })
+}
+
+test "a room with no door keeps its own finding, beyond one that can't be reached" {
+  home = with_wall(blocked_hall(), (122, 122), (18, 23))
+  expect titles(home, "") == ["No door leads to Room 4", "The robot can't reach Room 3"]
+}
+
+// The dock is in a slot of 25 cm beside the top room's chest. Its mouth is 15 cm wide.
+test "no robot is offered that would start where it's shut in" {
+  slot = with_block(with_block(blocked_hall(), (6, 9), (1, 12)), (4, 9), (11, 12))
+  home = Home { ..slot, dock: 3 * 42 + 3 }
+  found = findings_in(Study { home })
+  expect found.map(it => (it.title, it.remedy)) == [("The robot can't reach Room 3", none)]
 }
 
 fn on_its_side(grid: Grid) -> Grid {

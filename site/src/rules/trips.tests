@@ -6,9 +6,10 @@ import ./clearance { Clearance, Spot, diameter_cm }
 import ./correction { Correction }
 import ./drawn
 import ./findings { Finding, Remedy, about }
-import ./helpers { with_box }
+import ./helpers { box_of, with_block, with_wall }
 import ./plan { Plan, convert }
 import ./point { center_of }
+import ./settings { Settings }
 import ./study { Study }
 
 fn width_at(plan: Plan, clearance: Clearance, spot: Spot) -> Int {
@@ -57,8 +58,9 @@ fn widest_that_arrives(plan: Plan, room: Int) -> Int? {
   none
 }
 
-fn finding_for(plan: Plan, room: Int) -> Finding? {
-  about(plan, []).first_where(it => it.title == "The robot can't reach {plan.names[room]}")
+fn finding_for(plan: Plan, study: Study, room: Int) -> Finding? {
+  found = about(plan, study.home.pins)
+  found.first_where(it => it.title == "The robot can't reach {plan.names[room]}")
 }
 
 // There's a way that's as wide as the finding's place, and goes through it, and none that's wider.
@@ -80,7 +82,7 @@ fn expect_model(study: Study) -> List<Finding> {
     has_dock = plan.room_at(plan.rooms.floor.dock else -1) == room
     is_missed =
       details.is_linked and not has_dock and not arrives(plan, plan.settings.robot_cm, room)
-    given = finding_for(plan, room)
+    given = finding_for(plan, study, room)
     expect (given is not none) == is_missed
     finding = given else continue
     expect_tightest(plan, finding, room)
@@ -90,7 +92,7 @@ fn expect_model(study: Study) -> List<Finding> {
       var mended = copy study
       remedy.knob.turn(edit mended, F64(remedy.value))
       after = convert(mended.home, mended.settings)
-      expect after.details[room].is_linked and finding_for(after, room) is none
+      expect after.details[room].is_linked and finding_for(after, mended, room) is none
     }
 
     found.push(finding)
@@ -99,32 +101,34 @@ fn expect_model(study: Study) -> List<Finding> {
   found
 }
 
-// Rails stand across a drawn home, each with one narrow gap. They're marked as furniture, so that
-// they block rooms without parting them, and divides make the rooms.
+// Divides make three rooms of a box. Rails stand across it, each with one narrow gap, and some
+// clutter. They're all marked as furniture, so that they block the rooms without parting them.
 fn railed_study(seed: Int) -> Study {
-  var rng = random.new(seed), study = drawn.study(seed)
-  (shape, robot_cells) = (study.home.grid.shape, study.settings.robot_cm / study.home.grid.cell_cm)
-  for _ in 0..rng.between(1, 2) {
-    (y, gap) = (rng.below(shape.height), rng.below(shape.width))
-    after_gap = min(gap + rng.between(1, robot_cells + 1), shape.width)
-    for columns in [(0, gap), (after_gap, shape.width)] {
-      study.home.grid = with_box(study.home.grid, columns, (y, y + 1), :blocked)
-    }
-
-    study.home.corrections.push(along_row(study, :furniture, y))
+  var rng = random.new(seed), home = box_of(rng.between(22, 30), 64)
+  (shape, cell_cm) = (home.grid.shape, rng.between(4, 10))
+  home.grid.cell_cm = cell_cm
+  robot_cm = rng.between(20, 6 * cell_cm)
+  for y in [rng.between(29, 35), rng.between(1, 62)][..rng.between(1, 2)] {
+    gap = rng.between(1, shape.width - 8)
+    home = with_wall(home, (y, y), (gap, gap + rng.between(0, 5)))
   }
 
-  for _ in 0..2 {
-    study.home.corrections.push(along_row(study, :divide, rng.below(shape.height)))
+  for _ in 0..rng.below(6) {
+    (x, y) = (rng.below(shape.width - 6), rng.below(58))
+    home = with_block(home, (x, x + rng.below(6)), (y, y + rng.below(6)))
   }
 
-  study.settings.wall_degrees = 0.0
-  study
-}
+  home.dock = rng.below(shape.size())
+  home.corrections.push(Correction { kind: :furniture, from: 0, to: shape.size() - 1 })
+  for y in [rng.between(8, 14), rng.between(50, 56)] {
+    home.corrections.push(Correction {
+      kind: :divide,
+      from: y * shape.width,
+      to: (y + 1) * shape.width - 1,
+    })
+  }
 
-fn along_row(study: Study, kind: correction.Kind, y: Int) -> Correction {
-  width = study.home.grid.shape.width
-  Correction { kind, from: y * width, to: (y + 1) * width - 1 }
+  Study { home, settings: Settings { robot_cm, crack_cm: 0, wall_degrees: 0.0 } }
 }
 
 test "a room that doors lead to is one that the robot can drive to, or else it has a finding" (
