@@ -1,9 +1,11 @@
 import test_tabs { BrowserTab, css, open_tab, role }
 import ./helpers {
   corrections, drag_cells, legend_counts, open_grid, open_home, paste_grid, point_at_cell,
-  show_stage, summaries, three_rooms,
+  room_names, show_stage, summaries, three_rooms,
 }
-import ./rules/helpers as homes { box_with_chair, box_with_gaps, divided_box, with_lines }
+import ./rules/helpers as homes {
+  box_home, box_with_chair, box_with_gaps, divided_box, with_block, with_lines,
+}
 import ./rules/samples { Sample }
 
 with test_tabs
@@ -189,6 +191,26 @@ test "names stay where they were pinned as rooms merge and part again" {
   expect rows(tab, "rooms") == ["Den + Hall | 9.3 | 1", "Room 1 | 5.3 | 1"]
   tab.type("Widest doorway", "100")
   expect rows(tab, "rooms") == ["Hall | 5.5 | 2", "Room 1 | 5.3 | 1", "Den | 3.8 | 1"]
+}
+
+fn box_with_table(lines: Str) -> BrowserTab {
+  open_home(with_lines(with_block(box_home(), (15, 25), (25, 35)), lines))
+}
+
+test "a name that's on furniture names its room, and a rename replaces it" {
+  tab = box_with_table("room 20 30 Kitchen")
+  expect room_names(tab) == ["Kitchen"] and tab.is_visible("Nothing stands out.")
+  rename(tab, "Kitchen", "Galley")
+  expect room_names(tab) == ["Galley"] and tab.is_visible("Nothing stands out.")
+}
+
+test "a name that's on a wall has a finding, which shows its place" {
+  tab = box_with_table("room 0 30 Kitchen")
+  expect room_names(tab) == ["Room 1"]
+  expect tab.texts(css(".finding h3")) == ["Kitchen is in no room"]
+  tab.click("Show me")
+  expect tab.attribute(css(".spotlight"), "cx") == "0.5"
+  expect tab.attribute(css(".spotlight"), "cy") == "30.5"
 }
 
 test "a name that's blank or taken is refused, and Cancel changes nothing" {

@@ -17,6 +17,12 @@ test "the flat's rooms are all found, and its closet opens only to a smaller rob
   expect shut_off(convert(home, Settings { robot_cm: 22 })) == []
 }
 
+test "the flat keeps all its names when its specks are kept, though one is under a name" {
+  home = Sample.flat.home()
+  names = convert(home, Settings { speck_cells: 0 }).names
+  expect home.pins.size == 8 and home.pins.all(pin => names.has(pin.name))
+}
+
 test "the lounge is in two until its sofa counts as furniture" {
   home = Sample.lounge.home()
   expect convert(home, Settings {}).names.sorted() == ["Bathroom", "Bedroom", "Lounge", "Room 1"]
