@@ -1,5 +1,6 @@
 // Says what looks strange about a plan, which decision led to it, and what would change that.
 import ./correction { Correction }
+import ./grid { Cell }
 import ./knob { Knob }
 import ./names { Pin }
 import ./openings { Opening }
@@ -26,13 +27,14 @@ pub data Finding {
   correction: Correction? = none,
 }
 
-pub fn about(plan: Plan, pins: [Pin]) -> List<Finding> {
+pub fn about(plan: Plan) -> List<Finding> {
   unapplied_corrections(plan)
-    + merged_rooms(plan, pins)
+    + merged_rooms(plan)
     + split_rooms(plan)
     + shut_rooms(plan)
     + unreached_rooms(plan)
     + lost_floor(plan)
+    + lost_names(plan)
 }
 
 fn remedy_if_possible(knob: Knob, value: Int) -> Remedy? {
@@ -55,14 +57,14 @@ fn unapplied_corrections(plan: Plan) -> List<Finding> {
 
 // Two names that have been in one room all along. If they were ever apart, a join put them
 // together.
-fn merged_rooms(plan: Plan, pins: [Pin]) -> List<Finding> {
+fn merged_rooms(plan: Plan) -> List<Finding> {
   var together = Map<List<Int?>, List<Int>>()
   for room in plan.details {
     for pin in room.pins { together.get_or_insert(plan.pin_rooms[pin], []).push(pin) }
   }
 
   crowds = together.values().filter(crowd => crowd.size > 1)
-  crowds.map(crowd => why_merged(plan, pins[crowd[0]], pins[crowd[1]]))
+  crowds.map(crowd => why_merged(plan, plan.pins[crowd[0]], plan.pins[crowd[1]]))
 }
 
 fn why_merged(plan: Plan, first: Pin, second: Pin) -> Finding {
@@ -208,4 +210,21 @@ fn lost_floor(plan: Plan) -> List<Finding> {
     stage: :speckles,
     place: center_of(grid.shape, heart_of(grid, cells, plan.widths_cm)),
   })
+}
+
+fn lost_names(plan: Plan) -> List<Finding> {
+  (shape, cells) = (plan.scan.shape, plan.cleaned().cells)
+  plan.pins.filter(pin => plan.room_at(pin.cell) is none).map(pin => Finding {
+    title: "{pin.name} is in no room",
+    cause: "The name is pinned to x {shape.column(pin.cell)}, y {shape.row(pin.cell)}, which is {why_no_room(cells[pin.cell])}. "
+      + "Giving a room that name moves it there.",
+    stage: if cells[pin.cell] is :free { :speckles } else { :furniture },
+    place: center_of(shape, pin.cell),
+  })
+}
+
+table why_no_room(cell: Cell) -> Str {
+  :free               => "floor that isn't joined to the dock"
+  :unexplored         => "unexplored"
+  :blocked or :locked => "taken for a wall"
 }

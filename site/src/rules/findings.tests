@@ -13,9 +13,7 @@ import ./settings { Settings }
 import ./shape { Shape }
 import ./study { Study }
 
-fn findings_in(study: Study) -> List<Finding> {
-  about(convert(study.home, study.settings), study.home.pins)
-}
+fn findings_in(study: Study) -> List<Finding> { about(convert(study.home, study.settings)) }
 
 fn pinned(gap_cells: Int, settings: Settings) -> Study {
   pins: List<Pin> = [Pin { cell: 44, name: "Hall" }, Pin { cell: 84, name: "Den" }]
@@ -57,8 +55,10 @@ test "a narrow gap gets a remedy only if a robot could be that small" {
   expect only_finding(pinned(1, Settings { crack_cm: 0 })).remedy is none
 }
 
-test "floor that cleanup sealed off is reported" {
-  expect only_finding(pinned(1, Settings {})).title == "4.0 m² of floor is in no room"
+test "floor that cleanup sealed off is reported, and so is the name that's on it" {
+  found = findings_in(pinned(1, Settings {}))
+  expect found.map(it => it.title) == ["4.0 m² of floor is in no room", "Den is in no room"]
+  expect found[1].cause.contains("x 41, y 1, which is floor that isn't joined to the dock.")
 }
 
 test "an island that's taken for a wall is blamed once for both of its cuts" {
@@ -232,7 +232,7 @@ test "two rooms have a door, or an offer, for just the robots that can drive fro
   (robot_cm, way_cm) = (rng.between(20, 55), 5 * min(doorway, past))
   plan = convert(home, Settings { robot_cm })
   expect plan.doors().map(door => door.width_cm()) == if robot_cm <= way_cm { [way_cm] } else { [] }
-  expect about(plan, []).filter_map(finding => finding.remedy?.value)
+  expect about(plan).filter_map(finding => finding.remedy?.value)
     == if 20 <= way_cm < robot_cm { [way_cm] } else { [] }
 }
 
@@ -258,7 +258,7 @@ fn expect_offers_work(study: Study) -> List<Opening> {
         and plan.details[other].is_linked
     })
 
-    found = about(plan, study.home.pins).first_where(it => it.title == "No door leads to {name}")
+    found = about(plan).first_where(it => it.title == "No door leads to {name}")
     expect (found is none) == ways_in.is_empty()
     finding = found else continue
     widest = ways_in.max_by(it => it.gaps_cm().max() else 0) else panic("there's a way in")

@@ -1,5 +1,7 @@
 // A name is pinned to a cell, and not to a room, so it stays put while the rooms round it change.
 import unicode
+import ./islands { Islands }
+import ./nearest
 import ./rooms { Rooms }
 
 pub const max_name_length = 30
@@ -8,6 +10,22 @@ pub const max_name_length = 30
 pub type Name = Text where it.size > 0 and not it.has('\n') and it.trim_end() == it
 
 pub data Pin { cell: Int, name: Name }
+
+// The same pins in the same order, each on the cell that decides its room. For one that's on
+// furniture, that's the nearest cell of any room.
+pub fn placed(pins: [Pin], rooms: Rooms, islands: Islands) -> List<Pin> {
+  shape = rooms.floor.grid.shape
+  pins.map(pin => {
+    if not islands.is_furniture(pin.cell) { return pin }
+    from = (shape.column(pin.cell), shape.row(pin.cell))
+    (x, y) = nearest.find(
+      (shape.width, shape.height),
+      from,
+      (across, down) => rooms.at(across, down) is not none,
+    ) else return pin
+    Pin { ..pin, cell: y * shape.width + x }
+  })
+}
 
 // The places in `pins` of those that are in each room.
 pub fn pins_by_room(rooms: Rooms, pins: [Pin]) -> List<List<Int>> {
@@ -57,22 +75,31 @@ pub fn Refusal.explain(self) -> Text {
 }
 
 // Names the room that `cell` is in. The new pin takes the place of all that the room had, and of
-// any pin of that name which is no longer on the floor.
-pub fn renamed(rooms: Rooms, pins: [Pin], cell: Int, typed: Str) -> List<Pin> {
+// any pin of that name which is in no room. `as_placed` says where each pin counts, and the pins
+// that are kept stay on their own cells.
+pub fn renamed(rooms: Rooms, pins: [Pin], as_placed: [Pin], cell: Int, typed: Str) -> List<Pin> {
+  require as_placed.size == pins.size
+
   name = Text(unicode.trim(typed)).replace("\n", " ")
   if name.is_empty() { fail Refusal.blank }
   if name.char_count() > max_name_length { fail Refusal.too_long }
   room = rooms.of(cell)
-  for other, shown in for_rooms(rooms, pins) {
+  for other, shown in for_rooms(rooms, as_placed) {
     if room != other and are_alike(shown, name) { fail Refusal.taken }
   }
 
-  if pins.any(pin => are_alike(pin.name, name) and rooms.of(pin.cell) is some(at) and room != at) {
+  if as_placed.any(
+    pin => are_alike(pin.name, name) and rooms.of(pin.cell) is some(at) and room != at
+  ) {
     fail Refusal.taken
   }
 
-  place = pins.find_where(pin => rooms.of(pin.cell) == room) else pins.size
-  var kept = pins.filter(pin => rooms.of(pin.cell) != room and not are_alike(pin.name, name))
+  place = as_placed.find_where(pin => rooms.of(pin.cell) == room) else pins.size
+  var kept = List<Pin>()
+  for index, pin in pins {
+    if rooms.of(as_placed[index].cell) != room and not are_alike(pin.name, name) { kept.push(pin) }
+  }
+
   kept.insert(min(place, kept.size), Pin { cell, name })
   kept
 }

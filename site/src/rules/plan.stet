@@ -11,7 +11,7 @@ import ./floor { Floor }
 import ./grid { Grid }
 import ./home { Home }
 import ./islands { Islands }
-import ./names
+import ./names { Pin }
 import ./openings { Opening, gaps_of }
 import ./outlines { Outline }
 import ./passages { Passage }
@@ -29,7 +29,8 @@ pub data Room { cell_count: Int, heart: Int, pins: List<Int>, door_count: Int, i
 
 // A room's number is its place in `names`, `details` and `outlines`. `as_cut` has the rooms that
 // the stages made, before any join or divide, and `pin_rooms` follows each pin from those to these.
-// `divided` has the spots where divides made border.
+// `pins` are the home's, each on the cell that decides its room. `divided` has the spots where
+// divides made border.
 pub data Plan {
   scan: Grid,
   settings: Settings,
@@ -40,6 +41,7 @@ pub data Plan {
   passages: List<Passage>,
   as_cut: Regions,
   outcomes: List<Outcome>,
+  pins: List<Pin>,
   pin_rooms: List<List<Int?>>,
   divided: Set<Spot>,
   rooms: Rooms,
@@ -101,8 +103,9 @@ pub fn convert(home: Home, settings: Settings) -> Plan {
   zoned = zones.divide(floor, survey.passages, settings.smallest_room_m2)
   cut_rooms = Rooms(floor, zoned.of)
   as_cut = copy cut_rooms.parts
+  pins = names.placed(home.pins, cut_rooms, found_islands)
   Corrected { rooms: found_rooms, outcomes, pin_rooms, divided } =
-    take corrected.apply_all(cut_rooms, home.corrections, home.pins, Frame(degrees))
+    take corrected.apply_all(cut_rooms, home.corrections, pins, Frame(degrees))
   space = measure_space(found_rooms)
   gaps = doors.find(found_rooms, home.grid, space, divided, settings.robot_cm)
   found_openings = openings.gather(gaps, home.grid.cell_cm)
@@ -116,10 +119,11 @@ pub fn convert(home: Home, settings: Settings) -> Plan {
     passages: zoned.passages,
     as_cut,
     outcomes,
+    pins,
     pin_rooms,
     divided,
-    names: names.for_rooms(found_rooms, home.pins),
-    details: describe(found_rooms, home, survey.widths_cm, found_openings),
+    names: names.for_rooms(found_rooms, pins),
+    details: describe(found_rooms, pins, survey.widths_cm, found_openings),
     outlines: outlines.of(found_rooms, found_islands, Frame(degrees), settings.tolerance_cm),
     rooms: found_rooms,
     space,
@@ -163,15 +167,15 @@ fn dock_after_cleanup(scan: Grid, given: Int?, cleaned: Grid) -> Int? {
   way_out else dock
 }
 
-fn describe(rooms: Rooms, home: Home, widths_cm: [Int], openings: [Opening]) -> List<Room> {
+fn describe(rooms: Rooms, pins: [Pin], widths_cm: [Int], openings: [Opening]) -> List<Room> {
   members = rooms.parts.members()
-  pins = names.pins_by_room(rooms, home.pins)
+  pins_inside = names.pins_by_room(rooms, pins)
   behind = behind_doors(rooms, openings)
   linked = linked_rooms(rooms, behind)
   List.filled_by(rooms.count(), room => Room {
     cell_count: members[room].size,
     heart: heart_of(rooms.floor.grid, members[room], widths_cm),
-    pins: pins[room],
+    pins: pins_inside[room],
     door_count: behind[room].size,
     is_linked: linked.has(room),
   })

@@ -58,9 +58,8 @@ fn widest_that_arrives(plan: Plan, room: Int) -> Int? {
   none
 }
 
-fn finding_for(plan: Plan, study: Study, room: Int) -> Finding? {
-  found = about(plan, study.home.pins)
-  found.first_where(it => it.title == "The robot can't reach {plan.names[room]}")
+fn finding_for(plan: Plan, room: Int) -> Finding? {
+  about(plan).first_where(it => it.title == "The robot can't reach {plan.names[room]}")
 }
 
 // There's a way that's as wide as the finding's place, and goes through it, and none that's wider.
@@ -82,7 +81,7 @@ fn expect_model(study: Study) -> List<Finding> {
     has_dock = plan.room_at(plan.rooms.floor.dock else -1) == room
     is_missed =
       details.is_linked and not has_dock and not arrives(plan, plan.settings.robot_cm, room)
-    given = finding_for(plan, study, room)
+    given = finding_for(plan, room)
     expect (given is not none) == is_missed
     finding = given else continue
     expect_tightest(plan, finding, room)
@@ -92,7 +91,7 @@ fn expect_model(study: Study) -> List<Finding> {
       var mended = copy study
       remedy.knob.turn(edit mended, F64(remedy.value))
       after = convert(mended.home, mended.settings)
-      expect after.details[room].is_linked and finding_for(after, mended, room) is none
+      expect after.details[room].is_linked and finding_for(after, room) is none
     }
 
     found.push(finding)

@@ -7,7 +7,7 @@ import ../workspace
 
 const first_shown = 4
 
-live all = findings.about(workspace.plan, workspace.current.home.pins)
+live all = findings.about(workspace.plan)
 
 pub view Findings() {
   <section class="findings" tabindex="-1">
