@@ -1,6 +1,8 @@
 import test_tabs { BrowserTab, css, wait }
-import ./helpers { open_grid, open_home, summaries }
-import ./rules/helpers as homes { blocked_hall, box_home, divided_box, grid_of, with_box }
+import ./helpers { open_grid, open_home, point_at_cell, summaries }
+import ./rules/helpers as homes {
+  blocked_hall, box_home, box_of, divided_box, grid_of, with_block, with_box,
+}
 import ./rules/home { Home }
 
 with test_tabs
@@ -46,6 +48,20 @@ test "a room beyond a blocked hall keeps its door, and a finding shows the gap a
   expect spotlight(tab) == "3 71.5" or spotlight(tab) == "39 71.5"
   tab.click("Set robot width to 20 cm")
   expect summaries(tab)[5] == "3 rooms, 2 doors" and tab.is_visible("Nothing stands out.")
+}
+
+test "a long, thin screen is a wall, and no longer furniture is offered" {
+  tab = open_home(with_block(box_of(82, 122), (16, 65), (60, 61)))
+  expect summaries(tab)[5] == "2 rooms, 2 doors" and tab.is_visible("Nothing stands out.")
+  point_at_cell(tab, 40, 60)
+  expect tab.texts(css(".trail li")).has("Wall, as it's long and thin")
+}
+
+test "a sofa that's as long is blamed, and its offer gives one room" {
+  tab = open_home(with_block(box_of(82, 122), (16, 65), (55, 66)))
+  expect tab.texts(css(".finding h3")) == ["An island parts Room 1 from Room 2"]
+  tab.click("Set longest furniture to 250 cm")
+  expect summaries(tab)[5] == "1 room, 0 doors" and tab.is_visible("22.5 m² of floor")
 }
 
 // Rows of walled-in rooms of 3 by 3 cells. The dock is in the first, so each of the others is a
