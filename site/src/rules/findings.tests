@@ -1,7 +1,7 @@
 import random
 import ./doors { Access }
 import ./drawn
-import ./grid { Grid }
+import ./grid { Cell, Grid }
 import ./helpers {
   blocked_hall, box_home, box_of, box_with_gaps, divided_box, grid_of, other_side, two_rooms,
   upside_down, with_block, with_box, with_lines, with_wall,
@@ -65,6 +65,22 @@ test "an island that's taken for a wall is blamed once for both of its cuts" {
   grid = with_box(grid_of(List.filled(20, ".".repeat(45))), (20, 25), (5, 14), :blocked)
   study = Study { home: Home { grid }, settings: Settings { furniture_cm: 80 } }
   expect only_finding(study).title == "An island parts Room 1 from Room 2" and is_mended(study)
+}
+
+test "whatever an island's shape, taking the offer for it makes one room" (seed: u32) {
+  set_time_limit(120s)
+  var rng = random.new(seed)
+  (length, depth) = (rng.between(8, 30), rng.between(1, 8))
+  open = grid_of(List.filled(44 + depth, ".".repeat(length + 12)))
+  cell = [Cell.blocked, Cell.unexplored][rng.below(2)]
+  var study = Study {
+    home: Home { grid: with_box(open, (6, 6 + length), (22, 22 + depth), cell) },
+    settings: Settings { furniture_cm: rng.below(10 * length) },
+  }
+
+  remedy = findings_in(study).filter_map(it => it.remedy).first() else return
+  remedy.knob.turn(edit study, F64(remedy.value))
+  expect convert(study.home, study.settings).names.size == 1
 }
 
 fn titles(home: Home, lines: Str, settings: Settings = Settings {}) -> List<Text> {

@@ -53,6 +53,13 @@ fn judge(grid: Grid, frame: Frame, cells: [Int], furniture_cm: Int) -> Island {
   Island { kind, length_cm, depth_cm, corners: corners_of((low, high), frame) }
 }
 
+// An island that's blamed on its length is no wall once furniture may be that long.
+pub proof fn length_is_all_that_is_wrong(grid: Grid, frame: Frame, cells: [Int], set_cm: Int, offered_cm: Int) {
+  claim if judge(grid, frame, cells, set_cm) returns island and judge(grid, frame, cells, offered_cm) returns later {
+    if island.kind is :too_long and island.length_cm <= offered_cm { not later.kind.is_wall }
+  }
+}
+
 // A strip's thickness is about twice its area over its perimeter, even if it turns a corner.
 fn is_thin(grid: Grid, cells: [Int]) -> Bool {
   perimeter = cells.sum(cell => grid.free_sides(cell))
