@@ -36,16 +36,17 @@ fn judge(grid: Grid, frame: Frame, cells: [Int], furniture_cm: Int) -> Island {
   size = high.minus(low).times(F64(grid.cell_cm))
   length_cm = max(size.x, size.y).round().to_int_clamped()
   depth_cm = min(size.x, size.y).round().to_int_clamped()
+  is_unseen = cells.all(at => grid.cells[at] is :unexplored)
   kind: Kind = if cells.any(at => grid.shape.is_on_edge(at)) {
     :outer
   } else if cells.any(at => grid.cells[at] is :locked) {
     :locked
+  } else if not is_unseen and length_cm >= least_partition_length_cm and is_thin(grid, cells) {
+    :partition
   } else if length_cm > furniture_cm {
     :too_long
-  } else if cells.all(at => grid.cells[at] is :unexplored) {
+  } else if is_unseen {
     :blind_spot
-  } else if length_cm >= least_partition_length_cm and is_thin(grid, cells) {
-    :partition
   } else {
     :furniture
   }
@@ -54,8 +55,15 @@ fn judge(grid: Grid, frame: Frame, cells: [Int], furniture_cm: Int) -> Island {
 }
 
 // An island that's blamed on its length is no wall once furniture may be that long.
-pub proof fn length_is_all_that_is_wrong(grid: Grid, frame: Frame, cells: [Int], set_cm: Int, offered_cm: Int) {
-  claim if judge(grid, frame, cells, set_cm) returns island and judge(grid, frame, cells, offered_cm) returns later {
+pub proof fn length_is_all_that_is_wrong(
+  grid: Grid,
+  frame: Frame,
+  cells: [Int],
+  set_cm: Int,
+  offered_cm: Int,
+) {
+  claim if judge(grid, frame, cells, set_cm) returns island
+      and judge(grid, frame, cells, offered_cm) returns later {
     if island.kind is :too_long and island.length_cm <= offered_cm { not later.kind.is_wall }
   }
 }

@@ -17,10 +17,20 @@ test "each kind of island is told apart" {
   found = find(grid, Frame(0.0), 110).all.map(it => (it.kind, it.length_cm, it.depth_cm))
   expect found == [
     (:outer, 150, 100), (:furniture, 30, 30), (:blind_spot, 10, 10), (:locked, 20, 10),
-    (:furniture, 10, 10), (:partition, 100, 10), (:too_long, 120, 10),
+    (:furniture, 10, 10), (:partition, 100, 10), (:partition, 120, 10),
   ]
   expect find(grid, Frame(0.0), 30).all[1].kind is :furniture
   expect find(grid, Frame(0.0), 29).all[1].kind is :too_long
+}
+
+test "a thin strip is too long only if it would be no wall were it allowed to be that long" {
+  (strip, kind) = each(
+    ("#########", Kind.too_long),
+    ("##########", Kind.partition),
+    ("??????????", Kind.too_long),
+  )
+  floor = ".".repeat(strip.size + 2)
+  expect find(grid_of([floor, ".{strip}.", floor]), Frame(0.0), 80).all.map(it => it.kind) == [kind]
 }
 
 test "furniture is measured along the walls, and not along the grid" {
