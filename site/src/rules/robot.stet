@@ -5,6 +5,7 @@ import ./clearance { Spot }
 import ./grid { CellCm }
 import ./ground { Ground }
 import ./settings { RobotCm }
+import ./shape { side_steps }
 
 // The width of a robot, or of half of one.
 pub type DiscCm = Int where 10 <= it <= 100
@@ -162,7 +163,15 @@ pub fn can_drive(ground: Ground, robot_cm: DiscCm, way: [Spot], place: Spot, roo
 pub fn is_in(ground: Ground, robot_cm: DiscCm, spot: Spot, room: Int) -> Bool {
   claim result == has_entered(ground, robot_cm, spot, room)
 
-  can_stand(ground, max(robot_cm, ground.entry_cm(room)), spot, room)
+  // A search asks this at every spot, and four cells on the circle's rim rule out most of them.
+  (circle_cm, cell_cm) = (max(robot_cm, ground.entry_cm(room)), ground.cell_cm())
+  reach = (circle_cm - 1) / cell_cm
+  for step in side_steps {
+    (x, y) = ((spot.x + step.dx * reach).floor_div(2), (spot.y + step.dy * reach).floor_div(2))
+    if is_covered(circle_cm, cell_cm, spot, x, y) and ground.room_at(x, y) != room { return false }
+  }
+
+  can_stand(ground, circle_cm, spot, room)
 }
 
 pub fn touches(ground: Ground, spot: Spot, room: Int) -> Bool {
