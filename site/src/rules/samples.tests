@@ -1,3 +1,4 @@
+import ./findings { about }
 import ./plan { Plan, convert }
 import ./settings { Settings }
 
@@ -15,6 +16,19 @@ test "the flat's rooms are all found, and its closet opens only to a smaller rob
   expect shut_off(plan) == ["Closet"] and plan.doors().size == 7
   expect plan.doors().map(door => door.width_cm()).sorted() == [70, 75, 80, 80, 80, 85, 85]
   expect shut_off(convert(home, Settings { robot_cm: 22 })) == []
+}
+
+test "each sample has its doors, and just the findings that its complaint is about" {
+  outcomes = [Sample.flat, Sample.lounge, Sample.cottage].map(sample => {
+    plan = convert(sample.home(), Settings {})
+    (plan.doors().size, about(plan).map(it => it.title).join("; "))
+  })
+
+  expect outcomes == [
+    (7, "No door leads to Closet"),
+    (4, "An island parts Lounge from Room 1"),
+    (1, "Kitchen and Dining room are one room; No door leads to Laundry"),
+  ]
 }
 
 test "the flat keeps all its names when its specks are kept, though one is under a name" {
