@@ -1,5 +1,7 @@
 # Reviews
 
+Bugs 1, 2, 3, 7 and 8 have since been fixed, though doors' markers can still overlap where divides meet. Bugs 4, 5, 6, 9, 10 and 11 are open.
+
 ## 2027-01-09, at ff922c6
 
 Cells are 5 cm and the settings are the usual ones, unless a case says otherwise. "A box of 42 by 63" has that many columns and rows, a border of `#`, free cells inside, and the dock at 20, 10.
