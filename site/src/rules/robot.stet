@@ -129,22 +129,13 @@ pub proof fn shuts_out_wider(
   holds_narrower(ground, max(narrow_cm, ground.entry_cm(room)), max(wide_cm, ground.entry_cm(room)))
 }
 
-pub proof fn holds_narrower(ground: Ground, narrow_cm: DiscCm, wide_cm: DiscCm) {
+proof fn holds_narrower(ground: Ground, narrow_cm: DiscCm, wide_cm: DiscCm) {
   claim every spot: Spot {
     every wanted: Int? {
       if narrow_cm <= wide_cm and stands_in(ground, wide_cm, spot, wanted) {
         stands_in(ground, narrow_cm, spot, wanted)
       }
     }
-  }
-
-  if narrow_cm > wide_cm { return }
-  prove every spot: Spot {
-    every wanted: Int? {
-      if stands_in(ground, wide_cm, spot, wanted) { stands_in(ground, narrow_cm, spot, wanted) }
-    }
-  } by {
-    prove narrow_cm * narrow_cm <= wide_cm * wide_cm
   }
 }
 
