@@ -1,7 +1,8 @@
 import test_tabs { BrowserTab, css, wait }
 import ./helpers { open_grid, open_home, point_at_cell, summaries }
 import ./rules/helpers as homes {
-  blocked_hall, box_home, box_of, divided_box, grid_of, with_block, with_box,
+  blocked_hall, box_home, box_of, divided_box, grid_of, hall_with_cabinet, with_block, with_box,
+  with_lines, with_wall,
 }
 import ./rules/home { Home }
 
@@ -48,6 +49,36 @@ test "a room beyond a blocked hall keeps its door, and a finding shows the gap a
   expect spotlight(tab) == "3 71.5" or spotlight(tab) == "39 71.5"
   tab.click("Set robot width to 20 cm")
   expect summaries(tab)[5] == "3 rooms, 2 doors" and tab.is_visible("Nothing stands out.")
+}
+
+test "the wider way past a cabinet is the one that's measured and offered" {
+  tab = open_home(hall_with_cabinet((5, 34)))
+  expect tab.texts(css(".finding h3")) == ["The robot can't reach Room 3"]
+  expect tab.has_text(css(".finding p"), "narrows to 30 cm")
+  tab.click("Set robot width to 30 cm")
+  expect tab.is_visible("Nothing stands out.")
+}
+
+test "a way that's too narrow for any robot has no offer" {
+  tab = open_home(hall_with_cabinet((4, 37)))
+  expect tab.texts(css(".finding h3")) == ["The robot can't reach Room 3"]
+  expect tab.has_text(css(".finding p"), "narrows to 15 cm")
+  expect tab.texts(css(".finding button")) == ["Show me"]
+}
+
+test "findings of different kinds come in a fixed order" {
+  lines = "room 0 30 Porch\nroom 5 5 Den\nroom 35 5 Study\nfurniture 5 15 9 18"
+  tab = open_home(with_lines(with_wall(blocked_hall(), (122, 122), (18, 23)), lines))
+  first: List<Text> = [
+    "Furniture from 5, 15 to 9, 18 isn't applied",
+    "Den and Study are one room",
+    "No door leads to Room 3",
+    "The robot can't reach Room 2",
+  ]
+
+  expect tab.texts(css(".finding h3")) == first
+  tab.click("Show 1 more")
+  expect tab.texts(css(".finding h3")) == first + ["Porch is in no room"]
 }
 
 test "a long, thin screen is a wall, and no longer furniture is offered" {

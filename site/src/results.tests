@@ -4,8 +4,9 @@ import ./helpers {
   room_names, show_stage, summaries, three_rooms,
 }
 import ./rules/helpers as homes {
-  box_home, box_with_chair, box_with_gaps, divided_box, with_block, with_lines,
+  box_home, box_with_chair, box_with_gaps, divided_box, with_block, with_box, with_lines,
 }
+import ./rules/home { Home }
 import ./rules/samples { Sample }
 
 with test_tabs
@@ -202,6 +203,37 @@ test "a name that's on furniture names its room, and a rename replaces it" {
   expect room_names(tab) == ["Kitchen"] and tab.is_visible("Nothing stands out.")
   rename(tab, "Kitchen", "Galley")
   expect room_names(tab) == ["Galley"] and tab.is_visible("Nothing stands out.")
+}
+
+// The table is across the divide, so its middle row is as near to one room as to the other.
+fn divided_at_table(name_line: Str) -> BrowserTab {
+  home = with_block(box_home(), (10, 30), (25, 37))
+  open_home(with_lines(home, "divide 0 31 41 31\n{name_line}"))
+}
+
+test "a name that's as near to two rooms goes to the top one, and stays on its own cell" {
+  tab = divided_at_table("room 20 31 Den")
+  expect tab.texts(css(".room-label .name")) == ["Den", "Room 1"]
+  rename(tab, "Room 1", "Hall")
+  expect tab.texts(css(".room-label .name")) == ["Den", "Hall"]
+  tab.click("Download")
+  tab.click("The scan and its names as text")
+  expect tab.downloads()[0].text().lines().has("room 20 31 Den")
+}
+
+test "a row further down, it goes to the bottom one" {
+  expect divided_at_table("room 20 32 Den").texts(css(".room-label .name")) == ["Room 1", "Den"]
+}
+
+test "a name that's in unexplored space moves to the room that's given it, until that's undone" {
+  grid = with_box(box_home().grid, (15, 26), (25, 36), :unexplored)
+  tab = open_home(with_lines(Home { ..box_home(), grid }, "room 20 30 Den"))
+  expect room_names(tab) == ["Room 1"] and tab.texts(css(".finding h3")) == ["Den is in no room"]
+  expect tab.has_text(css(".finding p"), "x 20, y 30, which is unexplored.")
+  rename(tab, "Room 1", "den")
+  expect room_names(tab) == ["den"] and tab.is_visible("Nothing stands out.")
+  tab.click("Undo")
+  expect room_names(tab) == ["Room 1"] and tab.texts(css(".finding h3")) == ["Den is in no room"]
 }
 
 test "a name that's on a wall has a finding, which shows its place" {

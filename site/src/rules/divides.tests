@@ -1,5 +1,8 @@
+import ./findings { Remedy, about }
 import ./floor { Floor }
-import ./helpers { box_home, box_with_bed, divided_box, grid_of, letters, with_lines }
+import ./helpers {
+  box_home, box_of, box_with_bed, divided_box, grid_of, letters, with_block, with_lines, with_wall,
+}
 import ./home { Home }
 import ./plan { Plan, convert }
 import ./point { center_of }
@@ -65,6 +68,21 @@ test "a divide that ends in a doorway can leave two narrow gaps" {
   plan = plan_of(divided_box("........."), "divide 20 32 20 62")
   expect listed(plan) == [(1, 2, 25, false), (1, 3, 20, false), (2, 3, 150, true)]
   expect plan.openings.count(it => it.best_gap().access is :too_narrow) == 2
+}
+
+test "a doorway that's joined and divided again is as wide as its span, but lets no more through" {
+  home = with_block(with_wall(box_of(62, 87), (41, 45), (23, 38)), (19, 42), (23, 30))
+  expect listed(plan_of(home, "")) == [(1, 2, 50, true)]
+  lines = "join 20 10 20 70\ndivide 0 43 61 43"
+  expect listed(plan_of(home, lines)) == [(1, 2, 80, true)]
+  wider = convert(with_lines(home, lines), Settings { robot_cm: 51 })
+  expect listed(wider) == [(1, 2, 80, false)]
+  expect about(wider).map(it => it.remedy) == [Remedy { knob: :robot, value: 50 }]
+}
+
+test "a join makes one gap of the two that divides left side by side" {
+  plan = plan_of(box_home(), "divide 0 31 41 31\ndivide 20 32 20 62\njoin 5 50 35 50")
+  expect areas(plan) == [3.1, 3.0] and plan.doors().map(door => door.gaps_cm()) == [[200]]
 }
 
 test "each correction acts on the rooms that the earlier ones left" {

@@ -51,11 +51,14 @@ pub fn with_wall(home: Home, rows: (Int, Int), doorway: (Int, Int)) -> Home {
   with_block(left, (doorway.1 + 1, home.grid.shape.width - 1), rows)
 }
 
-// Three rooms from top to bottom, with good doors. A cabinet leaves 20 cm on each side of the hall.
-pub fn blocked_hall() -> Home {
+// Three rooms from top to bottom, with good doors. A cabinet takes up these columns of the hall.
+pub fn hall_with_cabinet(columns: (Int, Int)) -> Home {
   rooms = with_wall(with_wall(box_of(42, 143), (41, 41), (13, 28)), (101, 101), (13, 28))
-  with_block(rooms, (5, 36), (64, 78))
+  with_block(rooms, columns, (64, 78))
 }
+
+// The cabinet leaves 20 cm on each side.
+pub fn blocked_hall() -> Home { hall_with_cabinet((5, 36)) }
 
 pub fn upside_down(home: Home) -> Home {
   (grid, shape) = (home.grid, home.grid.shape)
