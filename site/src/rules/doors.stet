@@ -1,17 +1,14 @@
 // Finds where two rooms meet, and whether the robot can get through there.
 import ./borders { Border, Contact }
 import ./clearance { Spot, diameter_cm }
-import ./grid { Grid }
-import ./ground { Ground, cleaned, speckled }
+import ./ground { Ground, Grounds }
 import ./point { Point }
 import ./robot {
   DiscCm, are_adjacent, can_drive, can_stand, half_of, has_entered, is_in, is_over, is_shut_out,
   leads_into, shuts_out_wider, stands_in, touches,
 }
-import ./rooms { Rooms }
 import ./settings { RobotCm, least_robot_cm }
 import ./shape { side_steps }
-import ./space { Space }
 import ./span { is_span, span_of }
 
 // Both ways start at the door. One leads back into the room `from`, and the other on into `to`.
@@ -44,13 +41,13 @@ pub fn Gap.is_door(self) -> Bool { @access is :door(_) }
 
 // If it's a door, the robot can drive from its place into each of two different rooms. So can half
 // its width, from somewhere in the same gap, with the specks left in.
-pub spec fn Gap.is_safe(self, rooms: Rooms, scan: Grid, space: Space, robot_cm: RobotCm) -> Bool {
+pub spec fn Gap.is_safe(self, grounds: Grounds, robot_cm: RobotCm) -> Bool {
   :door(route) = @access else return true
   @from != @to
     and @spots.has(@place)
-    and leads_into(cleaned(rooms, space), robot_cm, route.back, @place, @from)
-    and leads_into(cleaned(rooms, space), robot_cm, route.onward, @place, @to)
-    and @lets_through(speckled(rooms, scan), half_of(robot_cm))
+    and leads_into(grounds.cleaned, robot_cm, route.back, @place, @from)
+    and leads_into(grounds.cleaned, robot_cm, route.onward, @place, @to)
+    and @lets_through(grounds.speckled, half_of(robot_cm))
 }
 
 // Its width keeps to its span. It's too narrow if its span is, and only if its width says so.
@@ -75,99 +72,74 @@ spec fn Gap.lets_through(self, ground: Ground, disc_cm: Int) -> Bool {
 
 // The gap spans the robot, which fits through on the cleaned grid. So does half its width with the
 // specks left in.
-pub spec fn Gap.admits(self, rooms: Rooms, scan: Grid, space: Space, robot_cm: RobotCm) -> Bool {
+pub spec fn Gap.admits(self, grounds: Grounds, robot_cm: RobotCm) -> Bool {
   robot_cm <= @span_cm
-    and @lets_through(cleaned(rooms, space), robot_cm)
-    and @lets_through(speckled(rooms, scan), half_of(robot_cm))
+    and @lets_through(grounds.cleaned, robot_cm)
+    and @lets_through(grounds.speckled, half_of(robot_cm))
 }
 
 // The contact is in this gap, which is a door if it admits the robot.
-spec fn Gap.accounts_for(
-  self,
-  rooms: Rooms,
-  scan: Grid,
-  space: Space,
-  robot_cm: RobotCm,
-  contact: Contact,
-) -> Bool {
+spec fn Gap.accounts_for(self, grounds: Grounds, robot_cm: RobotCm, contact: Contact) -> Bool {
   @from == contact.from
     and @to == contact.to
     and @spots.has(contact.spot)
-    and (@is_door() or not @admits(rooms, scan, space, robot_cm))
+    and (@is_door() or not @admits(grounds, robot_cm))
 }
 
 // Wherever two rooms touch there's a gap, and it's a door if it admits the robot.
-pub spec fn are_complete(
-  gaps: [Gap],
-  rooms: Rooms,
-  scan: Grid,
-  space: Space,
-  robot_cm: RobotCm,
-) -> Bool {
+pub spec fn are_complete(gaps: [Gap], grounds: Grounds, robot_cm: RobotCm) -> Bool {
   every contact: Contact {
-    if contact.is_in(rooms) {
-      any gap in gaps { gap.accounts_for(rooms, scan, space, robot_cm, contact) }
+    if contact.is_in(grounds.cleaned.rooms) {
+      any gap in gaps { gap.accounts_for(grounds, robot_cm, contact) }
     }
   }
 }
 
 // A divide made the gaps that have any of the `divided` spots.
-pub fn find(
-  rooms: Rooms,
-  scan: Grid,
-  space: Space,
-  divided: Set<Spot>,
-  robot_cm: RobotCm,
-) -> List<Gap> {
+pub fn find(grounds: Grounds, divided: Set<Spot>, robot_cm: RobotCm) -> List<Gap> {
   claim every gap in result {
-    gap.is_true_to_span(rooms.floor.grid.cell_cm, divided, robot_cm)
+    gap.is_true_to_span(grounds.cleaned.cell_cm(), divided, robot_cm)
   }
 
-  claim every gap in result { gap.is_safe(rooms, scan, space, robot_cm) }
-  claim are_complete(result, rooms, scan, space, robot_cm)
+  claim every gap in result { gap.is_safe(grounds, robot_cm) }
+  claim are_complete(result, grounds, robot_cm)
 
   var gaps = List<Gap>()
-  for border in borders.find(rooms) {
-    gaps.push(try_border(rooms, scan, space, divided, robot_cm, border))
+  for border in borders.find(grounds.cleaned.rooms) {
+    gaps.push(try_border(grounds, divided, robot_cm, border))
   }
 
   gaps
 }
 
-fn try_border(
-  rooms: Rooms,
-  scan: Grid,
-  space: Space,
-  divided: Set<Spot>,
-  robot_cm: RobotCm,
-  border: Border,
-) -> Gap {
-  claim result.is_true_to_span(rooms.floor.grid.cell_cm, divided, robot_cm)
-  claim result.is_safe(rooms, scan, space, robot_cm)
+fn try_border(grounds: Grounds, divided: Set<Spot>, robot_cm: RobotCm, border: Border) -> Gap {
+  claim result.is_true_to_span(grounds.cleaned.cell_cm(), divided, robot_cm)
+  claim result.is_safe(grounds, robot_cm)
   claim every contact: Contact {
     if border.has(contact) and contact.from != contact.to {
-      result.accounts_for(rooms, scan, space, robot_cm, contact)
+      result.accounts_for(grounds, robot_cm, contact)
     }
   }
 
-  (from, to, cell_cm) = (border.from, border.to, rooms.floor.grid.cell_cm)
+  (from, to, cell_cm) = (border.from, border.to, grounds.cleaned.cell_cm())
+  space = grounds.cleaned.space
   spots = border.spots.sorted_by(spot => -space.floor.square_at(spot))
   (span_cm, is_divided) = (span_of(spots, cell_cm), spots.any(spot => divided.has(spot)))
   width_cm = width_of(span_cm, is_divided, diameter_cm(space.floor.square_at(spots[0]), cell_cm))
   access: Access = if width_cm < robot_cm { :too_narrow } else { :obstructed }
   shut = Gap { from, to, spots, place: spots[0], span_cm, width_cm, access }
   if span_cm < robot_cm { return shut }
-  route = find_route(cleaned(rooms, space), space, robot_cm, shut) else return shut
+  route = find_route(grounds.cleaned, robot_cm, shut) else return shut
 
   // The search is proved too. This keeps a door safe even if a later one isn't.
   place = route.back[0]
   if from == to
-      or not can_drive(cleaned(rooms, space), robot_cm, route.back, place, from)
-      or not can_drive(cleaned(rooms, space), robot_cm, route.onward, place, to) {
+      or not can_drive(grounds.cleaned, robot_cm, route.back, place, from)
+      or not can_drive(grounds.cleaned, robot_cm, route.onward, place, to) {
     return shut
   }
 
-  if find_route(speckled(rooms, scan), space, half_of(robot_cm), shut) is none {
+  if find_route(grounds.speckled, half_of(robot_cm), shut) is none {
     return Gap { ..shut, access: :swept }
   }
 
@@ -183,18 +155,10 @@ fn width_of(span_cm: Int, is_divided: Bool, clear_cm: Int) -> Int {
 }
 
 // The widest robot, of those that are narrower than `robot_cm`, for which this would be a door.
-pub fn Gap.widest_robot(
-  self,
-  rooms: Rooms,
-  scan: Grid,
-  space: Space,
-  robot_cm: RobotCm,
-) -> RobotCm? {
-  claim if result is some(widest) { widest < robot_cm and @admits(rooms, scan, space, widest) }
+pub fn Gap.widest_robot(self, grounds: Grounds, robot_cm: RobotCm) -> RobotCm? {
+  claim if result is some(widest) { widest < robot_cm and @admits(grounds, widest) }
   claim every other: RobotCm {
-    if other < robot_cm and @admits(rooms, scan, space, other) {
-      result is some(widest) and other <= widest
-    }
+    if other < robot_cm and @admits(grounds, other) { result is some(widest) and other <= widest }
   }
 
   // No robot from `high` up gets through, and every one under `low` does.
@@ -204,17 +168,17 @@ pub fn Gap.widest_robot(
 
     tried: RobotCm = (low + high) / 2
     if tried <= @span_cm
-        and find_route(cleaned(rooms, space), space, tried, self) is not none
-        and find_route(speckled(rooms, scan), space, half_of(tried), self) is not none {
+        and find_route(grounds.cleaned, tried, self) is not none
+        and find_route(grounds.speckled, half_of(tried), self) is not none {
       low = tried + 1
     } else {
       // Whichever test this robot fails, every wider one fails too.
       prove every other: RobotCm {
-        if tried <= other { not @admits(rooms, scan, space, other) }
+        if tried <= other { not @admits(grounds, other) }
       } by {
         // There's a step for each of the two tests.
-        @lets_narrower_through(cleaned(rooms, space), other, tried)
-        @lets_narrower_through(speckled(rooms, scan), half_of(other), half_of(tried))
+        @lets_narrower_through(grounds.cleaned, other, tried)
+        @lets_narrower_through(grounds.speckled, half_of(other), half_of(tried))
       }
 
       high = tried
@@ -240,9 +204,8 @@ proof fn Gap.lets_narrower_through(self, ground: Ground, wide_cm: DiscCm, narrow
   }
 }
 
-// Tries each spot of the gap in turn as the place to cross. `space` only guides the search, so
-// the cleaned floor's serves for any ground.
-fn find_route(ground: Ground, space: Space, robot_cm: DiscCm, gap: Gap) -> Route? {
+// Tries each spot of the gap in turn as the place to cross.
+fn find_route(ground: Ground, robot_cm: DiscCm, gap: Gap) -> Route? {
   claim (result is not none) == gap.lets_through(ground, robot_cm)
   claim if result is some(route) {
     leads_into(ground, robot_cm, route.back, route.back[0], gap.from)
@@ -257,8 +220,8 @@ fn find_route(ground: Ground, space: Space, robot_cm: DiscCm, gap: Gap) -> Route
     }
 
     if dead_ends.has(spot) { continue }
-    back = way_into(ground, space, robot_cm, spot, gap.from, edit dead_ends) else continue
-    onward = way_into(ground, space, robot_cm, spot, gap.to, edit dead_ends) else continue
+    back = way_into(ground, robot_cm, spot, gap.from, edit dead_ends) else continue
+    onward = way_into(ground, robot_cm, spot, gap.to, edit dead_ends) else continue
     return Route { back, onward }
   }
 
@@ -299,7 +262,6 @@ proof fn goes_nowhere(trail: Trail, ground: Ground, robot_cm: Int, way: [Spot], 
 // the roomiest spot, so it finds the widest way. If there's none, all that it tried are dead ends.
 fn way_into(
   ground: Ground,
-  space: Space,
   robot_cm: DiscCm,
   start: Spot,
   room: Int,
@@ -318,7 +280,7 @@ fn way_into(
   if not touches(ground, start, room) { return none }
   var trail = Trail(), waiting = Heap<(Int, Int, Spot)>()
   trail[start] = start
-  waiting.push((space.floor.square_at(start), 0, start), is_roomier)
+  waiting.push((ground.space.floor.square_at(start), 0, start), is_roomier)
   while waiting.pop(is_roomier) is some((_, _, spot)) {
     invariant trail.has(start) and leads_back(trail, ground, robot_cm, start, room)
     invariant every entry in waiting.items() { trail.has(entry.2) }
@@ -353,7 +315,7 @@ fn way_into(
       next = Spot { x: spot.x + step.dx, y: spot.y + step.dy }
       if trail.has(next) or not touches(ground, next, room) { continue }
       trail[next] = spot
-      waiting.push((space.floor.square_at(next), trail.size, next), is_roomier)
+      waiting.push((ground.space.floor.square_at(next), trail.size, next), is_roomier)
     }
   }
 

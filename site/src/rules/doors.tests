@@ -1,6 +1,7 @@
 import ./floor { Floor }
 import ./grid { Cell, Grid }
 import ./helpers { grid_of, two_rooms, with_box }
+import ./rooms { Rooms }
 import ./shape { Step }
 import ./space { measure_space }
 
@@ -12,7 +13,8 @@ fn left_and_right(grid: Grid) -> Rooms {
 
 fn gaps_in(grid: Grid, robot_cm: RobotCm) -> List<Gap> {
   rooms = left_and_right(grid)
-  find(rooms, grid, measure_space(rooms), Set(), robot_cm)
+  space = measure_space(rooms)
+  find(Grounds(rooms, grid, space), Set(), robot_cm)
 }
 
 fn straight(x: Int, y: Int, step: Step, length: Int) -> List<Spot> {
@@ -54,7 +56,7 @@ test "something that stands just behind a wide doorway narrows it or shuts it" {
 test "the check refuses a way that jumps, scrapes a wall, stops short or starts elsewhere" {
   rooms = left_and_right(grid_of(two_rooms(4)))
   space = measure_space(rooms)
-  ground = cleaned(rooms, space)
+  ground = Grounds(rooms, rooms.floor.grid, space).cleaned
   way = straight(44, 16, :east, 10)
   expect can_drive(ground, 40, way, way[0], 1)
   expect not can_drive(ground, 40, [way[0], way[10]], way[0], 1)
@@ -67,7 +69,7 @@ test "the check refuses a way that jumps, scrapes a wall, stops short or starts 
 test "the check refuses a way that goes round by another doorway" {
   rooms = left_and_right(with_box(grid_of(two_rooms(4)), (21, 22), (13, 17), :free))
   space = measure_space(rooms)
-  ground = cleaned(rooms, space)
+  ground = Grounds(rooms, rooms.floor.grid, space).cleaned
   way = straight(44, 16, :west, 12) + straight(32, 17, :south, 13) + straight(33, 30, :east, 21)
   expect can_drive(ground, 40, way[..13], way[0], 0)
   expect way.all(spot => can_stand(ground, 40, spot, none))

@@ -156,7 +156,7 @@ fn shut_rooms(plan: Plan) -> List<Finding> {
     // The robot has to get through one gap, so the sum of several says nothing of its chances.
     widest =
       plan.openings[ways.max_by(index => plan.openings[index].gaps[0].width_cm) else continue]
-    fitting_cm = widest.widest_robot(plan.rooms, plan.scan, plan.space, plan.settings.robot_cm)
+    fitting_cm = widest.widest_robot(plan.grounds(), plan.settings.robot_cm)
     found.push(Finding {
       title: "No door leads to {plan.names[room]}",
       cause: why_shut(widest, plan.settings.robot_cm, fitting_cm),

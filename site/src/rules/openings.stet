@@ -2,11 +2,10 @@
 import graph
 import ./clearance { Spot }
 import ./doors { Access, Gap }
-import ./grid { CellCm, Grid }
+import ./grid { CellCm }
+import ./ground { Grounds }
 import ./point { Point }
-import ./rooms { Rooms }
 import ./settings { RobotCm }
-import ./space { Space }
 
 const near_cm = 30
 
@@ -52,26 +51,20 @@ pub fn Opening.middle(self) -> Point { @best_gap().middle() }
 pub fn Opening.is_door(self) -> Bool { @best_gap().is_door() }
 
 // The widest robot, of those that are narrower than `robot_cm`, for which this would be a door.
-pub fn Opening.widest_robot(
-  self,
-  rooms: Rooms,
-  scan: Grid,
-  space: Space,
-  robot_cm: RobotCm,
-) -> RobotCm? {
+pub fn Opening.widest_robot(self, grounds: Grounds, robot_cm: RobotCm) -> RobotCm? {
   claim if result is some(widest) {
-    widest < robot_cm and any gap in @gaps { gap.admits(rooms, scan, space, widest) }
+    widest < robot_cm and any gap in @gaps { gap.admits(grounds, widest) }
   }
 
   claim every gap in @gaps {
     every other: RobotCm {
-      if other < robot_cm and gap.admits(rooms, scan, space, other) {
+      if other < robot_cm and gap.admits(grounds, other) {
         result is some(widest) and other <= widest
       }
     }
   }
 
-  @gaps.filter_map(gap => gap.widest_robot(rooms, scan, space, robot_cm)).max()
+  @gaps.filter_map(gap => gap.widest_robot(grounds, robot_cm)).max()
 }
 
 // The openings are in the order of their first gaps.

@@ -304,7 +304,8 @@ test "the same holds however the floor is divided" (seed: u32) {
 
   for floor in [grid, clean(grid, study.settings)] {
     (rooms, robot_cm) = (Rooms(Floor(floor, none), zones), study.settings.robot_cm)
-    gaps = doors.find(rooms, grid, measure_space(rooms), Set(), robot_cm)
+    space = measure_space(rooms)
+    gaps = doors.find(Grounds(rooms, grid, space), Set(), robot_cm)
     expect_model(gather(gaps, grid.cell_cm), rooms, [], grid, robot_cm)
   }
 }

@@ -9,6 +9,7 @@ import ./direction { Direction }
 import ./doors
 import ./floor { Floor }
 import ./grid { Grid }
+import ./ground { Grounds }
 import ./home { Home }
 import ./islands { Islands }
 import ./names { Pin }
@@ -58,22 +59,16 @@ pub fn convert(home: Home, settings: Settings) -> Plan {
   claim keeps_open_floor(home.grid, result.rooms.floor.grid, settings.crack_cm, home.dock)
   claim identical(result.space, measure_space(result.rooms))
   claim every gap in gaps_of(result.openings) {
-    gap.is_safe(result.rooms, home.grid, result.space, settings.robot_cm)
+    gap.is_safe(result.grounds(), settings.robot_cm)
       and gap.is_true_to_span(home.grid.cell_cm, result.divided, settings.robot_cm)
   }
 
-  claim doors.are_complete(
-    gaps_of(result.openings),
-    result.rooms,
-    home.grid,
-    result.space,
-    settings.robot_cm,
-  )
+  claim doors.are_complete(gaps_of(result.openings), result.grounds(), settings.robot_cm)
 
   // Each gap that's found is in exactly one opening.
   claim is_permutation(
     gaps_of(result.openings),
-    doors.find(result.rooms, home.grid, result.space, result.divided, settings.robot_cm),
+    doors.find(result.grounds(), result.divided, settings.robot_cm),
   )
 
   claim result.names.size == result.rooms.count()
@@ -107,7 +102,7 @@ pub fn convert(home: Home, settings: Settings) -> Plan {
   Corrected { rooms: found_rooms, outcomes, pin_rooms, divided } =
     take corrected.apply_all(cut_rooms, home.corrections, pins, Frame(degrees))
   space = measure_space(found_rooms)
-  gaps = doors.find(found_rooms, home.grid, space, divided, settings.robot_cm)
+  gaps = doors.find(Grounds(found_rooms, home.grid, space), divided, settings.robot_cm)
   found_openings = openings.gather(gaps, home.grid.cell_cm)
   Plan {
     scan: home.grid,
@@ -213,6 +208,8 @@ pub fn heart_of(grid: Grid, cells: [Int], widths_cm: [Int]) -> Int {
 }
 
 pub fn Plan.cleaned(self) -> read Grid { @rooms.floor.grid }
+
+pub fn Plan.grounds(self) -> Grounds { Grounds(@rooms, @scan, @space) }
 
 pub fn Plan.area_m2(self, room: Int) -> F64 { @scan.square_meters(@details[room].cell_count) }
 
