@@ -3,6 +3,7 @@ import ./correction { Correction }
 import ./grid { Cell }
 import ./knob { Knob }
 import ./names { Pin }
+import ./offers
 import ./openings { Opening }
 import ./passages { Passage }
 import ./plan { Plan, heart_of }
@@ -156,7 +157,7 @@ fn shut_rooms(plan: Plan) -> List<Finding> {
     // The robot has to get through one gap, so the sum of several says nothing of its chances.
     widest =
       plan.openings[ways.max_by(index => plan.openings[index].gaps[0].width_cm) else continue]
-    fitting_cm = widest.widest_robot(plan.grounds(), plan.settings.robot_cm)
+    fitting_cm = offers.widest_robot(widest, plan.grounds(), plan.settings.robot_cm)
     found.push(Finding {
       title: "No door leads to {plan.names[room]}",
       cause: why_shut(widest, plan.settings.robot_cm, fitting_cm),

@@ -1,6 +1,6 @@
 import random
-import ./doors { Access }
 import ./drawn
+import ./gaps { Access }
 import ./grid { Cell, Grid }
 import ./helpers {
   blocked_hall, box_home, box_of, box_with_gaps, divided_box, grid_of, other_side, two_rooms,

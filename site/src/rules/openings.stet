@@ -1,11 +1,9 @@
 // Gathers the gaps into openings, so that a doorway with a post or a chair in it counts once.
 import graph
 import ./clearance { Spot }
-import ./doors { Access, Gap }
+import ./gaps { Access, Gap }
 import ./grid { CellCm }
-import ./ground { Grounds }
 import ./point { Point }
-import ./settings { RobotCm }
 
 const near_cm = 30
 
@@ -49,23 +47,6 @@ pub fn Opening.best_gap(self) -> read Gap {
 pub fn Opening.middle(self) -> Point { @best_gap().middle() }
 
 pub fn Opening.is_door(self) -> Bool { @best_gap().is_door() }
-
-// The widest robot, of those that are narrower than `robot_cm`, for which this would be a door.
-pub fn Opening.widest_robot(self, grounds: Grounds, robot_cm: RobotCm) -> RobotCm? {
-  claim if result is some(widest) {
-    widest < robot_cm and any gap in @gaps { gap.admits(grounds, widest) }
-  }
-
-  claim every gap in @gaps {
-    every other: RobotCm {
-      if other < robot_cm and gap.admits(grounds, other) {
-        result is some(widest) and other <= widest
-      }
-    }
-  }
-
-  @gaps.filter_map(gap => gap.widest_robot(grounds, robot_cm)).max()
-}
 
 // The openings are in the order of their first gaps.
 pub fn gather(gaps: [Gap], cell_cm: CellCm) -> List<Opening> {

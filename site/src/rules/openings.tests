@@ -18,6 +18,7 @@ import ./rooms { Rooms }
 import ./settings { Settings }
 import ./space { measure_space }
 import ./study { Study }
+import ./ground { Grounds }
 
 // One side of a cell, which has room `from` on one hand and `to` on the other. It `is_divided` if
 // the two cells were once in one room, since only a divide can have parted them.

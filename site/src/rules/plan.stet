@@ -8,6 +8,7 @@ import ./correction { Correction, Corrections, Outcome, Refusal, max_corrections
 import ./direction { Direction }
 import ./doors
 import ./floor { Floor }
+import ./gaps { are_complete }
 import ./grid { Grid }
 import ./ground { Grounds }
 import ./home { Home }
@@ -63,7 +64,7 @@ pub fn convert(home: Home, settings: Settings) -> Plan {
       and gap.is_true_to_span(home.grid.cell_cm, result.divided, settings.robot_cm)
   }
 
-  claim doors.are_complete(gaps_of(result.openings), result.grounds(), settings.robot_cm)
+  claim are_complete(gaps_of(result.openings), result.grounds(), settings.robot_cm)
 
   // Each gap that's found is in exactly one opening.
   claim is_permutation(

@@ -4,7 +4,7 @@ import icons { Icon }
 import extra/data_table
 import ../correcting
 import ../rules/correction { Correction }
-import ../rules/doors { Access }
+import ../rules/gaps { Access }
 import ../rules/openings { Opening }
 import ../rules/point { center_of }
 import ../viewing
