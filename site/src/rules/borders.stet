@@ -55,6 +55,7 @@ spec fn lists_row(between: SpotsBetween, rooms: Rooms, y: Int, width: Int) -> Bo
 
 // The sides of cells that lie between two rooms, sorted into unbroken stretches.
 pub fn find(rooms: Rooms) -> List<Border> {
+  claim every border in result { border.from < border.to }
   claim every contact: Contact {
     if contact.is_in(rooms) {
       any border in result { border.has(contact) }
@@ -77,6 +78,7 @@ pub fn find(rooms: Rooms) -> List<Border> {
 }
 
 fn spots_between(rooms: Rooms) -> SpotsBetween {
+  claim every (from, to), _ in result { from < to }
   claim every contact: Contact { not contact.is_in(rooms) or lists(result, contact) }
 
   shape = rooms.floor.grid.shape
@@ -95,6 +97,8 @@ fn spots_between(rooms: Rooms) -> SpotsBetween {
 }
 
 fn add_side(edit between: SpotsBetween, rooms: Rooms, x: Int, y: Int, step: Step) {
+  proved require every (from, to), _ in between { from < to }
+  claim every (from, to), _ in between { from < to }
   claim lists_side(between, rooms, x, y, step)
   claim every contact: Contact { not lists(old between, contact) or lists(between, contact) }
 

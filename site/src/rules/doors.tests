@@ -1,7 +1,7 @@
 import ./floor { Floor }
 import ./grid { Cell, Grid }
 import ./helpers { grid_of, two_rooms, with_box }
-import ./robot { can_stand }
+import ./robot { can_drive, can_stand }
 import ./rooms { Rooms }
 import ./shape { Step }
 import ./space { measure_space }

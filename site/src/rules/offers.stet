@@ -1,9 +1,9 @@
 // Searches for the robot width to offer where an opening is no door.
+import ./doors { try_robot }
 import ./gaps { Gap }
 import ./ground { Grounds }
 import ./openings { Opening }
 import ./robot { half_of }
-import ./routes
 import ./settings { RobotCm, least_robot_cm }
 
 // The widest robot, of those that are narrower than `robot_cm`, for which the opening would be a
@@ -39,9 +39,7 @@ fn widest_through(gap: Gap, grounds: Grounds, robot_cm: RobotCm) -> RobotCm? {
     invariant least_robot_cm <= low <= high <= robot_cm
 
     tried: RobotCm = (low + high) / 2
-    if tried <= gap.span_cm
-        and routes.find(grounds.cleaned, tried, gap) is not none
-        and routes.find(grounds.speckled, half_of(tried), gap) is not none {
+    if try_robot(grounds, tried, gap) is :through(_) {
       low = tried + 1
     } else {
       // Whichever test this robot fails, every wider one fails too.

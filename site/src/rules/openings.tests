@@ -10,6 +10,7 @@ import ./doors
 import ./drawn
 import ./floor { Floor }
 import ./grid { Grid }
+import ./ground { Grounds }
 import ./helpers { box_home, box_with_chair, box_with_gaps, with_box, with_lines }
 import ./home { Home }
 import ./plan { Plan, convert }
@@ -18,7 +19,6 @@ import ./rooms { Rooms }
 import ./settings { Settings }
 import ./space { measure_space }
 import ./study { Study }
-import ./ground { Grounds }
 
 // One side of a cell, which has room `from` on one hand and `to` on the other. It `is_divided` if
 // the two cells were once in one room, since only a divide can have parted them.

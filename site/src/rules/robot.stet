@@ -1,6 +1,5 @@
-// What it means for the robot to fit, and the check that every door's route has to pass. The robot
-// is a disc, and only free cells are safe for it. All of this serves for the disc of half its width
-// too.
+// What it means for the robot to fit, and to drive into a room. The robot is a disc, and only free
+// cells are safe for it. All of this serves for the disc of half its width too.
 import ./clearance { Spot }
 import ./grid { CellCm }
 import ./ground { Ground }
@@ -139,6 +138,8 @@ proof fn holds_narrower(ground: Ground, narrow_cm: DiscCm, wide_cm: DiscCm) {
   }
 }
 
+// The search is proved to find only such ways, so the page never asks this. The tests do, to try
+// `leads_into` on ways that are known to be good or bad.
 pub fn can_drive(ground: Ground, robot_cm: DiscCm, way: [Spot], place: Spot, room: Int) -> Bool {
   claim result == leads_into(ground, robot_cm, way, place, room)
 
