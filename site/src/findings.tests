@@ -1,8 +1,8 @@
 import test_tabs { BrowserTab, css, wait }
 import ./helpers { open_grid, open_home, point_at_cell, summaries }
 import ./rules/helpers as homes {
-  blocked_hall, box_home, box_of, divided_box, grid_of, hall_with_cabinet, with_block, with_box,
-  with_lines, with_wall,
+  blocked_hall, box_home, box_of, divided_box, hall_with_cabinet, home_of, with_block, with_lines,
+  with_wall,
 }
 import ./rules/home { Home }
 
@@ -10,8 +10,7 @@ with test_tabs
 
 // Two walls nearly meet, and the gap between their ends is 15 cm across and 20 cm down.
 fn slanted_gap() -> Home {
-  left = with_box(box_home().grid, (1, 19), (29, 30), :blocked)
-  Home { ..box_home(), grid: with_box(left, (22, 41), (34, 35), :blocked) }
+  with_block(with_block(box_home(), (1, 18), (29, 29)), (22, 40), (34, 34))
 }
 
 test "the width that's offered at a slanted gap opens the room" {
@@ -163,18 +162,14 @@ test "the pointer gets to the last of thousands of findings, and only a few are 
 
 // Five cubicles open off a hall, each by a gap of 30 cm.
 test "a finding that's hidden at first has its offer too, and the list can be closed again" {
-  walls = grid_of(List.filled(27, "#".repeat(66)))
-  var grid = with_box(walls, (1, 65), (1, 13), :free)
+  solid = home_of(List.filled(27, "#".repeat(66)))
+  var home = with_block(Home { ..solid, dock: 70 }, (1, 64), (1, 12), cell: :free)
   for left in 1..65 by 13 {
-    grid = with_box(
-      with_box(grid, (left, left + 12), (14, 26), :free),
-      (left + 4, left + 7),
-      (13, 14),
-      :free,
-    )
+    home = with_block(home, (left, left + 11), (14, 25), cell: :free)
+    home = with_block(home, (left + 4, left + 6), (13, 13), cell: :free)
   }
 
-  tab = open_home(Home { grid, dock: 70 })
+  tab = open_home(home)
   tab.click("Show 1 more")
   expect tab.texts(css(".finding h3")) == List.filled_by(5, n => "No door leads to Room {n + 2}")
   tab.click("Show fewer")

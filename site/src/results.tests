@@ -4,9 +4,8 @@ import ./helpers {
   room_names, show_stage, summaries, three_rooms,
 }
 import ./rules/helpers as homes {
-  box_home, box_with_chair, box_with_gaps, divided_box, with_block, with_box, with_lines,
+  box_home, box_with_chair, box_with_gaps, divided_box, with_block, with_lines,
 }
-import ./rules/home { Home }
 import ./rules/samples { Sample }
 
 with test_tabs
@@ -226,8 +225,8 @@ test "a row further down, it goes to the bottom one" {
 }
 
 test "a name that's in unexplored space moves to the room that's given it, until that's undone" {
-  grid = with_box(box_home().grid, (15, 26), (25, 36), :unexplored)
-  tab = open_home(with_lines(Home { ..box_home(), grid }, "room 20 30 Den"))
+  home = with_block(box_home(), (15, 25), (25, 35), cell: :unexplored)
+  tab = open_home(with_lines(home, "room 20 30 Den"))
   expect room_names(tab) == ["Room 1"] and tab.texts(css(".finding h3")) == ["Den is in no room"]
   expect tab.has_text(css(".finding p"), "x 20, y 30, which is unexplored.")
   rename(tab, "Room 1", "den")

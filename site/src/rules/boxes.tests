@@ -1,5 +1,5 @@
 import ./drawn
-import ./helpers { box_home, box_with_bed, grid_of, with_box, with_lines }
+import ./helpers { box_home, box_with_bed, grid_of, with_block, with_lines }
 import ./home { Home }
 import ./plan { convert }
 import ./samples { Sample }
@@ -19,18 +19,18 @@ test "a bed that splits its room is taken into it, from any two opposite corners
 }
 
 test "a locked bed stays a wall, and leaves its box nothing to mark" {
-  grid = with_box(box_home().grid, (1, 29), (24, 40), :locked)
-  expect state(bed, grid, Frame(0.0)) == :not_applied(:nothing_to_mark)
+  locked = with_block(box_home(), (1, 28), (24, 39), cell: :locked)
+  expect state(bed, locked.grid, Frame(0.0)) == :not_applied(:nothing_to_mark)
   expect state(bed, box_home().grid, Frame(0.0)) == :not_applied(:nothing_to_mark)
   expect state(bed, box_with_bed(28).grid, Frame(0.0)) is :applied
-  expect convert(Home { ..box_home(), grid, corrections: [bed] }, Settings {}).names.size == 2
+  expect convert(Home { ..locked, corrections: [bed] }, Settings {}).names.size == 2
 }
 
 test "marked cells are taken in even if they're unexplored and open to the floor, but not a locked one" {
-  grid = with_box(box_home().grid, (1, 29), (24, 40), :unexplored)
-  home = Home { ..box_home(), grid, corrections: [bed] }
+  unseen = with_block(box_home(), (1, 28), (24, 39), cell: :unexplored)
+  home = Home { ..unseen, corrections: [bed] }
   expect convert(home, Settings {}).outlines[0].rings.map(ring => ring.size) == [4]
-  locked = Home { ..home, grid: with_box(grid, (9, 10), (30, 31), :locked) }
+  locked = with_block(home, (9, 9), (30, 30), cell: :locked)
   expect convert(locked, Settings {}).outlines[0].rings.map(ring => ring.size) == [4, 4]
 }
 

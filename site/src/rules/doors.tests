@@ -1,29 +1,31 @@
 import ./floor { Floor }
-import ./grid { Cell, Grid }
-import ./helpers { grid_of, two_rooms, with_box }
+import ./grid { Cell }
+import ./helpers { home_of, two_rooms, with_block }
+import ./home { Home }
 import ./robot { can_drive, can_stand }
 import ./rooms { Rooms }
 import ./shape { Step }
 import ./space { measure_space }
 
 // The left room has the gap in the wall, and all that's left of it.
-fn left_and_right(grid: Grid) -> Rooms {
+fn left_and_right(home: Home) -> Rooms {
+  grid = home.grid
   zones = List.filled_by(grid.cells.size, at => if grid.shape.column(at) <= 21 { 0 } else { 1 })
   Rooms(Floor(grid, 44), zones)
 }
 
-fn gaps_in(grid: Grid, robot_cm: RobotCm) -> List<Gap> {
-  rooms = left_and_right(grid)
+fn gaps_in(home: Home, robot_cm: RobotCm) -> List<Gap> {
+  rooms = left_and_right(home)
   space = measure_space(rooms)
-  find(Grounds(rooms, grid, space), Set(), robot_cm)
+  find(Grounds(rooms, home.grid, space), Set(), robot_cm)
 }
 
 fn straight(x: Int, y: Int, step: Step, length: Int) -> List<Spot> {
   List.filled_by(length + 1, n => Spot { x: x + n * step.dx, y: y + n * step.dy })
 }
 
-fn outcomes(grid: Grid, robot_cm: RobotCm) -> List<(Int, Text)> {
-  gaps_in(grid, robot_cm).map(gap => {
+fn outcomes(home: Home, robot_cm: RobotCm) -> List<(Int, Text)> {
+  gaps_in(home, robot_cm).map(gap => {
     word: Text = match gap.access {
       :door(_) => "door"
       :too_narrow => "too narrow"
@@ -37,25 +39,25 @@ fn outcomes(grid: Grid, robot_cm: RobotCm) -> List<(Int, Text)> {
 
 test "a robot gets through a gap of its own width, and not one that's a centimeter less" {
   cells = each(2..=8)
-  grid = grid_of(two_rooms(cells))
-  expect outcomes(grid, 10 * cells) == [(10 * cells, "door")]
-  expect outcomes(grid, 10 * cells + 1) == [(10 * cells, "too narrow")]
+  home = home_of(two_rooms(cells))
+  expect outcomes(home, 10 * cells) == [(10 * cells, "door")]
+  expect outcomes(home, 10 * cells + 1) == [(10 * cells, "too narrow")]
 }
 
 test "two gaps in one wall are judged separately" {
-  grid = with_box(grid_of(two_rooms(6)), (21, 22), (13, 15), :free)
-  expect outcomes(grid, 35) == [(60, "door"), (20, "too narrow")]
+  home = with_block(home_of(two_rooms(6)), (21, 21), (13, 14), cell: :free)
+  expect outcomes(home, 35) == [(60, "door"), (20, "too narrow")]
 }
 
 test "something that stands just behind a wide doorway narrows it or shuts it" {
   cell = each(Cell.blocked, Cell.unexplored)
-  behind = with_box(grid_of(two_rooms(8)), (25, 27), (3, 17), cell)
+  behind = with_block(home_of(two_rooms(8)), (25, 26), (3, 16), cell: cell)
   expect outcomes(behind, 30) == [(30, "door")]
   expect outcomes(behind, 35).map(it => it.1) == ["obstructed"]
 }
 
 test "the check refuses a way that jumps, scrapes a wall, stops short or starts elsewhere" {
-  rooms = left_and_right(grid_of(two_rooms(4)))
+  rooms = left_and_right(home_of(two_rooms(4)))
   space = measure_space(rooms)
   ground = Grounds(rooms, rooms.floor.grid, space).cleaned
   way = straight(44, 16, :east, 10)
@@ -68,7 +70,7 @@ test "the check refuses a way that jumps, scrapes a wall, stops short or starts 
 }
 
 test "the check refuses a way that goes round by another doorway" {
-  rooms = left_and_right(with_box(grid_of(two_rooms(4)), (21, 22), (13, 17), :free))
+  rooms = left_and_right(with_block(home_of(two_rooms(4)), (21, 21), (13, 16), cell: :free))
   space = measure_space(rooms)
   ground = Grounds(rooms, rooms.floor.grid, space).cleaned
   way = straight(44, 16, :west, 12) + straight(32, 17, :south, 13) + straight(33, 30, :east, 21)
@@ -80,9 +82,9 @@ test "the check refuses a way that goes round by another doorway" {
 // The wall is gone, so the border runs from top to bottom. It's 60 cm wide beside an alcove at the
 // top, which is too shallow for the robot. The way through is at the bottom, and is 50 cm wide.
 test "a door is marked where the robot crosses, and not where its border is widest" {
-  open = with_box(grid_of(two_rooms(0)), (21, 22), (1, 21), :free)
-  alcove = with_box(with_box(open, (25, 26), (1, 16), :blocked), (23, 25), (15, 16), :blocked)
-  grid = with_box(alcove, (18, 21), (15, 16), :blocked)
-  [door] = gaps_in(grid, 40) else panic("there's one gap")
+  open = with_block(home_of(two_rooms(0)), (21, 21), (1, 20), cell: :free)
+  alcove = with_block(with_block(open, (25, 25), (1, 15)), (23, 24), (15, 15))
+  home = with_block(alcove, (18, 20), (15, 15))
+  [door] = gaps_in(home, 40) else panic("there's one gap")
   expect door.is_door() and door.width_cm == 50 and door.place.x == 44 and door.place.y >= 36
 }

@@ -3,8 +3,8 @@ import ./drawn
 import ./gaps { Access }
 import ./grid { Cell, Grid }
 import ./helpers {
-  blocked_hall, box_home, box_of, box_with_gaps, divided_box, grid_of, other_side, two_rooms,
-  upside_down, with_block, with_box, with_lines, with_wall,
+  bare_floor, blocked_hall, box_home, box_of, box_with_gaps, divided_box, floor_with_island,
+  grid_of, other_side, two_rooms, upside_down, with_block, with_lines, with_wall,
 }
 import ./home { Home }
 import ./plan { convert }
@@ -62,8 +62,7 @@ test "floor that cleanup sealed off is reported, and so is the name that's on it
 }
 
 test "an island that's taken for a wall is blamed once for both of its cuts" {
-  grid = with_box(grid_of(List.filled(20, ".".repeat(45))), (20, 25), (5, 14), :blocked)
-  study = Study { home: Home { grid }, settings: Settings { furniture_cm: 80 } }
+  study = Study { home: floor_with_island(), settings: Settings { furniture_cm: 80 } }
   expect only_finding(study).title == "An island parts Room 1 from Room 2" and is_mended(study)
 }
 
@@ -71,10 +70,10 @@ test "whatever an island's shape, taking the offer for it makes one room" (seed:
   set_time_limit(120s)
   var rng = random.new(seed)
   (length, depth) = (rng.between(8, 30), rng.between(1, 8))
-  open = grid_of(List.filled(44 + depth, ".".repeat(length + 12)))
+  open = bare_floor(length + 12, 44 + depth)
   cell = [Cell.blocked, Cell.unexplored][rng.below(2)]
   var study = Study {
-    home: Home { grid: with_box(open, (6, 6 + length), (22, 22 + depth), cell) },
+    home: with_block(open, (6, 5 + length), (22, 21 + depth), cell: cell),
     settings: Settings { furniture_cm: rng.below(10 * length) },
   }
 
@@ -115,10 +114,7 @@ test "a correction that isn't applied is a finding, which says why and where" {
 }
 
 test "an island is blamed for just the rooms that it still parts" {
-  home = Home {
-    grid: with_box(grid_of(List.filled(20, ".".repeat(45))), (20, 25), (5, 14), :blocked),
-  }
-
+  home = floor_with_island()
   settings = Settings { furniture_cm: 80, robot_cm: 20 }
   expect titles(home, "join 5 5 40 5", settings: settings) == []
   expect titles(home, "furniture 20 5 24 13", settings: settings) == []
@@ -144,9 +140,7 @@ test "a shut-off room's finding measures one gap, and not the sum of an opening'
 // No robot gets past the specks in the wider gap.
 test "an opening's offer is for whichever of its gaps takes the widest robot" {
   var home = box_with_gaps([(9, 17), (23, 28)])
-  for left in [10, 14] {
-    home.grid = with_box(home.grid, (left, left + 3), (31, 32), :blocked)
-  }
+  for left in [10, 14] { home = with_block(home, (left, left + 2), (31, 31)) }
 
   finding = finding_with(home)
   expect finding.cause.starts_with("The opening has a gap of 45 cm, but its swept specks")

@@ -1,3 +1,5 @@
+// Homes and grids for the tests. A pair of columns or rows gives the first and the last, and takes
+// in both.
 import ./grid { Cell, Grid }
 import ./grid_text
 import ./home { Home }
@@ -9,6 +11,11 @@ pub fn grid_of(rows: [Text], cell_cm: Int = 10) -> Grid {
   text = "cell {cell_cm} cm\n" + rows.join("\n")
   home = grid_text.read(text) catch problem { panic("{problem.explain()}") }
   home.grid
+}
+
+// A home with just these rows, and no dock.
+pub fn home_of(rows: [Text], cell_cm: Int = 10) -> Home {
+  Home { grid: grid_of(rows, cell_cm: cell_cm) }
 }
 
 // Draws a letter for each label, and a dot where there's none.
@@ -30,19 +37,36 @@ pub fn two_rooms(gap_cells: Int) -> List<Text> {
   })
 }
 
+// Nothing but floor, without even a wall round it.
+pub fn bare_floor(columns: Int, rows: Int, cell_cm: Int = 10) -> Home {
+  home_of(List.filled(rows, ".".repeat(columns)), cell_cm: cell_cm)
+}
+
 // A room in cells of 5 cm, with the dock at 20, 10. Its size counts the wall round it.
 pub fn box_of(columns: Int, rows: Int) -> Home {
-  walls = grid_of(List.filled(rows, "#".repeat(columns)), cell_cm: 5)
-  Home { grid: with_box(walls, (1, columns - 1), (1, rows - 1), :free), dock: 10 * columns + 20 }
+  solid = home_of(List.filled(rows, "#".repeat(columns)), cell_cm: 5)
+  with_block(
+    Home { ..solid, dock: 10 * columns + 20 },
+    (1, columns - 2),
+    (1, rows - 2),
+    cell: :free,
+  )
 }
 
 // A room of 2 by 3.05 meters.
 pub fn box_home() -> Home { box_of(42, 63) }
 
-// Blocks the cells from the first column and row to the last.
-pub fn with_block(home: Home, columns: (Int, Int), rows: (Int, Int)) -> Home {
-  grid = with_box(home.grid, (columns.0, columns.1 + 1), (rows.0, rows.1 + 1), :blocked)
-  Home { ..home, grid }
+pub fn with_block(
+  take home: Home,
+  columns: (Int, Int),
+  rows: (Int, Int),
+  cell: Cell = :blocked,
+) -> Home {
+  for y in rows.0..=rows.1 {
+    for x in columns.0..=columns.1 { home.grid.cells[y * home.grid.shape.width + x] = cell }
+  }
+
+  home
 }
 
 // Puts a wall right across the home, apart from the doorway's columns.
@@ -78,8 +102,7 @@ fn flipped(shape: Shape, cell: Int) -> Int {
 
 // The box has a wall along row 31, apart from the doorway, which starts at column 16.
 pub fn divided_box(doorway: Str) -> Home {
-  var home = box_home()
-  home.grid = with_box(home.grid, (0, 42), (31, 32), :blocked)
+  var home = with_block(box_home(), (0, 41), (31, 31))
   for index, symbol in doorway.bytes {
     if symbol == '.' { home.grid.cells[31 * 42 + 16 + index] = :free }
   }
@@ -89,28 +112,16 @@ pub fn divided_box(doorway: Str) -> Home {
 
 // The box has a locked wall along row 31, apart from each gap, from its first column to its last.
 pub fn box_with_gaps(gaps: [(Int, Int)]) -> Home {
-  var home = box_home()
-  home.grid = with_box(home.grid, (1, 41), (31, 32), :locked)
-  for (first, last) in gaps {
-    home.grid = with_box(home.grid, (first, last + 1), (31, 32), :free)
-  }
+  var home = with_block(box_home(), (1, 40), (31, 31), cell: :locked)
+  for gap in gaps { home = with_block(home, gap, (31, 31), cell: :free) }
 
   home
 }
 
 // The box has a doorway of 1 m in row 31, with a chair in the middle of it.
 pub fn box_with_chair() -> Home {
-  wall = with_box(box_home().grid, (1, 41), (31, 32), :blocked)
-  doorway = with_box(wall, (11, 31), (31, 32), :free)
-  Home { ..box_home(), grid: with_box(doorway, (19, 22), (30, 33), :blocked) }
-}
-
-pub fn with_box(take grid: Grid, columns: (Int, Int), rows: (Int, Int), cell: Cell) -> Grid {
-  for y in rows.0..rows.1 {
-    for x in columns.0..columns.1 { grid.cells[y * grid.shape.width + x] = cell }
-  }
-
-  grid
+  wall = with_block(box_home(), (1, 40), (31, 31))
+  with_block(with_block(wall, (11, 30), (31, 31), cell: :free), (19, 21), (30, 32))
 }
 
 // Returns none if the opening isn't one of this room's.
@@ -127,6 +138,9 @@ pub fn with_lines(home: Home, lines: Str) -> Home {
 
 // The box has a bed against its left wall, in rows 24 to 39. The robot saw only its edges.
 pub fn box_with_bed(last_column: Int) -> Home {
-  bed = with_box(box_home().grid, (1, last_column + 1), (24, 40), :blocked)
-  Home { ..box_home(), grid: with_box(bed, (1, last_column), (25, 39), :unexplored) }
+  bed = with_block(box_home(), (1, last_column), (24, 39))
+  with_block(bed, (1, last_column - 1), (25, 38), cell: :unexplored)
 }
+
+// An island of 50 by 90 cm leaves gaps of 50 and 60 cm, above it and below.
+pub fn floor_with_island() -> Home { with_block(bare_floor(45, 20), (20, 24), (5, 13)) }

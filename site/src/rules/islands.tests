@@ -1,5 +1,5 @@
 import ./blueprint { Blueprint }
-import ./helpers { grid_of, with_box }
+import ./helpers { bare_floor, grid_of, with_block }
 
 test "each kind of island is told apart" {
   grid = grid_of([
@@ -48,8 +48,8 @@ test "furniture is measured along the walls, and not along the grid" {
 }
 
 test "a corner of wall between two doorways isn't furniture, though a solid box of its size is" {
-  room = grid_of(List.filled(16, ".".repeat(16)))
-  box = with_box(room, (2, 14), (2, 14), :blocked)
-  expect find(box, Frame(0.0), 220).all[0].kind is :furniture
-  expect find(with_box(box, (4, 14), (2, 12), :free), Frame(0.0), 220).all[0].kind is :partition
+  box = with_block(bare_floor(16, 16), (2, 13), (2, 13))
+  corner = with_block(box, (4, 13), (2, 11), cell: :free)
+  expect find(box.grid, Frame(0.0), 220).all[0].kind is :furniture
+  expect find(corner.grid, Frame(0.0), 220).all[0].kind is :partition
 }

@@ -1,6 +1,6 @@
 import ./correction { Correction }
 import ./floor { Floor }
-import ./helpers { divided_box, grid_of, letters, with_box, with_lines }
+import ./helpers { divided_box, grid_of, letters, with_block, with_lines }
 import ./home { Home }
 import ./plan { convert }
 import ./samples { Sample }
@@ -50,8 +50,7 @@ test "it isn't needed once the settings get it right" {
 
 test "it isn't applied if either of its cells is in no room" {
   row = each(10, 50)
-  grid = with_box(joined_box().grid, (20, 21), (row, row + 1), :unexplored)
-  plan = convert(Home { ..joined_box(), grid }, Settings {})
+  plan = convert(with_block(joined_box(), (20, 20), (row, row), cell: :unexplored), Settings {})
   expect plan.names == ["Kitchen", "Hall"]
   expect plan.outcomes[0].state == :not_applied(:in_no_room(row * 42 + 20))
 }

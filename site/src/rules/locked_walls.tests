@@ -4,7 +4,7 @@ import ./blueprint { Blueprint }
 import ./brush { Stroke }
 import ./drawn
 import ./grid { Cell, Grid }
-import ./helpers { box_home, with_box }
+import ./helpers { box_home, with_block }
 import ./home { Home }
 import ./outlines { Outline }
 import ./plan { Plan, convert }
@@ -86,15 +86,15 @@ fn corners_in(grid: Grid, tolerance_cm: Int, crack_cm: Int = 10) -> List<Point> 
 test "a square stub on any wall keeps its own four corners, at every setting" {
   set_time_limit(120s)
   (length, width) = (each(1, 2, 3, 9), each(1, 2, 3))
-  across = (20, 20 + width)
-  down = (30, 30 + width)
+  across = (20, 19 + width)
+  down = (30, 29 + width)
   for (columns, rows) in [
-    (across, (1, 1 + length)),
-    (across, (62 - length, 62)),
-    ((1, 1 + length), down),
-    ((41 - length, 41), down),
+    (across, (1, length)),
+    (across, (62 - length, 61)),
+    ((1, length), down),
+    ((41 - length, 40), down),
   ] {
-    grid = with_box(box_home().grid, columns, rows, :locked)
+    grid = with_block(box_home(), columns, rows, cell: :locked).grid
     exact = corners_in(grid, 0)
     for tolerance_cm in 1..=25 by 3 {
       corners = corners_in(grid, tolerance_cm)
@@ -129,8 +129,9 @@ test "keeping a stub adds no corners that are more than a meter from it" {
 }
 
 test "nor does keeping one that hangs on by a corner" {
-  var grid = with_box(box_home().grid, (1, 2), (30, 31), :blocked)
-  grid = with_box(with_box(grid, (20, 21), (1, 4), :locked), (21, 22), (4, 7), :locked)
+  bumpy = with_block(box_home(), (1, 1), (30, 30))
+  stub = with_block(bumpy, (20, 20), (1, 3), cell: :locked)
+  grid = with_block(stub, (21, 21), (4, 6), cell: :locked).grid
   tolerance_cm = each(10..=25)
   expect corners_in(grid, tolerance_cm).count(it => it.y > 20.0) == 2
 }

@@ -11,7 +11,7 @@ import ./drawn
 import ./floor { Floor }
 import ./grid { Grid }
 import ./ground { Grounds }
-import ./helpers { box_home, box_with_chair, box_with_gaps, with_box, with_lines }
+import ./helpers { box_home, box_with_chair, box_with_gaps, with_block, with_lines }
 import ./home { Home }
 import ./plan { Plan, convert }
 import ./point { Frame, center_of }
@@ -367,15 +367,13 @@ test "gaps chain, though the outer ones are far apart" {
 }
 
 test "near gaps that lead to different rooms stay apart" {
-  var home = box_with_gaps([(9, 17), (23, 32)])
-  home.grid = with_box(home.grid, (20, 21), (32, 62), :locked)
+  home = with_block(box_with_gaps([(9, 17), (23, 32)]), (20, 20), (32, 61), cell: :locked)
   expect convert(home, Settings {}).names.size == 3
   expect listed(home) == [("Yes", 45, [45]), ("Yes", 50, [50])]
 }
 
 fn divided_at_stool(last_column: Int) -> Home {
-  grid = with_box(box_home().grid, (15, last_column + 1), (29, 34), :blocked)
-  with_lines(Home { ..box_home(), grid }, "divide 0 31 41 31")
+  with_lines(with_block(box_home(), (15, last_column), (29, 33)), "divide 0 31 41 31")
 }
 
 test "a divide that crosses a stool makes one door, unless the stool is long" {
@@ -395,9 +393,7 @@ test "narrow gaps don't add up to a door, and one of them doesn't spoil a door" 
 // The robot passes the first gap on the cleaned grid, and half of it passes the second.
 test "the two tests for a door have to be passed in the same gap" {
   var home = box_with_gaps([(9, 17), (23, 27)])
-  for left in [10, 14] {
-    home.grid = with_box(home.grid, (left, left + 3), (31, 32), :blocked)
-  }
+  for left in [10, 14] { home = with_block(home, (left, left + 2), (31, 31)) }
 
   expect listed(home) == [("Swept", 70, [45, 25])]
 }

@@ -1,7 +1,7 @@
 import graph
 import ./blueprint { Blueprint }
 import ./drawn
-import ./helpers { grid_of, two_rooms, with_box }
+import ./helpers { bare_floor, home_of, two_rooms, with_block }
 import ./home { Home }
 import ./plan { Plan, convert }
 import ./point { center_of }
@@ -37,15 +37,15 @@ test "a noisy, tilted L gets its six corners, each within a cell and a half of t
 }
 
 test "a wall is broken by its doorway" {
-  plan = convert(Home { grid: grid_of(two_rooms(8)) }, Settings {})
+  plan = convert(home_of(two_rooms(8)), Settings {})
   ends = plan.outlines[1].stretches(:room(0)).map(line => line.map(at => (at.x, at.y)))
   expect ends == [[(22.0, 14.0), (22.0, 6.0)]]
   expect plan.outlines[1].stretches(:wall).size == 1
 }
 
 test "a locked wall that stands in a room is a hole in its outline, however small it is" {
-  grid = with_box(grid_of(List.filled(30, ".".repeat(30))), (4, 5), (4, 5), :locked)
-  plan = convert(Home { grid }, Settings { tolerance_cm: 25 })
+  home = with_block(bare_floor(30, 30), (4, 4), (4, 4), cell: :locked)
+  plan = convert(home, Settings { tolerance_cm: 25 })
   expect plan.outlines[0].rings.size == 2
   expect points(plan.outlines[0].rings[1]).sorted()
     == [(4.0, 4.0), (4.0, 5.0), (5.0, 4.0), (5.0, 5.0)]
@@ -62,20 +62,14 @@ test "straightening changes the area inside a sample's outlines by less than a t
 }
 
 test "an unexplored patch is a hole in the outline, with no wall round it" {
-  grid = with_box(
-    grid_of(List.filled(30, ".".repeat(30)), cell_cm: 5),
-    (9, 9 + each(1, 8)),
-    (9, 10),
-    :unexplored,
-  )
-  outline = convert(Home { grid }, Settings {}).outlines[0]
+  home = with_block(bare_floor(30, 30, cell_cm: 5), (9, each(9, 16)), (9, 9), cell: :unexplored)
+  outline = convert(home, Settings {}).outlines[0]
   expect outline.rings.size == 2 and outline.stretches(:wall) == []
 }
 
 test "an unexplored patch is still a hole if there's a speck at its edge" {
-  patch =
-    with_box(grid_of(List.filled(60, ".".repeat(60)), cell_cm: 5), (10, 50), (10, 50), :unexplored)
-  plan = convert(Home { grid: with_box(patch, (9, 10), (20, 21), :blocked) }, Settings {})
+  patch = with_block(bare_floor(60, 60, cell_cm: 5), (10, 49), (10, 49), cell: :unexplored)
+  plan = convert(with_block(patch, (9, 9), (20, 20)), Settings {})
   expect plan.outlines[0].rings.size == 2
 }
 

@@ -1,4 +1,4 @@
-import ./helpers { grid_of, two_rooms, with_box }
+import ./helpers { floor_with_island, grid_of, two_rooms }
 
 fn passages_in(grid: Grid, settings: Settings = Settings {}) -> List<Passage> {
   found = islands.find(grid, Frame(0.0), settings.furniture_cm)
@@ -23,8 +23,7 @@ test "a passage is left open if it's too wide, or if the floor doesn't widen eno
 }
 
 test "the gaps round an island are doorways only if it counts as a wall" {
-  room = grid_of(List.filled(20, ".".repeat(45)))
-  grid = with_box(room, (20, 25), (5, 14), :blocked)
+  grid = floor_with_island().grid
   expect verdicts(grid, Settings { furniture_cm: 90 }) == []
   expect verdicts(grid, Settings { furniture_cm: 80 }) == [:cut, :cut]
   expect verdicts(grid, Settings { furniture_cm: 80, doorway_cm: 50 }) == [:too_wide, :way_round]

@@ -1,7 +1,7 @@
 import random
 import ./drawn
 import ./grid { Cell }
-import ./helpers { grid_of, other_side, two_rooms, with_box }
+import ./helpers { grid_of, home_of, other_side, two_rooms, with_block }
 import ./names { Pin }
 import ./shape { Shape, side_steps }
 
@@ -21,21 +21,21 @@ test "a room behind a gap that's too narrow is still a room, but has no door" {
 }
 
 test "a grid with no floor has no rooms, and a single free cell is one" {
-  expect convert(Home { grid: grid_of(["#?"]) }, Settings {}).names == []
-  expect convert(Home { grid: grid_of(["."]) }, Settings { speck_cells: 0 }).names == ["Room 1"]
+  expect convert(home_of(["#?"]), Settings {}).names == []
+  expect convert(home_of(["."]), Settings { speck_cells: 0 }).names == ["Room 1"]
 }
 
 data Daub { x: u8, y: u8, width: u8, height: u8, cell: Cell }
 
-fn daubed(daubs: [Daub]) -> Grid {
-  var grid = grid_of(two_rooms(7))
+fn daubed(daubs: [Daub]) -> Home {
+  var home = home_of(two_rooms(7))
   for daub in daubs {
     (x, y) = (Int(daub.x) * 7 % 43, Int(daub.y) * 5 % 22)
-    columns = (x, min(x + 1 + Int(daub.width) % 9, 43))
-    grid = with_box(grid, columns, (y, min(y + 1 + Int(daub.height) % 9, 22)), daub.cell)
+    (right, bottom) = (min(x + Int(daub.width) % 9, 42), min(y + Int(daub.height) % 9, 21))
+    home = with_block(home, (x, right), (y, bottom), cell: daub.cell)
   }
 
-  grid
+  home
 }
 
 fn flood(grid: Grid, start: Int, is_open: fn(Int) -> Bool) -> List<Int> {
@@ -102,7 +102,7 @@ test "any home, with any settings, keeps the rules" (
   is_usual: Bool,
 ) {
   set_time_limit(120s)
-  expect_rules(Home { grid: daubed(daubs) }, if is_usual { Settings {} } else { chosen })
+  expect_rules(daubed(daubs), if is_usual { Settings {} } else { chosen })
 }
 
 test "a home of any cell size, at any angle, keeps the rules" (seed: u32) {

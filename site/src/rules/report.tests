@@ -1,11 +1,12 @@
 import ./drawn
 import ./grid { Cell }
-import ./helpers { box_home, box_with_bed, box_with_gaps, grid_of, two_rooms, with_box, with_lines }
-import ./home { Home }
+import ./helpers {
+  box_home, box_with_bed, box_with_gaps, home_of, two_rooms, with_block, with_lines,
+}
 import ./plan { convert }
 
 fn report_for(gap_cells: Int) -> Report {
-  json.decode<Report>(as_json(convert(Home { grid: grid_of(two_rooms(gap_cells)) }, Settings {})))
+  json.decode<Report>(as_json(convert(home_of(two_rooms(gap_cells)), Settings {})))
 }
 
 test "the report gives each room's outline and area, and the door, in meters" {
@@ -69,7 +70,7 @@ test "a marked bed is inside its room's outline, and is still in the cleaned gri
 
 // The box, with a stub that hangs from its top wall in column 20.
 fn room_with_stub(cell: Cell, cells: Int, tolerance_cm: Int) -> Room {
-  home = Home { ..box_home(), grid: with_box(box_home().grid, (20, 21), (1, 1 + cells), cell) }
+  home = with_block(box_home(), (20, 20), (1, cells), cell: cell)
   [room] = report_of(convert(home, Settings { tolerance_cm })).rooms else panic("there's one room")
   room
 }
