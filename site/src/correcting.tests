@@ -3,7 +3,7 @@ import ./helpers {
   corrections, drag_cells, open_grid, open_home, point_at_cell, room_names, summaries, three_rooms,
   type_cells,
 }
-import ./rules/helpers as homes { box_home, box_with_bed, divided_box, with_lines }
+import ./rules/helpers as homes { box_home, box_with_bed, box_with_doorway, with_lines }
 
 with test_tabs
 
@@ -41,7 +41,7 @@ test "a drag that goes off the map ends on its edge" {
 }
 
 test "typed cells have a preview too, and the fields are emptied once it's made" {
-  tab = open_home(divided_box("........."))
+  tab = open_home(box_with_doorway())
   tab.press("j")
   type_cells(tab, (20, 10), (5, 50))
   expect preview(tab) == "M20.5 10.5L5.5 50.5" and corrections(tab) == []

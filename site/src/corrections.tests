@@ -4,14 +4,12 @@ import ./helpers {
   corrections, drag_cells, open_home, paste_on_page, room_names, show_stage, summaries,
 }
 import ./rules/grid_text
-import ./rules/helpers as homes { box_home, divided_box, with_lines }
+import ./rules/helpers as homes { box_home, box_with_doorway, with_lines }
 
 with test_tabs
 
 fn open_joined_box() -> BrowserTab {
-  open_home(
-    with_lines(divided_box("........."), "room 5 5 Kitchen\nroom 5 50 Hall\njoin 20 10 20 50")
-  )
+  open_home(with_lines(box_with_doorway(), "room 5 5 Kitchen\nroom 5 50 Hall\njoin 20 10 20 50"))
 }
 
 test "a join is applied, isn't needed with other settings, and can be removed and brought back" {
@@ -64,7 +62,7 @@ test "painting over a join's cell stops it, until that's undone" {
 
 test "a pasted correction that's off the grid is refused, with its line" {
   tab = open_joined_box()
-  tab.paste(css(".app"), "join 20 10 42 50\n" + grid_text.write(divided_box(".........")))
+  tab.paste(css(".app"), "join 20 10 42 50\n" + grid_text.write(box_with_doorway()))
   expect tab.texts(role(:alert))
     == ["Line 1 should read like “join 12 30 40 30”, with two cells of the grid."]
   expect tab.is_disabled("Convert")
@@ -73,7 +71,7 @@ test "a pasted correction that's off the grid is refused, with its line" {
 test "each correction can be seen on the map, and just the one that's chosen is removed" {
   set_time_limit(120s)
   lines = "divide 0 45 41 45\nfurniture 0 31 3 33\njoin 20 10 20 50"
-  tab = open_home(with_lines(divided_box("........."), lines))
+  tab = open_home(with_lines(box_with_doorway(), lines))
   tab.click("Furniture from 0, 31 to 3, 33")
   expect tab.texts(css(".stage-panel h2")) == ["Furniture"]
   expect tab.attribute(css(".shown path"), "d") == "M0 31L4 31L4 34L0 34z"
@@ -93,7 +91,7 @@ test "corrections show in another tab, and go with their home, even for one of t
   first.type("Straightening", "5")
   second = open_tab("/")
   expect corrections(second) == ["Join from 20, 10 to 20, 50: Applied"]
-  paste_on_page(second, grid_text.write(divided_box(".........")))
+  paste_on_page(second, grid_text.write(box_with_doorway()))
   expect corrections(first) == [] and room_names(first) == ["Room 1", "Room 2"]
   first.click("Undo")
   expect corrections(second) == ["Join from 20, 10 to 20, 50: Applied"]

@@ -1,8 +1,8 @@
 import test_tabs { BrowserTab, css, wait }
 import ./helpers { open_grid, open_home, point_at_cell, summaries }
 import ./rules/helpers as homes {
-  blocked_hall, box_home, box_of, divided_box, hall_with_cabinet, home_of, with_block, with_lines,
-  with_wall,
+  blocked_hall, box_home, box_of, box_with_specks, hall_with_cabinet, home_of, with_block,
+  with_lines, with_wall,
 }
 import ./rules/home { Home }
 
@@ -31,7 +31,7 @@ test "a robot that can stand in a slanted gap is offered the width that gets thr
 }
 
 test "a swept opening is offered twice the width of the gaps beside its speck" {
-  tab = open_home(divided_box("...###..."))
+  tab = open_home(box_with_specks("...###..."))
   tab.click("Set robot width to 30 cm")
   expect tab.texts(css(".tag.door")) == ["45"] and tab.is_visible("Nothing stands out.")
 }
@@ -67,7 +67,7 @@ test "a way that's too narrow for any robot has no offer" {
 
 test "findings of different kinds come in a fixed order" {
   lines = "room 0 30 Porch\nroom 5 5 Den\nroom 35 5 Study\nfurniture 5 15 9 18"
-  tab = open_home(with_lines(with_wall(blocked_hall(), (122, 122), (18, 23)), lines))
+  tab = open_home(with_lines(with_wall(blocked_hall(), (122, 122), [(18, 23)]), lines))
   first: List<Text> = [
     "Furniture from 5, 15 to 9, 18 isn't applied",
     "Den and Study are one room",

@@ -4,7 +4,7 @@ import ./helpers {
   room_names, show_stage, summaries, three_rooms,
 }
 import ./rules/helpers as homes {
-  box_home, box_with_chair, box_with_gaps, divided_box, with_block, with_lines,
+  box_home, box_with_chair, box_with_gaps, box_with_specks, with_block, with_lines,
 }
 import ./rules/samples { Sample }
 
@@ -42,7 +42,7 @@ test "a door goes as soon as the robot is a centimeter too wide for it" {
 }
 
 test "a dotted wall has no door, and the finding blames its swept specks" {
-  tab = open_home(divided_box(".###.###."))
+  tab = open_home(box_with_specks(".###.###."))
   expect summaries(tab)[5] == "2 rooms, 0 doors"
   expect rows(tab, "openings") == ["Room 1 – Room 2 | Swept | 45"]
   expect tab.texts(css(".tag.no-door")) == ["× 45"] and tab.count(css(".tag.door")) == 0
@@ -63,13 +63,13 @@ test "a dotted wall has no door, and the finding blames its swept specks" {
 }
 
 test "one speck in a doorway doesn't shut it" {
-  tab = open_home(divided_box("....#...."))
+  tab = open_home(box_with_specks("....#...."))
   expect rows(tab, "openings") == ["Room 1 – Room 2 | Yes | 45"]
   expect tab.is_visible("Nothing stands out.")
 }
 
 test "the gaps beside a speck have to take half the robot's width, rounded up" {
-  tab = open_home(divided_box("...###..."))
+  tab = open_home(box_with_specks("...###..."))
   expect rows(tab, "openings") == ["Room 1 – Room 2 | Swept | 45"]
   tab.type("Robot width", "31")
   expect rows(tab, "openings") == ["Room 1 – Room 2 | Swept | 45"]

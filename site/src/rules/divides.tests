@@ -1,7 +1,8 @@
 import ./findings { Remedy, about }
 import ./floor { Floor }
 import ./helpers {
-  box_home, box_of, box_with_bed, divided_box, grid_of, letters, with_block, with_lines, with_wall,
+  box_home, box_of, box_with_bed, box_with_doorway, grid_of, letters, with_block, with_lines,
+  with_wall,
 }
 import ./home { Home }
 import ./plan { Plan, convert }
@@ -65,13 +66,13 @@ test "a divide's gap is as wide as it's long, however shallow its rooms are" {
 }
 
 test "a divide that ends in a doorway can leave two narrow gaps" {
-  plan = plan_of(divided_box("........."), "divide 20 32 20 62")
+  plan = plan_of(box_with_doorway(), "divide 20 32 20 62")
   expect listed(plan) == [(1, 2, 25, false), (1, 3, 20, false), (2, 3, 150, true)]
   expect plan.openings.count(it => it.best_gap().access is :too_narrow) == 2
 }
 
 test "a doorway that's joined and divided again is as wide as its span, but lets no more through" {
-  home = with_block(with_wall(box_of(62, 87), (41, 45), (23, 38)), (19, 42), (23, 30))
+  home = with_block(with_wall(box_of(62, 87), (41, 45), [(23, 38)]), (19, 42), (23, 30))
   expect listed(plan_of(home, "")) == [(1, 2, 50, true)]
   lines = "join 20 10 20 70\ndivide 0 43 61 43"
   expect listed(plan_of(home, lines)) == [(1, 2, 80, true)]
@@ -86,9 +87,9 @@ test "a join makes one gap of the two that divides left side by side" {
 }
 
 test "each correction acts on the rooms that the earlier ones left" {
-  joined_first = plan_of(divided_box("........."), "join 20 10 20 50\ndivide 0 45 41 45")
+  joined_first = plan_of(box_with_doorway(), "join 20 10 20 50\ndivide 0 45 41 45")
   expect areas(joined_first) == [4.4225, 1.6] and states(joined_first) == [:applied, :applied]
-  divided_first = plan_of(divided_box("........."), "divide 0 45 41 45\njoin 20 10 20 50")
+  divided_first = plan_of(box_with_doorway(), "divide 0 45 41 45\njoin 20 10 20 50")
   expect divided_first.names.size == 3
   expect states(divided_first) == [:applied, :not_applied(:rooms_apart)]
 }

@@ -3,7 +3,7 @@ import ./drawn
 import ./gaps { Access }
 import ./grid { Cell, Grid }
 import ./helpers {
-  bare_floor, blocked_hall, box_home, box_of, box_with_gaps, divided_box, floor_with_island,
+  bare_floor, blocked_hall, box_home, box_of, box_with_doorway, box_with_gaps, floor_with_island,
   grid_of, other_side, two_rooms, upside_down, with_block, with_lines, with_wall,
 }
 import ./home { Home }
@@ -88,7 +88,7 @@ fn titles(home: Home, lines: Str, settings: Settings = Settings {}) -> List<Text
 
 test "no finding complains of names that a join put together" {
   names = "room 5 5 Kitchen\nroom 5 50 Hall\n"
-  expect titles(divided_box("........."), names + "join 20 10 20 50") == []
+  expect titles(box_with_doorway(), names + "join 20 10 20 50") == []
   expect titles(box_home(), names + "divide 0 31 41 31") == []
   expect titles(box_home(), names + "divide 0 31 41 31\njoin 20 10 20 50") == []
 
@@ -98,7 +98,7 @@ test "no finding complains of names that a join put together" {
 
 test "names that the stages put together are still found in a joined room" {
   lines = "room 5 5 Kitchen\nroom 5 50 Hall\nroom 30 50 Stairs\nroom 30 5 Pantry\njoin 20 10 20 50"
-  expect titles(divided_box("........."), lines)
+  expect titles(box_with_doorway(), lines)
     == ["Kitchen and Pantry are one room", "Hall and Stairs are one room"]
 }
 
@@ -149,7 +149,7 @@ test "an opening's offer is for whichever of its gaps takes the widest robot" {
 
 // The wall starts at row 41, and the chest is wider than its doorway of 80 cm.
 fn box_with_chest(last_wall_row: Int, chest_rows: (Int, Int)) -> Home {
-  with_block(with_wall(box_of(62, 87), (41, last_wall_row), (23, 38)), (19, 42), chest_rows)
+  with_block(with_wall(box_of(62, 87), (41, last_wall_row), [(23, 38)]), (19, 42), chest_rows)
 }
 
 fn door_widths(home: Home) -> List<Int> {
@@ -178,13 +178,13 @@ test "the offer is for a robot that gets past the chest" {
 test "a pocket counts as the room once it holds 1 m, or three quarters of the room's widest circle" {
   // The pocket is between the doorway and a cabinet, and the rest of the room is beyond that.
   (pocket, rest, doors) = each((19, 40, 0), (20, 40, 1), (14, 20, 0), (15, 20, 1))
-  walled = with_wall(box_of(42, 53 + pocket + rest), (41, 41), (13, 28))
+  walled = with_wall(box_of(42, 53 + pocket + rest), (41, 41), [(13, 28)])
   home = with_block(walled, (4, 37), (42 + pocket, 51 + pocket))
   expect door_widths(home).size == doors
 }
 
 test "dust in the middle of a closet doesn't shut its door" {
-  closet = with_wall(box_of(42, 54), (40, 40), (17, 24))
+  closet = with_wall(box_of(42, 54), (40, 40), [(17, 24)])
   narrowed = with_block(with_block(closet, (1, 14), (41, 52)), (27, 40), (41, 52))
   home = with_lines(with_block(narrowed, (20, 21), (46, 47)), "divide 0 40 41 40")
   expect door_widths(home) == [40]
@@ -209,7 +209,7 @@ test "with the dock beyond the cabinet, it's the top room that can't be reached"
 }
 
 test "a room with no door keeps its own finding, beyond one that can't be reached" {
-  home = with_wall(blocked_hall(), (122, 122), (18, 23))
+  home = with_wall(blocked_hall(), (122, 122), [(18, 23)])
   expect titles(home, "") == ["No door leads to Room 4", "The robot can't reach Room 3"]
 }
 
@@ -234,7 +234,7 @@ test "two rooms have a door, or an offer, for just the robots that can drive fro
   set_time_limit(120s)
   var rng = random.new(seed)
   (wall, doorway, past) = (rng.between(1, 8), rng.between(7, 18), rng.between(3, 10))
-  walled = with_wall(box_of(56, 96 + wall), (48, 47 + wall), (19, 18 + doorway))
+  walled = with_wall(box_of(56, 96 + wall), (48, 47 + wall), [(19, 18 + doorway)])
   var home = with_block(walled, (16, 21 + doorway), (40 - past, 47 - past))
   if rng.chance(0.5) { home = upside_down(home) }
   if rng.chance(0.5) { home = Home { grid: on_its_side(home.grid) } }

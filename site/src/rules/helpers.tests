@@ -69,15 +69,58 @@ pub fn with_block(
   home
 }
 
-// Puts a wall right across the home, apart from the doorway's columns.
-pub fn with_wall(home: Home, rows: (Int, Int), doorway: (Int, Int)) -> Home {
-  left = with_block(home, (0, doorway.0 - 1), rows)
-  with_block(left, (doorway.1 + 1, home.grid.shape.width - 1), rows)
+// Puts a wall from one side of a box to the other, apart from each doorway's columns. The doorways
+// are given from left to right.
+pub fn with_wall(
+  take home: Home,
+  rows: (Int, Int),
+  doorways: [(Int, Int)],
+  cell: Cell = :blocked,
+) -> Home {
+  var start = 1
+  for (first, last) in doorways {
+    home = with_block(home, (start, first - 1), rows, cell: cell)
+    start = last + 1
+  }
+
+  with_block(home, (start, home.grid.shape.width - 2), rows, cell: cell)
 }
+
+// The box has a wall along row 31, with a doorway of 45 cm in columns 16 to 24.
+pub fn box_with_doorway() -> Home { with_wall(box_home(), (31, 31), [(16, 24)]) }
+
+// That doorway has a speck wherever this drawing of its nine cells has a #.
+pub fn box_with_specks(doorway: Str) -> Home {
+  var home = box_with_doorway()
+  for index, symbol in doorway.bytes {
+    if symbol == '#' { home = with_block(home, (16 + index, 16 + index), (31, 31)) }
+  }
+
+  home
+}
+
+// The box has a locked wall along row 31, so that none of it is swept or taken for furniture.
+pub fn box_with_gaps(gaps: [(Int, Int)]) -> Home {
+  with_wall(box_home(), (31, 31), gaps, cell: :locked)
+}
+
+// The box has a doorway of 1 m in row 31, with a chair in the middle of it.
+pub fn box_with_chair() -> Home {
+  with_block(with_wall(box_home(), (31, 31), [(11, 30)]), (19, 21), (30, 32))
+}
+
+// The box has a bed against its left wall, in rows 24 to 39. The robot saw only its edges.
+pub fn box_with_bed(last_column: Int) -> Home {
+  bed = with_block(box_home(), (1, last_column), (24, 39))
+  with_block(bed, (1, last_column - 1), (25, 38), cell: :unexplored)
+}
+
+// An island of 50 by 90 cm leaves gaps of 50 and 60 cm, above it and below.
+pub fn floor_with_island() -> Home { with_block(bare_floor(45, 20), (20, 24), (5, 13)) }
 
 // Three rooms from top to bottom, with good doors. A cabinet takes up these columns of the hall.
 pub fn hall_with_cabinet(columns: (Int, Int)) -> Home {
-  rooms = with_wall(with_wall(box_of(42, 143), (41, 41), (13, 28)), (101, 101), (13, 28))
+  rooms = with_wall(with_wall(box_of(42, 143), (41, 41), [(13, 28)]), (101, 101), [(13, 28)])
   with_block(rooms, columns, (64, 78))
 }
 
@@ -100,30 +143,6 @@ fn flipped(shape: Shape, cell: Int) -> Int {
   (shape.height - 1 - shape.row(cell)) * shape.width + shape.column(cell)
 }
 
-// The box has a wall along row 31, apart from the doorway, which starts at column 16.
-pub fn divided_box(doorway: Str) -> Home {
-  var home = with_block(box_home(), (0, 41), (31, 31))
-  for index, symbol in doorway.bytes {
-    if symbol == '.' { home.grid.cells[31 * 42 + 16 + index] = :free }
-  }
-
-  home
-}
-
-// The box has a locked wall along row 31, apart from each gap, from its first column to its last.
-pub fn box_with_gaps(gaps: [(Int, Int)]) -> Home {
-  var home = with_block(box_home(), (1, 40), (31, 31), cell: :locked)
-  for gap in gaps { home = with_block(home, gap, (31, 31), cell: :free) }
-
-  home
-}
-
-// The box has a doorway of 1 m in row 31, with a chair in the middle of it.
-pub fn box_with_chair() -> Home {
-  wall = with_block(box_home(), (1, 40), (31, 31))
-  with_block(with_block(wall, (11, 30), (31, 31), cell: :free), (19, 21), (30, 32))
-}
-
 // Returns none if the opening isn't one of this room's.
 pub fn other_side(opening: Opening, room: Int) -> Int? {
   if room == opening.from { opening.to } else if room == opening.to { opening.from } else { none }
@@ -135,12 +154,3 @@ pub fn with_lines(home: Home, lines: Str) -> Home {
     panic("{problem.explain()}")
   }
 }
-
-// The box has a bed against its left wall, in rows 24 to 39. The robot saw only its edges.
-pub fn box_with_bed(last_column: Int) -> Home {
-  bed = with_block(box_home(), (1, last_column), (24, 39))
-  with_block(bed, (1, last_column - 1), (25, 38), cell: :unexplored)
-}
-
-// An island of 50 by 90 cm leaves gaps of 50 and 60 cm, above it and below.
-pub fn floor_with_island() -> Home { with_block(bare_floor(45, 20), (20, 24), (5, 13)) }

@@ -1,13 +1,13 @@
 import ./correction { Correction }
 import ./floor { Floor }
-import ./helpers { divided_box, grid_of, letters, with_block, with_lines }
+import ./helpers { box_with_doorway, grid_of, letters, with_block, with_lines }
 import ./home { Home }
 import ./plan { convert }
 import ./samples { Sample }
 import ./settings { Settings }
 
 fn joined_box() -> Home {
-  with_lines(divided_box("........."), "room 5 5 Kitchen\nroom 5 50 Hall\njoin 20 10 20 50")
+  with_lines(box_with_doorway(), "room 5 5 Kitchen\nroom 5 50 Hall\njoin 20 10 20 50")
 }
 
 test "a join makes one room of two, with both their names" {

@@ -2,7 +2,7 @@ import random
 import ./drawn
 import ./findings { about }
 import ./floor { Floor }
-import ./helpers { box_home, divided_box, grid_of, with_block, with_lines }
+import ./helpers { box_home, box_with_doorway, grid_of, with_block, with_lines }
 import ./plan { Plan, convert }
 import ./point { center_of }
 import ./settings { Settings }
@@ -45,7 +45,7 @@ test "a name on furniture acts as any other in its room, and stays on its cell" 
 }
 
 test "a name on a wall belongs to a room once a box marks that as furniture" {
-  home = with_lines(divided_box("........."), "room 5 31 Den")
+  home = with_lines(box_with_doorway(), "room 5 31 Den")
   expect about(convert(home, Settings {})).map(it => it.title) == ["Den is in no room"]
   marked = convert(with_lines(home, "furniture 4 31 6 31"), Settings {})
   expect marked.names[0] == "Den" and about(marked).all(it => it.title != "Den is in no room")

@@ -109,7 +109,7 @@ fn railed_study(seed: Int) -> Study {
   robot_cm = rng.between(20, 6 * cell_cm)
   for y in [rng.between(29, 35), rng.between(1, 62)][..rng.between(1, 2)] {
     gap = rng.between(1, shape.width - 8)
-    home = with_wall(home, (y, y), (gap, gap + rng.between(0, 5)))
+    home = with_wall(home, (y, y), [(gap, gap + rng.between(0, 5))])
   }
 
   for _ in 0..rng.below(6) {
