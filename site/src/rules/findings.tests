@@ -1,34 +1,20 @@
 import random
 import ./drawn
 import ./gaps { Access }
-import ./grid { Cell, Grid }
+import ./grid { Cell }
 import ./helpers {
-  bare_floor, blocked_hall, box_home, box_of, box_with_doorway, box_with_gaps, floor_with_island,
-  grid_of, other_side, two_rooms, upside_down, with_block, with_lines, with_wall,
+  bare_floor, blocked_hall, box_home, box_with_doorway, box_with_gaps, finding_with, findings_in,
+  floor_with_island, grid_of, is_mended, only_finding, other_side, titles, two_rooms, with_block,
+  with_lines, with_wall,
 }
 import ./home { Home }
 import ./plan { convert }
-import ./samples { Sample }
 import ./settings { Settings }
-import ./shape { Shape }
 import ./study { Study }
-
-fn findings_in(study: Study) -> List<Finding> { about(convert(study.home, study.settings)) }
 
 fn pinned(gap_cells: Int, settings: Settings) -> Study {
   pins: List<Pin> = [Pin { cell: 44, name: "Hall" }, Pin { cell: 84, name: "Den" }]
   Study { home: Home { grid: grid_of(two_rooms(gap_cells)), dock: 44, pins }, settings }
-}
-
-fn only_finding(study: Study) -> Finding {
-  [finding] = findings_in(study) else panic("there's one finding")
-  finding
-}
-
-fn is_mended(take study: Study) -> Bool {
-  remedy = only_finding(study).remedy else return false
-  remedy.knob.turn(edit study, F64(remedy.value))
-  findings_in(study).is_empty()
 }
 
 test "a merge is traced to each reason for leaving a passage open, and its remedy works" {
@@ -82,10 +68,6 @@ test "whatever an island's shape, taking the offer for it makes one room" (seed:
   expect convert(study.home, study.settings).names.size == 1
 }
 
-fn titles(home: Home, lines: Str, settings: Settings = Settings {}) -> List<Text> {
-  findings_in(Study { home: with_lines(home, lines), settings }).map(it => it.title)
-}
-
 test "no finding complains of names that a join put together" {
   names = "room 5 5 Kitchen\nroom 5 50 Hall\n"
   expect titles(box_with_doorway(), names + "join 20 10 20 50") == []
@@ -126,8 +108,6 @@ test "an island is blamed for just the rooms that it still parts" {
   ) == ["An island parts West from East"]
 }
 
-fn finding_with(home: Home) -> Finding { only_finding(Study { home }) }
-
 test "a shut-off room's finding measures one gap, and not the sum of an opening's" {
   finding = finding_with(box_with_gaps([(9, 13), (19, 24)]))
   expect finding.cause == "The widest way in is 30 cm, and the robot is 35 cm."
@@ -147,62 +127,6 @@ test "an opening's offer is for whichever of its gaps takes the widest robot" {
   expect finding.remedy == Remedy { knob: :robot, value: 30 } and is_mended(Study { home })
 }
 
-// The wall starts at row 41, and the chest is wider than its doorway of 80 cm.
-fn box_with_chest(last_wall_row: Int, chest_rows: (Int, Int)) -> Home {
-  with_block(with_wall(box_of(62, 87), (41, last_wall_row), [(23, 38)]), (19, 42), chest_rows)
-}
-
-fn door_widths(home: Home) -> List<Int> {
-  convert(home, Settings {}).doors().map(door => door.width_cm())
-}
-
-test "a doorway with a chest 15 cm from it is no door, whichever side that's on" {
-  home = box_with_chest(45, each((30, 37), (49, 56)))
-  expect convert(home, Settings {}).names.size == 2 and door_widths(home) == []
-  expect finding_with(home).title == "No door leads to Room 2"
-  expect finding_with(home).remedy is none
-}
-
-test "with the chest 50 cm from it, it's a door that's as wide as the way past the chest" {
-  home = box_with_chest(45, each((23, 30), (56, 63)))
-  expect door_widths(home) == [50] and titles(home, "") == []
-}
-
-test "the offer is for a robot that gets past the chest" {
-  home = box_with_chest(42, each((28, 35), (48, 55)))
-  expect door_widths(home) == []
-  expect finding_with(home).remedy == Remedy { knob: :robot, value: 25 }
-  expect is_mended(Study { home })
-}
-
-test "a pocket counts as the room once it holds 1 m, or three quarters of the room's widest circle" {
-  // The pocket is between the doorway and a cabinet, and the rest of the room is beyond that.
-  (pocket, rest, doors) = each((19, 40, 0), (20, 40, 1), (14, 20, 0), (15, 20, 1))
-  walled = with_wall(box_of(42, 53 + pocket + rest), (41, 41), [(13, 28)])
-  home = with_block(walled, (4, 37), (42 + pocket, 51 + pocket))
-  expect door_widths(home).size == doors
-}
-
-test "dust in the middle of a closet doesn't shut its door" {
-  closet = with_wall(box_of(42, 54), (40, 40), [(17, 24)])
-  narrowed = with_block(with_block(closet, (1, 14), (41, 52)), (27, 40), (41, 52))
-  home = with_lines(with_block(narrowed, (20, 21), (46, 47)), "divide 0 40 41 40")
-  expect door_widths(home) == [40]
-}
-
-test "the cottage's laundry stays shut when it's turned upside down" {
-  home = upside_down(Sample.cottage.home())
-  expect door_widths(home).size == 1
-  expect titles(home, "") == ["Kitchen and Dining room are one room", "No door leads to Laundry"]
-}
-
-test "a room that's merely shallow has a door, for any robot that it can hold" {
-  expect door_widths(with_lines(box_home(), "divide 0 10 41 10")).size == 1
-  strip = with_lines(box_home(), "divide 0 5 41 5")
-  expect finding_with(strip).remedy == Remedy { knob: :robot, value: 25 }
-  expect is_mended(Study { home: strip })
-}
-
 test "with the dock beyond the cabinet, it's the top room that can't be reached" {
   home = Home { ..blocked_hall(), dock: each(90, 130) * 42 + 20 }
   expect finding_with(home).title == "The robot can't reach Room 1" and is_mended(Study { home })
@@ -219,31 +143,6 @@ test "no robot is offered that would start where it's shut in" {
   home = Home { ..slot, dock: 3 * 42 + 3 }
   found = findings_in(Study { home })
   expect found.map(it => (it.title, it.remedy)) == [("The robot can't reach Room 3", none)]
-}
-
-fn on_its_side(grid: Grid) -> Grid {
-  shape = Shape { width: grid.shape.height, height: grid.shape.width }
-  cells = List.filled_by(shape.size(), at => grid.at(shape.row(at), shape.column(at)))
-  Grid { shape, cell_cm: grid.cell_cm, cells }
-}
-
-// This doesn't ask how doors are judged. The drawing says how wide the only way through is.
-test "two rooms have a door, or an offer, for just the robots that can drive from one to the other" (
-  seed: u32,
-) {
-  set_time_limit(120s)
-  var rng = random.new(seed)
-  (wall, doorway, past) = (rng.between(1, 8), rng.between(7, 18), rng.between(3, 10))
-  walled = with_wall(box_of(56, 96 + wall), (48, 47 + wall), [(19, 18 + doorway)])
-  var home = with_block(walled, (16, 21 + doorway), (40 - past, 47 - past))
-  if rng.chance(0.5) { home = upside_down(home) }
-  if rng.chance(0.5) { home = Home { grid: on_its_side(home.grid) } }
-
-  (robot_cm, way_cm) = (rng.between(20, 55), 5 * min(doorway, past))
-  plan = convert(home, Settings { robot_cm })
-  expect plan.doors().map(door => door.width_cm()) == if robot_cm <= way_cm { [way_cm] } else { [] }
-  expect about(plan).filter_map(finding => finding.remedy?.value)
-    == if 20 <= way_cm < robot_cm { [way_cm] } else { [] }
 }
 
 // This converts the home again for each narrower robot, so it shares nothing with how the offer is

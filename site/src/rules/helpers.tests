@@ -1,11 +1,16 @@
-// Homes and grids for the tests. A pair of columns or rows gives the first and the last, and takes
-// in both.
+// Homes for the tests, and ways to read what they become. A pair of columns or rows gives the first
+// and the last, and takes in both.
+import ./findings { Finding, about }
+import ./gaps { Access }
 import ./grid { Cell, Grid }
 import ./grid_text
 import ./home { Home }
 import ./names { Pin }
 import ./openings { Opening }
+import ./plan { convert }
+import ./settings { Settings }
 import ./shape { Shape }
+import ./study { Study }
 
 pub fn grid_of(rows: [Text], cell_cm: Int = 10) -> Grid {
   text = "cell {cell_cm} cm\n" + rows.join("\n")
@@ -153,4 +158,33 @@ pub fn with_lines(home: Home, lines: Str) -> Home {
   grid_text.read(lines + "\n" + grid_text.write(home)) catch problem {
     panic("{problem.explain()}")
   }
+}
+
+pub fn findings_in(study: Study) -> List<Finding> { about(convert(study.home, study.settings)) }
+
+// The findings' titles, once the home has these lines above its rows.
+pub fn titles(home: Home, lines: Str, settings: Settings = Settings {}) -> List<Text> {
+  findings_in(Study { home: with_lines(home, lines), settings }).map(it => it.title)
+}
+
+pub fn only_finding(study: Study) -> Finding {
+  [finding] = findings_in(study) else panic("there's one finding")
+  finding
+}
+
+// Whether taking the offer of the study's one finding leaves it with none.
+pub fn is_mended(take study: Study) -> Bool {
+  remedy = only_finding(study).remedy else return false
+  remedy.knob.turn(edit study, F64(remedy.value))
+  findings_in(study).is_empty()
+}
+
+pub fn finding_with(home: Home) -> Finding { only_finding(Study { home }) }
+
+// What the Door column of Openings should say.
+pub table label_of(access: Access) -> Str {
+  :door(_)    => "Yes"
+  :swept      => "Swept"
+  :obstructed => "Blocked"
+  :too_narrow => "Narrow"
 }
