@@ -1,5 +1,5 @@
 import test_tabs { BrowserTab, css, open_tab }
-import ./helpers { corrections, paste_on_page, show_stage, summaries }
+import ./helpers { corrections, names_on_map, paste_on_page, show_stage, summary }
 
 with test_tabs
 
@@ -10,12 +10,10 @@ fn open_sample(title: Str) -> BrowserTab {
   tab
 }
 
-fn room_names(tab: BrowserTab) -> List<Text> { tab.texts(css(".room-label .name")).sorted() }
-
 test "the page opens on the flat's finished plan" {
   set_time_limit(120s)
   tab = open_tab("/")
-  expect room_names(tab)
+  expect names_on_map(tab).sorted()
     == ["Bathroom", "Bedroom", "Closet", "Hall", "Kitchen", "Living room", "Nursery", "Study"]
   expect tab.count(css(".tag.door")) == 7 and tab.count(css(".tag.no-door")) == 1
   expect tab.texts(css(".finding h3")) == ["No door leads to Closet"]
@@ -38,10 +36,10 @@ test "the lounge's complaint is traced to its sofa, mended and undone" {
   tab.click("Show me")
   expect tab.count(css(".box.paint-too_long")) == 1 and tab.count(css(".spotlight")) == 1
   tab.click(css(".finding button + button"))
-  expect room_names(tab) == ["Bathroom", "Bedroom", "Lounge"]
+  expect names_on_map(tab).sorted() == ["Bathroom", "Bedroom", "Lounge"]
   expect tab.is_visible("Nothing stands out.")
   tab.click("Undo")
-  expect room_names(tab) == ["Bathroom", "Bedroom", "Lounge", "Room 1"]
+  expect names_on_map(tab).sorted() == ["Bathroom", "Bedroom", "Lounge", "Room 1"]
 }
 
 test "the keyboard alone joins the lounge's halves, and that lasts until another home is opened" {
@@ -57,10 +55,11 @@ test "the keyboard alone joins the lounge's halves, and that lasts until another
   expect joined.size == 1
     and joined[0].ends_with(": Applied")
     and tab.is_focused(css(".corrections"))
-  expect room_names(tab) == ["Bathroom", "Bedroom", "Lounge"]
+  expect names_on_map(tab).sorted() == ["Bathroom", "Bedroom", "Lounge"]
     and tab.is_visible("Nothing stands out.")
   tab.reload()
-  expect room_names(tab) == ["Bathroom", "Bedroom", "Lounge"] and corrections(tab) == joined
+  expect names_on_map(tab).sorted() == ["Bathroom", "Bedroom", "Lounge"]
+    and corrections(tab) == joined
 
   tab.click("Download")
   tab.click("The scan and its names as text")
@@ -68,7 +67,8 @@ test "the keyboard alone joins the lounge's halves, and that lasts until another
   tab.click("Family flat")
   expect corrections(tab) == []
   paste_on_page(tab, tab.downloads()[0].text())
-  expect room_names(tab) == ["Bathroom", "Bedroom", "Lounge"] and corrections(tab) == joined
+  expect names_on_map(tab).sorted() == ["Bathroom", "Bedroom", "Lounge"]
+    and corrections(tab) == joined
 }
 
 test "the cottage's kitchen is given back, and its laundry stays shut" {
@@ -80,8 +80,8 @@ test "the cottage's kitchen is given back, and its laundry stays shut" {
   // The ways past the laundry's basket are 18 cm wide, so no robot is offered.
   expect tab.texts(css(".finding button + button")) == ["Set widest doorway to 130 cm"]
   tab.click(css(".finding:first-of-type button + button"))
-  expect room_names(tab) == ["Dining room", "Kitchen", "Laundry", "Parlor"]
-  expect summaries(tab)[5] == "4 rooms, 2 doors"
+  expect names_on_map(tab).sorted() == ["Dining room", "Kitchen", "Laundry", "Parlor"]
+  expect summary(tab, :rooms) == "4 rooms, 2 doors"
 }
 
 test "nothing sticks out sideways on a phone, a tablet or a laptop" {

@@ -1,7 +1,7 @@
 import test_tabs { BrowserTab, css, open_tab }
 import ./helpers {
-  corrections, drag_cells, open_grid, open_home, point_at_cell, room_names, summaries, three_rooms,
-  type_cells,
+  corrections, drag_cells, names_in_table, open_grid, open_home, point_at_cell, summary,
+  three_rooms, type_cells,
 }
 import ./rules/helpers as homes { box_home, box_with_bed, box_with_doorway, with_lines }
 
@@ -20,9 +20,9 @@ test "a box is dragged with a preview, and is one step to undo and redo" {
   point_at_cell(tab, 1, 24)
   tab.pointer_down()
   point_at_cell(tab, 28, 39)
-  expect preview(tab) == "M1 24L29 24L29 40L1 40z" and summaries(tab)[5] == "2 rooms, 1 door"
+  expect preview(tab) == "M1 24L29 24L29 40L1 40z" and summary(tab, :rooms) == "2 rooms, 1 door"
   tab.pointer_up()
-  expect preview(tab) is none and summaries(tab)[5] == "1 room, 0 doors"
+  expect preview(tab) is none and summary(tab, :rooms) == "1 room, 0 doors"
   expect corrections(tab) == ["Furniture from 1, 24 to 28, 39: Applied"]
   tab.click("Undo")
   expect corrections(tab) == [] and tab.is_disabled("Undo")
@@ -47,7 +47,7 @@ test "typed cells have a preview too, and the fields are emptied once it's made"
   expect preview(tab) == "M20.5 10.5L5.5 50.5" and corrections(tab) == []
   tab.press("enter")
   expect corrections(tab) == ["Join from 20, 10 to 5, 50: Applied"]
-    and room_names(tab) == ["Room 1"]
+    and names_in_table(tab) == ["Room 1"]
   expect preview(tab) is none and tab.value("To y") == ""
 }
 
@@ -85,7 +85,7 @@ test "the hundredth correction is made, and the next is refused" {
   type_cells(tab, (9, 2), (14, 2))
   tab.click("Apply")
   expect told(tab, "A home has 100 corrections at most.")
-  expect corrections(tab).size == 100 and room_names(tab).size == 2
+  expect corrections(tab).size == 100 and names_in_table(tab).size == 2
 }
 
 test "a key, a canceled touch or a second finger gives up a drag" {

@@ -1,7 +1,7 @@
 // The list of corrections, and how they're kept with their home.
 import test_tabs { BrowserTab, css, open_tab, role }
 import ./helpers {
-  corrections, drag_cells, open_home, paste_on_page, room_names, show_stage, summaries,
+  corrections, drag_cells, names_in_table, open_home, paste_on_page, show_stage, summary,
 }
 import ./rules/grid_text
 import ./rules/helpers as homes { box_home, box_with_doorway, with_lines }
@@ -15,7 +15,7 @@ fn open_joined_box() -> BrowserTab {
 test "a join is applied, isn't needed with other settings, and can be removed and brought back" {
   set_time_limit(120s)
   tab = open_joined_box()
-  expect room_names(tab) == ["Kitchen + Hall"] and tab.is_visible("6.0 m² of floor")
+  expect names_in_table(tab) == ["Kitchen + Hall"] and tab.is_visible("6.0 m² of floor")
   expect tab.is_visible("No two rooms meet.") and tab.is_visible("Nothing stands out.")
   expect corrections(tab) == ["Join from 20, 10 to 20, 50: Applied"]
   show_stage(tab, :passages)
@@ -26,10 +26,10 @@ test "a join is applied, isn't needed with other settings, and can be removed an
   expect tab.count(css(".is-overruled")) == 0
   tab.type("Widest doorway", "100")
   tab.click("Remove Join from 20, 10 to 20, 50")
-  expect room_names(tab) == ["Hall", "Kitchen"] and summaries(tab)[5] == "2 rooms, 1 door"
+  expect names_in_table(tab) == ["Hall", "Kitchen"] and summary(tab, :rooms) == "2 rooms, 1 door"
   expect corrections(tab) == [] and tab.is_focused(css(".corrections"))
   tab.click("Undo")
-  expect room_names(tab) == ["Kitchen + Hall"]
+  expect names_in_table(tab) == ["Kitchen + Hall"]
 }
 
 test "a pasted divide that doesn't part its room is kept, and its finding shows it" {
@@ -40,7 +40,7 @@ test "a pasted divide that doesn't part its room is kept, and its finding shows 
   )
   tab = open_home(box_home())
   paste_on_page(tab, "divide {ends}\n" + grid_text.write(box_home()))
-  expect corrections(tab) == ["{title}: Not applied"] and room_names(tab) == ["Room 1"]
+  expect corrections(tab) == ["{title}: Not applied"] and names_in_table(tab) == ["Room 1"]
   expect tab.has_text(css(".corrections li"), "fewer than two rooms")
   expect tab.texts(css(".finding h3")) == ["{title} isn't applied"]
   tab.click("Show me")
@@ -53,7 +53,7 @@ test "painting over a join's cell stops it, until that's undone" {
   tab.click("Unexplored")
   tab.type("Brush width", "1")
   drag_cells(tab, (20, 50), (20, 50))
-  expect room_names(tab) == ["Hall", "Kitchen"]
+  expect names_in_table(tab) == ["Hall", "Kitchen"]
   expect corrections(tab) == ["Join from 20, 10 to 20, 50: Not applied"]
   expect tab.texts(css(".corrections li small")) == ["The cell at x 20, y 50 is in no room."]
   tab.click("Undo")
@@ -92,7 +92,7 @@ test "corrections show in another tab, and go with their home, even for one of t
   second = open_tab("/")
   expect corrections(second) == ["Join from 20, 10 to 20, 50: Applied"]
   paste_on_page(second, grid_text.write(box_with_doorway()))
-  expect corrections(first) == [] and room_names(first) == ["Room 1", "Room 2"]
+  expect corrections(first) == [] and names_in_table(first) == ["Room 1", "Room 2"]
   first.click("Undo")
   expect corrections(second) == ["Join from 20, 10 to 20, 50: Applied"]
 }

@@ -1,5 +1,5 @@
 import test_tabs { BrowserTab, css, wait }
-import ./helpers { open_grid, open_home, point_at_cell, summaries }
+import ./helpers { open_grid, open_home, point_at_cell, spotlight, summary }
 import ./rules/helpers as homes {
   blocked_hall, box_home, box_of, box_with_specks, hall_with_cabinet, home_of, with_block,
   with_lines, with_wall,
@@ -15,10 +15,10 @@ fn slanted_gap() -> Home {
 
 test "the width that's offered at a slanted gap opens the room" {
   tab = open_home(slanted_gap())
-  expect summaries(tab)[5] == "2 rooms, 0 doors"
+  expect summary(tab, :rooms) == "2 rooms, 0 doors"
   expect tab.texts(css(".finding button")) == ["Show me", "Set robot width to 22 cm"]
   tab.click("Set robot width to 22 cm")
-  expect summaries(tab)[5] == "2 rooms, 1 door" and tab.is_visible("Nothing stands out.")
+  expect summary(tab, :rooms) == "2 rooms, 1 door" and tab.is_visible("Nothing stands out.")
 }
 
 test "a robot that can stand in a slanted gap is offered the width that gets through it" {
@@ -38,7 +38,7 @@ test "a swept opening is offered twice the width of the gaps beside its speck" {
 
 test "a room beyond a blocked hall keeps its door, and a finding shows the gap and offers a robot" {
   tab = open_home(blocked_hall())
-  expect summaries(tab)[5] == "3 rooms, 2 doors"
+  expect summary(tab, :rooms) == "3 rooms, 2 doors"
   expect tab.texts(css(".finding h3")) == ["The robot can't reach Room 3"]
   expect tab.texts(css(".finding p")) == [
     "Doors lead to it, but the widest way there from the dock narrows to 20 cm, and the robot is 35 cm.",
@@ -47,7 +47,7 @@ test "a room beyond a blocked hall keeps its door, and a finding shows the gap a
   tab.click("Show me")
   expect spotlight(tab) == "3 71.5" or spotlight(tab) == "39 71.5"
   tab.click("Set robot width to 20 cm")
-  expect summaries(tab)[5] == "3 rooms, 2 doors" and tab.is_visible("Nothing stands out.")
+  expect summary(tab, :rooms) == "3 rooms, 2 doors" and tab.is_visible("Nothing stands out.")
 }
 
 test "the wider way past a cabinet is the one that's measured and offered" {
@@ -82,7 +82,7 @@ test "findings of different kinds come in a fixed order" {
 
 test "a long, thin screen is a wall, and no longer furniture is offered" {
   tab = open_home(with_block(box_of(82, 122), (16, 65), (60, 61)))
-  expect summaries(tab)[5] == "2 rooms, 2 doors" and tab.is_visible("Nothing stands out.")
+  expect summary(tab, :rooms) == "2 rooms, 2 doors" and tab.is_visible("Nothing stands out.")
   point_at_cell(tab, 40, 60)
   expect tab.texts(css(".trail li")).has("Wall, as it's long and thin")
 }
@@ -91,7 +91,7 @@ test "a sofa that's as long is blamed, and its offer gives one room" {
   tab = open_home(with_block(box_of(82, 122), (16, 65), (55, 66)))
   expect tab.texts(css(".finding h3")) == ["An island parts Room 1 from Room 2"]
   tab.click("Set longest furniture to 250 cm")
-  expect summaries(tab)[5] == "1 room, 0 doors" and tab.is_visible("22.5 m² of floor")
+  expect summary(tab, :rooms) == "1 room, 0 doors" and tab.is_visible("22.5 m² of floor")
 }
 
 // Rows of walled-in rooms of 3 by 3 cells. The dock is in the first, so each of the others is a
@@ -100,10 +100,6 @@ fn walled_rooms(across: Int, down: Int) -> Text {
   wall = "#".repeat(4 * across + 1) + "\n"
   floor = "#...".repeat(across) + "#\n"
   "cell 50 cm\ndock 2 2\n" + (wall + floor.repeat(3)).repeat(down) + wall
-}
-
-fn spotlight(tab: BrowserTab) -> Text {
-  "{tab.attribute(css(".spotlight"), "cx") else ""} {tab.attribute(css(".spotlight"), "cy") else ""}"
 }
 
 test "the keyboard gets to the sixth finding, whose Show me goes to its own place" {
@@ -176,5 +172,5 @@ test "a finding that's hidden at first has its offer too, and the list can be cl
   expect tab.count(css(".finding")) == 4
   tab.click("Show 1 more")
   tab.click(css(".finding:last-of-type button + button"))
-  expect summaries(tab)[5] == "6 rooms, 5 doors" and tab.is_visible("Nothing stands out.")
+  expect summary(tab, :rooms) == "6 rooms, 5 doors" and tab.is_visible("Nothing stands out.")
 }

@@ -12,6 +12,14 @@ pub fn show_stage(tab: BrowserTab, stage: Stage) {
 // What each stage's tab says that it found.
 pub fn summaries(tab: BrowserTab) -> List<Text> { tab.texts(css("[role=tab] small")) }
 
+// What one stage's tab says, such as "2 rooms, 1 door".
+pub fn summary(tab: BrowserTab, stage: Stage) -> Text { summaries(tab)[Int(stage)] }
+
+// The x and y of the place that's ringed on the map, in cells.
+pub fn spotlight(tab: BrowserTab) -> Text {
+  "{tab.attribute(css(".spotlight"), "cx") else ""} {tab.attribute(css(".spotlight"), "cy") else ""}"
+}
+
 pub fn legend_counts(tab: BrowserTab) -> List<Text> { tab.texts(css(".legend .number")) }
 
 pub fn point_at_cell(tab: BrowserTab, x: Int, y: Int) {
@@ -53,8 +61,24 @@ pub fn paste_grid(tab: BrowserTab, text: Str) {
   tab.click("Convert")
 }
 
-// They're from the table of rooms, which shows at every stage.
-pub fn room_names(tab: BrowserTab) -> List<Text> { tab.texts(css(".rooms .row-button")).sorted() }
+// The table of rooms shows at every stage. These are in alphabetical order.
+pub fn names_in_table(tab: BrowserTab) -> List<Text> {
+  tab.texts(css(".rooms .row-button")).sorted()
+}
+
+// The map has names only at the Rooms stage. These are in the order of the rooms' numbers.
+pub fn names_on_map(tab: BrowserTab) -> List<Text> { tab.texts(css(".room-label .name")) }
+
+// Types the new name, and leaves the dialog open.
+pub fn begin_rename(tab: BrowserTab, from: Str, to: Str) {
+  tab.click("Rename {from}")
+  tab.type("Room name", to)
+}
+
+pub fn rename_room(tab: BrowserTab, from: Str, to: Str) {
+  begin_rename(tab, from, to)
+  tab.click("Rename")
+}
 
 // Each correction in the list, with its state.
 pub fn corrections(tab: BrowserTab) -> List<Text> {

@@ -1,5 +1,7 @@
 import test_tabs { becomes_true, css, open_tab, role }
-import ./helpers { legend_counts, open_grid, paste_grid, show_stage, summaries, three_rooms }
+import ./helpers {
+  legend_counts, open_grid, paste_grid, show_stage, summaries, summary, three_rooms,
+}
 
 with test_tabs
 
@@ -14,7 +16,7 @@ test "a pasted grid is converted, and Undo brings back the last home" {
   show_stage(tab, :scan)
   expect legend_counts(tab) == ["58", "49", "1", "0"]
   tab.click("Undo")
-  expect summaries(tab)[0] == "236 × 183 cells"
+  expect summary(tab, :scan) == "236 × 183 cells"
 }
 
 test "a mistake is pointed out, can't be converted, and is still there after Cancel" {
@@ -59,10 +61,10 @@ test "settings carry over to a pasted grid, but a sample comes with the usual on
   tab.type("Robot width", "60")
   tab.paste(css(".app"), three_rooms)
   tab.click("Convert")
-  expect summaries(tab)[5] == "3 rooms, 1 door"
+  expect summary(tab, :rooms) == "3 rooms, 1 door"
   tab.click("Sample homes")
   tab.click("Empty studio")
-  expect tab.value("Robot width") == "35" and summaries(tab)[5] == "1 room, 0 doors"
+  expect tab.value("Robot width") == "35" and summary(tab, :rooms) == "1 room, 0 doors"
 }
 
 test "a file that's refused leaves what was typed" {
@@ -98,7 +100,7 @@ test "every way of being refused, or of leaving the dialog, keeps the draft" {
   }
 
   tab.click("Convert")
-  expect summaries(tab)[0] == "18 × 6 cells"
+  expect summary(tab, :scan) == "18 × 6 cells"
 }
 
 test "a picture from ROS keeps the scale that it gives" {

@@ -1,6 +1,6 @@
 import test_tabs { BrowserTab, css }
 import ./helpers {
-  legend_counts, open_grid, open_home, point_at_cell, show_stage, summaries, three_rooms,
+  legend_counts, open_grid, open_home, point_at_cell, show_stage, spotlight, summary, three_rooms,
 }
 import ./rules/helpers as homes { box_home, with_lines }
 import ./rules/home { Home }
@@ -39,7 +39,7 @@ test "the speckles' overlay marks each cell that cleanup changed" {
   expect drawn(tab, ".paint-sealed") == "M5 0h1v1h-1z"
   expect drawn(tab, ".paint-forgotten") == "M14 3h1v1h-1z"
   expect drawn(tab, ".paint-locked") == "M4 3h1v1h-1z"
-  expect legend_counts(tab) == ["1", "1", "1"] and summaries(tab)[1] == "3 cells changed"
+  expect legend_counts(tab) == ["1", "1", "1"] and summary(tab, :speckles) == "3 cells changed"
 
   // The table goes at a large enough setting, but the locked cell never does.
   tab.type("Largest speck", "30")
@@ -61,7 +61,7 @@ test "the furniture's overlay colors and measures each island" {
   expect tab.texts(css(".tag")) == ["45 × 30"] and legend_counts(tab) == ["1", "0", "0", "1", "1"]
   tab.type("Longest furniture", "40")
   expect drawn(tab, ".cells .paint-too_long") == "M7 3h3v1h-3zM7 4h3v1h-3z"
-  expect summaries(tab)[3] == "0 pieces"
+  expect summary(tab, :furniture) == "0 pieces"
 }
 
 test "the trail tells what became of the cell under the pointer" {
@@ -80,7 +80,7 @@ test "the keyboard can ask what became of a cell" {
   tab.type("Cell's x", "8")
   tab.type("Cell's y", "3")
   expect tab.texts(css(".trail li")) == ["Blocked", "Island of 45 × 30 cm", "Furniture"]
-  expect tab.attribute(css(".spotlight"), "cx") == "8.5"
+  expect spotlight(tab) == "8.5 3.5"
 }
 
 fn what_is_told(tab: BrowserTab) -> (List<Text>, Text) {
@@ -110,11 +110,12 @@ test "the angle can be overruled, and then handed back" {
   tab = open_grid(three_rooms)
   show_stage(tab, :direction)
   tab.type("Wall angle", "12.5")
-  expect summaries(tab)[2] == "Walls at 12.5°" and tab.is_visible("The walls line up best at 0.0°.")
+  expect summary(tab, :direction) == "Walls at 12.5°"
+    and tab.is_visible("The walls line up best at 0.0°.")
   expect tab.attribute(css(".guides"), "transform") == "translate(9 3) rotate(12.5)"
   expect tab.attribute(css(".angle-chart .chosen"), "d") == "M12.5 0V40"
   tab.click("Use the angle that was found")
-  expect summaries(tab)[2] == "Walls at 0.0°"
+  expect summary(tab, :direction) == "Walls at 0.0°"
 }
 
 test "the passages' overlay draws each one across its gap, with its width and its verdict" {
@@ -124,7 +125,7 @@ test "the passages' overlay draws each one across its gap, with its width and it
   expect drawn(tab, ".passage.paint-cut") == "M6.5 3.5L6.5 1.5"
   expect drawn(tab, ".passage.paint-too_wide") == "M12.5 4.5L12.5 1.5"
   expect tab.texts(css(".tag")) == ["100", "50"] and tab.texts(css(".tag.is-cut")) == ["50"]
-  expect legend_counts(tab) == ["1", "1", "0", "0", "0"] and summaries(tab)[4] == "1 of 2 cut"
+  expect legend_counts(tab) == ["1", "1", "0", "0", "0"] and summary(tab, :passages) == "1 of 2 cut"
 }
 
 test "a room is drawn round its own cells, and lights them up when it's pointed at" {
@@ -183,7 +184,7 @@ test "the furniture's overlay shows what was marked, over what the stage decided
 test "the passages' overlay keeps its own cuts, and marks the one that a join overruled" {
   tab = open_grid("join 2 2 8 2\n" + three_rooms)
   show_stage(tab, :passages)
-  expect tab.count(css(".passage.paint-cut")) == 2 and summaries(tab)[4] == "2 of 2 cut"
+  expect tab.count(css(".passage.paint-cut")) == 2 and summary(tab, :passages) == "2 of 2 cut"
   expect drawn(tab, ".passage.is-overruled") == "M6.5 3.5L6.5 1.5"
   expect tab.texts(css(".tag")) == ["100", "50 overruled"]
   expect legend_counts(tab) == ["2", "0", "0", "0", "0", "1"]

@@ -1,7 +1,7 @@
 import test_tabs { BrowserTab, css, open_tab, role }
 import ./helpers {
-  corrections, drag_cells, legend_counts, open_grid, open_home, paste_grid, point_at_cell,
-  room_names, show_stage, summaries, three_rooms,
+  corrections, drag_cells, legend_counts, names_in_table, names_on_map, open_grid, open_home,
+  paste_grid, point_at_cell, rename_room, show_stage, spotlight, summary, three_rooms,
 }
 import ./rules/helpers as homes {
   box_home, box_with_chair, box_with_gaps, box_with_specks, with_block, with_lines,
@@ -12,12 +12,6 @@ with test_tabs
 
 fn rows(tab: BrowserTab, section: Str) -> List<Text> {
   tab.texts(css(".{section} tbody td:nth-child(-n+3)")).chunks(3).map(cells => cells.join(" | "))
-}
-
-fn rename(tab: BrowserTab, from: Str, to: Str) {
-  tab.click("Rename {from}")
-  tab.type("Room name", to)
-  tab.click("Rename")
 }
 
 // Each doorway's cells go to the room on its left, so the rooms have 21, 22 and 15 cells.
@@ -43,7 +37,7 @@ test "a door goes as soon as the robot is a centimeter too wide for it" {
 
 test "a dotted wall has no door, and the finding blames its swept specks" {
   tab = open_home(box_with_specks(".###.###."))
-  expect summaries(tab)[5] == "2 rooms, 0 doors"
+  expect summary(tab, :rooms) == "2 rooms, 0 doors"
   expect rows(tab, "openings") == ["Room 1 – Room 2 | Swept | 45"]
   expect tab.texts(css(".tag.no-door")) == ["× 45"] and tab.count(css(".tag.door")) == 0
   expect tab.texts(css(".finding h3")) == ["No door leads to Room 2"]
@@ -52,8 +46,7 @@ test "a dotted wall has no door, and the finding blames its swept specks" {
 
   tab.click("Show me")
   expect tab.texts(css(".stage-panel h2")) == ["Speckles"]
-  expect tab.attribute(css(".spotlight"), "cx") == "20.5"
-  expect tab.attribute(css(".spotlight"), "cy") == "32"
+  expect spotlight(tab) == "20.5 32"
 
   tab.click("Download")
   tab.click("Rooms, walls and doors as JSON")
@@ -81,7 +74,7 @@ test "picking an opening shows the robot driving through it, or stuck in it" {
   tab = open_grid(three_rooms)
   tab.press("2")
   tab.click("Room 1 – Room 2")
-  expect tab.count(css(".driving")) == 1 and tab.attribute(css(".spotlight"), "cy") == "2.5"
+  expect tab.count(css(".driving")) == 1 and spotlight(tab) == "7 2.5"
   tab.type("Robot width", "60")
   expect tab.count(css(".driving")) == 0 and tab.count(css(".stuck")) == 1
   tab.click("Sample homes")
@@ -105,7 +98,7 @@ test "a doorway with a post in it has one row and one marker, and counts once" {
   tab = open_home(box_with_gaps([(9, 17), (23, 32)]))
   expect rows(tab, "openings") == ["Room 1 – Room 2 | Yes | 95 50 + 45"]
   expect tab.texts(css(".tag.door")) == ["95"] and tab.count(css(".tag.no-door")) == 0
-  expect summaries(tab)[5] == "2 rooms, 1 door" and legend_counts(tab) == ["1", "0"]
+  expect summary(tab, :rooms) == "2 rooms, 1 door" and legend_counts(tab) == ["1", "0"]
   expect rows(tab, "rooms") == ["Room 1 | 3.0 | 1", "Room 2 | 3.0 | 1"]
 
   show_stage(tab, :passages)
@@ -121,9 +114,9 @@ test "a row shows all its gaps, and is sorted by their sum" {
 test "picking it shows the robot in its wider gap, and it's no door once neither gap is" {
   tab = open_home(box_with_gaps([(9, 17), (23, 32)]))
   tab.click("Room 1 – Room 2")
-  expect tab.count(css(".driving")) == 1 and tab.attribute(css(".spotlight"), "cx") == "28"
+  expect tab.count(css(".driving")) == 1 and spotlight(tab) == "28 32"
   tab.type("Robot width", "50")
-  expect tab.count(css(".driving")) == 1 and summaries(tab)[5] == "2 rooms, 1 door"
+  expect tab.count(css(".driving")) == 1 and summary(tab, :rooms) == "2 rooms, 1 door"
   tab.type("Robot width", "51")
   expect tab.count(css(".driving")) == 0 and tab.count(css(".stuck")) == 1
   expect rows(tab, "openings") == ["Room 1 – Room 2 | Narrow | 95 50 + 45"]
@@ -134,7 +127,7 @@ test "a doorway with a chair in it is joined from its row, and Undo brings it ba
   tab = open_home(box_with_chair())
   expect rows(tab, "openings") == ["Room 1 – Room 2 | Yes | 85 45 + 40"]
   tab.click("Join Room 1 and Room 2")
-  expect summaries(tab)[5] == "1 room, 0 doors" and tab.is_visible("No two rooms meet.")
+  expect summary(tab, :rooms) == "1 room, 0 doors" and tab.is_visible("No two rooms meet.")
   tab.click("Undo")
   expect rows(tab, "openings") == ["Room 1 – Room 2 | Yes | 85 45 + 40"]
 }
@@ -178,14 +171,14 @@ test "a row breaks between its names, and inside one only if it's too long for a
   tab = open_home(box_with_gaps([(9, 17), (23, 32)]))
   tab.resize(1440, 900)
   expect name_lines(tab) == [1, 1]
-  rename(tab, "Room 1", each("The back living room", "Wintergartenzimmer"))
+  rename_room(tab, "Room 1", each("The back living room", "Wintergartenzimmer"))
   expect name_lines(tab) == [2, 1] and not tab.overflows_horizontally(css(".between"))
 }
 
 test "names stay where they were pinned as rooms merge and part again" {
   tab = open_grid(three_rooms)
-  rename(tab, "Room 3", "Den")
-  rename(tab, "Room 2", "Hall")
+  rename_room(tab, "Room 3", "Den")
+  rename_room(tab, "Room 2", "Hall")
   tab.press("5")
   tab.type("Widest doorway", "95")
   expect rows(tab, "rooms") == ["Den + Hall | 9.3 | 1", "Room 1 | 5.3 | 1"]
@@ -199,9 +192,9 @@ fn box_with_table(lines: Str) -> BrowserTab {
 
 test "a name that's on furniture names its room, and a rename replaces it" {
   tab = box_with_table("room 20 30 Kitchen")
-  expect room_names(tab) == ["Kitchen"] and tab.is_visible("Nothing stands out.")
-  rename(tab, "Kitchen", "Galley")
-  expect room_names(tab) == ["Galley"] and tab.is_visible("Nothing stands out.")
+  expect names_in_table(tab) == ["Kitchen"] and tab.is_visible("Nothing stands out.")
+  rename_room(tab, "Kitchen", "Galley")
+  expect names_in_table(tab) == ["Galley"] and tab.is_visible("Nothing stands out.")
 }
 
 // The table is across the divide, so its middle row is as near to one room as to the other.
@@ -212,42 +205,43 @@ fn divided_at_table(name_line: Str) -> BrowserTab {
 
 test "a name that's as near to two rooms goes to the top one, and stays on its own cell" {
   tab = divided_at_table("room 20 31 Den")
-  expect tab.texts(css(".room-label .name")) == ["Den", "Room 1"]
-  rename(tab, "Room 1", "Hall")
-  expect tab.texts(css(".room-label .name")) == ["Den", "Hall"]
+  expect names_on_map(tab) == ["Den", "Room 1"]
+  rename_room(tab, "Room 1", "Hall")
+  expect names_on_map(tab) == ["Den", "Hall"]
   tab.click("Download")
   tab.click("The scan and its names as text")
   expect tab.downloads()[0].text().lines().has("room 20 31 Den")
 }
 
 test "a row further down, it goes to the bottom one" {
-  expect divided_at_table("room 20 32 Den").texts(css(".room-label .name")) == ["Room 1", "Den"]
+  expect names_on_map(divided_at_table("room 20 32 Den")) == ["Room 1", "Den"]
 }
 
 test "a name that's in unexplored space moves to the room that's given it, until that's undone" {
   home = with_block(box_home(), (15, 25), (25, 35), cell: :unexplored)
   tab = open_home(with_lines(home, "room 20 30 Den"))
-  expect room_names(tab) == ["Room 1"] and tab.texts(css(".finding h3")) == ["Den is in no room"]
+  expect names_in_table(tab) == ["Room 1"]
+    and tab.texts(css(".finding h3")) == ["Den is in no room"]
   expect tab.has_text(css(".finding p"), "x 20, y 30, which is unexplored.")
-  rename(tab, "Room 1", "den")
-  expect room_names(tab) == ["den"] and tab.is_visible("Nothing stands out.")
+  rename_room(tab, "Room 1", "den")
+  expect names_in_table(tab) == ["den"] and tab.is_visible("Nothing stands out.")
   tab.click("Undo")
-  expect room_names(tab) == ["Room 1"] and tab.texts(css(".finding h3")) == ["Den is in no room"]
+  expect names_in_table(tab) == ["Room 1"]
+    and tab.texts(css(".finding h3")) == ["Den is in no room"]
 }
 
 test "a name that's on a wall has a finding, which shows its place" {
   tab = box_with_table("room 0 30 Kitchen")
-  expect room_names(tab) == ["Room 1"]
+  expect names_in_table(tab) == ["Room 1"]
   expect tab.texts(css(".finding h3")) == ["Kitchen is in no room"]
   tab.click("Show me")
-  expect tab.attribute(css(".spotlight"), "cx") == "0.5"
-  expect tab.attribute(css(".spotlight"), "cy") == "30.5"
+  expect spotlight(tab) == "0.5 30.5"
 }
 
 test "a name that's blank or taken is refused, and Cancel changes nothing" {
   set_time_limit(120s)
   tab = open_tab("/")
-  rename(tab, "Hall", " ")
+  rename_room(tab, "Hall", " ")
   expect tab.texts(role(:alert)) == ["Give the room a name."]
   tab.type("Room name", "kitchen")
   tab.click("Rename")
@@ -268,13 +262,13 @@ test "walling up a doorway takes away the room behind it" {
 
 test "a grid with no floor says so" {
   tab = open_grid("##\n??")
-  expect summaries(tab)[5] == "0 rooms, 0 doors"
+  expect summary(tab, :rooms) == "0 rooms, 0 doors"
   expect tab.is_visible("There's no floor to divide.") and tab.is_visible("No two rooms meet.")
 }
 
 test "the downloads have the rooms as they're shown, and a scan that can be pasted back" {
   tab = open_grid(three_rooms)
-  rename(tab, "Room 3", "Den")
+  rename_room(tab, "Room 3", "Den")
   tab.click("Download")
   tab.click("Rooms, walls and doors as JSON")
   tab.click("Download")

@@ -1,7 +1,8 @@
 import json
 import test_tabs { BrowserTab, css, open_blank_tab, open_tab, wait }
 import ./helpers {
-  drag_cells, open_grid, paste_grid, point_at_cell, show_stage, summaries, three_rooms, type_cells,
+  begin_rename, drag_cells, names_in_table, names_on_map, open_grid, paste_grid, point_at_cell,
+  rename_room, show_stage, summaries, summary, three_rooms, type_cells,
 }
 
 with test_tabs
@@ -9,12 +10,10 @@ with test_tabs
 test "the grid, the settings and the names outlast a reload" {
   tab = open_grid(three_rooms)
   tab.type("Robot width", "60")
-  tab.click("Rename Room 3")
-  tab.type("Room name", "Den")
-  tab.click("Rename")
+  rename_room(tab, "Room 3", "Den")
   tab.reload()
-  expect summaries(tab)[5] == "3 rooms, 1 door" and tab.value("Robot width") == "60"
-  expect tab.texts(css(".room-label .name")) == ["Room 1", "Room 2", "Den"]
+  expect summary(tab, :rooms) == "3 rooms, 1 door" and tab.value("Robot width") == "60"
+  expect names_on_map(tab) == ["Room 1", "Room 2", "Den"]
 }
 
 test "a locked wall, an unexplored cell and a shut gap are the same in a download after a reload" {
@@ -38,7 +37,7 @@ test "what's undone stays undone after a reload" {
   paste_grid(tab, "..")
   tab.click("Undo")
   tab.reload()
-  expect summaries(tab)[0] == "18 × 6 cells"
+  expect summary(tab, :scan) == "18 × 6 cells"
 }
 
 test "a save that's damaged gives way to the first sample" {
@@ -46,14 +45,14 @@ test "a save that's damaged gives way to the first sample" {
   tab = open_blank_tab()
   tab.store(:local, "study", each(`{"home":"#x"}`, `{"home":"..","settings":{"robot_cm":1}}`, "?"))
   tab.visit("/")
-  expect summaries(tab)[0] == "236 × 183 cells"
+  expect summary(tab, :scan) == "236 × 183 cells"
 }
 
 test "the work goes on when storage is full" {
   tab = open_grid(three_rooms)
   tab.set_storage_full(true)
   tab.type("Robot width", "60")
-  expect summaries(tab)[5] == "3 rooms, 1 door"
+  expect summary(tab, :rooms) == "3 rooms, 1 door"
 }
 
 test "two tabs show the same study, and neither loses what the other replaced" {
@@ -61,16 +60,15 @@ test "two tabs show the same study, and neither loses what the other replaced" {
   second = open_tab("/")
   second.click("Sample homes")
   second.click("Empty studio")
-  expect summaries(first)[5] == "1 room, 0 doors"
+  expect summary(first, :rooms) == "1 room, 0 doors"
   first.click("Undo")
-  expect summaries(first)[5] == "3 rooms, 2 doors" and summaries(second) == summaries(first)
+  expect summary(first, :rooms) == "3 rooms, 2 doors" and summaries(second) == summaries(first)
 }
 
 test "a name that's being typed doesn't land on the home that another tab opens" {
   set_time_limit(120s)
   (first, second) = (open_tab("/"), open_tab("/"))
-  first.click("Rename Kitchen")
-  first.type("Room name", "Galley")
+  begin_rename(first, "Kitchen", "Galley")
   second.click("Sample homes")
   first.hide()
   second.click("Lounge in two")
@@ -79,8 +77,7 @@ test "a name that's being typed doesn't land on the home that another tab opens"
   expect not first.is_visible("Room name")
   expect first.is_visible("Another tab changed the study, so the room wasn't renamed.")
   for tab in [first, second] {
-    expect tab.texts(css(".rooms .row-button")).sorted()
-      == ["Bathroom", "Bedroom", "Lounge", "Room 1"]
+    expect names_in_table(tab) == ["Bathroom", "Bedroom", "Lounge", "Room 1"]
   }
 }
 
@@ -95,11 +92,7 @@ fn meddle(tab: BrowserTab, meddling: Meddling) {
   match meddling {
     :open_home => paste_grid(tab, other_home())
     :turn_knob => tab.type("Robot width", "60")
-    :rename => {
-      tab.click("Rename Room 1")
-      tab.type("Room name", "Hall")
-      tab.click("Rename")
-    }
+    :rename => rename_room(tab, "Room 1", "Hall")
     :paint => {
       tab.click("Blocked")
       drag_cells(tab, (9, 1), (9, 4))
@@ -115,8 +108,7 @@ test "whatever another tab changes, what was begun before that leaves the study 
   second.type("Straightening", "5")
   is_renaming = each(true, false)
   if is_renaming {
-    first.click("Rename Room 3")
-    first.type("Room name", "Galley")
+    begin_rename(first, "Room 3", "Galley")
   } else {
     first.click("Locked wall")
     point_at_cell(first, 14, 2)
@@ -172,8 +164,7 @@ test "nor does a name land on a home that's dropped on its dialog" {
 
 test "a rename goes through without a message if the other tab only looks" {
   first = open_grid(three_rooms)
-  first.click("Rename Room 3")
-  first.type("Room name", "Den")
+  begin_rename(first, "Room 3", "Den")
   second = open_tab("/")
   show_stage(second, :passages)
   first.click("Rename")
