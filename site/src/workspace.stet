@@ -89,7 +89,7 @@ pub fn move_dock(cell: Int) { change(study => study.home.dock = cell) }
 
 pub fn rename(cell: Int, name: Str) {
   if @plan.room_at(cell) is none or @plan.name_at(cell) == name { return }
-  pins = names.renamed(@plan.rooms, @current.home.pins, @plan.pins, cell, name)
+  pins = names.renamed(@plan.rooms, @plan.pins, cell, name)
   change(study => study.home.pins = pins)
 }
 

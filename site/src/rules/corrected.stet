@@ -5,41 +5,47 @@ import ./clearance { Spot }
 import ./correction { Correction, Outcome, State }
 import ./divides
 import ./joins
-import ./names { Pin }
+import ./names { PlacedPin }
 import ./point { Frame }
 import ./rooms { Rooms }
 
-// `pin_rooms` has the room that each pin was in at first, and then after each correction.
+// `merged` has each group of pins that the stages put in one room, and that no divide has parted.
+// Pins that a join put together are no such group, since that was asked for.
 // `divided` has the middle of each side of a cell that a divide made into border.
 pub data Corrected {
   rooms: Rooms,
   outcomes: List<Outcome>,
-  pin_rooms: List<List<Int?>>,
+  merged: List<List<PlacedPin>>,
   divided: Set<Spot>,
 }
 
 pub fn apply_all(
   take rooms: Rooms,
   corrections: [Correction],
-  pins: [Pin],
+  pins: [PlacedPin],
   frame: Frame,
 ) -> Corrected {
   claim identical(result.rooms.floor, rooms.floor)
 
   var outcomes = List<Outcome>(), divided = Set<Spot>()
-  var pin_rooms: List<List<Int?>> = pins.map(pin => [rooms.of(pin.cell)])
+  var merged = sharing_rooms(rooms, pins)
   for correction in corrections {
     earlier = copy rooms.parts.labels
     state = apply(edit rooms, correction, frame)
     outcomes.push(Outcome { correction, state })
     if correction.kind is :divide and state is :applied {
       for spot in borders.parted_since(earlier, rooms) { divided.add(spot) }
+      merged = merged.flat_map(group => sharing_rooms(rooms, group))
     }
-
-    for index, pin in pins { pin_rooms[index].push(rooms.of(pin.cell)) }
   }
 
-  Corrected { rooms, outcomes, pin_rooms, divided }
+  Corrected { rooms, outcomes, merged, divided }
+}
+
+// The groups of two or more pins that are in one room.
+fn sharing_rooms(rooms: Rooms, pins: [PlacedPin]) -> List<List<PlacedPin>> {
+  by_room = pins.group_by(pin => pin.room_in(rooms))
+  by_room.values().filter(group => group.size > 1 and group[0].room_in(rooms) is not none)
 }
 
 // A box has already acted, before the floor was cut, so all that's left is to give its state.

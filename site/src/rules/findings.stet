@@ -2,7 +2,7 @@
 import ./correction { Correction }
 import ./grid { Cell }
 import ./knob { Knob }
-import ./names { Pin }
+import ./names { PlacedPin }
 import ./offers
 import ./openings { Opening }
 import ./passages { Passage }
@@ -56,21 +56,18 @@ fn unapplied_corrections(plan: Plan) -> List<Finding> {
   })
 }
 
-// Two names that have been in one room all along. If they were ever apart, a join put them
-// together.
+// Each group gets one finding, about its first two names. They come room by room.
 fn merged_rooms(plan: Plan) -> List<Finding> {
-  var together = Map<List<Int?>, List<Int>>()
-  for room in plan.details {
-    for pin in room.pins { together.get_or_insert(plan.pin_rooms[pin], []).push(pin) }
-  }
+  groups = plan.merged.sorted_by(group => {
+    (group[0].room_in(plan.rooms) else panic("a group is in a room"), group[0].number)
+  })
 
-  crowds = together.values().filter(crowd => crowd.size > 1)
-  crowds.map(crowd => why_merged(plan, plan.pins[crowd[0]], plan.pins[crowd[1]]))
+  groups.map(group => why_merged(plan, group[0], group[1]))
 }
 
-fn why_merged(plan: Plan, first: Pin, second: Pin) -> Finding {
-  title = "{first.name} and {second.name} are one room"
-  walk = Set.of(plan.as_cut.walk_between(first.cell, second.cell))
+fn why_merged(plan: Plan, first: PlacedPin, second: PlacedPin) -> Finding {
+  title = "{first.pin.name} and {second.pin.name} are one room"
+  walk = Set.of(plan.as_cut.walk_between(first.anchor, second.anchor))
   left_open = plan.passages.filter(passage => passage.verdict is not :cut)
   crossed = left_open.filter(passage => passage.cells.any(cell => walk.has(cell)))
   if crossed.min_by(it => (it.verdict is :way_round, it.width_cm)) is some(passage) {
@@ -82,8 +79,8 @@ fn why_merged(plan: Plan, first: Pin, second: Pin) -> Finding {
     title,
     cause: "No walls pinch the floor between them. A wall may have been missed, or taken for furniture.",
     stage: :furniture,
-    place: center_of(plan.scan.shape, first.cell)
-      .halfway_to(center_of(plan.scan.shape, second.cell)),
+    place: center_of(plan.scan.shape, first.anchor)
+      .halfway_to(center_of(plan.scan.shape, second.anchor)),
   }
 }
 
@@ -215,7 +212,8 @@ fn lost_floor(plan: Plan) -> List<Finding> {
 
 fn lost_names(plan: Plan) -> List<Finding> {
   (shape, cells) = (plan.scan.shape, plan.cleaned().cells)
-  plan.pins.filter(pin => plan.room_at(pin.cell) is none).map(pin => Finding {
+  lost = plan.pins.filter(it => it.room_in(plan.rooms) is none).map(it => it.pin)
+  lost.map(pin => Finding {
     title: "{pin.name} is in no room",
     cause: "The name is pinned to x {shape.column(pin.cell)}, y {shape.row(pin.cell)}, which is {why_no_room(cells[pin.cell])}. "
       + "Giving a room that name moves it there.",

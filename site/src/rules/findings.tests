@@ -8,6 +8,7 @@ import ./helpers {
   with_lines, with_wall,
 }
 import ./home { Home }
+import ./names { Pin }
 import ./plan { convert }
 import ./settings { Settings }
 import ./study { Study }
@@ -82,6 +83,13 @@ test "names that the stages put together are still found in a joined room" {
   lines = "room 5 5 Kitchen\nroom 5 50 Hall\nroom 30 50 Stairs\nroom 30 5 Pantry\njoin 20 10 20 50"
   expect titles(box_with_doorway(), lines)
     == ["Kitchen and Pantry are one room", "Hall and Stairs are one room"]
+}
+
+test "names that a divide leaves together are found room by room, and as listed within a room" {
+  lines = "room 5 50 Hall\nroom 5 5 Kitchen\nroom 30 5 Pantry\nroom 30 50 Stairs\ndivide 0 31 41 31"
+  (top, bottom) = ("Kitchen and Pantry are one room", "Hall and Stairs are one room")
+  expect titles(box_home(), lines) == [top, bottom]
+  expect titles(box_home(), lines + "\njoin 20 10 20 50") == [bottom, top]
 }
 
 test "a correction that isn't applied is a finding, which says why and where" {

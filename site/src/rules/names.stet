@@ -11,36 +11,43 @@ pub type Name = Text where it.size > 0 and not it.has('\n') and it.trim_end() ==
 
 pub data Pin { cell: Int, name: Name }
 
-// The same pins in the same order, each on the cell that decides its room. For one that's on
-// furniture, that's the nearest cell of any room.
-pub fn placed(pins: [Pin], rooms: Rooms, islands: Islands) -> List<Pin> {
-  shape = rooms.floor.grid.shape
-  pins.map(pin => {
-    if not islands.is_furniture(pin.cell) { return pin }
-    from = (shape.column(pin.cell), shape.row(pin.cell))
-    (x, y) = nearest.find(
-      (shape.width, shape.height),
-      from,
-      (across, down) => rooms.at(across, down) is not none,
-    ) else return pin
-    Pin { ..pin, cell: y * shape.width + x }
+// A home's pin, with the `anchor` cell that decides its room. That's its own cell, or for one
+// that's on furniture, the nearest cell of any room. `number` says how early in the home's list it
+// comes.
+pub data PlacedPin { pin: Pin, number: Int, anchor: Int }
+
+pub fn placed(pins: [Pin], rooms: Rooms, islands: Islands) -> List<PlacedPin> {
+  List.filled_by(pins.size, number => {
+    PlacedPin { pin: pins[number], number, anchor: anchor_for(pins[number].cell, rooms, islands) }
   })
 }
 
-// The places in `pins` of those that are in each room.
-pub fn pins_by_room(rooms: Rooms, pins: [Pin]) -> List<List<Int>> {
+fn anchor_for(cell: Int, rooms: Rooms, islands: Islands) -> Int {
+  if not islands.is_furniture(cell) { return cell }
+  shape = rooms.floor.grid.shape
+  (x, y) = nearest.find(
+    (shape.width, shape.height),
+    (shape.column(cell), shape.row(cell)),
+    (across, down) => rooms.at(across, down) is not none,
+  ) else return cell
+  y * shape.width + x
+}
+
+pub fn PlacedPin.room_in(self, rooms: Rooms) -> Int? { rooms.of(@anchor) }
+
+pub fn pins_by_room(rooms: Rooms, pins: [PlacedPin]) -> List<List<PlacedPin>> {
   claim result.size == rooms.count()
 
-  var found = List.filled(rooms.count(), List<Int>())
-  for index, pin in pins {
-    if rooms.of(pin.cell) is some(room) { found[room].push(index) }
+  var found = List.filled(rooms.count(), List<PlacedPin>())
+  for pin in pins {
+    if pin.room_in(rooms) is some(room) { found[room].push(pin) }
   }
 
   found
 }
 
 // A room that has swallowed several pins gets all their names, and one with none gets a number.
-pub fn for_rooms(rooms: Rooms, pins: [Pin]) -> List<Text> {
+pub fn for_rooms(rooms: Rooms, pins: [PlacedPin]) -> List<Text> {
   claim result.size == rooms.count()
   claim every later in 0..result.size {
     every earlier in 0..later { result[earlier] != result[later] }
@@ -48,7 +55,7 @@ pub fn for_rooms(rooms: Rooms, pins: [Pin]) -> List<Text> {
 
   var names = List<Text>(), number = 0
   for inside in pins_by_room(rooms, pins) {
-    var name = inside.map(index => pins[index].name).join(" + ")
+    var name = inside.map(it => it.pin.name).join(" + ")
     while name.is_empty() or names.has(name) or (inside.is_empty() and is_pinned(pins, name)) {
       number += 1
       name = "Room {number}"
@@ -60,7 +67,7 @@ pub fn for_rooms(rooms: Rooms, pins: [Pin]) -> List<Text> {
   names
 }
 
-fn is_pinned(pins: [Pin], name: Str) -> Bool { pins.any(pin => are_alike(pin.name, name)) }
+fn is_pinned(pins: [PlacedPin], name: Str) -> Bool { pins.any(it => are_alike(it.pin.name, name)) }
 
 fn are_alike(a: Str, b: Str) -> Bool { unicode.name_key(a) == unicode.name_key(b) }
 
@@ -74,30 +81,25 @@ pub fn Refusal.explain(self) -> Text {
   }
 }
 
-// Names the room that `cell` is in. The new pin takes the place of all that the room had, and of
-// any pin of that name which is in no room. `as_placed` says where each pin counts, and the pins
-// that are kept stay on their own cells.
-pub fn renamed(rooms: Rooms, pins: [Pin], as_placed: [Pin], cell: Int, typed: Str) -> List<Pin> {
-  require as_placed.size == pins.size
-
+// Names the room that `cell` is in, and returns the home's new pins. The new one takes the place of
+// all that the room had, and of any pin of that name which is in no room.
+pub fn renamed(rooms: Rooms, pins: [PlacedPin], cell: Int, typed: Str) -> List<Pin> {
   name = Text(unicode.trim(typed)).replace("\n", " ")
   if name.is_empty() { fail Refusal.blank }
   if name.char_count() > max_name_length { fail Refusal.too_long }
   room = rooms.of(cell)
-  for other, shown in for_rooms(rooms, as_placed) {
+  for other, shown in for_rooms(rooms, pins) {
     if room != other and are_alike(shown, name) { fail Refusal.taken }
   }
 
-  if as_placed.any(
-    pin => are_alike(pin.name, name) and rooms.of(pin.cell) is some(at) and room != at
-  ) {
+  if pins.any(it => are_alike(it.pin.name, name) and it.room_in(rooms) is some(at) and room != at) {
     fail Refusal.taken
   }
 
-  place = as_placed.find_where(pin => rooms.of(pin.cell) == room) else pins.size
+  place = pins.find_where(it => it.room_in(rooms) == room) else pins.size
   var kept = List<Pin>()
-  for index, pin in pins {
-    if rooms.of(as_placed[index].cell) != room and not are_alike(pin.name, name) { kept.push(pin) }
+  for it in pins {
+    if it.room_in(rooms) != room and not are_alike(it.pin.name, name) { kept.push(it.pin) }
   }
 
   kept.insert(min(place, kept.size), Pin { cell, name })

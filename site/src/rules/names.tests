@@ -11,24 +11,33 @@ fn three_rooms() -> Rooms { Rooms(Floor(grid_of(["......#"]), 0), [0, 0, 1, 1, 2
 
 fn pin(cell: Int, name: Str) -> Pin { Pin { cell, name } }
 
+// There's no furniture, so each pin is anchored on its own cell.
+fn on_own_cells(pins: [Pin]) -> List<PlacedPin> {
+  List.filled_by(pins.size, number => PlacedPin {
+    pin: pins[number],
+    number,
+    anchor: pins[number].cell,
+  })
+}
+
 test "rooms get their pins' names, or else a number that isn't in use" {
   expect for_rooms(three_rooms(), []) == ["Room 1", "Room 2", "Room 3"]
-  pins = [pin(2, "Hall"), pin(3, "Den"), pin(4, "room 1"), pin(6, "In a wall")]
+  pins = on_own_cells([pin(2, "Hall"), pin(3, "Den"), pin(4, "room 1"), pin(6, "In a wall")])
   expect for_rooms(three_rooms(), pins) == ["Room 2", "Hall + Den", "room 1"]
 }
 
 test "a new name replaces the room's pins, and one of that name that's in a wall" {
-  pins = [pin(2, "Hall"), pin(0, "Loft"), pin(3, "Den"), pin(6, "Study")]
-  expect renamed(three_rooms(), pins, pins, 3, " Study ") == [pin(3, "Study"), pin(0, "Loft")]
-  expect renamed(three_rooms(), pins, pins, 3, "Den").size == 3
+  pins = on_own_cells([pin(2, "Hall"), pin(0, "Loft"), pin(3, "Den"), pin(6, "Study")])
+  expect renamed(three_rooms(), pins, 3, " Study ") == [pin(3, "Study"), pin(0, "Loft")]
+  expect renamed(three_rooms(), pins, 3, "Den").size == 3
 }
 
 test "a name that's blank, too long or in use is refused" {
-  pins = [pin(2, "Hall"), pin(3, "Den")]
-  expect renamed(three_rooms(), pins, pins, 0, " ") fails :blank
-  expect renamed(three_rooms(), pins, pins, 0, "é".repeat(31)) fails :too_long
-  expect renamed(three_rooms(), pins, pins, 0, "DEN") fails :taken
-  expect renamed(three_rooms(), pins, pins, 0, "Room 2") fails :taken
+  pins = on_own_cells([pin(2, "Hall"), pin(3, "Den")])
+  expect renamed(three_rooms(), pins, 0, " ") fails :blank
+  expect renamed(three_rooms(), pins, 0, "é".repeat(31)) fails :too_long
+  expect renamed(three_rooms(), pins, 0, "DEN") fails :taken
+  expect renamed(three_rooms(), pins, 0, "Room 2") fails :taken
 }
 
 // The table is nearer the top room's floor in its top rows, and the bottom room's in the others.
@@ -37,8 +46,8 @@ test "a name on furniture acts as any other in its room, and stays on its cell" 
   home = with_lines(table_across, "room 20 27 Den\nroom 20 35 Hall\ndivide 0 31 41 31")
   plan = convert(home, Settings {})
   expect plan.names == ["Den", "Hall"] and about(plan) == []
-  expect renamed(plan.rooms, home.pins, plan.pins, 50, "hall") fails :taken
-  expect renamed(plan.rooms, home.pins, plan.pins, 50, "Loft") == [pin(50, "Loft"), home.pins[1]]
+  expect renamed(plan.rooms, plan.pins, 50, "hall") fails :taken
+  expect renamed(plan.rooms, plan.pins, 50, "Loft") == [pin(50, "Loft"), home.pins[1]]
   expect about(convert(with_lines(table_across, "room 20 27 Den\nroom 5 5 Hall"), Settings {}))
       .map(it => it.title)
     == ["Den and Hall are one room"]

@@ -13,7 +13,7 @@ import ./grid { Grid }
 import ./ground { Grounds }
 import ./home { Home }
 import ./islands { Islands }
-import ./names { Pin }
+import ./names { PlacedPin }
 import ./openings { Opening, gaps_of }
 import ./outlines { Outline }
 import ./passages { Passage }
@@ -25,14 +25,19 @@ import ./shape { side_steps }
 import ./space { Space, measure_space }
 import ./zones
 
-// `heart` is a roomy cell near the middle. `pins` are places in the home's list of them. A room
-// `is_linked` if doors lead to it from the dock's room.
-pub data Room { cell_count: Int, heart: Int, pins: List<Int>, door_count: Int, is_linked: Bool }
+// `heart` is a roomy cell near the middle. A room `is_linked` if doors lead to it from the dock's
+// room.
+pub data Room {
+  cell_count: Int,
+  heart: Int,
+  pins: List<PlacedPin>,
+  door_count: Int,
+  is_linked: Bool,
+}
 
 // A room's number is its place in `names`, `details` and `outlines`. `as_cut` has the rooms that
-// the stages made, before any join or divide, and `pin_rooms` follows each pin from those to these.
-// `pins` are the home's, each on the cell that decides its room. `divided` has the spots where
-// divides made border.
+// the stages made, before any join or divide. `merged` has the groups of pins that have shared a
+// room ever since then, and `divided` has the spots where divides made border.
 pub data Plan {
   scan: Grid,
   settings: Settings,
@@ -43,8 +48,8 @@ pub data Plan {
   passages: List<Passage>,
   as_cut: Regions,
   outcomes: List<Outcome>,
-  pins: List<Pin>,
-  pin_rooms: List<List<Int?>>,
+  pins: List<PlacedPin>,
+  merged: List<List<PlacedPin>>,
   divided: Set<Spot>,
   rooms: Rooms,
   space: Space,
@@ -100,7 +105,7 @@ pub fn convert(home: Home, settings: Settings) -> Plan {
   cut_rooms = Rooms(floor, zoned.of)
   as_cut = copy cut_rooms.parts
   pins = names.placed(home.pins, cut_rooms, found_islands)
-  Corrected { rooms: found_rooms, outcomes, pin_rooms, divided } =
+  Corrected { rooms: found_rooms, outcomes, merged, divided } =
     take corrected.apply_all(cut_rooms, home.corrections, pins, Frame(degrees))
   space = measure_space(found_rooms)
   gaps = doors.find(Grounds(found_rooms, home.grid, space), divided, settings.robot_cm)
@@ -116,7 +121,7 @@ pub fn convert(home: Home, settings: Settings) -> Plan {
     as_cut,
     outcomes,
     pins,
-    pin_rooms,
+    merged,
     divided,
     names: names.for_rooms(found_rooms, pins),
     details: describe(found_rooms, pins, survey.widths_cm, found_openings),
@@ -163,7 +168,7 @@ fn dock_after_cleanup(scan: Grid, given: Int?, cleaned: Grid) -> Int? {
   way_out else dock
 }
 
-fn describe(rooms: Rooms, pins: [Pin], widths_cm: [Int], openings: [Opening]) -> List<Room> {
+fn describe(rooms: Rooms, pins: [PlacedPin], widths_cm: [Int], openings: [Opening]) -> List<Room> {
   members = rooms.parts.members()
   pins_inside = names.pins_by_room(rooms, pins)
   behind = behind_doors(rooms, openings)

@@ -10,7 +10,7 @@ test "any study is accepted again, with whatever name was typed" (seed: u32, typ
   var study = drawn.study(seed)
   plan = convert(study.home, study.settings)
   if plan.details.first() is some(room) {
-    study.home.pins = names.renamed(plan.rooms, [], [], room.heart, typed) catch _ { [] }
+    study.home.pins = names.renamed(plan.rooms, [], room.heart, typed) catch _ { [] }
   }
 
   expect through_storage(study) == study
@@ -20,7 +20,7 @@ test "a name can't spill into the grid" {
   typed = each("a\n...", "a\r\nL", "a\rb", "cell 9 cm", "D", "1, 2", "a\u{2028}b", "é".repeat(30))
   var study = Study { home: grid_text.read("?L#\n.D.") }
   rooms = convert(study.home, study.settings).rooms
-  study.home.pins = names.renamed(rooms, [], [], 4, typed)
+  study.home.pins = names.renamed(rooms, [], 4, typed)
   expect through_storage(study) == study
 }
 

@@ -18,7 +18,7 @@ const colors: List<Literal> = [
 // A named room keeps its color while the rooms round it change. The others count down from the end.
 pub fn color_of(plan: Plan, room: Int) -> Literal {
   unnamed_before = plan.details[..room].count(it => it.pins.is_empty())
-  index = plan.details[room].pins.first() else (-1 - unnamed_before)
+  index = plan.details[room].pins.first()?.number else (-1 - unnamed_before)
   colors[index.floor_mod(colors.size)]
 }
 
