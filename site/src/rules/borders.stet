@@ -1,9 +1,9 @@
 // Where rooms meet.
 import graph
-import ./clearance { Spot }
 import ./robot { touches_cell }
 import ./rooms { Rooms }
 import ./shape { Step, side_steps }
+import ./spots { Spot }
 
 // A stretch of border between two rooms, with the spots that lie on it.
 pub data Border { from: Int, to: Int, spots: List<Spot> }
@@ -123,9 +123,7 @@ fn stretches(spots: Set<Spot>) -> List<List<Spot>> {
   for first in spots {
     if seen.has(first) { continue }
     stretch = graph.reachable([first], spot => {
-      side_steps
-        .map(step => Spot { x: spot.x + step.dx, y: spot.y + step.dy })
-        .filter(next => spots.has(next))
+      side_steps.map(step => spot.neighbor(step)).filter(next => spots.has(next))
     })
 
     for spot in stretch { seen.add(spot) }

@@ -1,16 +1,9 @@
-// How wide a circle fits at each place. It's worked out every half cell, since the middle of a gap
-// that's an even number of cells wide lies between two of them.
-import ./point { Point }
+// How wide a circle fits at each spot.
 import ./shape { Shape }
-
-// A place in half cells from the top left. The cell at (x, y) spans 2x to 2x + 2, and likewise
-// down.
-pub data Spot { x: Int, y: Int }
-
-pub fn Spot.point(self) -> Point { Point { x: F64(@x) / 2.0, y: F64(@y) / 2.0 } }
+import ./spots { Spot, SpotShape, corner_of }
 
 // `squares` has the square of each spot's distance from the nearest closed cell, in half cells.
-pub type Clearance { shape: Shape, squares: List<Int> }
+pub type Clearance { shape: Shape, spots: SpotShape, squares: List<Int> }
 
 // Everything beyond the grid's edge is closed too.
 pub fn measure(shape: Shape, is_closed: fn(Int) -> Bool) -> Clearance {
@@ -19,13 +12,14 @@ pub fn measure(shape: Shape, is_closed: fn(Int) -> Bool) -> Clearance {
 
 // From each cell, all those that don't share its label are closed. One with no label always is.
 pub fn measure_within(shape: Shape, labels: [Int?]) -> Clearance {
-  (width, height) = (2 * shape.width + 1, 2 * shape.height + 1)
+  spots = SpotShape(shape)
+  (width, height) = (spots.width, spots.height)
 
   // First find how far each spot is from a closed cell straight above or below it.
-  var squares = List.filled(width * height, height)
+  var squares = List.filled(spots.size(), height)
   for cell, label in labels {
     (x, y) = (shape.column(cell), shape.row(cell))
-    corner = 2 * (y * width + x)
+    corner = spots.number_of(corner_of(x, y))
     if label is none {
       for dy in 0..3 {
         for dx in 0..3 { squares[corner + dy * width + dx] = 0 }
@@ -53,7 +47,7 @@ pub fn measure_within(shape: Shape, labels: [Int?]) -> Clearance {
     spread_along_row(edit squares[y * width..(y + 1) * width])
   }
 
-  Clearance { shape, squares }
+  Clearance { shape, spots, squares }
 }
 
 // Turns a row of upright distances into the squares of true ones. Each column offers a parabola,
@@ -82,18 +76,15 @@ fn spread_along_row(edit row: [Int]) {
 }
 
 pub fn Clearance.square_at(self, spot: Spot) -> Int {
-  width = 2 * @shape.width + 1
-  is_inside = 0 <= spot.x < width and 0 <= spot.y <= 2 * @shape.height
-  if is_inside { @squares[spot.y * width + spot.x] } else { 0 }
+  if @spots.has(spot) { @squares[@spots.number_of(spot)] } else { 0 }
 }
 
 // The greatest square of any spot in the cell or on its border.
 pub fn Clearance.best_square_in(self, cell: Int) -> Int {
-  width = 2 * @shape.width + 1
-  corner = 2 * (@shape.row(cell) * width + @shape.column(cell))
+  corner = @spots.number_of(corner_of(@shape.column(cell), @shape.row(cell)))
   var best = 0
   for dy in 0..3 {
-    for dx in 0..3 { best = max(best, @squares[corner + dy * width + dx]) }
+    for dx in 0..3 { best = max(best, @squares[corner + dy * @spots.width + dx]) }
   }
 
   best

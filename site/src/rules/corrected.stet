@@ -1,13 +1,13 @@
 // Works out each correction in its turn, on the rooms that the earlier ones left.
 import ./borders
 import ./boxes
-import ./clearance { Spot }
 import ./correction { Correction, Outcome, State }
 import ./divides
 import ./joins
 import ./names { PlacedPin }
 import ./point { Frame }
 import ./rooms { Rooms }
+import ./spots { Spot }
 
 // `merged` has each group of pins that the stages put in one room, and that no divide has parted.
 // Pins that a join put together are no such group, since that was asked for.

@@ -1,12 +1,12 @@
 // Measures each border between two rooms, and judges whether it's a door.
 import ./borders { Border, Contact }
-import ./clearance { Spot, diameter_cm }
 import ./gaps { Access, Gap, Route, are_complete }
 import ./ground { Grounds }
 import ./robot { half_of }
 import ./routes
 import ./settings { RobotCm }
 import ./span { span_of }
+import ./spots { Spot }
 
 // A divide made the gaps that have any of the `divided` spots.
 pub fn find(grounds: Grounds, divided: Set<Spot>, robot_cm: RobotCm) -> List<Gap> {
@@ -36,16 +36,16 @@ fn try_border(grounds: Grounds, divided: Set<Spot>, robot_cm: RobotCm, border: B
   (space, cell_cm) = (grounds.cleaned.space, grounds.cleaned.cell_cm())
   spots = border.spots.sorted_by(spot => -space.floor.square_at(spot))
   (span_cm, is_divided) = (span_of(spots, cell_cm), spots.any(spot => divided.has(spot)))
-  width_cm = width_of(span_cm, is_divided, diameter_cm(space.floor.square_at(spots[0]), cell_cm))
+  width_cm = width_of(span_cm, is_divided, space.floor_cm(spots[0]))
   access: Access = if width_cm < robot_cm { :too_narrow } else { :obstructed }
   shut = Gap { from: border.from, to: border.to, spots, place: spots[0], span_cm, width_cm, access }
   match try_robot(grounds, robot_cm, shut) {
     :stopped => shut
     :stopped_by_specks => Gap { ..shut, access: :swept }
     :through(route) => {
-      tightest =
-        route.spots().map(spot => space.floor.square_at(spot)).min() else panic("a route has spots")
-      door_cm = width_of(span_cm, is_divided, diameter_cm(tightest, cell_cm))
+      tightest_cm =
+        route.spots().map(spot => space.floor_cm(spot)).min() else panic("a route has spots")
+      door_cm = width_of(span_cm, is_divided, tightest_cm)
       Gap { ..shut, place: route.back[0], width_cm: door_cm, access: :door(route) }
     }
   }

@@ -1,11 +1,11 @@
 // A gap is an unbroken stretch of border between two rooms. This says when one is a door.
 import ./borders { Contact }
-import ./clearance { Spot }
 import ./ground { Ground, Grounds }
 import ./point { Point }
 import ./robot { DiscCm, half_of, is_shut_out, leads_into, shuts_out_wider }
 import ./settings { RobotCm }
 import ./span { is_span }
+import ./spots { Spot }
 
 // Both ways start at the door. One leads back into the room `from`, and the other on into `to`.
 pub data Route { back: List<Spot>, onward: List<Spot> }

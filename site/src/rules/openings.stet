@@ -1,9 +1,9 @@
 // Gathers the gaps into openings, so that a doorway with a post or a chair in it counts once.
 import graph
-import ./clearance { Spot }
 import ./gaps { Access, Gap }
 import ./grid { CellCm }
 import ./point { Point }
+import ./spots { Spot }
 
 const near_cm = 30
 

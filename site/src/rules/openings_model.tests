@@ -4,7 +4,6 @@
 import graph
 import random
 import ./cleanup { clean }
-import ./clearance { Spot }
 import ./corrected
 import ./doors
 import ./drawn
@@ -18,6 +17,7 @@ import ./plan { Plan, convert }
 import ./point { Frame, center_of }
 import ./rooms { Rooms }
 import ./space { measure_space }
+import ./spots { Spot }
 import ./study { Study }
 
 // One side of a cell, which has room `from` on one hand and `to` on the other. It `is_divided` if

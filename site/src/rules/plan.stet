@@ -2,7 +2,6 @@
 import graph
 import ./boxes
 import ./cleanup { is_faithful, keeps_open_floor }
-import ./clearance { Spot }
 import ./corrected { Corrected }
 import ./correction { Correction, Corrections, Outcome, Refusal, max_corrections }
 import ./direction { Direction }
@@ -23,6 +22,7 @@ import ./rooms { Rooms }
 import ./settings { Settings }
 import ./shape { side_steps }
 import ./space { Space, measure_space }
+import ./spots { Spot }
 import ./zones
 
 // `heart` is a roomy cell near the middle. A room `is_linked` if doors lead to it from the dock's

@@ -1,7 +1,6 @@
 // The other claims judge what's reachable on the cleaned grid. These judge it on the scan, so that
 // they'd fail if cleanup walled off floor that the robot can really get to.
 import ./cleanup { has_obstacles_at, is_open_floor }
-import ./clearance { Spot }
 import ./grid { Grid }
 import ./home { Home }
 import ./plan { convert }
@@ -9,6 +8,7 @@ import ./robot { are_adjacent, covers, covers_what_is_near, touches_cell }
 import ./rooms { Rooms }
 import ./settings { CrackCm, RobotCm, Settings }
 import ./shape { Step, max_side }
+import ./spots { Spot }
 
 // The robot covers nothing but cells that were scanned as free.
 spec fn stands_on(scan: Grid, robot_cm: Int, spot: Spot) -> Bool {

@@ -1,10 +1,10 @@
 // What it means for the robot to fit, and to drive into a room. The robot is a disc, and only free
 // cells are safe for it. All of this serves for the disc of half its width too.
-import ./clearance { Spot }
 import ./grid { CellCm }
 import ./ground { Ground }
 import ./settings { RobotCm }
 import ./shape { side_steps }
+import ./spots { Spot }
 
 // The width of a robot, or of half of one.
 pub type DiscCm = Int where 10 <= it <= 100

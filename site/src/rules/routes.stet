@@ -1,6 +1,5 @@
 // Searches for a route by which a disc can drive through a gap, from one room into the other.
 import ./borders { Contact }
-import ./clearance { Spot }
 import ./gaps { Gap, Route, is_shut }
 import ./ground { Ground }
 import ./robot {
@@ -8,6 +7,7 @@ import ./robot {
   touches,
 }
 import ./shape { side_steps }
+import ./spots { Spot }
 
 // Tries each spot of the gap in turn as the place to cross.
 pub fn find(ground: Ground, robot_cm: DiscCm, gap: Gap) -> Route? {
@@ -117,7 +117,7 @@ fn way_into(
         }
       }
 
-      next = Spot { x: spot.x + step.dx, y: spot.y + step.dy }
+      next = spot.neighbor(step)
       if trail.has(next) or not touches(ground, next, room) { continue }
       trail[next] = spot
       waiting.push((ground.space.floor.square_at(next), trail.size, next), is_roomier)

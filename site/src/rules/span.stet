@@ -1,6 +1,6 @@
 // A border's span is the straight distance between its two furthest points.
-import ./clearance { Spot }
 import ./grid { CellCm }
+import ./spots { Spot }
 
 // The square of the distance between two spots, in half cells.
 spec fn square_between(a: Spot, b: Spot) -> Int {

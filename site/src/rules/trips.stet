@@ -1,9 +1,10 @@
 // Drives the robot from its dock to each room that doors lead to. Good doors don't promise that it
 // gets there, since furniture may block a room between two of them.
-import ./clearance { Spot, diameter_cm }
 import ./nearest
 import ./plan { Plan }
 import ./settings { RobotCm, least_robot_cm }
+import ./shape { Step, side_steps }
+import ./spots { Spot, SpotShape, middle_of }
 
 // `place` is the tightest on the widest way to the room, and `width_cm` is its width. `fitting_cm`
 // is the widest robot that would arrive.
@@ -17,16 +18,16 @@ pub fn holdups(plan: Plan) -> List<Holdup> {
 
   robot_cm = plan.settings.robot_cm
   var tour = Tour(plan, starting_spot(plan, dock, robot_cm), robot_cm, linked)
-  missed = linked.filter(room => tour.arrivals_cm[room] < robot_cm)
+  missed = linked.filter(room => tour.arrivals[room].widest_cm < robot_cm)
   var found = missed.map(room => tour.holdup_for(plan, room))
 
   // A narrower robot may start somewhere else, even behind furniture, so each width gets its turn.
   for tried in reverse least_robot_cm..robot_cm {
     if found.all(holdup => holdup.fitting_cm is not none) { break }
     start = starting_spot(plan, dock, tried)
-    if tour.ways_cm[number_of(plan, start)] < tried { tour = Tour(plan, start, tried, missed) }
+    if tour.way_to(start).width_cm < tried { tour = Tour(plan, start, tried, missed) }
     for edit holdup in found {
-      if holdup.fitting_cm is none and tour.arrivals_cm[holdup.room] >= tried {
+      if holdup.fitting_cm is none and tour.arrivals[holdup.room].widest_cm >= tried {
         holdup.fitting_cm = tried
       }
     }
@@ -38,65 +39,60 @@ pub fn holdups(plan: Plan) -> List<Holdup> {
 // The nearest spot to the dock where the robot is wholly inside the dock's room.
 fn starting_spot(plan: Plan, dock: Int, robot_cm: RobotCm) -> Spot {
   (shape, room) = (plan.scan.shape, plan.rooms.of(dock))
-  middle = (2 * shape.column(dock) + 1, 2 * shape.row(dock) + 1)
-  (x, y) = nearest.find((2 * shape.width, 2 * shape.height), middle, (across, down) => {
-    plan.rooms.at(across / 2, down / 2) == room
-      and within_cm(plan, Spot { x: across, y: down }) >= robot_cm
+  (spots, middle) = (SpotShape(shape), middle_of(shape.column(dock), shape.row(dock)))
+  (x, y) = nearest.find((spots.width, spots.height), (middle.x, middle.y), (across, down) => {
+    spot = Spot { x: across, y: down }
+    room_under(plan, spot) == room and plan.space.within_cm(spot) >= robot_cm
   }) else panic("a room with a door can hold the robot")
 
   Spot { x, y }
 }
 
-fn floor_cm(plan: Plan, spot: Spot) -> Int {
-  diameter_cm(plan.space.floor.square_at(spot), plan.scan.cell_cm)
-}
+fn room_under(plan: Plan, spot: Spot) -> Int? { plan.rooms.at(spot.column(), spot.row()) }
 
-fn within_cm(plan: Plan, spot: Spot) -> Int {
-  diameter_cm(plan.space.within.square_at(spot), plan.scan.cell_cm)
-}
+// The widest way to a spot, and the step that it ends with. A spot that the tour hasn't come to has
+// a width of 0, and the start has no step.
+data Way { width_cm: Int = 0, last_step: Step? = none }
 
-// Spots are numbered row by row, as cells are.
-fn spots_across(plan: Plan) -> Int { 2 * plan.scan.shape.width + 1 }
+// The widest robot that gets into a room, and the spot where the tour's own would have got in.
+data Arrival { widest_cm: Int = 0, end: Spot? = none }
 
-fn number_of(plan: Plan, spot: Spot) -> Int { spot.y * spots_across(plan) + spot.x }
+// The widest ways from one start, where none counts as wider than the robot. There's a way for each
+// spot, and an arrival for each room.
+data Tour { spots: SpotShape, ways: List<Way>, arrivals: List<Arrival> }
 
-fn spot_at(plan: Plan, number: Int) -> Spot {
-  Spot { x: number % spots_across(plan), y: number / spots_across(plan) }
-}
-
-// The widest ways from one start, where none counts as wider than the robot. Each spot has its
-// way's width, and the spot before it on that way. Each room has the widest robot that gets into
-// it, and the spot where this one would have got in.
-data Tour { ways_cm: List<Int>, earlier: List<Int?>, arrivals_cm: List<Int>, ends: List<Int?> }
+fn Tour.way_to(self, spot: Spot) -> edit Way { @ways[@spots.number_of(spot)] }
 
 // It always goes on from the roomiest spot, and stops once it has a way into each wanted room.
 fn Tour.new(plan: Plan, start: Spot, robot_cm: RobotCm, wanted: [Int]) -> Tour {
-  (across, first) = (spots_across(plan), number_of(plan, start))
-  size = across * (2 * plan.scan.shape.height + 1)
+  spots = SpotShape(plan.scan.shape)
   var tour = Tour {
-    ways_cm: List.filled(size, 0),
-    earlier: List.filled(size, none),
-    arrivals_cm: List.filled(plan.details.size, 0),
-    ends: List.filled(plan.details.size, none),
+    spots,
+    ways: List.filled(spots.size(), Way {}),
+    arrivals: List.filled(plan.details.size, Arrival {}),
   }
 
   // The spots that are waiting are kept by their widths. None is wider than `widest`.
-  var waiting = List.filled(robot_cm + 1, Deque<Int>()), widest: Int = robot_cm
+  var waiting = List.filled(robot_cm + 1, Deque<Spot>()), widest: Int = robot_cm
   var left = Set.of(wanted)
-  waiting[widest].push_back(first)
-  tour.ways_cm[first] = robot_cm
+  waiting[widest].push_back(start)
+  tour.way_to(start).width_cm = robot_cm
   while widest > 0 and left.size > 0 {
-    number = waiting[widest].pop_front() else {
+    spot = waiting[widest].pop_front() else {
       widest -= 1
       continue
     }
 
-    if tour.enter(plan, number, robot_cm) is some(room) { left.swap_remove(room) }
-    for next in [number + 1, number + across, number - 1, number - across] {
-      if tour.ways_cm[next] > 0 { continue }
-      width_cm = min(floor_cm(plan, spot_at(plan, next)), robot_cm)
+    if tour.enter(plan, spot, robot_cm) is some(room) { left.swap_remove(room) }
+    so_far_cm = tour.way_to(spot).width_cm
+    for step in side_steps {
+      // A spot on the grid's edge has no width, so it never waits. That keeps `next` on the grid.
+      next = spot.neighbor(step)
+      edit way = tour.way_to(next)
+      if way.width_cm > 0 { continue }
+      width_cm = min(plan.space.floor_cm(next), robot_cm)
       if width_cm == 0 { continue }
-      (tour.ways_cm[next], tour.earlier[next]) = (min(tour.ways_cm[number], width_cm), number)
+      way = Way { width_cm: min(so_far_cm, width_cm), last_step: step }
       waiting[width_cm].push_back(next)
       widest = max(widest, width_cm)
     }
@@ -106,27 +102,30 @@ fn Tour.new(plan: Plan, start: Spot, robot_cm: RobotCm, wanted: [Int]) -> Tour {
 }
 
 // Notes how wide a robot gets into a room at this spot. Returns the room if its way ends here.
-fn Tour.enter(edit self, plan: Plan, number: Int, robot_cm: RobotCm) -> Int? {
-  spot = spot_at(plan, number)
-  room = try plan.rooms.at(spot.x / 2, spot.y / 2)
-  if @ends[room] is not none { return none }
-  inside_cm = within_cm(plan, spot)
+fn Tour.enter(edit self, plan: Plan, spot: Spot, robot_cm: RobotCm) -> Int? {
+  room = try room_under(plan, spot)
+  way_cm = @way_to(spot).width_cm
+  edit arrival = @arrivals[room]
+  if arrival.end is not none { return none }
+  inside_cm = plan.space.within_cm(spot)
   if inside_cm < plan.space.entries_cm[room] { return none }
-  @arrivals_cm[room] = max(@arrivals_cm[room], min(@ways_cm[number], inside_cm))
+  arrival.widest_cm = max(arrival.widest_cm, min(way_cm, inside_cm))
   if inside_cm < robot_cm { return none }
-  @ends[room] = number
+  arrival.end = spot
   room
 }
 
 // Where the way is at its tightest for some distance, the place is in the middle of that.
 fn Tour.holdup_for(self, plan: Plan, room: Int) -> Holdup {
-  end = @ends[room] else panic("the floor is connected, and a room with a door can hold the robot")
-  var tightest = List<Spot>(), at: Int? = end
-  while at is some(number) and @ways_cm[number] == @ways_cm[end] {
-    spot = spot_at(plan, number)
-    if floor_cm(plan, spot) == @ways_cm[end] { tightest.push(spot) }
-    at = @earlier[number]
+  end = @arrivals[room].end
+    else panic("the floor is connected, and a room with a door can hold the robot")
+  width_cm = @way_to(end).width_cm
+  var tightest = List<Spot>(), spot = end
+  while @way_to(spot).width_cm == width_cm {
+    if plan.space.floor_cm(spot) == width_cm { tightest.push(spot) }
+    step = @way_to(spot).last_step else break
+    spot = spot.neighbor(step.opposite())
   }
 
-  Holdup { room, place: tightest[tightest.size / 2], width_cm: @ways_cm[end] }
+  Holdup { room, place: tightest[tightest.size / 2], width_cm }
 }

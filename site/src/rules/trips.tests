@@ -2,7 +2,7 @@
 // floor afresh for each room and each width. It shares just the clearances and the rooms' circles.
 import graph
 import random
-import ./clearance { Clearance, Spot, diameter_cm }
+import ./clearance { Clearance, diameter_cm }
 import ./correction { Correction }
 import ./drawn
 import ./findings { Finding, Remedy, about }
@@ -10,6 +10,7 @@ import ./helpers { box_of, with_block, with_wall }
 import ./plan { Plan, convert }
 import ./point { center_of }
 import ./settings { Settings }
+import ./spots { Spot }
 import ./study { Study }
 
 fn width_at(plan: Plan, clearance: Clearance, spot: Spot) -> Int {

@@ -1,8 +1,8 @@
 // The last stage's overlay, which is the finished plan.
-import ../rules/clearance { Spot }
 import ../rules/openings { Opening }
 import ../rules/plan { Plan }
 import ../rules/point { Point, center_of }
+import ../rules/spots { Spot }
 import ../rules/svg_path
 import ../viewing
 import ./marks { Cells, Robot, Tag, letter_size }
