@@ -35,10 +35,26 @@ pub fn SpotShape.has(self, spot: Spot) -> Bool { 0 <= spot.x < @width and 0 <= s
 // The spot has to be on the grid.
 pub fn SpotShape.number_of(self, spot: Spot) -> Int { spot.y * @width + spot.x }
 
+pub fn SpotShape.spot_at(self, number: Int) -> Spot {
+  Spot { x: number % @width, y: number / @width }
+}
+
+// The numbers of the spots to the east, south, west and north. The spot mustn't be on the grid's
+// edge, where one of these would be off the grid or in another row.
+pub fn SpotShape.numbers_round(self, number: Int) -> [Int; 4] {
+  [number + 1, number + @width, number - 1, number - @width]
+}
+
 test "a grid's spots take in its edges, and a cell's middle is in that cell" {
   spots = SpotShape(Shape { width: 3, height: 2 })
   last = middle_of(2, 1).neighbor(:south_east)
   expect last == corner_of(3, 2) and spots.number_of(last) == spots.size() - 1
   expect spots.has(last) and not spots.has(last.neighbor(each(Step.east, Step.south)))
   expect (middle_of(2, 1).column(), middle_of(2, 1).row()) == (2, 1)
+}
+
+test "a step between spots' numbers is the same as one between the spots" {
+  (spots, spot) = (SpotShape(Shape { width: 3, height: 2 }), Spot { x: each(1..6), y: each(1..4) })
+  expect spots.numbers_round(spots.number_of(spot)).map(number => spots.spot_at(number))
+    == [Step.east, Step.south, Step.west, Step.north].map(step => spot.neighbor(step))
 }

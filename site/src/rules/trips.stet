@@ -3,7 +3,6 @@
 import ./nearest
 import ./plan { Plan }
 import ./settings { RobotCm, least_robot_cm }
-import ./shape { Step, side_steps }
 import ./spots { Spot, SpotShape, middle_of }
 
 // `place` is the tightest on the widest way to the room, and `width_cm` is its width. `fitting_cm`
@@ -25,7 +24,7 @@ pub fn holdups(plan: Plan) -> List<Holdup> {
   for tried in reverse least_robot_cm..robot_cm {
     if found.all(holdup => holdup.fitting_cm is not none) { break }
     start = starting_spot(plan, dock, tried)
-    if tour.way_to(start).width_cm < tried { tour = Tour(plan, start, tried, missed) }
+    if tour.width_to(start) < tried { tour = Tour(plan, start, tried, missed) }
     for edit holdup in found {
       if holdup.fitting_cm is none and tour.arrivals[holdup.room].widest_cm >= tried {
         holdup.fitting_cm = tried
@@ -50,49 +49,51 @@ fn starting_spot(plan: Plan, dock: Int, robot_cm: RobotCm) -> Spot {
 
 fn room_under(plan: Plan, spot: Spot) -> Int? { plan.rooms.at(spot.column(), spot.row()) }
 
-// The widest way to a spot, and the step that it ends with. A spot that the tour hasn't come to has
-// a width of 0, and the start has no step.
-data Way { width_cm: Int = 0, last_step: Step? = none }
+// For each spot, by its number, how wide the widest way to it is, and the spot before it on that
+// way. One that has no way yet has a width of 0. A record for each spot would be much slower.
+data Ways { widths_cm: List<Int>, earlier: List<Int?> }
 
-// The widest robot that gets into a room, and the spot where the tour's own would have got in.
-data Arrival { widest_cm: Int = 0, end: Spot? = none }
+// The widest robot that gets into a room, and the number of the spot where the tour's own robot
+// would have got in.
+data Arrival { widest_cm: Int = 0, end: Int? = none }
 
-// The widest ways from one start, where none counts as wider than the robot. There's a way for each
-// spot, and an arrival for each room.
-data Tour { spots: SpotShape, ways: List<Way>, arrivals: List<Arrival> }
-
-fn Tour.way_to(self, spot: Spot) -> edit Way { @ways[@spots.number_of(spot)] }
+// The widest ways from one start, where none counts as wider than the robot, and an arrival for
+// each room.
+data Tour { spots: SpotShape, ways: Ways, arrivals: List<Arrival> }
 
 // It always goes on from the roomiest spot, and stops once it has a way into each wanted room.
 fn Tour.new(plan: Plan, start: Spot, robot_cm: RobotCm, wanted: [Int]) -> Tour {
   spots = SpotShape(plan.scan.shape)
   var tour = Tour {
     spots,
-    ways: List.filled(spots.size(), Way {}),
+    ways: Ways {
+      widths_cm: List.filled(spots.size(), 0),
+      earlier: List.filled(spots.size(), none),
+    },
     arrivals: List.filled(plan.details.size, Arrival {}),
   }
 
   // The spots that are waiting are kept by their widths. None is wider than `widest`.
-  var waiting = List.filled(robot_cm + 1, Deque<Spot>()), widest: Int = robot_cm
+  var waiting = List.filled(robot_cm + 1, Deque<Int>()), widest: Int = robot_cm
   var left = Set.of(wanted)
-  waiting[widest].push_back(start)
-  tour.way_to(start).width_cm = robot_cm
+  waiting[widest].push_back(spots.number_of(start))
+  tour.ways.widths_cm[spots.number_of(start)] = robot_cm
   while widest > 0 and left.size > 0 {
-    spot = waiting[widest].pop_front() else {
+    number = waiting[widest].pop_front() else {
       widest -= 1
       continue
     }
 
-    if tour.enter(plan, spot, robot_cm) is some(room) { left.swap_remove(room) }
-    so_far_cm = tour.way_to(spot).width_cm
-    for step in side_steps {
-      // A spot on the grid's edge has no width, so it never waits. That keeps `next` on the grid.
-      next = spot.neighbor(step)
-      edit way = tour.way_to(next)
-      if way.width_cm > 0 { continue }
-      width_cm = min(plan.space.floor_cm(next), robot_cm)
+    if tour.enter(plan, number, robot_cm) is some(room) { left.swap_remove(room) }
+
+    // A spot on the grid's edge has no width, so it never waits. That keeps `next` on the grid.
+    edit ways = tour.ways
+    for next in spots.numbers_round(number) {
+      if ways.widths_cm[next] > 0 { continue }
+      width_cm = min(plan.space.floor_cm(spots.spot_at(next)), robot_cm)
       if width_cm == 0 { continue }
-      way = Way { width_cm: min(so_far_cm, width_cm), last_step: step }
+      ways.widths_cm[next] = min(ways.widths_cm[number], width_cm)
+      ways.earlier[next] = number
       waiting[width_cm].push_back(next)
       widest = max(widest, width_cm)
     }
@@ -101,17 +102,19 @@ fn Tour.new(plan: Plan, start: Spot, robot_cm: RobotCm, wanted: [Int]) -> Tour {
   tour
 }
 
+fn Tour.width_to(self, spot: Spot) -> Int { @ways.widths_cm[@spots.number_of(spot)] }
+
 // Notes how wide a robot gets into a room at this spot. Returns the room if its way ends here.
-fn Tour.enter(edit self, plan: Plan, spot: Spot, robot_cm: RobotCm) -> Int? {
+fn Tour.enter(edit self, plan: Plan, number: Int, robot_cm: RobotCm) -> Int? {
+  spot = @spots.spot_at(number)
   room = try room_under(plan, spot)
-  way_cm = @way_to(spot).width_cm
   edit arrival = @arrivals[room]
   if arrival.end is not none { return none }
   inside_cm = plan.space.within_cm(spot)
   if inside_cm < plan.space.entries_cm[room] { return none }
-  arrival.widest_cm = max(arrival.widest_cm, min(way_cm, inside_cm))
+  arrival.widest_cm = max(arrival.widest_cm, min(@ways.widths_cm[number], inside_cm))
   if inside_cm < robot_cm { return none }
-  arrival.end = spot
+  arrival.end = number
   room
 }
 
@@ -119,12 +122,12 @@ fn Tour.enter(edit self, plan: Plan, spot: Spot, robot_cm: RobotCm) -> Int? {
 fn Tour.holdup_for(self, plan: Plan, room: Int) -> Holdup {
   end = @arrivals[room].end
     else panic("the floor is connected, and a room with a door can hold the robot")
-  width_cm = @way_to(end).width_cm
-  var tightest = List<Spot>(), spot = end
-  while @way_to(spot).width_cm == width_cm {
+  width_cm = @ways.widths_cm[end]
+  var tightest = List<Spot>(), at: Int? = end
+  while at is some(number) and @ways.widths_cm[number] == width_cm {
+    spot = @spots.spot_at(number)
     if plan.space.floor_cm(spot) == width_cm { tightest.push(spot) }
-    step = @way_to(spot).last_step else break
-    spot = spot.neighbor(step.opposite())
+    at = @ways.earlier[number]
   }
 
   Holdup { room, place: tightest[tightest.size / 2], width_cm }
