@@ -2,8 +2,8 @@
 import graph
 import ./robot { touches_cell }
 import ./rooms { Rooms }
-import ./shape { Step, side_steps }
-import ./spots { Spot }
+import ./shape { Shape, Step, max_side, side_steps }
+import ./spots { Spot, middle_of }
 
 // A stretch of border between two rooms, with the spots that lie on it.
 pub data Border { from: Int, to: Int, spots: List<Spot> }
@@ -41,18 +41,6 @@ spec fn lists(between: SpotsBetween, contact: Contact) -> Bool {
   between.get((contact.from, contact.to)) is some(spots) and spots.has(contact.spot)
 }
 
-spec fn lists_side(between: SpotsBetween, rooms: Rooms, x: Int, y: Int, step: Step) -> Bool {
-  every contact: Contact {
-    not contact.is_on_side(rooms, x, y, step) or lists(between, contact)
-  }
-}
-
-spec fn lists_row(between: SpotsBetween, rooms: Rooms, y: Int, width: Int) -> Bool {
-  every x in 0..width {
-    lists_side(between, rooms, x, y, :east) and lists_side(between, rooms, x, y, :south)
-  }
-}
-
 // The sides of cells that lie between two rooms, sorted into unbroken stretches.
 pub fn find(rooms: Rooms) -> List<Border> {
   claim every border in result { border.from < border.to }
@@ -81,37 +69,18 @@ fn spots_between(rooms: Rooms) -> SpotsBetween {
   claim every (from, to), _ in result { from < to }
   claim every contact: Contact { not contact.is_in(rooms) or lists(result, contact) }
 
-  shape = rooms.floor.grid.shape
+  sides = sides_between(rooms)
   var between = SpotsBetween()
-  for y in 0..shape.height {
-    for x in 0..shape.width {
-      invariant every row in 0..y { lists_row(between, rooms, row, shape.width) }
-      invariant lists_row(between, rooms, y, x)
-
-      add_side(edit between, rooms, x, y, :east)
-      add_side(edit between, rooms, x, y, :south)
+  for done, side in sides {
+    invariant every contact: Contact {
+      every added in sides[..done] { not added.has(contact) or lists(between, contact) }
     }
+
+    edit spots = between.get_or_insert((side.from, side.to), Set())
+    for spot in side.spots() { spots.add(spot) }
   }
 
   between
-}
-
-fn add_side(edit between: SpotsBetween, rooms: Rooms, x: Int, y: Int, step: Step) {
-  proved require every (from, to), _ in between { from < to }
-  claim every (from, to), _ in between { from < to }
-  claim lists_side(between, rooms, x, y, step)
-  claim every contact: Contact { not lists(old between, contact) or lists(between, contact) }
-
-  here = rooms.at(x, y) else return
-  there = rooms.at(x + step.dx, y + step.dy) else return
-  if there == here { return }
-  edit spots = between.get_or_insert((min(here, there), max(here, there)), Set())
-  for along in -1..=1 {
-    spots.add(Spot {
-      x: 2 * x + 1 + step.dx + along * step.dy,
-      y: 2 * y + 1 + step.dy + along * step.dx,
-    })
-  }
 }
 
 fn stretches(spots: Set<Spot>) -> List<List<Spot>> {
@@ -135,21 +104,83 @@ fn stretches(spots: Set<Spot>) -> List<List<Spot>> {
 
 // The middle of each side that's between two rooms now, and was inside one with the earlier labels.
 pub fn parted_since(earlier: [Int?], rooms: Rooms) -> List<Spot> {
+  shape = rooms.floor.grid.shape
+  parted = sides_between(rooms).filter(side => side.is_within_one(earlier, shape))
+  parted.map(side => side.middle())
+}
+
+// The east or south side of the cell at (x, y), where that's between two rooms.
+type Side { from: Int, to: Int, x: Int, y: Int, step: Step }
+  claim @from < @to and @step is :east | :south
+  claim 0 <= @x < max_side and 0 <= @y < max_side
+
+fn Side.middle(self) -> Spot { middle_of(@x, @y).neighbor(@step) }
+
+// From one end to the other, in reading order.
+fn Side.spots(self) -> [Spot; 3] {
+  (back, on) = if @step is :east { (Step.north, Step.south) } else { (Step.west, Step.east) }
+  [@middle().neighbor(back), @middle(), @middle().neighbor(on)]
+}
+
+// Whether the cells on its two hands have the same label.
+fn Side.is_within_one(self, labels: [Int?], shape: Shape) -> Bool {
+  labels[@y * shape.width + @x] == labels[(@y + @step.dy) * shape.width + @x + @step.dx]
+}
+
+spec fn Side.has(self, contact: Contact) -> Bool {
+  @from == contact.from and @to == contact.to and @spots().has(contact.spot)
+}
+
+// Returns none unless the cell at (x, y) and the next one are in different rooms.
+fn side_at(rooms: Rooms, x: Int, y: Int, step: Step) -> Side? {
+  proved require step is :east | :south
+  claim every contact: Contact {
+    if contact.is_on_side(rooms, x, y, step) { result is some(side) and side.has(contact) }
+  }
+
+  (here, there) = (try rooms.at(x, y), try rooms.at(x + step.dx, y + step.dy))
+  if here == there {
+    none
+  } else {
+    Side { from: min(here, there), to: max(here, there), x, y, step }
+  }
+}
+
+spec fn lists_row(sides: [Side], rooms: Rooms, y: Int, width: Int) -> Bool {
+  every x in 0..width {
+    (if side_at(rooms, x, y, :east) is some(side) { sides.has(side) })
+      and (if side_at(rooms, x, y, :south) is some(side) { sides.has(side) })
+  }
+}
+
+fn sides_between(rooms: Rooms) -> List<Side> {
+  claim every contact: Contact {
+    not contact.is_in(rooms) or any side in result { side.has(contact) }
+  }
+
   (shape, labels) = (rooms.floor.grid.shape, rooms.parts.labels)
-  var parted = List<Spot>()
+  var sides = List<Side>()
   for y in 0..shape.height {
     for x in 0..shape.width {
+      invariant every row in 0..y { lists_row(sides, rooms, row, shape.width) }
+      invariant lists_row(sides, rooms, y, x)
+
+      // This runs after each divide, so it passes quickly over the cells inside a room.
       cell = y * shape.width + x
-      (east, south) = (cell + 1, cell + shape.width)
-      if x + 1 < shape.width and labels[east] != labels[cell] and earlier[east] == earlier[cell] {
-        parted.push(Spot { x: 2 * x + 2, y: 2 * y + 1 })
+      room = labels[cell] else continue
+      if x + 1 < shape.width
+          and labels[cell + 1] != room
+          and side_at(rooms, x, y, :east) is some(side) {
+        sides.push(side)
       }
 
-      if south < labels.size and labels[south] != labels[cell] and earlier[south] == earlier[cell] {
-        parted.push(Spot { x: 2 * x + 1, y: 2 * y + 2 })
+      if y + 1 < shape.height
+          and labels[cell + shape.width] != room
+          and side_at(rooms, x, y, :south) is some(side) {
+        sides.push(side)
       }
     }
   }
 
-  parted
+  sides
 }
