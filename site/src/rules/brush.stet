@@ -31,8 +31,8 @@ pub fn snapped(point: Point, width: Int) -> Point {
 pub fn Stroke.go_on_to(edit self, point: Point) {
   end = snapped(point, @width)
   radius = F64(@width) / 2.0
-  for y in span(@last.y, end.y, radius, @shape.height) {
-    for x in span(@last.x, end.x, radius, @shape.width) {
+  for y in lines_near(@last.y, end.y, radius, @shape.height) {
+    for x in lines_near(@last.x, end.x, radius, @shape.width) {
       cell = y * @shape.width + x
       if center_of(@shape, cell).distance_to_segment(@last, end) <= radius { @cells.add(cell) }
     }
@@ -48,7 +48,7 @@ pub fn Stroke.rule_to(edit self, point: Point) {
 }
 
 // The rows or the columns of the grid that are within the radius of `from` to `to`.
-fn span(from: F64, to: F64, radius: F64, size: Int) -> List<Int> {
+fn lines_near(from: F64, to: F64, radius: F64, size: Int) -> List<Int> {
   low = (min(from, to) - radius).floor().to_int_clamped(0, size)
   high = (max(from, to) + radius).ceil().to_int_clamped(0, size)
   List.filled_by(high - low, n => low + n)

@@ -1,4 +1,4 @@
-// The first stage, which sweeps away speckles and seals cracks in walls.
+// Stage 2, Speckles, which sweeps away speckles and seals cracks in walls.
 import ./grid { Cell, Grid }
 import ./regions { Regions }
 import ./settings { CrackCm, Settings }

@@ -1,5 +1,5 @@
-// The second stage, which finds the direction that most of the walls run in, or at right angles to.
-// Seen from that direction, each wall's cells pile up in a few narrow bands.
+// Stage 3, Direction, which finds the direction that most of the walls run in, or at right angles
+// to. Seen from that direction, each wall's cells pile up in a few narrow bands.
 import ./grid { Grid }
 import ./point { Frame, Point, center_of }
 

@@ -11,11 +11,11 @@ pub fn are_near(a: [Point], b: [Point], leeway: F64) -> Bool {
 fn follows(ring: [Point], guide: [Point], leeway: F64) -> Bool {
   var side = 0
   for index, start in ring {
-    span = ring[(index + 1) % ring.size].minus(start)
-    pieces = max(span.dot(span).sqrt().ceil().to_int_clamped(), 1)
+    offset = ring[(index + 1) % ring.size].minus(start)
+    pieces = max(offset.dot(offset).sqrt().ceil().to_int_clamped(), 1)
     for piece in 0..pieces {
-      from = start.plus(span.times(F64(piece) / F64(pieces)))
-      to = start.plus(span.times(F64(piece + 1) / F64(pieces)))
+      from = start.plus(offset.times(F64(piece) / F64(pieces)))
+      to = start.plus(offset.times(F64(piece + 1) / F64(pieces)))
       side = side_near(guide, side, from, to, leeway) else return false
     }
   }

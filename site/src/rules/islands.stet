@@ -1,4 +1,4 @@
-// The third stage, which tells furniture from walls. An island is a connected lump of everything
+// Stage 4, Furniture, which tells furniture from walls. An island is a connected lump of everything
 // that isn't floor, so a sofa's unseen inside is part of the sofa.
 import ./grid { Grid }
 import ./point { Frame, Point, center_of }

@@ -17,11 +17,11 @@ pub fn swallowed(grid: Grid, corners: [Corner], edges: [Edge]) -> List<Int> {
   add_crossings(edit crossings, corners.map(it => it.at))
   add_crossings(edit crossings, edges.map(it => it.start))
   for (y, _), places in crossings {
-    for span in places.sorted().chunks(2) {
-      for x in floor_of(span[0])..=floor_of(span[1]) {
+    for pair in places.sorted().chunks(2) {
+      for x in floor_of(pair[0])..=floor_of(pair[1]) {
         cell = grid.shape.cell_at(x, y) else continue
         if grid.cells[cell] is not :locked { continue }
-        hits.get_or_insert(cell, 0) += probes.count(probe => span[0] < F64(x) + probe < span[1])
+        hits.get_or_insert(cell, 0) += probes.count(probe => pair[0] < F64(x) + probe < pair[1])
       }
     }
   }

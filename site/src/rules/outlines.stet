@@ -1,4 +1,4 @@
-// The last stage, which draws a straight outline round each room and its furniture.
+// The part of stage 6, Rooms, that draws a straight outline round each room and its furniture.
 import ./drift
 import ./grid { Grid }
 import ./islands { Islands }

@@ -1,4 +1,4 @@
-// The fourth stage, which finds the narrow passages and decides where to cut the floor. Furniture
+// Stage 5, Passages, which finds the narrow passages and decides where to cut the floor. Furniture
 // is left out here, so that the gap between a sofa and a wall isn't taken for a doorway.
 import ./clearance { diameter_cm }
 import ./grid { Grid }
@@ -53,7 +53,7 @@ fn passage_at(
   if 2 * (side_cm - width_cm) < 3 * grid.cell_cm { return none }
   middle = center_of(grid.shape, saddle.cell)
   radius = F64(saddle.height).sqrt() / 2.0
-  ends = try best_span(walls_near(grid, is_wall, middle, radius + 2.0), middle, frame)
+  ends = try best_ends(walls_near(grid, is_wall, middle, radius + 2.0), middle, frame)
   cells =
     line_between(ends).filter_map(point => point.cell_in(grid.shape)).filter(at => not is_wall[at])
   verdict = if saddle.closes_loop { Verdict.way_round } else { judge(width_cm, side_cm, settings) }
@@ -80,18 +80,18 @@ fn walls_near(grid: Grid, is_wall: [Bool], middle: Point, reach: F64) -> List<Po
   walls
 }
 
-// The shortest span between two walls that face each other across the middle. One that runs with
-// the home's walls is preferred.
-fn best_span(walls: [Point], middle: Point, frame: Frame) -> (Point, Point)? {
+// The ends of the shortest cut between two walls that face each other across the middle. One that
+// runs with the home's walls is preferred.
+fn best_ends(walls: [Point], middle: Point, frame: Frame) -> (Point, Point)? {
   var best: (Point, Point)? = none, least_cost = F64.infinity()
   for index, from in walls {
     for to in walls[..index] {
       if from.minus(middle).dot(to.minus(middle)) >= 0.0 { continue }
-      span = frame.from_grid(to.minus(from))
+      offset = frame.from_grid(to.minus(from))
       detour = from.distance_to(middle) + middle.distance_to(to)
       length = from.distance_to(to)
       if length < 0.85 * detour { continue }
-      cost = detour + 0.4 * min(span.x.abs(), span.y.abs())
+      cost = detour + 0.4 * min(offset.x.abs(), offset.y.abs())
       if cost < least_cost { (best, least_cost) = ((from, to), cost) }
     }
   }
@@ -101,9 +101,9 @@ fn best_span(walls: [Point], middle: Point, frame: Frame) -> (Point, Point)? {
 
 // Each point is at most a cell across and a cell down from the last, so floor can't slip between.
 fn line_between(ends: (Point, Point)) -> List<Point> {
-  span = ends.1.minus(ends.0)
-  steps = max(span.x.abs(), span.y.abs()).round().to_int_clamped()
-  List.filled_by(steps + 1, n => ends.0.plus(span.times(F64(n) / F64(steps))))
+  offset = ends.1.minus(ends.0)
+  steps = max(offset.x.abs(), offset.y.abs()).round().to_int_clamped()
+  List.filled_by(steps + 1, n => ends.0.plus(offset.times(F64(n) / F64(steps))))
 }
 
 pub fn Passage.middle(self) -> Point { @ends.0.halfway_to(@ends.1) }

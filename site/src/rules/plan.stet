@@ -101,7 +101,7 @@ pub fn convert(home: Home, settings: Settings) -> Plan {
   var found_islands = islands.find(floor.grid, Frame(degrees), settings.furniture_cm)
   found_islands.is_marked = boxes.marks(home.corrections, floor.grid, Frame(degrees))
   survey = passages.survey(floor.grid, found_islands, Frame(degrees), settings)
-  zoned = zones.divide(floor, survey.passages, settings.smallest_room_m2)
+  zoned = zones.cut_floor(floor, survey.passages, settings.smallest_room_m2)
   cut_rooms = Rooms(floor, zoned.of)
   as_cut = copy cut_rooms.parts
   pins = names.placed(home.pins, cut_rooms, found_islands)

@@ -30,10 +30,10 @@ pub fn Point.cross(self, other: Point) -> F64 { @x * other.y - @y * other.x }
 pub fn Point.distance_to(self, other: Point) -> F64 { (@x - other.x).hypot(@y - other.y) }
 
 pub fn Point.distance_to_segment(self, start: Point, end: Point) -> F64 {
-  span = end.minus(start)
-  if span.dot(span) == 0.0 { return @distance_to(start) }
-  share = (@minus(start).dot(span) / span.dot(span)).clamp(0.0, 1.0)
-  @distance_to(start.plus(span.times(share)))
+  offset = end.minus(start)
+  if offset.dot(offset) == 0.0 { return @distance_to(start) }
+  share = (@minus(start).dot(offset) / offset.dot(offset)).clamp(0.0, 1.0)
+  @distance_to(start.plus(offset.times(share)))
 }
 
 pub fn Point.halfway_to(self, other: Point) -> Point { @plus(other).times(0.5) }

@@ -16,7 +16,7 @@ pub fn half_of(robot_cm: RobotCm) -> DiscCm {
   robot_cm.ceil_div(2)
 }
 
-// How far `at` is outside the span of a cell, along one axis, in half cells.
+// How far `at` is outside a cell, along one axis, in half cells.
 spec fn distance_outside(at: Int, cell: Int) -> Int {
   max(0, max(2 * cell - at, at - 2 * cell - 2))
 }
@@ -182,8 +182,8 @@ pub fn can_stand(ground: Ground, robot_cm: DiscCm, spot: Spot, wanted: Int?) -> 
   claim result == stands_in(ground, robot_cm, spot, wanted)
 
   cell_cm = ground.cell_cm()
-  (left, right) = span_near(robot_cm, cell_cm, spot.x)
-  (top, bottom) = span_near(robot_cm, cell_cm, spot.y)
+  (left, right) = lines_near(robot_cm, cell_cm, spot.x)
+  (top, bottom) = lines_near(robot_cm, cell_cm, spot.y)
   for y in top..bottom {
     invariant every row in top..y {
       every x in left..right { is_clear(ground, robot_cm, spot, wanted, x, row) }
@@ -200,7 +200,7 @@ pub fn can_stand(ground: Ground, robot_cm: DiscCm, spot: Spot, wanted: Int?) -> 
 }
 
 // The columns, or the rows, that a robot whose center is at `at` might cover.
-fn span_near(robot_cm: DiscCm, cell_cm: CellCm, at: Int) -> (Int, Int) {
+fn lines_near(robot_cm: DiscCm, cell_cm: CellCm, at: Int) -> (Int, Int) {
   claim every cell: Int {
     if distance_outside(at, cell) * cell_cm < robot_cm { result.0 <= cell < result.1 }
   }

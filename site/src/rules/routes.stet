@@ -34,33 +34,45 @@ pub fn find(ground: Ground, robot_cm: DiscCm, gap: Gap) -> Route? {
 }
 
 // Each spot that a search has found, with the one that it came from. The start comes from itself.
-type Trail = Map<Spot, Spot>
+type CameFrom = Map<Spot, Spot>
 
-spec fn leads_back(trail: Trail, ground: Ground, robot_cm: Int, start: Spot, room: Int) -> Bool {
-  every spot, earlier in trail {
+spec fn leads_back(
+  came_from: CameFrom,
+  ground: Ground,
+  robot_cm: Int,
+  start: Spot,
+  room: Int,
+) -> Bool {
+  every spot, earlier in came_from {
     is_over(ground, spot, room)
-      and trail.has(earlier)
+      and came_from.has(earlier)
       and are_adjacent(spot, earlier)
       and if spot == earlier { spot == start } else { stands_in(ground, robot_cm, earlier, none) }
   }
 }
 
 // The robot hasn't entered the room here, and wherever it could go next has been found.
-spec fn is_spent(trail: Trail, ground: Ground, robot_cm: Int, spot: Spot, room: Int) -> Bool {
+spec fn is_spent(
+  came_from: CameFrom,
+  ground: Ground,
+  robot_cm: Int,
+  spot: Spot,
+  room: Int,
+) -> Bool {
   not stands_in(ground, robot_cm, spot, none)
     or (not has_entered(ground, robot_cm, spot, room) and every next: Spot {
-      if are_adjacent(spot, next) and is_over(ground, next, room) { trail.has(next) }
+      if are_adjacent(spot, next) and is_over(ground, next, room) { came_from.has(next) }
     })
 }
 
-// No way can leave a trail whose spots are all spent, so none gets into the room.
-proof fn goes_nowhere(trail: Trail, ground: Ground, robot_cm: Int, way: [Spot], room: Int) {
-  require every spot, _ in trail { is_spent(trail, ground, robot_cm, spot, room) }
-  claim if way.size > 0 and trail.has(way[0]) {
+// If the spots that were found are all spent, no way can leave them, so none gets into the room.
+proof fn goes_nowhere(came_from: CameFrom, ground: Ground, robot_cm: Int, way: [Spot], room: Int) {
+  require every spot, _ in came_from { is_spent(came_from, ground, robot_cm, spot, room) }
+  claim if way.size > 0 and came_from.has(way[0]) {
     not leads_into(ground, robot_cm, way, way[0], room)
   }
 
-  if way.size > 1 { goes_nowhere(trail, ground, robot_cm, way[1..], room) }
+  if way.size > 1 { goes_nowhere(came_from, ground, robot_cm, way[1..], room) }
 }
 
 // A way from `start` to where the robot has entered the room. The search always goes on from
@@ -83,27 +95,27 @@ fn way_into(
   }
 
   if not touches(ground, start, room) { return none }
-  var trail = Trail(), waiting = Heap<(Int, Int, Spot)>()
-  trail[start] = start
+  var came_from = CameFrom(), waiting = Heap<(Int, Int, Spot)>()
+  came_from[start] = start
   waiting.push((ground.space.floor.square_at(start), 0, start), is_roomier)
   while waiting.pop(is_roomier) is some((_, _, spot)) {
-    invariant trail.has(start) and leads_back(trail, ground, robot_cm, start, room)
-    invariant every entry in waiting.items() { trail.has(entry.2) }
-    invariant every found, _ in trail {
-      is_spent(trail, ground, robot_cm, found, room)
+    invariant came_from.has(start) and leads_back(came_from, ground, robot_cm, start, room)
+    invariant every entry in waiting.items() { came_from.has(entry.2) }
+    invariant every found, _ in came_from {
+      is_spent(came_from, ground, robot_cm, found, room)
         or any entry in waiting.items() { entry.2 == found }
     }
 
     if not can_stand(ground, robot_cm, spot, none) { continue }
-    if is_in(ground, robot_cm, spot, room) { return trace_back(trail, spot) }
+    if is_in(ground, robot_cm, spot, room) { return trace_back(came_from, spot) }
     for done, step in side_steps {
-      invariant trail.has(start)
-        and trail.has(spot)
-        and leads_back(trail, ground, robot_cm, start, room)
-      invariant every entry in waiting.items() { trail.has(entry.2) }
-      invariant every found, _ in trail {
+      invariant came_from.has(start)
+        and came_from.has(spot)
+        and leads_back(came_from, ground, robot_cm, start, room)
+      invariant every entry in waiting.items() { came_from.has(entry.2) }
+      invariant every found, _ in came_from {
         found == spot
-          or is_spent(trail, ground, robot_cm, found, room)
+          or is_spent(came_from, ground, robot_cm, found, room)
           or any entry in waiting.items() { entry.2 == found }
       }
 
@@ -112,25 +124,27 @@ fn way_into(
           if next.x == spot.x + tried.dx
               and next.y == spot.y + tried.dy
               and is_over(ground, next, room) {
-            trail.has(next)
+            came_from.has(next)
           }
         }
       }
 
       next = spot.neighbor(step)
-      if trail.has(next) or not touches(ground, next, room) { continue }
-      trail[next] = spot
-      waiting.push((ground.space.floor.square_at(next), trail.size, next), is_roomier)
+      if came_from.has(next) or not touches(ground, next, room) { continue }
+      came_from[next] = spot
+      waiting.push((ground.space.floor.square_at(next), came_from.size, next), is_roomier)
     }
   }
 
   prove every way: [Spot] {
-    if way.size > 0 and trail.has(way[0]) { not leads_into(ground, robot_cm, way, way[0], room) }
+    if way.size > 0 and came_from.has(way[0]) {
+      not leads_into(ground, robot_cm, way, way[0], room)
+    }
   } by {
-    goes_nowhere(trail, ground, robot_cm, way, room)
+    goes_nowhere(came_from, ground, robot_cm, way, room)
   }
 
-  for spot, _ in trail { dead_ends.add(spot) }
+  for spot, _ in came_from { dead_ends.add(spot) }
   none
 }
 
@@ -139,18 +153,20 @@ fn is_roomier(a: (Int, Int, Spot), b: (Int, Int, Spot)) -> Bool {
   a.0 > b.0 or (a.0 == b.0 and a.1 < b.1)
 }
 
-// The way from the trail's start to `end`.
-fn trace_back(trail: Trail, end: Spot) -> List<Spot> {
-  proved require trail.has(end) and every _, earlier in trail { trail.has(earlier) }
-  claim result.size > 0 and result[result.size - 1] == end and trail.get(result[0]) == result[0]
+// The way from the search's start to `end`.
+fn trace_back(came_from: CameFrom, end: Spot) -> List<Spot> {
+  proved require came_from.has(end) and every _, earlier in came_from { came_from.has(earlier) }
+  claim result.size > 0 and result[result.size - 1] == end and came_from.get(result[0]) == result[0]
   claim every i in 1..result.size {
-    trail.get(result[i]) == result[i - 1] and result[i] != result[i - 1]
+    came_from.get(result[i]) == result[i - 1] and result[i] != result[i - 1]
   }
 
   var way: List<Spot> = [end], at = end
-  while trail.get(at) is some(earlier) and earlier != at {
-    invariant way.size > 0 and way[0] == end and way[way.size - 1] == at and trail.has(at)
-    invariant every i in 1..way.size { trail.get(way[i - 1]) == way[i] and way[i] != way[i - 1] }
+  while came_from.get(at) is some(earlier) and earlier != at {
+    invariant way.size > 0 and way[0] == end and way[way.size - 1] == at and came_from.has(at)
+    invariant every i in 1..way.size {
+      came_from.get(way[i - 1]) == way[i] and way[i] != way[i - 1]
+    }
 
     way.push(earlier)
     at = earlier

@@ -4,7 +4,7 @@ import json { Json }
 pub type SpeckCells = Int where 0 <= it <= 30
 
 // The widest crack is narrower than the smallest robot, so the robot never drives over one. That's
-// proved in reach.stet, whose proof would fail if these limits overlapped.
+// proved in kept_floor.stet, whose proof would fail if these limits overlapped.
 pub type CrackCm = Int where 0 <= it <= 15
 
 pub type Degrees = F64 where -45.0 <= it <= 45.0

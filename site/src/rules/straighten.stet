@@ -99,8 +99,8 @@ const most_step = 1.5
 
 // Where the held edges that jut out furthest begin or end. Returns none if the whole part is held.
 fn cut_beside_held(part: [Edge]) -> Int? {
-  (start, span) = (part[0].start, part[part.size - 1].end.minus(part[0].start))
-  furthest = try part.find_max_by(edge => (edge.is_held, span.cross(edge.middle().minus(start))))
+  (start, offset) = (part[0].start, part[part.size - 1].end.minus(part[0].start))
+  furthest = try part.find_max_by(edge => (edge.is_held, offset.cross(edge.middle().minus(start))))
   if part[..furthest].find_last_where(edge => not edge.is_held) is some(before) {
     return before + 1
   }
@@ -166,8 +166,8 @@ fn Side.pushed_past(self, part: [Edge]) -> Side? {
 // fifths, and its place by the median.
 fn fit(part: [Edge], tolerance: F64) -> Side {
   (start, end) = (part[0].start, part[part.size - 1].end)
-  span = part[part.size - 1 - part.size / 5].end.minus(part[part.size / 5].start)
-  (dx, dy) = (span.x.abs(), span.y.abs())
+  offset = part[part.size - 1 - part.size / 5].end.minus(part[part.size / 5].start)
+  (dx, dy) = (offset.x.abs(), offset.y.abs())
   course: Course = if min(dx, dy) > 1.25 * tolerance {
     :slanted
   } else if dx >= dy {
@@ -213,11 +213,11 @@ fn Side.is_chip(self, tolerance: F64) -> Bool {
 }
 
 fn Side.heading(self) -> Point {
-  span = @end.minus(@start)
+  offset = @end.minus(@start)
   match @course {
-    :along => Point { x: 1.0.copysign(span.x), y: 0.0 }
-    :across => Point { x: 0.0, y: 1.0.copysign(span.y) }
-    :slanted => span.times(1.0 / @start.distance_to(@end))
+    :along => Point { x: 1.0.copysign(offset.x), y: 0.0 }
+    :across => Point { x: 0.0, y: 1.0.copysign(offset.y) }
+    :slanted => offset.times(1.0 / @start.distance_to(@end))
   }
 }
 

@@ -5,10 +5,10 @@ import ./passages { Passage, Verdict }
 import ./regions
 import ./shape { Shape, side_steps }
 
-// `passages` are those on the reachable floor, and a cut that divided nothing has a new verdict.
+// `passages` are those on the reachable floor, and a cut that parted nothing has a new verdict.
 pub data Zones { of: List<Int>, passages: List<Passage> }
 
-pub fn divide(floor: Floor, passages: [Passage], smallest_m2: F64) -> Zones {
+pub fn cut_floor(floor: Floor, passages: [Passage], smallest_m2: F64) -> Zones {
   shape = floor.grid.shape
   var is_cut = List.filled(shape.size(), false)
   for passage in passages {

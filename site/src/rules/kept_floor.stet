@@ -1,5 +1,5 @@
-// The other claims judge what's reachable on the cleaned grid. These judge it on the scan, so that
-// they'd fail if cleanup walled off floor that the robot can really get to.
+// Proves that cleanup never walls off floor that the robot can drive to. The other claims judge
+// what's reachable on the cleaned grid, so they wouldn't notice. These judge it on the scan.
 import ./cleanup { has_obstacles_at, is_open_floor }
 import ./grid { Grid }
 import ./home { Home }
