@@ -25,10 +25,12 @@ pub data Islands { all: List<Island>, labels: List<Int?>, is_marked: List<Bool> 
 const least_partition_length_cm = 100
 const most_partition_thickness_cm = 20
 
-pub fn find(grid: Grid, frame: Frame, furniture_cm: Int) -> Islands {
+pub fn find(grid: Grid, frame: Frame, furniture_cm: Int, take is_marked: List<Bool>) -> Islands {
+  require is_marked.size == grid.cells.size
+
   lumps = regions.of_cells(grid.shape, :by_corners_too, at => grid.cells[at] is not :free)
   all = lumps.members().map(cells => judge(grid, frame, cells, furniture_cm))
-  Islands { all, labels: lumps.labels, is_marked: List.filled(grid.cells.size, false) }
+  Islands { all, labels: lumps.labels, is_marked }
 }
 
 fn judge(grid: Grid, frame: Frame, cells: [Int], furniture_cm: Int) -> Island {

@@ -1,7 +1,8 @@
 import ./helpers { floor_with_island, grid_of, two_rooms }
 
 fn passages_in(grid: Grid, settings: Settings = Settings {}) -> List<Passage> {
-  found = islands.find(grid, Frame(0.0), settings.furniture_cm)
+  no_marks = List.filled(grid.cells.size, false)
+  found = islands.find(grid, Frame(0.0), settings.furniture_cm, no_marks)
   survey(grid, found, Frame(0.0), settings).passages
 }
 

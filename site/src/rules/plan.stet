@@ -98,8 +98,8 @@ pub fn convert(home: Home, settings: Settings) -> Plan {
   floor = find_floor(home.grid, home.dock, settings)
   found_direction = direction.find(floor.grid)
   degrees = settings.wall_degrees else found_direction.degrees
-  var found_islands = islands.find(floor.grid, Frame(degrees), settings.furniture_cm)
-  found_islands.is_marked = boxes.marks(home.corrections, floor.grid, Frame(degrees))
+  is_marked = boxes.marks(home.corrections, floor.grid, Frame(degrees))
+  found_islands = islands.find(floor.grid, Frame(degrees), settings.furniture_cm, is_marked)
   survey = passages.survey(floor.grid, found_islands, Frame(degrees), settings)
   zoned = zones.cut_floor(floor, survey.passages, settings.smallest_room_m2)
   cut_rooms = Rooms(floor, zoned.of)
