@@ -31,89 +31,105 @@ pub fn of(rooms: Rooms, islands: Islands, frame: Frame, tolerance_cm: Int) -> Li
   )
   var traced = List.filled(rooms.count(), List<List<Edge>>())
   for ring in take trace.rings(grid, furnished) { traced[ring.room].push(ring.edges) }
-  traced.map(rings => draw(rings, frame, F64(tolerance_cm) / F64(grid.cell_cm), grid))
+  tolerance = F64(tolerance_cm) / F64(grid.cell_cm)
+  pen = Pen { grid, frame, tolerance, leeway: most_drift * tolerance }
+  traced.map(rings => draw(rings, pen))
 }
 
 // No part of a ring is further from its cells' edges than this many times the tolerance, nor any of
 // them from it. Straightening drops a corner that's chipped by up to as much.
 const most_drift = 4.0
 
-// Straightening only proposes a ring. One that's tangled or has drifted is tried again with less
-// tolerance, and in the end with none, which follows the cells exactly.
-fn draw(traced: [List<Edge>], frame: Frame, tolerance: F64, grid: Grid) -> Outline {
-  (leeway, cell_cm) = (most_drift * tolerance, grid.cell_cm)
-  var drafts = traced.map(edges => draft(edges, frame, tolerance, leeway, grid))
-  loop {
-    dots = drafts.map(it => it.corners.map(corner => Dot(corner.at, cell_cm)))
+// How a ring is drawn. It's straightened by `tolerance`, and may drift by `leeway`, both in cells.
+data Pen { grid: read Grid, frame: Frame, tolerance: F64, leeway: F64 }
 
-    // An exact ring may touch itself where two cells meet at a corner, but it never crosses.
-    tangled = tangles.find(dots, 10 * cell_cm).keys().filter(ring => drafts[ring].tolerance > 0.0)
-    if tangled.is_empty() { return Outline { rings: drafts.map(it => it.corners) } }
-    for ring in tangled {
-      drafts[ring] = draft(traced[ring], frame, tightened(drafts[ring].tolerance), leeway, grid)
-    }
-  }
+// It follows the cells' edges, so what it draws needs no check.
+fn Pen.is_exact(self) -> Bool { @tolerance == 0.0 }
+
+// Half a cell would straighten next to nothing.
+fn Pen.tighten(edit self) {
+  @tolerance = if @tolerance > 1.0 { @tolerance / 2.0 } else { 0.0 }
 }
 
-data Draft { corners: List<Corner>, tolerance: F64 }
-
-fn draft(edges: [Edge], frame: Frame, tolerance: F64, leeway: F64, grid: Grid) -> Draft {
-  corners = to_millimeters(straighten(edges, frame, tolerance), grid.cell_cm)
-  if tolerance == 0.0 { return Draft { corners, tolerance } }
-  if is_near(corners, edges, leeway) {
-    swallowed = locks.swallowed(grid, corners, edges)
-    if swallowed.is_empty() { return Draft { corners, tolerance } }
-    held = locks.holding(edges.list(), grid, swallowed)
-    if round_locks(held, frame, tolerance, leeway, grid) is some(kept) {
-      return Draft { corners: kept, tolerance }
+// Straightening only proposes a ring. One that fails a check is drawn again with a tighter pen, and
+// in the end with an exact one.
+fn draw(traced: [List<Edge>], first_pen: Pen) -> Outline {
+  var pens = List.filled(traced.size, first_pen), rings = List.filled(traced.size, List<Corner>())
+  var waiting = List.filled_by(traced.size, ring => ring)
+  while not waiting.is_empty() {
+    var failed = List<Int>()
+    for ring in waiting {
+      rings[ring] = pens[ring].try_ring(traced[ring]) else {
+        failed.push(ring)
+        continue
+      }
     }
+
+    // Rings can tangle with each other, so that check waits until they've all been drawn. An exact
+    // one may touch itself where two cells meet at a corner, but it never crosses.
+    if failed.is_empty() {
+      failed = first_pen.tangled(rings).filter(ring => not pens[ring].is_exact())
+    }
+
+    for ring in failed { pens[ring].tighten() }
+    waiting = failed
   }
 
-  draft(edges, frame, tightened(tolerance), leeway, grid)
+  Outline { rings }
 }
 
+// Returns none if the ring drifts, or can't be kept off the locked cells.
+fn Pen.try_ring(self, edges: [Edge]) -> List<Corner>? {
+  corners = @straightened(edges, 0.0)
+  if @is_exact() { return corners }
+  if not @is_near(corners, edges) { return none }
+  @clear_of_locks(corners, edges)
+}
+
+// Each try straightens the whole ring again, and some rings never come right, so there has to be a
+// limit. The number only trades time for straight walls: most that can be mended are mended by
+// then, and the rest get a tighter pen.
 const most_tries = 7
 
 // Two cells that meet at a corner need this much between the sides that go round them.
 const least_margin = 0.1
 
-// Holds the ring to more and more of its edges, until it's sound and swallows no locked cell. That
-// changes it only near those cells, where less tolerance would make all of its walls ragged.
-fn round_locks(
-  take edges: List<Edge>,
-  frame: Frame,
-  tolerance: F64,
-  leeway: F64,
-  grid: Grid,
-) -> List<Corner>? {
-  var margin = 0.0
+// If a ring swallows locked cells, this holds it to more and more of its edges, until it's sound
+// and swallows none. That changes it only near those cells, where a tighter pen would make all of
+// its walls ragged.
+fn Pen.clear_of_locks(self, take proposed: List<Corner>, edges: [Edge]) -> List<Corner>? {
+  first_swallowed = locks.swallowed(@grid, proposed, edges)
+  if first_swallowed.is_empty() { return proposed }
+
+  var held = locks.holding(edges.list(), @grid, first_swallowed), margin = 0.0
   for _ in 0..most_tries {
-    corners = to_millimeters(straighten(edges, frame, tolerance, margin: margin), grid.cell_cm)
-    if is_tangled(corners, grid.cell_cm) or not is_near(corners, edges, leeway) {
-      (edges, margin) = (locks.holding_more(edges), least_margin)
+    corners = @straightened(held, margin)
+    if not @tangled([corners]).is_empty() or not @is_near(corners, edges) {
+      (held, margin) = (locks.holding_more(held), least_margin)
       continue
     }
 
-    swallowed = locks.swallowed(grid, corners, edges)
+    swallowed = locks.swallowed(@grid, corners, edges)
     if swallowed.is_empty() { return corners }
-    held = locks.holding(edges, grid, swallowed)
-    edges = if held == edges { locks.holding_more(edges) } else { held }
+    more = locks.holding(held, @grid, swallowed)
+    held = if more == held { locks.holding_more(held) } else { more }
   }
 
   none
 }
 
-fn is_near(corners: [Corner], edges: [Edge], leeway: F64) -> Bool {
-  drift.are_near(corners.map(it => it.at), edges.map(it => it.start), leeway)
+fn Pen.straightened(self, edges: [Edge], margin: F64) -> List<Corner> {
+  to_millimeters(straighten(edges, @frame, @tolerance, margin: margin), @grid.cell_cm)
 }
 
-fn is_tangled(corners: [Corner], cell_cm: Int) -> Bool {
-  not tangles.find([corners.map(corner => Dot(corner.at, cell_cm))], 10 * cell_cm).is_empty()
+fn Pen.is_near(self, corners: [Corner], edges: [Edge]) -> Bool {
+  drift.are_near(corners.map(it => it.at), edges.map(it => it.start), @leeway)
 }
 
-// Half a cell would straighten next to nothing.
-fn tightened(tolerance: F64) -> F64 {
-  if tolerance > 1.0 { tolerance / 2.0 } else { 0.0 }
+// The places in `rings` of those that are tangled, with themselves or each other.
+fn Pen.tangled(self, rings: [List<Corner>]) -> List<Int> {
+  dots = rings.map(ring => ring.map(corner => Dot(corner.at, @grid.cell_cm)))
+  tangles.find(dots, 10 * @grid.cell_cm).keys()
 }
 
 // Moves each corner to the nearest millimeter, and drops any side that has no length there.
