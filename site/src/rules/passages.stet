@@ -80,6 +80,15 @@ fn walls_near(grid: Grid, is_wall: [Bool], middle: Point, reach: F64) -> List<Po
   walls
 }
 
+// A cut's length, as a share of the way between its ends by the middle. Ends that are equally far
+// from the middle have to be about 116° apart round it. A cut between two walls of a corner would
+// be shorter, but would pass the middle by.
+const least_straightness = 0.85
+
+// What each cell of slant adds to a cut's length. That's enough for a square cut to win in a ragged
+// doorway, where several are about as short, and too little for a much longer one to.
+const slant_cost = 0.4
+
 // The ends of the shortest cut between two walls that face each other across the middle. One that
 // runs with the home's walls is preferred.
 fn best_ends(walls: [Point], middle: Point, frame: Frame) -> (Point, Point)? {
@@ -90,8 +99,8 @@ fn best_ends(walls: [Point], middle: Point, frame: Frame) -> (Point, Point)? {
       offset = frame.from_grid(to.minus(from))
       detour = from.distance_to(middle) + middle.distance_to(to)
       length = from.distance_to(to)
-      if length < 0.85 * detour { continue }
-      cost = detour + 0.4 * min(offset.x.abs(), offset.y.abs())
+      if length < least_straightness * detour { continue }
+      cost = detour + slant_cost * min(offset.x.abs(), offset.y.abs())
       if cost < least_cost { (best, least_cost) = ((from, to), cost) }
     }
   }
