@@ -80,7 +80,7 @@ fn draw(traced: [List<Edge>], first_pen: Pen) -> Outline {
 
 // Returns none if the ring drifts, or can't be kept off the locked cells.
 fn Pen.try_ring(self, edges: [Edge]) -> List<Corner>? {
-  corners = @straightened(edges, 0.0)
+  corners = @straightened(edges)
   if @is_exact() { return corners }
   if not @is_near(corners, edges) { return none }
   @clear_of_locks(corners, edges)
@@ -103,7 +103,7 @@ fn Pen.clear_of_locks(self, take proposed: List<Corner>, edges: [Edge]) -> List<
 
   var held = locks.holding(edges.list(), @grid, first_swallowed), margin = 0.0
   for _ in 0..most_tries {
-    corners = @straightened(held, margin)
+    corners = @straightened(held, margin: margin)
     if not @tangled([corners]).is_empty() or not @is_near(corners, edges) {
       (held, margin) = (locks.holding_more(held), least_margin)
       continue
@@ -118,7 +118,7 @@ fn Pen.clear_of_locks(self, take proposed: List<Corner>, edges: [Edge]) -> List<
   none
 }
 
-fn Pen.straightened(self, edges: [Edge], margin: F64) -> List<Corner> {
+fn Pen.straightened(self, edges: [Edge], margin: F64 = 0.0) -> List<Corner> {
   to_millimeters(straighten(edges, @frame, @tolerance, margin: margin), @grid.cell_cm)
 }
 
