@@ -28,24 +28,36 @@ pub fn apply_all(
   claim identical(result.rooms.floor, rooms.floor)
 
   var outcomes = List<Outcome>(), divided = Set<Spot>()
-  var merged = sharing_rooms(rooms, pins)
+  var merged = split_by_room(rooms, [pins.list()])
   for correction in corrections {
     earlier = copy rooms.parts.labels
     state = apply(edit rooms, correction, frame)
     outcomes.push(Outcome { correction, state })
     if correction.kind is :divide and state is :applied {
       for spot in borders.parted_since(earlier, rooms) { divided.add(spot) }
-      merged = merged.flat_map(group => sharing_rooms(rooms, group))
+      merged = split_by_room(rooms, merged)
     }
   }
 
   Corrected { rooms, outcomes, merged, divided }
 }
 
-// The groups of two or more pins that are in one room.
-fn sharing_rooms(rooms: Rooms, pins: [PlacedPin]) -> List<List<PlacedPin>> {
-  by_room = pins.group_by(pin => pin.room_in(rooms))
-  by_room.values().filter(group => group.size > 1 and group[0].room_in(rooms) is not none)
+// Splits each group into those of its pins that are in one room, and drops any pin that's left
+// alone or is in no room.
+fn split_by_room(rooms: Rooms, take groups: List<List<PlacedPin>>) -> List<List<PlacedPin>> {
+  var found = List<List<PlacedPin>>()
+  for group in take groups {
+    var by_room = Map<Int, List<PlacedPin>>()
+    for pin in take group {
+      if pin.room_in(rooms) is some(room) { by_room.get_or_insert(room, []).push(pin) }
+    }
+
+    for _, together in take by_room {
+      if together.size > 1 { found.push(together) }
+    }
+  }
+
+  found
 }
 
 // A box has already acted, before the floor was cut, so all that's left is to give its state.
