@@ -2,7 +2,7 @@
 import graph
 import ./robot { touches_cell }
 import ./rooms { Rooms }
-import ./shape { Shape, Step, max_side, side_steps }
+import ./shape { Step, max_side, side_steps }
 import ./spots { Spot, middle_of }
 
 // A stretch of border between two rooms, with the spots that lie on it.
@@ -69,7 +69,7 @@ fn spots_between(rooms: Rooms) -> SpotsBetween {
   claim every (from, to), _ in result { from < to }
   claim every contact: Contact { not contact.is_in(rooms) or lists(result, contact) }
 
-  sides = sides_between(rooms)
+  sides = sides_between(rooms, (_, _) => true)
   var between = SpotsBetween()
   for done, side in sides {
     invariant every contact: Contact {
@@ -104,9 +104,8 @@ fn stretches(spots: Set<Spot>) -> List<List<Spot>> {
 
 // The middle of each side that's between two rooms now, and was inside one with the earlier labels.
 pub fn parted_since(earlier: [Int?], rooms: Rooms) -> List<Spot> {
-  shape = rooms.floor.grid.shape
-  parted = sides_between(rooms).filter(side => side.is_within_one(earlier, shape))
-  parted.map(side => side.middle())
+  sides_between(rooms, (cell, next) => earlier.get(cell) == earlier.get(next))
+    .map(side => side.middle())
 }
 
 // The east or south side of the cell at (x, y), where that's between two rooms.
@@ -120,11 +119,6 @@ fn Side.middle(self) -> Spot { middle_of(@x, @y).neighbor(@step) }
 fn Side.spots(self) -> [Spot; 3] {
   (back, on) = if @step is :east { (Step.north, Step.south) } else { (Step.west, Step.east) }
   [@middle().neighbor(back), @middle(), @middle().neighbor(on)]
-}
-
-// Whether the cells on its two hands have the same label.
-fn Side.is_within_one(self, labels: [Int?], shape: Shape) -> Bool {
-  labels[@y * shape.width + @x] == labels[(@y + @step.dy) * shape.width + @x + @step.dx]
 }
 
 spec fn Side.has(self, contact: Contact) -> Bool {
@@ -153,29 +147,41 @@ spec fn lists_row(sides: [Side], rooms: Rooms, y: Int, width: Int) -> Bool {
   }
 }
 
-fn sides_between(rooms: Rooms) -> List<Side> {
+// The sides that are between two rooms, wherever the cells on their two hands are wanted.
+fn sides_between(rooms: Rooms, are_wanted: fn(Int, Int) -> Bool) -> List<Side> {
+  spec wants_all = every cell: Int {
+    every next: Int { are_wanted(cell, next) }
+  }
+
   claim every contact: Contact {
-    not contact.is_in(rooms) or any side in result { side.has(contact) }
+    if wants_all and contact.is_in(rooms) {
+      any side in result { side.has(contact) }
+    }
   }
 
   (shape, labels) = (rooms.floor.grid.shape, rooms.parts.labels)
   var sides = List<Side>()
   for y in 0..shape.height {
     for x in 0..shape.width {
-      invariant every row in 0..y { lists_row(sides, rooms, row, shape.width) }
-      invariant lists_row(sides, rooms, y, x)
+      invariant if wants_all {
+        every row in 0..y { lists_row(sides, rooms, row, shape.width) }
+      }
+
+      invariant if wants_all { lists_row(sides, rooms, y, x) }
 
       // This runs after each divide, so it passes quickly over the cells inside a room.
       cell = y * shape.width + x
       room = labels[cell] else continue
       if x + 1 < shape.width
           and labels[cell + 1] != room
+          and are_wanted(cell, cell + 1)
           and side_at(rooms, x, y, :east) is some(side) {
         sides.push(side)
       }
 
       if y + 1 < shape.height
           and labels[cell + shape.width] != room
+          and are_wanted(cell, cell + shape.width)
           and side_at(rooms, x, y, :south) is some(side) {
         sides.push(side)
       }
